@@ -1,0 +1,65 @@
+// The values that documents are made of, which are those of JSON.
+
+import json { Json }
+
+// Objects and lists are Frozen, so that the versions of a document share what they have in common,
+// and a copy is cheap. `==` ignores the order of fields, and compares numbers as they're written.
+pub type Value =
+  | null
+  | bool(Bool)
+  | number(json.Number)
+  | text(Text)
+  | list(Frozen<List<Value>>)
+  | object(Frozen<Fields>)
+
+pub type Fields = Map<Text, Value>
+
+pub fn Value.of_int(number: Int) -> Value { :number(json.Number.from_int(number)) }
+
+pub fn Value.of_items(take items: List<Value>) -> Value { :list(Frozen.of(items)) }
+
+pub fn Value.of_fields(take fields: Fields) -> Value { :object(Frozen.of(fields)) }
+
+pub fn Value.parse(source: Str) -> Value { from_tree(json.parse(source).tree()) }
+
+// Fields are written in order of name, so equal values have the same text.
+pub fn Value.json(self) -> Text { to_tree(self).json() }
+
+pub fn Value.is_container(self) -> Bool { self is :list(_) | :object(_) }
+
+pub Value is Shown {
+  fn text(self) -> Text { @json() }
+}
+
+pub Value is StandIn {
+  fn stand_in(self) -> json.Tree { to_tree(self) }
+  fn from_stand_in(take tree: json.Tree) -> Value? { from_tree(tree) }
+}
+
+fn from_tree(tree: json.Tree) -> Value {
+  match tree {
+    :null => :null
+    :bool(truth) => :bool(truth)
+    :number(number) => :number(number)
+    :text(text) => :text(text)
+    :list(items) => Value.of_items(items.map(item => from_tree(item)))
+    :object(members) => {
+      var fields = Fields()
+      for index, name in members.names { fields[name] = from_tree(members.values[index]) }
+      Value.of_fields(fields)
+    }
+  }
+}
+
+fn to_tree(value: Value) -> json.Tree {
+  match value {
+    :null => :null
+    :bool(truth) => :bool(truth)
+    :number(number) => :number(number)
+    :text(text) => :text(text)
+    :list(items) => :list(items.map(item => to_tree(item)))
+    :object(fields) => {
+      json.from_members(fields.keys().sorted().map(name => (name, to_tree(fields[name]))))
+    }
+  }
+}

@@ -20,7 +20,7 @@ pub fn Value.of_items(take items: List<Value>) -> Value { :list(Frozen.of(items)
 
 pub fn Value.of_fields(take fields: Fields) -> Value { :object(Frozen.of(fields)) }
 
-pub fn Value.parse(source: Str) -> Value { from_tree(json.parse(source).tree()) }
+pub fn Value.parse(source: Str) -> Value fails json.Error { from_tree(json.parse(source).tree()) }
 
 // Fields are written in order of name, so equal values have the same text.
 pub fn Value.json(self) -> Text { to_tree(self).json() }

@@ -1,0 +1,130 @@
+// A lens is the list of steps that lead from an old document shape to a new one.
+
+import ./edits { Location, Segment, describe }
+import ./rules { Direction, Problem, Rule }
+import ./values { Fields, Value }
+
+// Chooses some of a value's children: the fields with these names, or all of its items or fields.
+pub type Selector = fields(List<Text>) | every_child
+
+internal fn Selector.matches(self, segment: Segment) -> Bool {
+  match self {
+    :fields(names) => segment is :field(name) and names.has(name)
+    :every_child => true
+  }
+}
+
+// The rule applies to every object that the scope leads to. Anything else there is left alone.
+pub data Step { rule: Rule, scope: List<Selector> = [] }
+
+// Moves a step down into the document. In a pattern such as "todo|done/*", `*` is every item or
+// field, and `|` separates alternative names. For a name with those characters, set `scope`.
+pub fn Step.inside(self, pattern: Str) -> Step {
+  if pattern.is_empty() { return self }
+  Step { ..self, scope: pattern.split('/').map(part => parse_selector(part)) + @scope }
+}
+
+fn parse_selector(part: Str) -> Selector {
+  if part == "*" { :every_child } else { :fields(part.split('|').map(name => copy name)) }
+}
+
+// The step at this index could never be reversed.
+pub data BadStep { step: Size, reason: Reason }
+
+pub table Reason | message: Str {
+  repeated_name  | "it uses one name for two things"
+}
+
+pub BadStep is Shown {
+  fn text(self) -> Text { "step {@step} can't be reversed: {@reason.message}" }
+}
+
+// A document or an edit doesn't have the shape that the step at this index describes. The location
+// uses the names that the data had when it reached that step.
+pub data Misfit { step: Size, location: Location, problem: Problem }
+
+pub Misfit is Shown {
+  fn text(self) -> Text {
+    "{describe(@location)} doesn't fit step {@step}: {@problem.message}"
+  }
+}
+
+pub type Lens { pub readonly steps: List<Step>, pub readonly id_field: Text }
+
+// `id_field` is the field that identifies a list's items in the old shape, if they have one. It's
+// used when an edit rewrites a whole list.
+pub fn Lens.new(take steps: List<Step>, id_field: Str = "id") -> Lens fails BadStep {
+  for index, step in steps {
+    if reason_to_refuse(step.rule) is some(reason) { fail BadStep { step: index, reason } }
+  }
+
+  Lens { steps, id_field }
+}
+
+fn reason_to_refuse(rule: Rule) -> Reason? {
+  names = rule.names()
+  if Set.of(names).size < names.size { :repeated_name } else { none }
+}
+
+// Returns a new document as a program on the old version sees it.
+pub fn Lens.old_view(self, take document: Value) -> Value fails Misfit {
+  for index in reverse 0..@steps.size { document = @cross(index, :backward, [], document) }
+  document
+}
+
+// Returns an old document in the new shape, with initial values for what it lacks.
+pub fn Lens.upgrade(self, take document: Value) -> Value fails Misfit {
+  for index in 0..@steps.size { document = @cross(index, :forward, [], document) }
+  document
+}
+
+// Takes a value across one step. The step's scope has to lead to its location, or through it.
+internal fn Lens.cross(
+  self,
+  step: Size,
+  direction: Direction,
+  location: [Segment],
+  value: Value,
+) -> Value fails Misfit {
+  selector = @steps[step].scope.get(location.size) else {
+    :object(fields) = value else return value
+    return Value.of_fields(@cross_object(step, direction, location, fields.value, none))
+  }
+
+  match value {
+    :object(fields) => {
+      var crossed = Fields()
+      for name, child in fields {
+        crossed[name] = if selector.matches(:field(name)) {
+          @cross(step, direction, location + [Segment.field(name)], child)
+        } else {
+          child
+        }
+      }
+
+      Value.of_fields(crossed)
+    }
+    :list(items) if selector is :every_child => Value.of_items(List.filled_by(items.size, index => {
+      @cross(step, direction, location + [Segment.item(index)], items[index])
+    }))
+    else => value
+  }
+}
+
+// Applies a step's rule to the object at `location`. `prior` is as in Rule.to_new.
+internal fn Lens.cross_object(
+  self,
+  step: Size,
+  direction: Direction,
+  location: [Segment],
+  fields: Fields,
+  prior: Fields?,
+) -> Fields fails Misfit {
+  rule = @steps[step].rule
+  match direction {
+    :forward => rule.to_new(fields, prior)
+    :backward => rule.to_old(fields)
+  } catch flaw {
+    fail Misfit { step, location: location + flaw.location, problem: flaw.problem }
+  }
+}

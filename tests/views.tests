@@ -1,0 +1,57 @@
+// What each step does to a whole document.
+
+import lenses { BadStep, Lens, Misfit, Step, Value, add, at, rename }
+
+// Checks both directions.
+fn expect_shapes(step: Step, older: Str, newer: Str) {
+  lens = Lens.new([step])
+  expect lens.upgrade(Value.parse(older)) == Value.parse(newer)
+  expect lens.old_view(Value.parse(newer)) == Value.parse(older)
+}
+
+fn upgrade(step: Step, older: Str) -> Text { Lens.new([step]).upgrade(Value.parse(older)).json() }
+
+fn old_view(step: Step, newer: Str) -> Text { Lens.new([step]).old_view(Value.parse(newer)).json() }
+
+test "rename" {
+  step = rename("name", "title")
+  expect_shapes(step, `{"name":"a","x":1}`, `{"title":"a","x":1}`)
+  expect_shapes(step, `{}`, `{}`)
+  expect upgrade(step, `{"title":1}`) fails Misfit { problem: :name_taken, .. }
+  expect old_view(step, `{"name":1}`) fails Misfit { problem: :name_taken, .. }
+  expect Lens.new([step, rename("a", "a")]) fails BadStep { step: 1, reason: :repeated_name }
+}
+
+test "add" {
+  step = add("priority", :text("low"))
+  expect_shapes(step, `{}`, `{"priority":"low"}`)
+  expect_shapes(add("priority"), `{}`, `{}`)
+  expect old_view(step, `{"priority":"high"}`) == `{}`
+  expect upgrade(step, `{"priority":1}`) fails Misfit { problem: :name_taken, .. }
+}
+
+test "a step applies to the objects that its scope leads to, and to nothing else" {
+  step = rename("a", "b").inside("*").inside("todo|done")
+  expect_shapes(
+    step,
+    `{"a":0,"todo":[{"a":1},null,[{"a":2}]],"done":{"k":{"a":3}},"other":[{"a":4}]}`,
+    `{"a":0,"todo":[{"b":1},null,[{"a":2}]],"done":{"k":{"b":3}},"other":[{"a":4}]}`,
+  )
+}
+
+test "each step starts from the shape that the last one left" {
+  lens = Lens.new([rename("name", "title"), add("name", :null), rename("title", "label")])
+  expect lens.upgrade(Value.parse(`{"name":1}`)).json() == `{"label":1,"name":null}`
+  expect lens.old_view(Value.parse(`{"label":1,"name":2}`)).json() == `{"name":1}`
+}
+
+test "a misfit says where it is" {
+  expected = Misfit { step: 0, location: at("tasks/1/b"), problem: :name_taken }
+  _ = upgrade(rename("a", "b").inside("tasks/*"), `{"tasks":[{},{"b":1}]}`) catch Misfit(misfit) {
+    expect misfit == expected
+    expect "{misfit}" == "/tasks/1/b doesn't fit step 0: a step uses this name for something else"
+    return
+  }
+
+  expect false
+}

@@ -6,7 +6,10 @@ pub module
 import ./core/edits
 import ./core/rules
 import ./core/steps
+import ./core/translator
 import ./core/values
+
+pub type Translator = translator.Translator
 
 // Documents and edits
 

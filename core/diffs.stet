@@ -1,8 +1,17 @@
 // Breaks a change to a whole value into the edits that touch only what differs.
 
-import ./edits { Edit, Location, Segment }
+import ./edits { Edit, Location, Segment, get }
 import ./matching { match_items }
 import ./values { Fields, Value }
+
+// Returns edits that have the same effect as `change`, and touch only what it really changes.
+pub fn narrow(document: Value, change: Edit, id_field: Str) -> List<Edit> {
+  if change is :set(location, after) and get(document, location) is some(before) {
+    return diff(location, before, after, id_field)
+  }
+
+  [change]
+}
 
 // Returns edits that turn `before`, which is at `location`, into `after`. None of them replaces an
 // object with an object or a list with a list, so what's hidden in those is left alone.

@@ -1,5 +1,5 @@
 import random
-import ./edits { apply, at, get }
+import ./edits { apply, at }
 import ./generators { any_value }
 
 fn changes(before: Str, after: Str) -> List<Edit> {

@@ -1,7 +1,7 @@
 // What each kind of step does to one object. The rest of the package only finds the objects, and
 // keeps track of edits.
 
-import ./edits { Location }
+import ./edits { Location, Segment }
 import ./values { Fields, Value }
 
 pub type Rule = rename(old_name: Text, new_name: Text) | add(field: Text, initial: Value?)
@@ -47,6 +47,31 @@ internal fn Rule.to_new(self, take fields: Fields, prior: Fields?) -> Fields fai
 
   fields
 }
+
+// Where an edit inside an object lands in the other shape.
+pub type Route =
+  // The same value is at this location there.
+  | to(Location)
+  | hidden
+  // No one value corresponds to it, so the rule's fields have to be worked out again.
+  | recompute
+
+// Routes a location that starts at the object. This is a shortcut for what `to_old` and `to_new`
+// would say, which saves comparing values that an edit didn't touch.
+internal fn Rule.route(self, direction: Direction, location: [Segment]) -> Route {
+  [:field(name), ..] = location else return :to(location)
+  rest = location[1..]
+  if not @names().has(name) { return :to(location) }
+
+  match (self, direction) {
+    (:rename(old_name, new_name), :forward) if name == old_name => :to(under(new_name, rest))
+    (:rename(old_name, new_name), :backward) if name == new_name => :to(under(old_name, rest))
+    (:add(_, _), :backward) => :hidden
+    else => :recompute
+  }
+}
+
+fn under(name: Text, rest: [Segment]) -> Location { [Segment.field(name)] + rest }
 
 fn rename_field(edit fields: Fields, source: Text, destination: Text) fails Flaw {
   check_vacant(fields, destination)

@@ -1,0 +1,108 @@
+// Translates one edit across one step.
+
+import ./diffs { diff }
+import ./edits { Edit, Location, Segment, get }
+import ./rules { Direction }
+import ./steps { Lens, Misfit }
+import ./values { Fields, Value }
+
+// One step of a lens, with the document as it is on each side of it. Edits go from source to
+// target.
+pub data Crossing {
+  lens: read Lens,
+  step: Size,
+  direction: Direction,
+  source: read Value,
+  target: read Value,
+}
+
+// What the step does to the value at a location.
+type Effect =
+  // The value is the same in the target, at this location.
+  | unchanged(Location)
+  // The value keeps its location, but the step may apply to it or to objects inside it.
+  | reshaped
+  | hidden
+  // The value is part of what the rule works out, for the object at this location.
+  | recomputed(Location)
+
+fn Crossing.effect_at(self, location: [Segment]) -> Effect {
+  step = @lens.steps[@step]
+  depth = step.scope.size
+  for index in 0..min(depth, location.size) {
+    if not step.scope[index].matches(location[index]) { return :unchanged(location) }
+  }
+
+  if location.size <= depth { return :reshaped }
+  match step.rule.route(@direction, location[depth..]) {
+    :to(rest) => :unchanged(location[..depth] + rest)
+    :hidden => :hidden
+    :recompute => :recomputed(location[..depth])
+  }
+}
+
+// Translates an edit that has been applied to the source, and not yet to the target.
+pub fn Crossing.translate(self, change: Edit) -> List<Edit> fails Misfit {
+  (:set(location, _) | :insert(location, _) | :remove(location)) = change else {
+    panic("a move is translated whole by translate_move, or else split in two")
+  }
+
+  match @effect_at(location) {
+    :unchanged(there) => [
+      match change {
+        :set(_, value) => :set(there, value)
+        :insert(_, value) => :insert(there, value)
+        else => :remove(there)
+      },
+    ]
+    :reshaped => [
+      match change {
+        :set(_, value) => :set(location, @lens.cross(@step, @direction, location, value))
+        :insert(_, value) => :insert(location, @lens.cross(@step, @direction, location, value))
+        else => change
+      },
+    ]
+    :hidden => []
+    :recomputed(object) => @recompute(object)
+  }
+}
+
+// Translates a move that hasn't been applied yet. Returns none if the value would have another
+// shape where it lands, so that the move has to be split into a removal and an insertion.
+pub fn Crossing.translate_move(self, origin: Location, destination: Location) -> List<Edit>? {
+  match (@effect_at(origin), @effect_at(destination)) {
+    (:unchanged(here), :unchanged(there)) => [Edit.move(here, there)]
+    (:reshaped, :reshaped) if origin.size == destination.size => [Edit.move(origin, destination)]
+    (:hidden, :hidden) => List<Edit>()
+    else => none
+  }
+}
+
+// Returns the edits that bring the rule's fields in the target up to date.
+fn Crossing.recompute(self, object: Location) -> List<Edit> fails Misfit {
+  names = @lens.steps[@step].rule.names()
+  current = some_fields(@target, object, names)
+  wanted =
+    @lens.cross_object(@step, @direction, object, some_fields(@source, object, names), current)
+
+  match @direction {
+    // A later step would take a whole value for a new one, and lose what's hidden in it.
+    :forward => diff(object, Value.of_fields(current), Value.of_fields(wanted), @lens.id_field)
+
+    // Here whole values are better, since small edits could cancel out in the old view.
+    :backward => names.filter(name => wanted.get(name) != current.get(name)).map(name => {
+      location = object + [Segment.field(name)]
+      if wanted.get(name) is some(value) { Edit.set(location, value) } else { :remove(location) }
+    })
+  }
+}
+
+fn some_fields(document: Value, object: Location, names: [Text]) -> Fields {
+  :object(fields) = get(document, object) else panic("a step's objects exist on both of its sides")
+  var chosen = Fields()
+  for name in names {
+    if fields.get(name) is some(value) { chosen[name] = value }
+  }
+
+  chosen
+}

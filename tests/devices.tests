@@ -1,0 +1,41 @@
+// Two devices that each keep their own copy of a document, and a translator between them.
+
+import lenses { Edit, Lens, Step, Translator, Value, apply, at }
+
+pub data Devices { lens: Lens, translator: Translator, older: Value, newer: Value }
+
+pub fn Devices.new(steps: List<Step>, document: Str) -> Devices {
+  lens = Lens.new(steps)
+  newer = Value.parse(document)
+  Devices { lens, translator: Translator.from_new(lens, newer), older: lens.old_view(newer), newer }
+}
+
+// Makes an edit on the old device, and returns what was sent to the new one.
+pub fn Devices.edit_old(edit self, change: Edit) -> ignorable List<Edit> {
+  sent = @translator.forward(change)
+  apply(edit @older, change)
+  for each_edit in sent { apply(edit @newer, each_edit) }
+  @expect_in_step()
+  sent
+}
+
+pub fn Devices.edit_new(edit self, change: Edit) -> ignorable List<Edit> {
+  sent = @translator.backward(change)
+  apply(edit @newer, change)
+  for each_edit in sent { apply(edit @older, each_edit) }
+  @expect_in_step()
+  sent
+}
+
+pub fn Devices.expect_in_step(self) {
+  expect @older == @lens.old_view(@newer)
+  expect @translator.old_document() == @older and @translator.new_document() == @newer
+}
+
+pub fn set(path: Str, source: Str) -> Edit { :set(at(path), Value.parse(source)) }
+
+pub fn insert(path: Str, source: Str) -> Edit { :insert(at(path), Value.parse(source)) }
+
+pub fn remove(path: Str) -> Edit { :remove(at(path)) }
+
+pub fn move(origin: Str, destination: Str) -> Edit { :move(at(origin), at(destination)) }

@@ -1,0 +1,84 @@
+// What edits turn into, whatever the kinds of step.
+
+import lenses { BadLocation, Misfit, add, at, rename }
+import ./devices { Devices, insert, move, remove, set }
+
+fn board() -> Devices {
+  Devices.new(
+    [
+      rename("name", "title").inside("todo|done/*"),
+      add("priority", :text("low")).inside("todo|done/*"),
+    ],
+    `{"todo":[{"id":1,"title":"a","priority":"high"},{"id":2,"title":"b"}],"done":[],"notes":[]}`,
+  )
+}
+
+test "an edit is readdressed in each direction" {
+  var devices = board()
+  expect devices.edit_old(set("todo/0/name", `"x"`)) == [set("todo/0/title", `"x"`)]
+  expect devices.edit_new(remove("todo/1/title")) == [remove("todo/1/name")]
+  expect devices.edit_new(insert("notes/0", `{"title":1}`)) == [insert("notes/0", `{"title":1}`)]
+}
+
+test "a value is reshaped as it's inserted" {
+  var devices = board()
+  expect devices.edit_old(insert("done/0", `{"name":"c"}`))
+    == [insert("done/0", `{"title":"c","priority":"low"}`)]
+  expect devices.edit_new(insert("done/0", `{"title":"d","priority":"high"}`))
+    == [insert("done/0", `{"name":"d"}`)]
+}
+
+test "an edit of hidden data translates to nothing" {
+  var devices = board()
+  change = each(
+    set("todo/0/priority", `"low"`),
+    remove("todo/0/priority"),
+    move("todo/0/priority", "todo/1/priority"),
+    set("todo", `[{"id":1,"title":"a"},{"id":2,"title":"b","priority":"high"}]`),
+  )
+
+  expect devices.edit_new(change).is_empty()
+}
+
+test "reordering items that differ only in hidden data translates to nothing" {
+  var devices = Devices.new([add("rank").inside("*")], `[{"rank":1},{"rank":2}]`)
+  expect devices.edit_new(move("0", "1")).is_empty()
+  expect devices.edit_old(move("0", "1")) == [move("0", "1")]
+}
+
+test "hidden fields follow their items when the old side saves the whole document" {
+  var devices = board()
+  devices.edit_old(set("", `{"todo":[{"id":2,"name":"b"},{"id":1,"name":"x"}],"done":[]}`))
+  expect devices.newer.json()
+    == `{"done":[],"todo":[{"id":2,"title":"b"},{"id":1,"priority":"high","title":"x"}]}`
+}
+
+test "an item that moves between lists of the same shape keeps its hidden fields" {
+  var devices = board()
+  expect devices.edit_old(move("todo/0", "done/0")) == [move("todo/0", "done/0")]
+}
+
+test "an item that moves to a list of another shape is reshaped" {
+  var devices = board()
+  expect devices.edit_old(move("todo/1", "notes/0"))
+    == [remove("todo/1"), insert("notes/0", `{"id":2,"name":"b"}`)]
+}
+
+test "the old side can't overwrite a hidden field by using its name" {
+  var devices = board()
+  expect devices.edit_old(set("todo/0/priority", "1")) fails Misfit {
+    step: 1,
+    location: at("todo/0/priority"),
+    problem: :name_taken,
+  }
+
+  devices.expect_in_step()
+}
+
+test "an edit that's refused partway changes nothing" {
+  var devices = board()
+  expect devices.edit_old(set("todo", `[{"id":2,"name":"x"},{"title":"c"}]`)) fails Misfit { .. }
+  expect devices.edit_old(move("todo/0", "notes/5")) fails BadLocation { location: at("notes/5") }
+  expect devices.edit_new(remove("todo/5/priority")) fails BadLocation { .. }
+  devices.expect_in_step()
+}

@@ -51,3 +51,14 @@ pub fn rename(old_name: Str, new_name: Str) -> Step { Step { rule: :rename(old_n
 // A field that only the new shape has. An object that the old side creates gets the initial value,
 // if there is one.
 pub fn add(field: Str, initial: Value? = none) -> Step { Step { rule: :add(field, initial) } }
+
+// Moves a field up, out of the object in the field `host`.
+pub fn hoist(host: Str, field: Str) -> Step { Step { rule: :hoist(host, field) } }
+
+// Moves a field down, into an object that both shapes always have. For a new object, use `nest`.
+pub fn plunge(field: Str, host: Str) -> Step { Step { rule: :plunge(field, host) } }
+
+// Gathers fields in an object that only the new shape has. Anything else in it is hidden.
+pub fn nest(members: [Str], host: Str) -> Step {
+  Step { rule: :nest(members.map(member => copy member), host) }
+}

@@ -1,7 +1,7 @@
 // Translates one edit across one step.
 
 import ./diffs { diff }
-import ./edits { Edit, Location, Segment, get }
+import ./edits { Edit, Location, Segment, get, parent_of }
 import ./rules { Direction }
 import ./steps { Lens, Misfit }
 import ./values { Fields, Value }
@@ -26,7 +26,8 @@ type Effect =
   // The value is part of what the rule works out, for the object at this location.
   | recomputed(Location)
 
-fn Crossing.effect_at(self, location: [Segment]) -> Effect {
+// A move's destination is read as if the value at `removed` were already gone.
+fn Crossing.effect_at(self, location: [Segment], removed: [Segment] = []) -> Effect {
   step = @lens.steps[@step]
   depth = step.scope.size
   for index in 0..min(depth, location.size) {
@@ -34,11 +35,28 @@ fn Crossing.effect_at(self, location: [Segment]) -> Effect {
   }
 
   if location.size <= depth { return :reshaped }
-  match step.rule.route(@direction, location[depth..]) {
+
+  // If there's no object there, the rule doesn't apply.
+  newer = if @direction is :forward { @target } else { @source }
+  :object(fields) =
+    get(newer, before_removal(location[..depth], removed)) else return :unchanged(location)
+
+  match step.rule.route(@direction, location[depth..], fields.value) {
     :to(rest) => :unchanged(location[..depth] + rest)
     :hidden => :hidden
     :recompute => :recomputed(location[..depth])
   }
+}
+
+// Returns where a value was before the removal of an item shifted it.
+fn before_removal(take location: Location, removed: [Segment]) -> Location {
+  :item(gone) = removed.last() else return location
+  list = parent_of(removed)
+  if location.get(list.size) is :item(index) and index >= gone and location[..list.size] == list {
+    location[list.size] = :item(index + 1)
+  }
+
+  location
 }
 
 // Translates an edit that has been applied to the source, and not yet to the target.
@@ -70,7 +88,7 @@ pub fn Crossing.translate(self, change: Edit) -> List<Edit> fails Misfit {
 // Translates a move that hasn't been applied yet. Returns none if the value would have another
 // shape where it lands, so that the move has to be split into a removal and an insertion.
 pub fn Crossing.translate_move(self, origin: Location, destination: Location) -> List<Edit>? {
-  match (@effect_at(origin), @effect_at(destination)) {
+  match (@effect_at(origin), @effect_at(destination, removed: origin)) {
     (:unchanged(here), :unchanged(there)) => [Edit.move(here, there)]
     (:reshaped, :reshaped) if origin.size == destination.size => [Edit.move(origin, destination)]
     (:hidden, :hidden) => List<Edit>()

@@ -4,13 +4,19 @@
 import ./edits { Location, Segment }
 import ./values { Fields, Value }
 
-pub type Rule = rename(old_name: Text, new_name: Text) | add(field: Text, initial: Value?)
+pub type Rule =
+  | rename(old_name: Text, new_name: Text)
+  | add(field: Text, initial: Value?)
+  | hoist(host: Text, field: Text)
+  | plunge(field: Text, host: Text)
+  | nest(members: List<Text>, host: Text)
 
 // A forward translation goes from the old shape to the new one.
 pub type Direction = forward | backward
 
 pub table Problem | message: Str {
   name_taken      | "a step uses this name for something else"
+  not_an_object   | "it has to be an object"
 }
 
 // Why an object doesn't have the shape that a rule describes. The location starts at the object.
@@ -21,6 +27,8 @@ internal fn Rule.names(self) -> List<Text> {
   match self {
     :rename(old_name, new_name) => [old_name, new_name]
     :add(field, _) => [field]
+    :hoist(host, field) | :plunge(field, host) => [host, field]
+    :nest(members, host) => members + [host]
   }
 }
 
@@ -29,6 +37,19 @@ internal fn Rule.to_old(self, take fields: Fields) -> Fields fails Flaw {
   match self {
     :rename(old_name, new_name) => rename_field(edit fields, new_name, old_name)
     :add(field, _) => _ = fields.swap_remove(field)
+    :hoist(host, field) => move_into(edit fields, host, field)
+    :plunge(field, host) => {
+      check_has_object(fields, host)
+      move_out_of(edit fields, host, field)
+    }
+    :nest(members, host) => {
+      inner = fields_of(fields, host)
+      _ = fields.swap_remove(host)
+      for member in members {
+        check_vacant(fields, member)
+        write(edit fields, member, inner.get(member))
+      }
+    }
   }
 
   fields
@@ -42,6 +63,26 @@ internal fn Rule.to_new(self, take fields: Fields, prior: Fields?) -> Fields fai
     :add(field, initial) => {
       check_vacant(fields, field)
       write(edit fields, field, if prior is some(known) { known.get(field) } else { initial })
+    }
+    :hoist(host, field) => {
+      move_out_of(edit fields, host, field)
+
+      // If the old view only has a host in order to hold the field, the new side still needs none.
+      if prior is some(known) and known.has(field) and lacks_object(known, host) {
+        if fields.has(field) and fields_of(fields, host).is_empty() {
+          write(edit fields, host, known.get(host))
+        }
+      }
+    }
+    :plunge(field, host) => {
+      check_has_object(fields, host)
+      move_into(edit fields, host, field)
+    }
+    :nest(members, host) => {
+      check_vacant(fields, host)
+      var inner = if prior is some(known) { fields_of(known, host) } else { Fields() }
+      for member in members { write(edit inner, member, fields.swap_remove(member)) }
+      fields[host] = Value.of_fields(inner)
     }
   }
 
@@ -57,8 +98,9 @@ pub type Route =
   | recompute
 
 // Routes a location that starts at the object. This is a shortcut for what `to_old` and `to_new`
-// would say, which saves comparing values that an edit didn't touch.
-internal fn Rule.route(self, direction: Direction, location: [Segment]) -> Route {
+// would say, which saves comparing values that an edit didn't touch. `newer` is the object
+// in its new shape.
+internal fn Rule.route(self, direction: Direction, location: [Segment], newer: Fields) -> Route {
   [:field(name), ..] = location else return :to(location)
   rest = location[1..]
   if not @names().has(name) { return :to(location) }
@@ -67,8 +109,30 @@ internal fn Rule.route(self, direction: Direction, location: [Segment]) -> Route
     (:rename(old_name, new_name), :forward) if name == old_name => :to(under(new_name, rest))
     (:rename(old_name, new_name), :backward) if name == new_name => :to(under(old_name, rest))
     (:add(_, _), :backward) => :hidden
+
+    // If the new shape lacks the host, these edits may have to create or remove it on one side.
+    (:hoist(host, _), :forward) if rest.size <= 1 and lacks_object(newer, host) => :recompute
+    (:hoist(host, _), :backward) | (:nest(_, host), :forward)
+      if rest.is_empty() and lacks_object(newer, host) => :recompute
+
+    (:hoist(host, field), :forward) | (:plunge(field, host), :backward) => {
+      if name != host or rest.is_empty() { return :recompute }
+      if is_in(rest, field) { :to(rest) } else { :to(location) }
+    }
+    (:hoist(host, field), :backward) | (:plunge(field, host), :forward) => {
+      if name == field { return :to(under(host, location)) }
+      if rest.is_empty() or is_in(rest, field) { :recompute } else { :to(location) }
+    }
+    (:nest(_, host), :forward) if name != host => :to(under(host, location))
+    (:nest(members, host), :backward) if name == host and not rest.is_empty() => {
+      if members.any(member => is_in(rest, member)) { :to(rest) } else { :hidden }
+    }
     else => :recompute
   }
+}
+
+fn is_in(location: [Segment], name: Text) -> Bool {
+  location is [:field(first), ..] and first == name
 }
 
 fn under(name: Text, rest: [Segment]) -> Location { [Segment.field(name)] + rest }
@@ -78,6 +142,42 @@ fn rename_field(edit fields: Fields, source: Text, destination: Text) fails Flaw
   value = fields.swap_remove(source)
   write(edit fields, destination, value)
 }
+
+// Moves a field into the object beside it, which is created if it's needed.
+fn move_into(edit fields: Fields, host: Text, field: Text) fails Flaw {
+  var inner = fields_of(fields, host)
+  if inner.has(field) {
+    fail Flaw { location: [:field(host), :field(field)], problem: :name_taken }
+  }
+
+  inner[field] = fields.swap_remove(field) else return
+  fields[host] = Value.of_fields(inner)
+}
+
+fn move_out_of(edit fields: Fields, host: Text, field: Text) fails Flaw {
+  check_vacant(fields, field)
+  var inner = fields_of(fields, host)
+  fields[field] = inner.swap_remove(field) else return
+  fields[host] = Value.of_fields(inner)
+}
+
+// Returns the fields of a host, which has none if it's missing or null.
+fn fields_of(fields: Fields, host: Text) -> Fields fails Flaw {
+  match fields.get(host) {
+    none | :null => Fields()
+    :object(inner) => inner.value
+    else => fail Flaw { location: [:field(host)], problem: :not_an_object }
+  }
+}
+
+// If a plunge created its host, the old view couldn't tell whether to show an empty one.
+fn check_has_object(fields: Fields, host: Text) fails Flaw {
+  if lacks_object(fields, host) {
+    fail Flaw { location: [:field(host)], problem: :not_an_object }
+  }
+}
+
+fn lacks_object(fields: Fields, host: Text) -> Bool { fields.get(host) is not :object(_) }
 
 // A field that's in the way would be overwritten, or mistaken for the one that belongs there.
 fn check_vacant(fields: Fields, name: Text) fails Flaw {

@@ -36,7 +36,32 @@ fn view_object(rule: Rule, newer: Map<Text, Value>) -> Map<Text, Value> {
       if older.swap_remove(new_name) is some(value) { older[old_name] = value }
     }
     :add(field, _) => _ = older.swap_remove(field)
+    :hoist(host, field) => {
+      var inner = contents(newer.get(host))
+      if inner.has(field) { fail DoesNotFit {} }
+      if older.swap_remove(field) is some(value) {
+        inner[field] = value
+        older[host] = Value.of_fields(inner)
+      }
+    }
+    :plunge(field, host) => {
+      if newer.has(field) or newer.get(host) is not :object(_) { fail DoesNotFit {} }
+      var inner = contents(newer.get(host))
+      if inner.swap_remove(field) is some(value) { older[field] = value }
+      older[host] = Value.of_fields(inner)
+    }
+    :nest(members, host) => {
+      if members.any(member => newer.has(member)) { fail DoesNotFit {} }
+      for name, value in contents(older.swap_remove(host)) {
+        if members.has(name) { older[name] = value }
+      }
+    }
   }
 
   older
+}
+
+fn contents(host: Value?) -> Map<Text, Value> {
+  if host is :object(fields) { return fields.value }
+  if host is none | :null { Map() } else { fail DoesNotFit {} }
 }

@@ -1,6 +1,6 @@
 // What each step does to a whole document.
 
-import lenses { BadStep, Lens, Misfit, Step, Value, add, at, rename }
+import lenses { BadStep, Lens, Misfit, Step, Value, add, at, hoist, nest, plunge, rename }
 
 // Checks both directions.
 fn expect_shapes(step: Step, older: Str, newer: Str) {
@@ -28,6 +28,33 @@ test "add" {
   expect_shapes(add("priority"), `{}`, `{}`)
   expect old_view(step, `{"priority":"high"}`) == `{}`
   expect upgrade(step, `{"priority":1}`) fails Misfit { problem: :name_taken, .. }
+}
+
+test "hoist" {
+  step = hoist("details", "due")
+  expect_shapes(step, `{"details":{"due":1,"x":2}}`, `{"due":1,"details":{"x":2}}`)
+  expect_shapes(step, `{"details":{"due":1}}`, `{"due":1,"details":{}}`)
+  expect_shapes(step, `{"details":null}`, `{"details":null}`)
+  expect old_view(step, each(`{"due":1}`, `{"due":1,"details":null}`)) == `{"details":{"due":1}}`
+  expect upgrade(step, `{"due":1}`) fails Misfit { problem: :name_taken, .. }
+  expect old_view(step, `{"details":{"due":1}}`) fails Misfit { problem: :name_taken, .. }
+  expect old_view(step, `{"details":5}`) fails Misfit { problem: :not_an_object, .. }
+}
+
+test "plunge" {
+  step = plunge("zip", "address")
+  expect_shapes(step, `{"zip":1,"address":{"x":2}}`, `{"address":{"x":2,"zip":1}}`)
+  expect_shapes(step, `{"address":{}}`, `{"address":{}}`)
+  expect upgrade(step, `{"zip":1}`) fails Misfit { problem: :not_an_object, .. }
+}
+
+test "nest" {
+  step = nest(["city", "zip"], "address")
+  expect_shapes(step, `{"city":1,"zip":2,"x":3}`, `{"address":{"city":1,"zip":2},"x":3}`)
+  expect_shapes(step, `{}`, `{"address":{}}`)
+  expect old_view(step, `{"address":{"city":1,"floor":2}}`) == `{"city":1}`
+  expect old_view(step, each(`{}`, `{"address":null}`)) == `{}`
+  expect Lens.new([nest(["a"], "a")]) fails BadStep { reason: :repeated_name, .. }
 }
 
 test "a step applies to the objects that its scope leads to, and to nothing else" {

@@ -2,7 +2,7 @@
 
 ## Open questions about the spec
 - **What should happen when the old side deletes something that has hidden data inside?** If the new side kept it, the old document wouldn't equal the old view. If the deletion were refused, an old program could never delete a task again. So the new side is told to delete it, and the translator remembers the hidden data, which comes back when the old side puts the same thing back.
-- **What should clearing a single value do to the list that it became?** Removing the first item would show the old side the second, and emptying the list would erase the rest. So a null holds the first place for as long as other items follow it.
+- **What should clearing a single value do to the list that it became?** Removing the first item would show the old side the second, and emptying the list would erase the rest. So a null holds the first place for as long as other items follow it. That can stand for a null or for a missing field, but not both, so the step says which, and the other is refused while it would erase items.
 - **May a new version drop a field?** No step does, since the old view couldn't then be worked out from the new document. Rename the field to something that the new program ignores.
 - **Who orders edits that were made at the same time?** The caller does. A translator takes one sequence of edits, from either side, each made against the document as it stands.
 

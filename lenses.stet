@@ -41,6 +41,7 @@ pub type Lens = steps.Lens
 pub type Step = steps.Step
 pub type Selector = steps.Selector
 pub type Rule = rules.Rule
+pub type Blank = rules.Blank
 pub type BadStep = steps.BadStep
 pub type Reason = steps.Reason
 pub type Misfit = steps.Misfit
@@ -62,3 +63,8 @@ pub fn plunge(field: Str, host: Str) -> Step { Step { rule: :plunge(field, host)
 pub fn nest(members: [Str], host: Str) -> Step {
   Step { rule: :nest(members.map(member => copy member), host) }
 }
+
+// Turns a single value into a list, whose first item is all that the old side sees. `blank` is how
+// the old program clears the value. Clearing it the other way is refused while there are more
+// items.
+pub fn wrap(field: Str, blank: Blank) -> Step { Step { rule: :wrap(field, blank) } }

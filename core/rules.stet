@@ -10,6 +10,10 @@ pub type Rule =
   | hoist(host: Text, field: Text)
   | plunge(field: Text, host: Text)
   | nest(members: List<Text>, host: Text)
+  | wrap(field: Text, blank: Blank)
+
+// How the old shape says that a wrapped field has no value.
+pub type Blank = null | missing
 
 // A forward translation goes from the old shape to the new one.
 pub type Direction = forward | backward
@@ -17,6 +21,8 @@ pub type Direction = forward | backward
 pub table Problem | message: Str {
   name_taken      | "a step uses this name for something else"
   not_an_object   | "it has to be an object"
+  not_a_list      | "it has to be a list"
+  would_erase     | "clearing it in this way would erase the rest of its list"
 }
 
 // Why an object doesn't have the shape that a rule describes. The location starts at the object.
@@ -26,7 +32,7 @@ pub data Flaw { location: Location, problem: Problem }
 internal fn Rule.names(self) -> List<Text> {
   match self {
     :rename(old_name, new_name) => [old_name, new_name]
-    :add(field, _) => [field]
+    :add(field, _) | :wrap(field, _) => [field]
     :hoist(host, field) | :plunge(field, host) => [host, field]
     :nest(members, host) => members + [host]
   }
@@ -49,6 +55,12 @@ internal fn Rule.to_old(self, take fields: Fields) -> Fields fails Flaw {
         check_vacant(fields, member)
         write(edit fields, member, inner.get(member))
       }
+    }
+    :wrap(field, blank) => match fields.get(field) {
+      none | :null => {}
+      :list([] | [:null, ..]) => write(edit fields, field, blank.value())
+      :list([first, ..]) => fields[field] = first
+      else => fail Flaw { location: [:field(field)], problem: :not_a_list }
     }
   }
 
@@ -84,9 +96,35 @@ internal fn Rule.to_new(self, take fields: Fields, prior: Fields?) -> Fields fai
       for member in members { write(edit inner, member, fields.swap_remove(member)) }
       fields[host] = Value.of_fields(inner)
     }
+    :wrap(field, blank) => wrap_field(edit fields, field, blank, later_items(prior, field))
   }
 
   fields
+}
+
+fn Blank.value(self) -> Value? {
+  if self is :null { Value.null } else { none }
+}
+
+// Puts a field's value at the front of a list, ahead of the later items that the list already had.
+fn wrap_field(edit fields: Fields, field: Text, blank: Blank, later: [Value]) fails Flaw {
+  match (fields.get(field), blank) {
+    (:null, :null) | (none, :missing) => {
+      // The null keeps the next item from becoming the old side's value.
+      fields[field] = Value.of_items(if later.is_empty() { [] } else { [Value.null] + later })
+    }
+
+    // No list looks like this to the old side, so there would be nowhere for the later items.
+    (:null | none, _) => if not later.is_empty() {
+      fail Flaw { location: [:field(field)], problem: :would_erase }
+    }
+    (some(first), _) => fields[field] = Value.of_items([first] + later)
+  }
+}
+
+fn later_items(prior: Fields?, field: Text) -> List<Value> {
+  known = prior else return []
+  if known.get(field) is :list(items) and items.size > 1 { copy items[1..] } else { [] }
 }
 
 // Where an edit inside an object lands in the other shape.
@@ -126,6 +164,13 @@ internal fn Rule.route(self, direction: Direction, location: [Segment], newer: F
     (:nest(_, host), :forward) if name != host => :to(under(host, location))
     (:nest(members, host), :backward) if name == host and not rest.is_empty() => {
       if members.any(member => is_in(rest, member)) { :to(rest) } else { :hidden }
+    }
+    (:wrap(field, _), :forward) if not rest.is_empty() =>
+      :to(under(field, [Segment.item(0)] + rest))
+    (:wrap(field, _), :backward) => match rest {
+      [:item(0), _, ..] => :to(under(field, rest[1..]))
+      [:item(index), ..] if index > 0 => :hidden
+      else => :recompute
     }
     else => :recompute
   }

@@ -56,6 +56,12 @@ fn view_object(rule: Rule, newer: Map<Text, Value>) -> Map<Text, Value> {
         if members.has(name) { older[name] = value }
       }
     }
+    :wrap(field, blank) => if newer.get(field) is :list(items) {
+      older[field] = items.first() else :null
+      if older[field] is :null and blank is :missing { _ = older.swap_remove(field) }
+    } else if newer.get(field) is not none | :null {
+      fail DoesNotFit {}
+    }
   }
 
   older

@@ -1,6 +1,6 @@
 // Checks the rules in NOTES.md after every edit of long random sessions, through random lenses.
 
-import lenses { Edit, Lens, Location, Value, apply, get }
+import lenses { Edit, Lens, Location, Misfit, Value, apply, get }
 import ./devices { Devices }
 import ./model { model_view }
 import ./sessions { Author, locations }
@@ -42,9 +42,11 @@ fn play_old_side(edit devices: Devices, change: Edit) {
     else => none
   }
 
-  _ = devices.edit_old(change) catch _ {
-    // Only a move brings hidden data to a place where it may not fit.
-    if change is not :move(_, _) and edited(devices.older, change) is some(after) {
+  _ = devices.edit_old(change) catch e {
+    // Hidden data is only in the way if a move takes it where it doesn't fit, or it would be
+    // erased.
+    is_excused = change is :move(_, _) or e is Misfit(Misfit { problem: :would_erase, .. })
+    if not is_excused and edited(devices.older, change) is some(after) {
       expect devices.lens.upgrade(after) fails _
     }
 

@@ -44,12 +44,14 @@ fn Author.selector(edit self, segment: Segment) -> Selector {
 fn Author.rule(edit self, present: [Text]) -> Rule {
   field = pick(edit @rng, present)
   fresh = pick(edit @rng, new_names + names)
-  match @rng.below(7) {
+  match @rng.below(9) {
     0 => :rename(field, fresh)
     1 => :add(fresh, none)
     2 => :add(fresh, any_value(edit @rng, 1))
     3 | 4 => :hoist(field, fresh)
     5 => :plunge(field, pick(edit @rng, present))
+    6 => :wrap(field, :null)
+    7 => :wrap(field, :missing)
     else => :nest([field, pick(edit @rng, present)].first_items(1 + @rng.below(2)), fresh)
   }
 }

@@ -1,6 +1,6 @@
 // What each step does to a whole document.
 
-import lenses { BadStep, Lens, Misfit, Step, Value, add, at, hoist, nest, plunge, rename }
+import lenses { BadStep, Lens, Misfit, Step, Value, add, at, hoist, nest, plunge, rename, wrap }
 
 // Checks both directions.
 fn expect_shapes(step: Step, older: Str, newer: Str) {
@@ -55,6 +55,24 @@ test "nest" {
   expect old_view(step, `{"address":{"city":1,"floor":2}}`) == `{"city":1}`
   expect old_view(step, each(`{}`, `{"address":null}`)) == `{}`
   expect Lens.new([nest(["a"], "a")]) fails BadStep { reason: :repeated_name, .. }
+}
+
+test "wrap" {
+  step = wrap("tag", blank: :null)
+  expect_shapes(step, `{"tag":"a"}`, `{"tag":["a"]}`)
+  expect_shapes(step, `{"tag":[]}`, `{"tag":[[]]}`)
+  expect_shapes(step, `{"tag":null}`, `{"tag":[]}`)
+  expect_shapes(step, `{}`, `{}`)
+  expect old_view(step, `{"tag":["a","b"]}`) == `{"tag":"a"}`
+  expect old_view(step, each(`{"tag":[null,"b"]}`, `{"tag":null}`)) == `{"tag":null}`
+  expect old_view(step, `{"tag":"a"}`) fails Misfit { problem: :not_a_list, .. }
+}
+
+test "wrap, where the old shape leaves a blank field out" {
+  step = wrap("tag", blank: :missing)
+  expect_shapes(step, `{}`, `{"tag":[]}`)
+  expect_shapes(step, `{"tag":null}`, `{"tag":null}`)
+  expect old_view(step, `{"tag":[null,"b"]}`) == `{}`
 }
 
 test "a step applies to the objects that its scope leads to, and to nothing else" {

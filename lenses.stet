@@ -42,6 +42,7 @@ pub type Step = steps.Step
 pub type Selector = steps.Selector
 pub type Rule = rules.Rule
 pub type Blank = rules.Blank
+pub type Pair = rules.Pair
 pub type BadStep = steps.BadStep
 pub type Reason = steps.Reason
 pub type Misfit = steps.Misfit
@@ -68,3 +69,9 @@ pub fn nest(members: [Str], host: Str) -> Step {
 // the old program clears the value. Clearing it the other way is refused while there are more
 // items.
 pub fn wrap(field: Str, blank: Blank) -> Step { Step { rule: :wrap(field, blank) } }
+
+// Replaces a field's values, by a list of (old, new) pairs that covers all of them. Several new
+// values may look the same to the old side, and then writing that one gives the first of them.
+pub fn convert(field: Str, pairs: [(Value, Value)]) -> Step {
+  Step { rule: :convert(field, pairs.map(((older, newer)) => Pair { older, newer })) }
+}

@@ -11,6 +11,10 @@ pub type Rule =
   | plunge(field: Text, host: Text)
   | nest(members: List<Text>, host: Text)
   | wrap(field: Text, blank: Blank)
+  | convert(field: Text, pairs: List<Pair>)
+
+// An old value and a new one that mean the same. Neither is a list or an object.
+pub data Pair { older: Value, newer: Value }
 
 // How the old shape says that a wrapped field has no value.
 pub type Blank = null | missing
@@ -23,6 +27,7 @@ pub table Problem | message: Str {
   not_an_object   | "it has to be an object"
   not_a_list      | "it has to be a list"
   would_erase     | "clearing it in this way would erase the rest of its list"
+  unlisted_value  | "its value isn't one that the step lists"
 }
 
 // Why an object doesn't have the shape that a rule describes. The location starts at the object.
@@ -32,7 +37,7 @@ pub data Flaw { location: Location, problem: Problem }
 internal fn Rule.names(self) -> List<Text> {
   match self {
     :rename(old_name, new_name) => [old_name, new_name]
-    :add(field, _) | :wrap(field, _) => [field]
+    :add(field, _) | :wrap(field, _) | :convert(field, _) => [field]
     :hoist(host, field) | :plunge(field, host) => [host, field]
     :nest(members, host) => members + [host]
   }
@@ -61,6 +66,10 @@ internal fn Rule.to_old(self, take fields: Fields) -> Fields fails Flaw {
       :list([] | [:null, ..]) => write(edit fields, field, blank.value())
       :list([first, ..]) => fields[field] = first
       else => fail Flaw { location: [:field(field)], problem: :not_a_list }
+    }
+    :convert(field, pairs) => if fields.get(field) is some(value) {
+      pair = pairs.first_where(pair => pair.newer == value) else fail unlisted(field)
+      fields[field] = pair.older
     }
   }
 
@@ -97,6 +106,10 @@ internal fn Rule.to_new(self, take fields: Fields, prior: Fields?) -> Fields fai
       fields[host] = Value.of_fields(inner)
     }
     :wrap(field, blank) => wrap_field(edit fields, field, blank, later_items(prior, field))
+    :convert(field, pairs) => if fields.get(field) is some(value) {
+      pair = pairs.first_where(pair => pair.older == value) else fail unlisted(field)
+      fields[field] = pair.newer
+    }
   }
 
   fields
@@ -223,6 +236,9 @@ fn check_has_object(fields: Fields, host: Text) fails Flaw {
 }
 
 fn lacks_object(fields: Fields, host: Text) -> Bool { fields.get(host) is not :object(_) }
+
+// A value that passed through unconverted could be one that the other program can't read.
+fn unlisted(field: Text) -> Flaw { Flaw { location: [:field(field)], problem: :unlisted_value } }
 
 // A field that's in the way would be overwritten, or mistaken for the one that belongs there.
 fn check_vacant(fields: Fields, name: Text) fails Flaw {

@@ -31,8 +31,10 @@ fn parse_selector(part: Str) -> Selector {
 // The step at this index could never be reversed.
 pub data BadStep { step: Size, reason: Reason }
 
-pub table Reason | message: Str {
-  repeated_name  | "it uses one name for two things"
+pub table Reason  | message: Str {
+  repeated_name   | "it uses one name for two things"
+  repeated_value  | "it gives one new value two meanings"
+  container_value | "it converts a list or an object"
 }
 
 pub BadStep is Shown {
@@ -63,7 +65,18 @@ pub fn Lens.new(take steps: List<Step>, id_field: Str = "id") -> Lens fails BadS
 
 fn reason_to_refuse(rule: Rule) -> Reason? {
   names = rule.names()
-  if Set.of(names).size < names.size { :repeated_name } else { none }
+  if Set.of(names).size < names.size { return :repeated_name }
+
+  :convert(_, pairs) = rule else return none
+  if pairs.any(pair => pair.older.is_container() or pair.newer.is_container()) {
+    return :container_value
+  }
+
+  if Set.of(pairs.map(pair => pair.newer.json())).size < pairs.size {
+    :repeated_value
+  } else {
+    none
+  }
 }
 
 // Returns a new document as a program on the old version sees it.

@@ -62,6 +62,10 @@ fn view_object(rule: Rule, newer: Map<Text, Value>) -> Map<Text, Value> {
     } else if newer.get(field) is not none | :null {
       fail DoesNotFit {}
     }
+    :convert(field, pairs) => if newer.has(field) {
+      [pair] = pairs.filter(pair => pair.newer == newer[field]) else fail DoesNotFit {}
+      older[field] = pair.older
+    }
   }
 
   older

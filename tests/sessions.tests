@@ -1,6 +1,6 @@
 // Makes up lenses and edits. They're drawn from the document at hand, so that most of them fit it.
 
-import lenses { Edit, Lens, Location, Rule, Segment, Selector, Step, Value, apply, get }
+import lenses { Edit, Lens, Location, Pair, Rule, Segment, Selector, Step, Value, apply, get }
 import random { Rng }
 import ../core/generators { any_object, any_scalar, any_value, names, pick }
 
@@ -44,7 +44,7 @@ fn Author.selector(edit self, segment: Segment) -> Selector {
 fn Author.rule(edit self, present: [Text]) -> Rule {
   field = pick(edit @rng, present)
   fresh = pick(edit @rng, new_names + names)
-  match @rng.below(9) {
+  match @rng.below(10) {
     0 => :rename(field, fresh)
     1 => :add(fresh, none)
     2 => :add(fresh, any_value(edit @rng, 1))
@@ -52,6 +52,13 @@ fn Author.rule(edit self, present: [Text]) -> Rule {
     5 => :plunge(field, pick(edit @rng, present))
     6 => :wrap(field, :null)
     7 => :wrap(field, :missing)
+    8 => :convert(field, [
+      Pair { older: :null, newer: :null },
+      Pair { older: :text("x"), newer: :text("y") },
+      Pair { older: :text("y"), newer: Value.of_int(1) },
+      Pair { older: Value.of_int(1), newer: :bool(true) },
+      Pair { older: :text("y"), newer: :text("x") },
+    ])
     else => :nest([field, pick(edit @rng, present)].first_items(1 + @rng.below(2)), fresh)
   }
 }

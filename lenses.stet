@@ -4,12 +4,16 @@
 pub module
 
 import ./core/edits
+import ./core/memory
+import ./core/recovery
 import ./core/rules
 import ./core/steps
 import ./core/translator
 import ./core/values
 
 pub type Translator = translator.Translator
+pub type Removal = memory.Removal
+pub type Piece = recovery.Piece
 
 // Documents and edits
 

@@ -3,6 +3,7 @@
 import ./crossing { Crossing }
 import ./diffs { narrow }
 import ./edits { BadLocation, Edit, apply, get }
+import ./recovery { Exchange, Piece }
 import ./rules { Direction }
 import ./steps { Lens, Misfit }
 import ./values { Value }
@@ -30,28 +31,42 @@ pub fn Chain.oldest(self) -> read Value { @shapes[0] }
 
 pub fn Chain.newest(self) -> read Value { @shapes[@lens.steps.size] }
 
-// Applies an edit at one end, and returns the edits that it became at the other. A forward edit has
-// to have been narrowed. After a failure, the shapes disagree until they're rolled back.
-pub fn Chain.send(edit self, direction: Direction, change: Edit) -> List<Edit>
+// One edit's journey from one end of the chain to the other.
+pub data Trip {
+  direction: Direction,
+  // This is only used going forward, since the new side can see all that it deletes.
+  exchange: Exchange = Exchange {},
+  // What the edit has become at the far end.
+  arrived: List<Edit> = [],
+}
+
+// Applies an edit at one end, and carries it to the other. A forward edit has to have been
+// narrowed. If it fails, nothing has changed.
+pub fn Chain.send(edit self, direction: Direction, change: Edit, offered: [Piece] = []) -> Trip
     fails BadLocation | Misfit {
+  var trip = Trip { direction, exchange: Exchange { offered } }
   start = if direction is :forward { 0 } else { @lens.steps.size }
   if change is :move(origin, destination) and origin == destination {
     @record(start, change)  // This only checks the location.
-    return []
+    return trip
   }
 
-  var arrived = List<Edit>()
-  @pass(direction, start, change, edit arrived)
-  arrived
+  mark = @journal.size
+  @pass(edit trip, start, change) catch e {
+    @roll_back_to(mark)
+    fail e
+  }
+
+  trip
 }
 
-fn Chain.pass(edit self, direction: Direction, shape: Size, change: Edit, edit arrived: List<Edit>)
-    fails BadLocation | Misfit {
-  next = if direction is :forward { shape + 1 } else { shape - 1 }
+// Applies an edit to one shape, and passes on what it becomes in the next.
+fn Chain.pass(edit self, edit trip: Trip, shape: Size, change: Edit) fails BadLocation | Misfit {
+  next = if trip.direction is :forward { shape + 1 } else { shape - 1 }
   if not 0 <= next < @shapes.size {
-    for small in narrow(@shapes[shape], change, @lens.id_field) {
-      @record(shape, small)
-      arrived.push(small)
+    for part in narrow(@shapes[shape], change, @lens.id_field) {
+      @record(shape, part)
+      trip.arrived.push(part)
     }
 
     return
@@ -60,8 +75,8 @@ fn Chain.pass(edit self, direction: Direction, shape: Size, change: Edit, edit a
   translated = if change is :move(origin, destination) {
     whole = @crossing(shape, next).translate_move(origin, destination) else {
       value = copy get(@shapes[shape], origin) else fail BadLocation { location: origin }
-      @pass(direction, shape, :remove(origin), edit arrived)
-      return @pass(direction, shape, :insert(destination, value), edit arrived)
+      @pass(edit trip, shape, :remove(origin))
+      return @pass(edit trip, shape, :insert(destination, value))
     }
 
     @record(shape, change)
@@ -71,7 +86,14 @@ fn Chain.pass(edit self, direction: Direction, shape: Size, change: Edit, edit a
     @crossing(shape, next).translate(change)
   }
 
-  for onward in translated { @pass(direction, next, onward, edit arrived) }
+  for crossed in take translated {
+    onward = match trip.direction {
+      :forward => trip.exchange.handle(@lens, shape, @shapes[next], crossed)
+      :backward => crossed
+    }
+
+    @pass(edit trip, next, onward)
+  }
 }
 
 fn Chain.crossing(self, source: Size, target: Size) -> Crossing {
@@ -88,15 +110,16 @@ fn Chain.record(edit self, shape: Size, change: Edit) fails BadLocation {
   @journal.push(Undo { shape, change: apply(edit @shapes[shape], change) })
 }
 
-// A point that `roll_back` can return to, until the next commit.
-pub fn Chain.mark(self) -> Size { @journal.size }
+// Makes the edits that have been sent so far final.
+pub fn Chain.commit(edit self) { @journal.clear() }
 
-pub fn Chain.roll_back(edit self, mark: Size) {
+// Undoes every edit since the last commit.
+pub fn Chain.roll_back(edit self) { @roll_back_to(0) }
+
+fn Chain.roll_back_to(edit self, mark: Size) {
   for undo in reverse @journal.split_off(mark) {
     _ = apply(edit @shapes[undo.shape], undo.change) catch _ {
       panic("an edit's inverse always applies")
     }
   }
 }
-
-pub fn Chain.commit(edit self) { @journal.clear() }

@@ -1,7 +1,7 @@
 // Translates one edit across one step.
 
 import ./diffs { diff }
-import ./edits { Edit, Location, Segment, get, parent_of }
+import ./edits { Edit, Location, Segment, before_removal, get }
 import ./rules { Direction }
 import ./steps { Lens, Misfit }
 import ./values { Fields, Value }
@@ -30,10 +30,7 @@ type Effect =
 fn Crossing.effect_at(self, location: [Segment], removed: [Segment] = []) -> Effect {
   step = @lens.steps[@step]
   depth = step.scope.size
-  for index in 0..min(depth, location.size) {
-    if not step.scope[index].matches(location[index]) { return :unchanged(location) }
-  }
-
+  if not step.agrees_with(location) { return :unchanged(location) }
   if location.size <= depth { return :reshaped }
 
   // If there's no object there, the rule doesn't apply.
@@ -46,17 +43,6 @@ fn Crossing.effect_at(self, location: [Segment], removed: [Segment] = []) -> Eff
     :hidden => :hidden
     :recompute => :recomputed(location[..depth])
   }
-}
-
-// Returns where a value was before the removal of an item shifted it.
-fn before_removal(take location: Location, removed: [Segment]) -> Location {
-  :item(gone) = removed.last() else return location
-  list = parent_of(removed)
-  if location.get(list.size) is :item(index) and index >= gone and location[..list.size] == list {
-    location[list.size] = :item(index + 1)
-  }
-
-  location
 }
 
 // Translates an edit that has been applied to the source, and not yet to the target.

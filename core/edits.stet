@@ -127,6 +127,17 @@ pub fn parent_of(location: [Segment]) -> [Segment] {
   location[..location.size - 1]
 }
 
+// Returns where a value was before the removal of an item shifted it.
+pub fn before_removal(take location: Location, removed: [Segment]) -> Location {
+  :item(gone) = removed.last() else return location
+  list = parent_of(removed)
+  if location.get(list.size) is :item(index) and index >= gone and location[..list.size] == list {
+    location[list.size] = :item(index + 1)
+  }
+
+  location
+}
+
 // Calls `change` on the value at a location, or returns none if there isn't one.
 fn change_at<R: Owned>(
   edit value: Value,

@@ -1,11 +1,9 @@
 // Remembers hidden data that left the document because the old side deleted what held it. It's
 // arranged like the old document, so that it can follow a list's items as they shift.
 
-import ./edits { Location, Segment, parent_of }
+import ./edits { Edit, Location, Segment, parent_of }
+import ./recovery { Piece }
 import ./values { Value }
-
-// A value that was taken out of the new document, and where it was.
-pub data Piece { location: Location, value: Value }
 
 // What the old side deleted, as it saw it, and the parts of it in which data was hidden.
 pub data Removal {
@@ -62,7 +60,29 @@ pub fn Memory.attach(edit self, location: [Segment], take inside: List<Removal>)
   }
 }
 
+// Follows an edit that came from the new side, which can see all that it's deleting.
+pub fn Memory.follow(edit self, change: Edit) {
+  match change {
+    :set(location, _) => @reset_inside(location, [])
+    :insert(location, _) => @attach(location, [])
+    :remove(location) => _ = @detach(location)
+    :move(origin, destination) => @attach(destination, @detach(origin))
+  }
+}
+
+pub fn Memory.copy_inside(edit self, location: [Segment]) -> List<Removal> {
+  @top.change_at(anchored(location), (edit node) => node.list([]))
+}
+
+pub fn Memory.reset_inside(edit self, location: [Segment], take inside: List<Removal>) {
+  _ = @detach(location)
+  @attach(location, inside)
+}
+
+// Remembers a removal, unless nothing was hidden in it.
 pub fn Memory.keep(edit self, take removal: Removal) {
+  if removal.hidden.is_empty() and removal.inside.is_empty() { return }
+
   Removal { location, value, hidden, inside } = take removal
   @at_parent(location, (edit parent, last) => {
     parent.removed.get_or_insert(tag_of(last, value), [])
@@ -78,7 +98,8 @@ pub fn Memory.recall(edit self, location: [Segment], value: Value) -> Removal? {
     edit entries = try parent.removed.get(tag)
     entry = try entries.pop()
     if entries.is_empty() { parent.removed.swap_remove(tag) }
-    some(Removal { location, value, hidden: entry.hidden, inside: entry.inside })
+    was_at = if location.is_empty() { [] } else { parent_of(location) + [entry.last] }
+    some(Removal { location: was_at, value, hidden: entry.hidden, inside: entry.inside })
   })
 }
 

@@ -1,7 +1,7 @@
 import ./edits { at }
 
 fn removal(path: Str, source: Str, secret: Str = "") -> Removal {
-  hidden = [Piece { location: at(path), value: :text(secret) }]
+  hidden = [Piece { step: 0, location: at(path), value: :text(secret) }]
   Removal { location: at(path), value: Value.parse(source), hidden, inside: [] }
 }
 

@@ -7,7 +7,7 @@ import ./values { Fields, Value }
 // Chooses some of a value's children: the fields with these names, or all of its items or fields.
 pub type Selector = fields(List<Text>) | every_child
 
-internal fn Selector.matches(self, segment: Segment) -> Bool {
+fn Selector.matches(self, segment: Segment) -> Bool {
   match self {
     :fields(names) => segment is :field(name) and names.has(name)
     :every_child => true
@@ -22,6 +22,20 @@ pub data Step { rule: Rule, scope: List<Selector> = [] }
 pub fn Step.inside(self, pattern: Str) -> Step {
   if pattern.is_empty() { return self }
   Step { ..self, scope: pattern.split('/').map(part => parse_selector(part)) + @scope }
+}
+
+// Whether the scope leads to a location or through it, so that the step may reshape what's there.
+internal fn Step.reaches(self, location: [Segment]) -> Bool {
+  location.size <= @scope.size and @agrees_with(location)
+}
+
+// Whether a location follows the scope for as long as both go on.
+internal fn Step.agrees_with(self, location: [Segment]) -> Bool {
+  for index in 0..min(@scope.size, location.size) {
+    if not @scope[index].matches(location[index]) { return false }
+  }
+
+  true
 }
 
 fn parse_selector(part: Str) -> Selector {

@@ -1,13 +1,15 @@
 // Keeps one document in step between programs on an old and a new version.
 
-import ./chain { Chain }
+import ./chain { Chain, Trip }
 import ./diffs { narrow }
-import ./edits { BadLocation, Edit, Location, get, parent_of }
+import ./edits { BadLocation, Edit, Location, before_removal, get, parent_of }
+import ./memory { Memory, Removal }
+import ./recovery { Piece }
 import ./steps { Lens, Misfit }
 import ./values { Value }
 
 // It has to be given every edit that either side makes, in the order that both apply them.
-pub type Translator { chain: Chain }
+pub type Translator { chain: Chain, memory: Memory = Memory.new() }
 
 pub fn Translator.from_new(take lens: Lens, take document: Value) -> Translator fails Misfit {
   Translator { chain: Chain.new(lens, document) }
@@ -23,13 +25,29 @@ pub fn Translator.old_document(self) -> Value { @chain.oldest() }
 
 pub fn Translator.new_document(self) -> Value { @chain.newest() }
 
+// Lists what the old side has deleted that had hidden data in it. Each gets that data back if it's
+// put back unchanged in the same field or list.
+pub fn Translator.removals(self) -> List<Removal> { @memory.list() }
+
+// Lets go of that data for good, as an application might when it clears its undo history.
+pub fn Translator.forget_removals(edit self) { @memory = Memory.new() }
+
 // Takes an edit that the old side made, and returns those that the new side should apply, in order.
 // If it fails, nothing has changed.
 pub fn Translator.forward(edit self, change: Edit) -> List<Edit> fails BadLocation | Misfit {
+  parts = narrow(@chain.oldest(), change, @chain.lens.id_field)
+
+  // One part may be refused after others have changed what's remembered about the value.
+  var backup: (Location, List<Removal>)? = none
+  if change is :set(location, _) and parts.size > 1 {
+    backup = (location, @memory.copy_inside(location))
+  }
+
   var translated = List<Edit>()
-  for small in narrow(@chain.oldest(), change, @chain.lens.id_field) {
-    translated.append(@chain.send(:forward, small) catch e {
-      @chain.roll_back(0)
+  for part in parts {
+    translated.append(@forward_part(part) catch e {
+      @chain.roll_back()
+      if backup is some((location, inside)) { @memory.reset_inside(location, inside) }
       fail e
     })
   }
@@ -38,15 +56,77 @@ pub fn Translator.forward(edit self, change: Edit) -> List<Edit> fails BadLocati
   translated
 }
 
-// Takes an edit that the new side made, and returns those that the old side should apply, in order.
-// There are none if the old view is the same as it was. If it fails, nothing has changed.
-pub fn Translator.backward(edit self, change: Edit) -> List<Edit> fails BadLocation | Misfit {
-  translated = @chain.send(:backward, change) catch e {
-    @chain.roll_back(0)
+// Translates a narrowed edit. Like any edit, it may take one value out of the old document, and it
+// may put one in. If it fails, nothing has changed.
+fn Translator.forward_part(edit self, change: Edit) -> List<Edit> fails BadLocation | Misfit {
+  departure = departure_of(@chain.oldest(), change)
+  arrival = arrival_of(@chain.oldest(), change)
+  recalled = @recall(change, arrival)
+  trip = @send_with(change, recalled?.hidden else []) catch e {
+    if recalled is some(removal) { @memory.keep(removal) }
     fail e
   }
 
+  // What's remembered about the insides of the value that arrives.
+  var carried = copy recalled?.inside else []
+  if departure is some((location, value)) {
+    var inside = @memory.detach(location)
+    if change is :move(_, _) { carried.append(replace(edit inside, [])) }
+    @memory.keep(Removal { location, value, hidden: trip.exchange.displaced, inside })
+  }
+
+  if arrival is some((location, value)) {
+    @memory.attach(location, carried)
+
+    // A piece that found no place this time isn't thrown away.
+    @memory.keep(Removal { location, value, hidden: trip.exchange.offered, inside: [] })
+  }
+
+  take trip.arrived
+}
+
+// Takes out what's remembered about a value that's being put back where it was once removed.
+fn Translator.recall(edit self, change: Edit, arrival: (Location, Value)?) -> Removal? {
+  (location, value) = try arrival
+  if change is :move(origin, _) {
+    return @memory.recall(before_removal(location, origin), value)
+  }
+
+  @memory.recall(location, value)
+}
+
+// Hidden data may no longer fit, if what held it has moved. That's no reason to refuse the edit.
+fn Translator.send_with(edit self, change: Edit, pieces: [Piece]) -> Trip
+    fails BadLocation | Misfit {
+  @chain.send(:forward, change, pieces) catch e {
+    if pieces.is_empty() { fail e }
+    var trip = @chain.send(:forward, change)
+    trip.exchange.offered = copy pieces
+    trip
+  }
+}
+
+// The value that an edit takes out of a document, and where it was.
+fn departure_of(document: Value, change: Edit) -> (Location, Value)? {
+  (:set(location, _) | :remove(location) | :move(location, _)) = change else return none
+  (location, try get(document, location))
+}
+
+// The value that an edit puts in a document, and where it goes.
+fn arrival_of(document: Value, change: Edit) -> (Location, Value)? {
+  match change {
+    :set(location, value) | :insert(location, value) => (location, value)
+    :move(origin, destination) => (destination, try get(document, origin))
+    :remove(_) => none
+  }
+}
+
+// Takes an edit that the new side made, and returns those that the old side should apply, in order.
+// There are none if the old view is the same as it was. If it fails, nothing has changed.
+pub fn Translator.backward(edit self, change: Edit) -> List<Edit> fails BadLocation | Misfit {
+  translated = @chain.send(:backward, change).arrived
   @chain.commit()
+  for part in translated { @memory.follow(part) }
   if translated is [:move(origin, destination)]
       and are_alike(@chain.oldest(), origin, destination) {
     return []

@@ -1,6 +1,6 @@
 // Checks the rules in NOTES.md after every edit of long random sessions, through random lenses.
 
-import lenses { Edit, Lens, Location, Misfit, Value, apply, get }
+import lenses { Edit, Lens, Location, Misfit, Removal, Value, apply, get }
 import ./devices { Devices }
 import ./model { model_view }
 import ./sessions { Author, locations }
@@ -42,6 +42,7 @@ fn play_old_side(edit devices: Devices, change: Edit) {
     else => none
   }
 
+  removals_before = devices.translator.removals()
   _ = devices.edit_old(change) catch e {
     // Hidden data is only in the way if a move takes it where it doesn't fit, or it would be
     // erased.
@@ -50,6 +51,8 @@ fn play_old_side(edit devices: Devices, change: Edit) {
       expect devices.lens.upgrade(after) fails _
     }
 
+    removals = devices.translator.removals()
+    expect removals.size == removals_before.size and removals.all(kept => removals_before.has(kept))
     return devices.expect_in_step()
   }
 
@@ -57,6 +60,42 @@ fn play_old_side(edit devices: Devices, change: Edit) {
   if overwritten is not :list(_) | :object(_) and change is not :move(_, _) {
     expect hidden.all(secret => devices.newer.json().contains(secret.1))
   }
+
+  // Whatever was deleted, each secret is still in the document, or else it's remembered.
+  everything = devices.newer.json() + remembered(devices.translator.removals())
+  expect hidden.all(secret => everything.contains(secret.1))
+}
+
+fn remembered(removals: [Removal]) -> Text {
+  var text = ""
+  for removal in removals {
+    for piece in removal.hidden { text.add(piece.value.json()) }
+    text.add(remembered(removal.inside))
+  }
+
+  text
+}
+
+// Undoing an edit at once has to leave each secret exactly where it was.
+fn try_and_undo(devices: Devices, change: Edit) {
+  var trial = copy devices, older = copy devices.older
+  trial.translator.forget_removals()
+
+  // Which items of a rewritten list are which is a guess, and its undo may guess differently.
+  if change is :set(location, after) and get(older, location) is some(before) {
+    if (before, after) is (:list(_), :list(_)) | (:object(_), :object(_)) { return }
+  }
+
+  _ = trial.edit_old(change) catch _ { return }
+  _ = trial.edit_old(apply(edit older, change)) catch _ {
+    // A random lens may contradict itself, so that the new side makes a view that it can't upgrade.
+    expect devices.lens.upgrade(devices.older) fails _
+    return
+  }
+
+  expect trial.older == devices.older
+  expect secrets(devices.newer)
+    .all(((location, text)) => get(trial.newer, location) == Value.text(text))
 }
 
 fn secrets(document: Value) -> List<(Location, Text)> {
@@ -73,7 +112,9 @@ test "two versions edit one document" (seed: u64) {
     if author.flip() {
       play_new_side(edit devices, author.change(devices.newer, writes_secrets: true))
     } else {
-      play_old_side(edit devices, author.change(devices.older, writes_secrets: false))
+      change = author.change(devices.older, writes_secrets: false)
+      try_and_undo(devices, change)
+      play_old_side(edit devices, change)
     }
   }
 }

@@ -124,21 +124,29 @@ fn arrival_of(document: Value, change: Edit) -> (Location, Value)? {
 // Takes an edit that the new side made, and returns those that the old side should apply, in order.
 // There are none if the old view is the same as it was. If it fails, nothing has changed.
 pub fn Translator.backward(edit self, change: Edit) -> List<Edit> fails BadLocation | Misfit {
+  // A move may reorder items that look the same, or its two halves may cancel out in the old view.
+  before = if change is :move(_, _) { some(@old_document()) } else { none }
+
   translated = @chain.send(:backward, change).arrived
   @chain.commit()
   for part in translated { @memory.follow(part) }
-  if translated is [:move(origin, destination)]
-      and are_alike(@chain.oldest(), origin, destination) {
-    return []
+  if before is some(was) and have_no_effect(translated, was, @chain.oldest()) {
+    []
+  } else {
+    translated
   }
-
-  translated
 }
 
-// Whether two locations are in one list, whose items from one to the other all look the same.
-fn are_alike(document: Value, first: Location, second: Location) -> Bool {
-  (:item(one), :item(other)) = (first.last(), second.last()) else return false
-  if parent_of(first) != parent_of(second) { return false }
-  :list(items) = get(document, parent_of(first)) else return false
-  items[min(one, other)..=max(one, other)].all(item => item == items[one])
+// Whether the edits that turned `before` into `after` left it the same. It compares only the
+// containers that they touched, and looks first at the very values, which nearly always differ.
+fn have_no_effect(changes: [Edit], before: Value, after: Value) -> Bool {
+  touched: List<Location> = changes.flat_map(change => match change {
+    :set(location, _) | :insert(location, _) | :remove(location) => [location]
+    :move(origin, destination) => [origin, destination]
+  })
+
+  touched.all(location => get(before, location) == get(after, location))
+    and touched.all(location => {
+      location.is_empty() or get(before, parent_of(location)) == get(after, parent_of(location))
+    })
 }

@@ -35,6 +35,12 @@ test "edits to the later items translate to nothing" {
   expect devices.edit_new(change).is_empty()
 }
 
+test "a move whose halves cancel out in the old view translates to nothing" {
+  steps = [wrap("tag", blank: :missing), wrap("tag", blank: :missing)]
+  var devices = Devices.new(steps, `{"tag":[[null,"a"]]}`)
+  expect devices.edit_new(move("tag/0/0", "tag/0")).is_empty()
+}
+
 test "clearing the value leaves the later items in the list" {
   (step, clear) = each(
     (wrap("tag", blank: :null), set("tag", "null")),

@@ -7,6 +7,7 @@ import ./core/edits
 import ./core/memory
 import ./core/recovery
 import ./core/rules
+import ./core/saving
 import ./core/steps
 import ./core/translator
 import ./core/values
@@ -14,6 +15,7 @@ import ./core/values
 pub type Translator = translator.Translator
 pub type Removal = memory.Removal
 pub type Piece = recovery.Piece
+pub type StrayRemoval = saving.StrayRemoval
 
 // Documents and edits
 

@@ -1,9 +1,27 @@
 // Locations in a document, and the edits that can be made there.
 
+import json { Json }
 import ./values { Value }
 
 // One step down into a document.
 pub type Segment = field(Text) | item(Size)
+
+// In JSON, a name is a string and an index is a number.
+pub Segment is StandIn {
+  rejection = "must be a field's name or an index"
+
+  fn stand_in(self) -> json.Tree {
+    match self {
+      :field(name) => :text(name)
+      :item(index) => json.from_int(index)
+    }
+  }
+
+  fn from_stand_in(take tree: json.Tree) -> Segment? {
+    if tree.as_text() is some(name) { return :field(name) }
+    :item(try Size.of(try tree.as_int()))
+  }
+}
 
 // The way from the top of a document to one of its values. The whole document's is empty.
 pub type Location = List<Segment>
@@ -16,6 +34,8 @@ pub type Edit =
   | remove(Location)
   // Removes a value and then inserts it, so the second location is read after the removal.
   | move(Location, Location)
+
+pub Edit is Json
 
 // The edit names a value that isn't there, or inserts one where there's no room for it.
 pub data BadLocation { location: Location }

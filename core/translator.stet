@@ -1,10 +1,12 @@
 // Keeps one document in step between programs on an old and a new version.
 
+import json
 import ./chain { Chain, Trip }
 import ./diffs { narrow }
 import ./edits { BadLocation, Edit, Location, before_removal, get, parent_of }
 import ./memory { Memory, Removal }
 import ./recovery { Piece }
+import ./saving { Saved, StrayRemoval, check_removals }
 import ./steps { Lens, Misfit }
 import ./values { Value }
 
@@ -19,6 +21,21 @@ pub fn Translator.from_new(take lens: Lens, take document: Value) -> Translator 
 pub fn Translator.from_old(take lens: Lens, take document: Value) -> Translator fails Misfit {
   upgraded = lens.upgrade(document)
   Translator.from_new(lens, upgraded)
+}
+
+// Carries on from what `save` returned. The lens has to be the same.
+pub fn Translator.load(take lens: Lens, source: Str) -> Translator
+    fails json.Error | Misfit | StrayRemoval {
+  saved = json.decode_saved<Saved>(source)
+  var translator = Translator.from_new(lens, saved.document)
+  check_removals(translator.chain.oldest(), saved.removals)
+  for removal in saved.removals { translator.memory.keep(removal) }
+  translator
+}
+
+// Returns the new document and the removals, as JSON.
+pub fn Translator.save(self) -> Text fails TooDeep {
+  json.encode_deep(Saved { document: @chain.newest(), removals: @removals() })
 }
 
 pub fn Translator.old_document(self) -> Value { @chain.oldest() }

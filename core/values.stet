@@ -20,7 +20,12 @@ pub fn Value.of_items(take items: List<Value>) -> Value { :list(Frozen.of(items)
 
 pub fn Value.of_fields(take fields: Fields) -> Value { :object(Frozen.of(fields)) }
 
-pub fn Value.parse(source: Str) -> Value fails json.Error { from_tree(json.parse(source).tree()) }
+// This is the most that the JSON reader allows. Edits can make a document deeper than its default.
+const deepest = 10_000
+
+pub fn Value.parse(source: Str) -> Value fails json.Error {
+  from_tree(json.parse_with(source, json.Options { max_depth: deepest }).tree())
+}
 
 // Fields are written in order of name, so equal values have the same text.
 pub fn Value.json(self) -> Text { to_tree(self).json() }
@@ -31,9 +36,16 @@ pub Value is Shown {
   fn text(self) -> Text { @json() }
 }
 
+// With a json.Tree in its place, a value more than 100 levels deep would be written and not read
+// back.
 pub Value is StandIn {
-  fn stand_in(self) -> json.Tree { to_tree(self) }
-  fn from_stand_in(take tree: json.Tree) -> Value? { from_tree(tree) }
+  fn stand_in(self) -> json.RawJson {
+    json.RawJson.read_json(@json()) else panic("a value is always written as valid JSON")
+  }
+
+  fn from_stand_in(take raw: json.RawJson) -> Value? {
+    some(Value.parse(raw.text())) catch _ { none }
+  }
 }
 
 fn from_tree(tree: json.Tree) -> Value {

@@ -20,3 +20,10 @@ test "any value reads back from its JSON" (sample: Sample) {
   expect Value.parse(value.json()) == value
   expect json.decode<Value>(json.encode(value)) == value
 }
+
+test "the deepest value that's allowed reads back, and a deeper one is refused" {
+  (open, close) = each(("[", "]"), (`{"a":`, "}"))
+  source = open.repeat(deepest) + "1" + close.repeat(deepest)
+  expect Value.parse(source).json() == source and Value.parse(source) == Value.parse(source)
+  expect Value.parse("[{source}]") fails json.Error { .. }
+}

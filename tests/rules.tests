@@ -1,6 +1,6 @@
 // Checks the rules in NOTES.md after every edit of long random sessions, through random lenses.
 
-import lenses { Edit, Lens, Location, Misfit, Removal, Value, apply, get }
+import lenses { Edit, Lens, Location, Misfit, Removal, Translator, Value, apply, get }
 import ./devices { Devices }
 import ./model { model_view }
 import ./sessions { Author, locations }
@@ -51,8 +51,7 @@ fn play_old_side(edit devices: Devices, change: Edit) {
       expect devices.lens.upgrade(after) fails _
     }
 
-    removals = devices.translator.removals()
-    expect removals.size == removals_before.size and removals.all(kept => removals_before.has(kept))
+    expect_removals(devices, removals_before)
     return devices.expect_in_step()
   }
 
@@ -105,10 +104,24 @@ fn secrets(document: Value) -> List<(Location, Text)> {
   })
 }
 
+fn restart(edit devices: Devices) {
+  removals = devices.translator.removals()
+  devices.translator = Translator.load(devices.lens, devices.translator.save())
+  expect_removals(devices, removals)
+  devices.expect_in_step()
+}
+
+// They may be in any order.
+fn expect_removals(devices: Devices, expected: [Removal]) {
+  removals = devices.translator.removals()
+  expect removals.size == expected.size and removals.all(kept => expected.has(kept))
+}
+
 test "two versions edit one document" (seed: u64) {
   set_time_limit(120s)
   var author = Author.new(seed), devices = start(edit author)
-  for _ in 0..60 {
+  for turn in 1..=60 {
+    if turn % 10 == 0 { restart(edit devices) }
     if author.flip() {
       play_new_side(edit devices, author.change(devices.newer, writes_secrets: true))
     } else {

@@ -75,8 +75,10 @@ fn Chain.pass(edit self, edit trip: Trip, shape: Size, change: Edit) fails BadLo
   translated = if change is :move(origin, destination) {
     whole = @crossing(shape, next).translate_move(origin, destination) else {
       value = copy get(@shapes[shape], origin) else fail BadLocation { location: origin }
-      @pass(edit trip, shape, :remove(origin))
-      return @pass(edit trip, shape, :insert(destination, value))
+
+      // allow(may-not-terminate): Each call is one shape further along, or has half of a move.
+      @pass(edit trip, shape, :remove(copy origin))
+      return @pass(edit trip, shape, :insert(copy destination, value))
     }
 
     @record(shape, change)

@@ -120,6 +120,8 @@ fn Memory.at_parent<R: Owned>(
 fn Node.change_at<R: Owned>(edit self, path: [Segment], change: fn(edit Node) -> R) -> R {
   first = path.first() else return change(edit self)
   edit child = @children.get_or_insert(first, Node {})
+
+  // allow(may-not-terminate): The path is shorter in each call.
   answer = child.change_at(path[1..], change)
   if child.children.is_empty() and child.removed.is_empty() { @children.swap_remove(first) }
   answer

@@ -56,10 +56,8 @@ internal fn Rule.to_old(self, take fields: Fields) -> Fields fails Flaw {
     :nest(members, host) => {
       inner = fields_of(fields, host)
       _ = fields.swap_remove(host)
-      for member in members {
-        check_vacant(fields, member)
-        write(edit fields, member, inner.get(member))
-      }
+      for member in members { check_vacant(fields, member) }
+      copy_members(members, inner, edit fields)
     }
     :wrap(field, blank) => match fields.get(field) {
       none | :null => {}
@@ -89,7 +87,7 @@ internal fn Rule.to_new(self, take fields: Fields, prior: Fields?) -> Fields fai
       move_out_of(edit fields, host, field)
 
       // If the old view only has a host in order to hold the field, the new side still needs none.
-      if prior is some(known) and known.has(field) and lacks_object(known, host) {
+      if prior is some(known) and known.has(field) and known.get(host) is none | :null {
         if fields.has(field) and fields_of(fields, host).is_empty() {
           write(edit fields, host, known.get(host))
         }
@@ -102,7 +100,8 @@ internal fn Rule.to_new(self, take fields: Fields, prior: Fields?) -> Fields fai
     :nest(members, host) => {
       check_vacant(fields, host)
       var inner = if prior is some(known) { fields_of(known, host) } else { Fields() }
-      for member in members { write(edit inner, member, fields.swap_remove(member)) }
+      copy_members(members, fields, edit inner)
+      fields.retain((name, _) => not members.has(name))
       fields[host] = Value.of_fields(inner)
     }
     :wrap(field, blank) => wrap_field(edit fields, field, blank, later_items(prior, field))
@@ -113,6 +112,28 @@ internal fn Rule.to_new(self, take fields: Fields, prior: Fields?) -> Fields fai
   }
 
   fields
+}
+
+// Makes the named fields of `destination` the same as those of `source`, whether or not it has
+// them.
+fn copy_members(members: [Text], source: Fields, edit destination: Fields) {
+  claim every name: Text {
+    identical(
+      destination.get(name),
+      if members.has(name) { source.get(name) } else { (old destination).get(name) },
+    )
+  }
+
+  for index, member in members {
+    invariant every name: Text {
+      identical(
+        destination.get(name),
+        if members[..index].has(name) { source.get(name) } else { (old destination).get(name) },
+      )
+    }
+
+    write(edit destination, member, source.get(member))
+  }
 }
 
 fn Blank.value(self) -> Value? {

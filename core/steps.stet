@@ -115,7 +115,7 @@ internal fn Lens.cross(
 ) -> Value fails Misfit {
   selector = @steps[step].scope.get(location.size) else {
     :object(fields) = value else return value
-    return Value.of_fields(@cross_object(step, direction, location, fields.value, none))
+    return Value.of_fields(@cross_object(step, direction, location, copy fields.value, none))
   }
 
   match value {
@@ -144,7 +144,7 @@ internal fn Lens.cross_object(
   step: Size,
   direction: Direction,
   location: [Segment],
-  fields: Fields,
+  take fields: Fields,
   prior: Fields?,
 ) -> Fields fails Misfit {
   rule = @steps[step].rule

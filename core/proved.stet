@@ -1,0 +1,145 @@
+// Laws of the rules, which hold for every object. This file is only here for its proofs.
+
+import ./rules { Blank, Pair, Rule }
+import ./values { Fields, Value }
+
+// Whatever the old side makes of an object, the data that it can't see is still there.
+
+pub proof fn add_keeps_its_field(field: Text, initial: Value?, older: Fields, prior: Fields) {
+  claim if Rule.add(field, initial).to_new(older, prior) returns newer {
+    identical(newer.get(field), prior.get(field))
+  }
+}
+
+pub proof fn nest_keeps_other_fields(
+  members: List<Text>,
+  host: Text,
+  older: Fields,
+  prior: Fields,
+  name: Text,
+) {
+  require not members.has(name)
+
+  claim if Rule.nest(members, host).to_new(older, prior) returns newer
+      and prior.get(host) is :object(was) {
+    newer.get(host) is :object(now) and identical(now.get(name), was.get(name))
+  }
+}
+
+pub proof fn wrap_keeps_later_items(field: Text, blank: Blank, older: Fields, prior: Fields) {
+  claim if Rule.wrap(field, blank).to_new(older, prior) returns newer
+      and prior.get(field) is :list(was)
+      and was.size > 1 {
+    newer.get(field) is :list(now) and now.size == was.size and identical(now[1..], was[1..])
+  }
+}
+
+pub proof fn unnamed_fields_are_left_alone(rule: Rule, fields: Fields, prior: Fields?, name: Text) {
+  require not rule.names().has(name)
+
+  claim if rule.to_new(fields, prior) returns newer { identical(newer.get(name), fields.get(name)) }
+  claim if rule.to_old(fields) returns older { identical(older.get(name), fields.get(name)) }
+}
+
+// Whatever the old side makes of an object, that's exactly what it sees afterward. Each `require`
+// is something that Lens.new checks.
+
+// An object that's directly inside may have been rebuilt, with its fields in another order.
+spec fn are_same(first: Fields, second: Fields) -> Bool {
+  every name: Text {
+    identical(first.get(name), second.get(name))
+      or (first.get(name) is :object(ours)
+        and second.get(name) is :object(theirs)
+        and every inner: Text { identical(ours.get(inner), theirs.get(inner)) })
+  }
+}
+
+pub proof fn rename_is_reversible(old_name: Text, new_name: Text, older: Fields, prior: Fields?) {
+  require old_name != new_name
+
+  spec rule = Rule.rename(old_name, new_name)
+  claim if rule.to_new(older, prior) returns newer { are_same(rule.to_old(newer), older) }
+}
+
+pub proof fn add_is_reversible(field: Text, initial: Value?, older: Fields, prior: Fields?) {
+  spec rule = Rule.add(field, initial)
+  claim if rule.to_new(older, prior) returns newer { are_same(rule.to_old(newer), older) }
+}
+
+pub proof fn hoist_is_reversible(host: Text, field: Text, older: Fields, prior: Fields?) {
+  require host != field
+
+  spec rule = Rule.hoist(host, field)
+  claim if rule.to_new(older, prior) returns newer { are_same(rule.to_old(newer), older) }
+}
+
+pub proof fn plunge_is_reversible(field: Text, host: Text, older: Fields, prior: Fields?) {
+  require host != field
+
+  spec rule = Rule.plunge(field, host)
+  claim if rule.to_new(older, prior) returns newer { are_same(rule.to_old(newer), older) }
+}
+
+pub proof fn nest_is_reversible(members: List<Text>, host: Text, older: Fields, prior: Fields?) {
+  require not members.has(host)
+
+  spec rule = Rule.nest(members, host)
+  claim if rule.to_new(older, prior) returns newer { are_same(rule.to_old(newer), older) }
+}
+
+pub proof fn wrap_is_reversible(field: Text, blank: Blank, older: Fields, prior: Fields?) {
+  spec rule = Rule.wrap(field, blank)
+  claim if rule.to_new(older, prior) returns newer { are_same(rule.to_old(newer), older) }
+}
+
+pub proof fn convert_is_reversible(field: Text, pairs: List<Pair>, older: Fields, prior: Fields?) {
+  require every pair in pairs {
+    not pair.older.is_container() and not pair.newer.is_container()
+  }
+
+  require every i, first in pairs {
+    every j, second in pairs { i == j or first.newer != second.newer }
+  }
+
+  spec rule = Rule.convert(field, pairs)
+  claim if rule.to_new(older, prior) returns newer { are_same(rule.to_old(newer), older) }
+}
+
+// A change to hidden data makes no difference to the old view.
+
+pub proof fn add_hides_its_field(field: Text, initial: Value?, before: Fields, after: Fields) {
+  require every name: Text {
+    name == field or identical(before.get(name), after.get(name))
+  }
+
+  spec rule = Rule.add(field, initial)
+  claim are_same(rule.to_old(before), rule.to_old(after))
+}
+
+pub proof fn nest_hides_other_fields(
+  members: List<Text>,
+  host: Text,
+  before: Fields,
+  after: Fields,
+) {
+  require every name: Text { name == host or identical(before.get(name), after.get(name)) }
+  require before.get(host) is :object(was)
+    and after.get(host) is :object(now)
+    and every member in members { identical(was.get(member), now.get(member)) }
+
+  spec rule = Rule.nest(members, host)
+  claim if rule.to_old(before) returns view { are_same(view, rule.to_old(after)) }
+}
+
+pub proof fn wrap_hides_later_items(field: Text, blank: Blank, before: Fields, after: Fields) {
+  require every name: Text {
+    name == field or identical(before.get(name), after.get(name))
+  }
+
+  require before.get(field) is :list(was)
+    and after.get(field) is :list(now)
+    and identical(was.first(), now.first())
+
+  spec rule = Rule.wrap(field, blank)
+  claim are_same(rule.to_old(before), rule.to_old(after))
+}

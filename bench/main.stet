@@ -1,0 +1,55 @@
+// Times each kind of edit on a board with 100,000 tasks.
+
+import lenses { Edit, Lens, Segment, Translator, Value, add, at, hoist, nest, rename, wrap }
+
+const task_count = 100_000
+
+fn task(id: Int) -> Value {
+  Value.parse("\{\"id\":{id},\"name\":\"Task {id}\",\"owner\":\"Ann\",\"details\":\{\"due\":1\}\}")
+}
+
+fn board(take tasks: List<Value>) -> Value {
+  Value.of_fields(Map.of_pairs([("tasks", Value.of_items(tasks))]))
+}
+
+fn time<E>(label: Str, runs: Int, action: fn(Int) fails E) fails E {
+  start = Clock.monotonic()
+  for run in 0..runs { action(run) }
+  Console.print("{label}: {(Clock.monotonic() - start) / runs}")
+}
+
+fn main() {
+  steps = [
+    rename("name", "title"),
+    hoist("details", "due"),
+    wrap("owner", blank: :null),
+    nest(["due"], "dates"),
+    add("priority", :text("normal")),
+  ]
+
+  lens = Lens.new(steps.map(step => step.inside("tasks/*")))
+  var tasks = List.filled_by(task_count, id => task(id))
+  var translator = Translator.from_old(lens, board([]))
+  time("open", 1, _ => { translator = Translator.from_old(lens, board(tasks)) })
+
+  time("set a field, forward", task_count, run => {
+    _ = translator.forward(:set(at("tasks/{run}/owner"), :text("Bo")))
+  })
+
+  time("set a hidden field, backward", task_count, run => {
+    _ = translator.backward(:set(at("tasks/{run}/priority"), :text("high")))
+  })
+
+  time("move a task, backward", 100, run => {
+    _ = translator.backward(:move(at("tasks/{run}"), at("tasks/50000")))
+  })
+
+  time("remove the first task", 1000, _ => { _ = translator.forward(:remove(at("tasks/0"))) })
+  time("save and load", 1, _ => { translator = Translator.load(lens, translator.save()) })
+  time("rewrite every task", 1, _ => { _ = translator.forward(:set([], board(tasks))) })
+
+  tasks.reverse()
+  time("reverse the list", 1, _ => { _ = translator.forward(:set([], board(tasks))) })
+  time("empty the list", 1, _ => { _ = translator.forward(:set([], board([]))) })
+  time("fill it again", 1, _ => { _ = translator.forward(:set([], board(tasks))) })
+}

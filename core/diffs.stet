@@ -1,13 +1,15 @@
 // Breaks a change to a whole value into the edits that touch only what differs.
 
 import ./edits { Edit, Location, Segment, get }
-import ./matching { match_items }
+import ./matching { have_different_ids, match_items }
 import ./values { Fields, Value }
 
 // Returns edits that have the same effect as `change`, and touch only what it really changes.
 pub fn narrow(document: Value, change: Edit, id_field: Str) -> List<Edit> {
   if change is :set(location, after) and get(document, location) is some(before) {
-    return diff(location, before, after, id_field)
+    // An item that takes another's place mustn't inherit its hidden data.
+    is_another = location.last() is :item(_) and have_different_ids(before, after, id_field)
+    if not is_another { return diff(location, before, after, id_field) }
   }
 
   [change]

@@ -46,6 +46,11 @@ fn identity_of(item: Value, id_field: Str) -> Identity {
   if id_of(item, id_field) is some(id) { :id(id.json()) } else { :contents(item.json()) }
 }
 
+pub fn have_different_ids(first: Value, second: Value, id_field: Str) -> Bool {
+  (some(one), some(other)) = (id_of(first, id_field), id_of(second, id_field)) else return false
+  one != other
+}
+
 fn id_of(item: Value, id_field: Str) -> read Value? {
   from item
 

@@ -53,6 +53,14 @@ test "hidden fields follow their items when the old side saves the whole documen
     == `{"done":[],"todo":[{"id":2,"title":"b"},{"id":1,"priority":"high","title":"x"}]}`
 }
 
+test "an item with another id doesn't inherit the hidden fields of the one that it replaces" {
+  var devices = board()
+  expect devices.edit_old(set("todo/0", `{"id":3,"name":"a"}`))
+    == [set("todo/0", `{"id":3,"title":"a","priority":"low"}`)]
+  expect devices.edit_old(set("todo/0", `{"id":1,"name":"a"}`))
+    == [set("todo/0", `{"id":1,"title":"a","priority":"high"}`)]
+}
+
 test "an item that moves between lists of the same shape keeps its hidden fields" {
   var devices = board()
   expect devices.edit_old(move("todo/0", "done/0")) == [move("todo/0", "done/0")]

@@ -1,6 +1,6 @@
 // The old side deletes things that have hidden data inside.
 
-import lenses { BadLocation, Misfit, add, at, hoist, nest, wrap }
+import lenses { BadLocation, Misfit, Step, add, at, hoist, nest, rename, wrap }
 import ./devices { Devices, insert, move, remove, set }
 
 const ann = `{"name":"Ann"}`
@@ -40,6 +40,20 @@ test "hidden data comes back after either side has moved what held it" {
   devices.edit_new(insert("staff/0", `{"name":"Cy"}`))
   devices.edit_old(move("staff/2", "alumni/0"))
   expect devices.edit_old(set("alumni/0/boss", ann)) == [set("alumni/0/boss", ann_in_full)]
+}
+
+test "hidden data stays remembered if its holder has moved to where it doesn't fit" {
+  steps: List<Step> = each(
+    [add("extra").inside("staff/*/boss")],
+    [add("extra").inside("*/*/boss"), rename("a", "b").inside("alumni/*/boss/extra")],
+  )
+
+  var devices =
+    Devices.new(steps, `{"staff":[{"boss":{"name":"Ann","extra":{"b":1}}}],"alumni":[]}`)
+  devices.edit_old(remove("staff/0/boss"))
+  devices.edit_old(move("staff/0", "alumni/0"))
+  expect devices.edit_old(set("alumni/0/boss", ann)) == [set("alumni/0/boss", ann)]
+  expect devices.translator.removals().map(removal => removal.location) == [at("alumni/0/boss")]
 }
 
 test "several deletions are undone in turn" {

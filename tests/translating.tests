@@ -90,3 +90,12 @@ test "an edit that's refused partway changes nothing" {
   expect devices.edit_new(remove("todo/5/priority")) fails BadLocation { .. }
   devices.expect_in_step()
 }
+
+test "a move of something that isn't there is refused" {
+  var devices = board()
+  expect devices.edit_old(move("todo/5", each("done/0", "notes/0", "todo/5"))) fails BadLocation {
+    location: at("todo/5"),
+  }
+}
+
+expect "{BadLocation { location: at("todo/5") }}" == "the edit can't be made at /todo/5"

@@ -12,3 +12,13 @@
 3. An edit that touches only hidden data translates to nothing.
 4. The steps are reversible: an old document that's upgraded looks just as it did to the old program.
 5. An edit that's refused changes nothing.
+
+## Other rules
+- Numbers are kept and compared as they're written, so `1` and `1.0` differ, in an id or a `convert` pair too.
+- JSON is written with each object's fields in order of name.
+- A step passes over anything in its scope that isn't an object, such as a null item.
+- Setting a list's item to one with another id replaces it, so the new item inherits no hidden data. Any other object that's set over an object counts as the same one, edited.
+- Overwriting or removing a converted field is an edit of a field that the old side can see, so which of several new values it had isn't remembered.
+- If the old side deleted several equal values from one place, the latest comes back first.
+- When the new side deletes something, nothing is remembered, and earlier removals from inside it are forgotten.
+- If a hoist comes before a `wrap`, deleting the host removes the wrapped field, which `blank: :null` refuses while there are later items. With the `wrap` first, the deletion is accepted and remembered.

@@ -32,6 +32,12 @@ pub fn Devices.expect_in_step(self) {
   expect @translator.old_document() == @older and @translator.new_document() == @newer
 }
 
+// Checks the new document, and how many removals are remembered.
+pub fn Devices.expect_new(self, document: Str, removals: Int) {
+  expect @newer.json() == Value.parse(document).json()
+  expect @translator.removals().size == removals
+}
+
 pub fn set(path: Str, source: Str) -> Edit { :set(at(path), Value.parse(source)) }
 
 pub fn insert(path: Str, source: Str) -> Edit { :insert(at(path), Value.parse(source)) }

@@ -1,6 +1,6 @@
 // Two devices that each keep their own copy of a document, and a translator between them.
 
-import lenses { Edit, Lens, Step, Translator, Value, apply, at }
+import lenses { Edit, Lens, Removal, Step, Translator, Value, apply, at }
 
 pub data Devices { lens: Lens, translator: Translator, older: Value, newer: Value }
 
@@ -36,6 +36,17 @@ pub fn Devices.expect_in_step(self) {
 pub fn Devices.expect_new(self, document: Str, removals: Int) {
   expect @newer.json() == Value.parse(document).json()
   expect @translator.removals().size == removals
+}
+
+// All the hidden data that some removals hold, as one text.
+pub fn remembered(removals: [Removal]) -> Text {
+  var text = ""
+  for removal in removals {
+    for piece in removal.hidden { text.add(piece.value.json()) }
+    text.add(remembered(removal.inside))
+  }
+
+  text
 }
 
 pub fn set(path: Str, source: Str) -> Edit { :set(at(path), Value.parse(source)) }

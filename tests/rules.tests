@@ -1,7 +1,7 @@
 // Checks the rules in NOTES.md after every edit of long random sessions, through random lenses.
 
 import lenses { Edit, Lens, Location, Misfit, Removal, Translator, Value, apply, get }
-import ./devices { Devices }
+import ./devices { Devices, remembered }
 import ./model { model_view }
 import ./sessions { Author, locations }
 
@@ -63,16 +63,6 @@ fn play_old_side(edit devices: Devices, change: Edit) {
   // Whatever was deleted, each secret is still in the document, or else it's remembered.
   everything = devices.newer.json() + remembered(devices.translator.removals())
   expect hidden.all(secret => everything.contains(secret.1))
-}
-
-fn remembered(removals: [Removal]) -> Text {
-  var text = ""
-  for removal in removals {
-    for piece in removal.hidden { text.add(piece.value.json()) }
-    text.add(remembered(removal.inside))
-  }
-
-  text
 }
 
 // Undoing an edit at once has to leave each secret exactly where it was.

@@ -14,15 +14,16 @@ pub fn Author.flip(edit self) -> Bool { @rng.below(2) == 0 }
 
 pub fn Author.document(edit self) -> Value { any_object(edit @rng, 4) }
 
-// Returns up to six steps that an old document fits.
-pub fn Author.steps(edit self, older: Value) -> List<Step> {
+// Returns up to six steps that an old document fits. Each applies to one of the `reach` objects
+// that are nearest the top.
+pub fn Author.steps(edit self, older: Value, reach: Int = 4) -> List<Step> {
   var steps = List<Step>(), document = older
   for _ in 0..10 {
     if steps.size == 6 { break }
     objects = locations(document).filter(location => get(document, location) is :object(_))
 
     // Steps that meet in the same few objects are the likeliest to go wrong.
-    location = objects[min(@rng.below(objects.size), @rng.below(4))]
+    location = objects[min(@rng.below(objects.size), @rng.below(reach))]
     :object(fields) = get(document, location) else panic("it was chosen as an object")
     scope = location.map(segment => @selector(segment))
     step = Step { rule: @rule(fields.keys() + [pick(edit @rng, names)]), scope }

@@ -1,0 +1,163 @@
+// Hidden data stays with the object that it was written in, whatever a save does around it.
+//
+// Each object has an id and a label of its own. The random steps may do anything to the id, but
+// they never name the label, so it tells which object is which in the new document.
+
+import lenses { Lens, Location, Segment, Selector, Step, Value, add, apply, get }
+import random { Rng }
+import ../core/generators { pick }
+import ./devices { Devices, remembered }
+import ./sessions { Author, locations }
+
+// One is added before the random steps, and the other after them.
+const note_fields: List<Text> = ["early", "late"]
+
+type Story {
+  rng: Rng,
+  serial: Int = 0,
+  // The note that was last written in each object, by its label.
+  notes: Map<Text, Value> = Map(),
+}
+
+fn Story.next_number(edit self) -> Value {
+  @serial += 1
+  Value.of_int(@serial)
+}
+
+fn Story.object(edit self, depth: Int) -> Value {
+  var fields: Map<Text, Value> = Map.of_pairs([("id", @next_number())])
+  if depth > 0 {
+    fields["a"] = Value.of_items(List.filled_by(depth - 1 + @rng.below(2), _ => @object(depth - 1)))
+    fields["b"] = @object(depth - 1)
+    fields["c"] = if @rng.below(3) == 0 { :text("y") } else { @object(0) }
+  }
+
+  Value.of_fields(fields)
+}
+
+// Gives every object in a value an id and a label that have never been used.
+fn Story.renewed(edit self, take value: Value) -> Value {
+  for location in objects_in(value) {
+    number = @next_number()
+    for name in ["id", "label"] { apply(edit value, :set(field_at(location, name), number)) }
+  }
+
+  value
+}
+
+fn Story.start(edit self, seed: u64) -> Devices {
+  var author = Author.new(seed)
+  unlabeled = @object(3)
+  reshaping = author.steps(unlabeled, reach: 1 + @rng.below(20))
+  older = @renewed(unlabeled)
+  steps = add_everywhere("early", older)
+    + reshaping
+    + add_everywhere("late", Lens.new(reshaping).upgrade(older))
+
+  Devices.new(steps, Lens.new(steps).upgrade(older).json())
+}
+
+fn add_everywhere(field: Str, document: Value) -> List<Step> {
+  deepest = objects_in(document).map(location => location.size).max() else 0
+  List.filled_by(deepest + 1, depth => {
+    Step { ..add(field), scope: List.filled(depth, Selector.every_child) }
+  })
+}
+
+fn objects_in(value: Value) -> List<Location> {
+  locations(value).filter(location => get(value, location) is :object(_))
+}
+
+fn field_at(object: Location, name: Str) -> Location { object + [Segment.field(name)] }
+
+fn labels_in(document: Value) -> List<(Location, Text)> {
+  objects_in(document).filter_map(location => {
+    (location, (try get(document, field_at(location, "label"))).json())
+  })
+}
+
+fn value_at(document: Value, location: Location) -> Value {
+  get(document, location) else panic("it was chosen from the document")
+}
+
+// The new side writes another note in every object.
+fn Story.write_notes(edit self, edit devices: Devices) {
+  var document = copy devices.newer
+  for (location, label) in labels_in(devices.newer) {
+    note = Value.text("note {@next_number()}.")
+    for name in note_fields { apply(edit document, :set(field_at(location, name), note)) }
+    @notes[label] = note
+  }
+
+  expect devices.edit_new(:set([], document)).is_empty()
+}
+
+// Makes one of the changes that an old program might make before it saves.
+fn Story.rework(edit self, edit part: Value) {
+  items = locations(part).filter(location => location.last() is :item(_))
+  if items.is_empty() { return }
+
+  item = pick(edit @rng, items)
+  value = value_at(part, item)
+  match @rng.below(6) {
+    0 => apply(edit part, :remove(item))
+    1 => apply(edit part, :insert(item, @renewed(value)))
+    2 => apply(edit part, :set(field_at(item, "title"), @next_number()))
+    else => {
+      apply(edit part, :remove(item))
+      fronts = locations(part).map(list => list + [Segment.item(0)])
+      places = fronts.filter(place => pattern_of(place) == pattern_of(item))
+      apply(edit part, :insert(pick(edit @rng, places), value))
+    }
+  }
+}
+
+// No step can tell one index from another, so places with one pattern have the same steps.
+fn pattern_of(location: [Segment]) -> Location {
+  location.map(segment => if segment is :item(_) { Segment.item(0) } else { segment })
+}
+
+// Every object has its own latest note, and a newcomer has none.
+fn Story.expect_own_notes(self, devices: Devices) {
+  for (location, label) in labels_in(devices.newer) {
+    for name in note_fields {
+      expect get(devices.newer, field_at(location, name)) == @notes.get(label)
+    }
+  }
+}
+
+// An object's note is remembered just if the object has gone.
+fn Story.expect_remembered(self, before: Value, devices: Devices) {
+  memory = remembered(devices.translator.removals())
+  remaining = labels_in(devices.newer).map(((_, label)) => label)
+  for (_, label) in labels_in(before) {
+    expect memory.contains(@notes[label].json()) == not remaining.has(label)
+  }
+}
+
+test "each object keeps its own hidden data through a save and its undo" (seed: u64) {
+  set_time_limit(120s)
+  var story = Story { rng: random.new(seed) }, devices = story.start(seed)
+  for _ in 0..3 {
+    devices.translator.forget_removals()
+    story.write_notes(edit devices)
+    before = copy devices.newer
+
+    location = if story.rng.below(2) == 0 {
+      []
+    } else {
+      pick(edit story.rng, locations(devices.older))
+    }
+
+    original = value_at(devices.older, location)
+    var part = copy original
+    for _ in 0..=story.rng.below(6) { story.rework(edit part) }
+    devices.edit_old(:set(location, part))
+    story.expect_own_notes(devices)
+    story.expect_remembered(before, devices)
+
+    story.write_notes(edit devices)
+    devices.edit_old(:set(location, original))
+    story.expect_own_notes(devices)
+  }
+}

@@ -64,7 +64,7 @@ pub fn Chain.send(edit self, direction: Direction, change: Edit, offered: [Piece
 fn Chain.pass(edit self, edit trip: Trip, shape: Size, change: Edit) fails BadLocation | Misfit {
   next = if trip.direction is :forward { shape + 1 } else { shape - 1 }
   if not 0 <= next < @shapes.size {
-    for part in narrow(@shapes[shape], change, @lens.id_field) {
+    for part in narrow(@shapes[shape], change, @lens.id_field).changes {
       @record(shape, part)
       trip.arrived.push(part)
     }

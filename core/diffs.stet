@@ -4,53 +4,113 @@ import ./edits { Edit, Location, Segment, get }
 import ./matching { have_different_ids, match_items }
 import ./values { Fields, Value }
 
+// A value, and where it is in a document.
+pub data Placed { location: Location, value: Value }
+
+pub data Difference {
+  changes: List<Edit> = [],
+  // The lists and objects that the changes take out, placed as they were before the first change.
+  departures: List<Placed> = [],
+  // Those that they put in, placed as they are after the last.
+  arrivals: List<Placed> = [],
+}
+
 // Returns edits that have the same effect as `change`, and touch only what it really changes.
-pub fn narrow(document: Value, change: Edit, id_field: Str) -> List<Edit> {
+pub fn narrow(document: Value, change: Edit, id_field: Str) -> Difference {
   if change is :set(location, after) and get(document, location) is some(before) {
+    var differ = Differ { id_field, origin: location, location }
+
     // An item that takes another's place mustn't inherit its hidden data.
-    is_another = location.last() is :item(_) and have_different_ids(before, after, id_field)
-    if not is_another { return diff(location, before, after, id_field) }
+    if location.last() is :item(_) and have_different_ids(before, after, id_field) {
+      differ.replace(before, after)
+    } else {
+      differ.compare(before, after)
+    }
+
+    return take differ.found
   }
 
-  [change]
+  Difference { changes: [change] }
 }
 
 // Returns edits that turn `before`, which is at `location`, into `after`. None of them replaces an
 // object with an object or a list with a list, so what's hidden in those is left alone.
 pub fn diff(location: [Segment], before: Value, after: Value, id_field: Str) -> List<Edit> {
-  var differ = Differ { id_field, location }
-  differ.compare(before, after)
-  take differ.changes
+  diff_moved(
+    Placed { location, value: before },
+    Placed { location, value: after },
+    id_field,
+  ).changes
 }
 
-type Differ { id_field: Str, location: Location, changes: List<Edit> = [] }
+// The same for a value that has moved. The edits are made where it ends up.
+pub fn diff_moved(before: Placed, after: Placed, id_field: Str) -> Difference {
+  var differ = Differ { id_field, origin: before.location, location: after.location }
+  differ.compare(before.value, after.value)
+  take differ.found
+}
+
+// The value that's being compared was at `origin`, and is now at `location`.
+type Differ {
+  id_field: Str,
+  origin: Location,
+  location: Location,
+  found: Difference = Difference {},
+}
 
 fn Differ.compare(edit self, before: Value, after: Value) {
   match (before, after) {
     (:object(was), :object(now)) => @compare_fields(was.value, now.value)
     (:list(was), :list(now)) => @compare_items(was.value, now.value)
-    else => if before != after { @changes.push(:set(@location, after)) }
+    else => if before != after { @replace(before, after) }
   }
 }
 
-fn Differ.compare_child(edit self, segment: Segment, before: Value, after: Value) {
-  @location.push(segment)
+fn Differ.compare_child(edit self, was_at: Segment, now_at: Segment, before: Value, after: Value) {
+  if not before.is_container() and before == after { return }
+
+  @origin.push(was_at)
+  @location.push(now_at)
   @compare(before, after)
+  _ = @origin.pop()
   _ = @location.pop()
 }
 
 fn Differ.child(self, segment: Segment) -> Location { @location + [segment] }
 
+fn Differ.replace(edit self, before: Value, after: Value) {
+  @found.changes.push(:set(@location, after))
+  note_container(edit @found.departures, @origin, before)
+  note_container(edit @found.arrivals, @location, after)
+}
+
+fn Differ.remove_child(edit self, segment: Segment, value: Value) {
+  @found.changes.push(:remove(@child(segment)))
+  note_container(edit @found.departures, @origin + [segment], value)
+}
+
+fn Differ.add_child(edit self, segment: Segment, value: Value) {
+  location = @child(segment)
+  @found.changes.push(
+    if segment is :item(_) { :insert(location, value) } else { :set(location, value) }
+  )
+  note_container(edit @found.arrivals, location, value)
+}
+
+fn note_container(edit containers: List<Placed>, location: [Segment], value: Value) {
+  if value.is_container() { containers.push(Placed { location, value }) }
+}
+
 fn Differ.compare_fields(edit self, before: Fields, after: Fields) {
-  for name, _ in before {
-    if not after.has(name) { @changes.push(:remove(@child(:field(name)))) }
+  for name, was in before {
+    if not after.has(name) { @remove_child(:field(name), was) }
   }
 
   for name, now in after {
     if before.get(name) is some(was) {
-      @compare_child(:field(name), was, now)
+      @compare_child(:field(name), :field(name), was, now)
     } else {
-      @changes.push(:set(@child(:field(name)), now))
+      @add_child(:field(name), now)
     }
   }
 }
@@ -61,16 +121,16 @@ fn Differ.compare_items(edit self, before: [Value], after: [Value]) {
 
   is_kept = Set.of(survivors)
   for index in reverse 0..before.size {
-    if not is_kept.has(index) { @changes.push(:remove(@child(:item(index)))) }
+    if not is_kept.has(index) { @remove_child(:item(index), before[index]) }
   }
 
   @reorder(survivors)
 
   for index, source in sources {
     if source is some(was_at) {
-      @compare_child(:item(index), before[was_at], after[index])
+      @compare_child(:item(was_at), :item(index), before[was_at], after[index])
     } else {
-      @changes.push(:insert(@child(:item(index)), after[index]))
+      @add_child(:item(index), after[index])
     }
   }
 }
@@ -91,7 +151,7 @@ fn Differ.reorder(edit self, wanted: [Size]) {
       _ = current.remove(index)
       if index < next { next -= 1 }
       current.insert(next, item)
-      @changes.push(:move(@child(:item(index)), @child(:item(next))))
+      @found.changes.push(:move(@child(:item(index)), @child(:item(next))))
     }
 
     next += 1

@@ -21,6 +21,13 @@ test "an item that was moved and edited is edited where it ends up" {
     == [Edit.move(at("0"), at("2")), :set(at("2/a"), :null)]
 }
 
+test "what leaves is placed as it was, and what arrives as it ends up" {
+  before = Value.parse(`[0,{"id":1,"a":[{"id":2},3]}]`)
+  found = narrow(before, :set([], Value.parse(`[{"id":1,"a":[],"b":[4]}]`)), "id")
+  expect found.departures == [Placed { location: at("1/a/0"), value: Value.parse(`{"id":2}`) }]
+  expect found.arrivals == [Placed { location: at("0/b"), value: Value.parse("[4]") }]
+}
+
 test "the edits give the new value, and never replace a container with another" (seed: u64) {
   var rng = random.new(seed)
   for _ in 0..50 {

@@ -51,7 +51,7 @@ pub fn have_different_ids(first: Value, second: Value, id_field: Str) -> Bool {
   one != other
 }
 
-fn id_of(item: Value, id_field: Str) -> read Value? {
+pub fn id_of(item: Value, id_field: Str) -> read Value? {
   from item
 
   :object(fields) = item else return none

@@ -52,7 +52,7 @@ pub fn Translator.forget_removals(edit self) { @memory = Memory.new() }
 // Takes an edit that the old side made, and returns those that the new side should apply, in order.
 // If it fails, nothing has changed.
 pub fn Translator.forward(edit self, change: Edit) -> List<Edit> fails BadLocation | Misfit {
-  parts = narrow(@chain.oldest(), change, @chain.lens.id_field)
+  parts = narrow(@chain.oldest(), change, @chain.lens.id_field).changes
 
   // One part may be refused after others have changed what's remembered about the value.
   var backup: (Location, List<Removal>)? = none

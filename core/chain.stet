@@ -60,6 +60,20 @@ pub fn Chain.send(edit self, direction: Direction, change: Edit, offered: [Piece
   trip
 }
 
+// Whether these narrowed edits could all be sent forward. It leaves the chain as it was.
+pub fn Chain.accepts(edit self, changes: [Edit]) -> Bool {
+  mark = @journal.size
+  are_accepted = {
+    for change in changes { _ = @send(:forward, change) }
+    true
+  } catch _ {
+    false
+  }
+
+  @roll_back_to(mark)
+  are_accepted
+}
+
 // Applies an edit to one shape, and passes on what it becomes in the next.
 fn Chain.pass(edit self, edit trip: Trip, shape: Size, change: Edit) fails BadLocation | Misfit {
   next = if trip.direction is :forward { shape + 1 } else { shape - 1 }

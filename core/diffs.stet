@@ -50,6 +50,26 @@ pub fn diff_moved(before: Placed, after: Placed, id_field: Str) -> Difference {
   take differ.found
 }
 
+// Returns edits with the same effect as `changes`, which turned `before` into `after`, but without
+// their detours. It compares only the container that holds all that they touched.
+pub fn shorten(changes: [Edit], before: Value, after: Value, id_field: Str) -> List<Edit> {
+  touched = changes.flat_map(change => change.locations())
+  first = touched.first() else return []
+  var depth = first.size
+  for location in touched {
+    while depth > 0 and (depth >= location.size or location[..depth] != first[..depth]) {
+      depth -= 1
+    }
+  }
+
+  container = first[..depth]
+  (some(was), some(now)) = (get(before, container), get(after, container)) else {
+    panic("edits inside a container leave it where it was")
+  }
+
+  diff(container, was, now, id_field)
+}
+
 // The value that's being compared was at `origin`, and is now at `location`.
 type Differ {
   id_field: Str,

@@ -37,6 +37,13 @@ pub type Edit =
 
 pub Edit is Json
 
+internal fn Edit.locations(self) -> List<Location> {
+  match self {
+    :set(location, _) | :insert(location, _) | :remove(location) => [location]
+    :move(origin, destination) => [origin, destination]
+  }
+}
+
 // The edit names a value that isn't there, or inserts one where there's no room for it.
 pub data BadLocation { location: Location }
 

@@ -105,6 +105,29 @@ pub fn Lens.upgrade(self, take document: Value) -> Value fails Misfit {
   document
 }
 
+// The steps that apply to an item or inside it. Items with the same reach are reshaped alike.
+pub type Reach = List<Contact>
+
+// The depth is the item's, in the shape that the step starts from.
+pub data Contact { step: Size, depth: Size }
+
+// The location is in the old shape. There needn't be an item there yet.
+internal fn Lens.reach_of_item(self, take location: Location) -> Reach {
+  var reach = Reach()
+  for index, step in @steps {
+    depth = step.scope.size
+    if not step.agrees_with(location) { continue }
+    if location.size <= depth {
+      reach.push(Contact { step: index, depth: location.size })
+    } else if step.rule.route(:forward, location[depth..], Fields()) is :to(rest) {
+      // An item is too deep for its route to depend on the object, and has one if it fits the step.
+      location = location[..depth] + rest
+    }
+  }
+
+  reach
+}
+
 // Takes a value across one step. The step's scope has to lead to its location, or through it.
 internal fn Lens.cross(
   self,

@@ -2,12 +2,13 @@
 
 import json
 import ./chain { Chain, Trip }
-import ./diffs { narrow }
+import ./diffs { Placed, narrow, shorten }
 import ./edits { BadLocation, Edit, Location, before_removal, get, parent_of }
 import ./memory { Memory, Removal }
 import ./recovery { Piece }
 import ./saving { Saved, StrayRemoval, check_removals }
 import ./steps { Lens, Misfit }
+import ./transfers { Transfer, find_transfers }
 import ./values { Value }
 
 // It has to be given every edit that either side makes, in the order that both apply them.
@@ -52,8 +53,64 @@ pub fn Translator.forget_removals(edit self) { @memory = Memory.new() }
 // Takes an edit that the old side made, and returns those that the new side should apply, in order.
 // If it fails, nothing has changed.
 pub fn Translator.forward(edit self, change: Edit) -> List<Edit> fails BadLocation | Misfit {
-  parts = narrow(@chain.oldest(), change, @chain.lens.id_field).changes
+  difference = narrow(@chain.oldest(), change, @chain.lens.id_field)
+  transfers = find_transfers(edit @chain, difference)
+  translated = @forward_with_transfers(difference.changes, transfers)
+    else @forward_parts(change, difference.changes)
 
+  @chain.commit()
+  translated
+}
+
+// Returns none, with nothing changed, if there are no transfers or the edit can't be made with
+// them.
+fn Translator.forward_with_transfers(
+  edit self,
+  parts: [Edit],
+  transfers: [Transfer],
+) -> List<Edit>? {
+  if transfers.is_empty() { return none }
+
+  before = @new_document()
+  backup = copy @memory
+  translated = @carry_out(parts, transfers) catch _ {
+    @chain.roll_back()
+    @memory = backup
+    return none
+  }
+
+  shorten(translated, before, @chain.newest(), @chain.lens.id_field)
+}
+
+// Lifts the hidden data out of each item that changes lists, so that the parts can delete the item
+// and create it again, with whatever holds it. Then it puts that data in the one that was created.
+fn Translator.carry_out(edit self, parts: [Edit], transfers: [Transfer]) -> List<Edit>
+    fails BadLocation | Misfit {
+  var translated = List<Edit>(), lifted = List<Removal>()
+  for transfer in reverse transfers {
+    // A value that's set without being narrowed replaces the one that's there, even an equal one.
+    Placed { location, value } = transfer.origin
+    trip = @chain.send(:forward, :set(location, value))
+    inside = @memory.copy_inside(location)
+    @memory.reset_inside(location, [])
+    lifted.push(Removal { location, value, hidden: trip.exchange.displaced, inside })
+    translated.extend(trip.arrived)
+  }
+
+  for part in parts { translated.append(@forward_part(part)) }
+
+  for transfer in transfers {
+    item = lifted.pop() else panic("each transfer's item was lifted")
+    translated.append(@forward_restoring(:set(transfer.destination, item.value), item))
+    for part in transfer.changes { translated.append(@forward_part(part)) }
+  }
+
+  translated
+}
+
+// Translates the parts that an edit was narrowed to. If it fails, nothing has changed.
+fn Translator.forward_parts(edit self, change: Edit, parts: [Edit]) -> List<Edit>
+    fails BadLocation | Misfit {
   // One part may be refused after others have changed what's remembered about the value.
   var backup: (Location, List<Removal>)? = none
   if change is :set(location, _) and parts.size > 1 {
@@ -69,20 +126,25 @@ pub fn Translator.forward(edit self, change: Edit) -> List<Edit> fails BadLocati
     })
   }
 
-  @chain.commit()
   translated
 }
 
-// Translates a narrowed edit. Like any edit, it may take one value out of the old document, and it
-// may put one in. If it fails, nothing has changed.
+// Translates a narrowed edit. If it fails, nothing has changed.
 fn Translator.forward_part(edit self, change: Edit) -> List<Edit> fails BadLocation | Misfit {
-  departure = departure_of(@chain.oldest(), change)
-  arrival = arrival_of(@chain.oldest(), change)
-  recalled = @recall(change, arrival)
-  trip = @send_with(change, recalled?.hidden else []) catch e {
+  recalled = @recall(change)
+  @forward_restoring(change, recalled) catch e {
     if recalled is some(removal) { @memory.keep(removal) }
     fail e
   }
+}
+
+// Like any edit, this one may take one value out of the old document, and it may put one in. That
+// one gets the hidden data of `recalled`.
+fn Translator.forward_restoring(edit self, change: Edit, recalled: Removal?) -> List<Edit>
+    fails BadLocation | Misfit {
+  departure = departure_of(@chain.oldest(), change)
+  arrival = arrival_of(@chain.oldest(), change)
+  trip = @send_with(change, recalled?.hidden else [])
 
   // What's remembered about the insides of the value that arrives.
   var carried = copy recalled?.inside else []
@@ -103,8 +165,8 @@ fn Translator.forward_part(edit self, change: Edit) -> List<Edit> fails BadLocat
 }
 
 // Takes out what's remembered about a value that's being put back where it was once removed.
-fn Translator.recall(edit self, change: Edit, arrival: (Location, Value)?) -> Removal? {
-  (location, value) = try arrival
+fn Translator.recall(edit self, change: Edit) -> Removal? {
+  (location, value) = try arrival_of(@chain.oldest(), change)
   if change is :move(origin, _) {
     return @memory.recall(before_removal(location, origin), value)
   }
@@ -157,11 +219,7 @@ pub fn Translator.backward(edit self, change: Edit) -> List<Edit> fails BadLocat
 // Whether the edits that turned `before` into `after` left it the same. It compares only the
 // containers that they touched, and looks first at the very values, which nearly always differ.
 fn have_no_effect(changes: [Edit], before: Value, after: Value) -> Bool {
-  touched: List<Location> = changes.flat_map(change => match change {
-    :set(location, _) | :insert(location, _) | :remove(location) => [location]
-    :move(origin, destination) => [origin, destination]
-  })
-
+  touched = changes.flat_map(change => change.locations())
   touched.all(location => get(before, location) == get(after, location))
     and touched.all(location => {
       location.is_empty() or get(before, parent_of(location)) == get(after, parent_of(location))

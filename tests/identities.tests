@@ -14,7 +14,8 @@ const note_fields: List<Text> = ["early", "late"]
 
 type Story {
   rng: Rng,
-  serial: Int = 0,
+  // The random steps may convert the number 1, so no id is that.
+  serial: Int = 1,
   // The note that was last written in each object, by its label.
   notes: Map<Text, Value> = Map(),
 }

@@ -1,7 +1,7 @@
 // One edit from the old side takes an item out of one list, and puts it in another.
 
-import lenses { Misfit, Value, add, wrap }
-import ./devices { Devices, set }
+import lenses { Misfit, add, hoist, rename, wrap }
+import ./devices { Devices, insert, remembered, remove, set }
 
 fn board(document: Str) -> Devices {
   Devices.new([add("priority", :text("normal")).inside("todo|doing|done/*")], document)
@@ -67,4 +67,94 @@ test "a save that moves a card and is then refused changes nothing" {
   ) fails Misfit { .. }
   devices.expect_in_step()
   devices.expect_new(one_card, removals: 0)
+}
+
+test "a card's hidden data is sent along with it, and nothing else is" {
+  var devices = board(one_card)
+  expect devices.edit_old(set("", `{"todo":[],"done":[{"id":1}]}`))
+    == [remove("todo/0"), insert("done/0", `{"id":1,"priority":"high"}`)]
+}
+
+test "a card isn't matched across lists unless its id tells it apart" {
+  (before, save) = each(
+    (`[{"id":1,"priority":"high"}]`, `{"todo":[],"doing":[{"id":1}],"done":[{"id":1}]}`),
+    (`[{"id":1},{"id":1,"priority":"high"}]`, `{"todo":[{"id":1}],"done":[{"id":1}]}`),
+    (`[{"t":"A","priority":"high"}]`, `{"todo":[],"done":[{"t":"A"}]}`),
+    (`[{"id":null,"priority":"high"}]`, `{"todo":[],"done":[{"id":null}]}`),
+  )
+
+  var devices = board("\{\"todo\":{before}\}")
+  devices.edit_old(set("", save))
+  expect not devices.newer.json().contains("high") and devices.translator.removals().size == 1
+}
+
+test "a card that's removed by one edit and inserted by another isn't matched" {
+  var devices = board(one_card)
+  devices.edit_old(remove("todo/0"))
+  devices.edit_old(insert("done/0", `{"id":1}`))
+  devices.expect_new(`{"todo":[],"done":[{"id":1,"priority":"normal"}]}`, removals: 1)
+}
+
+test "a list with other steps neither gets a card's hidden data nor makes its id ambiguous" {
+  var devices = Devices.new(
+    [add("priority").inside("todo|done/*"), add("priority").inside("notes/*")],
+    `{"todo":[{"id":1,"priority":"high"}]}`,
+  )
+
+  devices.edit_old(set("", `{"done":[{"id":1}],"notes":[{"id":1}]}`))
+  devices.expect_new(`{"done":[{"id":1,"priority":"high"}],"notes":[{"id":1}]}`, removals: 0)
+}
+
+test "lists have the same steps if an earlier step brings them together" {
+  var devices = Devices.new(
+    [hoist("archive", "done"), rename("id", "key").inside("todo|done/*"), add("p").inside("*/*")],
+    `{"todo":[{"key":1,"p":"high"}],"archive":{}}`,
+  )
+
+  devices.edit_old(set("", `{"archive":{"done":[{"id":1}]}}`))
+  devices.expect_new(`{"done":[{"key":1,"p":"high"}],"archive":{}}`, removals: 0)
+}
+
+test "cards that move take their own subtasks, though those share an id" {
+  var devices = Devices.new(
+    [add("p").inside("*/*/subs/*")],
+    `{"todo":[{"id":1,"subs":[{"id":1,"p":"a"}]},{"id":2,"subs":[{"id":1,"p":"b"}]}]}`,
+  )
+
+  devices.edit_old(set("", `{"done":[{"id":2,"subs":[{"id":1}]},{"id":1,"subs":[{"id":1}]}]}`))
+  devices.expect_new(
+    `{"done":[{"id":2,"subs":[{"id":1,"p":"b"}]},{"id":1,"subs":[{"id":1,"p":"a"}]}]}`,
+    removals: 0,
+  )
+}
+
+test "a card that moves doesn't take what an earlier one left, which is still remembered" {
+  var devices = board(one_card)
+  devices.edit_old(remove("todo/0"))
+  devices.edit_old(insert("done/0", `{"id":1}`))
+  devices.edit_old(set("", `{"todo":[{"id":1}],"done":[]}`))
+  devices.expect_new(`{"todo":[{"id":1,"priority":"normal"}],"done":[]}`, removals: 1)
+}
+
+test "what was deleted from a card can be put back after it has moved" {
+  var devices = Devices.new(
+    [add("email").inside("*/*/boss")],
+    `{"todo":[{"id":1,"boss":{"email":"ann@example.com"}}]}`,
+  )
+
+  devices.edit_old(remove("todo/0/boss"))
+  devices.edit_old(set("", `{"done":[{"id":1}]}`))
+  devices.edit_old(set("done/0/boss", `{}`))
+  devices.expect_new(`{"done":[{"id":1,"boss":{"email":"ann@example.com"}}]}`, removals: 0)
+}
+
+test "a moved card whose change would erase hidden data is deleted and created, but no other is" {
+  var devices = Devices.new(
+    [wrap("owner", blank: :null).inside("*/*")],
+    `{"todo":[{"id":1,"owner":["Ann","Bo"]},{"id":2,"owner":["Cy","Di"]}],"done":[]}`,
+  )
+
+  devices.edit_old(set("", `{"todo":[],"done":[{"id":1},{"id":2,"owner":"Cy"}]}`))
+  devices.expect_new(`{"todo":[],"done":[{"id":1},{"id":2,"owner":["Cy","Di"]}]}`, removals: 1)
+  expect remembered(devices.translator.removals()).contains("Bo")
 }

@@ -2,7 +2,7 @@
 
 import ./crossing { Crossing }
 import ./diffs { narrow }
-import ./edits { BadLocation, Edit, apply, get }
+import ./edits { BadLocation, Edit, Location, apply, get }
 import ./recovery { Exchange, Piece }
 import ./rules { Direction }
 import ./steps { Lens, Misfit }
@@ -72,6 +72,18 @@ pub fn Chain.accepts(edit self, changes: [Edit]) -> Bool {
 
   @roll_back_to(mark)
   are_accepted
+}
+
+// Whether some step would turn a move from the old side into a removal and an insertion.
+pub fn Chain.splits(self, take origin: Location, take destination: Location) -> Bool {
+  for step in 0..@lens.steps.size {
+    crossed = @crossing(step, step + 1).translate_move(origin, destination)
+    some([:move(here, there)]) = crossed else return true
+    origin = here
+    destination = there
+  }
+
+  false
 }
 
 // Applies an edit to one shape, and passes on what it becomes in the next.

@@ -2,7 +2,7 @@
 
 import json
 import ./chain { Chain, Trip }
-import ./diffs { Placed, narrow, shorten }
+import ./diffs { Difference, Placed, narrow, shorten }
 import ./edits { BadLocation, Edit, Location, before_removal, get, parent_of }
 import ./memory { Memory, Removal }
 import ./recovery { Piece }
@@ -53,13 +53,29 @@ pub fn Translator.forget_removals(edit self) { @memory = Memory.new() }
 // Takes an edit that the old side made, and returns those that the new side should apply, in order.
 // If it fails, nothing has changed.
 pub fn Translator.forward(edit self, change: Edit) -> List<Edit> fails BadLocation | Misfit {
-  difference = narrow(@chain.oldest(), change, @chain.lens.id_field)
+  difference = @difference_made_by(change)
   transfers = find_transfers(edit @chain, difference)
   translated = @forward_with_transfers(difference.changes, transfers)
     else @forward_parts(change, difference.changes)
 
   @chain.commit()
   translated
+}
+
+// A move that has to be split deletes and creates the lists in its value, just as a save might.
+fn Translator.difference_made_by(self, change: Edit) -> Difference {
+  if change is :move(origin, destination)
+      and get(@chain.oldest(), origin) is some(value)
+      and origin != destination
+      and @chain.splits(origin, destination) {
+    return Difference {
+      changes: [change],
+      departures: [Placed { location: origin, value }],
+      arrivals: [Placed { location: destination, value }],
+    }
+  }
+
+  narrow(@chain.oldest(), change, @chain.lens.id_field)
 }
 
 // Returns none, with nothing changed, if there are no transfers or the edit can't be made with

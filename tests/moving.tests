@@ -1,7 +1,7 @@
 // One edit from the old side takes an item out of one list, and puts it in another.
 
 import lenses { Misfit, add, hoist, rename, wrap }
-import ./devices { Devices, insert, remembered, remove, set }
+import ./devices { Devices, insert, move, remembered, remove, set }
 
 fn board(document: Str) -> Devices {
   Devices.new([add("priority", :text("normal")).inside("todo|doing|done/*")], document)
@@ -157,4 +157,32 @@ test "a moved card whose change would erase hidden data is deleted and created, 
   devices.edit_old(set("", `{"todo":[],"done":[{"id":1},{"id":2,"owner":"Cy"}]}`))
   devices.expect_new(`{"todo":[],"done":[{"id":1},{"id":2,"owner":["Cy","Di"]}]}`, removals: 1)
   expect remembered(devices.translator.removals()).contains("Bo")
+}
+
+fn columns() -> Devices {
+  Devices.new(
+    [add("color").inside("open|next/*"), add("priority").inside("*/*/cards/*")],
+    `{"open":[{"color":"red","cards":[{"id":1,"priority":"high"}]}],"next":[],"closed":[]}`,
+  )
+}
+
+test "cards keep their hidden data when their column moves to a list with other steps" {
+  var devices = columns()
+  devices.edit_old(move("open/0", "closed/0"))
+  devices.expect_new(
+    `{"open":[],"next":[],"closed":[{"cards":[{"id":1,"priority":"high"}]}]}`,
+    removals: 1,
+  )
+
+  devices.edit_new(set("closed/0/cards/0/priority", `"low"`))
+  devices.edit_old(move("closed/0", "open/0"))
+  devices.expect_new(
+    `{"open":[{"color":"red","cards":[{"id":1,"priority":"low"}]}],"next":[],"closed":[]}`,
+    removals: 0,
+  )
+}
+
+test "a column that moves to a list with the same steps is still sent as a move" {
+  var devices = columns()
+  expect devices.edit_old(move("open/0", "next/0")) == [move("open/0", "next/0")]
 }

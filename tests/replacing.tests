@@ -1,0 +1,55 @@
+// The old side puts an object in a field that holds one with a different id.
+
+import lenses { Translator, add, wrap }
+import ./devices { Devices, set }
+
+const assigned_to_ann = `{"assignee":{"id":7,"name":"Ann","email":"ann@example.com"}}`
+
+test "a new assignee doesn't get the last one's email" {
+  var devices = Devices.new([add("email").inside("assignee")], assigned_to_ann)
+  devices.edit_old(set("assignee", `{"id":8,"name":"Bo"}`))
+  devices.expect_new(`{"assignee":{"id":8,"name":"Bo"}}`, removals: 1)
+}
+
+test "an assignee who was replaced by a save gets her email back, even after a restart" {
+  start = `{"tasks":[{"id":1,"assignee":{"id":7,"name":"Ann","email":"ann@example.com"}}]}`
+  var devices = Devices.new([add("email").inside("tasks/*/assignee")], start)
+  save = `{"tasks":[{"id":1,"assignee":{"id":8,"name":"Bo"}}]}`
+  devices.edit_old(set("", save))
+  devices.expect_new(save, removals: 1)
+
+  devices.translator = Translator.load(devices.lens, devices.translator.save())
+  devices.edit_old(set("tasks/0/assignee", `{"id":7,"name":"Ann"}`))
+  devices.expect_new(start, removals: 0)
+}
+
+test "a wrapped field's later items stay when its first is replaced" {
+  var devices = Devices.new(
+    [wrap("assignee", blank: :null), add("email").inside("assignee/*")],
+    `{"assignee":[{"id":7,"email":"ann@example.com"},{"id":9,"email":"cy@example.com"}]}`,
+  )
+
+  devices.edit_old(set("assignee", `{"id":8}`))
+  devices.expect_new(`{"assignee":[{"id":8},{"id":9,"email":"cy@example.com"}]}`, removals: 1)
+}
+
+test "setting only an id edits its object, and the whole document is never replaced" {
+  var devices = Devices.new(
+    [add("theme"), add("email").inside("assignee")],
+    `{"id":1,"theme":"dark","assignee":{"id":7,"email":"ann@example.com"}}`,
+  )
+
+  devices.edit_old(set("assignee/id", "70"))
+  devices.edit_old(set("", `{"id":2,"assignee":{"id":70}}`))
+  devices.expect_new(
+    `{"id":2,"theme":"dark","assignee":{"id":70,"email":"ann@example.com"}}`,
+    removals: 0,
+  )
+}
+
+test "an object is edited if either has no id or a null one" {
+  var devices = Devices.new([add("email").inside("assignee")], assigned_to_ann)
+  devices.edit_old(set("assignee", each(`{"name":"Bo"}`, `{"id":null}`)))
+  devices.edit_old(set("assignee", `{"id":8}`))
+  devices.expect_new(`{"assignee":{"id":8,"email":"ann@example.com"}}`, removals: 0)
+}

@@ -3,7 +3,7 @@
 // Each object has an id and a label of its own. The random steps may do anything to the id, but
 // they never name the label, so it tells which object is which in the new document.
 
-import lenses { Lens, Location, Segment, Selector, Step, Value, add, apply, get }
+import lenses { Lens, Location, Segment, Selector, Step, Value, add, apply, at, get }
 import random { Rng }
 import ../core/generators { pick }
 import ./devices { Devices, remembered }
@@ -93,8 +93,25 @@ fn Story.write_notes(edit self, edit devices: Devices) {
   expect devices.edit_new(:set([], document)).is_empty()
 }
 
-// Makes one of the changes that an old program might make before it saves.
-fn Story.rework(edit self, edit part: Value) {
+// Makes one of the changes that an old program might make before it saves the part at `base`.
+fn Story.rework(edit self, base: Location, edit part: Value) {
+  if @rng.below(3) == 0 { @replace_an_object(base, edit part) } else { @change_an_item(edit part) }
+}
+
+// The newcomer looks just like the object that it replaces, and may take over its lists' items.
+fn Story.replace_an_object(edit self, base: Location, edit part: Value) {
+  objects = objects_in(part).filter(location => not (base + location).is_empty())
+  if objects.is_empty() { return }
+
+  object = pick(edit @rng, objects)
+  replaced = value_at(part, object)
+  apply(edit part, :set(object, @renewed(replaced)))
+  if @rng.below(2) == 0 and get(replaced, at("a")) is some(items) {
+    apply(edit part, :set(field_at(object, "a"), items))
+  }
+}
+
+fn Story.change_an_item(edit self, edit part: Value) {
   items = locations(part).filter(location => location.last() is :item(_))
   if items.is_empty() { return }
 
@@ -152,7 +169,7 @@ test "each object keeps its own hidden data through a save and its undo" (seed: 
 
     original = value_at(devices.older, location)
     var part = copy original
-    for _ in 0..=story.rng.below(6) { story.rework(edit part) }
+    for _ in 0..=story.rng.below(6) { story.rework(location, edit part) }
     devices.edit_old(:set(location, part))
     story.expect_own_notes(devices)
     story.expect_remembered(before, devices)

@@ -90,7 +90,7 @@ pub fn Chain.splits(self, take origin: Location, take destination: Location) -> 
 fn Chain.pass(edit self, edit trip: Trip, shape: Size, change: Edit) fails BadLocation | Misfit {
   next = if trip.direction is :forward { shape + 1 } else { shape - 1 }
   if not 0 <= next < @shapes.size {
-    for part in narrow(@shapes[shape], change, @lens.id_field).changes {
+    for part in narrow(@shapes[shape], change, @lens.id_field, trip.direction).changes {
       @record(shape, part)
       trip.arrived.push(part)
     }

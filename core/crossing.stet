@@ -1,7 +1,7 @@
 // Translates one edit across one step.
 
 import ./diffs { diff }
-import ./edits { Edit, Location, Segment, before_removal, get }
+import ./edits { Edit, Location, Segment, apply, before_removal, get }
 import ./rules { Direction }
 import ./steps { Lens, Misfit }
 import ./values { Fields, Value }
@@ -38,7 +38,7 @@ fn Crossing.effect_at(self, location: [Segment], removed: [Segment] = []) -> Eff
   :object(fields) =
     get(newer, before_removal(location[..depth], removed)) else return :unchanged(location)
 
-  match step.rule.route(@direction, location[depth..], fields.value) {
+  match step.rule.route(@direction, location[depth..], step.rule.lacks_host(fields.value)) {
     :to(rest) => :unchanged(location[..depth] + rest)
     :hidden => :hidden
     :recompute => :recomputed(location[..depth])
@@ -67,7 +67,7 @@ pub fn Crossing.translate(self, change: Edit) -> List<Edit> fails Misfit {
       },
     ]
     :hidden => []
-    :recomputed(object) => @recompute(object)
+    :recomputed(object) => @recompute(object, change)
   }
 }
 
@@ -83,15 +83,14 @@ pub fn Crossing.translate_move(self, origin: Location, destination: Location) ->
 }
 
 // Returns the edits that bring the rule's fields in the target up to date.
-fn Crossing.recompute(self, object: Location) -> List<Edit> fails Misfit {
+fn Crossing.recompute(self, object: Location, change: Edit) -> List<Edit> fails Misfit {
   names = @lens.steps[@step].rule.names()
   current = some_fields(@target, object, names)
   wanted =
     @lens.cross_object(@step, @direction, object, some_fields(@source, object, names), current)
 
   match @direction {
-    // A later step would take a whole value for a new one, and lose what's hidden in it.
-    :forward => diff(object, Value.of_fields(current), Value.of_fields(wanted), @lens.id_field)
+    :forward => @update(object, change, Value.of_fields(current), Value.of_fields(wanted))
 
     // Here whole values are better, since small edits could cancel out in the old view.
     :backward => names.filter(name => wanted.get(name) != current.get(name)).map(name => {
@@ -99,6 +98,38 @@ fn Crossing.recompute(self, object: Location) -> List<Edit> fails Misfit {
       if wanted.get(name) is some(value) { Edit.set(location, value) } else { :remove(location) }
     })
   }
+}
+
+// Returns forward edits that turn `current`, at `object`, into `wanted`. A later step takes a whole
+// value for a new one, without the last one's hidden data. So what `change` sets is set whole,
+// however much it looks like the last, and nothing else is.
+fn Crossing.update(
+  self,
+  object: Location,
+  change: Edit,
+  take current: Value,
+  wanted: Value,
+) -> List<Edit> {
+  rule = @lens.steps[@step].rule
+  var changes = List<Edit>()
+  if change is :set(location, _) {
+    for field in rule.new_places(location[object.size..]) {
+      place = if rule is :wrap(_, _) { field + [Segment.item(0)] } else { field }
+      if get(wanted, place) is some(now)
+          and get(current, place) is some(was)
+          and look_alike(was, now) {
+        changes.push(:set(object + place, now))
+        _ = apply(edit current, :set(place, now)) catch _ { panic("a value was just found there") }
+      }
+    }
+  }
+
+  changes + diff(object, current, wanted, @lens.id_field)
+}
+
+// Whether a diff might take one value for the other.
+fn look_alike(first: Value, second: Value) -> Bool {
+  (first, second) is (:object(_), :object(_)) | (:list(_), :list(_)) or first == second
 }
 
 fn some_fields(document: Value, object: Location, names: [Text]) -> Fields {

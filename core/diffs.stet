@@ -2,6 +2,7 @@
 
 import ./edits { Edit, Location, Segment, get }
 import ./matching { have_different_ids, match_items }
+import ./rules { Direction }
 import ./values { Fields, Value }
 
 // A value, and where it is in a document.
@@ -16,25 +17,19 @@ pub data Difference {
 }
 
 // Returns edits that have the same effect as `change`, and touch only what it really changes.
-pub fn narrow(document: Value, change: Edit, id_field: Str) -> Difference {
+pub fn narrow(document: Value, change: Edit, id_field: Str, direction: Direction) -> Difference {
   if change is :set(location, after) and get(document, location) is some(before) {
-    var differ = Differ { id_field, origin: location, location }
-
-    // An item that takes another's place mustn't inherit its hidden data.
-    if location.last() is :item(_) and have_different_ids(before, after, id_field) {
-      differ.replace(before, after)
-    } else {
-      differ.compare(before, after)
-    }
-
+    var differ = Differ { id_field, direction, origin: location, location }
+    differ.compare(before, after)
     return take differ.found
   }
 
   Difference { changes: [change] }
 }
 
-// Returns edits that turn `before`, which is at `location`, into `after`. None of them replaces an
-// object with an object or a list with a list, so what's hidden in those is left alone.
+// Returns edits that turn `before`, which is at `location`, into `after`, whatever their own ids.
+// None of them replaces a list with a list, or an object with one that could be the same, so what's
+// hidden in those is left alone.
 pub fn diff(location: [Segment], before: Value, after: Value, id_field: Str) -> List<Edit> {
   diff_moved(
     Placed { location, value: before },
@@ -46,7 +41,7 @@ pub fn diff(location: [Segment], before: Value, after: Value, id_field: Str) -> 
 // The same for a value that has moved. The edits are made where it ends up.
 pub fn diff_moved(before: Placed, after: Placed, id_field: Str) -> Difference {
   var differ = Differ { id_field, origin: before.location, location: after.location }
-  differ.compare(before.value, after.value)
+  differ.compare_contents(before.value, after.value)
   take differ.found
 }
 
@@ -73,17 +68,38 @@ pub fn shorten(changes: [Edit], before: Value, after: Value, id_field: Str) -> L
 // The value that's being compared was at `origin`, and is now at `location`.
 type Differ {
   id_field: Str,
+  direction: Direction = :forward,
   origin: Location,
   location: Location,
   found: Difference = Difference {},
 }
 
 fn Differ.compare(edit self, before: Value, after: Value) {
+  if @is_newcomer(before, after) {
+    @replace(before, after)
+  } else {
+    @compare_contents(before, after)
+  }
+}
+
+fn Differ.compare_contents(edit self, before: Value, after: Value) {
   match (before, after) {
     (:object(was), :object(now)) => @compare_fields(was.value, now.value)
     (:list(was), :list(now)) => @compare_items(was.value, now.value)
     else => if before != after { @replace(before, after) }
   }
+}
+
+// An object that takes another's place mustn't inherit its hidden data. The old side has none, so
+// it's sent just the differences in a field's object.
+fn Differ.is_newcomer(self, before: Value, after: Value) -> Bool {
+  can_be_replaced = match @location.last() {
+    none => false
+    :item(_) => true
+    :field(_) => @direction is :forward
+  }
+
+  can_be_replaced and have_different_ids(before, after, @id_field)
 }
 
 fn Differ.compare_child(edit self, was_at: Segment, now_at: Segment, before: Value, after: Value) {

@@ -23,12 +23,12 @@ test "an item that was moved and edited is edited where it ends up" {
 
 test "what leaves is placed as it was, and what arrives as it ends up" {
   before = Value.parse(`[0,{"id":1,"a":[{"id":2},3]}]`)
-  found = narrow(before, :set([], Value.parse(`[{"id":1,"a":[],"b":[4]}]`)), "id")
+  found = narrow(before, :set([], Value.parse(`[{"id":1,"a":[],"b":[4]}]`)), "id", :forward)
   expect found.departures == [Placed { location: at("1/a/0"), value: Value.parse(`{"id":2}`) }]
   expect found.arrivals == [Placed { location: at("0/b"), value: Value.parse("[4]") }]
 }
 
-test "the edits give the new value, and never replace a container with another" (seed: u64) {
+test "the edits give the new value, and replace a container only if its id differs" (seed: u64) {
   var rng = random.new(seed)
   for _ in 0..50 {
     var value = any_value(edit rng, 3)
@@ -36,7 +36,11 @@ test "the edits give the new value, and never replace a container with another" 
     expect diff([], value, value, "id").is_empty()
     for change in diff([], value, wanted, "id") {
       if change is :set(location, now) and get(value, location) is some(was) {
-        expect (was, now) is not (:list(_), :list(_)) | (:object(_), :object(_))
+        expect (was, now) is not (:list(_), :list(_))
+        if (was, now) is (:object(ours), :object(theirs)) {
+          ids = [ours["id"], theirs["id"]]
+          expect location.last() is :field(_) and ids[0] != ids[1] and not ids.has(:null)
+        }
       }
 
       apply(edit value, change)

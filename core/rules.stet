@@ -170,9 +170,9 @@ pub type Route =
   | recompute
 
 // Routes a location that starts at the object. This is a shortcut for what `to_old` and `to_new`
-// would say, which saves comparing values that an edit didn't touch. `newer` is the object
-// in its new shape.
-internal fn Rule.route(self, direction: Direction, location: [Segment], newer: Fields) -> Route {
+// would say, which saves comparing values that an edit didn't touch. `lacks_host` is
+// what that method says of the object.
+internal fn Rule.route(self, direction: Direction, location: [Segment], lacks_host: Bool) -> Route {
   [:field(name), ..] = location else return :to(location)
   rest = location[1..]
   if not @names().has(name) { return :to(location) }
@@ -183,9 +183,9 @@ internal fn Rule.route(self, direction: Direction, location: [Segment], newer: F
     (:add(_, _), :backward) => :hidden
 
     // If the new shape lacks the host, these edits may have to create or remove it on one side.
-    (:hoist(host, _), :forward) if rest.size <= 1 and lacks_object(newer, host) => :recompute
-    (:hoist(host, _), :backward) | (:nest(_, host), :forward)
-      if rest.is_empty() and lacks_object(newer, host) => :recompute
+    (:hoist(_, _), :forward) if rest.size <= 1 and lacks_host => :recompute
+    (:hoist(_, _), :backward) | (:nest(_, _), :forward) if rest.is_empty() and lacks_host =>
+      :recompute
 
     (:hoist(host, field), :forward) | (:plunge(field, host), :backward) => {
       if name != host or rest.is_empty() { return :recompute }
@@ -207,6 +207,23 @@ internal fn Rule.route(self, direction: Direction, location: [Segment], newer: F
       else => :recompute
     }
     else => :recompute
+  }
+}
+
+// Whether an object in its new shape does without the host that the rule names.
+internal fn Rule.lacks_host(self, newer: Fields) -> Bool {
+  self is :hoist(host, _) | :nest(_, host) and lacks_object(newer, host)
+}
+
+// Where an old value is in the new shape. A hoist splits its host in two, and a name that the rule
+// needs for something else leads nowhere. The locations start at the object.
+internal fn Rule.new_places(self, location: [Segment]) -> List<Location> {
+  match (self, location) {
+    (:hoist(host, field), [:field(name)]) if name == host => [under(host, []), under(field, [])]
+    (:plunge(_, own) | :wrap(own, _) | :convert(own, _), [:field(name)]) if name == own => [
+      under(own, []),
+    ]
+    else => if @route(:forward, location, lacks_host: false) is :to(there) { [there] } else { [] }
   }
 }
 

@@ -38,6 +38,13 @@ internal fn Step.agrees_with(self, location: [Segment]) -> Bool {
   true
 }
 
+// Where the value at a location is once the step has been applied.
+internal fn Step.new_places(self, location: [Segment]) -> List<Location> {
+  depth = @scope.size
+  if location.size <= depth or not @agrees_with(location) { return [copy location] }
+  @rule.new_places(location[depth..]).map(rest => location[..depth] + rest)
+}
+
 fn parse_selector(part: Str) -> Selector {
   if part == "*" { :every_child } else { :fields(part.split('|').map(name => copy name)) }
 }
@@ -115,14 +122,10 @@ pub data Contact { step: Size, depth: Size }
 internal fn Lens.reach_of_item(self, take location: Location) -> Reach {
   var reach = Reach()
   for index, step in @steps {
-    depth = step.scope.size
-    if not step.agrees_with(location) { continue }
-    if location.size <= depth {
-      reach.push(Contact { step: index, depth: location.size })
-    } else if step.rule.route(:forward, location[depth..], Fields()) is :to(rest) {
-      // An item is too deep for its route to depend on the object, and has one if it fits the step.
-      location = location[..depth] + rest
-    }
+    if step.reaches(location) { reach.push(Contact { step: index, depth: location.size }) }
+
+    // An item is never split, and it only has no place if the step is going to refuse it.
+    location = step.new_places(location).first() else break
   }
 
   reach

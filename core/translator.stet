@@ -75,7 +75,7 @@ fn Translator.difference_made_by(self, change: Edit) -> Difference {
     }
   }
 
-  narrow(@chain.oldest(), change, @chain.lens.id_field)
+  narrow(@chain.oldest(), change, @chain.lens.id_field, :forward)
 }
 
 // Returns none, with nothing changed, if there are no transfers or the edit can't be made with

@@ -1,6 +1,6 @@
 // The old side puts an object in a field that holds one with a different id.
 
-import lenses { Translator, add, wrap }
+import lenses { Step, Translator, Value, add, convert, hoist, rename, wrap }
 import ./devices { Devices, set }
 
 const assigned_to_ann = `{"assignee":{"id":7,"name":"Ann","email":"ann@example.com"}}`
@@ -52,4 +52,63 @@ test "an object is edited if either has no id or a null one" {
   devices.edit_old(set("assignee", each(`{"name":"Bo"}`, `{"id":null}`)))
   devices.edit_old(set("assignee", `{"id":8}`))
   devices.expect_new(`{"assignee":{"id":8,"email":"ann@example.com"}}`, removals: 0)
+}
+
+test "an object is replaced though a step has renamed or hoisted its id" {
+  example: (List<Step>, Str, Str) = each(
+    (
+      [rename("id", "key").inside("a"), wrap("a", blank: :null), add("email").inside("a/*")],
+      `{"a":[{"key":7,"email":"ann@example.com"}]}`,
+      `{"a":[{"key":8}]}`,
+    ),
+    (
+      [hoist("a", "id"), add("email").inside("a")],
+      `{"id":7,"a":{"email":"ann@example.com"}}`,
+      `{"id":8,"a":{}}`,
+    ),
+  )
+
+  (steps, start, expected) = example
+  var devices = Devices.new(steps, start)
+  devices.edit_old(set("a", `{"id":8}`))
+  devices.expect_new(expected, removals: 1)
+  devices.edit_old(set("a", `{"id":7}`))
+  devices.expect_new(start, removals: 0)
+}
+
+test "a newcomer's hoisted fields start afresh, though they look the same" {
+  var devices = Devices.new(
+    [
+      hoist("a", "home"),
+      add("zip").inside("home"),
+      hoist("a", "rank"),
+      convert("rank", [
+        (Value.text("staff"), Value.text("junior")),
+        (:text("staff"), :text("boss")),
+      ]),
+    ],
+    `{"a":{"id":7},"home":{"zip":1},"rank":"boss"}`,
+  )
+
+  devices.edit_old(set("a", `{"id":8,"home":{},"rank":"staff"}`))
+  devices.expect_new(`{"a":{"id":8},"home":{},"rank":"junior"}`, removals: 1)
+}
+
+test "a field that's hoisted and then wrapped keeps its later items when its host is replaced" {
+  var devices =
+    Devices.new([hoist("a", "tag"), wrap("tag", blank: :null)], `{"a":{"id":7},"tag":["x","y"]}`)
+
+  devices.edit_old(set("a", `{"id":8,"tag":"z"}`))
+  devices.expect_new(`{"a":{"id":8},"tag":["z","y"]}`, removals: 0)
+}
+
+test "a newcomer is sent whole to the new side, and as its differences to the old" {
+  var devices = Devices.new([add("email", :null).inside("assignee")], assigned_to_ann)
+  expect devices.edit_old(set("assignee", `{"id":8}`)) == [set("assignee", `{"id":8,"email":null}`)]
+  expect devices.edit_new(set("assignee", `{"id":9}`)) == [set("assignee/id", "9")]
+}
+
+test "setting an id that a step wraps edits its object" {
+  var devices = Devices.new([wrap("id", blank: :null).inside("a")], `{"a":{"id":[7,9],"n":1}}`)
+  expect devices.edit_old(set("a/id", "8")) == [set("a/id/0", "8")]
 }

@@ -2,7 +2,7 @@
 
 import ./crossing { Crossing }
 import ./diffs { narrow }
-import ./edits { BadLocation, Edit, Location, apply, get }
+import ./edits { BadLocation, Edit, Location, apply, get, parent_of }
 import ./recovery { Exchange, Piece }
 import ./rules { Direction }
 import ./steps { Lens, Misfit }
@@ -120,8 +120,72 @@ fn Chain.pass(edit self, edit trip: Trip, shape: Size, change: Edit) fails BadLo
       :backward => crossed
     }
 
-    @pass(edit trip, next, onward)
+    if trip.direction is :forward
+        and onward is :set(host, value)
+        and @lens.steps[shape].guest_of(host) is some(guest) {
+      @replace_host(edit trip, next, guest, value)
+    } else {
+      @pass(edit trip, next, onward)
+    }
   }
+}
+
+// Replaces an object that a field has just been plunged into. To the old side that guest is no part
+// of the object, so it's taken out of every later shape meanwhile, with all that's hidden in it.
+fn Chain.replace_host(edit self, edit trip: Trip, shape: Size, guest: Location, take value: Value)
+    fails BadLocation | Misfit {
+  host = parent_of(guest)
+  places = @places_of(shape, guest) else return @replace_host_around(edit trip, shape, guest, value)
+  for place in places { @put(edit trip, Place { ..place, value: none }) }
+  if get(value, guest[host.size..]) is not none { apply(edit value, :remove(guest[host.size..])) }
+  @pass(edit trip, shape, :set(host, value))
+  for place in places { @put(edit trip, place) }
+}
+
+// Does the same for a guest that can't be taken out. Setting it over itself displaces its hidden
+// data, and setting it again puts that back.
+fn Chain.replace_host_around(edit self, edit trip: Trip, shape: Size, guest: Location, value: Value)
+    fails BadLocation | Misfit {
+  own = copy get(@shapes[shape], guest) else panic("a plunge's host is always there")
+  hosts_exchange = replace(edit trip.exchange, Exchange {})
+  @pass(edit trip, shape, :set(guest, own))
+  lifted = replace(edit trip.exchange, hosts_exchange).displaced
+
+  @pass(edit trip, shape, :set(parent_of(guest), value))
+
+  finished = replace(edit trip.exchange, Exchange { offered: lifted })
+  @pass(edit trip, shape, :set(guest, own))
+  unplaced = replace(edit trip.exchange, finished).offered
+  trip.exchange.displaced.extend(unplaced)
+}
+
+type Place { shape: Size, location: Location, value: Value? }
+
+// Finds all of a field's data, in one shape and those after it. Returns none if a later step can't
+// do without it, because it plunges something into it.
+fn Chain.places_of(self, first: Size, field: Location) -> List<Place>? {
+  var places = List<Place>(), locations: List<Location> = [field]
+  for shape in first..@shapes.size {
+    for location in locations {
+      places.push(Place { shape, location, value: get(@shapes[shape], location) })
+    }
+
+    step = @lens.steps.get(shape) else break
+    if locations.any(location => step.guest_of(location) is not none) { return none }
+    locations = locations.flat_map(location => step.new_places(location))
+  }
+
+  places
+}
+
+// Sets or removes a field in just one shape.
+fn Chain.put(edit self, edit trip: Trip, place: Place) fails BadLocation {
+  Place { shape, location, value } = place
+  if value is none and get(@shapes[shape], location) is none { return }
+
+  change = if value is some(present) { Edit.set(location, present) } else { :remove(location) }
+  @record(shape, change)
+  if shape == @lens.steps.size { trip.arrived.push(change) }
 }
 
 fn Chain.crossing(self, source: Size, target: Size) -> Crossing {

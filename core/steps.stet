@@ -45,6 +45,15 @@ internal fn Step.new_places(self, location: [Segment]) -> List<Location> {
   @rule.new_places(location[depth..]).map(rest => location[..depth] + rest)
 }
 
+// If the step plunges a field into the object at this location, returns where that field ends up.
+internal fn Step.guest_of(self, location: [Segment]) -> Location? {
+  :plunge(field, host) = @rule else return none
+  is_host = location.size == @scope.size + 1
+    and @agrees_with(location)
+    and location.last() == Segment.field(host)
+  if is_host { location + [Segment.field(field)] } else { none }
+}
+
 fn parse_selector(part: Str) -> Selector {
   if part == "*" { :every_child } else { :fields(part.split('|').map(name => copy name)) }
 }

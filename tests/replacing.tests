@@ -1,6 +1,6 @@
 // The old side puts an object in a field that holds one with a different id.
 
-import lenses { Step, Translator, Value, add, convert, hoist, rename, wrap }
+import lenses { Step, Translator, Value, add, convert, hoist, plunge, rename, wrap }
 import ./devices { Devices, set }
 
 const assigned_to_ann = `{"assignee":{"id":7,"name":"Ann","email":"ann@example.com"}}`
@@ -111,4 +111,41 @@ test "a newcomer is sent whole to the new side, and as its differences to the ol
 test "setting an id that a step wraps edits its object" {
   var devices = Devices.new([wrap("id", blank: :null).inside("a")], `{"a":{"id":[7,9],"n":1}}`)
   expect devices.edit_old(set("a/id", "8")) == [set("a/id/0", "8")]
+}
+
+test "a field that's plunged into a replaced object keeps its own hidden data" {
+  var devices = Devices.new(
+    [
+      plunge("desk", "a"),
+      wrap("desk", blank: :null).inside("a"),
+      add("floor").inside("a/desk/*"),
+      add("email").inside("a"),
+    ],
+    `{"a":{"id":7,"email":"ann@example.com","desk":[{"n":1,"floor":2},"spare"]}}`,
+  )
+
+  devices.edit_old(set("a", `{"id":8}`))
+  devices.expect_new(`{"a":{"id":8,"desk":[{"n":1,"floor":2},"spare"]}}`, removals: 1)
+
+  devices.edit_new(set("a/desk/0", `{"n":3,"floor":4}`))
+  devices.edit_old(set("a", `{"id":7}`))
+  devices.expect_new(
+    `{"a":{"id":7,"email":"ann@example.com","desk":[{"n":3,"floor":4},"spare"]}}`,
+    removals: 0,
+  )
+}
+
+test "a plunged field doesn't keep what's plunged into it from the replaced object" {
+  var devices = Devices.new(
+    [
+      plunge("desk", "a"),
+      plunge("phone", "desk").inside("a"),
+      add("n").inside("a/desk"),
+      add("n").inside("a/desk/phone"),
+    ],
+    `{"a":{"id":7,"desk":{"n":1,"phone":{"n":2}}}}`,
+  )
+
+  devices.edit_old(set("a", `{"id":8,"phone":{}}`))
+  devices.expect_new(`{"a":{"id":8,"desk":{"n":1,"phone":{}}}}`, removals: 1)
 }

@@ -78,3 +78,9 @@ test "the first item keeps its own hidden fields" {
 
   expect devices.edit_old(set("owner", `{"name":"Anne"}`)) == [set("owner/0/name", `"Anne"`)]
 }
+
+test "a move is accepted if its result fits, though the document wouldn't between its halves" {
+  steps = [wrap("a", blank: :missing), wrap("a", blank: :null), wrap("a", blank: :null)]
+  var devices = Devices.new(steps, `{"a":[[[],"x"]]}`)
+  expect devices.edit_new(move("a/0/0", "a/0")) == [set("a", "null")]
+}

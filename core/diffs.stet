@@ -1,6 +1,6 @@
 // Breaks a change to a whole value into the edits that touch only what differs.
 
-import ./edits { Edit, Location, Segment, get }
+import ./edits { Edit, Location, Segment, container_of, get }
 import ./matching { have_different_ids, match_items }
 import ./rules { Direction }
 import ./values { Fields, Value }
@@ -48,16 +48,9 @@ pub fn diff_moved(before: Placed, after: Placed, id_field: Str) -> Difference {
 // Returns edits with the same effect as `changes`, which turned `before` into `after`, but without
 // their detours. It compares only the container that holds all that they touched.
 pub fn shorten(changes: [Edit], before: Value, after: Value, id_field: Str) -> List<Edit> {
-  touched = changes.flat_map(change => change.locations())
-  first = touched.first() else return []
-  var depth = first.size
-  for location in touched {
-    while depth > 0 and (depth >= location.size or location[..depth] != first[..depth]) {
-      depth -= 1
-    }
-  }
+  if changes.is_empty() { return [] }
 
-  container = first[..depth]
+  container = container_of(changes)
   (some(was), some(now)) = (get(before, container), get(after, container)) else {
     panic("edits inside a container leave it where it was")
   }

@@ -154,6 +154,21 @@ pub fn parent_of(location: [Segment]) -> [Segment] {
   location[..location.size - 1]
 }
 
+// The innermost list or object that holds all that some edits touch, or else the whole document.
+pub fn container_of(changes: [Edit]) -> Location {
+  touched = changes.flat_map(change => change.locations())
+  var container = copy touched.first() else return []
+  for location in touched {
+    while not container.is_empty() and not is_inside(location, container) { _ = container.pop() }
+  }
+
+  container
+}
+
+fn is_inside(location: [Segment], container: [Segment]) -> Bool {
+  location.size > container.size and location[..container.size] == container
+}
+
 // Returns where a value was before the removal of an item shifted it.
 pub fn before_removal(take location: Location, removed: [Segment]) -> Location {
   :item(gone) = removed.last() else return location

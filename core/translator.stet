@@ -3,7 +3,7 @@
 import json
 import ./chain { Chain, Trip }
 import ./diffs { Difference, Placed, narrow, shorten }
-import ./edits { BadLocation, Edit, Location, before_removal, get, parent_of }
+import ./edits { BadLocation, Edit, Location, apply, before_removal, container_of, get, parent_of }
 import ./memory { Memory, Removal }
 import ./recovery { Piece }
 import ./saving { Saved, StrayRemoval, check_removals }
@@ -222,7 +222,10 @@ pub fn Translator.backward(edit self, change: Edit) -> List<Edit> fails BadLocat
   // A move may reorder items that look the same, or its two halves may cancel out in the old view.
   before = if change is :move(_, _) { some(@old_document()) } else { none }
 
-  translated = @chain.send(:backward, change).arrived
+  translated = @chain.send(:backward, change).arrived catch Misfit(misfit) {
+    @send_move_as_set(change) else fail misfit
+  }
+
   @chain.commit()
   for part in translated { @memory.follow(part) }
   if before is some(was) and have_no_effect(translated, was, @chain.oldest()) {
@@ -230,6 +233,18 @@ pub fn Translator.backward(edit self, change: Edit) -> List<Edit> fails BadLocat
   } else {
     translated
   }
+}
+
+// A move that's split may not fit between its halves, though its result does. Returns none, with
+// nothing changed, if this isn't such a move.
+fn Translator.send_move_as_set(edit self, change: Edit) -> List<Edit>? {
+  if change is not :move(_, _) { return none }
+
+  var after = @new_document()
+  _ = apply(edit after, change) catch _ { return none }
+  container = container_of([change])
+  result = Edit.set(container, try get(after, container))
+  some(@chain.send(:backward, result).arrived) catch _ { none }
 }
 
 // Whether the edits that turned `before` into `after` left it the same. It compares only the

@@ -2,7 +2,7 @@
 
 import ./crossing { Crossing }
 import ./diffs { narrow }
-import ./edits { BadLocation, Edit, Location, apply, get, parent_of }
+import ./edits { BadLocation, Edit, Location, Segment, apply, get, parent_of }
 import ./recovery { Exchange, Piece }
 import ./rules { Direction }
 import ./steps { Lens, Misfit }
@@ -135,35 +135,43 @@ fn Chain.pass(edit self, edit trip: Trip, shape: Size, change: Edit) fails BadLo
 fn Chain.replace_host(edit self, edit trip: Trip, shape: Size, guest: Location, take value: Value)
     fails BadLocation | Misfit {
   host = parent_of(guest)
-  places = @places_of(shape, guest) else return @replace_host_around(edit trip, shape, guest, value)
+  places = @removable_places(shape, guest)
   for place in places { @put(edit trip, Place { ..place, value: none }) }
-  if get(value, guest[host.size..]) is not none { apply(edit value, :remove(guest[host.size..])) }
-  @pass(edit trip, shape, :set(host, value))
+
+  if get(@shapes[shape], guest) is some(shell) {
+    // Setting what's left of it over itself displaces its hidden data, which is then put back.
+    renewal = Edit.set(guest, shell)
+    apply(edit value, :set(guest[host.size..], shell))
+    lifted = @pass_apart(edit trip, shape, renewal, offered: []).displaced
+    @pass(edit trip, shape, :set(host, value))
+    unplaced = @pass_apart(edit trip, shape, renewal, offered: lifted).offered
+    trip.exchange.displaced.extend(unplaced)
+  } else {
+    if get(value, guest[host.size..]) is not none { apply(edit value, :remove(guest[host.size..])) }
+    @pass(edit trip, shape, :set(host, value))
+  }
+
   for place in places { @put(edit trip, place) }
 }
 
-// Does the same for a guest that can't be taken out. Setting it over itself displaces its hidden
-// data, and setting it again puts that back.
-fn Chain.replace_host_around(edit self, edit trip: Trip, shape: Size, guest: Location, value: Value)
-    fails BadLocation | Misfit {
-  own = copy get(@shapes[shape], guest) else panic("a plunge's host is always there")
-  hosts_exchange = replace(edit trip.exchange, Exchange {})
-  @pass(edit trip, shape, :set(guest, own))
-  lifted = replace(edit trip.exchange, hosts_exchange).displaced
-
-  @pass(edit trip, shape, :set(parent_of(guest), value))
-
-  finished = replace(edit trip.exchange, Exchange { offered: lifted })
-  @pass(edit trip, shape, :set(guest, own))
-  unplaced = replace(edit trip.exchange, finished).offered
-  trip.exchange.displaced.extend(unplaced)
+// Passes on an edit whose hidden data is kept apart from that of the rest of the trip.
+fn Chain.pass_apart(
+  edit self,
+  edit trip: Trip,
+  shape: Size,
+  change: Edit,
+  offered: [Piece],
+) -> Exchange fails BadLocation | Misfit {
+  rest = replace(edit trip.exchange, Exchange { offered })
+  @pass(edit trip, shape, change)
+  replace(edit trip.exchange, rest)
 }
 
 type Place { shape: Size, location: Location, value: Value? }
 
-// Finds all of a field's data, in one shape and those after it. Returns none if a later step can't
-// do without it, because it plunges something into it.
-fn Chain.places_of(self, first: Size, field: Location) -> List<Place>? {
+// Finds all of a field's data, in one shape and those after it. If a later step needs it as a
+// plunge's host, only what's inside it can be removed.
+fn Chain.removable_places(self, first: Size, field: Location) -> List<Place> {
   var places = List<Place>(), locations: List<Location> = [field]
   for shape in first..@shapes.size {
     for location in locations {
@@ -171,7 +179,11 @@ fn Chain.places_of(self, first: Size, field: Location) -> List<Place>? {
     }
 
     step = @lens.steps.get(shape) else break
-    if locations.any(location => step.guest_of(location) is not none) { return none }
+    if locations.any(location => step.guest_of(location) is not none) {
+      :object(fields) = get(@shapes[first], field) else panic("a plunge's host is an object")
+      return fields.keys().flat_map(name => @removable_places(first, field + [Segment.field(name)]))
+    }
+
     locations = locations.flat_map(location => step.new_places(location))
   }
 

@@ -140,12 +140,20 @@ test "a plunged field doesn't keep what's plunged into it from the replaced obje
     [
       plunge("desk", "a"),
       plunge("phone", "desk").inside("a"),
+      add("email").inside("a"),
       add("n").inside("a/desk"),
       add("n").inside("a/desk/phone"),
     ],
-    `{"a":{"id":7,"desk":{"n":1,"phone":{"n":2}}}}`,
+    `{"a":{"id":7,"email":"x","desk":{"n":1,"phone":{"n":2}}}}`,
   )
 
   devices.edit_old(set("a", `{"id":8,"phone":{}}`))
   devices.expect_new(`{"a":{"id":8,"desk":{"n":1,"phone":{}}}}`, removals: 1)
+
+  devices.edit_old(set("desk/room", "5"))
+  devices.edit_old(set("a", `{"id":7,"phone":{}}`))
+  devices.expect_new(
+    `{"a":{"id":7,"email":"x","desk":{"n":1,"room":5,"phone":{"n":2}}}}`,
+    removals: 0,
+  )
 }

@@ -136,7 +136,7 @@ fn Chain.replace_host(edit self, edit trip: Trip, shape: Size, guest: Location, 
     fails BadLocation | Misfit {
   host = parent_of(guest)
   places = @removable_places(shape, guest)
-  for place in places { @put(edit trip, Place { ..place, value: none }) }
+  for place in places { @put(edit trip, place, none) }
 
   if get(@shapes[shape], guest) is some(shell) {
     // Setting what's left of it over itself displaces its hidden data, which is then put back.
@@ -151,7 +151,7 @@ fn Chain.replace_host(edit self, edit trip: Trip, shape: Size, guest: Location, 
     @pass(edit trip, shape, :set(host, value))
   }
 
-  for place in places { @put(edit trip, place) }
+  for place in places { @put(edit trip, place, place.value) }
 }
 
 // Passes on an edit whose hidden data is kept apart from that of the rest of the trip.
@@ -181,7 +181,10 @@ fn Chain.removable_places(self, first: Size, field: Location) -> List<Place> {
     step = @lens.steps.get(shape) else break
     if locations.any(location => step.guest_of(location) is not none) {
       :object(fields) = get(@shapes[first], field) else panic("a plunge's host is an object")
-      return fields.keys().flat_map(name => @removable_places(first, field + [Segment.field(name)]))
+      children = fields.keys().map(name => copy field + [Segment.field(name)])
+
+      // allow(may-not-terminate): Each call is about a value that's inside the last.
+      return children.flat_map(child => @removable_places(first, child))
     }
 
     locations = locations.flat_map(location => step.new_places(location))
@@ -191,8 +194,8 @@ fn Chain.removable_places(self, first: Size, field: Location) -> List<Place> {
 }
 
 // Sets or removes a field in just one shape.
-fn Chain.put(edit self, edit trip: Trip, place: Place) fails BadLocation {
-  Place { shape, location, value } = place
+fn Chain.put(edit self, edit trip: Trip, place: Place, value: Value?) fails BadLocation {
+  Place { shape, location, .. } = place
   if value is none and get(@shapes[shape], location) is none { return }
 
   change = if value is some(present) { Edit.set(location, present) } else { :remove(location) }

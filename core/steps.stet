@@ -140,6 +140,12 @@ internal fn Lens.reach_of_item(self, take location: Location) -> Reach {
   reach
 }
 
+// No step reaches a value that's deeper than this in the old shape, since each lifts it at most
+// once.
+internal fn Lens.deepest_reach(self) -> Int {
+  (@steps.map(step => step.scope.size).max() else 0) + @steps.size
+}
+
 // Takes a value across one step. The step's scope has to lead to its location, or through it.
 internal fn Lens.cross(
   self,

@@ -21,7 +21,7 @@ pub data Transfer {
 pub fn find_transfers(edit chain: Chain, difference: Difference) -> List<Transfer> {
   if difference.departures.is_empty() or difference.arrivals.is_empty() { return [] }
 
-  var search = Search {}, transfers = List<Transfer>()
+  var search = Search { deepest: chain.lens.deepest_reach() }, transfers = List<Transfer>()
   search.add(chain.lens, difference)
   while search.take_outermost() is some(groups) {
     for _, group in groups {
@@ -60,6 +60,7 @@ type Group { departures: List<Placed> = [], arrivals: List<Placed> = [] }
 
 // Ids are held as JSON.
 type Search {
+  deepest: Int,
   waiting: Map<Reach, Map<Text, Group>> = Map(),
   // How often each id occurs, in the lists that have been asked about.
   id_counts: Map<Location, Map<Text, Int>> = Map(),
@@ -73,6 +74,7 @@ fn Search.add(edit self, lens: Lens, difference: Difference) {
 // Adds the outermost items that have ids. What's inside one waits until it's known whether it
 // moved.
 fn Search.add_value(edit self, lens: Lens, side: Side, placed: Placed) {
+  // allow(may-not-terminate): Each round goes one level deeper, as far as `deepest`.
   if placed.location.last() is not :item(_) { return @add_children(lens, side, placed) }
 
   // If no step reaches an item, nothing can be hidden in it.
@@ -88,6 +90,8 @@ fn Search.add_value(edit self, lens: Lens, side: Side, placed: Placed) {
 }
 
 fn Search.add_children(edit self, lens: Lens, side: Side, parent: Placed) {
+  if parent.location.size >= @deepest { return }
+
   children: List<(Segment, Value)> = match parent.value {
     :object(fields) => fields.map((name, value) => (Segment.field(name), value))
     :list(items) => List.filled_by(items.size, index => (Segment.item(index), items[index]))
@@ -96,7 +100,7 @@ fn Search.add_children(edit self, lens: Lens, side: Side, parent: Placed) {
 
   for (segment, value) in children {
     if value.is_container() {
-      @add_value(lens, side, Placed { location: parent.location + [segment], value })
+      @add_value(lens, side, Placed { location: copy parent.location + [segment], value })
     }
   }
 }

@@ -17,6 +17,15 @@ test "a loaded translator still gives hidden data back" {
     == [insert("0", `{"nick":"Ann","email":"a@b.c"}`)]
 }
 
+test "a save from before cards were followed between lists loads, and its stale data stays put" {
+  saved = `{"document":{"todo":[],"done":[{"id":1,"priority":"urgent"}]},"removals":[{"location":["todo",0],"value":{"id":1},"hidden":[{"step":0,"location":["todo",0],"value":{"id":1,"priority":"high"}}],"inside":[]}]}`
+  var loaded = Translator.load(Lens.new([add("priority").inside("todo|done/*")]), saved)
+  removals = loaded.removals()
+  _ = loaded.forward(set("", `{"todo":[{"id":1}],"done":[]}`))
+  expect loaded.new_document().json() == `{"done":[],"todo":[{"id":1,"priority":"urgent"}]}`
+  expect loaded.removals() == removals
+}
+
 test "a damaged save is refused" {
   expect Translator.load(lens(), `{"document":[]`) fails json.Error { .. }
   expect Translator.load(lens(), `{"document":[{"name":1}],"removals":[]}`) fails Misfit { .. }

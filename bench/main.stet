@@ -8,8 +8,8 @@ fn task(id: Int) -> Value {
   Value.parse("\{\"id\":{id},\"name\":\"Task {id}\",\"owner\":\"Ann\",\"details\":\{\"due\":1\}\}")
 }
 
-fn board(take tasks: List<Value>) -> Value {
-  Value.of_fields(Map.of_pairs([("tasks", Value.of_items(tasks))]))
+fn board(take tasks: List<Value>, take done: List<Value> = []) -> Value {
+  Value.of_fields(Map.of_pairs([("tasks", Value.of_items(tasks)), ("done", Value.of_items(done))]))
 }
 
 fn time<E>(label: Str, runs: Int, action: fn(Int) fails E) fails E {
@@ -27,7 +27,7 @@ fn main() {
     add("priority", :text("normal")),
   ]
 
-  lens = Lens.new(steps.map(step => step.inside("tasks/*")))
+  lens = Lens.new(steps.map(step => step.inside("tasks|done/*")))
   var tasks = List.filled_by(task_count, id => task(id))
   var translator = Translator.from_old(lens, board([]))
   time("open", 1, _ => { translator = Translator.from_old(lens, board(tasks)) })
@@ -52,4 +52,9 @@ fn main() {
   time("reverse the list", 1, _ => { _ = translator.forward(:set([], board(tasks))) })
   time("empty the list", 1, _ => { _ = translator.forward(:set([], board([]))) })
   time("fill it again", 1, _ => { _ = translator.forward(:set([], board(tasks))) })
+
+  one_done = board(copy tasks[1..], done: [tasks[0]])
+  time("save with one task in another list", 1, _ => { _ = translator.forward(:set([], one_done)) })
+  all_done = board([], done: tasks)
+  time("save with all in another list", 1, _ => { _ = translator.forward(:set([], all_done)) })
 }

@@ -54,6 +54,7 @@ Each step starts from the shape that the last one left. It applies to the top of
 
 - **Hosts.** `plunge` needs `h` to be an object, always. For `hoist` and `nest` it may also be null or missing, and it's created when it's needed.
 - **Clearing a wrapped value.** `blank` says whether the old program does that with `:null` or by leaving the field `:missing`, and that's how an empty list looks to it. If there are later items, a null takes the first place, as in `[null, "Bo"]`, so the new program should skip it. Clearing it the other way is refused while it would erase them.
+- **Dropping a field.** No step does, since the old view is worked out from the new document. Rename it to something that the new program ignores.
 - **Misfits.** Data that contradicts a step fails with `Misfit`, which says where. Examples are an old document that has a field named `b` above, and a value that `convert` doesn't list.
 
 `lens.old_view(document)` and `lens.upgrade(document)` convert whole documents.
@@ -75,13 +76,20 @@ A `Translator` starts `from_old` or `from_new`. Give `forward` each edit that th
 
 ## What happens to hidden data
 
-- **The old side replaces an object or a list.** Only the differences are sent, so hidden data stays put. A list's items are matched by their `id` field (`Lens.new(steps, id_field: "key")` names another). Items without one are matched by their contents, and then by position and likeness, which is a guess, so give them ids if you rewrite whole lists.
+- **The old side rewrites an object or a list.** Only the differences are sent, so hidden data stays put. A list's items are matched by their `id` field (`Lens.new(steps, id_field: "key")` names another). Items without one are matched by their contents, and then by position and likeness, which is a guess, so give them ids if you rewrite whole lists.
+- **It puts an object with a different id in a field or an item's place,** by setting that or by saving something around it. The newcomer gets what a newly created object gets, and the one that it replaces counts as deleted. A wrapped field's later items stay. It's the same object, edited, if either has no id or a null one, if the edit sets only the id field, or if it's the whole document.
 - **It moves something.** Hidden data goes along, if the same steps apply in both places. So write one step that's `inside("todo|done/*")`, and not one for each list. Otherwise the move is a deletion and an insertion.
+- **One edit takes an item out of one list and puts it in another,** as a save of the whole document does. If it has the same id and the same steps apply to both lists, it's the same item and keeps all its hidden data. The edit may also change it, and create or delete either list or what holds it. **Ids should be unique across lists that share their steps,** or unrelated items may be taken for one, and related ones missed. These aren't matched across lists:
+  - An item whose id is still in its own list, where it's matched instead.
+  - Items that share an id, if the edit takes several of them out of such lists or puts several in.
+  - Items with no id, or a null one.
+  - An item that's removed by one edit and inserted by another.
+  - An item whose wrapped field the edit also clears in the way that would erase its later items.
 - **It deletes something with hidden data inside.** The new side deletes it too, and the translator remembers that data. It comes back when the old side puts an equal value in the same field or list, as an undo does. `removals()` lists what's remembered, which grows until you call `forget_removals()`.
 
 ## Costs
 
-The translator holds the document in the shape of every step, sharing what's the same. With 100,000 tasks and five steps that each change all of them (bench/main.stet), opening took 1.3 s and 500 MB, an edit of a field 10 µs, and removing the first task 1 ms. An insertion, a removal or a move takes time in proportion to its list, so reversing that whole list took a minute. JSON is read to a depth of 10,000.
+The translator holds the document in the shape of every step, sharing what's the same. With 100,000 tasks and five steps that each change all of them (bench/main.stet), opening took 1.3 s and 500 MB, an edit of a field 10 µs, and removing the first task 1 ms. An insertion, a removal or a move takes time in proportion to its list, so reversing that whole list took a minute. A save that moved one task to another list took 0.1 s, and one that moved them all took 4 s and 2 GB. JSON is read to a depth of 10,000.
 
 ## What's proved
 
@@ -94,4 +102,4 @@ These are proved of one step's conversion of one object, whenever the step accep
 
 They assume the checks that `Lens.new` makes. Those checks, and which objects a step accepts, are only tested.
 
-The translator is only tested too. That includes finding the objects, chaining the steps, readdressing an edit without converting its whole object, matching items, removals and saving. So the three rules at the top are tested and not proved, as is that a refused edit changes nothing. The tests check them after every edit of random sessions through random lenses, against a separately written model of the old view.
+The translator is only tested too. That includes finding the objects, chaining the steps, readdressing an edit without converting its whole object, matching items within and across lists, replacing objects, removals and saving. So the three rules at the top are tested and not proved, as is that a refused edit changes nothing. The tests check them after every edit of random sessions through random lenses, against a separately written model of the old view. Random saves and their undoing also check that each object keeps its own hidden data as items move between lists, and that a newcomer gets nobody else's.

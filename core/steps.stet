@@ -83,8 +83,8 @@ pub Misfit is Shown {
 
 pub type Lens { pub readonly steps: List<Step>, pub readonly id_field: Text }
 
-// `id_field` is the field that identifies a list's items in the old shape, if they have one. It's
-// used when an edit rewrites a whole list.
+// `id_field` is the field that identifies an object in the old shape, if it has one. It's used when
+// an edit rewrites a whole list or object.
 pub fn Lens.new(take steps: List<Step>, id_field: Str = "id") -> Lens fails BadStep {
   for index, step in steps {
     if reason_to_refuse(step.rule) is some(reason) { fail BadStep { step: index, reason } }

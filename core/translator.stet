@@ -43,8 +43,8 @@ pub fn Translator.old_document(self) -> Value { @chain.oldest() }
 
 pub fn Translator.new_document(self) -> Value { @chain.newest() }
 
-// Lists what the old side has deleted that had hidden data in it. Each gets that data back if it's
-// put back unchanged in the same field or list.
+// Lists what the old side has deleted or replaced that had hidden data in it. Each gets that data
+// back if it's put back unchanged in the same field or list.
 pub fn Translator.removals(self) -> List<Removal> { @memory.list() }
 
 // Lets go of that data for good, as an application might when it clears its undo history.

@@ -1,6 +1,6 @@
 // The old side puts an object in a field that holds one with a different id.
 
-import lenses { Step, Translator, Value, add, convert, hoist, plunge, rename, wrap }
+import lenses { Misfit, Step, Translator, Value, add, convert, hoist, plunge, rename, wrap }
 import ./devices { Devices, set }
 
 const assigned_to_ann = `{"assignee":{"id":7,"name":"Ann","email":"ann@example.com"}}`
@@ -156,4 +156,13 @@ test "a plunged field doesn't keep what's plunged into it from the replaced obje
     `{"a":{"id":7,"email":"x","desk":{"n":1,"room":5,"phone":{"n":2}}}}`,
     removals: 0,
   )
+}
+
+test "a replacement is refused if the steps allow no such object to be created" {
+  start = `{"a":{"id":7,"contact":{"email":"ann@example.com"}}}`
+  var devices =
+    Devices.new([add("contact").inside("a"), plunge("name", "contact").inside("a")], start)
+  expect devices.edit_old(set("a", `{"id":8}`)) fails Misfit { problem: :not_an_object, .. }
+  devices.expect_in_step()
+  devices.expect_new(start, removals: 0)
 }

@@ -1,6 +1,7 @@
 // Laws of the rules, which hold for every object. This file is only here for its proofs.
 
 import ./rules { Blank, Pair, Rule }
+import ./steps { Lens }
 import ./values { Fields, Value }
 
 // Whatever the old side makes of an object, the data that it can't see is still there.
@@ -41,8 +42,7 @@ pub proof fn unnamed_fields_are_left_alone(rule: Rule, fields: Fields, prior: Fi
   claim if rule.to_old(fields) returns older { identical(older.get(name), fields.get(name)) }
 }
 
-// Whatever the old side makes of an object, that's exactly what it sees afterward. Each `require`
-// is something that Lens.new checks.
+// Whatever the old side makes of an object, that's exactly what it sees afterward.
 
 // An object that's directly inside may have been rebuilt, with its fields in another order.
 spec fn are_same(first: Fields, second: Fields) -> Bool {
@@ -54,54 +54,27 @@ spec fn are_same(first: Fields, second: Fields) -> Bool {
   }
 }
 
-pub proof fn rename_is_reversible(old_name: Text, new_name: Text, older: Fields, prior: Fields?) {
-  require old_name != new_name
+pub proof fn every_step_is_reversible(lens: Lens, step: Size, older: Fields, prior: Fields?) {
+  require step < lens.steps.size
 
-  spec rule = Rule.rename(old_name, new_name)
+  spec rule = lens.steps[step].rule
   claim if rule.to_new(older, prior) returns newer { are_same(rule.to_old(newer), older) }
+
+  rule_is_reversible(rule, older, prior)
 }
 
-pub proof fn add_is_reversible(field: Text, initial: Value?, older: Fields, prior: Fields?) {
-  spec rule = Rule.add(field, initial)
+proof fn rule_is_reversible(rule: Rule, older: Fields, prior: Fields?) {
+  require rule.is_reversible()
+
   claim if rule.to_new(older, prior) returns newer { are_same(rule.to_old(newer), older) }
+
+  if rule is :nest(_, _) { nest_is_reversible(rule, older, prior) }
+  cases rule
 }
 
-pub proof fn hoist_is_reversible(host: Text, field: Text, older: Fields, prior: Fields?) {
-  require host != field
+proof fn nest_is_reversible(rule: Rule, older: Fields, prior: Fields?) {
+  require rule is :nest(members, host) and not members.has(host)
 
-  spec rule = Rule.hoist(host, field)
-  claim if rule.to_new(older, prior) returns newer { are_same(rule.to_old(newer), older) }
-}
-
-pub proof fn plunge_is_reversible(field: Text, host: Text, older: Fields, prior: Fields?) {
-  require host != field
-
-  spec rule = Rule.plunge(field, host)
-  claim if rule.to_new(older, prior) returns newer { are_same(rule.to_old(newer), older) }
-}
-
-pub proof fn nest_is_reversible(members: List<Text>, host: Text, older: Fields, prior: Fields?) {
-  require not members.has(host)
-
-  spec rule = Rule.nest(members, host)
-  claim if rule.to_new(older, prior) returns newer { are_same(rule.to_old(newer), older) }
-}
-
-pub proof fn wrap_is_reversible(field: Text, blank: Blank, older: Fields, prior: Fields?) {
-  spec rule = Rule.wrap(field, blank)
-  claim if rule.to_new(older, prior) returns newer { are_same(rule.to_old(newer), older) }
-}
-
-pub proof fn convert_is_reversible(field: Text, pairs: List<Pair>, older: Fields, prior: Fields?) {
-  require every pair in pairs {
-    not pair.older.is_container() and not pair.newer.is_container()
-  }
-
-  require every i, first in pairs {
-    every j, second in pairs { i == j or first.newer != second.newer }
-  }
-
-  spec rule = Rule.convert(field, pairs)
   claim if rule.to_new(older, prior) returns newer { are_same(rule.to_old(newer), older) }
 }
 

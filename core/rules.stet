@@ -43,6 +43,22 @@ internal fn Rule.names(self) -> List<Text> {
   }
 }
 
+// No name is used for two things, and each new value that's listed has one meaning.
+internal spec fn Rule.is_reversible(self) -> Bool {
+  match self {
+    :rename(first, second) | :hoist(first, second) | :plunge(first, second) => first != second
+    :add(_, _) | :wrap(_, _) => true
+    :nest(members, host) => not members.has(host) and every j in 0..members.size {
+      every i in 0..j { members[i] != members[j] }
+    }
+    :convert(_, pairs) => every j, pair in pairs {
+      pair.older is not :list(_) | :object(_)
+        and pair.newer is not :list(_) | :object(_)
+        and every i in 0..j { pairs[i].newer != pair.newer }
+    }
+  }
+}
+
 // Returns the old view of an object.
 internal fn Rule.to_old(self, take fields: Fields) -> Fields fails Flaw {
   match self {

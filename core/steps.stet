@@ -82,10 +82,16 @@ pub Misfit is Shown {
 }
 
 pub type Lens { pub readonly steps: List<Step>, pub readonly id_field: Text }
+  claim every step in @steps { step.rule.is_reversible() }
 
 // `id_field` is the field that identifies an object in the old shape, if it has one. It's used when
 // an edit rewrites a whole list or object.
 pub fn Lens.new(take steps: List<Step>, id_field: Str = "id") -> Lens fails BadStep {
+  claim succeeds == every step in old steps { step.rule.is_reversible() }
+  claim if succeeds {
+    identical(result.steps, old steps) and result.id_field == id_field
+  }
+
   for index, step in steps {
     if reason_to_refuse(step.rule) is some(reason) { fail BadStep { step: index, reason } }
   }
@@ -94,6 +100,8 @@ pub fn Lens.new(take steps: List<Step>, id_field: Str = "id") -> Lens fails BadS
 }
 
 fn reason_to_refuse(rule: Rule) -> Reason? {
+  claim (result is none) == rule.is_reversible()
+
   names = rule.names()
   if Set.of(names).size < names.size { return :repeated_name }
 
@@ -102,10 +110,23 @@ fn reason_to_refuse(rule: Rule) -> Reason? {
     return :container_value
   }
 
-  if Set.of(pairs.map(pair => pair.newer.json())).size < pairs.size {
+  if Set.of(pairs.map(pair => scalar_of(pair.newer))).size < pairs.size {
     :repeated_value
   } else {
     none
+  }
+}
+
+// Unlike a Value, this can be put in a Set.
+type Scalar = null | bool(Bool) | number(Text) | text(Text)
+
+fn scalar_of(value: Value) -> Scalar? {
+  match value {
+    :null => Scalar.null
+    :bool(truth) => Scalar.bool(truth)
+    :number(number) => Scalar.number(number.source)
+    :text(text) => Scalar.text(text)
+    :list(_) | :object(_) => none
   }
 }
 

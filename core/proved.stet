@@ -116,3 +116,56 @@ pub proof fn wrap_hides_later_items(field: Text, blank: Blank, before: Fields, a
   spec rule = Rule.wrap(field, blank)
   claim are_same(rule.to_old(before), rule.to_old(after))
 }
+
+pub proof fn convert_hides_which_value(
+  field: Text,
+  pairs: List<Pair>,
+  before: Fields,
+  after: Fields,
+) {
+  spec rule = Rule.convert(field, pairs)
+
+  require rule.is_reversible()
+  require every name: Text {
+    name == field or identical(before.get(name), after.get(name))
+  }
+
+  require any was in pairs {
+    any now in pairs {
+      before.get(field) == was.newer and after.get(field) == now.newer and was.older == now.older
+    }
+  }
+
+  claim are_same(rule.to_old(before), rule.to_old(after))
+}
+
+// What the old side creates or overwrites has only the hidden data that the step starts it with.
+
+pub proof fn created_objects_start_afresh(rule: Rule, older: Fields) {
+  claim if rule.to_new(older, none) returns newer {
+    match rule {
+      :add(field, initial) => identical(newer.get(field), initial)
+      :nest(members, host) => newer.get(host) is :object(inner)
+        and every name: Text { members.has(name) or not inner.has(name) }
+      :wrap(field, _) => newer.get(field) is not :list([_, _, ..])
+      else => true
+    }
+  }
+
+  cases rule
+}
+
+pub proof fn convert_writes_the_first_listed_value(
+  field: Text,
+  pairs: List<Pair>,
+  first: Size,
+  older: Fields,
+  prior: Fields?,
+) {
+  spec rule = Rule.convert(field, pairs)
+
+  require rule.is_reversible(), first < pairs.size, older.get(field) == pairs[first].older
+  require every earlier in 0..first { pairs[earlier].older != pairs[first].older }
+
+  claim rule.to_new(older, prior).get(field) == pairs[first].newer
+}

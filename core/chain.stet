@@ -74,11 +74,12 @@ pub fn Chain.accepts(edit self, changes: [Edit]) -> Bool {
   are_accepted
 }
 
-// Whether some step would turn a move from the old side into a removal and an insertion.
+// Whether a move from the old side would count as a removal and an insertion, because some step
+// treats its ends differently.
 pub fn Chain.splits(self, take origin: Location, take destination: Location) -> Bool {
   for step in 0..@lens.steps.size {
     crossed = @crossing(step, step + 1).translate_move(origin, destination)
-    some([:move(here, there)]) = crossed else return true
+    some([:move(here, there)]) = crossed else return @landings(step, origin, destination) is none
     origin = here
     destination = there
   }
@@ -100,11 +101,8 @@ fn Chain.pass(edit self, edit trip: Trip, shape: Size, change: Edit) fails BadLo
 
   translated = if change is :move(origin, destination) {
     whole = @crossing(shape, next).translate_move(origin, destination) else {
-      value = copy get(@shapes[shape], origin) else fail BadLocation { location: origin }
-
       // allow(may-not-terminate): Each call is one shape further along, or has half of a move.
-      @pass(edit trip, shape, :remove(copy origin))
-      return @pass(edit trip, shape, :insert(copy destination, value))
+      return @pass_halves(edit trip, shape, origin, destination)
     }
 
     @record(shape, change)
@@ -128,6 +126,51 @@ fn Chain.pass(edit self, edit trip: Trip, shape: Size, change: Edit) fails BadLo
       @pass(edit trip, next, onward)
     }
   }
+}
+
+// Passes on a move as a removal and an insertion. If the remaining steps treat both ends alike,
+// what they hide in the value is then put where it has landed.
+fn Chain.pass_halves(
+  edit self,
+  edit trip: Trip,
+  shape: Size,
+  origin: Location,
+  destination: Location,
+) fails BadLocation | Misfit {
+  value = copy get(@shapes[shape], origin) else fail BadLocation { location: origin }
+  halves = [Edit.remove(origin), :insert(destination, value)]
+  if trip.direction is :forward and @landings(shape, origin, destination) is some(landings) {
+    for half in halves { _ = @pass_apart(edit trip, shape, half, offered: []) }
+    for place in landings {
+      if get(@shapes[place.shape], place.location) != place.value {
+        @put(edit trip, place, place.value)
+      }
+    }
+  } else {
+    for half in halves { @pass(edit trip, shape, half) }
+  }
+}
+
+// Says where a move will take each part of a value, in every later shape. Returns none if a step
+// treats its ends differently.
+fn Chain.landings(self, shape: Size, origin: Location, destination: Location) -> List<Place>? {
+  var landings = List<Place>()
+  step = @lens.steps.get(shape) else return landings
+  if step.contact_depth(origin) != step.contact_depth(destination) { return none }
+
+  targets = step.own_places(destination)
+  for index, part in step.own_places(origin) {
+    // If a part has no place there, either it's missing or the step is going to refuse it.
+    location = targets.get(index) else continue
+    later = try @landings(shape + 1, part, location)
+    value = get(@shapes[shape + 1], part)
+    if value is none or (value is :null and step.may_leave_blank(part)) { continue }
+
+    landings.push(Place { shape: shape + 1, location, value })
+    landings.append(later)
+  }
+
+  landings
 }
 
 // Replaces an object that a field has just been plunged into. To the old side that guest is no part

@@ -1,6 +1,6 @@
 // A lens is the list of steps that lead from an old document shape to a new one.
 
-import ./edits { Location, Segment, describe }
+import ./edits { Location, Segment, describe, parent_of }
 import ./rules { Direction, Problem, Rule }
 import ./values { Fields, Value }
 
@@ -45,13 +45,43 @@ internal fn Step.new_places(self, location: [Segment]) -> List<Location> {
   @rule.new_places(location[depth..]).map(rest => location[..depth] + rest)
 }
 
+// The same, but a wrapped value's place is the front of its list, whose later items aren't its own.
+internal fn Step.own_places(self, location: [Segment]) -> List<Location> {
+  if @rule is :wrap(field, _) and @has_field_at(location, field) {
+    [location + [Segment.item(0)]]
+  } else {
+    @new_places(location)
+  }
+}
+
+// Whether a null at this new location may only stand for a host or a first item that isn't there.
+internal fn Step.may_leave_blank(self, location: [Segment]) -> Bool {
+  match @rule {
+    :hoist(host, _) => @has_field_at(location, host)
+    :wrap(field, _) => location.last() is :item(0) and @has_field_at(parent_of(location), field)
+    else => false
+  }
+}
+
+// The location's depth, if the step may change the value there and not just its place. It treats
+// two locations alike if this is the same for both.
+internal fn Step.contact_depth(self, location: [Segment]) -> Size? {
+  changes_field = @rule is :hoist(name, _) | :plunge(_, name) | :wrap(name, _) | :convert(name, _)
+    and @has_field_at(location, name)
+  if changes_field or @reaches(location) { location.size } else { none }
+}
+
+// Whether a location is the field with this name, in one of the step's objects.
+fn Step.has_field_at(self, location: [Segment], name: Text) -> Bool {
+  location.size == @scope.size + 1
+    and @agrees_with(location)
+    and location.last() == Segment.field(name)
+}
+
 // If the step plunges a field into the object at this location, returns where that field ends up.
 internal fn Step.guest_of(self, location: [Segment]) -> Location? {
   :plunge(field, host) = @rule else return none
-  is_host = location.size == @scope.size + 1
-    and @agrees_with(location)
-    and location.last() == Segment.field(host)
-  if is_host { location + [Segment.field(field)] } else { none }
+  if @has_field_at(location, host) { location + [Segment.field(field)] } else { none }
 }
 
 fn parse_selector(part: Str) -> Selector {

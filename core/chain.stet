@@ -154,6 +154,8 @@ fn Chain.pass_halves(
 // Says where a move will take each part of a value, in every later shape. Returns none if a step
 // treats its ends differently.
 fn Chain.landings(self, shape: Size, origin: Location, destination: Location) -> List<Place>? {
+  decreases max(@lens.steps.size - shape, 0)
+
   var landings = List<Place>()
   step = @lens.steps.get(shape) else return landings
   if step.contact_depth(origin) != step.contact_depth(destination) { return none }

@@ -3,10 +3,12 @@
 // Each object has an id and a label of its own. The random steps may do anything to the id, but
 // they never name the label, so it tells which object is which in the new document.
 
-import lenses { Lens, Location, Segment, Selector, Step, Value, add, apply, at, get }
+import lenses { Lens, Location, Misfit, Segment, Selector, Step, Value }
+import lenses { add, apply, at, convert, get, nest, wrap }
 import random { Rng }
 import ../core/generators { pick }
 import ./devices { Devices, remembered }
+import ./hidden { Hidden, hidden_data, value_at, with_secrets }
 import ./sessions { Author, locations }
 
 // One is added before the random steps, and the other after them.
@@ -51,17 +53,18 @@ fn Story.start(edit self, seed: u64) -> Devices {
   unlabeled = @object(3)
   reshaping = author.steps(unlabeled, reach: 1 + @rng.below(20))
   older = @renewed(unlabeled)
-  steps = add_everywhere("early", older)
+  steps = everywhere(add("early"), older)
     + reshaping
-    + add_everywhere("late", Lens.new(reshaping).upgrade(older))
+    + everywhere(add("late"), Lens.new(reshaping).upgrade(older))
 
   Devices.new(steps, Lens.new(steps).upgrade(older).json())
 }
 
-fn add_everywhere(field: Str, document: Value) -> List<Step> {
+// The deepest objects come first, so that the step never applies to what it has made.
+fn everywhere(step: Step, document: Value) -> List<Step> {
   deepest = objects_in(document).map(location => location.size).max() else 0
-  List.filled_by(deepest + 1, depth => {
-    Step { ..add(field), scope: List.filled(depth, Selector.every_child) }
+  List.filled_by(deepest + 1, height => {
+    Step { ..step, scope: List.filled(deepest - height, Selector.every_child) }
   })
 }
 
@@ -77,10 +80,6 @@ fn labels_in(document: Value) -> List<(Location, Text)> {
   })
 }
 
-fn value_at(document: Value, location: Location) -> Value {
-  get(document, location) else panic("it was chosen from the document")
-}
-
 // The new side writes another note in every object.
 fn Story.write_notes(edit self, edit devices: Devices) {
   var document = copy devices.newer
@@ -91,6 +90,14 @@ fn Story.write_notes(edit self, edit devices: Devices) {
   }
 
   expect devices.edit_new(:set([], document)).is_empty()
+}
+
+// Chooses a part of the old document, and returns it with several changes.
+fn Story.next_save(edit self, older: Value) -> (Location, Value) {
+  location = if @rng.below(2) == 0 { [] } else { pick(edit @rng, locations(older)) }
+  var part = value_at(older, location)
+  for _ in 0..=@rng.below(6) { @rework(location, edit part) }
+  (location, part)
 }
 
 // Makes one of the changes that an old program might make before it saves the part at `base`.
@@ -161,15 +168,8 @@ test "each object keeps its own hidden data through a save and its undo" (seed: 
     story.write_notes(edit devices)
     before = copy devices.newer
 
-    location = if story.rng.below(2) == 0 {
-      []
-    } else {
-      pick(edit story.rng, locations(devices.older))
-    }
-
+    (location, part) = story.next_save(devices.older)
     original = value_at(devices.older, location)
-    var part = copy original
-    for _ in 0..=story.rng.below(6) { story.rework(location, edit part) }
     devices.edit_old(:set(location, part))
     story.expect_own_notes(devices)
     story.expect_remembered(before, devices)
@@ -177,5 +177,76 @@ test "each object keeps its own hidden data through a save and its undo" (seed: 
     story.write_notes(edit devices)
     devices.edit_old(:set(location, original))
     story.expect_own_notes(devices)
+  }
+}
+
+// The same goes for the other kinds of hidden data.
+
+// Every object hides one kind of data before the random steps, and another after them.
+fn Story.start_with_any_kinds(edit self, seed: u64) -> Devices {
+  var author = Author.new(seed)
+  unlabeled = @object(3)
+  reshaping = author.steps(unlabeled, reach: 1 + @rng.below(20))
+  var older = @renewed(unlabeled)
+  for object in objects_in(older) {
+    for name in note_fields { apply(edit older, :set(field_at(object, name), :bool(true))) }
+  }
+
+  steps = everywhere(@hiding_step("early"), older)
+    + reshaping
+    + everywhere(@hiding_step("late"), Lens.new(reshaping).upgrade(older))
+
+  Devices.new(steps, Lens.new(steps).upgrade(older).json()) catch Misfit(_) {
+    // A random step's `*` may lead to a nest's host, which it wasn't chosen to fit.
+    @start_with_any_kinds(seed +% 1)
+  }
+}
+
+fn Story.hiding_step(edit self, field: Str) -> Step {
+  match @rng.below(3) {
+    0 => wrap(field, blank: :null)
+    1 => nest([field], "{field} host")
+    else =>
+      convert(field, [(Value.bool(true), Value.text("plain")), (:bool(true), :text("special"))])
+  }
+}
+
+// Names each owner by the label of the object that it's in, and the way from there.
+fn hidden_by_label(devices: Devices) -> List<(Value, Hidden)> {
+  hidden_data(devices.lens.steps, devices.newer).map(hidden => {
+    var object = copy hidden.owner
+    while get(devices.older, object) is not :object(_) { _ = object.pop() }
+    label = value_at(devices.older, field_at(object, "label"))
+    (label, Hidden { ..hidden, owner: hidden.owner[object.size..] })
+  })
+}
+
+// The new side hides fresh secrets everywhere, and then the old side saves a part. An object has to
+// end up with just the hidden data that it had, and a newcomer with just what an upgrade gives it.
+fn Story.check_save(edit self, edit devices: Devices, location: Location, part: Value) {
+  filled = with_secrets(edit @rng, devices.lens.steps, devices.older)
+  expect devices.edit_new(:set([], filled)).is_empty()
+  known = labels_in(devices.older).map(((_, label)) => label)
+  before = hidden_by_label(devices)
+
+  devices.edit_old(:set(location, part))
+  remaining = labels_in(devices.older).map(((_, label)) => label)
+  upgraded = Devices { ..devices, newer: devices.lens.upgrade(devices.older) }
+  expected = before.filter(((label, _)) => remaining.has(label.json()))
+    + hidden_by_label(upgraded).filter(((label, _)) => not known.has(label.json()))
+
+  found = hidden_by_label(devices)
+  expect expected.filter(each_one => not found.has(each_one)) == []
+  expect found.size == expected.size
+}
+
+test "each object keeps its later items, its host's other fields and its converted values" (
+  seed: u64,
+) {
+  set_time_limit(120s)
+  var story = Story { rng: random.new(seed) }, devices = story.start_with_any_kinds(seed)
+  for _ in 0..2 {
+    (location, part) = story.next_save(devices.older)
+    story.check_save(edit devices, location, part)
   }
 }

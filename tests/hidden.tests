@@ -1,0 +1,162 @@
+// Lists all that a new document hides from the old side, and says whose each part is. Like the
+// model of the old view, it's written from README.md and NOTES.md, and not from the package.
+
+import lenses { Lens, Location, Rule, Segment, Selector, Step, Value }
+import lenses { apply, at, convert, get, nest, wrap }
+import random { Rng }
+import ./model { model_view }
+import ./sessions { locations }
+
+pub data Hidden {
+  // Where the old side sees the value that this belongs to.
+  owner: Location,
+  // The way from there to the data. It's the same wherever the owner moves.
+  trail: List<Hop>,
+  value: Value,
+}
+
+pub data Hop { step: Size, location: Location }
+
+// The step that hides it.
+pub fn Hidden.step(self) -> Size { @trail[@trail.size - 1].step }
+
+pub fn hidden_data(steps: [Step], newer: Value) -> List<Hidden> {
+  var found = List<Hidden>(), document = newer
+  for index, step in reverse steps {
+    for location in locations(document) {
+      if below_scope(step, location) is some(inner) and hides(step.rule, inner) {
+        found.push(Hidden.new(steps, index, location, value_at(document, location)))
+      }
+    }
+
+    document = model_view([step], document) else panic("the document has the new shape")
+  }
+
+  found
+}
+
+// The location starts at the rule's object.
+fn hides(rule: Rule, location: Location) -> Bool {
+  match (rule, location) {
+    (:add(field, _) | :convert(field, _), [:field(name)]) => name == field
+    (:nest(members, host), [:field(outer), :field(name)]) => outer == host and not members.has(name)
+    (:wrap(field, _), [:field(name), :item(index)]) => name == field and index > 0
+    else => false
+  }
+}
+
+// Finds the owner of what the step at `index` hides. The location is in the shape after that step.
+pub fn Hidden.new(steps: [Step], index: Size, location: Location, value: Value) -> Hidden {
+  Step { rule, scope } = steps[index]
+  depth = if rule is :wrap(_, _) | :convert(_, _) { scope.size + 1 } else { scope.size }
+  trail: List<Hop> = [Hop { step: index, location: location[depth..] }]
+  var hidden = Hidden { owner: location[..depth], trail, value }
+
+  // Later items belong to the object that has their field, or that it was hoisted to.
+  var is_at_list = rule is :wrap(_, _)
+  for earlier, step in reverse steps[..index] {
+    inner = below_scope(step, hidden.owner) else continue
+    is_hoisted = step.rule is :hoist(_, field) and inner == [Segment.field(field)]
+    if not (is_at_list and is_hoisted) and old_place(step.rule, inner) is some(before) {
+      hidden.owner = hidden.owner[..step.scope.size] + before
+    } else {
+      hidden.pass_up(earlier, step.scope.size)
+      is_at_list = false
+    }
+  }
+
+  if is_at_list { hidden.pass_up(0, hidden.owner.size - 1) }
+  hidden
+}
+
+fn Hidden.pass_up(edit self, step: Size, depth: Size) {
+  @trail.insert(0, Hop { step, location: @owner.split_off(depth) })
+}
+
+fn old_place(rule: Rule, location: Location) -> Location? {
+  [:field(name), ..] = location else return location
+  rest = location[1..]
+  match rule {
+    :rename(old_name, new_name) if name == new_name => [Segment.field(old_name)] + rest
+    :add(field, _) if name == field => none
+    :hoist(host, field) if name == field => [Segment.field(host)] + location
+    :plunge(field, host) if name == host and rest.first() == Segment.field(field) => copy rest
+    :nest(members, host) if name == host => {
+      if rest is [:field(member), ..] and members.has(member) { copy rest } else { none }
+    }
+    :wrap(field, _) if name == field and not rest.is_empty() => {
+      if rest[0] is :item(0) { location[..1] + rest[1..] } else { none }
+    }
+    else => location
+  }
+}
+
+// If a location is inside one of a step's objects, returns the way from that object.
+pub fn below_scope(step: Step, location: [Segment]) -> Location? {
+  if location.size <= step.scope.size or not follows(step.scope, location) { return none }
+  copy location[step.scope.size..]
+}
+
+// Whether a location agrees with a scope, for as long as both go on.
+pub fn follows(scope: [Selector], location: [Segment]) -> Bool {
+  every index in 0..min(scope.size, location.size) {
+    match scope[index] {
+      :every_child => true
+      :fields(names) => location[index] is :field(name) and names.has(name)
+    }
+  }
+}
+
+// Returns an old document in the new shape, with something hidden wherever a step can hide it.
+pub fn with_secrets(edit rng: Rng, steps: [Step], take document: Value) -> Value {
+  for index, step in steps {
+    document = Lens.new([step]).upgrade(document)
+    var filled = copy document
+    for object in locations(document) {
+      if object.size == step.scope.size
+          and follows(step.scope, object)
+          and get(document, object) is :object(_) {
+        secret = Value.text("secret {rng.below(1 << 50)}.")
+        hide(edit filled, object, step.rule, secret)
+      }
+    }
+
+    // A later step may need what was there.
+    _ = Lens.new(copy steps[index + 1..]).upgrade(filled) catch _ { continue }
+    document = filled
+  }
+
+  document
+}
+
+fn hide(edit document: Value, object: Location, rule: Rule, secret: Value) {
+  match rule {
+    :add(field, _) => apply(edit document, :set(object + at(field), secret))
+    :nest(_, host) => apply(edit document, :set(object + at("{host}/extra"), secret))
+    :wrap(field, _) => if get(document, object + at(field)) is :list([_, ..]) {
+      apply(edit document, :insert(object + at("{field}/1"), secret))
+    }
+    :convert(field, pairs) => if get(document, object + at(field)) is some(value) {
+      meaning = pairs.first_where(pair => pair.newer == value)?.older
+      synonym = pairs.last_where(pair => pair.older == meaning) else panic("the value is listed")
+      apply(edit document, :set(object + at(field), synonym.newer))
+    }
+    :rename(_, _) | :hoist(_, _) | :plunge(_, _) => {}
+  }
+}
+
+pub fn value_at(document: Value, location: [Segment]) -> Value {
+  get(document, location) else panic("it was chosen from the document")
+}
+
+test "each kind of hidden data is traced to its owner" {
+  steps: List<Step> = [
+    nest(["boss"], "team"),
+    wrap("boss", blank: :null).inside("team"),
+    convert("on", [(Value.bool(true), Value.text("yes"))]).inside("team/boss/*"),
+  ]
+
+  found = hidden_data(steps, Value.parse(`{"team":{"boss":[{"on":"yes"},"Bo"],"size":2}}`))
+  expect found.map(hidden => (hidden.owner, hidden.value.json()))
+    == [(at("boss/on"), `"yes"`), (at(""), `"Bo"`), (at(""), "2")]
+}

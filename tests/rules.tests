@@ -5,7 +5,7 @@ import ./devices { Devices, remembered }
 import ./model { model_view }
 import ./sessions { Author, locations }
 
-fn start(edit author: Author) -> Devices {
+pub fn start(edit author: Author) -> Devices {
   older = author.document()
   steps = author.steps(older)
   devices = Devices.new(steps, Lens.new(steps).upgrade(older).json())

@@ -1,0 +1,64 @@
+// Follows every kind of hidden data through every kind of edit from the old side, and its undoing.
+
+import lenses { Edit, apply }
+import random
+import ./boards { any_board, sideways_move }
+import ./devices { Devices }
+import ./fates { fate_of }
+import ./hidden { Hidden, hidden_data }
+import ./rules { start }
+import ./sessions { Author }
+
+// Which edits may be refused is checked by rules.tests.
+fn check_edit(before: Devices, change: Edit) {
+  var devices = copy before
+  devices.translator.forget_removals()
+  _ = devices.edit_old(change) catch _ { return }
+
+  steps = before.lens.steps
+  found = hidden_data(steps, devices.newer)
+  var allowed = List<Hidden>(), restorable = List<Hidden>()
+  for hidden in hidden_data(steps, before.newer) {
+    fate = fate_of(steps, before.older, change, hidden)
+    moved = fate.places.map(owner => Hidden { ..hidden, owner })
+    expect fate.may_be_deleted or moved.any(candidate => found.has(candidate))
+    allowed.extend(moved)
+
+    // Which new value a converted field had isn't remembered.
+    is_converted = steps[hidden.step()].rule is :convert(_, _)
+    if not fate.may_be_deleted or (fate.is_certain() and not is_converted) {
+      restorable.push(hidden)
+    }
+  }
+
+  // Any other hidden data has to be what a newly created value gets. A random lens may contradict
+  // itself, so that the new side makes a view that it can't upgrade.
+  fresh = hidden_data(steps, before.lens.upgrade(devices.older)) catch _ { return }
+  expect found.filter(hidden => not allowed.has(hidden) and not fresh.has(hidden)) == []
+
+  var older = copy before.older
+  _ = devices.edit_old(apply(edit older, change)) catch _ { return }
+  restored = hidden_data(steps, devices.newer)
+  expect restorable.filter(hidden => not restored.has(hidden)) == []
+}
+
+test "hidden data stays with its owner, and goes to nobody else" (seed: u64) {
+  set_time_limit(120s)
+  var author = Author.new(seed), devices = start(edit author)
+  for _ in 0..30 {
+    _ = devices.edit_new(author.change(devices.newer, writes_secrets: true)) catch _ { [] }
+    change = author.change(devices.older, writes_secrets: false)
+    check_edit(devices, change)
+    _ = devices.edit_old(change) catch _ { [] }
+  }
+}
+
+test "it does on a board whose cards all hide something" (seed: u64) {
+  set_time_limit(120s)
+  var rng = random.new(~seed), author = Author.new(seed), devices = any_board(edit rng, edit author)
+  for _ in 0..15 {
+    _ = devices.edit_new(author.change(devices.newer, writes_secrets: true)) catch _ { [] }
+    check_edit(devices, sideways_move(edit rng, devices.older))
+    check_edit(devices, author.change(devices.older, writes_secrets: false))
+  }
+}

@@ -164,6 +164,8 @@ fn Chain.landings(self, shape: Size, origin: Location, destination: Location) ->
   for index, part in step.own_places(origin) {
     // If a part has no place there, either it's missing or the step is going to refuse it.
     location = targets.get(index) else continue
+
+    // allow(deep-input): It goes one call deep for each step.
     later = try @landings(shape + 1, part, location)
     value = get(@shapes[shape + 1], part)
     if value is none or (value is :null and step.may_leave_blank(part)) { continue }

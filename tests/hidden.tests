@@ -51,22 +51,31 @@ pub fn Hidden.new(steps: [Step], index: Size, location: Location, value: Value) 
   depth = if rule is :wrap(_, _) | :convert(_, _) { scope.size + 1 } else { scope.size }
   trail: List<Hop> = [Hop { step: index, location: location[depth..] }]
   var hidden = Hidden { owner: location[..depth], trail, value }
+  hidden.trace_back(steps[..index], is_in_list: rule is :wrap(_, _))
+  hidden
+}
 
-  // Later items belong to the object that has their field, or that it was hoisted to.
-  var is_at_list = rule is :wrap(_, _)
-  for earlier, step in reverse steps[..index] {
-    inner = below_scope(step, hidden.owner) else continue
+// The location is in the shape after these steps.
+pub fn owner_of(steps: [Step], location: Location) -> Location {
+  var hidden = Hidden { owner: location, trail: [], value: :null }
+  hidden.trace_back(steps, is_in_list: false)
+  hidden.owner
+}
+
+// A list's later items belong to the object that has their field, or that it was hoisted to.
+fn Hidden.trace_back(edit self, steps: [Step], take is_in_list: Bool) {
+  for index, step in reverse steps {
+    inner = below_scope(step, @owner) else continue
     is_hoisted = step.rule is :hoist(_, field) and inner == [Segment.field(field)]
-    if not (is_at_list and is_hoisted) and old_place(step.rule, inner) is some(before) {
-      hidden.owner = hidden.owner[..step.scope.size] + before
+    if not (is_in_list and is_hoisted) and old_place(step.rule, inner) is some(before) {
+      @owner = @owner[..step.scope.size] + before
     } else {
-      hidden.pass_up(earlier, step.scope.size)
-      is_at_list = false
+      @pass_up(index, step.scope.size)
+      is_in_list = false
     }
   }
 
-  if is_at_list { hidden.pass_up(0, hidden.owner.size - 1) }
-  hidden
+  if is_in_list { @pass_up(0, @owner.size - 1) }
 }
 
 fn Hidden.pass_up(edit self, step: Size, depth: Size) {

@@ -1,8 +1,11 @@
 // Checks the rules in NOTES.md after every edit of long random sessions, through random lenses.
 
 import lenses { Edit, Lens, Location, Misfit, Removal, Translator, Value, apply, get }
+import random
+import ./boards { any_board, sideways_move }
 import ./devices { Devices, remembered }
 import ./model { model_view }
+import ./refusals { is_fair_refusal }
 import ./sessions { Author, locations }
 
 pub fn start(edit author: Author) -> Devices {
@@ -26,8 +29,10 @@ fn play_new_side(edit devices: Devices, change: Edit) {
   }
 
   view_before = copy devices.older
+  removals_before = devices.translator.removals()
   sent = devices.edit_new(change) catch _ {
     expect view is none
+    expect_removals(devices, removals_before)
     return devices.expect_in_step()
   }
 
@@ -44,11 +49,8 @@ fn play_old_side(edit devices: Devices, change: Edit) {
 
   removals_before = devices.translator.removals()
   _ = devices.edit_old(change) catch e {
-    // Hidden data is only in the way if a move takes it where it doesn't fit, or it would be
-    // erased.
-    is_excused = change is :move(_, _) or e is Misfit(Misfit { problem: :would_erase, .. })
-    if not is_excused and edited(devices.older, change) is some(after) {
-      expect devices.lens.upgrade(after) fails _
+    if edited(devices.older, change) is some(after) {
+      expect e is Misfit(misfit) and is_fair_refusal(devices, change, after, misfit)
     }
 
     expect_removals(devices, removals_before)
@@ -119,5 +121,18 @@ test "two versions edit one document" (seed: u64) {
       try_and_undo(devices, change)
       play_old_side(edit devices, change)
     }
+  }
+}
+
+test "two versions edit a board whose cards all hide something" (seed: u64) {
+  set_time_limit(120s)
+  var rng = random.new(~seed), author = Author.new(seed), devices = any_board(edit rng, edit author)
+  for _ in 0..8 {
+    sideways = sideways_move(edit rng, devices.older)
+    try_and_undo(devices, sideways)
+    play_old_side(edit devices, sideways)
+    play_new_side(edit devices, sideways_move(edit rng, devices.newer))
+    play_old_side(edit devices, author.change(devices.older, writes_secrets: false))
+    play_new_side(edit devices, author.change(devices.newer, writes_secrets: true))
   }
 }

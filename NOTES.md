@@ -3,6 +3,7 @@
 ## Open questions about the spec
 - **What if one save moves a card and also clears a wrapped field in the way that would erase its later items?** The card can't keep them, and the save has always been accepted. So that card alone counts as deleted and created, and all its hidden data is remembered.
 - **What if an object is replaced where the steps allow no new one to be created?** That happens if, say, a `plunge` needs a host that an `add` gives no initial value. The newcomer could only fit by taking the last one's hidden data, so the edit is refused as a misfit, though it used to be accepted.
+- **What if one save moves a card that the steps wouldn't allow to be created?** It's refused, though a `move` edit is accepted. If the save also removes the part that can't be created, that card alone counts as deleted and created, and its hidden data is remembered. Both this and the first question are exceptions to rule 6.
 - **Whose are the later items of a field that's hoisted out of an object and then wrapped?** They're taken to be the outer object's, as they are for a deletion, so they stay when the inner one is replaced. With the `wrap` first, they go with it.
 
 ## Rules that must always hold

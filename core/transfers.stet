@@ -17,8 +17,12 @@ pub data Transfer {
 }
 
 // Returns each transfer ahead of those that start or end inside its item. The chain is only used to
-// try edits, and is left as it was.
-pub fn find_transfers(edit chain: Chain, difference: Difference) -> List<Transfer> {
+// try edits, and is left as it was. `tries_lifting` leaves out the items that can't be lifted.
+pub fn find_transfers(
+  edit chain: Chain,
+  difference: Difference,
+  tries_lifting: Bool = false,
+) -> List<Transfer> {
   if difference.departures.is_empty() or difference.arrivals.is_empty() { return [] }
 
   var search = Search { deepest: chain.lens.deepest_reach() }, transfers = List<Transfer>()
@@ -28,7 +32,8 @@ pub fn find_transfers(edit chain: Chain, difference: Difference) -> List<Transfe
       if group.departures is [before]
           and group.arrivals is [after]
           and search.is_told_apart(chain, before)
-          and can_be_edited(edit chain, before, after.value) {
+          and can_be_edited(edit chain, before, after.value)
+          and (not tries_lifting or can_be_lifted(edit chain, before)) {
         inner = diff_moved(before, after, chain.lens.id_field)
         search.add(chain.lens, inner)
         transfers.push(Transfer {
@@ -51,6 +56,11 @@ pub fn find_transfers(edit chain: Chain, difference: Difference) -> List<Transfe
 // do. Then it's deleted and created, since that's accepted and its hidden data is remembered.
 fn can_be_edited(edit chain: Chain, item: Placed, after: Value) -> Bool {
   chain.accepts(diff(item.location, item.value, after, chain.lens.id_field))
+}
+
+// Lifting out an item's hidden data creates the item afresh, which the steps may not allow.
+fn can_be_lifted(edit chain: Chain, item: Placed) -> Bool {
+  chain.accepts([Edit.set(item.location, item.value)])
 }
 
 type Side = departure | arrival

@@ -55,8 +55,16 @@ pub fn Translator.forget_removals(edit self) { @memory = Memory.new() }
 pub fn Translator.forward(edit self, change: Edit) -> List<Edit> fails BadLocation | Misfit {
   difference = @difference_made_by(change)
   transfers = find_transfers(edit @chain, difference)
-  translated = @forward_with_transfers(difference.changes, transfers)
-    else @forward_parts(change, difference.changes)
+  translated = if transfers.is_empty() {
+    @forward_parts(change, difference.changes)
+  } else {
+    @forward_with_transfers(difference.changes, transfers) catch Misfit(_) {
+      // An item that can't be lifted is too rare to look for the first time. Any other misfit
+      // happens again, and refuses the edit.
+      liftable = find_transfers(edit @chain, difference, tries_lifting: true)
+      @forward_with_transfers(difference.changes, liftable)
+    }
+  }
 
   @chain.commit()
   translated
@@ -78,21 +86,15 @@ fn Translator.difference_made_by(self, change: Edit) -> Difference {
   narrow(@chain.oldest(), change, @chain.lens.id_field, :forward)
 }
 
-// Returns none, with nothing changed, if there are no transfers or the edit can't be made with
-// them.
-fn Translator.forward_with_transfers(
-  edit self,
-  parts: [Edit],
-  transfers: [Transfer],
-) -> List<Edit>? {
-  if transfers.is_empty() { return none }
-
+// If it fails, nothing has changed.
+fn Translator.forward_with_transfers(edit self, parts: [Edit], transfers: [Transfer]) -> List<Edit>
+    fails BadLocation | Misfit {
   before = @new_document()
   backup = copy @memory
-  translated = @carry_out(parts, transfers) catch _ {
+  translated = @carry_out(parts, transfers) catch e {
     @chain.roll_back()
     @memory = backup
-    return none
+    fail e
   }
 
   shorten(translated, before, @chain.newest(), @chain.lens.id_field)

@@ -1,6 +1,6 @@
 // One edit from the old side takes an item out of one list, and puts it in another.
 
-import lenses { Misfit, add, hoist, rename, wrap }
+import lenses { Misfit, add, hoist, plunge, rename, wrap }
 import ./devices { Devices, insert, move, remembered, remove, set }
 
 fn board(document: Str) -> Devices {
@@ -157,6 +157,33 @@ test "a moved card whose change would erase hidden data is deleted and created, 
   devices.edit_old(set("", `{"todo":[],"done":[{"id":1},{"id":2,"owner":"Cy"}]}`))
   devices.expect_new(`{"todo":[],"done":[{"id":1},{"id":2,"owner":["Cy","Di"]}]}`, removals: 1)
   expect remembered(devices.translator.removals()).contains("Bo")
+}
+
+// No boss can be created, since there would be nothing to plunge a name into.
+fn with_bosses() -> Devices {
+  Devices.new(
+    [
+      add("p").inside("*/*"),
+      add("p").inside("*/*/subs/*"),
+      add("card").inside("*/*/boss"),
+      plunge("name", "card").inside("*/*/boss"),
+    ],
+    `{"todo":[{"id":1,"p":1,"boss":{"card":{}},"subs":[{"id":3,"p":3}]},{"id":2,"p":2}]}`,
+  )
+}
+
+test "a moved card that couldn't be created as it was costs no other card its hidden data" {
+  var devices = with_bosses()
+  devices.edit_old(set("", `{"done":[{"id":1,"subs":[{"id":3}]},{"id":2}]}`))
+  devices.expect_new(`{"done":[{"id":1,"subs":[{"id":3,"p":3}]},{"id":2,"p":2}]}`, removals: 1)
+}
+
+test "a save is refused if it moves a card that still can't be created" {
+  var devices = with_bosses()
+  save = set("", `{"done":[{"id":1,"boss":{}},{"id":2}]}`)
+  expect devices.edit_old(save) fails Misfit { problem: :not_an_object, .. }
+  devices.expect_in_step()
+  expect devices.translator.removals().is_empty()
 }
 
 fn columns() -> Devices {

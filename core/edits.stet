@@ -1,7 +1,8 @@
 // Locations in a document, and the edits that can be made there.
 
 import json { Json }
-import ./values { Value }
+import ./specs/contents { Change, data_of, data_or_absent }
+import ./values { Fields, Value }
 
 // One step down into a document.
 pub type Segment = field(Text) | item(Size)
@@ -75,9 +76,13 @@ pub fn describe(location: [Segment]) -> Text {
 // Returns the value at a location, if there is one.
 pub fn get(document: Value, location: [Segment]) -> read Value? {
   from document
+  claim data_or_absent(result) == data_of(document).at(location)
 
   var value: read Value = document
-  for segment in location {
+  for depth, segment in location {
+    invariant data_of(value).at(location[depth..]) == data_of(document).at(location)
+
+    proof contents.data_of_parts(value)
     value = match (value, segment) {
       (:object(fields), :field(name)) => try fields.get(name)
       (:list(items), :item(index)) => try items.get(index)
@@ -90,62 +95,123 @@ pub fn get(document: Value, location: [Segment]) -> read Value? {
 
 // Applies an edit, and returns the one that undoes it. If it fails, the document is unchanged.
 pub fn apply(edit document: Value, change: Edit) -> ignorable Edit fails BadLocation {
-  match change {
-    :set(location, value) => {
-      if get(document, location) is none and location.last() is :field(_) {
-        insert(edit document, location, value)
-        return :remove(location)
-      }
+  spec before = data_of(old document)
+  claim if succeeds { before.after(change) == data_of(document) }
+  claim if succeeds { data_of(document).after(result) == before }
+  claim if fails { before.after(change) is none and data_of(document) == before }
 
-      replaced = change_at(edit document, location, target => replace(edit target, value))
-      :set(location, replaced else fail BadLocation { location })
-    }
-    :insert(location, value) => {
-      insert(edit document, location, value)
-      :remove(location)
-    }
-    :remove(location) => :insert(location, remove(edit document, location))
-    :move(source, destination) => {
-      value = remove(edit document, source)
-      insert(edit document, destination, value) catch e {
-        insert(edit document, source, value)
+  match change {
+    :set(location, value) => perform(edit document, location, :set(value)).at(location)
+    :insert(location, value) => perform(edit document, location, :insert(value)).at(location)
+    :remove(location) => perform(edit document, location, :remove).at(location)
+    :move(origin, destination) => {
+      insertion = perform(edit document, origin, :remove)
+      _ = perform(edit document, destination, insertion) catch e {
+        _ = perform(edit document, origin, insertion)
         fail e
       }
 
-      :move(destination, source)
+      :move(destination, origin)
     }
   }
 }
 
-fn insert(edit document: Value, location: [Segment], value: Value) fails BadLocation {
-  last = location.last() else fail BadLocation { location }
-  had_room = change_at(edit document, parent_of(location), parent => match (edit parent, last) {
-    (:object(fields), :field(name)) if not fields.has(name) => {
-      fields.edit_value(own => { own[name] = value })
-      true
-    }
-    (:list(items), :item(index)) if index <= items.size => {
-      items.edit_value(own => own.insert(index, value))
-      true
-    }
-    else => false
-  })
+// What an edit does at one location.
+type Action = set(Value) | insert(Value) | remove
 
-  if had_room != true { fail BadLocation { location } }
+fn Action.at(take self, location: [Segment]) -> Edit {
+  match take self {
+    :set(value) => :set(location, value)
+    :insert(value) => :insert(location, value)
+    :remove => :remove(location)
+  }
 }
 
-fn remove(edit document: Value, location: [Segment]) -> Value fails BadLocation {
-  last = location.last() else fail BadLocation { location }
-  removed = change_at(edit document, parent_of(location), parent => match (edit parent, last) {
-    (:object(fields), :field(name)) => fields.edit_value(own => own.swap_remove(name))
-    (:list(items), :item(index)) if index < items.size => {
-      some(items.edit_value(own => own.remove(index)))
-    }
-    else => none
-  })
+spec fn Action.meaning(self) -> Change {
+  match self {
+    :set(value) => :set(data_of(value))
+    :insert(value) => :insert(data_of(value))
+    :remove => :remove
+  }
+}
 
-  some(some(value)) = removed else fail BadLocation { location }
-  value
+// Returns the action that undoes this one.
+fn perform(edit document: Value, location: [Segment], action: Action) -> Action fails BadLocation {
+  spec before = data_of(old document)
+  spec expected = before.changed(location, action.meaning())
+  claim succeeds == (expected is not none and not (location.is_empty() and action is :remove))
+  claim if fails { data_of(document) == before }
+  claim if succeeds {
+    expected == data_of(document)
+      and result.meaning() == action.meaning().inverse(before.at(location))
+      and data_of(document).changed(location, result.meaning()) == before
+      and if action is :insert(value) { data_of(document).at(location) == data_of(value) }
+  }
+
+  proof contents.changes_can_be_undone(document, location, action.meaning())
+  perform_inside(edit document, location, action) else fail BadLocation { location }
+}
+
+// Returns none, with nothing changed, if the action can't be performed there.
+fn perform_inside(edit value: Value, location: [Segment], action: Action) -> Action? {
+  spec before = data_of(old value)
+  spec expected = before.changed(location, action.meaning())
+  claim (result is none) == (expected is none or (location.is_empty() and action is :remove))
+  claim if result is none { data_of(value) == before }
+  claim if result is some(undo) {
+    expected == data_of(value) and undo.meaning() == action.meaning().inverse(before.at(location))
+  }
+
+  first = location.first() else {
+    :set(newer) = action else return none
+    return Action.set(replace(edit value, newer))
+  }
+
+  undo: Action? = match (edit value, first) {
+    (:object(fields), :field(name)) => fields.edit_value(own => {
+      if location.size == 1 { return perform_on_field(edit own, name, action) }
+      edit child = try own.get(name)
+      perform_inside(edit child, location[1..], action)
+    })
+    (:list(items), :item(index)) => items.edit_value(own => {
+      if location.size == 1 { return perform_on_item(edit own, index, action) }
+      edit child = try own.get(index)
+      perform_inside(edit child, location[1..], action)
+    })
+    else => none
+  }
+
+  proof {
+    contents.data_of_parts(old value)
+    contents.data_of_parts(value)
+    if value is :object(_) and first is :field(name) {
+      contents.one_field_changed(old value, value, name)
+    }
+  }
+
+  undo
+}
+
+fn perform_on_field(edit fields: Fields, name: Text, action: Action) -> Action? {
+  match action {
+    :insert(_) if fields.has(name) => none
+    :set(value) | :insert(value) => {
+      if fields.put(name, value) is some(previous) { Action.set(previous) } else { Action.remove }
+    }
+    :remove => Action.insert(try fields.swap_remove(name))
+  }
+}
+
+fn perform_on_item(edit items: List<Value>, index: Size, action: Action) -> Action? {
+  match action {
+    :set(value) if index < items.size => Action.set(replace(edit items[index], value))
+    :insert(value) if index <= items.size => {
+      items.insert(index, value)
+      Action.remove
+    }
+    :remove if index < items.size => Action.insert(items.remove(index))
+    else => none
+  }
 }
 
 pub fn parent_of(location: [Segment]) -> [Segment] {
@@ -178,24 +244,4 @@ pub fn before_removal(take location: Location, removed: [Segment]) -> Location {
   }
 
   location
-}
-
-// Calls `change` on the value at a location, or returns none if there isn't one.
-fn change_at<R: Owned>(
-  edit value: Value,
-  location: [Segment],
-  change: nonblocking fn(edit Value) -> R,
-) -> R? {
-  first = location.first() else return some(change(edit value))
-  match (edit value, first) {
-    (:object(fields), :field(name)) => fields.edit_value(own => {
-      edit child = try own.get(name)
-      change_at(edit child, location[1..], change)
-    })
-    (:list(items), :item(index)) => items.edit_value(own => {
-      edit child = try own.get(index)
-      change_at(edit child, location[1..], change)
-    })
-    else => none
-  }
 }

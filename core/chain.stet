@@ -5,6 +5,7 @@ import ./diffs { narrow }
 import ./edits { BadLocation, Edit, Location, Segment, apply, get, parent_of }
 import ./recovery { Exchange, Piece }
 import ./rules { Direction }
+import ./specs/contents { Data, data_of }
 import ./steps { Lens, Misfit }
 import ./values { Value }
 
@@ -14,9 +15,30 @@ pub type Chain {
   shapes: List<Value>,
   // How to undo each edit since the last commit, oldest first.
   journal: List<Undo> = [],
+  // What the shapes held before each of those edits, and then what they hold now.
+  pub readonly history: ProofOnly<List<List<Data>>>,
 } where shapes.size == lens.steps.size + 1
+  claim @history.size == @journal.size + 1
+  claim every state in @history { state.size == @shapes.size }
+  claim every shape, document in @shapes { @history[@journal.size][shape] == data_of(document) }
+  claim every index, undo in @journal { undo.leads(@history[index + 1], @history[index]) }
+  claim every method { identical(@lens, old @lens) }
+
+  // So a mark always leads back to the state that it was made in.
+  claim every method except [commit, roll_back_to, undo_last] {
+    (old @history).is_prefix_of(@history)
+  }
 
 type Undo { shape: Size, change: Edit }
+
+spec fn Undo.leads(self, later: [Data], earlier: [Data]) -> Bool {
+  @shape < later.size
+    and later[@shape].after(@change) is some(undone)
+    and earlier == later.with_item_at(@shape, undone)
+}
+
+// What each shape holds.
+pub spec fn Chain.state(self) -> List<Data> { @history[@history.size - 1] }
 
 pub fn Chain.new(take lens: Lens, take document: Value) -> Chain fails Misfit {
   var shapes = List.filled(lens.steps.size + 1, document)
@@ -24,7 +46,7 @@ pub fn Chain.new(take lens: Lens, take document: Value) -> Chain fails Misfit {
     shapes[step] = lens.cross(step, :backward, [], shapes[step + 1])
   }
 
-  Chain { lens, shapes }
+  Chain { lens, history: proof_only([shapes.map(shape => data_of(shape))]), shapes }
 }
 
 pub fn Chain.oldest(self) -> read Value { @shapes[0] }
@@ -44,6 +66,8 @@ pub data Trip {
 // narrowed. If it fails, nothing has changed.
 pub fn Chain.send(edit self, direction: Direction, change: Edit, offered: [Piece] = []) -> Trip
     fails BadLocation | Misfit {
+  claim if fails { @state() == (old self).state() }
+
   var trip = Trip { direction, exchange: Exchange { offered } }
   start = if direction is :forward { 0 } else { @lens.steps.size }
   if change is :move(origin, destination) and origin == destination {
@@ -51,7 +75,7 @@ pub fn Chain.send(edit self, direction: Direction, change: Edit, offered: [Piece
     return trip
   }
 
-  mark = @journal.size
+  mark = @mark()
   @pass(edit trip, start, change) catch e {
     @roll_back_to(mark)
     fail e
@@ -62,7 +86,9 @@ pub fn Chain.send(edit self, direction: Direction, change: Edit, offered: [Piece
 
 // Whether these narrowed edits could all be sent forward. It leaves the chain as it was.
 pub fn Chain.accepts(edit self, changes: [Edit]) -> Bool {
-  mark = @journal.size
+  claim @history == old @history
+
+  mark = @mark()
   are_accepted = {
     for change in changes { _ = @send(:forward, change) }
     true
@@ -261,19 +287,41 @@ fn Chain.crossing(self, source: Size, target: Size) -> Crossing {
 }
 
 fn Chain.record(edit self, shape: Size, change: Edit) fails BadLocation {
-  @journal.push(Undo { shape, change: apply(edit @shapes[shape], change) })
+  undo = apply(edit @shapes[shape], change)
+  @journal.push(Undo { shape, change: undo })
+  @history =
+    proof_only(@history + [(old self).state().with_item_at(shape, data_of(@shapes[shape]))])
 }
 
 // Makes the edits that have been sent so far final.
-pub fn Chain.commit(edit self) { @journal.clear() }
+pub fn Chain.commit(edit self) {
+  claim @state() == (old self).state()
 
-// Undoes every edit since the last commit.
-pub fn Chain.roll_back(edit self) { @roll_back_to(0) }
+  @history = proof_only([@state()])
+  @journal.clear()
+}
 
-fn Chain.roll_back_to(edit self, mark: Size) {
-  for undo in reverse @journal.split_off(mark) {
-    _ = apply(edit @shapes[undo.shape], undo.change) catch _ {
-      panic("an edit's inverse always applies")
-    }
+// A point to roll back to, until the next commit.
+pub fn Chain.mark(self) -> Size {
+  claim result == @history.size - 1
+
+  @journal.size
+}
+
+pub fn Chain.roll_back_to(edit self, mark: Size) {
+  proved require mark < @history.size
+  claim @history == (old @history)[..=mark]
+
+  while @journal.size > mark { @undo_last() }
+}
+
+fn Chain.undo_last(edit self) {
+  claim @history == (old @history)[..old @history.size - 1]
+
+  undo = @journal.pop() else panic("there's an edit to undo")
+  _ = apply(edit @shapes[undo.shape], undo.change) catch _ {
+    panic("an edit's inverse always applies")
   }
+
+  @history = proof_only(@history[..@history.size - 1])
 }

@@ -23,6 +23,8 @@ pub fn find_transfers(
   difference: Difference,
   tries_lifting: Bool = false,
 ) -> List<Transfer> {
+  claim chain.history == old chain.history and identical(chain.lens, old chain.lens)
+
   if difference.departures.is_empty() or difference.arrivals.is_empty() { return [] }
 
   var search = Search { deepest: chain.lens.deepest_reach() }, transfers = List<Transfer>()

@@ -7,12 +7,20 @@ import ./edits { BadLocation, Edit, Location, apply, before_removal, container_o
 import ./memory { Memory, Removal }
 import ./recovery { Piece }
 import ./saving { Saved, StrayRemoval, check_removals }
+import ./specs/contents { Data, data_of }
 import ./steps { Lens, Misfit }
 import ./transfers { Transfer, find_transfers }
 import ./values { Value }
 
 // It has to be given every edit that either side makes, in the order that both apply them.
 pub type Translator { chain: Chain, memory: Memory = Memory.new() }
+  claim every method { identical(@chain.lens, old @chain.lens) }
+  claim every method except [forward, backward] {
+    (old @chain.history).is_prefix_of(@chain.history)
+  }
+
+  // A refused edit leaves the document as it was, in every shape.
+  claim every method except [carry_out] { succeeds or @chain.state() == (old @chain).state() }
 
 pub fn Translator.from_new(take lens: Lens, take document: Value) -> Translator fails Misfit {
   Translator { chain: Chain.new(lens, document) }
@@ -90,9 +98,10 @@ fn Translator.difference_made_by(self, change: Edit) -> Difference {
 fn Translator.forward_with_transfers(edit self, parts: [Edit], transfers: [Transfer]) -> List<Edit>
     fails BadLocation | Misfit {
   before = @new_document()
+  mark = @chain.mark()
   backup = copy @memory
   translated = @carry_out(parts, transfers) catch e {
-    @chain.roll_back()
+    @chain.roll_back_to(mark)
     @memory = backup
     fail e
   }
@@ -135,10 +144,11 @@ fn Translator.forward_parts(edit self, change: Edit, parts: [Edit]) -> List<Edit
     backup = (location, @memory.copy_inside(location))
   }
 
+  mark = @chain.mark()
   var translated = List<Edit>()
   for part in parts {
     translated.append(@forward_part(part) catch e {
-      @chain.roll_back()
+      @chain.roll_back_to(mark)
       if backup is some((location, inside)) { @memory.reset_inside(location, inside) }
       fail e
     })
@@ -221,6 +231,8 @@ fn arrival_of(document: Value, change: Edit) -> (Location, Value)? {
 // Takes an edit that the new side made, and returns those that the old side should apply, in order.
 // There are none if the old view is the same as it was. If it fails, nothing has changed.
 pub fn Translator.backward(edit self, change: Edit) -> List<Edit> fails BadLocation | Misfit {
+  claim if fails { identical(@memory, old @memory) }
+
   // A move may reorder items that look the same, or its two halves may cancel out in the old view.
   before = if change is :move(_, _) { some(@old_document()) } else { none }
 
@@ -240,6 +252,8 @@ pub fn Translator.backward(edit self, change: Edit) -> List<Edit> fails BadLocat
 // A move that's split may not fit between its halves, though its result does. Returns none, with
 // nothing changed, if this isn't such a move.
 fn Translator.send_move_as_set(edit self, change: Edit) -> List<Edit>? {
+  claim if result is none { @chain.state() == (old @chain).state() }
+
   if change is not :move(_, _) { return none }
 
   var after = @new_document()

@@ -1,8 +1,11 @@
 // Breaks a change to a whole value into the edits that touch only what differs.
 
+part specs/diffing
+
 import ./edits { Edit, Location, Segment, container_of, get }
 import ./matching { have_different_ids, match_items }
 import ./rules { Direction }
+import ./specs/contents { Change, Data, advances, data_of, items_of, list_of, object_of, rewrites }
 import ./values { Fields, Value }
 
 // A value, and where it is in a document.
@@ -18,9 +21,18 @@ pub data Difference {
 
 // Returns edits that have the same effect as `change`, and touch only what it really changes.
 pub fn narrow(document: Value, change: Edit, id_field: Str, direction: Direction) -> Difference {
+  claim data_of(document).after_all(result.changes) == data_of(document).after(change)
+
   if change is :set(location, after) and get(document, location) is some(before) {
     var differ = Differ { id_field, direction, origin: location, location }
     differ.compare(before, after)
+    proof contents.rewrite_applies(
+      data_of(document),
+      differ.found.changes,
+      location,
+      data_of(after),
+    )
+    proof contents.part_is_put_back(data_of(document), location, data_of(after), :null)
     return take differ.found
   }
 
@@ -31,6 +43,8 @@ pub fn narrow(document: Value, change: Edit, id_field: Str, direction: Direction
 // None of them replaces a list with a list, or an object with one that could be the same, so what's
 // hidden in those is left alone.
 pub fn diff(location: [Segment], before: Value, after: Value, id_field: Str) -> List<Edit> {
+  claim rewrites(result, location, data_of(before), data_of(after))
+
   diff_moved(
     Placed { location, value: before },
     Placed { location, value: after },
@@ -40,6 +54,8 @@ pub fn diff(location: [Segment], before: Value, after: Value, id_field: Str) -> 
 
 // The same for a value that has moved. The edits are made where it ends up.
 pub fn diff_moved(before: Placed, after: Placed, id_field: Str) -> Difference {
+  claim rewrites(result.changes, after.location, data_of(before.value), data_of(after.value))
+
   var differ = Differ { id_field, origin: before.location, location: after.location }
   differ.compare_contents(before.value, after.value)
   take differ.found
@@ -68,6 +84,8 @@ type Differ {
 }
 
 fn Differ.compare(edit self, before: Value, after: Value) {
+  claim @has_turned(old self, data_of(before), data_of(after))
+
   if @is_newcomer(before, after) {
     @replace(before, after)
   } else {
@@ -76,6 +94,11 @@ fn Differ.compare(edit self, before: Value, after: Value) {
 }
 
 fn Differ.compare_contents(edit self, before: Value, after: Value) {
+  claim @has_turned(old self, data_of(before), data_of(after))
+
+  proof contents.data_of_parts(before)
+  proof contents.data_of_parts(after)
+  proof turned_by_nothing(self, data_of(before))
   match (before, after) {
     (:object(was), :object(now)) => @compare_fields(was.value, now.value)
     (:list(was), :list(now)) => @compare_items(was.value, now.value)
@@ -96,6 +119,16 @@ fn Differ.is_newcomer(self, before: Value, after: Value) -> Bool {
 }
 
 fn Differ.compare_child(edit self, was_at: Segment, now_at: Segment, before: Value, after: Value) {
+  claim @location == old @location
+  claim advances(
+    old @found.changes,
+    @found.changes,
+    @location + [now_at],
+    data_of(before),
+    data_of(after),
+  )
+
+  proof contents.advance_by_nothing(@found.changes, @location + [now_at], data_of(before))
   if not before.is_container() and before == after { return }
 
   @origin.push(was_at)
@@ -108,17 +141,34 @@ fn Differ.compare_child(edit self, was_at: Segment, now_at: Segment, before: Val
 fn Differ.child(self, segment: Segment) -> Location { @location + [segment] }
 
 fn Differ.replace(edit self, before: Value, after: Value) {
+  claim @has_turned(old self, data_of(before), data_of(after))
+
+  proof contents.advance_by_set(@found.changes, @location, data_of(before), after)
   @found.changes.push(:set(@location, after))
   note_container(edit @found.departures, @origin, before)
   note_container(edit @found.arrivals, @location, after)
 }
 
 fn Differ.remove_child(edit self, segment: Segment, value: Value) {
+  claim @has_changed_child(old self, segment, :remove) by {
+    child_was_changed(old self, self, segment, :remove)
+  }
+
   @found.changes.push(:remove(@child(segment)))
   note_container(edit @found.departures, @origin + [segment], value)
 }
 
 fn Differ.add_child(edit self, segment: Segment, value: Value) {
+  spec action = if segment is :item(_) {
+    Change.insert(data_of(value))
+  } else {
+    :set(data_of(value))
+  }
+
+  claim @has_changed_child(old self, segment, action) by {
+    child_was_changed(old self, self, segment, action)
+  }
+
   location = @child(segment)
   @found.changes.push(
     if segment is :item(_) { :insert(location, value) } else { :set(location, value) }
@@ -131,60 +181,235 @@ fn note_container(edit containers: List<Placed>, location: [Segment], value: Val
 }
 
 fn Differ.compare_fields(edit self, before: Fields, after: Fields) {
+  spec start = object_of(before)
+  claim @has_turned(old self, start, object_of(after))
+
+  spec var object = start
+  proof contents.fields_of_object(before)
+  proof contents.fields_of_object(after)
+  proof turned_by_nothing(self, start)
   for name, was in before {
-    if not after.has(name) { @remove_child(:field(name), was) }
+    invariant object is :object(_) and @has_turned(old self, start, object)
+    invariant every other: Text {
+      object.field(other)
+        == if _rest.has(other) or after.has(other) { start.field(other) } else { :absent }
+    }
+
+    if not after.has(name) {
+      spec last = self
+      @remove_child(:field(name), was)
+      prove object.changed([Segment.field(name)], :remove) == object.with_field(name, :absent)
+      proof turned_further(old self, last, self, start, object, object.with_field(name, :absent))
+      spec object = object.with_field(name, :absent)
+    }
   }
 
   for name, now in after {
+    invariant object is :object(_) and @has_turned(old self, start, object)
+    invariant every other: Text {
+      object.field(other)
+        == if _rest.has(other) { start.field(other) } else { object_of(after).field(other) }
+    }
+
+    spec last = self
+    spec next = object.with_field(name, data_of(now))
     if before.get(name) is some(was) {
       @compare_child(:field(name), :field(name), was, now)
+      proof contents.advance_in_child(
+        last.found.changes,
+        @found.changes,
+        @location,
+        object,
+        :field(name),
+        data_of(now),
+      )
     } else {
       @add_child(:field(name), now)
+      prove object.changed([Segment.field(name)], :set(data_of(now))) == next
     }
+
+    proof turned_further(old self, last, self, start, object, next)
+    spec object = next
   }
+
+  proof contents.same_fields_are_equal(object, object_of(after))
 }
 
 fn Differ.compare_items(edit self, before: [Value], after: [Value]) {
+  claim @has_turned(old self, list_of(before), list_of(after))
+
   sources = match_items(before, after, @id_field)
   survivors = sources.filter_map(source => source)
 
+  @remove_others(before, survivors)
+  spec thinned = self
+  @reorder(survivors, proof_only(list_of(before)))
+  spec reordered = self
+  @update_items(before, after, sources)
+  proof turned_further(
+    old self,
+    thinned,
+    reordered,
+    list_of(before),
+    chosen(list_of(before), survivors.sorted()),
+    chosen(list_of(before), survivors),
+  )
+  proof turned_further(
+    old self,
+    reordered,
+    self,
+    list_of(before),
+    chosen(list_of(before), survivors),
+    list_of(after),
+  )
+}
+
+fn Differ.remove_others(edit self, before: [Value], survivors: [Size]) {
+  require every index in survivors { index < before.size }
+
+  spec start = list_of(before)
+  claim survivors.all_distinct(index => index)
+  claim @has_turned(old self, start, chosen(start, survivors.sorted()))
+
   is_kept = Set.of(survivors)
+  if is_kept.size < survivors.size { panic("no item is matched twice") }
+
+  spec var kept = List<Size>()
+  proof turned_by_nothing(self, start)
   for index in reverse 0..before.size {
+    invariant every j, later in kept {
+      index <= later and every i in 0..j { kept[i] < later }
+    }
+
+    invariant every other: Size { kept.has(other) == (other >= index and survivors.has(other)) }
+    invariant @has_turned(old self, start, :list(items_of(before[..index]) + items_at(start, kept)))
+
+    spec was = Data.list(items_of(before[..=index]) + items_at(start, kept))
+    spec last = self
     if not is_kept.has(index) { @remove_child(:item(index), before[index]) }
+
+    spec kept = if is_kept.has(index) { [index] + kept } else { kept }
+    spec now = Data.list(items_of(before[..index]) + items_at(start, kept))
+    proof if is_kept.has(index) {
+      prove now == was
+    } else {
+      prove was.changed([Segment.item(index)], :remove) == now
+      turned_further(old self, last, self, start, was, now)
+    }
   }
 
-  @reorder(survivors)
+  proof same_members_sorted(kept, survivors.sorted(), (first, second) => first < second)
+}
 
+// Edits the survivors, which are in their final order, and inserts the new items among them.
+fn Differ.update_items(edit self, before: [Value], after: [Value], sources: [Size?]) {
+  require sources.size == after.size
+
+  spec start = chosen(list_of(before), sources.filter_map(source => source))
+  claim @has_turned(old self, start, list_of(after))
+
+  spec var waiting = sources.filter_map(source => source)
+  proof turned_by_nothing(self, start)
   for index, source in sources {
+    invariant waiting == sources[index..].filter_map(later => later)
+    invariant @has_turned(
+      old self,
+      start,
+      :list(items_of(after[..index]) + items_at(list_of(before), waiting)),
+    )
+
+    spec was = Data.list(items_of(after[..index]) + items_at(list_of(before), waiting))
+    spec rest = sources[index + 1..].filter_map(later => later)
+    prove sources[index..] == [source] + sources[index + 1..]
+    prove waiting == if source is some(first) { [first] + rest } else { rest }
+    spec waiting = rest
+    spec now = Data.list(items_of(after[..=index]) + items_at(list_of(before), waiting))
+    spec last = self
     if source is some(was_at) {
       @compare_child(:item(was_at), :item(index), before[was_at], after[index])
+      proof contents.advance_in_child(
+        last.found.changes,
+        @found.changes,
+        @location,
+        was,
+        :item(index),
+        data_of(after[index]),
+      )
+      prove was.with_child(:item(index), data_of(after[index])) == now
     } else {
       @add_child(:item(index), after[index])
+      prove was.changed([Segment.item(index)], :insert(data_of(after[index]))) == now
     }
+
+    proof turned_further(old self, last, self, start, was, now)
   }
 }
 
 // Puts the surviving items in the wanted order, with as few moves as possible. Each is named by the
-// index that it had at first.
-fn Differ.reorder(edit self, wanted: [Size]) {
-  if wanted.is_sorted() { return }
+// index that it had at first, in `list`.
+fn Differ.reorder(edit self, wanted: [Size], list: ProofOnly<Data>) {
+  proved require wanted.all_distinct(index => index)
+
+  spec start = chosen(list, wanted.sorted())
+  claim @has_turned(old self, start, chosen(list, wanted))
+
+  proof turned_by_nothing(self, start)
+  if wanted.is_sorted() {
+    prove wanted.sorted() == wanted
+    return
+  }
 
   stays = longest_rising_run(wanted)
   var current = wanted.sorted()
   var next: Size = 0  // This is just past the last item that was placed.
-  for item in wanted {
+  spec var placed = List<Int>()
+  for done, item in wanted {
+    invariant current.size == wanted.size and placed.size == done and next <= current.size
+    invariant every j, place in placed {
+      0 <= place < next and current[place] == wanted[j] and every i in 0..j { placed[i] < place }
+    }
+
+    invariant @has_turned(old self, start, chosen(list, current))
+
     if stays.has(item) {
-      while current[next] != item { next += 1 }
+      spec first = next
+      while current[next] != item {
+        invariant next >= first
+
+        next += 1
+      }
     } else {
+      spec last = self
+      spec was = current
       index = current.find(item) else panic("every wanted item is in the list")
+      prove every place in placed { place != index }
       _ = current.remove(index)
       if index < next { next -= 1 }
       current.insert(next, item)
       @found.changes.push(:move(@child(:item(index)), @child(:item(next))))
+      spec placed = placed.map(place => if place > index { place - 1 } else { place })
+      proof contents.advance_by_move(
+        last.found.changes,
+        @found.changes[last.found.changes.size],
+        @location,
+        items_at(list, was),
+        index,
+        next,
+      )
+      prove items_at(list, current) == contents.with_item_moved(items_at(list, was), index, next)
+      proof turned_further(old self, last, self, start, chosen(list, was), chosen(list, current))
     }
 
+    spec placed = placed + [next]
     next += 1
   }
+
+  prove every j in 0..placed.size { placed[j] == j } by {
+    rise_by_one_at_least(placed, 0, j)
+    rise_by_one_at_least(placed, j, placed.size - 1)
+  }
+
+  prove current == wanted
 }
 
 // Returns the largest set of the numbers that are already in rising order, by patience sorting.

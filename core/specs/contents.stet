@@ -1,9 +1,9 @@
 // What a value holds, without the order of its fields. Claims compare documents in this form, which
 // makes two of them the same just if they have the same values in the same places.
 
-part editing
+part editing, rewriting
 
-import ../edits { Edit, Segment }
+import ../edits { Edit, Location, Segment }
 import ../values { Fields, Value }
 
 pub spec type Data =
@@ -108,6 +108,12 @@ pub spec fn data_of(value: Value) -> Data {
   }
 }
 
+pub spec fn object_of(fields: Fields) -> Data { :object(members_of(fields, fields.size)) }
+
+pub spec fn items_of(items: [Value]) -> List<Data> { items.map(item => data_of(item)) }
+
+pub spec fn list_of(items: [Value]) -> Data { :list(items_of(items)) }
+
 pub spec fn data_or_absent(value: Value?) -> Data {
   if value is some(present) { data_of(present) } else { :absent }
 }
@@ -133,23 +139,25 @@ pub spec fn Data.with_field(self, name: Text, value: Data) -> Data {
   if self is :object(members) { :object(members.put(name, value)) } else { self }
 }
 
+pub proof fn fields_of_object(fields: Fields) {
+  claim every name: Text {
+    object_of(fields).field(name) == data_or_absent(fields.get(name))
+  } by {
+    members_of_has_each(fields, fields.size, name)
+  }
+}
+
 pub proof fn data_of_parts(value: Value) {
   claim if value is :object(fields) {
-    every name: Text {
+    data_of(value) == object_of(fields.value) and every name: Text {
       data_of(value).field(name) == data_or_absent(fields.get(name))
     }
   }
 
-  claim if value is :list(items) { data_of(value) == :list(items.map(item => data_of(item))) }
+  claim if value is :list(items) { data_of(value) == list_of(items.value) }
 
   unfold data_of(value)
-  if value is :object(fields) {
-    prove every name: Text {
-      data_of(value).field(name) == data_or_absent(fields.get(name))
-    } by {
-      members_of_has_each(fields.value, fields.size, name)
-    }
-  }
+  if value is :object(fields) { fields_of_object(fields.value) }
 }
 
 pub proof fn same_fields_are_equal(first: Data, second: Data) {

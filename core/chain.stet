@@ -62,15 +62,46 @@ pub data Trip {
   arrived: List<Edit> = [],
 }
 
+// What the shape holds that edits in this direction start from, and the one that they end at.
+pub spec fn Chain.near_end(self, direction: Direction) -> Data {
+  @state()[if direction is :forward { 0 } else { @lens.steps.size }]
+}
+
+pub spec fn Chain.far_end(self, direction: Direction) -> Data {
+  @state()[if direction is :forward { @lens.steps.size } else { 0 }]
+}
+
+// Since `start`, the trip has left alone the shapes on its way to `shape`, and has listed all that
+// it did to the far end.
+spec fn Chain.has_carried(self, trip: Trip, start: Chain, earlier: Trip, shape: Int) -> Bool {
+  trip.direction == earlier.direction
+    and (every other in 0..min(@shapes.size, start.shapes.size) {
+      is_behind = if trip.direction is :forward { other < shape } else { other > shape }
+      not is_behind or @state()[other] == start.state()[other]
+    })
+    and every first: Data {
+      first.after_all(earlier.arrived) != start.far_end(trip.direction)
+        or first.after_all(trip.arrived) == @far_end(trip.direction)
+    }
+}
+
 // Applies an edit at one end, and carries it to the other. A forward edit has to have been
 // narrowed. If it fails, nothing has changed.
 pub fn Chain.send(edit self, direction: Direction, change: Edit, offered: [Piece] = []) -> Trip
     fails BadLocation | Misfit {
   claim if fails { @state() == (old self).state() }
+  claim if succeeds {
+    (old self).near_end(direction).after(change) == @near_end(direction)
+  }
+
+  claim if succeeds {
+    (old self).far_end(direction).after_all(result.arrived) == @far_end(direction)
+  }
 
   var trip = Trip { direction, exchange: Exchange { offered } }
   start = if direction is :forward { 0 } else { @lens.steps.size }
   if change is :move(origin, destination) and origin == destination {
+    proof contents.changes_can_be_undone(@shapes[start], origin, :remove)
     @record(start, change)  // This only checks the location.
     return trip
   }
@@ -115,9 +146,17 @@ pub fn Chain.splits(self, take origin: Location, take destination: Location) -> 
 
 // Applies an edit to one shape, and passes on what it becomes in the next.
 fn Chain.pass(edit self, edit trip: Trip, shape: Size, change: Edit) fails BadLocation | Misfit {
+  require shape < @shapes.size
+  claim if succeeds { @has_carried(trip, old self, old trip, shape) }
+  claim if succeeds { (old self).state()[shape].after(change) == @state()[shape] }
+
   next = if trip.direction is :forward { shape + 1 } else { shape - 1 }
   if not 0 <= next < @shapes.size {
-    for part in narrow(@shapes[shape], change, @lens.id_field, trip.direction).changes {
+    parts = narrow(@shapes[shape], change, @lens.id_field, trip.direction).changes
+    for done, part in parts {
+      invariant @has_carried(trip, old self, old trip, shape)
+      invariant (old self).state()[shape].after_all(parts[..done]) == @state()[shape]
+
       @record(shape, part)
       trip.arrived.push(part)
     }
@@ -163,23 +202,34 @@ fn Chain.pass_halves(
   origin: Location,
   destination: Location,
 ) fails BadLocation | Misfit {
+  require shape < @shapes.size
+  claim if succeeds { @has_carried(trip, old self, old trip, shape) }
+  claim if succeeds {
+    (old self).state()[shape].after(:move(origin, destination)) == @state()[shape]
+  }
+
   value = copy get(@shapes[shape], origin) else fail BadLocation { location: origin }
-  halves = [Edit.remove(origin), :insert(destination, value)]
   if trip.direction is :forward and @landings(shape, origin, destination) is some(landings) {
-    for half in halves { _ = @pass_apart(edit trip, shape, half, offered: []) }
+    _ = @pass_apart(edit trip, shape, :remove(origin), offered: [])
+    _ = @pass_apart(edit trip, shape, :insert(destination, value), offered: [])
     for place in landings {
       if get(@shapes[place.shape], place.location) != place.value {
         @put(edit trip, place, place.value)
       }
     }
   } else {
-    for half in halves { @pass(edit trip, shape, half) }
+    @pass(edit trip, shape, :remove(origin))
+    @pass(edit trip, shape, :insert(destination, value))
   }
 }
 
 // Says where a move will take each part of a value, in every later shape. Returns none if a step
 // treats its ends differently.
 fn Chain.landings(self, shape: Size, origin: Location, destination: Location) -> List<Place>? {
+  claim if result is some(places) {
+    every place in places { place.shape > shape }
+  }
+
   decreases max(@lens.steps.size - shape, 0)
 
   var landings = List<Place>()
@@ -207,6 +257,9 @@ fn Chain.landings(self, shape: Size, origin: Location, destination: Location) ->
 // of the object, so it's taken out of every later shape meanwhile, with all that's hidden in it.
 fn Chain.replace_host(edit self, edit trip: Trip, shape: Size, guest: Location, take value: Value)
     fails BadLocation | Misfit {
+  proved require trip.direction is :forward
+  claim if succeeds { @has_carried(trip, old self, old trip, shape) }
+
   host = parent_of(guest)
   places = @removable_places(shape, guest)
   for place in places { @put(edit trip, place, none) }
@@ -235,6 +288,10 @@ fn Chain.pass_apart(
   change: Edit,
   offered: [Piece],
 ) -> Exchange fails BadLocation | Misfit {
+  require shape < @shapes.size
+  claim if succeeds { @has_carried(trip, old self, old trip, shape) }
+  claim if succeeds { (old self).state()[shape].after(change) == @state()[shape] }
+
   rest = replace(edit trip.exchange, Exchange { offered })
   @pass(edit trip, shape, change)
   replace(edit trip.exchange, rest)
@@ -245,6 +302,8 @@ type Place { shape: Size, location: Location, value: Value? }
 // Finds all of a field's data, in one shape and those after it. If a later step needs it as a
 // plunge's host, only what's inside it can be removed.
 fn Chain.removable_places(self, first: Size, field: Location) -> List<Place> {
+  claim every place in result { place.shape >= first }
+
   var places = List<Place>(), locations: List<Location> = [field]
   for shape in first..@shapes.size {
     for location in locations {
@@ -268,6 +327,9 @@ fn Chain.removable_places(self, first: Size, field: Location) -> List<Place> {
 
 // Sets or removes a field in just one shape.
 fn Chain.put(edit self, edit trip: Trip, place: Place, value: Value?) fails BadLocation {
+  proved require trip.direction is :forward
+  claim if succeeds { @has_carried(trip, old self, old trip, place.shape) }
+
   Place { shape, location, .. } = place
   if value is none and get(@shapes[shape], location) is none { return }
 
@@ -287,6 +349,13 @@ fn Chain.crossing(self, source: Size, target: Size) -> Crossing {
 }
 
 fn Chain.record(edit self, shape: Size, change: Edit) fails BadLocation {
+  require shape < @shapes.size
+  claim if fails { @state() == (old self).state() }
+  claim if succeeds {
+    (old self).state()[shape].after(change) is some(now)
+      and @state() == (old self).state().with_item_at(shape, now)
+  }
+
   undo = apply(edit @shapes[shape], change)
   @journal.push(Undo { shape, change: undo })
   @history =

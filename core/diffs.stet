@@ -64,6 +64,10 @@ pub fn diff_moved(before: Placed, after: Placed, id_field: Str) -> Difference {
 // Returns edits with the same effect as `changes`, which turned `before` into `after`, but without
 // their detours. It compares only the container that holds all that they touched.
 pub fn shorten(changes: [Edit], before: Value, after: Value, id_field: Str) -> List<Edit> {
+  claim if data_of(before).after_all(changes) == data_of(after) {
+    data_of(before).after_all(result) == data_of(after)
+  }
+
   if changes.is_empty() { return [] }
 
   container = container_of(changes)
@@ -71,7 +75,10 @@ pub fn shorten(changes: [Edit], before: Value, after: Value, id_field: Str) -> L
     panic("edits inside a container leave it where it was")
   }
 
-  diff(container, was, now, id_field)
+  shortened = diff(container, was, now, id_field)
+  proof contents.only_the_container_changes(data_of(before), changes, container)
+  proof contents.rewrite_applies(data_of(before), shortened, container, data_of(now))
+  shortened
 }
 
 // The value that's being compared was at `origin`, and is now at `location`.

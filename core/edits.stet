@@ -1,7 +1,7 @@
 // Locations in a document, and the edits that can be made there.
 
 import json { Json }
-import ./specs/contents { Change, data_of, data_or_absent }
+import ./specs/contents { Change, data_of, data_or_absent, is_below, stays_in }
 import ./values { Fields, Value }
 
 // One step down into a document.
@@ -222,13 +222,31 @@ pub fn parent_of(location: [Segment]) -> [Segment] {
 
 // The innermost list or object that holds all that some edits touch, or else the whole document.
 pub fn container_of(changes: [Edit]) -> Location {
-  touched = changes.flat_map(change => change.locations())
-  var container = copy touched.first() else return []
-  for location in touched {
-    while not container.is_empty() and not is_inside(location, container) { _ = container.pop() }
+  claim every change in changes { stays_in(change, result) }
+
+  var container = copy (changes.first() else return []).locations()[0]
+  for done, change in changes {
+    invariant every earlier in changes[..done] { stays_in(earlier, container) }
+
+    match change {
+      :set(location, _) | :insert(location, _) | :remove(location) =>
+        widen(edit container, location)
+      :move(origin, destination) => {
+        widen(edit container, origin)
+        widen(edit container, destination)
+      }
+    }
   }
 
   container
+}
+
+// Goes outward from a container until it holds a location.
+fn widen(edit container: Location, location: [Segment]) {
+  claim container.is_prefix_of(old container)
+  claim container.is_empty() or is_below(location, container)
+
+  while not container.is_empty() and not is_inside(location, container) { _ = container.pop() }
 }
 
 fn is_inside(location: [Segment], container: [Segment]) -> Bool {

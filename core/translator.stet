@@ -51,6 +51,10 @@ pub fn Translator.old_document(self) -> Value { @chain.oldest() }
 
 pub fn Translator.new_document(self) -> Value { @chain.newest() }
 
+spec fn Translator.older(self) -> Data { data_of(@chain.oldest()) }
+
+spec fn Translator.newer(self) -> Data { data_of(@chain.newest()) }
+
 // Lists what the old side has deleted or replaced that had hidden data in it. Each gets that data
 // back if it's put back unchanged in the same field or list.
 pub fn Translator.removals(self) -> List<Removal> { @memory.list() }
@@ -61,6 +65,11 @@ pub fn Translator.forget_removals(edit self) { @memory = Memory.new() }
 // Takes an edit that the old side made, and returns those that the new side should apply, in order.
 // If it fails, nothing has changed.
 pub fn Translator.forward(edit self, change: Edit) -> List<Edit> fails BadLocation | Misfit {
+  claim if succeeds { (old self).newer().after_all(result) == @newer() }
+  claim if succeeds and not Translator.carry_out called {
+    (old self).older().after(change) == @older()
+  }
+
   difference = @difference_made_by(change)
   transfers = find_transfers(edit @chain, difference)
   translated = if transfers.is_empty() {
@@ -97,6 +106,8 @@ fn Translator.difference_made_by(self, change: Edit) -> Difference {
 // If it fails, nothing has changed.
 fn Translator.forward_with_transfers(edit self, parts: [Edit], transfers: [Transfer]) -> List<Edit>
     fails BadLocation | Misfit {
+  claim if succeeds { (old self).newer().after_all(result) == @newer() }
+
   before = @new_document()
   mark = @chain.mark()
   backup = copy @memory
@@ -113,31 +124,60 @@ fn Translator.forward_with_transfers(edit self, parts: [Edit], transfers: [Trans
 // and create it again, with whatever holds it. Then it puts that data in the one that was created.
 fn Translator.carry_out(edit self, parts: [Edit], transfers: [Transfer]) -> List<Edit>
     fails BadLocation | Misfit {
+  claim if succeeds { (old self).newer().after_all(result) == @newer() }
+
   var translated = List<Edit>(), lifted = List<Removal>()
   for transfer in reverse transfers {
+    invariant (old self).newer().after_all(translated) == @newer()
+
     // A value that's set without being narrowed replaces the one that's there, even an equal one.
     Placed { location, value } = transfer.origin
     trip = @chain.send(:forward, :set(location, value))
     inside = @memory.copy_inside(location)
     @memory.reset_inside(location, [])
     lifted.push(Removal { location, value, hidden: trip.exchange.displaced, inside })
-    translated.extend(trip.arrived)
+    append(edit translated, trip.arrived)
   }
 
-  for part in parts { translated.append(@forward_part(part)) }
+  for part in parts {
+    invariant (old self).newer().after_all(translated) == @newer()
+
+    append(edit translated, @forward_part(part))
+  }
 
   for transfer in transfers {
+    invariant (old self).newer().after_all(translated) == @newer()
+
     item = lifted.pop() else panic("each transfer's item was lifted")
-    translated.append(@forward_restoring(:set(transfer.destination, item.value), item))
-    for part in transfer.changes { translated.append(@forward_part(part)) }
+    append(edit translated, @forward_restoring(:set(transfer.destination, item.value), item))
+    for part in transfer.changes {
+      invariant (old self).newer().after_all(translated) == @newer()
+
+      append(edit translated, @forward_part(part))
+    }
   }
 
   translated
 }
 
+fn append(edit changes: List<Edit>, take later: List<Edit>) {
+  claim every start: Data {
+    if start.after_all(old changes) is some(halfway) {
+      start.after_all(changes) == halfway.after_all(old later)
+    }
+  } by {
+    contents.edits_are_joined(start, old changes, old later)
+  }
+
+  changes.append(later)
+}
+
 // Translates the parts that an edit was narrowed to. If it fails, nothing has changed.
 fn Translator.forward_parts(edit self, change: Edit, parts: [Edit]) -> List<Edit>
     fails BadLocation | Misfit {
+  claim if succeeds { (old self).newer().after_all(result) == @newer() }
+  claim if succeeds { (old self).older().after_all(parts) == @older() }
+
   // One part may be refused after others have changed what's remembered about the value.
   var backup: (Location, List<Removal>)? = none
   if change is :set(location, _) and parts.size > 1 {
@@ -146,8 +186,11 @@ fn Translator.forward_parts(edit self, change: Edit, parts: [Edit]) -> List<Edit
 
   mark = @chain.mark()
   var translated = List<Edit>()
-  for part in parts {
-    translated.append(@forward_part(part) catch e {
+  for done, part in parts {
+    invariant (old self).newer().after_all(translated) == @newer()
+    invariant (old self).older().after_all(parts[..done]) == @older()
+
+    append(edit translated, @forward_part(part) catch e {
       @chain.roll_back_to(mark)
       if backup is some((location, inside)) { @memory.reset_inside(location, inside) }
       fail e
@@ -159,6 +202,9 @@ fn Translator.forward_parts(edit self, change: Edit, parts: [Edit]) -> List<Edit
 
 // Translates a narrowed edit. If it fails, nothing has changed.
 fn Translator.forward_part(edit self, change: Edit) -> List<Edit> fails BadLocation | Misfit {
+  claim if succeeds { (old self).newer().after_all(result) == @newer() }
+  claim if succeeds { (old self).older().after(change) == @older() }
+
   recalled = @recall(change)
   @forward_restoring(change, recalled) catch e {
     if recalled is some(removal) { @memory.keep(removal) }
@@ -170,6 +216,9 @@ fn Translator.forward_part(edit self, change: Edit) -> List<Edit> fails BadLocat
 // one gets the hidden data of `recalled`.
 fn Translator.forward_restoring(edit self, change: Edit, recalled: Removal?) -> List<Edit>
     fails BadLocation | Misfit {
+  claim if succeeds { (old self).newer().after_all(result) == @newer() }
+  claim if succeeds { (old self).older().after(change) == @older() }
+
   departure = departure_of(@chain.oldest(), change)
   arrival = arrival_of(@chain.oldest(), change)
   trip = @send_with(change, recalled?.hidden else [])
@@ -205,6 +254,9 @@ fn Translator.recall(edit self, change: Edit) -> Removal? {
 // Hidden data may no longer fit, if what held it has moved. That's no reason to refuse the edit.
 fn Translator.send_with(edit self, change: Edit, pieces: [Piece]) -> Trip
     fails BadLocation | Misfit {
+  claim if succeeds { (old self).newer().after_all(result.arrived) == @newer() }
+  claim if succeeds { (old self).older().after(change) == @older() }
+
   @chain.send(:forward, change, pieces) catch e {
     if pieces.is_empty() { fail e }
     var trip = @chain.send(:forward, change)
@@ -231,6 +283,8 @@ fn arrival_of(document: Value, change: Edit) -> (Location, Value)? {
 // Takes an edit that the new side made, and returns those that the old side should apply, in order.
 // There are none if the old view is the same as it was. If it fails, nothing has changed.
 pub fn Translator.backward(edit self, change: Edit) -> List<Edit> fails BadLocation | Misfit {
+  claim if succeeds { (old self).newer().after(change) == @newer() }
+  claim if succeeds { (old self).older().after_all(result) == @older() }
   claim if fails { identical(@memory, old @memory) }
 
   // A move may reorder items that look the same, or its two halves may cancel out in the old view.
@@ -252,6 +306,10 @@ pub fn Translator.backward(edit self, change: Edit) -> List<Edit> fails BadLocat
 // A move that's split may not fit between its halves, though its result does. Returns none, with
 // nothing changed, if this isn't such a move.
 fn Translator.send_move_as_set(edit self, change: Edit) -> List<Edit>? {
+  claim if result is some(sent) {
+    (old self).newer().after(change) == @newer() and (old self).older().after_all(sent) == @older()
+  }
+
   claim if result is none { @chain.state() == (old @chain).state() }
 
   if change is not :move(_, _) { return none }
@@ -259,16 +317,28 @@ fn Translator.send_move_as_set(edit self, change: Edit) -> List<Edit>? {
   var after = @new_document()
   _ = apply(edit after, change) catch _ { return none }
   container = container_of([change])
-  result = Edit.set(container, try get(after, container))
-  some(@chain.send(:backward, result).arrived) catch _ { none }
+  proof contents.only_the_container_changes(@newer(), [change], container)
+  proof contents.part_is_put_back(@newer(), container, data_of(after).at(container), :null)
+  rewrite = Edit.set(container, try get(after, container))
+  some(@chain.send(:backward, rewrite).arrived) catch _ { none }
 }
 
 // Whether the edits that turned `before` into `after` left it the same. It compares only the
-// containers that they touched, and looks first at the very values, which nearly always differ.
+// container that holds all that they touched, and looks first at the very values, which nearly
+// always differ.
 fn have_no_effect(changes: [Edit], before: Value, after: Value) -> Bool {
+  claim if result and data_of(before).after_all(changes) == data_of(after) {
+    data_of(before) == data_of(after)
+  }
+
+  if changes.is_empty() { return true }
+
   touched = changes.flat_map(change => change.locations())
-  touched.all(location => get(before, location) == get(after, location))
-    and touched.all(location => {
-      location.is_empty() or get(before, parent_of(location)) == get(after, parent_of(location))
-    })
+  if touched.any(location => get(before, location) != get(after, location)) { return false }
+
+  container = container_of(changes)
+  (some(was), some(now)) = (get(before, container), get(after, container)) else return false
+  proof contents.only_the_container_changes(data_of(before), changes, container)
+  proof contents.part_is_put_back(data_of(before), container, :null, :null)
+  was.is_same_as(now)
 }

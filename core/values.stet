@@ -1,6 +1,7 @@
 // The values that documents are made of, which are those of JSON.
 
 import json { Json }
+import ./specs/contents { data_of }
 
 // Objects and lists are Frozen, so that the versions of a document share what they have in common,
 // and a copy is cheap. `==` ignores the order of fields, and compares numbers as they're written.
@@ -31,6 +32,43 @@ pub fn Value.parse(source: Str) -> Value fails json.Error {
 pub fn Value.json(self) -> Text { to_tree(self).json() }
 
 pub fn Value.is_container(self) -> Bool { self is :list(_) | :object(_) }
+
+// This is `==`, for code whose proof depends on the answer. The prover can't see into `==` on a Map
+// of Values.
+internal fn Value.is_same_as(self, other: Value) -> Bool {
+  claim result == (data_of(self) == data_of(other))
+
+  proof contents.data_of_parts(self)
+  proof contents.data_of_parts(other)
+  match (self, other) {
+    (:list(ours), :list(theirs)) => {
+      if ours.size != theirs.size { return false }
+      for index, item in ours {
+        invariant every done in 0..index { data_of(ours[done]) == data_of(theirs[done]) }
+
+        if not item.is_same_as(theirs[index]) { return false }
+      }
+    }
+    (:object(ours), :object(theirs)) => {
+      for name, _ in theirs {
+        if not ours.has(name) { return false }
+      }
+
+      for name, child in ours {
+        invariant every done: Text {
+          _rest.has(done) or data_of(self).field(done) == data_of(other).field(done)
+        }
+
+        if not (theirs.get(name) is some(twin) and child.is_same_as(twin)) { return false }
+      }
+
+      proof contents.same_fields_are_equal(data_of(self), data_of(other))
+    }
+    else => return self == other
+  }
+
+  true
+}
 
 pub Value is Shown {
   fn text(self) -> Text { @json() }

@@ -25,5 +25,6 @@ test "the deepest value that's allowed reads back, and a deeper one is refused" 
   (open, close) = each(("[", "]"), (`{"a":`, "}"))
   source = open.repeat(deepest) + "1" + close.repeat(deepest)
   expect Value.parse(source).json() == source and Value.parse(source) == Value.parse(source)
+  expect Value.parse(source).is_same_as(Value.parse(source))
   expect Value.parse("[{source}]") fails json.Error { .. }
 }

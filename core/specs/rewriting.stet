@@ -285,3 +285,71 @@ proof fn advance_by_edit(changes: [Edit], change: Edit, location: [Segment], was
 
   prove (changes + [change])[..changes.size] == changes
 }
+
+// Whether an edit touches only what's inside a container.
+pub spec fn stays_in(change: Edit, container: [Segment]) -> Bool {
+  container.is_empty() or match change {
+    :set(location, _) | :insert(location, _) | :remove(location) => is_below(location, container)
+    :move(origin, destination) => is_below(origin, container) and is_below(destination, container)
+  }
+}
+
+pub spec fn is_below(location: [Segment], container: [Segment]) -> Bool {
+  location.size > container.size and location[..container.size] == container
+}
+
+pub proof fn only_the_container_changes(document: Data, changes: [Edit], container: [Segment]) {
+  require every change in changes { stays_in(change, container) }
+  require not changes.is_empty()
+  decreases changes.size
+
+  claim if document.after_all(changes) is some(now) { differ_only_at(document, now, container) }
+
+  spec earlier = changes[..changes.size - 1]
+  if container.is_empty() { return }
+  if not earlier.is_empty() { only_the_container_changes(document, earlier, container) }
+  if document.after_all(earlier) is some(was) {
+    spec last = changes[changes.size - 1]
+    if last is :set(location, value) {
+      change_is_contained(document, was, container, location, :set(data_of(value)))
+    }
+
+    if last is :insert(location, value) {
+      change_is_contained(document, was, container, location, :insert(data_of(value)))
+    }
+
+    if last is :remove(location) | :move(location, _) {
+      change_is_contained(document, was, container, location, :remove)
+    }
+
+    if last is :move(origin, destination) and was.changed(origin, :remove) is some(halfway) {
+      change_is_contained(document, halfway, container, destination, :insert(was.at(origin)))
+    }
+  }
+}
+
+pub spec fn differ_only_at(was: Data, now: Data, location: [Segment]) -> Bool {
+  (location.is_empty() or was.at(location) is not :absent)
+    and now == was.with_part(location, now.at(location))
+}
+
+proof fn change_is_contained(
+  start: Data,
+  was: Data,
+  container: [Segment],
+  location: [Segment],
+  action: Change,
+) {
+  require not container.is_empty()
+  require is_below(location, container), was == start or differ_only_at(start, was, container)
+
+  claim if was.changed(location, action) is some(now) { differ_only_at(start, now, container) }
+
+  spec inner = location[container.size..]
+  prove location == container + inner
+  change_stays_inside(was, container, inner, action)
+  if was.at(container).changed(inner, action) is some(part) {
+    part_is_put_back(was, container, part, part)
+    part_is_put_back(start, container, was.at(container), part)
+  }
+}

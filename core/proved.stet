@@ -1,6 +1,7 @@
 // Laws of the rules, which hold for every object. This file is only here for its proofs.
 
 import ./rules { Blank, Pair, Rule }
+import ./specs/contents { data_of }
 import ./steps { Lens }
 import ./values { Fields, Value }
 
@@ -76,6 +77,12 @@ proof fn nest_is_reversible(rule: Rule, older: Fields, prior: Fields?) {
   require rule is :nest(members, host) and not members.has(host)
 
   claim if rule.to_new(older, prior) returns newer { are_same(rule.to_old(newer), older) }
+}
+
+pub proof fn an_upgraded_document_looks_as_it_did(lens: Lens, older: Value) {
+  claim if lens.upgrade(older) returns newer and lens.old_view(newer) returns view {
+    data_of(view) == data_of(older)
+  }
 }
 
 // A change to hidden data makes no difference to the old view.

@@ -2,6 +2,8 @@
 
 import ./edits { Location, Segment, describe, parent_of }
 import ./rules { Direction, Problem, Rule }
+import ./specs/contents { Data, data_of, object_of }
+import ./specs/views { agree_across, are_in_step }
 import ./values { Fields, Value }
 
 // Chooses some of a value's children: the fields with these names, or all of its items or fields.
@@ -162,13 +164,63 @@ fn scalar_of(value: Value) -> Scalar? {
 
 // Returns a new document as a program on the old version sees it.
 pub fn Lens.old_view(self, take document: Value) -> Value fails Misfit {
-  for index in reverse 0..@steps.size { document = @cross(index, :backward, [], document) }
+  claim if succeeds { @has_shape(0, data_of(old document), data_of(result)) }
+
+  for index in reverse 0..@steps.size {
+    invariant @has_shape(index, data_of(old document), data_of(document))
+
+    spec newer = data_of(document)
+    document = @cross(index, :backward, [], document)
+    prove every view: Data {
+      if views.is_view(@steps[index].rule, @steps[index].scope, newer, view) {
+        view == data_of(document)
+      }
+    } by {
+      views.there_is_one_view(
+        @steps[index].rule,
+        @steps[index].scope,
+        newer,
+        view,
+        data_of(document),
+      )
+    }
+  }
+
   document
+}
+
+// A claim about any List would only cover those that fit in memory.
+internal spec data Shapes { all: List<Data> }
+
+// A new document can only have this shape before the step at `index`.
+internal spec fn Lens.has_shape(self, index: Int, newer: Data, shape: Data) -> Bool {
+  every shapes: Shapes {
+    if are_in_step(@steps, shapes.all) and shapes.all[@steps.size] == newer {
+      shapes.all.get(index) == shape
+    }
+  }
 }
 
 // Returns an old document in the new shape, with initial values for what it lacks.
 pub fn Lens.upgrade(self, take document: Value) -> Value fails Misfit {
-  for index in 0..@steps.size { document = @cross(index, :forward, [], document) }
+  claim if succeeds {
+    any shapes: Shapes {
+      are_in_step(@steps, shapes.all)
+        and shapes.all[0] == data_of(old document)
+        and shapes.all[@steps.size] == data_of(result)
+    }
+  }
+
+  spec var passed: List<Data> = [data_of(document)]
+  for index in 0..@steps.size {
+    invariant are_in_step(@steps[..index], passed)
+    invariant passed[0] == data_of(old document) and passed[index] == data_of(document)
+
+    document = @cross(index, :forward, [], document)
+    spec passed = passed + [data_of(document)]
+  }
+
+  prove are_in_step(@steps, Shapes { all: passed }.all)
   document
 }
 
@@ -205,6 +257,14 @@ internal fn Lens.cross(
   location: [Segment],
   value: Value,
 ) -> Value fails Misfit {
+  require step < @steps.size
+  claim if succeeds {
+    agree_across(@steps[step], direction, location.size, data_of(value), data_of(result))
+  } by {
+    contents.data_of_parts(value)
+    contents.data_of_parts(result)
+  }
+
   selector = @steps[step].scope.get(location.size) else {
     :object(fields) = value else return value
     return Value.of_fields(@cross_object(step, direction, location, copy fields.value, none))
@@ -214,6 +274,20 @@ internal fn Lens.cross(
     :object(fields) => {
       var crossed = Fields()
       for name, child in fields {
+        invariant every done: Text {
+          crossed.has(done) == (fields.has(done) and not _rest.has(done))
+        }
+
+        invariant every done: Text {
+          if fields.get(done) is some(was) and crossed.get(done) is some(now) {
+            if views.selects(selector, :field(done)) {
+              agree_across(@steps[step], direction, location.size + 1, data_of(was), data_of(now))
+            } else {
+              data_of(was) == data_of(now)
+            }
+          }
+        }
+
         crossed[name] = if selector.matches(:field(name)) {
           @cross(step, direction, location + [Segment.field(name)], child)
         } else {
@@ -239,7 +313,24 @@ internal fn Lens.cross_object(
   take fields: Fields,
   prior: Fields?,
 ) -> Fields fails Misfit {
+  require step < @steps.size
+  claim if succeeds {
+    agree_across(
+      @steps[step],
+      direction,
+      @steps[step].scope.size,
+      object_of(old fields),
+      object_of(result),
+    )
+  }
+
   rule = @steps[step].rule
+  proof if direction is :forward {
+    views.to_new_is_shown(rule, fields, prior)
+  } else {
+    views.to_old_shows(rule, fields)
+  }
+
   match direction {
     :forward => rule.to_new(fields, prior)
     :backward => rule.to_old(fields)

@@ -2,6 +2,8 @@
 // keeps track of edits.
 
 import ./edits { Location, Segment }
+import ./specs/routing { can_readdress, hides }
+import ./specs/views { is_named }
 import ./values { Fields, Value }
 
 pub type Rule =
@@ -189,6 +191,15 @@ pub type Route =
 // would say, which saves comparing values that an edit didn't touch. `lacks_host` is
 // what that method says of the object.
 internal fn Rule.route(self, direction: Direction, location: [Segment], lacks_host: Bool) -> Route {
+  claim if @is_reversible() and not location.is_empty() and result is :to(there) {
+    can_readdress(self, direction, location, there, lacks_host)
+  } by {
+    cases self, direction
+  }
+
+  claim if result is :recompute { location is [:field(name), ..] and is_named(self, name) }
+  claim (result is :hidden) == (direction is :backward and hides(self, location)) by { cases self }
+
   [:field(name), ..] = location else return :to(location)
   rest = location[1..]
   if not @names().has(name) { return :to(location) }

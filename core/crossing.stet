@@ -26,8 +26,8 @@ type Effect =
   // The value is part of what the rule works out, for the object at this location.
   | recomputed(Location)
 
-// A move's destination is read as if the value at `removed` were already gone.
-fn Crossing.effect_at(self, location: [Segment], removed: [Segment] = []) -> Effect {
+// A move's destination is read after its removal, so `present` is the way to it until then.
+fn Crossing.effect_at(self, location: [Segment], present: [Segment]) -> Effect {
   step = @lens.steps[@step]
   depth = step.scope.size
   if not step.agrees_with(location) { return :unchanged(location) }
@@ -35,8 +35,7 @@ fn Crossing.effect_at(self, location: [Segment], removed: [Segment] = []) -> Eff
 
   // If there's no object there, the rule doesn't apply.
   newer = if @direction is :forward { @target } else { @source }
-  :object(fields) =
-    get(newer, before_removal(location[..depth], removed)) else return :unchanged(location)
+  :object(fields) = get(newer, present[..depth]) else return :unchanged(location)
 
   match step.rule.route(@direction, location[depth..], step.rule.lacks_host(fields.value)) {
     :to(rest) => :unchanged(location[..depth] + rest)
@@ -51,7 +50,7 @@ pub fn Crossing.translate(self, change: Edit) -> List<Edit> fails Misfit {
     panic("a move is translated whole by translate_move, or else split in two")
   }
 
-  match @effect_at(location) {
+  match @effect_at(location, location) {
     :unchanged(there) => [
       match change {
         :set(_, value) => :set(there, value)
@@ -74,7 +73,8 @@ pub fn Crossing.translate(self, change: Edit) -> List<Edit> fails Misfit {
 // Translates a move that hasn't been applied yet. Returns none if the value would have another
 // shape where it lands, so that the move has to be split into a removal and an insertion.
 pub fn Crossing.translate_move(self, origin: Location, destination: Location) -> List<Edit>? {
-  match (@effect_at(origin), @effect_at(destination, removed: origin)) {
+  present = try before_removal(destination, origin)
+  match (@effect_at(origin, origin), @effect_at(destination, present)) {
     (:unchanged(here), :unchanged(there)) => [Edit.move(here, there)]
     (:reshaped, :reshaped) if origin.size == destination.size => [Edit.move(origin, destination)]
     (:hidden, :hidden) => List<Edit>()

@@ -253,12 +253,13 @@ fn is_inside(location: [Segment], container: [Segment]) -> Bool {
   location.size > container.size and location[..container.size] == container
 }
 
-// Returns where a value was before the removal of an item shifted it.
-pub fn before_removal(take location: Location, removed: [Segment]) -> Location {
+// Returns where a value was before the removal of an item shifted it, or none if no index is that
+// large.
+pub fn before_removal(take location: Location, removed: [Segment]) -> Location? {
   :item(gone) = removed.last() else return location
   list = parent_of(removed)
   if location.get(list.size) is :item(index) and index >= gone and location[..list.size] == list {
-    location[list.size] = :item(index + 1)
+    location[list.size] = :item(try Size.of(index + 1))
   }
 
   location

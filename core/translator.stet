@@ -245,7 +245,7 @@ fn Translator.forward_restoring(edit self, change: Edit, recalled: Removal?) -> 
 fn Translator.recall(edit self, change: Edit) -> Removal? {
   (location, value) = try arrival_of(@chain.oldest(), change)
   if change is :move(origin, _) {
-    return @memory.recall(before_removal(location, origin), value)
+    return @memory.recall(try before_removal(location, origin), value)
   }
 
   @memory.recall(location, value)

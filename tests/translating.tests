@@ -98,4 +98,12 @@ test "a move of something that isn't there is refused" {
   }
 }
 
+test "a move into the item with the largest index is refused" {
+  var devices = board()
+  change = move("todo/0", "todo/{1 << 56}/x")
+  expect devices.edit_old(change) fails BadLocation { .. }
+  expect devices.edit_new(change) fails BadLocation { .. }
+  devices.expect_in_step()
+}
+
 expect "{BadLocation { location: at("todo/5") }}" == "the edit can't be made at /todo/5"

@@ -1,9 +1,15 @@
 // Translates one edit across one step.
 
+part specs/effects
+
 import ./diffs { diff }
 import ./edits { Edit, Location, Segment, apply, before_removal, get }
 import ./rules { Direction }
-import ./steps { Lens, Misfit }
+import ./specs/contents { Change, Data, data_of, is_below, is_unshifted }
+import ./specs/routing { can_readdress, hides, is_without_host }
+import ./specs/scoping { follows, is_reached }
+import ./specs/views { agree_across, is_named, is_view }
+import ./steps { Lens, Misfit, Step }
 import ./values { Fields, Value }
 
 // One step of a lens, with the document as it is on each side of it. Edits go from source to
@@ -14,7 +20,7 @@ pub data Crossing {
   direction: Direction,
   source: read Value,
   target: read Value,
-}
+} where step < lens.steps.size
 
 // What the step does to the value at a location.
 type Effect =
@@ -28,6 +34,8 @@ type Effect =
 
 // A move's destination is read after its removal, so `present` is the way to it until then.
 fn Crossing.effect_at(self, location: [Segment], present: [Segment]) -> Effect {
+  claim @sides().allow(result, location, @sides().newer().at(@sides().holder(present)))
+
   step = @lens.steps[@step]
   depth = step.scope.size
   if not step.agrees_with(location) { return :unchanged(location) }
@@ -35,8 +43,10 @@ fn Crossing.effect_at(self, location: [Segment], present: [Segment]) -> Effect {
 
   // If there's no object there, the rule doesn't apply.
   newer = if @direction is :forward { @target } else { @source }
-  :object(fields) = get(newer, present[..depth]) else return :unchanged(location)
+  object = get(newer, present[..depth]) else return :unchanged(location)
+  :object(fields) = object else return :unchanged(location)
 
+  proof contents.data_of_parts(object)
   match step.rule.route(@direction, location[depth..], step.rule.lacks_host(fields.value)) {
     :to(rest) => :unchanged(location[..depth] + rest)
     :hidden => :hidden
@@ -73,8 +83,20 @@ pub fn Crossing.translate(self, change: Edit) -> List<Edit> fails Misfit {
 // Translates a move that hasn't been applied yet. Returns none if the value would have another
 // shape where it lands, so that the move has to be split into a removal and an insertion.
 pub fn Crossing.translate_move(self, origin: Location, destination: Location) -> List<Edit>? {
+  claim if result is some(changes)
+      and @sides().agree()
+      and @sides().source.moved(origin, destination) is some(now) {
+    @sides().would_agree(now, @sides().target.after_all(changes))
+  }
+
   present = try before_removal(destination, origin)
-  match (@effect_at(origin, origin), @effect_at(destination, present)) {
+  leaving = @effect_at(origin, origin)
+  arriving = @effect_at(destination, present)
+  proof if @sides().agree() and are_alike(leaving, arriving, origin, destination) {
+    move_is_translated(@sides(), origin, leaving, destination, arriving, @sides().holder(present))
+  }
+
+  match (leaving, arriving) {
     (:unchanged(here), :unchanged(there)) => [Edit.move(here, there)]
     (:reshaped, :reshaped) if origin.size == destination.size => [Edit.move(origin, destination)]
     (:hidden, :hidden) => List<Edit>()

@@ -256,6 +256,8 @@ fn is_inside(location: [Segment], container: [Segment]) -> Bool {
 // Returns where a value was before the removal of an item shifted it, or none if no index is that
 // large.
 pub fn before_removal(take location: Location, removed: [Segment]) -> Location? {
+  claim if result is some(earlier) { contents.is_unshifted(earlier, old location, removed) }
+
   :item(gone) = removed.last() else return location
   list = parent_of(removed)
   if location.get(list.size) is :item(index) and index >= gone and location[..list.size] == list {

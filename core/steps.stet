@@ -3,6 +3,7 @@
 import ./edits { Location, Segment, describe, parent_of }
 import ./rules { Direction, Problem, Rule }
 import ./specs/contents { Data, data_of, object_of }
+import ./specs/scoping { follows }
 import ./specs/views { agree_across, are_in_step }
 import ./values { Fields, Value }
 
@@ -33,6 +34,8 @@ internal fn Step.reaches(self, location: [Segment]) -> Bool {
 
 // Whether a location follows the scope for as long as both go on.
 internal fn Step.agrees_with(self, location: [Segment]) -> Bool {
+  claim result == follows(@scope, location)
+
   for index in 0..min(@scope.size, location.size) {
     if not @scope[index].matches(location[index]) { return false }
   }

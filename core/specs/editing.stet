@@ -67,11 +67,13 @@ pub spec fn Data.after(self, change: Edit) -> Data? {
     :set(location, value) => @changed(location, :set(data_of(value)))
     :insert(location, value) => @changed(location, :insert(data_of(value)))
     :remove(location) => if location.is_empty() { none } else { @changed(location, :remove) }
-    :move(origin, destination) => {
-      if origin.is_empty() { return none }
-      (try @changed(origin, :remove)).changed(destination, :insert(@at(origin)))
-    }
+    :move(origin, destination) => @moved(origin, destination)
   }
+}
+
+pub spec fn Data.moved(self, origin: [Segment], destination: [Segment]) -> Data? {
+  if origin.is_empty() { return none }
+  (try @changed(origin, :remove)).changed(destination, :insert(@at(origin)))
 }
 
 // The change that undoes this one, if `previous` was at its location.
@@ -138,4 +140,50 @@ pub proof fn one_field_changed(before: Value, after: Value, name: Text) {
   data_of_parts(after)
   same_fields_are_equal(data_of(after), data_of(before).with_field(name, child))
   child_is_put_back(data_of(before), :field(name), child, child)
+}
+
+// Whether the value that's at `location` after a removal was at `earlier` before it.
+pub spec fn is_unshifted(earlier: [Segment], location: [Segment], removed: [Segment]) -> Bool {
+  depth = removed.size - 1
+  if 0 <= depth < location.size
+      and location[..depth] == removed[..depth]
+      and removed[depth] is :item(gone)
+      and location[depth] is :item(index)
+      and index >= gone {
+    earlier.size == location.size
+      and earlier[depth] is :item(was_at)
+      and was_at == index + 1
+      and earlier == location.with_item_at(depth, earlier[depth])
+  } else {
+    earlier == location
+  }
+}
+
+pub proof fn removal_only_shifts(
+  was: Data,
+  removed: [Segment],
+  location: [Segment],
+  earlier: [Segment],
+) {
+  require is_unshifted(earlier, location, removed), not is_below(removed, location)
+  decreases location.size
+
+  claim if was.changed(removed, :remove) is some(now) {
+    now.at(location) is :absent or now.at(location) == was.at(earlier)
+  }
+
+  if removed.is_empty() or location.is_empty() { return }
+  if removed.size > 1 and removed[0] == location[0] {
+    starts_match(location, removed, removed.size - 1)
+    starts_match(location, removed, location.size)
+    removal_only_shifts(was.child(location[0]), removed[1..], location[1..], earlier[1..])
+  } else {
+    prove earlier[1..] == location[1..]
+  }
+}
+
+proof fn starts_match(first: [Segment], second: [Segment], count: Int) {
+  claim if 1 <= count <= min(first.size, second.size) and first[0] == second[0] {
+    (first[..count] == second[..count]) == (first[1..][..count - 1] == second[1..][..count - 1])
+  }
 }

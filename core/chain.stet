@@ -174,7 +174,7 @@ fn Chain.pass(edit self, edit trip: Trip, shape: Size, change: Edit) fails BadLo
     whole
   } else {
     @record(shape, change)
-    @crossing(shape, next).translate(change)
+    @crossing(shape, next).translate(change, proof_only((old self).state()[shape]))
   }
 
   for crossed in take translated {

@@ -5,7 +5,8 @@ part specs/diffing
 import ./edits { Edit, Location, Segment, container_of, get }
 import ./matching { have_different_ids, match_items }
 import ./rules { Direction }
-import ./specs/contents { Change, Data, advances, data_of, items_of, list_of, object_of, rewrites }
+import ./specs/contents { Change, Data, data_of, data_or_absent, items_of, list_of }
+import ./specs/contents { advances, rewrites, write_below }
 import ./values { Fields, Value }
 
 // A value, and where it is in a document.
@@ -61,6 +62,23 @@ pub fn diff_moved(before: Placed, after: Placed, id_field: Str) -> Difference {
   take differ.found
 }
 
+// The same for some of the fields of an object, which holds `start` and should hold `goal`.
+pub fn diff_fields(
+  location: Location,
+  before: Fields,
+  after: Fields,
+  id_field: Str,
+  start: ProofOnly<Data>,
+  goal: ProofOnly<Data>,
+) -> List<Edit> {
+  proved require differ_in(start, goal, before, after)
+  claim rewrites(result, location, start, goal) and write_below(result, location.size)
+
+  var differ = Differ { id_field, origin: location, location }
+  differ.compare_fields(before, after, start, goal)
+  take differ.found.changes
+}
+
 // Returns edits with the same effect as `changes`, which turned `before` into `after`, but without
 // their detours. It compares only the container that holds all that they touched.
 pub fn shorten(changes: [Edit], before: Value, after: Value, id_field: Str) -> List<Edit> {
@@ -89,6 +107,14 @@ type Differ {
   location: Location,
   found: Difference = Difference {},
 }
+  claim every method {
+    @location == old @location and @has_kept_to(old self, @location.size)
+  }
+
+  // Only these may replace the value itself.
+  claim every method except [compare, compare_contents, replace] {
+    @has_kept_to(old self, @location.size + 1)
+  }
 
 fn Differ.compare(edit self, before: Value, after: Value) {
   claim @has_turned(old self, data_of(before), data_of(after))
@@ -107,7 +133,8 @@ fn Differ.compare_contents(edit self, before: Value, after: Value) {
   proof contents.data_of_parts(after)
   proof turned_by_nothing(self, data_of(before))
   match (before, after) {
-    (:object(was), :object(now)) => @compare_fields(was.value, now.value)
+    (:object(was), :object(now)) =>
+      @compare_fields(was.value, now.value, proof_only(data_of(before)), proof_only(data_of(after)))
     (:list(was), :list(now)) => @compare_items(was.value, now.value)
     else => if before != after { @replace(before, after) }
   }
@@ -187,19 +214,27 @@ fn note_container(edit containers: List<Placed>, location: [Segment], value: Val
   if value.is_container() { containers.push(Placed { location, value }) }
 }
 
-fn Differ.compare_fields(edit self, before: Fields, after: Fields) {
-  spec start = object_of(before)
-  claim @has_turned(old self, start, object_of(after))
+fn Differ.compare_fields(
+  edit self,
+  before: Fields,
+  after: Fields,
+  start: ProofOnly<Data>,
+  goal: ProofOnly<Data>,
+) {
+  proved require differ_in(start, goal, before, after)
+  claim @has_turned(old self, start, goal)
 
-  spec var object = start
-  proof contents.fields_of_object(before)
-  proof contents.fields_of_object(after)
+  spec var object: Data = start
   proof turned_by_nothing(self, start)
   for name, was in before {
     invariant object is :object(_) and @has_turned(old self, start, object)
     invariant every other: Text {
       object.field(other)
-        == if _rest.has(other) or after.has(other) { start.field(other) } else { :absent }
+        == if _rest.has(other) or after.has(other) or not before.has(other) {
+          start.field(other)
+        } else {
+          :absent
+        }
     }
 
     if not after.has(name) {
@@ -214,8 +249,7 @@ fn Differ.compare_fields(edit self, before: Fields, after: Fields) {
   for name, now in after {
     invariant object is :object(_) and @has_turned(old self, start, object)
     invariant every other: Text {
-      object.field(other)
-        == if _rest.has(other) { start.field(other) } else { object_of(after).field(other) }
+      object.field(other) == if _rest.has(other) { start.field(other) } else { goal.field(other) }
     }
 
     spec last = self
@@ -239,7 +273,7 @@ fn Differ.compare_fields(edit self, before: Fields, after: Fields) {
     spec object = next
   }
 
-  proof contents.same_fields_are_equal(object, object_of(after))
+  proof contents.same_fields_are_equal(object, goal)
 }
 
 fn Differ.compare_items(edit self, before: [Value], after: [Value]) {

@@ -139,6 +139,22 @@ pub spec fn Data.with_field(self, name: Text, value: Data) -> Data {
   if self is :object(members) { :object(members.put(name, value)) } else { self }
 }
 
+// Takes the fields with these names from another object.
+pub spec fn Data.with_fields(self, names: [Text], source: Data) -> Data {
+  opaque
+
+  decreases names.size
+  claim if self is :object(_) {
+    result is :object(_) and every name: Text {
+      result.field(name) == if names.has(name) { source.field(name) } else { @field(name) }
+    }
+  }
+
+  name = names.first() else return self
+  rest = @with_fields(names[1..], source)
+  if is_name(name) { rest.with_field(name, source.field(name)) } else { rest }
+}
+
 pub proof fn fields_of_object(fields: Fields) {
   claim every name: Text {
     object_of(fields).field(name) == data_or_absent(fields.get(name))

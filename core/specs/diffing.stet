@@ -53,7 +53,7 @@ proof fn child_was_changed(start: Differ, next: Differ, segment: Segment, action
   prove every was: Data {
     if was.changed([segment], action) is some(now) { next.has_turned(start, was, now) }
   } by {
-    contents.advance_by_change(start.found.changes, change, start.location, was, segment, action)
+    contents.advance_by_change(start.found.changes, change, start.location, was, [segment], action)
   }
 }
 
@@ -72,4 +72,23 @@ proof fn rise_by_one_at_least(numbers: [Int], first: Int, last: Int) {
   claim numbers[last] - numbers[first] >= last - first
 
   if first < last { rise_by_one_at_least(numbers, first, last - 1) }
+}
+
+// The changes that have been found since `start` write nothing above this depth.
+spec fn Differ.has_kept_to(self, start: Differ, depth: Int) -> Bool {
+  every above in 0..depth {
+    not write_below(start.found.changes, above) or write_below(@found.changes, above)
+  }
+}
+
+// Two objects have these fields, and are the same in any others.
+pub spec fn differ_in(start: Data, goal: Data, before: Fields, after: Fields) -> Bool {
+  start is :object(_) and goal is :object(_) and every name: Text {
+    if before.has(name) or after.has(name) {
+      start.field(name) == data_or_absent(before.get(name))
+        and goal.field(name) == data_or_absent(after.get(name))
+    } else {
+      start.field(name) == goal.field(name)
+    }
+  }
 }

@@ -281,3 +281,97 @@ proof fn move_is_translated(
     change_is_reshaped(halfway, destination, insertion, :insert(sides.target.at(origin)))
   }
 }
+
+// An edit's effect may be worked out after it has been applied to the source.
+proof fn effect_was_the_same(
+  before: Sides,
+  now: Data,
+  effect: Effect,
+  here: [Segment],
+  action: Change,
+) {
+  require before.agree(), before.source.changed(here, action) == now
+  require before.allow(
+    effect,
+    here,
+    Sides { ..before, source: now }.newer().at(before.holder(here)),
+  )
+
+  claim before.have(effect, here)
+
+  if here.size > before.step.scope.size {
+    change_is_inside(before.source, here, before.step.scope.size, action)
+  }
+}
+
+spec fn action_of(change: Edit) -> Change {
+  match change {
+    :set(_, value) => :set(data_of(value))
+    :insert(_, value) => :insert(data_of(value))
+    else => :remove
+  }
+}
+
+spec fn Sides.hide(self, location: [Segment]) -> Bool {
+  holder = @holder(location)
+  follows(@step.scope, location)
+    and @newer().at(holder) is :object(_)
+    and hides(@step.rule, location[holder.size..])
+}
+
+// `now` is the target, with just the rule's fields of one object brought into line with the source.
+spec fn Sides.are_updated_by(self, now: Data, object: [Segment]) -> Bool {
+  (ours, theirs) = (@source.at(object), now.at(object))
+  now == @target.with_part(object, theirs)
+    and theirs is :object(_)
+    and (every name: Text {
+      is_named(@step.rule, name) or theirs.field(name) == @target.at(object).field(name)
+    })
+    and match @direction {
+      :forward => views.shows_named_fields(@step.rule, theirs, ours)
+      :backward => views.shows_named_fields(@step.rule, ours, theirs)
+    }
+}
+
+// A rule only has to be given the fields that it names.
+proof fn named_fields_are_enough(
+  sides: Sides,
+  object: [Segment],
+  names: [Text],
+  given: Data,
+  wanted: Data,
+) {
+  require every name: Text { names.has(name) == is_named(sides.step.rule, name) }
+  require given is :object(_), wanted is :object(_), sides.target.at(object) is :object(_)
+  require every name: Text {
+    given.field(name) == if names.has(name) { sides.source.at(object).field(name) } else { :absent }
+  }
+
+  require agree_across(sides.step, sides.direction, sides.step.scope.size, given, wanted)
+
+  spec goal = sides.target.at(object).with_fields(names, wanted)
+  claim sides.are_updated_by(sides.target.with_part(object, goal), object) by {
+    cases sides.direction, sides.step.rule
+  }
+
+  claim every name: Text { names.has(name) or wanted.field(name) is :absent }
+
+  contents.part_is_put_back(sides.target, object, goal, goal)
+}
+
+proof fn change_is_recomputed(
+  before: Sides,
+  source: Data,
+  here: [Segment],
+  action: Change,
+  object: Location,
+  target: Data,
+) {
+  require before.have(:recomputed(object), here), before.source.changed(here, action) == source
+  require Sides { ..before, source }.are_updated_by(target, object)
+
+  claim before.would_agree(source, target)
+
+  change_is_inside(before.source, here, object.size, action)
+  parts_agree(before, object, source.at(object), target.at(object))
+}

@@ -212,26 +212,73 @@ pub proof fn advance_by_change(
   change: Edit,
   location: [Segment],
   was: Data,
-  segment: Segment,
+  inner: [Segment],
   action: Change,
 ) {
-  require makes(change, location + [segment], action)
+  require not inner.is_empty(), makes(change, location + inner, action)
 
-  claim if was.changed([segment], action) is some(now) {
+  claim if was.changed(inner, action) is some(now) {
     advances(changes, changes + [change], location, was, now)
   }
 
-  if was.changed([segment], action) is some(now) {
+  if was.changed(inner, action) is some(now) {
     prove every document: Data {
       if document.at(location) == was {
         document.after(change) == document.with_part(location, now)
       }
     } by {
-      change_stays_inside(document, location, [segment], action)
+      change_stays_inside(document, location, inner, action)
     }
 
     advance_by_edit(changes, change, location, was, now)
   }
+}
+
+pub proof fn rewrite_goes_on(
+  changes: [Edit],
+  change: Edit,
+  location: [Segment],
+  start: Data,
+  was: Data,
+  inner: [Segment],
+  action: Change,
+) {
+  require start is not :absent, rewrites(changes, location, start, was)
+  require not inner.is_empty(), makes(change, location + inner, action)
+
+  claim if was.changed(inner, action) is some(now) {
+    rewrites(changes + [change], location, start, now)
+  }
+
+  advance_by_change(changes, change, location, was, inner, action)
+  if was.changed(inner, action) is some(now) {
+    advance_twice([], changes, changes + [change], location, start, was, now)
+  }
+}
+
+pub proof fn rewrites_are_joined(
+  first: [Edit],
+  second: [Edit],
+  location: [Segment],
+  was: Data,
+  between: Data,
+  now: Data,
+) {
+  require was is not :absent
+  require rewrites(first, location, was, between), rewrites(second, location, between, now)
+
+  claim rewrites(first + second, location, was, now)
+
+  prove every start: Data {
+    if start.after_all(first) is some(document) and document.at(location) == between {
+      start.after_all(first + second) == document.with_part(location, now)
+    }
+  } by {
+    edits_are_joined(start, first, second)
+    if start.after_all(first) is some(document) { rewrite_applies(document, second, location, now) }
+  }
+
+  advance_twice([], first, first + second, location, was, between, now)
 }
 
 pub spec fn with_item_moved<T: Exact>(items: [T], origin: Int, destination: Int) -> [T] {
@@ -351,5 +398,12 @@ proof fn change_is_contained(
   if was.at(container).changed(inner, action) is some(part) {
     part_is_put_back(was, container, part, part)
     part_is_put_back(start, container, was.at(container), part)
+  }
+}
+
+// Whether all the values that some edits write are more than this many levels down.
+pub spec fn write_below(changes: [Edit], depth: Int) -> Bool {
+  every change in changes {
+    if change is :set(location, _) | :insert(location, _) { location.size > depth }
   }
 }

@@ -28,7 +28,7 @@ pub spec fn is_named(rule: Rule, name: Text) -> Bool {
   }
 }
 
-spec fn shows_named_fields(rule: Rule, newer: Data, older: Data) -> Bool {
+pub spec fn shows_named_fields(rule: Rule, newer: Data, older: Data) -> Bool {
   match rule {
     :rename(old_name, new_name) => newer.field(old_name) is :absent
       and older.field(new_name) is :absent

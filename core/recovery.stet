@@ -1,7 +1,12 @@
 // Collects the hidden data that an old edit takes out of the document, and puts it back later.
 
+part specs/restoring
+
 import ./edits { Edit, Location, Segment, apply, get }
-import ./steps { Lens, Misfit }
+import ./specs/contents { Change, Data, data_of }
+import ./specs/scoping { is_reached }
+import ./specs/views { agree_across }
+import ./steps { Lens, Misfit, Step }
 import ./values { Value }
 
 // A value in which a step was hiding something, in the shape that it had just after that step.
@@ -18,6 +23,15 @@ pub data Exchange {
 // with any offered pieces that belong in its value.
 pub fn Exchange.handle(edit self, lens: Lens, step: Size, target: Value, take change: Edit) -> Edit
     fails Misfit {
+  require step < lens.steps.size
+  claim if succeeds {
+    looks_like(lens.steps[step], data_of(target), result, old change)
+  }
+
+  claim if succeeds and contents.write_below([old change], lens.steps[step].scope.size) {
+    data_of(target).after(result) == data_of(target).after(old change)
+  }
+
   if change is :set(location, _) | :remove(location) and get(target, location) is some(value) {
     if hides_anything(lens, step, location, value) {
       @displaced.push(Piece { step, location, value })
@@ -25,10 +39,22 @@ pub fn Exchange.handle(edit self, lens: Lens, step: Size, target: Value, take ch
   }
 
   if edit change is :set(location, value) | :insert(location, value) {
-    @offered.retain(piece => piece.step != step or not put_back(lens, piece, location, edit value))
+    @restore(lens, step, location, edit value)
   }
 
+  proof swap_is_unseen(lens.steps[step], data_of(target), change, old change)
   change
+}
+
+fn Exchange.restore(edit self, lens: Lens, step: Size, location: Location, edit value: Value) {
+  require step < lens.steps.size
+  claim can_stand_for(lens.steps[step], location, data_of(value), data_of(old value))
+
+  @offered.retain(piece => {
+    invariant can_stand_for(lens.steps[step], location, data_of(value), data_of(old value))
+
+    piece.step != step or not put_back(lens, piece, location, edit value)
+  })
 }
 
 // A value hides something if it can't be made again from its old view.
@@ -41,6 +67,9 @@ fn hides_anything(lens: Lens, step: Size, location: Location, value: Value) -> B
 // Puts a piece in a value that's being created, if that makes no difference to the old view. The
 // value may be the piece's parent, since a host that has gone since then is created along with it.
 fn put_back(lens: Lens, piece: Piece, location: Location, edit value: Value) -> Bool {
+  require piece.step < lens.steps.size
+  claim can_stand_for(lens.steps[piece.step], location, data_of(value), data_of(old value))
+
   depth = location.size
   if not lens.steps[piece.step].reaches(location) or depth > piece.location.size { return false }
 
@@ -50,8 +79,16 @@ fn put_back(lens: Lens, piece: Piece, location: Location, edit value: Value) -> 
   var restored = copy value
   looks_the_same = {
     apply(edit restored, :set(piece.location[depth..], piece.value))
-    lens.cross(piece.step, :backward, location, restored)
-      == lens.cross(piece.step, :backward, location, value)
+    view = lens.cross(piece.step, :backward, location, value)
+    restored_view = lens.cross(piece.step, :backward, location, restored)
+    proof one_view_is_enough(
+      lens.steps[piece.step],
+      location,
+      data_of(restored),
+      data_of(value),
+      data_of(view),
+    )
+    restored_view.is_same_as(view)
   } catch _ {
     false
   }

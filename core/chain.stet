@@ -6,6 +6,7 @@ import ./edits { BadLocation, Edit, Location, Segment, apply, get, parent_of }
 import ./recovery { Exchange, Piece }
 import ./rules { Direction }
 import ./specs/contents { Data, data_of }
+import ./specs/views { agree_across, are_in_step }
 import ./steps { Lens, Misfit }
 import ./values { Value }
 
@@ -40,9 +41,58 @@ spec fn Undo.leads(self, later: [Data], earlier: [Data]) -> Bool {
 // What each shape holds.
 pub spec fn Chain.state(self) -> List<Data> { @history[@history.size - 1] }
 
+// Each shape is the old view of the next.
+pub spec fn Chain.is_in_step(self) -> Bool { are_in_step(@lens.steps, @state()) }
+
+// These two write to each shape by itself, and it's only tested that they leave them in step.
+pub spec fn patches_nothing() -> Bool { not Chain.replace_host called and not Chain.put called }
+
+// Whether a document in the shape that an edit leaves agrees with one in the shape that it enters.
+spec fn Chain.would_agree(
+  self,
+  direction: Direction,
+  step: Int,
+  source: Data,
+  target: Data?,
+) -> Bool {
+  0 <= step < @lens.steps.size
+    and target is some(now)
+    and agree_across(@lens.steps[step], direction, 0, source, now)
+}
+
+// Whether the shapes are in step from this one to the far end.
+spec fn Chain.is_in_step_from(self, shape: Int, direction: Direction) -> Bool {
+  every index, step in @lens.steps {
+    is_behind = if direction is :forward { index < shape } else { index >= shape }
+    is_behind or views.is_view(step.rule, step.scope, @state()[index + 1], @state()[index])
+  }
+}
+
+spec fn Chain.has_kept_in_step(self, start: Chain, shape: Int, direction: Direction) -> Bool {
+  not start.is_in_step_from(shape, direction) or @is_in_step_from(shape, direction)
+}
+
 pub fn Chain.new(take lens: Lens, take document: Value) -> Chain fails Misfit {
+  claim if succeeds {
+    result.is_in_step()
+      and identical(result.lens, old lens)
+      and identical(result.newest(), old document)
+  }
+
   var shapes = List.filled(lens.steps.size + 1, document)
   for step in reverse 0..lens.steps.size {
+    invariant shapes.size == lens.steps.size + 1
+      and identical(shapes[lens.steps.size], old document)
+    invariant every later in step..lens.steps.size {
+      agree_across(
+        lens.steps[later],
+        :backward,
+        0,
+        data_of(shapes[later + 1]),
+        data_of(shapes[later]),
+      )
+    }
+
     shapes[step] = lens.cross(step, :backward, [], shapes[step + 1])
   }
 
@@ -89,6 +139,10 @@ spec fn Chain.has_carried(self, trip: Trip, start: Chain, earlier: Trip, shape: 
 // narrowed. If it fails, nothing has changed.
 pub fn Chain.send(edit self, direction: Direction, change: Edit, offered: [Piece] = []) -> Trip
     fails BadLocation | Misfit {
+  claim if (old self).is_in_step() and (direction is :backward or patches_nothing()) {
+    @is_in_step()
+  }
+
   claim if fails { @state() == (old self).state() }
   claim if succeeds {
     (old self).near_end(direction).after(change) == @near_end(direction)
@@ -148,6 +202,10 @@ pub fn Chain.splits(self, take origin: Location, take destination: Location) -> 
 fn Chain.pass(edit self, edit trip: Trip, shape: Size, change: Edit) fails BadLocation | Misfit {
   require shape < @shapes.size
   claim if succeeds { @has_carried(trip, old self, old trip, shape) }
+  claim if succeeds and (trip.direction is :backward or patches_nothing()) {
+    @has_kept_in_step(old self, shape, trip.direction)
+  }
+
   claim if succeeds { (old self).state()[shape].after(change) == @state()[shape] }
 
   next = if trip.direction is :forward { shape + 1 } else { shape - 1 }
@@ -177,7 +235,23 @@ fn Chain.pass(edit self, edit trip: Trip, shape: Size, change: Edit) fails BadLo
     @crossing(shape, next).translate(change, proof_only((old self).state()[shape]))
   }
 
-  for crossed in take translated {
+  spec all = translated
+  for done, crossed in take translated {
+    invariant @has_carried(trip, old self, old trip, shape)
+      and (old self).state()[shape].after(change) == @state()[shape]
+    invariant if (old self).is_in_step_from(shape, trip.direction)
+        and (trip.direction is :backward or patches_nothing()) {
+      @is_in_step_from(next, trip.direction)
+        and @would_agree(
+          trip.direction,
+          min(shape, next),
+          @state()[shape],
+          @state()[next].after_all(all[done..]),
+        )
+    }
+
+    proof contents.first_edit_comes_first(@state()[next], all[done..])
+    prove identical(all[done..][1..], all[done + 1..])
     onward = match trip.direction {
       :forward => trip.exchange.handle(@lens, shape, @shapes[next], crossed)
       :backward => crossed
@@ -204,6 +278,10 @@ fn Chain.pass_halves(
 ) fails BadLocation | Misfit {
   require shape < @shapes.size
   claim if succeeds { @has_carried(trip, old self, old trip, shape) }
+  claim if succeeds and (trip.direction is :backward or patches_nothing()) {
+    @has_kept_in_step(old self, shape, trip.direction)
+  }
+
   claim if succeeds {
     (old self).state()[shape].after(:move(origin, destination)) == @state()[shape]
   }
@@ -290,6 +368,10 @@ fn Chain.pass_apart(
 ) -> Exchange fails BadLocation | Misfit {
   require shape < @shapes.size
   claim if succeeds { @has_carried(trip, old self, old trip, shape) }
+  claim if succeeds and (trip.direction is :backward or patches_nothing()) {
+    @has_kept_in_step(old self, shape, trip.direction)
+  }
+
   claim if succeeds { (old self).state()[shape].after(change) == @state()[shape] }
 
   rest = replace(edit trip.exchange, Exchange { offered })

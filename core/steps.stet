@@ -174,19 +174,7 @@ pub fn Lens.old_view(self, take document: Value) -> Value fails Misfit {
 
     spec newer = data_of(document)
     document = @cross(index, :backward, [], document)
-    prove every view: Data {
-      if views.is_view(@steps[index].rule, @steps[index].scope, newer, view) {
-        view == data_of(document)
-      }
-    } by {
-      views.there_is_one_view(
-        @steps[index].rule,
-        @steps[index].scope,
-        newer,
-        view,
-        data_of(document),
-      )
-    }
+    proof views.view_is_the_only_one(@steps[index], newer, data_of(document))
   }
 
   document
@@ -206,20 +194,25 @@ internal spec fn Lens.has_shape(self, index: Int, newer: Data, shape: Data) -> B
 
 // Returns an old document in the new shape, with initial values for what it lacks.
 pub fn Lens.upgrade(self, take document: Value) -> Value fails Misfit {
+  claim if succeeds { @has_shape(0, data_of(result), data_of(old document)) }
   claim if succeeds {
     any shapes: Shapes {
-      are_in_step(@steps, shapes.all)
-        and shapes.all[0] == data_of(old document)
-        and shapes.all[@steps.size] == data_of(result)
+      are_in_step(@steps, shapes.all) and shapes.all[@steps.size] == data_of(result)
     }
   }
 
   spec var passed: List<Data> = [data_of(document)]
   for index in 0..@steps.size {
-    invariant are_in_step(@steps[..index], passed)
-    invariant passed[0] == data_of(old document) and passed[index] == data_of(document)
+    invariant are_in_step(@steps[..index], passed) and passed[index] == data_of(document)
+    invariant every shapes: Shapes {
+      if are_in_step(@steps, shapes.all) and shapes.all[index] == data_of(document) {
+        shapes.all[0] == data_of(old document)
+      }
+    }
 
+    spec older = data_of(document)
     document = @cross(index, :forward, [], document)
+    proof views.view_is_the_only_one(@steps[index], data_of(document), older)
     spec passed = passed + [data_of(document)]
   }
 

@@ -1,14 +1,14 @@
 // Keeps one document in step between programs on an old and a new version.
 
 import json
-import ./chain { Chain, Trip }
+import ./chain { Chain, Trip, patches_nothing }
 import ./diffs { Difference, Placed, narrow, shorten }
 import ./edits { BadLocation, Edit, Location, apply, before_removal, container_of, get, parent_of }
 import ./memory { Memory, Removal }
 import ./recovery { Piece }
 import ./saving { Saved, StrayRemoval, check_removals }
 import ./specs/contents { Data, data_of }
-import ./steps { Lens, Misfit }
+import ./steps { Lens, Misfit, Shapes }
 import ./transfers { Transfer, find_transfers }
 import ./values { Value }
 
@@ -19,15 +19,32 @@ pub type Translator { chain: Chain, memory: Memory = Memory.new() }
     (old @chain.history).is_prefix_of(@chain.history)
   }
 
+  // The old document stays the old view of the new one.
+  claim every method {
+    if (old @chain).is_in_step() and patches_nothing() { @chain.is_in_step() }
+  }
+
   // A refused edit leaves the document as it was, in every shape.
   claim every method except [carry_out] { succeeds or @chain.state() == (old @chain).state() }
 
 pub fn Translator.from_new(take lens: Lens, take document: Value) -> Translator fails Misfit {
+  claim if succeeds {
+    result.chain.is_in_step() and identical(result.chain.lens, old lens)
+  }
+
+  claim if succeeds { result.newer() == data_of(old document) }
+
   Translator { chain: Chain.new(lens, document) }
 }
 
 // The new side starts from `new_document()`, which is this one upgraded.
 pub fn Translator.from_old(take lens: Lens, take document: Value) -> Translator fails Misfit {
+  claim if succeeds {
+    result.chain.is_in_step() and identical(result.chain.lens, old lens)
+  }
+
+  claim if succeeds { result.older() == data_of(old document) }
+
   upgraded = lens.upgrade(document)
   Translator.from_new(lens, upgraded)
 }
@@ -35,6 +52,10 @@ pub fn Translator.from_old(take lens: Lens, take document: Value) -> Translator 
 // Carries on from what `save` returned. The lens has to be the same.
 pub fn Translator.load(take lens: Lens, source: Str) -> Translator
     fails json.Error | Misfit | StrayRemoval {
+  claim if succeeds {
+    result.chain.is_in_step() and identical(result.chain.lens, old lens)
+  }
+
   saved = json.decode_saved<Saved>(source)
   var translator = Translator.from_new(lens, saved.document)
   check_removals(translator.chain.oldest(), saved.removals)
@@ -54,6 +75,17 @@ pub fn Translator.new_document(self) -> Value { @chain.newest() }
 spec fn Translator.older(self) -> Data { data_of(@chain.oldest()) }
 
 spec fn Translator.newer(self) -> Data { data_of(@chain.newest()) }
+
+// What it means to a caller that a translator is in step.
+pub proof fn old_document_is_the_old_view(translator: Translator) {
+  require translator.chain.is_in_step()
+
+  claim if translator.chain.lens.old_view(translator.new_document()) returns view {
+    data_of(view) == data_of(translator.old_document())
+  }
+
+  prove Shapes { all: translator.chain.state() }.all == translator.chain.state()
+}
 
 // Lists what the old side has deleted or replaced that had hidden data in it. Each gets that data
 // back if it's put back unchanged in the same field or list.
@@ -283,6 +315,7 @@ fn arrival_of(document: Value, change: Edit) -> (Location, Value)? {
 // Takes an edit that the new side made, and returns those that the old side should apply, in order.
 // There are none if the old view is the same as it was. If it fails, nothing has changed.
 pub fn Translator.backward(edit self, change: Edit) -> List<Edit> fails BadLocation | Misfit {
+  claim if (old @chain).is_in_step() { @chain.is_in_step() }
   claim if succeeds { (old self).newer().after(change) == @newer() }
   claim if succeeds { (old self).older().after_all(result) == @older() }
   claim if fails { identical(@memory, old @memory) }
@@ -306,6 +339,7 @@ pub fn Translator.backward(edit self, change: Edit) -> List<Edit> fails BadLocat
 // A move that's split may not fit between its halves, though its result does. Returns none, with
 // nothing changed, if this isn't such a move.
 fn Translator.send_move_as_set(edit self, change: Edit) -> List<Edit>? {
+  claim if (old @chain).is_in_step() { @chain.is_in_step() }
   claim if result is some(sent) {
     (old self).newer().after(change) == @newer() and (old self).older().after_all(sent) == @older()
   }

@@ -25,6 +25,17 @@ pub proof fn edits_are_joined(document: Data, first: [Edit], second: [Edit]) {
   if not second.is_empty() { edits_are_joined(document, first, second[..second.size - 1]) }
 }
 
+pub proof fn first_edit_comes_first(document: Data, changes: [Edit]) {
+  require not changes.is_empty()
+
+  claim document.after_all(changes)
+    == if document.after(changes[0]) is some(next) { next.after_all(changes[1..]) } else { none }
+
+  prove identical(changes, changes[..1] + changes[1..])
+
+  edits_are_joined(document, changes[..1], changes[1..])
+}
+
 pub proof fn locations_are_joined(document: Data, outer: [Segment], inner: [Segment], part: Data) {
   decreases outer.size
 

@@ -156,6 +156,16 @@ pub proof fn there_is_one_view(
   }
 }
 
+pub proof fn view_is_the_only_one(step: Step, newer: Data, view: Data) {
+  require step.rule.is_reversible(), is_view(step.rule, step.scope, newer, view)
+
+  claim every other: Data {
+    not is_view(step.rule, step.scope, newer, other) or other == view
+  } by {
+    there_is_one_view(step.rule, step.scope, newer, view, other)
+  }
+}
+
 proof fn an_object_has_one_view(rule: Rule, newer: Data, first: Data, second: Data) {
   require rule.is_reversible(), shows(rule, newer, first), shows(rule, newer, second)
 

@@ -3,7 +3,9 @@
 import json
 import ./chain { Chain, Trip, patches_nothing }
 import ./diffs { Difference, Placed, narrow, shorten }
-import ./edits { BadLocation, Edit, Location, apply, before_removal, container_of, get, parent_of }
+import ./edits {
+  BadLocation, Edit, Location, Segment, apply, before_removal, container_of, get, parent_of,
+}
 import ./memory { Memory, Removal }
 import ./recovery { Piece }
 import ./saving { Saved, StrayRemoval, check_removals }
@@ -318,6 +320,10 @@ pub fn Translator.backward(edit self, change: Edit) -> List<Edit> fails BadLocat
   claim if (old @chain).is_in_step() { @chain.is_in_step() }
   claim if succeeds { (old self).newer().after(change) == @newer() }
   claim if succeeds { (old self).older().after_all(result) == @older() }
+  claim if succeeds and change is :move(_, _) and @older() == (old self).older() {
+    result.is_empty()
+  }
+
   claim if fails { identical(@memory, old @memory) }
 
   // A move may reorder items that look the same, or its two halves may cancel out in the old view.
@@ -361,18 +367,31 @@ fn Translator.send_move_as_set(edit self, change: Edit) -> List<Edit>? {
 // container that holds all that they touched, and looks first at the very values, which nearly
 // always differ.
 fn have_no_effect(changes: [Edit], before: Value, after: Value) -> Bool {
-  claim if result and data_of(before).after_all(changes) == data_of(after) {
-    data_of(before) == data_of(after)
+  claim if data_of(before).after_all(changes) == data_of(after) {
+    result == (data_of(before) == data_of(after))
   }
 
   if changes.is_empty() { return true }
 
-  touched = changes.flat_map(change => change.locations())
-  if touched.any(location => get(before, location) != get(after, location)) { return false }
+  for location in changes.flat_map(change => change.locations()) {
+    if not agree_at(location, before, after) { return false }
+  }
 
   container = container_of(changes)
-  (some(was), some(now)) = (get(before, container), get(after, container)) else return false
   proof contents.only_the_container_changes(data_of(before), changes, container)
-  proof contents.part_is_put_back(data_of(before), container, :null, :null)
-  was.is_same_as(now)
+  proof if data_of(before).at(container) is not :absent {
+    contents.part_is_put_back(data_of(before), container, :null, :null)
+  }
+
+  agree_at(container, before, after)
+}
+
+fn agree_at(location: [Segment], first: Value, second: Value) -> Bool {
+  claim result == (data_of(first).at(location) == data_of(second).at(location))
+
+  match (get(first, location), get(second, location)) {
+    (some(ours), some(theirs)) => ours.is_same_as(theirs)
+    (none, none) => true
+    else => false
+  }
 }

@@ -52,8 +52,6 @@ pub fn Chain.new(take lens: Lens, take document: Value) -> Chain fails Misfit {
 
   var shapes = List.filled(lens.steps.size + 1, document)
   for step in reverse 0..lens.steps.size {
-    invariant shapes.size == lens.steps.size + 1
-      and identical(shapes[lens.steps.size], old document)
     invariant every later in step..lens.steps.size {
       agree_across(
         lens.steps[later],
@@ -169,7 +167,6 @@ fn Chain.pass(edit self, edit trip: Trip, shape: Size, change: Edit) fails BadLo
   if not 0 <= next < @shapes.size {
     parts = narrow(@shapes[shape], change, @lens.id_field, trip.direction).changes
     for done, part in parts {
-      invariant @has_carried(trip, old self, old trip, shape)
       invariant (old self).state()[shape].after_all(parts[..done]) == @state()[shape]
 
       @record(shape, part)

@@ -27,12 +27,6 @@ pub fn narrow(document: Value, change: Edit, id_field: Str, direction: Direction
   if change is :set(location, after) and get(document, location) is some(before) {
     var differ = Differ { id_field, direction, origin: location, location }
     differ.compare(before, after)
-    proof contents.rewrite_applies(
-      data_of(document),
-      differ.found.changes,
-      location,
-      data_of(after),
-    )
     proof contents.part_is_put_back(data_of(document), location, data_of(after), :null)
     return take differ.found
   }
@@ -95,7 +89,6 @@ pub fn shorten(changes: [Edit], before: Value, after: Value, id_field: Str) -> L
 
   shortened = diff(container, was, now, id_field)
   proof contents.only_the_container_changes(data_of(before), changes, container)
-  proof contents.rewrite_applies(data_of(before), shortened, container, data_of(now))
   shortened
 }
 
@@ -240,7 +233,6 @@ fn Differ.compare_fields(
     if not after.has(name) {
       spec last = self
       @remove_child(:field(name), was)
-      prove object.changed([Segment.field(name)], :remove) == object.with_field(name, :absent)
       proof turned_further(old self, last, self, start, object, object.with_field(name, :absent))
       spec object = object.with_field(name, :absent)
     }
@@ -266,7 +258,6 @@ fn Differ.compare_fields(
       )
     } else {
       @add_child(:field(name), now)
-      prove object.changed([Segment.field(name)], :set(data_of(now))) == next
     }
 
     proof turned_further(old self, last, self, start, object, next)
@@ -361,7 +352,6 @@ fn Differ.update_items(edit self, before: [Value], after: [Value], sources: [Siz
 
     spec was = Data.list(items_of(after[..index]) + items_at(list_of(before), waiting))
     spec rest = sources[index + 1..].filter_map(later => later)
-    prove sources[index..] == [source] + sources[index + 1..]
     prove waiting == if source is some(first) { [first] + rest } else { rest }
     spec waiting = rest
     spec now = Data.list(items_of(after[..=index]) + items_at(list_of(before), waiting))
@@ -379,7 +369,6 @@ fn Differ.update_items(edit self, before: [Value], after: [Value], sources: [Siz
       prove was.with_child(:item(index), data_of(after[index])) == now
     } else {
       @add_child(:item(index), after[index])
-      prove was.changed([Segment.item(index)], :insert(data_of(after[index]))) == now
     }
 
     proof turned_further(old self, last, self, start, was, now)
@@ -395,10 +384,7 @@ fn Differ.reorder(edit self, wanted: [Size], list: ProofOnly<Data>) {
   claim @has_turned(old self, start, chosen(list, wanted))
 
   proof turned_by_nothing(self, start)
-  if wanted.is_sorted() {
-    prove wanted.sorted() == wanted
-    return
-  }
+  if wanted.is_sorted() { return }
 
   stays = longest_rising_run(wanted)
   var current = wanted.sorted()
@@ -410,20 +396,15 @@ fn Differ.reorder(edit self, wanted: [Size], list: ProofOnly<Data>) {
       0 <= place < next and current[place] == wanted[j] and every i in 0..j { placed[i] < place }
     }
 
+    // The moves so far have put the list in the order of `current`.
     invariant @has_turned(old self, start, chosen(list, current))
 
     if stays.has(item) {
-      spec first = next
-      while current[next] != item {
-        invariant next >= first
-
-        next += 1
-      }
+      while current[next] != item { next += 1 }
     } else {
       spec last = self
       spec was = current
       index = current.find(item) else panic("every wanted item is in the list")
-      prove every place in placed { place != index }
       _ = current.remove(index)
       if index < next { next -= 1 }
       current.insert(next, item)
@@ -446,7 +427,6 @@ fn Differ.reorder(edit self, wanted: [Size], list: ProofOnly<Data>) {
   }
 
   prove every j in 0..placed.size { placed[j] == j } by {
-    rise_by_one_at_least(placed, 0, j)
     rise_by_one_at_least(placed, j, placed.size - 1)
   }
 

@@ -225,9 +225,7 @@ pub fn container_of(changes: [Edit]) -> Location {
   claim every change in changes { stays_in(change, result) }
 
   var container = copy (changes.first() else return []).locations()[0]
-  for done, change in changes {
-    invariant every earlier in changes[..done] { stays_in(earlier, container) }
-
+  for change in changes {
     match change {
       :set(location, _) | :insert(location, _) | :remove(location) =>
         widen(edit container, location)

@@ -54,8 +54,6 @@ pub proof fn old_objects_are_accepted(rule: Rule, older: Fields) {
   require rule.is_reversible()
 
   claim (rule.to_new(older, none) succeeds) == has_old_shape(rule, older)
-
-  cases rule
 }
 
 // Hidden data only stands in the way of an edit that would erase it.

@@ -158,8 +158,6 @@ pub proof fn created_objects_start_afresh(rule: Rule, older: Fields) {
       else => true
     }
   }
-
-  cases rule
 }
 
 pub proof fn convert_writes_the_first_listed_value(

@@ -51,8 +51,6 @@ fn Exchange.restore(edit self, lens: Lens, step: Size, location: Location, edit 
   claim can_stand_for(lens.steps[step], location, data_of(value), data_of(old value))
 
   @offered.retain(piece => {
-    invariant can_stand_for(lens.steps[step], location, data_of(value), data_of(old value))
-
     piece.step != step or not put_back(lens, piece, location, edit value)
   })
 }

@@ -193,12 +193,10 @@ pub type Route =
 internal fn Rule.route(self, direction: Direction, location: [Segment], lacks_host: Bool) -> Route {
   claim if @is_reversible() and not location.is_empty() and result is :to(there) {
     can_readdress(self, direction, location, there, lacks_host)
-  } by {
-    cases self, direction
   }
 
   claim if result is :recompute { location is [:field(name), ..] and is_named(self, name) }
-  claim (result is :hidden) == (direction is :backward and hides(self, location)) by { cases self }
+  claim (result is :hidden) == (direction is :backward and hides(self, location))
 
   [:field(name), ..] = location else return :to(location)
   rest = location[1..]

@@ -216,7 +216,6 @@ pub fn Lens.upgrade(self, take document: Value) -> Value fails Misfit {
     spec passed = passed + [data_of(document)]
   }
 
-  prove are_in_step(@steps, Shapes { all: passed }.all)
   document
 }
 

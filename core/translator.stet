@@ -10,7 +10,7 @@ import ./memory { Memory, Removal }
 import ./recovery { Piece }
 import ./saving { Saved, StrayRemoval, check_removals }
 import ./specs/contents { Data, data_of }
-import ./steps { Lens, Misfit, Shapes }
+import ./steps { Lens, Misfit }
 import ./transfers { Transfer, find_transfers }
 import ./values { Value }
 
@@ -85,8 +85,6 @@ pub proof fn old_document_is_the_old_view(translator: Translator) {
   claim if translator.chain.lens.old_view(translator.new_document()) returns view {
     data_of(view) == data_of(translator.old_document())
   }
-
-  prove Shapes { all: translator.chain.state() }.all == translator.chain.state()
 }
 
 // Lists what the old side has deleted or replaced that had hidden data in it. Each gets that data
@@ -162,8 +160,6 @@ fn Translator.carry_out(edit self, parts: [Edit], transfers: [Transfer]) -> List
 
   var translated = List<Edit>(), lifted = List<Removal>()
   for transfer in reverse transfers {
-    invariant (old self).newer().after_all(translated) == @newer()
-
     // A value that's set without being narrowed replaces the one that's there, even an equal one.
     Placed { location, value } = transfer.origin
     trip = @chain.send(:forward, :set(location, value))
@@ -173,22 +169,14 @@ fn Translator.carry_out(edit self, parts: [Edit], transfers: [Transfer]) -> List
     append(edit translated, trip.arrived)
   }
 
-  for part in parts {
-    invariant (old self).newer().after_all(translated) == @newer()
-
-    append(edit translated, @forward_part(part))
-  }
+  for part in parts { append(edit translated, @forward_part(part)) }
 
   for transfer in transfers {
     invariant (old self).newer().after_all(translated) == @newer()
 
     item = lifted.pop() else panic("each transfer's item was lifted")
     append(edit translated, @forward_restoring(:set(transfer.destination, item.value), item))
-    for part in transfer.changes {
-      invariant (old self).newer().after_all(translated) == @newer()
-
-      append(edit translated, @forward_part(part))
-    }
+    for part in transfer.changes { append(edit translated, @forward_part(part)) }
   }
 
   translated

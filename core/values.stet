@@ -55,10 +55,6 @@ internal fn Value.is_same_as(self, other: Value) -> Bool {
       }
 
       for name, child in ours {
-        invariant every done: Text {
-          _rest.has(done) or data_of(self).field(done) == data_of(other).field(done)
-        }
-
         if not (theirs.get(name) is some(twin) and child.is_same_as(twin)) { return false }
       }
 

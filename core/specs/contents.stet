@@ -172,7 +172,6 @@ pub proof fn data_of_parts(value: Value) {
 
   claim if value is :list(items) { data_of(value) == list_of(items.value) }
 
-  unfold data_of(value)
   if value is :object(fields) { fields_of_object(fields.value) }
 }
 
@@ -183,16 +182,8 @@ pub proof fn same_fields_are_equal(first: Data, second: Data) {
   claim first == second
 
   if first is :object(ours) and second is :object(theirs) {
-    prove every name: Text { ours.get(name) == theirs.get(name) } by {
-      prove first.field(name) == second.field(name)
-    }
+    prove every name: Text { ours.names.has(name) == theirs.names.has(name) }
 
-    prove every name: Text { ours.names.has(name) == theirs.names.has(name) } by {
-      prove ours.get(name) == theirs.get(name)
-    }
-
-    prove every name in ours.names { theirs.names.has(name) }
-    prove every name in theirs.names { ours.names.has(name) }
     same_members_sorted(ours.names, theirs.names, (a, b) => a < b)
     prove every index, name in ours.names { ours.values[index] == theirs.values[index] } by {
       prove ours.get(name) == theirs.get(name)

@@ -174,16 +174,6 @@ pub proof fn removal_only_shifts(
 
   if removed.is_empty() or location.is_empty() { return }
   if removed.size > 1 and removed[0] == location[0] {
-    starts_match(location, removed, removed.size - 1)
-    starts_match(location, removed, location.size)
     removal_only_shifts(was.child(location[0]), removed[1..], location[1..], earlier[1..])
-  } else {
-    prove earlier[1..] == location[1..]
-  }
-}
-
-proof fn starts_match(first: [Segment], second: [Segment], count: Int) {
-  claim if 1 <= count <= min(first.size, second.size) and first[0] == second[0] {
-    (first[..count] == second[..count]) == (first[1..][..count - 1] == second[1..][..count - 1])
   }
 }

@@ -166,13 +166,6 @@ proof fn change_is_inside(document: Data, location: [Segment], depth: Int, actio
       }
     none => document.changed(location, action) is none
   }
-
-  prove location == location[..depth] + location[depth..]
-  contents.locations_are_joined(document, location[..depth], location[depth..], :null)
-  contents.change_stays_inside(document, location[..depth], location[depth..], action)
-  if holder.changed(location[depth..], action) is some(part) {
-    contents.part_is_put_back(document, location[..depth], part, part)
-  }
 }
 
 spec fn Effect.place(self, here: [Segment]) -> [Segment] {
@@ -255,7 +248,6 @@ proof fn move_is_translated(
 
   if sides.source.moved(origin, destination) is none { return }
   if leaving is :unchanged(here) { change_is_readdressed(sides, origin, here, :remove) }
-  if leaving is :hidden { change_is_hidden(sides, origin, :remove) }
   if leaving is :reshaped {
     parts_agree(sides, origin, :null, :null)
     change_is_reshaped(sides, origin, :remove, :remove)
@@ -350,9 +342,7 @@ proof fn named_fields_are_enough(
   require agree_across(sides.step, sides.direction, sides.step.scope.size, given, wanted)
 
   spec goal = sides.target.at(object).with_fields(names, wanted)
-  claim sides.are_updated_by(sides.target.with_part(object, goal), object) by {
-    cases sides.direction, sides.step.rule
-  }
+  claim sides.are_updated_by(sides.target.with_part(object, goal), object)
 
   claim every name: Text { names.has(name) or wanted.field(name) is :absent }
 

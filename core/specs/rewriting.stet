@@ -30,10 +30,6 @@ pub proof fn first_edit_comes_first(document: Data, changes: [Edit]) {
 
   claim document.after_all(changes)
     == if document.after(changes[0]) is some(next) { next.after_all(changes[1..]) } else { none }
-
-  prove identical(changes, changes[..1] + changes[1..])
-
-  edits_are_joined(document, changes[..1], changes[1..])
 }
 
 pub proof fn locations_are_joined(document: Data, outer: [Segment], inner: [Segment], part: Data) {
@@ -44,7 +40,6 @@ pub proof fn locations_are_joined(document: Data, outer: [Segment], inner: [Segm
     == document.with_part(outer, document.at(outer).with_part(inner, part))
 
   if not outer.is_empty() {
-    prove (outer + inner)[1..] == outer[1..] + inner
     locations_are_joined(document.child(outer[0]), outer[1..], inner, part)
   }
 }
@@ -88,7 +83,6 @@ pub proof fn change_stays_inside(
   }
 
   if not outer.is_empty() {
-    prove (outer + inner)[1..] == outer[1..] + inner
     change_stays_inside(document.child(outer[0]), outer[1..], inner, action)
   }
 }
@@ -120,10 +114,6 @@ pub proof fn rewrite_applies(document: Data, changes: [Edit], location: [Segment
   require rewrites(changes, location, document.at(location), now)
 
   claim document.after_all(changes) == document.with_part(location, now)
-
-  prove document.after_all([]) == document
-
-  unfold advances([], changes, location, document.at(location), now)
 }
 
 pub proof fn advance_by_nothing(changes: [Edit], location: [Segment], was: Data) {
@@ -155,8 +145,6 @@ pub proof fn advance_twice(
 
   claim advances(first, third, location, was, now)
 
-  unfold advances(first, second, location, was, between)
-  unfold advances(second, third, location, between, now)
   prove every start: Data {
     if start.after_all(first) is some(document) and document.at(location) == was {
       start.after_all(third) == document.with_part(location, now)
@@ -180,7 +168,6 @@ pub proof fn advance_in_child(
 
   claim advances(earlier, later, location, was, was.with_child(segment, child))
 
-  unfold advances(earlier, later, location + [segment], was.child(segment), child)
   prove every start: Data {
     if start.after_all(earlier) is some(document) and document.at(location) == was {
       start.after_all(later) == document.with_part(location, was.with_child(segment, child))
@@ -204,8 +191,6 @@ pub proof fn advance_by_set(changes: [Edit], location: Location, was: Data, valu
   } by {
     part_is_put_back(document, location, data_of(value), was)
   }
-
-  advance_by_edit(changes, :set(location, value), location, was, data_of(value))
 }
 
 // Whether an edit makes this change at this location.
@@ -240,8 +225,6 @@ pub proof fn advance_by_change(
     } by {
       change_stays_inside(document, location, inner, action)
     }
-
-    advance_by_edit(changes, change, location, was, now)
   }
 }
 
@@ -286,7 +269,6 @@ pub proof fn rewrites_are_joined(
     }
   } by {
     edits_are_joined(start, first, second)
-    if start.after_all(first) is some(document) { rewrite_applies(document, second, location, now) }
   }
 
   advance_twice([], first, first + second, location, was, between, now)
@@ -330,18 +312,6 @@ pub proof fn advance_by_move(
       :insert(items[here]),
     )
   }
-
-  advance_by_edit(changes, change, location, :list(items), now)
-}
-
-proof fn advance_by_edit(changes: [Edit], change: Edit, location: [Segment], was: Data, now: Data) {
-  require every document: Data {
-    if document.at(location) == was { document.after(change) == document.with_part(location, now) }
-  }
-
-  claim advances(changes, changes + [change], location, was, now)
-
-  prove (changes + [change])[..changes.size] == changes
 }
 
 // Whether an edit touches only what's inside a container.
@@ -376,10 +346,6 @@ pub proof fn only_the_container_changes(document: Data, changes: [Edit], contain
       change_is_contained(document, was, container, location, :insert(data_of(value)))
     }
 
-    if last is :remove(location) | :move(location, _) {
-      change_is_contained(document, was, container, location, :remove)
-    }
-
     if last is :move(origin, destination) and was.changed(origin, :remove) is some(halfway) {
       change_is_contained(document, halfway, container, destination, :insert(was.at(origin)))
     }
@@ -404,7 +370,6 @@ proof fn change_is_contained(
   claim if was.changed(location, action) is some(now) { differ_only_at(start, now, container) }
 
   spec inner = location[container.size..]
-  prove location == container + inner
   change_stays_inside(was, container, inner, action)
   if was.at(container).changed(inner, action) is some(part) {
     part_is_put_back(was, container, part, part)

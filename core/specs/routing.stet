@@ -79,9 +79,6 @@ pub proof fn hidden_changes_are_not_shown(
   require rule.is_reversible(), shows(rule, newer, older), hides(rule, location)
 
   claim if newer.changed(location, action) is some(now) { shows(rule, now, older) }
-
-  unfold newer.changed(location, action) 2
-  cases rule
 }
 
 // The same change at both locations keeps the objects in step, and whichever side made it, the
@@ -113,11 +110,7 @@ pub proof fn corresponding_changes_are_shown(
 ) {
   require rule.is_reversible(), shows(rule, newer, older), correspond(rule, old_place, new_place)
 
-  claim newer.at(new_place) == older.at(old_place) by {
-    unfold newer.at(new_place) 3
-    unfold older.at(old_place) 3
-    cases rule
-  }
+  claim newer.at(new_place) == older.at(old_place)
 
   claim can_be_mirrored(rule, newer, older, new_place, old_place, action) by {
     unfold newer.changed(new_place, action) 3

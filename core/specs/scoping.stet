@@ -15,13 +15,6 @@ pub spec fn is_reached(scope: [Selector], location: [Segment]) -> Bool {
   location.size <= scope.size and follows(scope, location)
 }
 
-proof fn follows_step_by_step(scope: [Selector], location: [Segment]) {
-  require not scope.is_empty(), not location.is_empty()
-
-  claim follows(scope, location)
-    == (selects(scope[0], location[0]) and follows(scope[1..], location[1..]))
-}
-
 pub proof fn parts_are_views(
   rule: Rule,
   scope: [Selector],
@@ -41,8 +34,6 @@ pub proof fn parts_are_views(
   }
 
   if location.first() is some(first) {
-    follows_step_by_step(scope, location)
-    prove scope[1..][location.size - 1..] == rest
     parts_are_views(
       rule,
       scope[1..],
@@ -96,8 +87,6 @@ pub proof fn change_above_objects(
   )
 
   if location.first() is some(first) {
-    follows_step_by_step(scope, location)
-    prove scope[1..][location.size - 1..] == scope[location.size..]
     change_above_objects(
       rule,
       scope[1..],
@@ -107,7 +96,6 @@ pub proof fn change_above_objects(
       new_change,
       old_change,
     )
-    cases first, location.size == 1, new_change
   }
 }
 
@@ -128,11 +116,6 @@ pub proof fn change_outside_objects(
   claim end_alike(rule, scope, newer.changed(location, change), older.changed(location, change))
 
   if not scope.is_empty() and location.first() is some(first) {
-    follows_step_by_step(scope, location)
-    prove if location.size > scope.size {
-      location[..scope.size][1..] == location[1..][..scope.size - 1]
-    }
-
     if selects(scope[0], first) {
       change_outside_objects(
         rule,

@@ -151,8 +151,6 @@ pub proof fn there_is_one_view(
     prove every index in 0..items.size { ours[index] == theirs[index] } by {
       there_is_one_view(rule, scope[1..], items[index], ours[index], theirs[index])
     }
-
-    prove ours == theirs
   }
 }
 
@@ -175,7 +173,6 @@ proof fn an_object_has_one_view(rule: Rule, newer: Data, first: Data, second: Da
     same_fields_are_equal(first.field(host), second.field(host))
   }
 
-  prove every name: Text { first.field(name) == second.field(name) } by { cases rule }
   same_fields_are_equal(first, second)
 }
 

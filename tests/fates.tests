@@ -33,19 +33,13 @@ pub fn fate_of(steps: [Step], older: Value, change: Edit, hidden: Hidden) -> Fat
       }
 
       rest = location[origin.size..]
-      if steps_at(steps, origin) == steps_at(steps, destination) {
-        return kept_at(destination + rest)
-      }
-
+      differing =
+        first_difference(steps, origin, destination) else return kept_at(destination + rest)
       value = value_at(older, origin)
       var places = places_by_id(value, value, destination, rest)
 
       // It may still go along if it's hidden before the steps begin to differ.
-      earlier = steps[..=hidden.step()]
-      if steps_at(earlier, origin) == steps_at(earlier, destination) {
-        places.push(destination + rest)
-      }
-
+      if hidden.step() < differing { places.push(destination + rest) }
       Fate { places }
     }
   }
@@ -132,6 +126,15 @@ fn places_by_id(before: Value, after: Value, place: Location, rest: [Segment]) -
   }
 
   places
+}
+
+// The first step that doesn't apply to two old locations alike.
+pub fn first_difference(steps: [Step], first: Location, second: Location) -> Size? {
+  for index in 0..steps.size {
+    if steps_at(steps[..=index], first) != steps_at(steps[..=index], second) { return index }
+  }
+
+  none
 }
 
 // The steps that apply to an old location or inside it, each with the depth that it has by then.

@@ -1,10 +1,10 @@
 // Follows every kind of hidden data through every kind of edit from the old side, and its undoing.
 
-import lenses { Edit, apply }
+import lenses { Edit, Lens, Value, apply, convert }
 import random
 import ./boards { any_board, sideways_move }
-import ./devices { Devices }
-import ./fates { fate_of }
+import ./devices { Devices, move }
+import ./fates { fate_of, first_difference }
 import ./hidden { Hidden, hidden_data }
 import ./rules { start }
 import ./sessions { Author }
@@ -34,12 +34,35 @@ fn check_edit(before: Devices, change: Edit) {
   // Any other hidden data has to be what a newly created value gets. A random lens may contradict
   // itself, so that the new side makes a view that it can't upgrade.
   fresh = hidden_data(steps, before.lens.upgrade(devices.older)) catch _ { return }
+  allowed.append(reshaped_by_move(devices, change))
   expect found.filter(hidden => not allowed.has(hidden) and not fresh.has(hidden)) == []
 
   var older = copy before.older
   _ = devices.edit_old(apply(edit older, change)) catch _ { return }
   restored = hidden_data(steps, devices.newer)
   expect restorable.filter(hidden => not restored.has(hidden)) == []
+}
+
+// If a move takes hidden data to other steps, what they make of that is new too.
+fn reshaped_by_move(after: Devices, change: Edit) -> List<Hidden> {
+  :move(origin, destination) = change else return []
+  first = first_difference(after.lens.steps, origin, destination) else return []
+  later = Lens.new(copy after.lens.steps[first..])
+  remade = later.upgrade(later.old_view(after.newer)) catch _ { return [] }
+  hidden_data(after.lens.steps, remade).filter(hidden => hidden.step() >= first)
+}
+
+test "a converted value that goes along is converted again where it lands" {
+  once: List<(Value, Value)> = [(:null, :text("a")), (:null, :text("b"))]
+  again: List<(Value, Value)> = [(:text("a"), :text("A")), (:text("b"), :text("B"))]
+  var devices = Devices.new(
+    [convert("c", once).inside("*/*"), convert("c", again).inside("done/*")],
+    `{"todo":[{"c":"b"}],"done":[]}`,
+  )
+
+  check_edit(devices, move("todo/0", "done/0"))
+  devices.edit_old(move("todo/0", "done/0"))
+  devices.expect_new(`{"todo":[],"done":[{"c":"B"}]}`, removals: 0)
 }
 
 test "hidden data stays with its owner, and goes to nobody else" (seed: u64) {

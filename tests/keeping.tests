@@ -9,6 +9,19 @@ import ./hidden { Hidden, hidden_data }
 import ./rules { start }
 import ./sessions { Author }
 
+// Which new value a converted field had is only remembered if its object is deleted too. After a
+// hoist, that may not be the object that the old side sees it in.
+fn is_remembered(before: Devices, change: Edit, hidden: Hidden) -> Bool {
+  steps = before.lens.steps
+  if steps[hidden.step()].rule is not :convert(_, _) { return true }
+  if hidden.owner.is_empty() or steps[..hidden.step()].any(step => step.rule is :hoist(_, _)) {
+    return false
+  }
+
+  object = Hidden { ..hidden, owner: hidden.owner[..hidden.owner.size - 1] }
+  fate_of(steps, before.older, change, object).places.is_empty()
+}
+
 // Which edits may be refused is checked by rules.tests.
 fn check_edit(before: Devices, change: Edit) {
   var devices = copy before
@@ -24,9 +37,7 @@ fn check_edit(before: Devices, change: Edit) {
     expect fate.may_be_deleted or moved.any(candidate => found.has(candidate))
     allowed.extend(moved)
 
-    // Which new value a converted field had isn't remembered.
-    is_converted = steps[hidden.step()].rule is :convert(_, _)
-    if not fate.may_be_deleted or (fate.is_certain() and not is_converted) {
+    if not fate.may_be_deleted or (fate.is_certain() and is_remembered(before, change, hidden)) {
       restorable.push(hidden)
     }
   }

@@ -93,13 +93,36 @@ The translator holds the document in the shape of every step, sharing what's the
 
 ## What's proved
 
-These are proved of one step's conversion of one object, whenever the step accepts that object (core/proved.stet):
+The proofs cover every lens, document and edit, for calls that return or fail. They don't rule out a panic. The old view is defined by the table of steps above, which core/specs/views.stet restates apart from the code.
 
-- Every kind of step is reversible: the old view of the result has exactly the old object's data.
-- Converting an edited old object keeps an added field, the other fields of a nest's host, and a wrapped list's later items.
-- A change to any of those makes no difference to the old view.
-- Fields that a step doesn't name are left alone.
+**Of `forward` and `backward`** (core/translator.stet):
 
-They assume the checks that `Lens.new` makes. Those checks, and which objects a step accepts, are only tested.
+- The edits that they return can all be applied to the other side's document, and turn it into the translator's copy.
+- The translator's copy of the editing side's document gets exactly the edit that was made. That's only tested for an old edit whose items are matched across lists by their ids.
+- Its old document is the old view of its new one when it's created or loaded, and each edit keeps it so. That's only tested for two kinds of old edit: one that replaces a `plunge`'s host, and a move of a field that a step has to split although its hidden data goes along. That's a wrapped or converted field, a hoist's host, or a field whose host the new side lacks.
+- Apart from those exceptions, then, the old document equals the old view of the new one once the translated edits are applied.
+- A refused edit leaves both documents as they were. If it came from the new side it leaves the removals alone too, which for the old side is only tested.
+- A move by the new side that leaves the old view the same translates to nothing.
 
-The translator is only tested too. That includes finding the objects, chaining the steps, readdressing an edit without converting its whole object, matching items within and across lists, replacing objects, removals and saving. So the three rules at the top are tested and not proved, as is that a refused edit changes nothing. The tests check them after every edit of random sessions through random lenses, against a separately written model of the old view. Random saves and their undoing also check that each object keeps its own hidden data as items move between lists, and that a newcomer gets nobody else's.
+These hold however a list's items are matched, and that none is matched twice is checked on every call.
+
+**Of a lens** (core/steps.stet and core/proved.stet):
+
+- `Lens.new` refuses a step just if it uses a name twice, lists a new value twice, or converts a list or an object.
+- If a document can be upgraded and the result viewed, the view is the document that it started from.
+
+**Of one step** (core/proved.stet, core/fitting.stet and core/crossing.stet):
+
+- It accepts just the objects that have its shape, except where clearing a wrapped field would erase later items. It can always reverse what it has converted.
+- Converting an edited old object keeps an added field, the other fields of a nest's host, a wrapped list's later items, and any field that the step doesn't name. A created object has none of the first three, apart from an initial value.
+- Setting, inserting or removing any of those three sends nothing across the step. Neither that nor a change between two new values that `convert` shows alike makes a difference to the old view.
+- An edit that's only readdressed lands on the same value that its author saw, so it overwrites nothing that the step hides.
+
+## What's only tested
+
+No proof says that a whole translator accepts an edit, or follows hidden data through all of its steps. So these are tested, with random lenses and edits, against separately written models in tests/:
+
+- **An old edit never erases hidden data, or gives it to another object.** Added fields, a nest's other fields, later items and converted values are each traced to their owner through every kind of edit and its undoing. Where matching items is a guess, any candidate passes. With unique ids, each object has to keep exactly its own data as saves move items between lists, and a newcomer gets nobody else's.
+- **A new edit translates to nothing just if the old view is unchanged.**
+- **A valid edit is accepted.** A new edit may only be refused if its result doesn't fit. An old one may also be refused if its `Misfit` points at later items that it would erase, or at hidden data that a move takes to other steps.
+- **Removals, saving and loading, and reading and writing JSON.**

@@ -1,6 +1,7 @@
 # Notes
 
 ## Open questions about the spec
+- **What if a save of a list gives an item an id, or takes it away, and changes the item too?** That looks just like deleting one card and starting another, so it counts as that, and the hidden data is remembered. Matching them by position would keep it, but would give a deleted card's data to a new draft.
 - **What if one save moves a card and also clears a wrapped field in the way that would erase its later items?** The card can't keep them, and the save has always been accepted. So that card alone counts as deleted and created, and all its hidden data is remembered.
 - **What if an object is replaced where the steps allow no new one to be created?** That happens if, say, a `plunge` needs a host that an `add` gives no initial value. The newcomer could only fit by taking the last one's hidden data, so the edit is refused as a misfit, though it used to be accepted.
 - **What if one save moves a card that the steps wouldn't allow to be created?** It's refused, though a `move` edit is accepted. If the save also removes the part that can't be created, that card alone counts as deleted and created, and its hidden data is remembered. Both this and the first question are exceptions to rule 6.

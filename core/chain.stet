@@ -165,7 +165,7 @@ fn Chain.pass(edit self, edit trip: Trip, shape: Size, change: Edit) fails BadLo
 
   next = if trip.direction is :forward { shape + 1 } else { shape - 1 }
   if not 0 <= next < @shapes.size {
-    parts = narrow(@shapes[shape], change, @lens.id_field, trip.direction).changes
+    parts = narrow(@shapes[shape], change, @lens.ids(), trip.direction).changes
     for done, part in parts {
       invariant (old self).state()[shape].after_all(parts[..done]) == @state()[shape]
 

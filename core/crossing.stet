@@ -268,7 +268,7 @@ fn Crossing.update(
     }
   }
 
-  rest = diff_fields(object, current, wanted, @lens.id_field, proof_only(whole), goal)
+  rest = diff_fields(object, current, wanted, @lens.ids(), proof_only(whole), goal)
   proof contents.rewrites_are_joined(changes, rest, object, start, whole, goal)
   changes + rest
 }

@@ -3,7 +3,7 @@
 part specs/diffing
 
 import ./edits { Edit, Location, Segment, container_of, get }
-import ./matching { have_different_ids, match_items }
+import ./matching { Ids, have_different_ids, match_items }
 import ./rules { Direction }
 import ./specs/contents { Change, Data, data_of, data_or_absent, items_of, list_of }
 import ./specs/contents { advances, rewrites, write_below }
@@ -21,11 +21,11 @@ pub data Difference {
 }
 
 // Returns edits that have the same effect as `change`, and touch only what it really changes.
-pub fn narrow(document: Value, change: Edit, id_field: Str, direction: Direction) -> Difference {
+pub fn narrow(document: Value, change: Edit, ids: Ids, direction: Direction) -> Difference {
   claim data_of(document).after_all(result.changes) == data_of(document).after(change)
 
   if change is :set(location, after) and get(document, location) is some(before) {
-    var differ = Differ { id_field, direction, origin: location, location }
+    var differ = Differ { ids, direction, origin: location, location }
     differ.compare(before, after)
     proof contents.part_is_put_back(data_of(document), location, data_of(after), :null)
     return take differ.found
@@ -37,21 +37,17 @@ pub fn narrow(document: Value, change: Edit, id_field: Str, direction: Direction
 // Returns edits that turn `before`, which is at `location`, into `after`, whatever their own ids.
 // None of them replaces a list with a list, or an object with one that could be the same, so what's
 // hidden in those is left alone.
-pub fn diff(location: [Segment], before: Value, after: Value, id_field: Str) -> List<Edit> {
+pub fn diff(location: [Segment], before: Value, after: Value, ids: Ids) -> List<Edit> {
   claim rewrites(result, location, data_of(before), data_of(after))
 
-  diff_moved(
-    Placed { location, value: before },
-    Placed { location, value: after },
-    id_field,
-  ).changes
+  diff_moved(Placed { location, value: before }, Placed { location, value: after }, ids).changes
 }
 
 // The same for a value that has moved. The edits are made where it ends up.
-pub fn diff_moved(before: Placed, after: Placed, id_field: Str) -> Difference {
+pub fn diff_moved(before: Placed, after: Placed, ids: Ids) -> Difference {
   claim rewrites(result.changes, after.location, data_of(before.value), data_of(after.value))
 
-  var differ = Differ { id_field, origin: before.location, location: after.location }
+  var differ = Differ { ids, origin: before.location, location: after.location }
   differ.compare_contents(before.value, after.value)
   take differ.found
 }
@@ -61,21 +57,21 @@ pub fn diff_fields(
   location: Location,
   before: Fields,
   after: Fields,
-  id_field: Str,
+  ids: Ids,
   start: ProofOnly<Data>,
   goal: ProofOnly<Data>,
 ) -> List<Edit> {
   proved require differ_in(start, goal, before, after)
   claim rewrites(result, location, start, goal) and write_below(result, location.size)
 
-  var differ = Differ { id_field, origin: location, location }
+  var differ = Differ { ids, origin: location, location }
   differ.compare_fields(before, after, start, goal)
   take differ.found.changes
 }
 
 // Returns edits with the same effect as `changes`, which turned `before` into `after`, but without
 // their detours. It compares only the container that holds all that they touched.
-pub fn shorten(changes: [Edit], before: Value, after: Value, id_field: Str) -> List<Edit> {
+pub fn shorten(changes: [Edit], before: Value, after: Value, ids: Ids) -> List<Edit> {
   claim if data_of(before).after_all(changes) == data_of(after) {
     data_of(before).after_all(result) == data_of(after)
   }
@@ -87,14 +83,14 @@ pub fn shorten(changes: [Edit], before: Value, after: Value, id_field: Str) -> L
     panic("edits inside a container leave it where it was")
   }
 
-  shortened = diff(container, was, now, id_field)
+  shortened = diff(container, was, now, ids)
   proof contents.only_the_container_changes(data_of(before), changes, container)
   shortened
 }
 
 // The value that's being compared was at `origin`, and is now at `location`.
 type Differ {
-  id_field: Str,
+  ids: read Ids,
   direction: Direction = :forward,
   origin: Location,
   location: Location,
@@ -142,7 +138,7 @@ fn Differ.is_newcomer(self, before: Value, after: Value) -> Bool {
     :field(_) => @direction is :forward
   }
 
-  can_be_replaced and have_different_ids(before, after, @id_field)
+  can_be_replaced and have_different_ids(before, after, @ids.field)
 }
 
 fn Differ.compare_child(edit self, was_at: Segment, now_at: Segment, before: Value, after: Value) {
@@ -270,7 +266,7 @@ fn Differ.compare_fields(
 fn Differ.compare_items(edit self, before: [Value], after: [Value]) {
   claim @has_turned(old self, list_of(before), list_of(after))
 
-  sources = match_items(before, after, @id_field)
+  sources = match_items(before, after, @ids)
   survivors = sources.filter_map(source => source)
 
   @remove_others(before, survivors)

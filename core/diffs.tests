@@ -3,7 +3,7 @@ import ./edits { apply, at }
 import ./generators { any_value }
 
 fn changes(before: Str, after: Str) -> List<Edit> {
-  diff([], Value.parse(before), Value.parse(after), "id")
+  diff([], Value.parse(before), Value.parse(after), Ids { field: "id" })
 }
 
 test "only the fields that differ are touched" {
@@ -23,7 +23,12 @@ test "an item that was moved and edited is edited where it ends up" {
 
 test "what leaves is placed as it was, and what arrives as it ends up" {
   before = Value.parse(`[0,{"id":1,"a":[{"id":2},3]}]`)
-  found = narrow(before, :set([], Value.parse(`[{"id":1,"a":[],"b":[4]}]`)), "id", :forward)
+  found = narrow(
+    before,
+    :set([], Value.parse(`[{"id":1,"a":[],"b":[4]}]`)),
+    Ids { field: "id" },
+    :forward,
+  )
   expect found.departures == [Placed { location: at("1/a/0"), value: Value.parse(`{"id":2}`) }]
   expect found.arrivals == [Placed { location: at("0/b"), value: Value.parse("[4]") }]
 }
@@ -33,8 +38,8 @@ test "the edits give the new value, and replace a container only if its id diffe
   for _ in 0..50 {
     var value = any_value(edit rng, 3)
     wanted = any_value(edit rng, 3)
-    expect diff([], value, value, "id").is_empty()
-    for change in diff([], value, wanted, "id") {
+    expect diff([], value, value, Ids { field: "id" }).is_empty()
+    for change in diff([], value, wanted, Ids { field: "id" }) {
       if change is :set(location, now) and get(value, location) is some(was) {
         expect (was, now) is not (:list(_), :list(_))
         if (was, now) is (:object(ours), :object(theirs)) {
@@ -54,7 +59,7 @@ test "any shuffle is made by moves alone" (seed: u64) {
   var rng = random.new(seed), items = List.filled_by(12, index => Value.of_int(index % 9))
   var value = Value.of_items(items)
   rng.shuffle(edit items)
-  for change in diff([], value, Value.of_items(items), "id") {
+  for change in diff([], value, Value.of_items(items), Ids { field: "id" }) {
     expect change is :move(_, _)
     apply(edit value, change)
   }

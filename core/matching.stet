@@ -7,8 +7,20 @@ import ./values { Value }
 // long lists that have nothing in common would take quadratic time.
 const lookahead = 64
 
+pub data Ids {
+  field: Text,
+  // The items whose id is only there before the edit, or only after it, as JSON. Since they haven't
+  // moved between lists, they may be the same as an item with no id.
+  strangers: Set<Text> = Set(),
+}
+
+// Whether no id says which item this was, or which it has become.
+fn Ids.is_unidentified(self, item: Value) -> Bool {
+  id_of(item, @field) is none or (not @strangers.is_empty() and @strangers.has(item.json()))
+}
+
 // For each item of `after`, returns the index that it had in `before`, or none if it's new.
-pub fn match_items(before: [Value], after: [Value], id_field: Str) -> List<Size?> {
+pub fn match_items(before: [Value], after: [Value], ids: Ids) -> List<Size?> {
   var sources = List<Size?>.filled(after.size, none)
 
   // Matching the unchanged ends first keeps identical items in their own places.
@@ -26,16 +38,20 @@ pub fn match_items(before: [Value], after: [Value], id_field: Str) -> List<Size?
 
   var unclaimed = Map<Identity, List<Size>>()
   for index in reverse start..before_end {
-    unclaimed.get_or_insert(identity_of(before[index], id_field), []).push(index)
+    unclaimed.get_or_insert(identity_of(before[index], ids.field), []).push(index)
   }
 
   for index in start..after_end {
-    if edit unclaimed.get(identity_of(after[index], id_field)) is some(indexes) {
+    if edit unclaimed.get(identity_of(after[index], ids.field)) is some(indexes) {
       sources[index] = indexes.pop()
     }
   }
 
-  match_edited_items(edit sources, before, after, id_field)
+  if sources.any(source => source is none) {
+    match_apart_from_ids(edit sources, before, after, ids)
+    match_edited_items(edit sources, before, after, ids.field)
+  }
+
   sources
 }
 
@@ -57,6 +73,46 @@ pub fn id_of(item: Value, id_field: Str) -> read Value? {
   :object(fields) = item else return none
   id = try fields.get(id_field)
   if id is :null { none } else { id }
+}
+
+// Whether any list in a value has an object with no id.
+pub fn has_draft(value: Value, id_field: Str) -> Bool {
+  match value {
+    :object(fields) => fields.any((_, child) => has_draft(child, id_field))
+    :list(items) => items.any(item => {
+      (item is :object(_) and id_of(item, id_field) is none) or has_draft(item, id_field)
+    })
+    else => false
+  }
+}
+
+// Matches the items that differ only in an id that at least one of them lacks. If more could
+// differ, a new draft would get the hidden data of a card that was deleted from its place.
+fn match_apart_from_ids(edit sources: List<Size?>, before: [Value], after: [Value], ids: Ids) {
+  matched = Set.of(sources.filter_map(source => source))
+  var unclaimed = Map<Text, Lookalikes>()
+  for index, item in reverse before {
+    if matched.has(index) or not ids.is_unidentified(item) { continue }
+    edit found = unclaimed.get_or_insert(json_without(item, ids.field), Lookalikes {})
+    edit indexes = if id_of(item, ids.field) is none { found.without_id } else { found.with_id }
+    indexes.push(index)
+  }
+
+  for index, item in after {
+    if sources[index] is not none or not ids.is_unidentified(item) { continue }
+    edit found = unclaimed.get(json_without(item, ids.field)) else continue
+    sources[index] = found.without_id.pop()
+    if sources[index] is none and id_of(item, ids.field) is none {
+      sources[index] = found.with_id.pop()
+    }
+  }
+}
+
+type Lookalikes { with_id: List<Size> = [], without_id: List<Size> = [] }
+
+fn json_without(take item: Value, field: Str) -> Text {
+  if edit item is :object(fields) { _ = fields.edit_value(own => own.swap_remove(field)) }
+  item.json()
 }
 
 // The unmatched items with no id that follow the same matched item, in each list.

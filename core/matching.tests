@@ -1,7 +1,7 @@
 // A new item is shown as -1.
 fn sources_of(before: Str, after: Str) -> List<Int> {
   (:list(was), :list(now)) = (Value.parse(before), Value.parse(after)) else panic("not lists")
-  match_items(was.value, now.value, "id").map(source => Int(source else -1))
+  match_items(was.value, now.value, Ids { field: "id" }).map(source => Int(source else -1))
 }
 
 test "unchanged items are matched wherever they went" {
@@ -10,7 +10,7 @@ test "unchanged items are matched wherever they went" {
   expect sources_of(`[]`, `["a"]`) == [-1]
 }
 
-test "an item with an id is only ever matched by that id" {
+test "items that both have ids are only ever matched by those" {
   expect sources_of(`[{"id":1,"n":1},{"id":2}]`, `[{"id":2,"n":1},{"id":1}]`) == [1, 0]
   expect sources_of(`[{"id":1,"n":1}]`, `[{"id":2,"n":1}]`) == [-1]
 }

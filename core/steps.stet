@@ -1,6 +1,7 @@
 // A lens is the list of steps that lead from an old document shape to a new one.
 
 import ./edits { Location, Segment, describe, parent_of }
+import ./matching { Ids }
 import ./rules { Direction, Problem, Rule }
 import ./specs/contents { Data, data_of, object_of }
 import ./specs/scoping { follows }
@@ -133,6 +134,8 @@ pub fn Lens.new(take steps: List<Step>, id_field: Str = "id") -> Lens fails BadS
 
   Lens { steps, id_field }
 }
+
+internal fn Lens.ids(self) -> Ids { Ids { field: @id_field } }
 
 fn reason_to_refuse(rule: Rule) -> Reason? {
   claim (result is none) == rule.is_reversible()

@@ -3,7 +3,7 @@
 import ./chain { Chain }
 import ./diffs { Difference, Placed, diff, diff_moved }
 import ./edits { Edit, Location, Segment, get, parent_of }
-import ./matching { id_of }
+import ./matching { Ids, id_of }
 import ./steps { Lens, Reach }
 import ./values { Value }
 
@@ -21,6 +21,7 @@ pub data Transfer {
 pub fn find_transfers(
   edit chain: Chain,
   difference: Difference,
+  ids: Ids,
   tries_lifting: Bool = false,
 ) -> List<Transfer> {
   claim chain.history == old chain.history and identical(chain.lens, old chain.lens)
@@ -34,9 +35,9 @@ pub fn find_transfers(
       if group.departures is [before]
           and group.arrivals is [after]
           and search.is_told_apart(chain, before)
-          and can_be_edited(edit chain, before, after.value)
+          and can_be_edited(edit chain, before, after.value, ids)
           and (not tries_lifting or can_be_lifted(edit chain, before)) {
-        inner = diff_moved(before, after, chain.lens.id_field)
+        inner = diff_moved(before, after, ids)
         search.add(chain.lens, inner)
         transfers.push(Transfer {
           origin: before,
@@ -45,8 +46,7 @@ pub fn find_transfers(
         })
       } else {
         // These are deleted or created, but the items inside them may have moved.
-        for item in group.departures { search.add_children(chain.lens, :departure, item) }
-        for item in group.arrivals { search.add_children(chain.lens, :arrival, item) }
+        search.add_insides(chain.lens, group)
       }
     }
   }
@@ -54,10 +54,27 @@ pub fn find_transfers(
   transfers
 }
 
+// Returns the edit's `Ids.strangers`.
+pub fn find_strangers(lens: Lens, difference: Difference) -> Set<Text> {
+  var search = Search { deepest: lens.deepest_reach() }, strangers = Set<Text>()
+  search.add(lens, difference)
+  while search.take_outermost() is some(groups) {
+    for _, group in groups {
+      if group.departures.is_empty() or group.arrivals.is_empty() {
+        for item in group.departures + group.arrivals { strangers.add(item.value.json()) }
+      }
+
+      search.add_insides(lens, group)
+    }
+  }
+
+  strangers
+}
+
 // An item's hidden data may stand in the way of a change to it, as a wrapped field's later items
 // do. Then it's deleted and created, since that's accepted and its hidden data is remembered.
-fn can_be_edited(edit chain: Chain, item: Placed, after: Value) -> Bool {
-  chain.accepts(diff(item.location, item.value, after, chain.lens.id_field))
+fn can_be_edited(edit chain: Chain, item: Placed, after: Value, ids: Ids) -> Bool {
+  chain.accepts(diff(item.location, item.value, after, ids))
 }
 
 // Lifting out an item's hidden data creates the item afresh, which the steps may not allow.
@@ -81,6 +98,11 @@ type Search {
 fn Search.add(edit self, lens: Lens, difference: Difference) {
   for placed in difference.departures { @add_value(lens, :departure, placed) }
   for placed in difference.arrivals { @add_value(lens, :arrival, placed) }
+}
+
+fn Search.add_insides(edit self, lens: Lens, group: Group) {
+  for item in group.departures { @add_children(lens, :departure, item) }
+  for item in group.arrivals { @add_children(lens, :arrival, item) }
 }
 
 // Adds the outermost items that have ids. What's inside one waits until it's known whether it

@@ -6,12 +6,13 @@ import ./diffs { Difference, Placed, narrow, shorten }
 import ./edits {
   BadLocation, Edit, Location, Segment, apply, before_removal, container_of, get, parent_of,
 }
+import ./matching { Ids, has_draft }
 import ./memory { Memory, Removal }
 import ./recovery { Piece }
 import ./saving { Saved, StrayRemoval, check_removals }
 import ./specs/contents { Data, data_of }
 import ./steps { Lens, Misfit }
-import ./transfers { Transfer, find_transfers }
+import ./transfers { Transfer, find_strangers, find_transfers }
 import ./values { Value }
 
 // It has to be given every edit that either side makes, in the order that both apply them.
@@ -102,15 +103,20 @@ pub fn Translator.forward(edit self, change: Edit) -> List<Edit> fails BadLocati
     (old self).older().after(change) == @older()
   }
 
-  difference = @difference_made_by(change)
-  transfers = find_transfers(edit @chain, difference)
+  // Which items may have gained or lost an id depends on what the whole edit does.
+  var ids = @chain.lens.ids()
+  var difference = @difference_made_by(change, ids)
+  ids.strangers = @strangers_in(change, difference)
+  if not ids.strangers.is_empty() { difference = @difference_made_by(change, ids) }
+
+  transfers = find_transfers(edit @chain, difference, ids)
   translated = if transfers.is_empty() {
     @forward_parts(change, difference.changes)
   } else {
     @forward_with_transfers(difference.changes, transfers) catch Misfit(_) {
       // An item that can't be lifted is too rare to look for the first time. Any other misfit
       // happens again, and refuses the edit.
-      liftable = find_transfers(edit @chain, difference, tries_lifting: true)
+      liftable = find_transfers(edit @chain, difference, ids, tries_lifting: true)
       @forward_with_transfers(difference.changes, liftable)
     }
   }
@@ -119,8 +125,17 @@ pub fn Translator.forward(edit self, change: Edit) -> List<Edit> fails BadLocati
   translated
 }
 
+// They only matter to a save that has some item with no id.
+fn Translator.strangers_in(self, change: Edit, difference: Difference) -> Set<Text> {
+  :set(location, after) = change else return Set()
+  before = get(@chain.oldest(), location) else return Set()
+  id_field = @chain.lens.id_field
+  if not (has_draft(before, id_field) or has_draft(after, id_field)) { return Set() }
+  find_strangers(@chain.lens, difference)
+}
+
 // A move that has to be split deletes and creates the lists in its value, just as a save might.
-fn Translator.difference_made_by(self, change: Edit) -> Difference {
+fn Translator.difference_made_by(self, change: Edit, ids: Ids) -> Difference {
   if change is :move(origin, destination)
       and get(@chain.oldest(), origin) is some(value)
       and origin != destination
@@ -132,7 +147,7 @@ fn Translator.difference_made_by(self, change: Edit) -> Difference {
     }
   }
 
-  narrow(@chain.oldest(), change, @chain.lens.id_field, :forward)
+  narrow(@chain.oldest(), change, ids, :forward)
 }
 
 // If it fails, nothing has changed.
@@ -149,7 +164,7 @@ fn Translator.forward_with_transfers(edit self, parts: [Edit], transfers: [Trans
     fail e
   }
 
-  shorten(translated, before, @chain.newest(), @chain.lens.id_field)
+  shorten(translated, before, @chain.newest(), @chain.lens.ids())
 }
 
 // Lifts the hidden data out of each item that changes lists, so that the parts can delete the item

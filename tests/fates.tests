@@ -1,7 +1,7 @@
 // Where an edit from the old side takes each value of the old document, by README.md's "What
 // happens to hidden data". It uses none of the package's logic.
 
-import lenses { Edit, Location, Rule, Segment, Step, Value, at, get }
+import lenses { Edit, Location, Rule, Segment, Step, Value, apply, at, get }
 import ./hidden { Hidden, below_scope, follows, value_at }
 import ./sessions { locations }
 
@@ -81,7 +81,7 @@ fn fate_in_save(before: Value, after: Value, place: Location, rest: [Segment]) -
 
       var fate = Fate { may_be_deleted: not is_clear }
       for position, other in now {
-        if is_like(item, other) or (not is_clear and id_of(item) == id_of(other)) {
+        if is_like(item, other) or (not is_clear and may_become(item, other)) {
           inner = fate_in_save(item, other, place + [Segment.item(position)], rest[1..])
           fate.places.extend(inner.places)
           if inner.may_be_deleted { fate.may_be_deleted = true }
@@ -97,6 +97,20 @@ fn fate_in_save(before: Value, after: Value, place: Location, rest: [Segment]) -
 // An item is known by its id, or else by its contents.
 fn is_like(item: Value, other: Value) -> Bool {
   if id_of(item) is none { item == other } else { id_of(item) == id_of(other) }
+}
+
+// An item may only gain or lose its id if nothing else changes.
+fn may_become(item: Value, other: Value) -> Bool {
+  match (id_of(item), id_of(other)) {
+    (some(id), none) => with_id(other, id) == item
+    (none, some(id)) => with_id(item, id) == other
+    else => id_of(item) == id_of(other)
+  }
+}
+
+fn with_id(take item: Value, id: Value) -> Value? {
+  _ = apply(edit item, :set(at("id"), id)) catch _ { return none }
+  item
 }
 
 fn id_of(value: Value) -> Value? {

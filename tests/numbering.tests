@@ -8,8 +8,33 @@ fn board(document: Str) -> Devices { Devices.new([add("note").inside("*/*")], do
 
 test "a draft keeps its hidden data when a save gives it an id" {
   var devices = board(`{"todo":[{"id":null,"t":"A","note":1}]}`)
-  devices.edit_old(each(set("todo/0", `{"id":5,"t":"A2"}`), set("todo", `[{"id":5,"t":"A2"}]`)))
-  devices.expect_new(`{"todo":[{"id":5,"t":"A2","note":1}]}`, removals: 0)
+  devices.edit_old(each(set("todo/0", `{"id":5,"t":"A"}`), set("todo", `[{"id":5,"t":"A"}]`)))
+  devices.expect_new(`{"todo":[{"id":5,"t":"A","note":1}]}`, removals: 0)
+}
+
+test "a new draft doesn't get the hidden data of the one that has just been given an id" {
+  var devices = board(`{"todo":[{"t":"A","note":1}]}`)
+  devices.edit_old(set("todo", `[{"t":"B"},{"id":5,"t":"A"}]`))
+  devices.expect_new(`{"todo":[{"t":"B"},{"id":5,"t":"A","note":1}]}`, removals: 0)
+}
+
+test "a draft may be given its id by the save that moves its card" {
+  var devices = Devices.new(
+    [add("note").inside("*/*/subs/*")],
+    `{"todo":[{"id":1,"subs":[{"t":"A","note":1}]}]}`,
+  )
+
+  devices.edit_old(set("", `{"done":[{"id":1,"subs":[{"id":1,"t":"A"}]}]}`))
+  devices.expect_new(`{"done":[{"id":1,"subs":[{"id":1,"t":"A","note":1}]}]}`, removals: 0)
+}
+
+test "a deleted card isn't taken for a draft that was created in its place, and comes back" {
+  start = `{"todo":[{"id":5,"t":"A","note":1}]}`
+  var devices = board(start)
+  devices.edit_old(set("todo", `[{"t":"B"}]`))
+  devices.expect_new(`{"todo":[{"t":"B"}]}`, removals: 1)
+  devices.edit_old(set("todo", `[{"id":5,"t":"A"}]`))
+  devices.expect_new(start, removals: 0)
 }
 
 type Card { number: Int, list: Text, has_id: Bool, has_note: Bool }

@@ -1,7 +1,7 @@
 // The old side puts an object in a field that holds one with a different id.
 
 import lenses { Misfit, Step, Translator, Value, add, convert, hoist, plunge, rename, wrap }
-import ./devices { Devices, set }
+import ./devices { Devices, remove, set }
 
 const assigned_to_ann = `{"assignee":{"id":7,"name":"Ann","email":"ann@example.com"}}`
 
@@ -21,6 +21,18 @@ test "an assignee who was replaced by a save gets her email back, even after a r
   devices.translator = Translator.load(devices.lens, devices.translator.save())
   devices.edit_old(set("tasks/0/assignee", `{"id":7,"name":"Ann"}`))
   devices.expect_new(start, removals: 0)
+}
+
+test "the new side's newcomer doesn't get what the old side deleted from the last one" {
+  var devices = Devices.new(
+    [add("street").inside("assignee/home")],
+    `{"assignee":{"id":7,"home":{"city":"Oslo","street":"Ann's"}}}`,
+  )
+
+  devices.edit_old(remove("assignee/home"))
+  devices.edit_new(set("assignee", `{"id":8}`))
+  devices.edit_old(set("assignee/home", `{"city":"Oslo"}`))
+  devices.expect_new(`{"assignee":{"id":8,"home":{"city":"Oslo"}}}`, removals: 0)
 }
 
 test "a wrapped field's later items stay when its first is replaced" {

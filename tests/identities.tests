@@ -180,6 +180,37 @@ test "each object keeps its own hidden data through a save and its undo" (seed: 
   }
 }
 
+test "what was deleted from an object only comes back to it, whichever side has saved since" (
+  seed: u64,
+) {
+  set_time_limit(120s)
+  var story = Story { rng: random.new(seed) }, devices = story.start(seed)
+  story.write_notes(edit devices)
+  location = pick(edit story.rng, objects_in(devices.older)[1..])
+  deleted = value_at(devices.older, location)
+  devices.edit_old(:remove(location))
+
+  // The save renews one of the objects around it. Only the whole document is then still the same.
+  holders = objects_in(devices.older).filter(other => {
+    other.size < location.size and location[..other.size] == other
+  })
+
+  holder = pick(edit story.rng, holders)
+  var saved = copy devices.older
+  apply(edit saved, :set(field_at(holder, "id"), story.next_number()))
+  if story.rng.below(2) == 0 {
+    devices.edit_old(:set([], saved))
+  } else {
+    devices.edit_new(:set([], devices.lens.upgrade(saved)))
+  }
+
+  devices.edit_old(:insert(location, deleted))
+  document = devices.newer.json()
+  for (_, label) in labels_in(deleted) {
+    expect document.contains(story.notes[label].json()) == holder.is_empty()
+  }
+}
+
 // The same goes for the other kinds of hidden data.
 
 // Every object hides one kind of data before the random steps, and another after them.

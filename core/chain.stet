@@ -79,6 +79,8 @@ pub data Trip {
   exchange: Exchange = Exchange {},
   // What the edit has become at the far end.
   arrived: List<Edit> = [],
+  // Going backward, the same as the old side would have made it, with each newcomer set whole.
+  meant: List<Edit> = [],
 }
 
 // What the shape holds that edits in this direction start from, and the one that they end at.
@@ -165,6 +167,10 @@ fn Chain.pass(edit self, edit trip: Trip, shape: Size, change: Edit) fails BadLo
 
   next = if trip.direction is :forward { shape + 1 } else { shape - 1 }
   if not 0 <= next < @shapes.size {
+    if trip.direction is :backward {
+      trip.meant.append(narrow(@shapes[shape], change, @lens.ids(), :forward).changes)
+    }
+
     parts = narrow(@shapes[shape], change, @lens.ids(), trip.direction).changes
     for done, part in parts {
       invariant (old self).state()[shape].after_all(parts[..done]) == @state()[shape]

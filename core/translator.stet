@@ -332,25 +332,26 @@ pub fn Translator.backward(edit self, change: Edit) -> List<Edit> fails BadLocat
   // A move may reorder items that look the same, or its two halves may cancel out in the old view.
   before = if change is :move(_, _) { some(@old_document()) } else { none }
 
-  translated = @chain.send(:backward, change).arrived catch Misfit(misfit) {
+  trip = @chain.send(:backward, change) catch Misfit(misfit) {
     @send_move_as_set(change) else fail misfit
   }
 
   @chain.commit()
-  for part in translated { @memory.follow(part) }
-  if before is some(was) and have_no_effect(translated, was, @chain.oldest()) {
+  for part in trip.meant { @memory.follow(part) }
+  if before is some(was) and have_no_effect(trip.arrived, was, @chain.oldest()) {
     []
   } else {
-    translated
+    take trip.arrived
   }
 }
 
 // A move that's split may not fit between its halves, though its result does. Returns none, with
 // nothing changed, if this isn't such a move.
-fn Translator.send_move_as_set(edit self, change: Edit) -> List<Edit>? {
+fn Translator.send_move_as_set(edit self, change: Edit) -> Trip? {
   claim if (old @chain).is_in_step() { @chain.is_in_step() }
-  claim if result is some(sent) {
-    (old self).newer().after(change) == @newer() and (old self).older().after_all(sent) == @older()
+  claim if result is some(trip) {
+    (old self).newer().after(change) == @newer()
+      and (old self).older().after_all(trip.arrived) == @older()
   }
 
   claim if result is none { @chain.state() == (old @chain).state() }
@@ -363,7 +364,7 @@ fn Translator.send_move_as_set(edit self, change: Edit) -> List<Edit>? {
   proof contents.only_the_container_changes(@newer(), [change], container)
   proof contents.part_is_put_back(@newer(), container, data_of(after).at(container), :null)
   rewrite = Edit.set(container, try get(after, container))
-  some(@chain.send(:backward, rewrite).arrived) catch _ { none }
+  some(@chain.send(:backward, rewrite)) catch _ { none }
 }
 
 // Whether the edits that turned `before` into `after` left it the same. It compares only the

@@ -188,16 +188,21 @@ test "what was deleted from an object only comes back to it, whichever side has 
   story.write_notes(edit devices)
   location = pick(edit story.rng, objects_in(devices.older)[1..])
   deleted = value_at(devices.older, location)
+  var saved = copy devices.older
+  apply(edit saved, :remove(location))
+  _ = devices.lens.upgrade(saved) catch _ { return }  // A plunge's host can't be deleted.
   devices.edit_old(:remove(location))
 
-  // The save renews one of the objects around it. Only the whole document is then still the same.
+  // The save gives other ids to the whole document, and to the nearest few objects around it.
   holders = objects_in(devices.older).filter(other => {
     other.size < location.size and location[..other.size] == other
   })
 
-  holder = pick(edit story.rng, holders)
-  var saved = copy devices.older
-  apply(edit saved, :set(field_at(holder, "id"), story.next_number()))
+  replaced = holders.last_items(story.rng.below(holders.size))
+  for holder in holders[..1] + replaced {
+    apply(edit saved, :set(field_at(holder, "id"), story.next_number()))
+  }
+
   if story.rng.below(2) == 0 {
     devices.edit_old(:set([], saved))
   } else {
@@ -207,7 +212,7 @@ test "what was deleted from an object only comes back to it, whichever side has 
   devices.edit_old(:insert(location, deleted))
   document = devices.newer.json()
   for (_, label) in labels_in(deleted) {
-    expect document.contains(story.notes[label].json()) == holder.is_empty()
+    expect document.contains(story.notes[label].json()) == replaced.is_empty()
   }
 }
 

@@ -104,7 +104,7 @@ fn restart(edit devices: Devices) {
 }
 
 // They may be in any order.
-fn expect_removals(devices: Devices, expected: [Removal]) {
+pub fn expect_removals(devices: Devices, expected: [Removal]) {
   removals = devices.translator.removals()
   expect removals.size == expected.size and removals.all(kept => expected.has(kept))
 }

@@ -1,7 +1,14 @@
 // The old side makes several edits among values that look the same to it, and undoes them.
 
-import lenses { add }
+import lenses { Edit, Step, Value, add, get }
+import random { Rng }
+import ../core/generators { pick }
+import ./boards { sideways_move }
 import ./devices { Devices, insert, move, remove }
+import ./fates { first_difference }
+import ./hidden { with_secrets }
+import ./rules { expect_removals }
+import ./sessions { locations }
 
 test "a deleted column's cards come back though one that looks like it was moved meanwhile" {
   start = `[{"cards":[{"id":1,"note":1}]},{"cards":[]},"other"]`
@@ -12,4 +19,45 @@ test "a deleted column's cards come back though one that looks like it was moved
   }
 
   devices.expect_new(start, removals: 0)
+}
+
+// All columns look the same to the old side, and so do all cards. About half of them hide
+// something.
+fn lookalikes(edit rng: Rng) -> Devices {
+  var steps: List<Step> = [add("p").inside("*/*"), add("q").inside("*/*/c/*")]
+  if rng.below(2) == 0 { steps.push(add("r").inside("a/*")) }
+  rng.shuffle(edit steps)
+
+  older = Value.parse(`{"a":[{"c":[{},{}]},{"c":[{}]},{"c":[{}]}],"b":[{"c":[{}]},{"c":[]}]}`)
+  var devices = Devices.new(steps, with_secrets(edit rng, steps, older).json())
+  for location in locations(devices.newer) {
+    if get(devices.newer, location) is :text(_) and rng.below(2) == 0 {
+      devices.edit_new(:remove(location))
+    }
+  }
+
+  devices
+}
+
+fn any_removal(edit rng: Rng, document: Value) -> Edit {
+  :remove(pick(edit rng, locations(document).filter(location => location.last() is :item(_))))
+}
+
+test "a move between the same steps and its undo leave the removals as they were" (seed: u64) {
+  var rng = random.new(seed), devices = lookalikes(edit rng)
+  for _ in 0..4 {
+    devices.edit_old(any_removal(edit rng, devices.older))
+    removals = devices.translator.removals()
+    for _ in 0..5 {
+      :move(origin, destination) = sideways_move(edit rng, devices.older) else panic("it's a move")
+      if origin.is_empty()
+          or first_difference(devices.lens.steps, origin, destination) is not none {
+        continue
+      }
+
+      devices.edit_old(:move(origin, destination))
+      devices.edit_old(:move(destination, origin))
+      expect_removals(devices, removals)
+    }
+  }
 }

@@ -60,7 +60,7 @@ pub fn Memory.attach(edit self, location: [Segment], take inside: List<Removal>)
   }
 }
 
-// Follows an edit that came from the new side, which can see all that it's deleting.
+// Follows an edit that leaves nothing to remember, such as any from the new side.
 pub fn Memory.follow(edit self, change: Edit) {
   match change {
     :set(location, _) => @reset_inside(location, [])

@@ -242,6 +242,13 @@ fn Translator.forward_part(edit self, change: Edit) -> List<Edit> fails BadLocat
   claim if succeeds { (old self).newer().after_all(result) == @newer() }
   claim if succeeds { (old self).older().after(change) == @older() }
 
+  // A value that takes all its hidden data along has no use for that of one which was deleted.
+  if change is :move(origin, destination) and not @chain.splits(origin, destination) {
+    trip = @chain.send(:forward, change)
+    @memory.follow(change)
+    return take trip.arrived
+  }
+
   recalled = @recall(change)
   @forward_restoring(change, recalled) catch e {
     if recalled is some(removal) { @memory.keep(removal) }

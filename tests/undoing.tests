@@ -21,6 +21,15 @@ test "a deleted column's cards come back though one that looks like it was moved
   devices.expect_new(start, removals: 0)
 }
 
+test "of two orders that look the same, the one that had a note gets it back" {
+  start = `[{"dish":"soup"},{"dish":"pie"},{"dish":"soup","note":"no nuts"}]`
+  var devices = Devices.new([add("note").inside("*")], start)
+  soup = `{"dish":"soup"}`
+  for change in [remove("2"), remove("0")] { devices.edit_old(change) }
+  for undo in [insert("0", soup), insert("2", soup)] { devices.edit_old(undo) }
+  devices.expect_new(start, removals: 0)
+}
+
 // All columns look the same to the old side, and so do all cards. About half of them hide
 // something.
 fn lookalikes(edit rng: Rng) -> Devices {

@@ -1,6 +1,6 @@
 // The old side makes several edits among values that look the same to it, and undoes them.
 
-import lenses { Edit, Step, Value, add, get }
+import lenses { Edit, Step, Translator, Value, add, apply, get }
 import random { Rng }
 import ../core/generators { pick }
 import ./boards { sideways_move }
@@ -69,4 +69,38 @@ test "a move between the same steps and its undo leave the removals as they were
       expect_removals(devices, removals)
     }
   }
+}
+
+// Removes, inserts or moves an item, or empties its list.
+fn any_change(edit rng: Rng, document: Value) -> Edit? {
+  items = locations(document).filter(location => location.last() is :item(_))
+  item = try rng.choice(items)
+  match rng.below(6) {
+    0 => Edit.insert(item, try get(document, item))
+    1 => Edit.set(item[..item.size - 1], Value.of_items([]))
+    2 => sideways_move(edit rng, document)
+    else => Edit.remove(item)
+  }
+}
+
+test "undoing any run of edits restores the new document, even after a restart" (seed: u64) {
+  var rng = random.new(seed), devices = lookalikes(edit rng), undos = List<Edit>()
+  start = devices.newer.json()
+  for _ in 0..rng.below(9) {
+    change = any_change(edit rng, devices.older) else break
+
+    // README.md lets such a move take some of what an equal value left, which splits that removal.
+    if change is :move(origin, destination)
+        and first_difference(devices.lens.steps, origin, destination) is not none {
+      continue
+    }
+
+    var older = copy devices.older
+    undos.push(apply(edit older, change) catch _ { continue })
+    devices.edit_old(change)
+  }
+
+  devices.translator = Translator.load(devices.lens, devices.translator.save())
+  for undo in reverse undos { devices.edit_old(undo) }
+  devices.expect_new(start, removals: 0)
 }

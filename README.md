@@ -78,7 +78,7 @@ A `Translator` starts `from_old` or `from_new`. Give `forward` each edit that th
 
 - **The old side rewrites an object or a list.** Only the differences are sent, so hidden data stays put. A list's items are matched by their `id` field (`Lens.new(steps, id_field: "key")` names another). Items without one are matched by their contents, and then by position and likeness, which is a guess, so give them ids if you rewrite whole lists. An item that gains or loses its id is only matched if it's otherwise unchanged.
 - **It puts an object with a different id in a field or an item's place,** by setting that, or by saving something around the field. The newcomer gets what a newly created object gets, and the one that it replaces counts as deleted. A wrapped field's later items stay. It's the same object, edited, if either has no id or a null one, if the edit sets only the id field, or if it's the whole document.
-- **It moves something.** Hidden data goes along, if the same steps apply in both places. So write one step that's `inside("todo|done/*")`, and not one for each list. A wrapped field's later items stay. If the steps differ, the move is a deletion and an insertion, though what's hidden by steps before the first that differs may still go along.
+- **It moves something.** Hidden data goes along, if the same steps apply in both places. So write one step that's `inside("todo|done/*")`, and not one for each list. A wrapped field's later items stay. If the steps differ, the move is a deletion and an insertion, though what's hidden by steps before the first that differs may still go along. If an equal value was deleted from where it lands, it takes the rest from that one, and undoing both edits may not give it all back.
 - **One edit takes an item out of one list and puts it in another,** as a save of the whole document does. If it has the same id and the same steps apply to both lists, it's the same item and keeps all its hidden data. The edit may also change it, and create or delete either list or what holds it. **Ids should be unique across lists that share their steps,** or unrelated items may be taken for one, and related ones missed. These aren't matched across lists:
   - An item whose id is still in its own list, where it's matched instead.
   - Items that share an id, if the edit takes several of them out of such lists or puts several in.

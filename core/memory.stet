@@ -15,6 +15,8 @@ pub data Removal {
   inside: List<Removal>,
 }
 
+internal fn Removal.hid_nothing(self) -> Bool { @hidden.is_empty() and @inside.is_empty() }
+
 // What's remembered about one value and everything in it.
 pub type Node {
   children: Map<Segment, Node> = Map(),
@@ -79,14 +81,16 @@ pub fn Memory.reset_inside(edit self, location: [Segment], take inside: List<Rem
   @attach(location, inside)
 }
 
-// Remembers a removal, unless nothing was hidden in it.
+// Remembers a removal. One that hid nothing is only needed if an equal value is remembered, whose
+// hidden data it would otherwise come back with.
 pub fn Memory.keep(edit self, take removal: Removal) {
-  if removal.hidden.is_empty() and removal.inside.is_empty() { return }
-
+  hid_nothing = removal.hid_nothing()
   Removal { location, value, hidden, inside } = take removal
   @at_parent(location, (edit parent, last) => {
-    parent.removed.get_or_insert(tag_of(last, value), [])
-      .push(Entry { last, value, hidden, inside })
+    if hid_nothing and parent.removed.is_empty() { return }
+    tag = tag_of(last, value)
+    if hid_nothing and not parent.removed.has(tag) { return }
+    parent.removed.get_or_insert(tag, []).push(Entry { last, value, hidden, inside })
   })
 }
 

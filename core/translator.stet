@@ -89,7 +89,8 @@ pub proof fn old_document_is_the_old_view(translator: Translator) {
 }
 
 // Lists what the old side has deleted or replaced that had hidden data in it. Each gets that data
-// back if it's put back unchanged in the same field or list.
+// back if it's put back unchanged in the same field or list. An equal value that's deleted from
+// there later is listed even if it had none, since it comes back first.
 pub fn Translator.removals(self) -> List<Removal> { @memory.list() }
 
 // Lets go of that data for good, as an application might when it clears its undo history.
@@ -184,14 +185,15 @@ fn Translator.carry_out(edit self, parts: [Edit], transfers: [Transfer]) -> List
     append(edit translated, trip.arrived)
   }
 
-  for part in parts { append(edit translated, @forward_part(part)) }
+  moving = Set.of(transfers.map(transfer => transfer.origin.value.json()))
+  for part in parts { append(edit translated, @forward_part(part, moving)) }
 
   for transfer in transfers {
     invariant (old self).newer().after_all(translated) == @newer()
 
     item = lifted.pop() else panic("each transfer's item was lifted")
     append(edit translated, @forward_restoring(:set(transfer.destination, item.value), item))
-    for part in transfer.changes { append(edit translated, @forward_part(part)) }
+    for part in transfer.changes { append(edit translated, @forward_part(part, moving)) }
   }
 
   translated
@@ -238,7 +240,8 @@ fn Translator.forward_parts(edit self, change: Edit, parts: [Edit]) -> List<Edit
 }
 
 // Translates a narrowed edit. If it fails, nothing has changed.
-fn Translator.forward_part(edit self, change: Edit) -> List<Edit> fails BadLocation | Misfit {
+fn Translator.forward_part(edit self, change: Edit, moving: Set<Text> = Set()) -> List<Edit>
+    fails BadLocation | Misfit {
   claim if succeeds { (old self).newer().after_all(result) == @newer() }
   claim if succeeds { (old self).older().after(change) == @older() }
 
@@ -250,16 +253,21 @@ fn Translator.forward_part(edit self, change: Edit) -> List<Edit> fails BadLocat
   }
 
   recalled = @recall(change)
-  @forward_restoring(change, recalled) catch e {
+  @forward_restoring(change, recalled, moving) catch e {
     if recalled is some(removal) { @memory.keep(removal) }
     fail e
   }
 }
 
 // Like any edit, this one may take one value out of the old document, and it may put one in. That
-// one gets the hidden data of `recalled`.
-fn Translator.forward_restoring(edit self, change: Edit, recalled: Removal?) -> List<Edit>
-    fails BadLocation | Misfit {
+// one gets the hidden data of `recalled`. `moving` has the JSON of items that are only taken out to
+// go in another list.
+fn Translator.forward_restoring(
+  edit self,
+  change: Edit,
+  recalled: Removal?,
+  moving: Set<Text> = Set(),
+) -> List<Edit> fails BadLocation | Misfit {
   claim if succeeds { (old self).newer().after_all(result) == @newer() }
   claim if succeeds { (old self).older().after(change) == @older() }
 
@@ -272,14 +280,19 @@ fn Translator.forward_restoring(edit self, change: Edit, recalled: Removal?) -> 
   if departure is some((location, value)) {
     var inside = @memory.detach(location)
     if change is :move(_, _) { carried.append(replace(edit inside, [])) }
-    @memory.keep(Removal { location, value, hidden: trip.exchange.displaced, inside })
+    removal = Removal { location, value, hidden: trip.exchange.displaced, inside }
+    is_moving = not moving.is_empty() and removal.hid_nothing() and moving.has(value.json())
+    if not is_moving { @memory.keep(removal) }
   }
 
   if arrival is some((location, value)) {
     @memory.attach(location, carried)
 
     // A piece that found no place this time isn't thrown away.
-    @memory.keep(Removal { location, value, hidden: trip.exchange.offered, inside: [] })
+    unplaced = trip.exchange.offered
+    if not unplaced.is_empty() {
+      @memory.keep(Removal { location, value, hidden: unplaced, inside: [] })
+    }
   }
 
   take trip.arrived

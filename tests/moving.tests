@@ -134,6 +134,8 @@ test "a card that moves doesn't take what an earlier one left, which is still re
   devices.edit_old(insert("done/0", `{"id":1}`))
   devices.edit_old(set("", `{"todo":[{"id":1}],"done":[]}`))
   devices.expect_new(`{"todo":[{"id":1,"priority":"normal"}],"done":[]}`, removals: 1)
+  devices.edit_old(set("", `{"todo":[],"done":[{"id":1}]}`))
+  devices.expect_new(`{"todo":[],"done":[{"id":1,"priority":"normal"}]}`, removals: 1)
 }
 
 test "what was deleted from a card can be put back after it has moved" {

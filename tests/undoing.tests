@@ -1,6 +1,6 @@
 // The old side makes several edits among values that look the same to it, and undoes them.
 
-import lenses { Edit, Step, Translator, Value, add, apply, get }
+import lenses { Edit, Step, Translator, Value, add, apply, get, hoist, wrap }
 import random { Rng }
 import ../core/generators { pick }
 import ./boards { sideways_move }
@@ -27,6 +27,23 @@ test "of two orders that look the same, the one that had a note gets it back" {
   soup = `{"dish":"soup"}`
   for change in [remove("2"), remove("0")] { devices.edit_old(change) }
   for undo in [insert("0", soup), insert("2", soup)] { devices.edit_old(undo) }
+  devices.expect_new(start, removals: 0)
+}
+
+test "a host and a field that's hoisted out of it each get their own note back" {
+  start = `{"billing":[{"city":"Oslo","note":1}],"shipping":[{"city":"Oslo","note":2}]}`
+  var devices = Devices.new(
+    [
+      hoist("billing", "shipping"),
+      wrap("billing", blank: :missing),
+      wrap("shipping", blank: :missing),
+      add("note").inside("*/*"),
+    ],
+    start,
+  )
+
+  devices.edit_old(remove("billing"))
+  devices.edit_old(insert("billing", `{"city":"Oslo","shipping":{"city":"Oslo"}}`))
   devices.expect_new(start, removals: 0)
 }
 

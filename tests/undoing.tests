@@ -1,10 +1,10 @@
 // The old side makes several edits among values that look the same to it, and undoes them.
 
-import lenses { Edit, Step, Translator, Value, add, apply, get, hoist, wrap }
+import lenses { Edit, Step, Translator, Value, add, apply, get, hoist, nest, rename, wrap }
 import random { Rng }
 import ../core/generators { pick }
 import ./boards { sideways_move }
-import ./devices { Devices, insert, move, remove }
+import ./devices { Devices, insert, move, remove, set }
 import ./fates { first_difference }
 import ./hidden { with_secrets }
 import ./rules { expect_removals }
@@ -119,5 +119,39 @@ test "undoing any run of edits restores the new document, even after a restart" 
 
   devices.translator = Translator.load(devices.lens, devices.translator.save())
   for undo in reverse undos { devices.edit_old(undo) }
+  devices.expect_new(start, removals: 0)
+}
+
+// Takes each of a card's fields one level down, to a place that's named like the others'.
+fn sinking_steps(fields: [Str], is_wrapped: Bool) -> List<Step> {
+  fields.flat_map(field => {
+    if is_wrapped { return [wrap(field, blank: :missing)] }
+    steps: List<Step> = [rename(field, "inner"), nest(["inner"], field)]
+    steps
+  })
+}
+
+test "each part of a value gets its own hidden data back, however alike the steps make them" {
+  var steps: List<Step> = [hoist("a", "b"), hoist("a", "c")]
+  depth = each(0..=2)
+  for _ in 0..depth {
+    steps.append(sinking_steps(["a", "b", "c"], each(true, false)))
+  }
+
+  steps.push(add("note").inside("*" + "/*".repeat(depth)))
+  steps = steps.map(step => step.inside("*/*"))
+
+  value = `{"id":1,"b":{"id":1},"c":{"id":1}}`
+  var rng = random.new(0)
+  start =
+    with_secrets(edit rng, steps, Value.parse(`{"done":[],"todo":[{"a":` + value + `}]}`)).json()
+  var devices = Devices.new(steps, start)
+  devices.edit_old(each(remove("todo/0/a"), set("todo/0/a", value.replace("1", "2"))))
+
+  // It's put back while its card is somewhere else.
+  card = each("todo/0", "done/0")
+  devices.edit_old(move("todo/0", card))
+  devices.edit_old(set("{card}/a", value))
+  devices.edit_old(move(card, "todo/0"))
   devices.expect_new(start, removals: 0)
 }

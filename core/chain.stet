@@ -94,8 +94,12 @@ pub spec fn Chain.far_end(self, direction: Direction) -> Data {
 
 // Applies an edit at one end, and carries it to the other. A forward edit has to have been
 // narrowed. If it fails, nothing has changed.
-pub fn Chain.send(edit self, direction: Direction, change: Edit, offered: [Piece] = []) -> Trip
-    fails BadLocation | Misfit {
+pub fn Chain.send(
+  edit self,
+  direction: Direction,
+  change: Edit,
+  take exchange: Exchange = Exchange {},
+) -> Trip fails BadLocation | Misfit {
   claim if (old self).is_in_step() and (direction is :backward or patches_nothing()) {
     @is_in_step()
   }
@@ -109,7 +113,7 @@ pub fn Chain.send(edit self, direction: Direction, change: Edit, offered: [Piece
     (old self).far_end(direction).after_all(result.arrived) == @far_end(direction)
   }
 
-  var trip = Trip { direction, exchange: Exchange { offered } }
+  var trip = Trip { direction, exchange }
   start = if direction is :forward { 0 } else { @lens.steps.size }
   if change is :move(origin, destination) and origin == destination {
     proof contents.changes_can_be_undone(@shapes[start], origin, :remove)

@@ -16,6 +16,8 @@ pub data Piece { step: Size, location: Location, value: Value }
 pub data Exchange {
   // These are removed from the list as they're put back.
   offered: List<Piece> = [],
+  // Where the old side is putting their value, unless it's known not to have moved.
+  destination: Location = [],
   displaced: List<Piece> = [],
 }
 
@@ -50,9 +52,22 @@ fn Exchange.restore(edit self, lens: Lens, step: Size, location: Location, edit 
   require step < lens.steps.size
   claim can_stand_for(lens.steps[step], location, data_of(value), data_of(old value))
 
+  if @offered.is_empty() { return }
+
+  holder_depth = lens.holder_depth(step, @destination)
   @offered.retain(piece => {
-    piece.step != step or not put_back(lens, piece, location, edit value)
+    piece.step != step
+      or not piece.belongs_in(location, holder_depth)
+      or not put_back(lens, piece, location, edit value)
   })
+}
+
+// Whether a location is the piece's, or leads to it. What holds its value may have been moved, so
+// only the way from there is compared.
+fn Piece.belongs_in(self, location: Location, holder_depth: Size) -> Bool {
+  first = min(holder_depth, max(location.size - 1, 0))
+  location.size <= @location.size
+    and every depth in first..location.size { are_alike(location[depth], @location[depth]) }
 }
 
 // A value hides something if it can't be made again from its old view.
@@ -68,15 +83,11 @@ fn put_back(lens: Lens, piece: Piece, location: Location, edit value: Value) -> 
   require piece.step < lens.steps.size
   claim can_stand_for(lens.steps[piece.step], location, data_of(value), data_of(old value))
 
-  depth = location.size
-  if not lens.steps[piece.step].reaches(location) or depth > piece.location.size { return false }
-
-  // The rest of the location may have changed, if something that holds the value has been moved.
-  if depth > 0 and not are_alike(location[depth - 1], piece.location[depth - 1]) { return false }
+  if not lens.steps[piece.step].reaches(location) { return false }
 
   var restored = copy value
   looks_the_same = {
-    apply(edit restored, :set(piece.location[depth..], piece.value))
+    apply(edit restored, :set(piece.location[location.size..], piece.value))
     view = lens.cross(piece.step, :backward, location, value)
     restored_view = lens.cross(piece.step, :backward, location, restored)
     proof one_view_is_enough(

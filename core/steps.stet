@@ -1,6 +1,6 @@
 // A lens is the list of steps that lead from an old document shape to a new one.
 
-import ./edits { Location, Segment, describe, parent_of }
+import ./edits { Edit, Location, Segment, container_of, describe, parent_of }
 import ./matching { Ids }
 import ./rules { Direction, Problem, Rule }
 import ./specs/contents { Data, data_of, object_of }
@@ -239,6 +239,13 @@ internal fn Lens.reach_of_item(self, take location: Location) -> Reach {
   }
 
   reach
+}
+
+// The depth of the innermost container that holds every part of an old value, just after a step.
+internal fn Lens.holder_depth(self, step: Size, location: Location) -> Size {
+  var places: List<Location> = [location]
+  for passed in @steps[..=step] { places = places.flat_map(place => passed.new_places(place)) }
+  container_of(places.map(place => Edit.remove(place))).size
 }
 
 // No step reaches a value that's deeper than this in the old shape, since each lifts it at most

@@ -8,7 +8,7 @@ import ./edits {
 }
 import ./matching { Ids, has_draft }
 import ./memory { Memory, Removal }
-import ./recovery { Piece }
+import ./recovery { Exchange }
 import ./saving { Saved, StrayRemoval, check_removals }
 import ./specs/contents { Data, data_of }
 import ./steps { Lens, Misfit }
@@ -273,7 +273,10 @@ fn Translator.forward_restoring(
 
   departure = departure_of(@chain.oldest(), change)
   arrival = arrival_of(@chain.oldest(), change)
-  trip = @send_with(change, recalled?.hidden else [])
+  trip = @send_with(change, Exchange {
+    offered: recalled?.hidden else [],
+    destination: arrival?.0 else [],
+  })
 
   // What's remembered about the insides of the value that arrives.
   var carried = copy recalled?.inside else []
@@ -309,15 +312,15 @@ fn Translator.recall(edit self, change: Edit) -> Removal? {
 }
 
 // Hidden data may no longer fit, if what held it has moved. That's no reason to refuse the edit.
-fn Translator.send_with(edit self, change: Edit, pieces: [Piece]) -> Trip
+fn Translator.send_with(edit self, change: Edit, exchange: Exchange) -> Trip
     fails BadLocation | Misfit {
   claim if succeeds { (old self).newer().after_all(result.arrived) == @newer() }
   claim if succeeds { (old self).older().after(change) == @older() }
 
-  @chain.send(:forward, change, pieces) catch e {
-    if pieces.is_empty() { fail e }
+  @chain.send(:forward, change, exchange) catch e {
+    if exchange.offered.is_empty() { fail e }
     var trip = @chain.send(:forward, change)
-    trip.exchange.offered = copy pieces
+    trip.exchange.offered = exchange.offered
     trip
   }
 }

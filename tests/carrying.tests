@@ -1,7 +1,7 @@
 // The old side moves a field to an object with the same steps, one of which has to split the move.
 
 import lenses { Value, add, convert, hoist, nest, wrap }
-import ./devices { Devices, move }
+import ./devices { Devices, move, set }
 
 test "a wrapped value takes its hidden fields along, and each list keeps its later items" {
   var devices = Devices.new(
@@ -75,4 +75,16 @@ test "a move is a deletion and an insertion from the first step that tells its e
 
   devices.edit_old(move("todo/0", "done/0"))
   devices.expect_new(`{"todo":[],"done":[{"early":1}]}`, removals: 1)
+}
+
+test "what a card left behind comes back, though what went along has been edited" {
+  var devices = Devices.new(
+    [add("color").inside("*/*"), add("due").inside("todo/*")],
+    `{"todo":[{"id":1,"color":"red","due":5}],"archive":[]}`,
+  )
+
+  devices.edit_old(move("todo/0", "archive/0"))
+  devices.edit_new(set("archive/0/color", `"blue"`))
+  devices.edit_old(move("archive/0", "todo/0"))
+  devices.expect_new(`{"todo":[{"id":1,"color":"blue","due":5}],"archive":[]}`, removals: 0)
 }

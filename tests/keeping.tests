@@ -6,7 +6,7 @@ import ./boards { any_board, sideways_move }
 import ./devices { Devices, move }
 import ./fates { fate_of, first_difference }
 import ./hidden { Hidden, hidden_data }
-import ./rules { start }
+import ./rules { secrets, start }
 import ./sessions { Author }
 
 // Which new value a converted field had is only remembered if its object is deleted too. After a
@@ -95,4 +95,20 @@ test "it does on a board whose cards all hide something" (seed: u64) {
     check_edit(devices, sideways_move(edit rng, devices.older))
     check_edit(devices, author.change(devices.older, writes_secrets: false))
   }
+}
+
+test "what a move leaves behind comes back, however the new side edits what's hidden" (seed: u64) {
+  set_time_limit(120s)
+  var rng = random.new(~seed), author = Author.new(seed), devices = any_board(edit rng, edit author)
+  before = secrets(devices.newer)
+  _ = devices.edit_old(move("a/0", "b/0")) catch _ { return }
+
+  left_behind = before.filter(((_, text)) => not devices.newer.json().contains(text))
+  for (location, text) in secrets(devices.newer) {
+    expect devices.edit_new(:set(location, :text("edited {text}"))).is_empty()
+  }
+
+  devices.edit_old(move("b/0", "a/0"))
+  found = secrets(devices.newer)
+  expect found.size == left_behind.size and found.all(secret => left_behind.has(secret))
 }

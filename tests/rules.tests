@@ -89,7 +89,7 @@ fn try_and_undo(devices: Devices, change: Edit) {
     .all(((location, text)) => get(trial.newer, location) == Value.text(text))
 }
 
-fn secrets(document: Value) -> List<(Location, Text)> {
+pub fn secrets(document: Value) -> List<(Location, Text)> {
   locations(document).filter_map(location => match get(document, location) {
     :text(text) if text.starts_with("secret") => (location, copy text)
     else => none

@@ -23,6 +23,7 @@
 - A field that's plunged into an object keeps its hidden data when that object is replaced.
 - If an edit deletes or replaces something and moves items out of it, it's remembered as it looked before the edit, but without those items' hidden data. So an undo restores the rest, and moves them back.
 - Overwriting or removing a converted field is an edit of a field that the old side can see, so which of several new values it had isn't remembered. That includes deleting or replacing a host that it was hoisted out of before it was converted.
+- If an object that a step hid something in has gone by the time its holder is put back, all that the step hid in that holder stays remembered instead.
 - If the old side deleted several equal values from one place, the latest comes back first. So `removals()` lists one that hid nothing, if it was deleted after one that did.
 - When the new side deletes something, or replaces it by an object with a different id, nothing is remembered, and earlier removals from inside it are forgotten.
 - If a hoist comes before a `wrap`, deleting the host removes the wrapped field, which `blank: :null` refuses while there are later items. With the `wrap` first, the deletion is accepted and remembered.

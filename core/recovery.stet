@@ -2,7 +2,8 @@
 
 part specs/restoring
 
-import ./edits { Edit, Location, Segment, apply, get }
+import ./diffs { Placed, diff_moved }
+import ./edits { BadLocation, Edit, Location, Segment, apply, get }
 import ./specs/contents { Change, Data, data_of }
 import ./specs/scoping { is_reached }
 import ./specs/views { agree_across }
@@ -72,9 +73,11 @@ fn Piece.belongs_in(self, location: Location, holder_depth: Size) -> Bool {
 
 // A value hides something if it can't be made again from its old view.
 fn hides_anything(lens: Lens, step: Size, location: Location, value: Value) -> Bool fails Misfit {
-  if not lens.steps[step].reaches(location) { return false }
-  view = lens.cross(step, :backward, location, value)
-  lens.cross(step, :forward, location, view) != value
+  lens.steps[step].reaches(location) and remade(lens, step, location, value) != value
+}
+
+fn remade(lens: Lens, step: Size, location: Location, value: Value) -> Value fails Misfit {
+  lens.cross(step, :forward, location, lens.cross(step, :backward, location, value))
 }
 
 // Puts a piece in a value that's being created, if that makes no difference to the old view. The
@@ -85,9 +88,11 @@ fn put_back(lens: Lens, piece: Piece, location: Location, edit value: Value) -> 
 
   if not lens.steps[piece.step].reaches(location) { return false }
 
+  inner = piece.location[location.size..]
   var restored = copy value
   looks_the_same = {
-    apply(edit restored, :set(piece.location[location.size..], piece.value))
+    updated = piece.brought_up_to(lens, get(value, inner)) else return false
+    apply(edit restored, :set(inner, updated))
     view = lens.cross(piece.step, :backward, location, value)
     restored_view = lens.cross(piece.step, :backward, location, restored)
     proof one_view_is_enough(
@@ -104,6 +109,20 @@ fn put_back(lens: Lens, piece: Piece, location: Location, edit value: Value) -> 
 
   if looks_the_same { value = restored }
   looks_the_same
+}
+
+// What earlier steps hide in a piece's value may have been edited since, if it went along with a
+// move. `created` is what the step makes of the value now. Returns none if that has no place for
+// some of the piece's hidden data.
+fn Piece.brought_up_to(self, lens: Lens, created: Value?) -> Value? fails BadLocation | Misfit {
+  now = Placed { location: [], value: created else return @value }
+  was = Placed { location: [], value: remade(lens, @step, @location, @value) }
+  difference = diff_moved(was, now, lens.ids())
+  if difference.departures.any(gone => get(@value, gone.location) != gone.value) { return none }
+
+  var updated = copy @value
+  for change in difference.changes { apply(edit updated, change) }
+  updated
 }
 
 fn are_alike(first: Segment, second: Segment) -> Bool {

@@ -97,18 +97,30 @@ test "it does on a board whose cards all hide something" (seed: u64) {
   }
 }
 
+// Editing such a secret makes its object look like another, which mustn't get its hidden data.
+fn is_in_an_id(devices: Devices, secret: Text) -> Bool {
+  any first in 0..=devices.lens.steps.size {
+    shape = Lens.new(copy devices.lens.steps[first..]).old_view(devices.newer)
+    secrets(shape).any(((location, text)) => text == secret and location.has(:field("id")))
+  }
+}
+
 test "what a move leaves behind comes back, however the new side edits what's hidden" (seed: u64) {
   set_time_limit(120s)
   var rng = random.new(~seed), author = Author.new(seed), devices = any_board(edit rng, edit author)
-  before = secrets(devices.newer)
+  before = copy devices
   _ = devices.edit_old(move("a/0", "b/0")) catch _ { return }
 
-  left_behind = before.filter(((_, text)) => not devices.newer.json().contains(text))
+  unedited = secrets(before.newer).filter(((_, text)) => {
+    not devices.newer.json().contains(text) or is_in_an_id(before, text)
+  })
+
   for (location, text) in secrets(devices.newer) {
+    if is_in_an_id(before, text) { continue }
     expect devices.edit_new(:set(location, :text("edited {text}"))).is_empty()
   }
 
   devices.edit_old(move("b/0", "a/0"))
   found = secrets(devices.newer)
-  expect found.size == left_behind.size and found.all(secret => left_behind.has(secret))
+  expect found.size == unedited.size and found.all(secret => unedited.has(secret))
 }

@@ -26,7 +26,16 @@ fn main() -> u8 {
   var forgetting = copy remembering
   forgetting.forget_removals()
 
-  jobs: List<(Str, List<Edit>)> = [("empty the list", [Edit.set(at("todo"), Value.of_items([]))])]
+  jobs: List<(Str, List<Edit>)> = [
+    ("append", List.filled_by(5000, run => Edit.insert(at("todo/{task_count + run}"), :null))),
+    ("prepend", List.filled(5000, Edit.insert(at("todo/0"), :null))),
+    ("remove", List.filled(5000, Edit.remove(at("todo/0")))),
+    ("replace", List.filled_by(5000, run => Edit.set(at("todo/{run}"), :null))),
+    ("move", List.filled(5000, Edit.move(at("todo/0"), at("todo/50000")))),
+    ("empty the list", [Edit.set([], board([]))]),
+    ("save with all in another list", [Edit.set([], board([], done: tasks()))]),
+    ("assign them all again", [Edit.set([], board(tasks(`,"assignee":{}`)))]),
+  ]
 
   for (label, changes) in jobs {
     (slower, faster) = (time(copy remembering, changes), time(copy forgetting, changes))

@@ -19,7 +19,9 @@ internal fn Removal.hid_nothing(self) -> Bool { @hidden.is_empty() and @inside.i
 
 // What's remembered about one value and everything in it.
 pub type Node {
-  children: Map<Segment, Node> = Map(),
+  fields: Map<Text, Box<Node>> = Map(),
+  // These shift just as the list's items do, and at no more cost. The last is never none.
+  items: List<Box<Node>?> = [],
   // What was removed from this object or list, latest last.
   removed: Map<Tag, List<Entry>> = Map(),
 }
@@ -43,8 +45,9 @@ pub fn Memory.new() -> Memory { Memory {} }
 // Follows the removal of a value, and returns what was remembered about its insides.
 pub fn Memory.detach(edit self, location: [Segment]) -> List<Removal> {
   node = @at_parent(location, (edit parent, last) => {
-    child = parent.children.swap_remove(last)
-    if last is :item(index) { parent.shift(from_index: index, by_count: -1) }
+    child = parent.take_child(last)
+    if last is :item(index) and index < parent.items.size { _ = parent.items.remove(index) }
+    parent.trim()
     child
   })
 
@@ -54,7 +57,7 @@ pub fn Memory.detach(edit self, location: [Segment]) -> List<Removal> {
 // Follows the insertion of a value, about whose insides these things are remembered.
 pub fn Memory.attach(edit self, location: [Segment], take inside: List<Removal>) {
   @at_parent(location, (edit parent, last) => {
-    if last is :item(index) { parent.shift(from_index: index, by_count: 1) }
+    if last is :item(index) and index < parent.items.size { parent.items.insert(index, none) }
   })
 
   for removal in take inside {
@@ -123,24 +126,38 @@ fn Memory.at_parent<R: Owned>(
 // Nodes are made as they're needed, and dropped once they're empty.
 fn Node.change_at<R: Owned>(edit self, path: [Segment], change: fn(edit Node) -> R) -> R {
   first = path.first() else return change(edit self)
-  edit child = @children.get_or_insert(first, Node {})
+  var child = @take_child(first) else Box.of(Node {})
 
   // allow(may-not-terminate): The path is shorter in each call.
-  answer = child.change_at(path[1..], change)
-  if child.children.is_empty() and child.removed.is_empty() { @children.swap_remove(first) }
+  answer = child.value.change_at(path[1..], change)
+  if not child.value.is_empty() { @put_child(first, child) }
+  @trim()
   answer
 }
 
-fn Node.shift(edit self, from_index: Size, by_count: Int) {
-  for (segment, child) in take replace(edit @children, Map()).into_list() {
-    moved = if segment is :item(index) and index >= from_index {
-      Segment.item(index + by_count)
-    } else {
-      segment
-    }
+fn Node.is_empty(self) -> Bool {
+  @fields.is_empty() and @items.is_empty() and @removed.is_empty()
+}
 
-    @children[moved] = child
+fn Node.take_child(edit self, segment: Segment) -> Box<Node>? {
+  match segment {
+    :field(name) => @fields.swap_remove(name)
+    :item(index) => if index < @items.size { @items[index].take() } else { none }
   }
+}
+
+fn Node.put_child(edit self, segment: Segment, take child: Box<Node>) {
+  match segment {
+    :field(name) => @fields[name] = child
+    :item(index) => {
+      while @items.size <= index { @items.push(none) }
+      @items[index] = child
+    }
+  }
+}
+
+fn Node.trim(edit self) {
+  while @items.last() is some(none) { _ = @items.pop() }
 }
 
 fn Node.list(self, path: [Segment]) -> List<Removal> {
@@ -151,6 +168,10 @@ fn Node.list(self, path: [Segment]) -> List<Removal> {
     }
   }
 
-  for segment, child in @children { removals.append(child.list(path + [segment])) }
+  for name, child in @fields { removals.append(child.list(path + [Segment.field(name)])) }
+  for index, item in @items {
+    if item is some(child) { removals.append(child.list(path + [Segment.item(index)])) }
+  }
+
   removals
 }

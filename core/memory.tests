@@ -16,7 +16,7 @@ test "a field is recalled by its name and value, and an item by its list and val
     expect memory.recall(at(path), Value.of_int(1)) is none
   }
 
-  expect memory.top.children.is_empty() and memory.top.removed.is_empty()
+  expect memory.top.is_empty()
 }
 
 test "of two removals that look the same, the later is recalled first" {
@@ -34,7 +34,7 @@ test "what's remembered about an item follows it" {
 
   expect memory.detach(at("list/0")).is_empty()
   inside = memory.detach(at("list/1"))
-  expect memory.list().is_empty()
+  expect memory.list().is_empty() and memory.top.is_empty()
   memory.attach(at("other"), inside)
   expect memory.list().map(kept => kept.location) == [at("other/a")]
 }

@@ -55,11 +55,13 @@ fn Exchange.restore(edit self, lens: Lens, step: Size, location: Location, edit 
 
   if @offered.is_empty() { return }
 
+  // If an earlier step's piece is left over, that data didn't go along with a move.
+  allows_edits = not @offered.any(piece => piece.step < step)
   holder_depth = lens.holder_depth(step, @destination)
   @offered.retain(piece => {
     piece.step != step
       or not piece.belongs_in(location, holder_depth)
-      or not put_back(lens, piece, location, edit value)
+      or not put_back(lens, piece, location, edit value, allows_edits)
   })
 }
 
@@ -82,7 +84,13 @@ fn remade(lens: Lens, step: Size, location: Location, value: Value) -> Value fai
 
 // Puts a piece in a value that's being created, if that makes no difference to the old view. The
 // value may be the piece's parent, since a host that has gone since then is created along with it.
-fn put_back(lens: Lens, piece: Piece, location: Location, edit value: Value) -> Bool {
+fn put_back(
+  lens: Lens,
+  piece: Piece,
+  location: Location,
+  edit value: Value,
+  allows_edits: Bool,
+) -> Bool {
   require piece.step < lens.steps.size
   claim can_stand_for(lens.steps[piece.step], location, data_of(value), data_of(old value))
 
@@ -91,7 +99,11 @@ fn put_back(lens: Lens, piece: Piece, location: Location, edit value: Value) -> 
   inner = piece.location[location.size..]
   var restored = copy value
   looks_the_same = {
-    updated = piece.brought_up_to(lens, get(value, inner)) else return false
+    var updated = copy piece.value
+    if allows_edits and get(value, inner) is some(created) {
+      updated = piece.brought_up_to(lens, created) else return false
+    }
+
     apply(edit restored, :set(inner, updated))
     view = lens.cross(piece.step, :backward, location, value)
     restored_view = lens.cross(piece.step, :backward, location, restored)
@@ -114,8 +126,8 @@ fn put_back(lens: Lens, piece: Piece, location: Location, edit value: Value) -> 
 // What earlier steps hide in a piece's value may have been edited since, if it went along with a
 // move. `created` is what the step makes of the value now. Returns none if that has no place for
 // some of the piece's hidden data.
-fn Piece.brought_up_to(self, lens: Lens, created: Value?) -> Value? fails BadLocation | Misfit {
-  now = Placed { location: [], value: created else return @value }
+fn Piece.brought_up_to(self, lens: Lens, created: Value) -> Value? fails BadLocation | Misfit {
+  now = Placed { location: [], value: created }
   was = Placed { location: [], value: remade(lens, @step, @location, @value) }
   difference = diff_moved(was, now, lens.ids())
   if difference.departures.any(gone => get(@value, gone.location) != gone.value) { return none }

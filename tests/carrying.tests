@@ -1,7 +1,7 @@
 // The old side moves a field to an object with the same steps, one of which has to split the move.
 
 import lenses { Value, add, convert, hoist, nest, wrap }
-import ./devices { Devices, move, set }
+import ./devices { Devices, insert, move, remove, set }
 
 test "a wrapped value takes its hidden fields along, and each list keeps its later items" {
   var devices = Devices.new(
@@ -87,4 +87,20 @@ test "what a card left behind comes back, though what went along has been edited
   devices.edit_new(set("archive/0/color", `"blue"`))
   devices.edit_old(move("archive/0", "todo/0"))
   devices.expect_new(`{"todo":[{"id":1,"color":"blue","due":5}],"archive":[]}`, removals: 0)
+}
+
+test "a card that brings its own color doesn't take the due date of one that was deleted" {
+  var devices = Devices.new(
+    [add("color").inside("*/*"), add("due").inside("todo/*")],
+    `{"todo":[{"color":"red","due":5}],"archive":[{"color":"blue"}]}`,
+  )
+
+  for change in [remove("todo/0"), move("archive/0", "todo/0"), insert("todo/0", `{}`)] {
+    devices.edit_old(change)
+  }
+
+  devices.expect_new(
+    `{"todo":[{"color":"red","due":5},{"color":"blue"}],"archive":[]}`,
+    removals: 0,
+  )
 }

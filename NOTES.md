@@ -1,11 +1,15 @@
 # Notes
 
 ## Open questions about the spec
+- **Should a move between different steps keep the hidden data that both places have?** It counts as a deletion and an insertion. So if only `done` has some step, a card that a save moves there loses its priority too, as does a node that changes depth in a tree. That's remembered, but it strains rule 2. A `move` edit keeps what's hidden by steps before the first that differs, so their order matters, and two values that look the same can end up with each other's remaining data.
+- **Should objects be followed by id outside lists, or across edits?** They aren't. A save that swaps an assignee and a reviewer, or moves a card between objects that are keyed by id, deletes and creates them, as a cut and paste does. Their hidden data is only remembered.
+- **Should the removals from inside a card follow it when the new side moves it by a save, or between different steps?** They follow the document as the old side sees it, which is sent a removal and an insertion, so they're forgotten. Likewise, if a wrapped list gets another first item and either has no id, they pass to that one.
 - **What if a save of a list gives an item an id, or takes it away, and changes the item too?** That looks just like deleting one card and starting another, so it counts as that, and the hidden data is remembered. Matching them by position would keep it, but would give a deleted card's data to a new draft.
 - **What if one save moves a card and also clears a wrapped field in the way that would erase its later items?** The card can't keep them, and the save has always been accepted. So that card alone counts as deleted and created, and all its hidden data is remembered.
 - **What if an object is replaced where the steps allow no new one to be created?** That happens if, say, a `plunge` needs a host that an `add` gives no initial value. The newcomer could only fit by taking the last one's hidden data, so the edit is refused as a misfit, though it used to be accepted.
-- **What if one save moves a card that the steps wouldn't allow to be created?** It's refused, though a `move` edit is accepted. If the save also removes the part that can't be created, that card alone counts as deleted and created, and its hidden data is remembered. Both this and the first question are exceptions to rule 6.
-- **Whose are the later items of a field that's hoisted out of an object and then wrapped?** They're taken to be the outer object's, as they are for a deletion, so they stay when the inner one is replaced. With the `wrap` first, they go with it.
+- **What if one save moves a card that the steps wouldn't allow to be created?** It's refused, though a `move` edit is accepted. If the save also removes the part that can't be created, that card alone counts as deleted and created, and its hidden data is remembered. Both this and the move that clears a wrapped field are exceptions to rule 6.
+- **Whose are the later items of a field that's hoisted out of an object and then wrapped?** They're taken to be the outer object's, as they are for a deletion, so they stay when the inner one is replaced. With the `wrap` first, they go with it. So in the first order, a new assignee gets the last one's second email, despite rule 7.
+- **Should an undo restore which new value a converted field had?** It doesn't, so ticking and unticking a task on the old side turns "blocked" into "open".
 
 ## Rules that must always hold
 1. Once the translated edits are applied, the old document equals the old view of the new one.

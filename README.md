@@ -89,7 +89,7 @@ A `Translator` starts `from_old` or `from_new`. Give `forward` each edit that th
 
 ## Costs
 
-The translator holds the document in the shape of every step, sharing what's the same. With 100,000 tasks and five steps that each change all of them (bench/main.stet), opening took 1.3 s and 500 MB, an edit of a field 10 µs, and removing the first task 1 ms. An insertion, a removal or a move takes time in proportion to its list, so reversing that whole list took a minute. A save that moved one task to another list took 0.1 s, and one that moved them all took 4 s and 2 GB. JSON is read to a depth of 10,000.
+The translator holds the document in the shape of every step, sharing what's the same. With 100,000 tasks and five steps that each change all of them (bench/main.stet), opening took 1.3 s and 500 MB, an edit of a field 10 µs, and removing the first task 1 ms. An insertion, a removal or a move takes time in proportion to its list, so reversing that whole list took a minute. A save that moved one task to another list took 0.1 s, and one that moved them all took 4 s and 2 GB. JSON is read to a depth of 10,000, so if edits make a document deeper than that, its save can't be loaded.
 
 ## What's proved
 
@@ -100,7 +100,7 @@ The proofs cover every lens, document and edit, for calls that return or fail. T
 - The edits that they return can all be applied to the other side's document, and turn it into the translator's copy.
 - The translator's copy of the editing side's document gets exactly the edit that was made. That's only tested for an old edit whose items are matched across lists by their ids.
 - Its old document is the old view of its new one when it's created or loaded, and each edit keeps it so. That's only tested for two kinds of old edit: one that replaces a `plunge`'s host, and a move of a field that a step has to split although its hidden data goes along. That's a wrapped or converted field, a hoist's host, or a field whose host the new side lacks.
-- Apart from those exceptions, then, the old document equals the old view of the new one once the translated edits are applied.
+- Until one of those exceptions is made, then, the old document equals the old view of the new one once the translated edits are applied.
 - A refused edit leaves both documents as they were. If it came from the new side it leaves the removals alone too, which for the old side is only tested.
 - A move by the new side that leaves the old view the same translates to nothing.
 
@@ -125,4 +125,5 @@ No proof says that a whole translator accepts an edit, or follows hidden data th
 - **An old edit never erases hidden data, or gives it to another object.** Added fields, a nest's other fields, later items and converted values are each traced to their owner through every kind of edit and its undoing. Where matching items is a guess, any candidate passes. With unique ids, each object has to keep exactly its own data as saves move items between lists, and a newcomer gets nobody else's.
 - **A new edit translates to nothing just if the old view is unchanged.**
 - **A valid edit is accepted.** A new edit may only be refused if its result doesn't fit. An old one may also be refused if its `Misfit` points at later items that it would erase, or at hidden data that a move takes to other steps.
-- **Removals, saving and loading, and reading and writing JSON.**
+- **Undoing a run of edits brings back all hidden data,** even among values that look the same to the old side. That leaves out moves between different steps, and overwritten converted values.
+- **Saving and loading, and reading and writing JSON.**

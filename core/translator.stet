@@ -284,8 +284,9 @@ fn Translator.forward_restoring(
     var inside = @memory.detach(location)
     if change is :move(_, _) { carried.append(replace(edit inside, [])) }
     removal = Removal { location, value, hidden: trip.exchange.displaced, inside }
-    is_moving = not moving.is_empty() and removal.hid_nothing() and moving.has(value.json())
-    if not is_moving { @memory.keep(removal) }
+    leaves_nothing = removal.hid_nothing()
+      and (change is :move(_, _) or (not moving.is_empty() and moving.has(value.json())))
+    if not leaves_nothing { @memory.keep(removal) }
   }
 
   if arrival is some((location, value)) {

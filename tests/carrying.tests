@@ -104,3 +104,11 @@ test "a card that brings its own color doesn't take the due date of one that was
     removals: 0,
   )
 }
+
+test "a deleted card's hidden data comes back though a lookalike has moved in and out" {
+  start = `{"todo":[{"color":"red","due":5}],"archive":[{"color":"blue"}]}`
+  var devices = Devices.new([add("color").inside("*/*"), add("due").inside("todo/*")], start)
+  for change in [remove("todo/0"), move("archive/0", "todo/0")] { devices.edit_old(change) }
+  for undo in [move("todo/0", "archive/0"), insert("todo/0", `{}`)] { devices.edit_old(undo) }
+  devices.expect_new(start, removals: 0)
+}

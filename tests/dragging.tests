@@ -1,0 +1,86 @@
+// The old side drags a value to a place that has only some of the same steps.
+
+import lenses { Misfit, Step, Translator, Value, add, convert }
+import ./devices { Devices, move, set }
+
+fn priority(lists: Str = "todo|done", initial: Str = "normal") -> Step {
+  add("priority", :text(initial)).inside("{lists}/*")
+}
+
+fn closed_by() -> Step { add("closedBy").inside("done/*") }
+
+// A board whose only card is in this list, and has these other fields.
+fn board(list: Str, fields: Str = "") -> Text {
+  `{"todo":[],"doing":[],"done":[],"later":[]}`.replace(
+    "\"{list}\":[",
+    "\"{list}\":[\{\"id\":1,\"t\":\"A\"{fields}\}",
+  )
+}
+
+const high = `,"priority":"high"`
+const low = `,"priority":"low"`
+
+test "a card's priority goes along, and who closed it stays, whichever step comes first" {
+  steps: List<Step> = each([priority(), closed_by()], [closed_by(), priority()])
+  var devices = Devices.new(steps, board("todo", high))
+  devices.edit_old(move("todo/0", "done/0"))
+  devices.expect_new(board("done", high), removals: 0)
+
+  devices.edit_new(set("done/0/priority", `"low"`))
+  devices.edit_new(set("done/0/closedBy", `"Ann"`))
+  devices.edit_old(move("done/0", "todo/0"))
+  devices.expect_new(board("todo", low), removals: 1)
+
+  devices.edit_new(set("todo/0/priority", `"urgent"`))
+  devices.translator = Translator.load(devices.lens, devices.translator.save())
+  devices.edit_old(move("todo/0", "done/0"))
+  devices.expect_new(board("done", `,"priority":"urgent","closedBy":"Ann"`), removals: 0)
+}
+
+test "an indented node keeps its color, and its child's comes back when a step reaches it again" {
+  start = `{"nodes":[{"id":1,"color":"red","kids":[]},{"id":2,"color":"blue","kids":[{"id":3,"color":"green"}]}]}`
+  color = add("color", :text("none"))
+  var devices = Devices.new([color.inside("nodes/*"), color.inside("nodes/*/kids/*")], start)
+  devices.edit_old(move("nodes/1", "nodes/0/kids/0"))
+  devices.expect_new(
+    `{"nodes":[{"id":1,"color":"red","kids":[{"id":2,"color":"blue","kids":[{"id":3}]}]}]}`,
+    removals: 1,
+  )
+
+  devices.edit_old(move("nodes/0/kids/0", "nodes/1"))
+  devices.expect_new(start, removals: 0)
+}
+
+test "two steps count as one only if they have the same initial value" {
+  (initial, landed, removals) = each(("none", `,"priority":"none"`, 1), ("normal", high, 0))
+  var devices = Devices.new([priority("todo"), priority("done", initial)], board("todo", high))
+  devices.edit_old(move("todo/0", "done/0"))
+  devices.expect_new(board("done", landed), removals)
+  devices.edit_old(move("done/0", "todo/0"))
+  devices.expect_new(board("todo", high), removals: 0)
+}
+
+test "a drag is refused if what goes along doesn't fit where it lands" {
+  ranks = convert("priority", [(:text("normal"), Value.of_int(0)), (:text("low"), Value.of_int(1))])
+  var devices = Devices.new([priority(), ranks.inside("done/*")], board("todo", high))
+  expect devices.edit_old(move("todo/0", "done/0")) fails Misfit { problem: :unlisted_value, .. }
+  devices.expect_in_step()
+  devices.expect_new(board("todo", high), removals: 0)
+
+  devices.edit_new(set("todo/0/priority", `"low"`))
+  devices.edit_old(move("todo/0", "done/0"))
+  devices.expect_new(board("done", `,"priority":1`), removals: 0)
+}
+
+test "what a card brings replaces what it once left, unless a new card would get that" {
+  var devices = Devices.new([closed_by(), priority()], board("todo", high))
+  devices.edit_old(move("todo/0", "later/0"))
+  devices.expect_new(board("later"), removals: 1)
+  devices.edit_old(move("later/0", "done/0"))
+  devices.expect_new(board("done", `,"priority":"normal"`), removals: 1)
+
+  is_edited = each(true, false)
+  if is_edited { devices.edit_new(set("done/0/priority", `"low"`)) }
+  devices.edit_old(move("done/0", "todo/0"))
+  devices.expect_new(board("todo", if is_edited { low } else { high }), removals: 0)
+}

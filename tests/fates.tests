@@ -32,20 +32,18 @@ pub fn fate_of(steps: [Step], older: Value, change: Edit, hidden: Hidden) -> Fat
         return kept_at(shifted(shifted(location, origin, -1), destination, 1))
       }
 
-      rest = location[origin.size..]
-      differing =
-        first_difference(steps, origin, destination) else return kept_at(destination + rest)
-      value = value_at(older, origin)
-      var places = places_by_id(value, value, destination, rest)
+      place = destination + location[origin.size..]
+      if not steps_differ(steps, origin, destination) { return kept_at(place) }
 
-      // It may still go along if it's hidden before the steps begin to differ.
-      if hidden.step() < differing { places.push(destination + rest) }
-      Fate { places }
+      // Whether such a step applies to the same part is left to `expect_shared_data_kept`.
+      rule = steps[hidden.step()].rule
+      may_go_along = steps_at(steps, destination).any(((index, _)) => steps[index].rule == rule)
+      if may_go_along { Fate { places: [place] } } else { Fate {} }
     }
   }
 }
 
-fn is_within(location: [Segment], outer: [Segment]) -> Bool {
+pub fn is_within(location: [Segment], outer: [Segment]) -> Bool {
   location.first_items(outer.size) == outer
 }
 
@@ -142,13 +140,9 @@ fn places_by_id(before: Value, after: Value, place: Location, rest: [Segment]) -
   places
 }
 
-// The first step that doesn't apply to two old locations alike.
-pub fn first_difference(steps: [Step], first: Location, second: Location) -> Size? {
-  for index in 0..steps.size {
-    if steps_at(steps[..=index], first) != steps_at(steps[..=index], second) { return index }
-  }
-
-  none
+// Whether some step doesn't apply to two old locations alike.
+pub fn steps_differ(steps: [Step], first: Location, second: Location) -> Bool {
+  steps_at(steps, first) != steps_at(steps, second)
 }
 
 // The steps that apply to an old location or inside it, each with the depth that it has by then.

@@ -20,6 +20,16 @@ pub data Hop { step: Size, location: Location }
 // The step that hides it.
 pub fn Hidden.step(self) -> Size { @trail[@trail.size - 1].step }
 
+// Steps that differ only in their `inside` count as one, so this names each by the first of them.
+pub fn Hidden.by_rule(take self, steps: [Step]) -> Hidden {
+  for edit hop in @trail {
+    rule = steps[hop.step].rule
+    hop.step = steps.find_where(step => step.rule == rule) else panic("the step itself has it")
+  }
+
+  self
+}
+
 pub fn hidden_data(steps: [Step], newer: Value) -> List<Hidden> {
   var found = List<Hidden>(), document = newer
   for index, step in reverse steps {

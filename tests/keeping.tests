@@ -1,11 +1,11 @@
 // Follows every kind of hidden data through every kind of edit from the old side, and its undoing.
 
-import lenses { Edit, Lens, Value, apply, convert }
+import lenses { Edit, Lens, Location, Step, Value, apply, convert }
 import random
 import ./boards { any_board, sideways_move }
 import ./devices { Devices, move }
-import ./fates { fate_of, first_difference }
-import ./hidden { Hidden, hidden_data }
+import ./fates { fate_of, is_within, steps_differ }
+import ./hidden { Hidden, hidden_data, with_secrets }
 import ./rules { secrets, start }
 import ./sessions { Author }
 
@@ -45,7 +45,17 @@ fn check_edit(before: Devices, change: Edit) {
   // Any other hidden data has to be what a newly created value gets. A random lens may contradict
   // itself, so that the new side makes a view that it can't upgrade.
   fresh = hidden_data(steps, before.lens.upgrade(devices.older)) catch _ { return }
-  allowed.append(reshaped_by_move(devices, change))
+  if change is :move(origin, destination) and steps_differ(steps, origin, destination) {
+    expect_shared_data_kept(before, devices, origin, destination)
+    arrived = found.filter(hidden => is_within(hidden.owner, destination))
+    brought = allowed.map(hidden => hidden.by_rule(steps))
+    allowed.append(
+      arrived.filter(
+        hidden => brought.has(hidden.by_rule(steps)) or is_made_by_its_step(devices, hidden)
+      )
+    )
+  }
+
   expect found.filter(hidden => not allowed.has(hidden) and not fresh.has(hidden)) == []
 
   var older = copy before.older
@@ -55,12 +65,40 @@ fn check_edit(before: Devices, change: Edit) {
 }
 
 // If a move takes hidden data to other steps, what they make of that is new too.
-fn reshaped_by_move(after: Devices, change: Edit) -> List<Hidden> {
-  :move(origin, destination) = change else return []
-  first = first_difference(after.lens.steps, origin, destination) else return []
-  later = Lens.new(copy after.lens.steps[first..])
-  remade = later.upgrade(later.old_view(after.newer)) catch _ { return [] }
-  hidden_data(after.lens.steps, remade).filter(hidden => hidden.step() >= first)
+fn is_made_by_its_step(after: Devices, hidden: Hidden) -> Bool {
+  (steps, index) = (after.lens.steps, hidden.step())
+  remade = Lens.new([steps[index]]).upgrade(Lens.new(copy steps[index..]).old_view(after.newer))
+  hidden_data(steps[..=index], remade).has(hidden)
+}
+
+// A moved value has to keep each kind of hidden data that the new side could write where it lands.
+pub fn expect_shared_data_kept(
+  before: Devices,
+  after: Devices,
+  origin: Location,
+  destination: Location,
+) {
+  steps = before.lens.steps
+  var rng = random.new(0)
+  possible = hidden_data(steps, with_secrets(edit rng, steps, after.older)) catch _ { return }
+  found = hidden_data(steps, after.newer).map(hidden => hidden.by_rule(steps))
+  moved = hidden_data(steps, before.newer)
+    .filter(hidden => is_within(hidden.owner, origin))
+    .map(hidden => Hidden { ..hidden, owner: destination + hidden.owner[origin.size..] })
+
+  for hidden in moved {
+    if count_steps(steps, possible, like: hidden) >= count_steps(steps, moved, like: hidden) {
+      expect found.has(hidden.by_rule(steps))
+    }
+  }
+}
+
+// How many steps hide something in the same way and for the same owner, as two wraps of a field do.
+fn count_steps(steps: [Step], all: [Hidden], like: Hidden) -> Size {
+  alike = all.filter(
+    other => other.owner == like.owner and other.by_rule(steps).trail == like.by_rule(steps).trail
+  )
+  Set.of(alike.map(other => other.trail.map(hop => hop.step))).size
 }
 
 test "a converted value that goes along is converted again where it lands" {

@@ -1,14 +1,18 @@
 // The old side makes several edits among values that look the same to it, and undoes them.
 
-import lenses { Edit, Step, Translator, Value, add, apply, get, hoist, nest, rename, wrap }
+import lenses {
+  Edit, Misfit, Segment, Step, Translator, Value, add, apply, at, get, hoist, nest, rename, wrap,
+}
 import random { Rng }
 import ../core/generators { pick }
-import ./boards { sideways_move }
+import ./boards { any_uneven_board, cards_in, lists, sideways_move }
 import ./devices { Devices, insert, move, remove, set }
-import ./fates { first_difference }
-import ./hidden { with_secrets }
+import ./fates { steps_differ }
+import ./hidden { value_at, with_secrets }
+import ./keeping { expect_shared_data_kept }
+import ./refusals { is_fair_refusal }
 import ./rules { expect_removals }
-import ./sessions { locations }
+import ./sessions { Author, locations }
 
 test "a deleted column's cards come back though one that looks like it was moved meanwhile" {
   start = `[{"cards":[{"id":1,"note":1}]},{"cards":[]},"other"]`
@@ -76,10 +80,7 @@ test "a move between the same steps and its undo leave the removals as they were
     removals = devices.translator.removals()
     for _ in 0..5 {
       :move(origin, destination) = sideways_move(edit rng, devices.older) else panic("it's a move")
-      if origin.is_empty()
-          or first_difference(devices.lens.steps, origin, destination) is not none {
-        continue
-      }
+      if origin.is_empty() or steps_differ(devices.lens.steps, origin, destination) { continue }
 
       devices.edit_old(:move(origin, destination))
       devices.edit_old(:move(destination, origin))
@@ -106,15 +107,53 @@ test "undoing any run of edits restores the new document, even after a restart" 
   for _ in 0..rng.below(9) {
     change = any_change(edit rng, devices.older) else break
 
-    // README.md lets such a move take some of what an equal value left, which splits that removal.
+    // README.md lets such a move take what an equal value left. The next test has them, with ids.
     if change is :move(origin, destination)
-        and first_difference(devices.lens.steps, origin, destination) is not none {
+        and steps_differ(devices.lens.steps, origin, destination) {
       continue
     }
 
     var older = copy devices.older
     undos.push(apply(edit older, change) catch _ { continue })
     devices.edit_old(change)
+  }
+
+  devices.translator = Translator.load(devices.lens, devices.translator.save())
+  for undo in reverse undos { devices.edit_old(undo) }
+  devices.expect_new(start, removals: 0)
+}
+
+test "it does for moves and deletions of cards with ids, whichever steps their lists have" (
+  seed: u64,
+) {
+  set_time_limit(120s)
+  var rng = random.new(~seed), author = Author.new(seed)
+  var devices = any_uneven_board(edit rng, edit author), undos = List<Edit>()
+  start = devices.newer.json()
+  var has_left = Set<(Text, Segment)>()
+  for _ in 0..rng.below(12) {
+    card = rng.choice(cards_in(devices.older)) else break
+    look = value_at(devices.older, card).json()
+    destination = at("{pick(edit rng, lists)}/0")
+
+    // A card that returns to a list takes what it left there, which the undo then carries off.
+    if has_left.has((look, destination[0])) { continue }
+
+    change = if rng.below(6) == 0 { Edit.remove(card) } else { :move(card, destination) }
+    before = copy devices
+    var older = copy devices.older
+    undo = apply(edit older, change)
+    _ = devices.edit_old(change) catch Misfit(misfit) {
+      expect is_fair_refusal(devices, change, older, misfit)
+      continue
+    }
+
+    undos.push(undo)
+    if change is :remove(_) { continue }
+
+    // Data that was wrongly left behind would come back too, so each move is checked as it's made.
+    expect_shared_data_kept(before, devices, card, destination)
+    if card[0] != destination[0] { has_left.add((look, card[0])) }
   }
 
   devices.translator = Translator.load(devices.lens, devices.translator.save())

@@ -2,10 +2,11 @@
 
 part specs/chaining
 
+import ./cargo { Parcel }
 import ./crossing { Crossing }
 import ./diffs { narrow }
 import ./edits { BadLocation, Edit, Location, Segment, apply, get, parent_of }
-import ./recovery { Exchange, Piece }
+import ./recovery { Exchange, Piece, looks_the_same }
 import ./rules { Direction }
 import ./specs/contents { Data, data_of }
 import ./specs/views { agree_across, are_in_step }
@@ -122,7 +123,15 @@ pub fn Chain.send(
   }
 
   mark = @mark()
-  @pass(edit trip, start, change) catch e {
+  {
+    if direction is :forward
+        and change is :move(origin, destination)
+        and trip.exchange.cargo is some(cargo) {
+      @pass_with_cargo(edit trip, origin, destination, cargo.parcels)
+    } else {
+      @pass(edit trip, start, change)
+    }
+  } catch e {
     @roll_back_to(mark)
     fail e
   }
@@ -157,6 +166,13 @@ pub fn Chain.splits(self, take origin: Location, take destination: Location) -> 
   }
 
   false
+}
+
+// Returns an old value's parts, as they are after each step that could hide something in them.
+pub fn Chain.pieces_at(self, location: Location) -> List<Piece> {
+  @lens.hiding_places(location).filter_map(((step, place)) => {
+    Piece { step, location: place, value: try get(@shapes[step + 1], place) }
+  })
 }
 
 // Applies an edit to one shape, and passes on what it becomes in the next.
@@ -263,6 +279,59 @@ fn Chain.pass_halves(
     @pass(edit trip, shape, :remove(origin))
     @pass(edit trip, shape, :insert(destination, value))
   }
+}
+
+// Passes on a move from the old side as a removal and an insertion, which unpacks the parcels.
+fn Chain.pass_with_cargo(
+  edit self,
+  edit trip: Trip,
+  origin: Location,
+  destination: Location,
+  parcels: [Parcel],
+) fails BadLocation | Misfit {
+  proved require trip.direction is :forward
+  claim if succeeds { @has_carried(trip, old self, old trip, 0) }
+  claim if succeeds and patches_nothing() { @has_kept_in_step(old self, 0, :forward) }
+  claim if succeeds {
+    (old self).state()[0].after(:move(origin, destination)) == @state()[0]
+  }
+
+  value = copy get(@oldest(), origin) else fail BadLocation { location: origin }
+  @pass(edit trip, 0, :remove(origin))
+  @pass(edit trip, 0, :insert(destination, value))
+  for parcel in parcels {
+    invariant @has_carried(trip, old self, old trip, 0)
+    invariant if patches_nothing() { @has_kept_in_step(old self, 0, :forward) }
+    invariant (old self).state()[0].after(:move(origin, destination)) == @state()[0]
+
+    @reconvert(edit trip, parcel)
+  }
+}
+
+// A converted field may have moved without its object, so that its parcel is still packed.
+fn Chain.reconvert(edit self, edit trip: Trip, parcel: Parcel) fails BadLocation | Misfit {
+  proved require trip.direction is :forward
+  claim if succeeds { @has_carried(trip, old self, old trip, 1) }
+  claim if succeeds and patches_nothing() { @has_kept_in_step(old self, 0, :forward) }
+
+  (step, location) = (parcel.site.step, parcel.site.object)
+  :convert(name, _) = @lens.steps[step].rule else return
+  value = parcel.fields.get(name) else return
+  object = get(@shapes[step + 1], location) else return
+  var converted = copy object
+  apply(edit converted, :set([Segment.field(name)], value))
+  if converted == object or not looks_the_same(@lens, step, location, converted, object) { return }
+
+  proof recovery.field_is_unseen(
+    @lens.steps[step],
+    @state()[step + 1],
+    @state()[step],
+    location,
+    name,
+    data_of(value),
+    data_of(converted),
+  )
+  @pass(edit trip, step + 1, :set(location + [Segment.field(name)], value))
 }
 
 // Says where a move will take each part of a value, in every later shape. Returns none if a step

@@ -93,6 +93,14 @@ pub fn get(document: Value, location: [Segment]) -> read Value? {
   value
 }
 
+pub fn children_of(value: Value) -> List<(Segment, Value)> {
+  match value {
+    :object(fields) => fields.map((name, child) => (Segment.field(name), child))
+    :list(items) => List.filled_by(items.size, index => (Segment.item(index), items[index]))
+    else => []
+  }
+}
+
 // Applies an edit, and returns the one that undoes it. If it fails, the document is unchanged.
 pub fn apply(edit document: Value, change: Edit) -> ignorable Edit fails BadLocation {
   spec before = data_of(old document)
@@ -245,6 +253,11 @@ fn widen(edit container: Location, location: [Segment]) {
   claim container.is_empty() or is_below(location, container)
 
   while not container.is_empty() and not is_inside(location, container) { _ = container.pop() }
+}
+
+// Whether a location is this one, or inside it.
+pub fn is_within(location: [Segment], outer: [Segment]) -> Bool {
+  location.first_items(outer.size) == outer
 }
 
 fn is_inside(location: [Segment], container: [Segment]) -> Bool {

@@ -13,6 +13,8 @@ pub data Removal {
   hidden: List<Piece>,
   // Earlier removals from inside the value, whose locations start at it.
   inside: List<Removal>,
+  // The value wasn't deleted, but went to a place that lacks these steps.
+  was_moved: Bool = false,
 }
 
 internal fn Removal.hid_nothing(self) -> Bool { @hidden.is_empty() and @inside.is_empty() }
@@ -26,7 +28,13 @@ pub type Node {
   removed: Map<Tag, List<Entry>> = Map(),
 }
 
-type Entry { last: Segment, value: Value, hidden: List<Piece>, inside: List<Removal> }
+type Entry {
+  last: Segment,
+  value: Value,
+  hidden: List<Piece>,
+  inside: List<Removal>,
+  was_moved: Bool,
+}
 
 // A field comes back under its own name, and an item at any index.
 type Tag { field: Text?, json: Text }
@@ -88,12 +96,12 @@ pub fn Memory.reset_inside(edit self, location: [Segment], take inside: List<Rem
 // hidden data it would otherwise come back with.
 pub fn Memory.keep(edit self, take removal: Removal) {
   hid_nothing = removal.hid_nothing()
-  Removal { location, value, hidden, inside } = take removal
+  Removal { location, value, hidden, inside, was_moved } = take removal
   @at_parent(location, (edit parent, last) => {
     if hid_nothing and parent.removed.is_empty() { return }
     tag = tag_of(last, value)
     if hid_nothing and not parent.removed.has(tag) { return }
-    parent.removed.get_or_insert(tag, []).push(Entry { last, value, hidden, inside })
+    parent.removed.get_or_insert(tag, []).push(Entry { last, value, hidden, inside, was_moved })
   })
 }
 
@@ -103,10 +111,10 @@ pub fn Memory.recall(edit self, location: [Segment], value: Value) -> Removal? {
     if parent.removed.is_empty() { return none }
     tag = tag_of(last, value)
     edit entries = try parent.removed.get(tag)
-    entry = try entries.pop()
+    Entry { last: left_from, hidden, inside, was_moved, .. } = try entries.pop()
     if entries.is_empty() { parent.removed.swap_remove(tag) }
-    was_at = if location.is_empty() { [] } else { parent_of(location) + [entry.last] }
-    some(Removal { location: was_at, value, hidden: entry.hidden, inside: entry.inside })
+    was_at = if location.is_empty() { [] } else { parent_of(location) + [left_from] }
+    some(Removal { location: was_at, value, hidden, inside, was_moved })
   })
 }
 
@@ -163,8 +171,8 @@ fn Node.trim(edit self) {
 fn Node.list(self, path: [Segment]) -> List<Removal> {
   var removals = List<Removal>()
   for _, entries in @removed {
-    for Entry { last, value, hidden, inside } in entries {
-      removals.push(Removal { location: path + [last], value, hidden, inside })
+    for Entry { last, value, hidden, inside, was_moved } in entries {
+      removals.push(Removal { location: path + [last], value, hidden, inside, was_moved })
     }
   }
 

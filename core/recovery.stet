@@ -2,6 +2,7 @@
 
 part specs/restoring
 
+import ./cargo { Cargo }
 import ./diffs { Placed, diff_moved }
 import ./edits { BadLocation, Edit, Location, Segment, apply, get }
 import ./specs/contents { Change, Data, data_of }
@@ -20,10 +21,12 @@ pub data Exchange {
   // Where the old side is putting their value, unless it's known not to have moved.
   destination: Location = [],
   displaced: List<Piece> = [],
+  // What a value brings to other steps. A move that has this is a removal and an insertion.
+  cargo: Cargo? = none,
 }
 
 // Looks at an edit that has just crossed a step, and is about to be applied to `target`. Returns it
-// with any offered pieces that belong in its value.
+// with any offered pieces and cargo that belong in its value.
 pub fn Exchange.handle(edit self, lens: Lens, step: Size, target: Value, take change: Edit) -> Edit
     fails Misfit {
   require step < lens.steps.size
@@ -43,6 +46,7 @@ pub fn Exchange.handle(edit self, lens: Lens, step: Size, target: Value, take ch
 
   if edit change is :set(location, value) | :insert(location, value) {
     @restore(lens, step, location, edit value)
+    if @cargo is some(cargo) { deliver(lens, cargo, step, location, edit value) }
   }
 
   proof swap_is_unseen(lens.steps[step], data_of(target), change, old change)
@@ -55,26 +59,68 @@ fn Exchange.restore(edit self, lens: Lens, step: Size, location: Location, edit 
 
   if @offered.is_empty() { return }
 
-  // If an earlier step's piece is left over, that data didn't go along with a move.
-  allows_edits = not @offered.any(piece => piece.step < step)
   holder_depth = lens.holder_depth(step, @destination)
   @offered.retain(piece => {
     piece.step != step
       or not piece.belongs_in(location, holder_depth)
-      or not put_back(lens, piece, location, edit value, allows_edits)
+      or not put_back(lens, piece, location, edit value)
   })
+}
+
+fn deliver(lens: Lens, cargo: Cargo, step: Size, location: Location, edit value: Value)
+    fails Misfit {
+  require step < lens.steps.size
+  claim can_stand_for(lens.steps[step], location, data_of(value), data_of(old value))
+
+  if cargo.parcels.is_empty() or not lens.steps[step].reaches(location) { return }
+
+  var loaded = copy value
+  cargo.unpack(lens, step, location, edit loaded)
+  if loaded == value { return }
+  if not looks_the_same(lens, step, location, loaded, value) {
+    panic("a parcel holds only hidden data")
+  }
+
+  value = loaded
+}
+
+// Whether the old side of a step would take a value for the original.
+pub fn looks_the_same(
+  lens: Lens,
+  step: Size,
+  location: [Segment],
+  value: Value,
+  original: Value,
+) -> Bool {
+  require step < lens.steps.size
+  claim if result {
+    can_stand_for(lens.steps[step], location, data_of(value), data_of(original))
+  }
+
+  if not lens.steps[step].reaches(location) { return false }
+
+  view = lens.cross(step, :backward, location, original) catch _ { return false }
+  proof one_view_is_enough(
+    lens.steps[step],
+    location,
+    data_of(value),
+    data_of(original),
+    data_of(view),
+  )
+  lens.cross(step, :backward, location, value).is_same_as(view) catch _ { false }
 }
 
 // Whether a location is the piece's, or leads to it. What holds its value may have been moved, so
 // only the way from there is compared.
-fn Piece.belongs_in(self, location: Location, holder_depth: Size) -> Bool {
+internal fn Piece.belongs_in(self, location: [Segment], holder_depth: Size) -> Bool {
   first = min(holder_depth, max(location.size - 1, 0))
   location.size <= @location.size
     and every depth in first..location.size { are_alike(location[depth], @location[depth]) }
 }
 
 // A value hides something if it can't be made again from its old view.
-fn hides_anything(lens: Lens, step: Size, location: Location, value: Value) -> Bool fails Misfit {
+pub fn hides_anything(lens: Lens, step: Size, location: Location, value: Value) -> Bool
+    fails Misfit {
   lens.steps[step].reaches(location) and remade(lens, step, location, value) != value
 }
 
@@ -84,13 +130,7 @@ fn remade(lens: Lens, step: Size, location: Location, value: Value) -> Value fai
 
 // Puts a piece in a value that's being created, if that makes no difference to the old view. The
 // value may be the piece's parent, since a host that has gone since then is created along with it.
-fn put_back(
-  lens: Lens,
-  piece: Piece,
-  location: Location,
-  edit value: Value,
-  allows_edits: Bool,
-) -> Bool {
+fn put_back(lens: Lens, piece: Piece, location: Location, edit value: Value) -> Bool {
   require piece.step < lens.steps.size
   claim can_stand_for(lens.steps[piece.step], location, data_of(value), data_of(old value))
 
@@ -98,29 +138,16 @@ fn put_back(
 
   inner = piece.location[location.size..]
   var restored = copy value
-  looks_the_same = {
-    var updated = copy piece.value
-    if allows_edits and get(value, inner) is some(created) {
-      updated = piece.brought_up_to(lens, created) else return false
-    }
-
-    apply(edit restored, :set(inner, updated))
-    view = lens.cross(piece.step, :backward, location, value)
-    restored_view = lens.cross(piece.step, :backward, location, restored)
-    proof one_view_is_enough(
-      lens.steps[piece.step],
-      location,
-      data_of(restored),
-      data_of(value),
-      data_of(view),
-    )
-    restored_view.is_same_as(view)
-  } catch _ {
-    false
+  var updated = copy piece.value
+  if get(value, inner) is some(created) {
+    updated = (piece.brought_up_to(lens, created) catch _ { none }) else return false
   }
 
-  if looks_the_same { value = restored }
-  looks_the_same
+  _ = apply(edit restored, :set(inner, updated)) catch _ { return false }
+  if not looks_the_same(lens, piece.step, location, restored, value) { return false }
+
+  value = restored
+  true
 }
 
 // What earlier steps hide in a piece's value may have been edited since, if it went along with a

@@ -252,6 +252,17 @@ internal fn Rule.new_places(self, location: [Segment]) -> List<Location> {
   }
 }
 
+// Where a new value is in the old shape, or none if it's only in the new one. A wrapped field and
+// its first item have the same place.
+internal fn Rule.old_place(self, location: [Segment]) -> Location? {
+  match (self, location) {
+    (:hoist(own, _) | :plunge(_, own) | :convert(own, _), [:field(name)])
+        | (:wrap(own, _), [:field(name)] | [:field(name), :item(0)]) if name == own =>
+          under(own, [])
+    else => if @route(:backward, location, lacks_host: false) is :to(there) { there } else { none }
+  }
+}
+
 fn is_in(location: [Segment], name: Text) -> Bool {
   location is [:field(first), ..] and first == name
 }

@@ -1,6 +1,6 @@
 // A lens is the list of steps that lead from an old document shape to a new one.
 
-import ./edits { Edit, Location, Segment, container_of, describe, parent_of }
+import ./edits { Edit, Location, Segment, children_of, container_of, describe, parent_of }
 import ./matching { Ids }
 import ./rules { Direction, Problem, Rule }
 import ./specs/contents { Data, data_of, object_of }
@@ -58,6 +58,40 @@ internal fn Step.own_places(self, location: [Segment]) -> List<Location> {
   } else {
     @new_places(location)
   }
+}
+
+// Where the value at a location was before the step, or none if the step made it.
+internal fn Step.old_place(self, location: [Segment]) -> Location? {
+  depth = @scope.size
+  if location.size <= depth or not @agrees_with(location) { return copy location }
+  location[..depth] + (try @rule.old_place(location[depth..]))
+}
+
+// The objects that the rule applies to, in a value that the step reaches.
+internal fn Step.objects_in(
+  self,
+  location: Location,
+  value: Value,
+) -> List<(Location, Frozen<Fields>)> {
+  var found: List<(Location, Value)> = [(location, value)]
+  for selector in @scope[location.size..] {
+    for (place, parent) in take replace(edit found, []) {
+      for (segment, child) in children_of(parent) {
+        if selector.matches(segment) { found.push((place + [segment], child)) }
+      }
+    }
+  }
+
+  found.filter_map(((place, child)) => if child is :object(fields) {
+    (place, fields)
+  } else {
+    none
+  })
+}
+
+// Whether this new location is a host that the new side may do without.
+internal fn Step.may_lack(self, location: [Segment]) -> Bool {
+  @rule is :hoist(host, _) | :nest(_, host) and @has_field_at(location, host)
 }
 
 // Whether a null at this new location may only stand for a host or a first item that isn't there.
@@ -239,6 +273,21 @@ internal fn Lens.reach_of_item(self, take location: Location) -> Reach {
   }
 
   reach
+}
+
+// Each step that could hide something in an old value, with the part's location after that step.
+internal fn Lens.hiding_places(self, location: Location) -> List<(Size, Location)> {
+  var found = List<(Size, Location)>(), places: List<Location> = [location]
+  for index, step in @steps {
+    for place in places {
+      is_converted = step.rule is :convert(field, _) and step.has_field_at(place, field)
+      if is_converted or step.reaches(place) { found.push((index, place)) }
+    }
+
+    places = places.flat_map(place => step.own_places(place))
+  }
+
+  found
 }
 
 // The depth of the innermost container that holds every part of an old value, just after a step.

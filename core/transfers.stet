@@ -2,7 +2,7 @@
 
 import ./chain { Chain }
 import ./diffs { Difference, Placed, diff, diff_moved }
-import ./edits { Edit, Location, Segment, get, parent_of }
+import ./edits { Edit, Location, children_of, get, parent_of }
 import ./matching { Ids, id_of }
 import ./steps { Lens, Reach }
 import ./values { Value }
@@ -126,13 +126,7 @@ fn Search.add_value(edit self, lens: Lens, side: Side, placed: Placed) {
 fn Search.add_children(edit self, lens: Lens, side: Side, parent: Placed) {
   if parent.location.size >= @deepest { return }
 
-  children: List<(Segment, Value)> = match parent.value {
-    :object(fields) => fields.map((name, value) => (Segment.field(name), value))
-    :list(items) => List.filled_by(items.size, index => (Segment.item(index), items[index]))
-    else => []
-  }
-
-  for (segment, value) in children {
+  for (segment, value) in children_of(parent.value) {
     if value.is_container() {
       @add_value(lens, side, Placed { location: copy parent.location + [segment], value })
     }

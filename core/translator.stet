@@ -1,15 +1,17 @@
 // Keeps one document in step between programs on an old and a new version.
 
 import json
+import ./cargo { Cargo }
 import ./chain { Chain, Trip, patches_nothing }
 import ./diffs { Difference, Placed, narrow, shorten }
 import ./edits {
   BadLocation, Edit, Location, Segment, apply, before_removal, container_of, get, parent_of,
 }
-import ./matching { Ids, has_draft }
+import ./matching { has_draft, id_of }
 import ./memory { Memory, Removal }
 import ./recovery { Exchange }
 import ./saving { Saved, StrayRemoval, check_removals }
+import ./sharing { Passage }
 import ./specs/contents { Data, data_of }
 import ./steps { Lens, Misfit }
 import ./transfers { Transfer, find_strangers, find_transfers }
@@ -106,9 +108,9 @@ pub fn Translator.forward(edit self, change: Edit) -> List<Edit> fails BadLocati
 
   // Which items may have gained or lost an id depends on what the whole edit does.
   var ids = @chain.lens.ids()
-  var difference = @difference_made_by(change, ids)
+  var difference = narrow(@chain.oldest(), change, ids, :forward)
   ids.strangers = @strangers_in(change, difference)
-  if not ids.strangers.is_empty() { difference = @difference_made_by(change, ids) }
+  if not ids.strangers.is_empty() { difference = narrow(@chain.oldest(), change, ids, :forward) }
 
   transfers = find_transfers(edit @chain, difference, ids)
   translated = if transfers.is_empty() {
@@ -133,22 +135,6 @@ fn Translator.strangers_in(self, change: Edit, difference: Difference) -> Set<Te
   id_field = @chain.lens.id_field
   if not (has_draft(before, id_field) or has_draft(after, id_field)) { return Set() }
   find_strangers(@chain.lens, difference)
-}
-
-// A move that has to be split deletes and creates the lists in its value, just as a save might.
-fn Translator.difference_made_by(self, change: Edit, ids: Ids) -> Difference {
-  if change is :move(origin, destination)
-      and get(@chain.oldest(), origin) is some(value)
-      and origin != destination
-      and @chain.splits(origin, destination) {
-    return Difference {
-      changes: [change],
-      departures: [Placed { location: origin, value }],
-      arrivals: [Placed { location: destination, value }],
-    }
-  }
-
-  narrow(@chain.oldest(), change, ids, :forward)
 }
 
 // If it fails, nothing has changed.
@@ -245,12 +231,7 @@ fn Translator.forward_part(edit self, change: Edit, moving: Set<Text> = Set()) -
   claim if succeeds { (old self).newer().after_all(result) == @newer() }
   claim if succeeds { (old self).older().after(change) == @older() }
 
-  // A value that takes all its hidden data along has no use for that of one which was deleted.
-  if change is :move(origin, destination) and not @chain.splits(origin, destination) {
-    trip = @chain.send(:forward, change)
-    @memory.follow(change)
-    return take trip.arrived
-  }
+  if change is :move(origin, destination) { return @forward_move(origin, destination) }
 
   recalled = @recall(change)
   @forward_restoring(change, recalled, moving) catch e {
@@ -259,14 +240,63 @@ fn Translator.forward_part(edit self, change: Edit, moving: Set<Text> = Set()) -
   }
 }
 
+// If it fails, nothing has changed.
+fn Translator.forward_move(edit self, origin: Location, destination: Location) -> List<Edit>
+    fails BadLocation | Misfit {
+  claim if succeeds { (old self).newer().after_all(result) == @newer() }
+  claim if succeeds {
+    (old self).older().after(:move(origin, destination)) == @older()
+  }
+
+  // A value that takes all its hidden data along has no use for that of one which was deleted.
+  change = Edit.move(origin, destination)
+  if not @chain.splits(origin, destination) {
+    trip = @chain.send(:forward, change)
+    @memory.follow(change)
+    return take trip.arrived
+  }
+
+  value = copy get(@chain.oldest(), origin) else fail BadLocation { location: origin }
+  cargo = @pack(Placed { location: origin, value }, Placed { location: destination, value })
+  recalled = @recall(change)
+  var offered = copy recalled, spared: Removal? = none
+
+  // Only an item's id says for sure that this is the value which left that data. It may be a
+  // lookalike's, so what the cargo replaces stays remembered, and a deleted one's stays whole.
+  is_identified = destination.last() is :item(_) and id_of(value, @chain.lens.id_field) is not none
+  if recalled is some(removal) and not is_identified {
+    replaced = removal.hidden.filter(piece => cargo.clashes_with(@chain.lens, piece, destination))
+    if not replaced.is_empty() {
+      spared = if removal.was_moved {
+        Removal { ..removal, hidden: replaced, inside: [] }
+      } else {
+        offered.take()
+      }
+    }
+  }
+
+  translated = @forward_restoring(change, offered, cargo: cargo) catch e {
+    if recalled is some(removal) { @memory.keep(removal) }
+    fail e
+  }
+
+  if spared is some(removal) { @memory.keep(Removal { ..removal, location: destination }) }
+  translated
+}
+
+fn Translator.pack(self, before: Placed, after: Placed) -> Cargo fails Misfit {
+  Cargo.pack(Passage { lens: @chain.lens, before, after }, @chain.pieces_at(before.location))
+}
+
 // Like any edit, this one may take one value out of the old document, and it may put one in. That
-// one gets the hidden data of `recalled`. `moving` has the JSON of items that are only taken out to
-// go in another list.
+// one gets the hidden data of `recalled` and `cargo`. `moving` has the JSON of items that are only
+// taken out to go in another list.
 fn Translator.forward_restoring(
   edit self,
   change: Edit,
   recalled: Removal?,
   moving: Set<Text> = Set(),
+  take cargo: Cargo? = none,
 ) -> List<Edit> fails BadLocation | Misfit {
   claim if succeeds { (old self).newer().after_all(result) == @newer() }
   claim if succeeds { (old self).older().after(change) == @older() }
@@ -276,6 +306,7 @@ fn Translator.forward_restoring(
   trip = @send_with(change, Exchange {
     offered: recalled?.hidden else [],
     destination: arrival?.0 else [],
+    cargo,
   })
 
   // What's remembered about the insides of the value that arrives.
@@ -283,10 +314,11 @@ fn Translator.forward_restoring(
   if departure is some((location, value)) {
     var inside = @memory.detach(location)
     if change is :move(_, _) { carried.append(replace(edit inside, [])) }
-    removal = Removal { location, value, hidden: trip.exchange.displaced, inside }
-    leaves_nothing = removal.hid_nothing()
-      and (change is :move(_, _) or (not moving.is_empty() and moving.has(value.json())))
-    if not leaves_nothing { @memory.keep(removal) }
+    var hidden = copy trip.exchange.displaced
+    if trip.exchange.cargo is some(taken) { hidden = taken.left_behind(@chain.lens, hidden) }
+    was_moved = change is :move(_, _) or (not moving.is_empty() and moving.has(value.json()))
+    removal = Removal { location, value, hidden, inside, was_moved }
+    if not (was_moved and removal.hid_nothing()) { @memory.keep(removal) }
   }
 
   if arrival is some((location, value)) {

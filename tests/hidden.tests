@@ -85,7 +85,7 @@ fn Hidden.trace_back(edit self, steps: [Step], take is_in_list: Bool) {
     }
   }
 
-  if is_in_list { @pass_up(0, @owner.size - 1) }
+  if is_in_list { @pass_up(@step(), @owner.size - 1) }
 }
 
 fn Hidden.pass_up(edit self, step: Size, depth: Size) {
@@ -97,7 +97,9 @@ fn old_place(rule: Rule, location: Location) -> Location? {
   rest = location[1..]
   match rule {
     :rename(old_name, new_name) if name == new_name => [Segment.field(old_name)] + rest
-    :add(field, _) if name == field => none
+    :add(field, _) | :rename(field, _) | :plunge(field, _) if name == field => none
+    :hoist(host, field) if name == host and rest.first() == Segment.field(field) => none
+    :nest(members, _) if members.has(name) => none
     :hoist(host, field) if name == field => [Segment.field(host)] + location
     :plunge(field, host) if name == host and rest.first() == Segment.field(field) => copy rest
     :nest(members, host) if name == host => {

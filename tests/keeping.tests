@@ -79,26 +79,46 @@ pub fn expect_shared_data_kept(
   destination: Location,
 ) {
   steps = before.lens.steps
-  var rng = random.new(0)
-  possible = hidden_data(steps, with_secrets(edit rng, steps, after.older)) catch _ { return }
-  found = hidden_data(steps, after.newer).map(hidden => hidden.by_rule(steps))
-  moved = hidden_data(steps, before.newer)
-    .filter(hidden => is_within(hidden.owner, origin))
-    .map(hidden => Hidden { ..hidden, owner: destination + hidden.owner[origin.size..] })
+  (ours, theirs) = (possible_data(steps, before.older), possible_data(steps, after.older)) catch _ {
+    return
+  }
 
-  for hidden in moved {
-    if count_steps(steps, possible, like: hidden) >= count_steps(steps, moved, like: hidden) {
-      expect found.has(hidden.by_rule(steps))
+  found = hidden_data(steps, after.newer).map(hidden => hidden.by_rule(steps))
+  for hidden in hidden_data(steps, before.newer).map(hidden => hidden.by_rule(steps)) {
+    if not is_within(hidden.owner, origin) { continue }
+
+    // If a field is converted twice, it may reach the shared step with another meaning.
+    moved = Hidden { ..hidden, owner: destination + hidden.owner[origin.size..] }
+    if is_converted_twice(steps, hidden.owner, ours)
+        or is_converted_twice(steps, moved.owner, theirs) {
+      continue
     }
+
+    // If it's wrapped twice in one place and once in the other, only one wrap is shared.
+    if count_like(moved, theirs) >= max(count_like(hidden, ours), 1) { expect found.has(moved) }
   }
 }
 
-// How many steps hide something in the same way and for the same owner, as two wraps of a field do.
-fn count_steps(steps: [Step], all: [Hidden], like: Hidden) -> Size {
-  alike = all.filter(
-    other => other.owner == like.owner and other.by_rule(steps).trail == like.by_rule(steps).trail
-  )
-  Set.of(alike.map(other => other.trail.map(hop => hop.step))).size
+// Something for each step to hide, wherever it can in this old document.
+fn possible_data(steps: [Step], take document: Value) -> List<Hidden> {
+  var rng = random.new(0), possible = List<Hidden>()
+  for index, step in steps {
+    all = hidden_data(steps[..=index], with_secrets(edit rng, [step], document))
+    possible.append(
+      all.filter(hidden => hidden.step() == index).map(hidden => hidden.by_rule(steps))
+    )
+    document = Lens.new([step]).upgrade(document)
+  }
+
+  possible
+}
+
+fn is_converted_twice(steps: [Step], field: Location, all: [Hidden]) -> Bool {
+  all.count(other => other.owner == field and steps[other.step()].rule is :convert(_, _)) > 1
+}
+
+fn count_like(hidden: Hidden, others: [Hidden]) -> Int {
+  others.count(other => other.owner == hidden.owner and other.trail == hidden.trail)
 }
 
 test "a converted value that goes along is converted again where it lands" {

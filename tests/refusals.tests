@@ -41,7 +41,8 @@ fn erases_later_items(devices: Devices, change: Edit, after: Value, misfit: Misf
 fn is_erased(lens: Lens, hidden: Hidden, after: Value, misfit: Misfit) -> Bool {
   (:would_erase, :wrap(_, blank)) = (misfit.problem, lens.steps[misfit.step].rule) else return false
   second = misfit.location + [Segment.item(1)]
-  if hidden != Hidden.new(lens.steps, misfit.step, second, hidden.value) { return false }
+  later = Hidden.new(lens.steps, misfit.step, second, hidden.value)
+  if hidden.by_rule(lens.steps) != later.by_rule(lens.steps) { return false }
 
   unwrapped = Lens.new(copy lens.steps[..misfit.step]).upgrade(after)
   (get(unwrapped, misfit.location), blank) is (none, :null) | (:null, :missing)
@@ -67,4 +68,13 @@ test "a move may only be refused for hidden data that it takes to other steps" {
   apply(edit after, change)
   misfit = Misfit { step: 1, location: at("{list}/0/x/b"), problem: :name_taken }
   expect is_fair_refusal(devices, change, after, misfit) == is_fair
+}
+
+test "a move is refused if the later items that it brings have no list where it lands" {
+  var devices = Devices.new(
+    [wrap("x", blank: :missing).inside("a/*"), wrap("x", blank: :null).inside("*/*")],
+    `{"a":[{"x":[[],"later"]}],"b":[]}`,
+  )
+
+  expect devices.edit_old(move("a/0", "b/0")) fails Misfit { problem: :would_erase, .. }
 }

@@ -3,7 +3,7 @@
 part of recovery
 
 // Whether a value looks just like the original, from the old side of a step.
-spec fn can_stand_for(step: Step, location: [Segment], value: Data, original: Data) -> Bool {
+pub spec fn can_stand_for(step: Step, location: [Segment], value: Data, original: Data) -> Bool {
   value == original
     or (is_reached(step.scope, location) and every view: Data {
       not agree_across(step, :backward, location.size, original, view)
@@ -39,6 +39,33 @@ proof fn one_view_is_enough(
     not agree_across(step, :backward, location.size, original, other) or other == view
   } by {
     views.there_is_one_view(step.rule, step.scope[location.size..], original, view, other)
+  }
+}
+
+// Setting a field of one of a step's objects leaves the old view alone, if the object looks the
+// same.
+pub proof fn field_is_unseen(
+  step: Step,
+  document: Data,
+  view: Data,
+  object: Location,
+  name: Text,
+  value: Data,
+  changed: Data,
+) {
+  require document.at(object).changed([Segment.field(name)], :set(value)) == changed
+  require can_stand_for(step, object, changed, document.at(object))
+
+  claim document.changed(object + [Segment.field(name)], :set(value)) is some(now)
+    and if views.is_view(step.rule, step.scope, document, view) {
+      views.is_view(step.rule, step.scope, now, view)
+    }
+
+  contents.change_stays_inside(document, object, [Segment.field(name)], :set(value))
+  contents.part_is_put_back(document, object, :null, :null)
+  if changed != document.at(object) and views.is_view(step.rule, step.scope, document, view) {
+    scoping.parts_are_views(step.rule, step.scope, document, view, object, changed, view.at(object))
+    contents.part_is_put_back(view, object, :null, :null)
   }
 }
 

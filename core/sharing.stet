@@ -1,0 +1,183 @@
+// Works out which steps apply to the same part of a value in the place that it leaves and the one
+// that it lands in. A part is known by where it came from, whatever the steps have called it since.
+
+import ./diffs { Placed }
+import ./edits { Location, Segment, is_within }
+import ./rules { Rule }
+import ./steps { Lens }
+
+// One object that a step applies to. It has the same location on both sides of that step.
+pub data Site { step: Size, object: Location }
+
+// A location in the shape that this many steps leave.
+type Part { shape: Size, location: Location }
+
+fn Site.whole(self) -> Part { Part { shape: @step, location: @object } }
+
+// What a step applies to: the field that it wraps or converts, or else its whole object.
+fn Site.part(self, lens: Lens) -> Part {
+  var part = @whole()
+  if @rule(lens) is :wrap(field, _) | :convert(field, _) { part.location.push(:field(field)) }
+  part
+}
+
+pub fn Site.rule(self, lens: Lens) -> read Rule {
+  from lens
+
+  lens.steps[@step].rule
+}
+
+// The same part one shape earlier, unless this is the first that has it.
+fn Part.earlier(self, lens: Lens) -> Part? {
+  step = try Size.of(@shape - 1)
+  Part { shape: step, location: try lens.steps[step].old_place(@location) }
+}
+
+// The same part in the first shape that has it.
+fn Part.source(take self, lens: Lens) -> Part {
+  // allow(may-not-terminate): Each round goes back one shape.
+  while @earlier(lens) is some(earlier) { self = earlier }
+  self
+}
+
+// The step that made a source, which is none if the old side can see it.
+fn Part.maker(self, lens: Lens) -> Site? {
+  step = try Size.of(@shape - 1)
+  Site { step, object: @location[..lens.steps[step].scope.size] }
+}
+
+// The hoist or the nest that has just been applied, if this is its host.
+fn Part.hosted_by(self, lens: Lens) -> Site? {
+  if lens.steps.get(@shape - 1) is some(step) and step.may_lack(@location) {
+    @maker(lens)
+  } else {
+    none
+  }
+}
+
+// A part in every shape back to the old one. Before a step made it, it's that step's object.
+fn Part.trail(take self, lens: Lens) -> List<Part> {
+  var trail: List<Part> = [self]
+  for step in reverse 0..@shape {
+    depth = lens.steps[step].scope.size
+    self = @earlier(lens) else Part { shape: step, location: @location[..depth] }
+    trail.push(self)
+  }
+
+  trail
+}
+
+fn Part.old_location(self, lens: Lens) -> Location { @trail(lens)[@shape].location }
+
+// The old object that a wrap's later items belong to. It holds both the step's object and its
+// field.
+fn Site.holder(self, lens: Lens) -> Location {
+  field = @part(lens).old_location(lens)
+  var object = @whole().old_location(lens)
+  while not object.is_empty() and not is_within(field, object) { _ = object.pop() }
+  object
+}
+
+// The earlier hoists and nests whose hosts have to be there for the object to be.
+pub fn Site.hosts(self, lens: Lens) -> List<Site> {
+  @whole().trail(lens).filter_map(part => part.hosted_by(lens))
+}
+
+// The earlier steps whose hidden data this one applies to, innermost first.
+pub fn Site.hiders(self, lens: Lens) -> List<Site> {
+  var hiders = List<Site>(), source = @part(lens).source(lens)
+
+  // allow(may-not-terminate): Each maker is an earlier step.
+  while source.maker(lens) is some(maker) {
+    if source.hosted_by(lens) is none { hiders.push(maker) }
+    source = maker.part(lens).source(lens)
+  }
+
+  hiders
+}
+
+// The steps with such a rule that apply to a source, in order.
+fn Part.sites(self, lens: Lens, is_wanted: fn(Rule) -> Bool, is_field: Bool) -> List<Site> {
+  var sites = List<Site>(), location = copy @location
+  for index in @shape..lens.steps.size {
+    step = lens.steps[index]
+    if step.agrees_with(location) and step.scope.size <= location.size and is_wanted(step.rule) {
+      site = Site { step: index, object: location[..step.scope.size] }
+      if site.part(lens).location == location {
+        sites.retain(earlier => not site.repeats(lens, earlier))
+        sites.push(site)
+      }
+    }
+
+    // A wrap puts an object in a list, but the field that had it is still the same field.
+    places = if is_field { step.new_places(location) } else { step.own_places(location) }
+    location = places.first() else break
+  }
+
+  sites
+}
+
+// Whether it adds the very field that an earlier step did, which then can't hide anything there.
+fn Site.repeats(self, lens: Lens, earlier: Site) -> Bool {
+  :add(name, _) = @rule(lens) else return false
+  field = Part { shape: @step, location: @object + [Segment.field(name)] }
+  field.source(lens).maker(lens) == earlier
+}
+
+// A value on its way from one place in the old document to another.
+pub data Passage { lens: read Lens, before: Placed, after: Placed }
+
+// Returns the site that's shared with one in the value, where that lands.
+pub fn Passage.twin(self, site: Site) -> Site? {
+  rule = site.rule(@lens)
+  twin = try @twin_among(site, other => other == rule)
+  if rule is :wrap(_, _) and @follow(site.holder(@lens)) != twin.holder(@lens) { return none }
+  twin
+}
+
+// If one part has several such steps, each is its own twin if it can be. The rest pair off in
+// order.
+fn Passage.twin_among(self, site: Site, is_alike: fn(Rule) -> Bool) -> Site? {
+  is_field = site.rule(@lens) is :wrap(_, _) | :convert(_, _)
+  source = site.part(@lens).source(@lens)
+
+  // allow(may-not-terminate): Each call is about an earlier step.
+  theirs = (try @landing_of(source)).sites(@lens, is_alike, is_field)
+  if theirs.first_where(other => other.step == site.step) is some(twin) { return twin }
+
+  ours = source.sites(@lens, is_alike, is_field)
+  without_steps(theirs, ours).get(try without_steps(ours, theirs).find(site))
+}
+
+fn without_steps(sites: [Site], others: [Site]) -> List<Site> {
+  sites.filter(site => others.all(other => other.step != site.step))
+}
+
+fn Passage.landing_of(self, source: Part) -> Part? {
+  maker = source.maker(@lens) else return Part { shape: 0, location: try @follow(source.location) }
+
+  // A nest's host isn't hidden data, so it's the same part whichever fields are gathered in it.
+  twin = try if source.hosted_by(@lens) is not none and maker.rule(@lens) is :nest(_, host) {
+    @twin_among(maker, rule => rule is :nest(_, other) and other == host)
+  } else {
+    @twin(maker)
+  }
+
+  Part { shape: twin.step + 1, location: twin.object + source.location[maker.object.size..] }
+}
+
+// Where an old location in the value ends up.
+fn Passage.follow(self, location: Location) -> Location? {
+  if not is_within(location, @before.location) { return none }
+  @after.location + location[@before.location.size..]
+}
+
+// Whether a field reaches two steps that convert it with the same value.
+pub fn are_converted_alike(lens: Lens, site: Site, twin: Site) -> Bool {
+  site.earlier_conversions(lens) == twin.earlier_conversions(lens)
+}
+
+fn Site.earlier_conversions(self, lens: Lens) -> List<Rule> {
+  sites = @part(lens).source(lens).sites(lens, rule => rule is :convert(_, _), is_field: true)
+  sites.filter(site => site.step < @step).map(site => copy site.rule(lens))
+}

@@ -19,6 +19,16 @@ pub fn Devices.edit_old(edit self, change: Edit) -> ignorable List<Edit> {
   sent
 }
 
+// The old program may send an edit itself, or a save of the whole document.
+pub type Way = itself | save
+
+pub fn Devices.edit_old_as(edit self, way: Way, change: Edit) -> ignorable List<Edit> {
+  if way is :itself { return @edit_old(change) }
+  var saved = copy @older
+  apply(edit saved, change)
+  @edit_old(:set([], saved))
+}
+
 pub fn Devices.edit_new(edit self, change: Edit) -> ignorable List<Edit> {
   sent = @translator.backward(change)
   apply(edit @newer, change)

@@ -1,7 +1,7 @@
-// The old side drags a value to a place that has only some of the same steps.
+// The old side drags a value to a place that has only some of the same steps, by a move or a save.
 
-import lenses { Misfit, Step, Translator, Value, add, convert }
-import ./devices { Devices, move, set }
+import lenses { Misfit, Step, Translator, Value, add, convert, rename, wrap }
+import ./devices { Devices, Way, move, set }
 
 fn priority(lists: Str = "todo|done", initial: Str = "normal") -> Step {
   add("priority", :text(initial)).inside("{lists}/*")
@@ -21,66 +21,94 @@ const high = `,"priority":"high"`
 const low = `,"priority":"low"`
 
 test "a card's priority goes along, and who closed it stays, whichever step comes first" {
+  way = each(Way.all)
   steps: List<Step> = each([priority(), closed_by()], [closed_by(), priority()])
   var devices = Devices.new(steps, board("todo", high))
-  devices.edit_old(move("todo/0", "done/0"))
+  devices.edit_old_as(way, move("todo/0", "done/0"))
   devices.expect_new(board("done", high), removals: 0)
 
   devices.edit_new(set("done/0/priority", `"low"`))
   devices.edit_new(set("done/0/closedBy", `"Ann"`))
-  devices.edit_old(move("done/0", "todo/0"))
+  devices.edit_old_as(way, move("done/0", "todo/0"))
   devices.expect_new(board("todo", low), removals: 1)
 
   devices.edit_new(set("todo/0/priority", `"urgent"`))
   devices.translator = Translator.load(devices.lens, devices.translator.save())
-  devices.edit_old(move("todo/0", "done/0"))
+  devices.edit_old_as(way, move("todo/0", "done/0"))
   devices.expect_new(board("done", `,"priority":"urgent","closedBy":"Ann"`), removals: 0)
 }
 
 test "an indented node keeps its color, and its child's comes back when a step reaches it again" {
+  way = each(Way.all)
   start = `{"nodes":[{"id":1,"color":"red","kids":[]},{"id":2,"color":"blue","kids":[{"id":3,"color":"green"}]}]}`
   color = add("color", :text("none"))
   var devices = Devices.new([color.inside("nodes/*"), color.inside("nodes/*/kids/*")], start)
-  devices.edit_old(move("nodes/1", "nodes/0/kids/0"))
+  devices.edit_old_as(way, move("nodes/1", "nodes/0/kids/0"))
   devices.expect_new(
     `{"nodes":[{"id":1,"color":"red","kids":[{"id":2,"color":"blue","kids":[{"id":3}]}]}]}`,
     removals: 1,
   )
 
-  devices.edit_old(move("nodes/0/kids/0", "nodes/1"))
+  devices.edit_old_as(way, move("nodes/0/kids/0", "nodes/1"))
   devices.expect_new(start, removals: 0)
 }
 
 test "two steps count as one only if they have the same initial value" {
+  way = each(Way.all)
   (initial, landed, removals) = each(("none", `,"priority":"none"`, 1), ("normal", high, 0))
   var devices = Devices.new([priority("todo"), priority("done", initial)], board("todo", high))
-  devices.edit_old(move("todo/0", "done/0"))
+  devices.edit_old_as(way, move("todo/0", "done/0"))
   devices.expect_new(board("done", landed), removals)
-  devices.edit_old(move("done/0", "todo/0"))
+  devices.edit_old_as(way, move("done/0", "todo/0"))
   devices.expect_new(board("todo", high), removals: 0)
 }
 
 test "a drag is refused if what goes along doesn't fit where it lands" {
+  way = each(Way.all)
   ranks = convert("priority", [(:text("normal"), Value.of_int(0)), (:text("low"), Value.of_int(1))])
   var devices = Devices.new([priority(), ranks.inside("done/*")], board("todo", high))
-  expect devices.edit_old(move("todo/0", "done/0")) fails Misfit { problem: :unlisted_value, .. }
+  expect devices.edit_old_as(way, move("todo/0", "done/0")) fails Misfit {
+    problem: :unlisted_value,
+    ..,
+  }
+
   devices.expect_in_step()
   devices.expect_new(board("todo", high), removals: 0)
 
   devices.edit_new(set("todo/0/priority", `"low"`))
-  devices.edit_old(move("todo/0", "done/0"))
+  devices.edit_old_as(way, move("todo/0", "done/0"))
   devices.expect_new(board("done", `,"priority":1`), removals: 0)
 }
 
 test "what a card brings replaces what it once left, unless a new card would get that" {
+  way = each(Way.all)
   var devices = Devices.new([closed_by(), priority()], board("todo", high))
-  devices.edit_old(move("todo/0", "later/0"))
+  devices.edit_old_as(way, move("todo/0", "later/0"))
   devices.expect_new(board("later"), removals: 1)
-  devices.edit_old(move("later/0", "done/0"))
+  devices.edit_old_as(way, move("later/0", "done/0"))
   devices.expect_new(board("done", `,"priority":"normal"`), removals: 1)
 
   is_edited = each(true, false)
   if is_edited { devices.edit_new(set("done/0/priority", `"low"`)) }
-  devices.edit_old(move("done/0", "todo/0"))
+  devices.edit_old_as(way, move("done/0", "todo/0"))
   devices.expect_new(board("todo", if is_edited { low } else { high }), removals: 0)
+}
+
+test "the save that moves a card may change it too" {
+  var devices = Devices.new(
+    [rename("t", "title").inside("done/*"), wrap("owner", blank: :null).inside("todo|done/*")],
+    `{"todo":[{"id":1,"t":"A","owner":["Ann","Bo"]}],"done":[]}`,
+  )
+
+  devices.edit_old(set("", `{"todo":[],"done":[{"id":1,"t":"B","owner":"Cy"}]}`))
+  devices.expect_new(`{"todo":[],"done":[{"id":1,"title":"B","owner":["Cy","Bo"]}]}`, removals: 0)
+}
+
+test "a card is first matched in a list that has all the same steps" {
+  var devices = Devices.new([closed_by(), priority("todo|doing|done")], board("todo", high))
+  devices.edit_old(set("", `{"todo":[],"doing":[{"id":1,"t":"A"}],"done":[{"id":1,"t":"A"}]}`))
+  devices.expect_new(
+    `{"todo":[],"doing":[{"id":1,"t":"A","priority":"high"}],"done":[{"id":1,"t":"A","priority":"normal"}]}`,
+    removals: 0,
+  )
 }

@@ -20,6 +20,8 @@ type Story {
   serial: Int = 1,
   // The note that was last written in each object, by its label.
   notes: Map<Text, Value> = Map(),
+  // Whether an item may move to any list, and not just to one with the same steps.
+  moves_anywhere: Bool = false,
 }
 
 fn Story.next_number(edit self) -> Value {
@@ -131,7 +133,12 @@ fn Story.change_an_item(edit self, edit part: Value) {
     else => {
       apply(edit part, :remove(item))
       fronts = locations(part).map(list => list + [Segment.item(0)])
-      places = fronts.filter(place => pattern_of(place) == pattern_of(item))
+      places = fronts.filter(place => if @moves_anywhere {
+        get(part, place[..place.size - 1]) is :list(_)
+      } else {
+        pattern_of(place) == pattern_of(item)
+      })
+
       apply(edit part, :insert(pick(edit @rng, places), value))
     }
   }
@@ -176,6 +183,33 @@ test "each object keeps its own hidden data through a save and its undo" (seed: 
 
     story.write_notes(edit devices)
     devices.edit_old(:set(location, original))
+    story.expect_own_notes(devices)
+  }
+}
+
+test "it does if the save moves items to other depths, where other steps apply too" (seed: u64) {
+  set_time_limit(120s)
+  var story = Story { rng: random.new(seed), moves_anywhere: true }, author = Author.new(seed)
+  unlabeled = story.object(3)
+  older = story.renewed(unlabeled)
+  var saved = copy older
+  for _ in 0..=story.rng.below(6) { story.rework([], edit saved) }
+
+  // The steps have to fit the document both before and after the save.
+  var reshaping = List<Step>(), upgraded: List<Value> = [older, saved]
+  for step in author.steps(unlabeled, reach: 1 + story.rng.below(20)) {
+    upgraded = upgraded.map(document => Lens.new([step]).upgrade(document)) catch _ { continue }
+    reshaping.push(step)
+  }
+
+  steps = everywhere(add("early"), Value.of_items([older, saved]))
+    + reshaping
+    + everywhere(add("late"), Value.of_items(upgraded))
+
+  var devices = Devices.new(steps, Lens.new(steps).upgrade(older).json())
+  for document in [saved, older] {
+    story.write_notes(edit devices)
+    devices.edit_old(:set([], document))
     story.expect_own_notes(devices)
   }
 }

@@ -6,7 +6,7 @@ import lenses { add, at, convert, hoist, nest, plunge, rename, wrap }
 import random { Rng }
 import ../core/generators { pick }
 import ./boards { cards_in, lists, scattered }
-import ./devices { Devices }
+import ./devices { Devices, Way }
 import ./fates { steps_differ }
 import ./hidden { hidden_data, value_at, with_secrets }
 
@@ -67,7 +67,7 @@ test "a card takes what shared steps hide, and finds the rest when it returns" (
 
     look = value_at(devices.older, origin).json()
     had = secrets_of(devices.lens, devices.newer, origin)
-    devices.edit_old(:move(origin, destination))
+    devices.edit_old_as(pick(edit rng, Way.all), :move(origin, destination))
 
     filled = with_secrets(edit rng, steps, devices.older)
     possible = secrets_of(devices.lens, filled, destination)

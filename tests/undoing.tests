@@ -6,7 +6,7 @@ import lenses {
 import random { Rng }
 import ../core/generators { pick }
 import ./boards { any_uneven_board, cards_in, lists, sideways_move }
-import ./devices { Devices, insert, move, remove, set }
+import ./devices { Devices, Way, insert, move, remove, set }
 import ./fates { steps_differ }
 import ./hidden { value_at, with_secrets }
 import ./keeping { expect_shared_data_kept }
@@ -143,7 +143,7 @@ test "it does for moves and deletions of cards with ids, whichever steps their l
     before = copy devices
     var older = copy devices.older
     undo = apply(edit older, change)
-    _ = devices.edit_old(change) catch Misfit(misfit) {
+    _ = devices.edit_old_as(pick(edit rng, Way.all), change) catch Misfit(misfit) {
       expect is_fair_refusal(devices, change, older, misfit)
       continue
     }
@@ -157,7 +157,7 @@ test "it does for moves and deletions of cards with ids, whichever steps their l
   }
 
   devices.translator = Translator.load(devices.lens, devices.translator.save())
-  for undo in reverse undos { devices.edit_old(undo) }
+  for undo in reverse undos { devices.edit_old_as(pick(edit rng, Way.all), undo) }
   devices.expect_new(start, removals: 0)
 }
 

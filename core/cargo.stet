@@ -53,6 +53,12 @@ pub fn Cargo.pack(passage: Passage, pieces: [Piece]) -> Cargo fails Misfit {
   cargo
 }
 
+pub fn has_shared_site(passage: Passage, pieces: [Piece]) -> Bool {
+  pieces.any(piece => {
+    parcels_in(passage.lens, piece).any(parcel => passage.twin(parcel.site) is not none)
+  })
+}
+
 fn parcels_in(lens: Lens, piece: Piece) -> List<Parcel> {
   step = lens.steps[piece.step]
   if piece.location.get(step.scope.size) is :field(name) {

@@ -1,10 +1,12 @@
 // Works out which steps apply to the same part of a value in the place that it leaves and the one
 // that it lands in. A part is known by where it came from, whatever the steps have called it since.
 
-import ./diffs { Placed }
+import ./diffs { Placed, diff_moved }
 import ./edits { Location, Segment, is_within }
+import ./matching { Ids, match_items }
 import ./rules { Rule }
 import ./steps { Lens }
+import ./values { Value }
 
 // One object that a step applies to. It has the same location on both sides of that step.
 pub data Site { step: Size, object: Location }
@@ -69,12 +71,14 @@ fn Part.trail(take self, lens: Lens) -> List<Part> {
 
 fn Part.old_location(self, lens: Lens) -> Location { @trail(lens)[@shape].location }
 
-// The old object that a wrap's later items belong to. It holds both the step's object and its
-// field.
-fn Site.holder(self, lens: Lens) -> Location {
-  field = @part(lens).old_location(lens)
+// The old value that a site's hidden data belongs to. For a wrap's later items, that's the object
+// which has both the step's object and its field.
+fn Site.owner(self, lens: Lens) -> Location {
+  part = @part(lens).old_location(lens)
+  if @rule(lens) is not :wrap(_, _) { return part }
+
   var object = @whole().old_location(lens)
-  while not object.is_empty() and not is_within(field, object) { _ = object.pop() }
+  while not object.is_empty() and not is_within(part, object) { _ = object.pop() }
   object
 }
 
@@ -125,19 +129,60 @@ fn Site.repeats(self, lens: Lens, earlier: Site) -> Bool {
 }
 
 // A value on its way from one place in the old document to another.
-pub data Passage { lens: read Lens, before: Placed, after: Placed }
+pub type Passage {
+  pub readonly lens: read Lens,
+  origin: Location,
+  destination: Location,
+  // A save may change the value too. These are the lists and objects that it deletes or replaces,
+  // and the items that it gives another index, by where they were.
+  deleted: Set<Location> = Set(),
+  indexes: Map<Location, Size> = Map(),
+}
+
+pub fn Passage.new(lens: Lens, before: Placed, after: Placed, ids: Ids) -> Passage {
+  from lens
+
+  var passage = Passage { lens, origin: before.location, destination: after.location }
+  if before.value != after.value {
+    passage.deleted.extend(diff_moved(before, after, ids).departures.map(gone => gone.location))
+    passage.note_indexes(before.location, before.value, after.value, ids)
+  }
+
+  passage
+}
+
+fn Passage.note_indexes(edit self, location: Location, before: Value, after: Value, ids: Ids) {
+  if before == after { return }
+
+  match (before, after) {
+    (:object(was), :object(now)) => for name, child in was {
+      if now.get(name) is some(later) {
+        @note_indexes(location + [Segment.field(name)], child, later, ids)
+      }
+    }
+    (:list(was), :list(now)) => for index, source in match_items(was.value, now.value, ids) {
+      was_at = source else continue
+      item = location + [Segment.item(was_at)]
+      if was_at != index { @indexes[item] = index }
+      @note_indexes(item, was[was_at], now[index], ids)
+    }
+    else => {}
+  }
+}
 
 // Returns the site that's shared with one in the value, where that lands.
 pub fn Passage.twin(self, site: Site) -> Site? {
   rule = site.rule(@lens)
   twin = try @twin_among(site, other => other == rule)
-  if rule is :wrap(_, _) and @follow(site.holder(@lens)) != twin.holder(@lens) { return none }
+  if rule is :wrap(_, _) and @follow(site.owner(@lens)) != twin.owner(@lens) { return none }
   twin
 }
 
 // If one part has several such steps, each is its own twin if it can be. The rest pair off in
 // order.
 fn Passage.twin_among(self, site: Site, is_alike: fn(Rule) -> Bool) -> Site? {
+  if not @keeps(site.owner(@lens)) { return none }
+
   is_field = site.rule(@lens) is :wrap(_, _) | :convert(_, _)
   source = site.part(@lens).source(@lens)
 
@@ -166,10 +211,24 @@ fn Passage.landing_of(self, source: Part) -> Part? {
   Part { shape: twin.step + 1, location: twin.object + source.location[maker.object.size..] }
 }
 
-// Where an old location in the value ends up.
-fn Passage.follow(self, location: Location) -> Location? {
-  if not is_within(location, @before.location) { return none }
-  @after.location + location[@before.location.size..]
+// Where an old location in the value ends up, whether or not it keeps what's there.
+pub fn Passage.follow(self, location: [Segment]) -> Location? {
+  if not is_within(location, @origin) { return none }
+
+  var landing = copy @destination
+  for depth in @origin.size..location.size {
+    landing.push(
+      if @indexes.get(location[..=depth]) is some(index) { :item(index) } else { location[depth] }
+    )
+  }
+
+  landing
+}
+
+// Whether what's at an old location is part of the value, and still is when that lands.
+pub fn Passage.keeps(self, location: [Segment]) -> Bool {
+  is_within(location, @origin)
+    and every depth in @origin.size..location.size { not @deleted.has(location[..=depth]) }
 }
 
 // Whether a field reaches two steps that convert it with the same value.

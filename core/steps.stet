@@ -18,6 +18,11 @@ fn Selector.matches(self, segment: Segment) -> Bool {
   }
 }
 
+fn Selector.overlaps(self, other: Selector) -> Bool {
+  (:fields(ours), :fields(theirs)) = (self, other) else return true
+  ours.any(name => theirs.has(name))
+}
+
 // The rule applies to every object that the scope leads to. Anything else there is left alone.
 pub data Step { rule: Rule, scope: List<Selector> = [] }
 
@@ -273,6 +278,18 @@ internal fn Lens.reach_of_item(self, take location: Location) -> Reach {
   }
 
   reach
+}
+
+// Whether one rule applies to two old items, or to a part that has the same location in both.
+internal fn Lens.have_a_common_step(self, first: Location, second: Location) -> Bool {
+  others = @reach_of_item(second)
+  @reach_of_item(first).any(one => others.any(other => {
+    ours = @steps[one.step].scope[one.depth..]
+    theirs = @steps[other.step].scope[other.depth..]
+    @steps[one.step].rule == @steps[other.step].rule
+      and ours.size == theirs.size
+      and every index, selector in ours { selector.overlaps(theirs[index]) }
+  }))
 }
 
 // Each step that could hide something in an old value, with the part's location after that step.

@@ -3,8 +3,10 @@
 import ./chain { Chain }
 import ./diffs { Difference, Placed, diff, diff_moved }
 import ./edits { Edit, Location, children_of, get, parent_of }
+import ./handovers { Handover, Traffic, innermost, shares_a_step }
 import ./matching { Ids, id_of }
-import ./steps { Lens, Reach }
+import ./sharing { Passage }
+import ./steps { Lens, Misfit, Reach }
 import ./values { Value }
 
 pub data Transfer {
@@ -13,25 +15,48 @@ pub data Transfer {
   // Where it is after the edit.
   destination: Location,
   // What else the edit does to it, to be applied at its destination.
-  changes: List<Edit>,
+  inner: Difference,
 }
 
-// Returns each transfer ahead of those that start or end inside its item. The chain is only used to
-// try edits, and is left as it was. `tries_lifting` leaves out the items that can't be lifted.
-pub fn find_transfers(
+pub data Moves {
+  // Between lists with all the same steps. Each is ahead of those that start or end inside its
+  // item.
+  transfers: List<Transfer> = [],
+  // Between lists that only share some.
+  handovers: List<Handover> = [],
+}
+
+pub fn Moves.is_empty(self) -> Bool { @transfers.is_empty() and @handovers.is_empty() }
+
+// `difference` is the edit's, none of which has been made yet.
+pub fn Moves.traffic(self, chain: Chain, difference: Difference, ids: Ids) -> Traffic fails Misfit {
+  moved = @transfers.map(transfer => transfer.origin.value)
+    + @handovers.map(handover => handover.before.value)
+  Traffic.new(
+    chain,
+    ids,
+    moved,
+    @handovers,
+    @transfers.map(transfer => transfer.inner) + [difference],
+  )
+}
+
+// The chain is only used to try edits, and is left as it was. `tries_lifting` leaves out the
+// transfers whose items can't be lifted.
+pub fn find_moves(
   edit chain: Chain,
   difference: Difference,
   ids: Ids,
   tries_lifting: Bool = false,
-) -> List<Transfer> {
+) -> Moves {
   claim chain.history == old chain.history and identical(chain.lens, old chain.lens)
 
-  if difference.departures.is_empty() or difference.arrivals.is_empty() { return [] }
+  if difference.departures.is_empty() or difference.arrivals.is_empty() { return Moves {} }
 
   var search = Search { deepest: chain.lens.deepest_reach() }, transfers = List<Transfer>()
   search.add(chain.lens, difference)
   while search.take_outermost() is some(groups) {
-    for _, group in groups {
+    for id, group in groups {
       if group.departures is [before]
           and group.arrivals is [after]
           and search.is_told_apart(chain, before)
@@ -39,32 +64,113 @@ pub fn find_transfers(
           and (not tries_lifting or can_be_lifted(edit chain, before)) {
         inner = diff_moved(before, after, ids)
         search.add(chain.lens, inner)
-        transfers.push(Transfer {
-          origin: before,
-          destination: after.location,
-          changes: inner.changes,
-        })
+        transfers.push(Transfer { origin: before, destination: after.location, inner })
       } else {
-        // These are deleted or created, but the items inside them may have moved.
-        search.add_insides(chain.lens, group)
+        search.leave_over(chain.lens, id, group)
       }
     }
   }
 
-  transfers
+  var handovers = List<Handover>()
+  for _, groups in replace(edit search.leftovers, Map()) {
+    handovers.append(search.pair_off(chain, groups))
+  }
+
+  choose_moves(chain, transfers, handovers, ids)
+}
+
+// Matches the leftover items that have one id, where each could only be the other.
+fn Search.pair_off(edit self, chain: Chain, groups: [Group]) -> List<Handover> {
+  departures = links_in(chain, groups)
+  var claims = Map<Size, Int>(), handovers = List<Handover>()
+  for departure in departures {
+    for target in departure.targets { claims.increment(target) }
+  }
+
+  for Link { item, group, targets } in departures {
+    // If it's in its own group, some exception has already ruled the pair out.
+    if targets is [target]
+        and target != group
+        and claims[target] == 1
+        and groups[target].arrivals is [after]
+        and @is_told_apart(chain, item) {
+      handovers.push(Handover { before: item, after })
+    }
+  }
+
+  handovers
+}
+
+// An item that departs, the index of its group, and those of the groups that it may have arrived
+// in.
+type Link { item: Placed, group: Size, targets: List<Size> }
+
+fn links_in(chain: Chain, groups: [Group]) -> List<Link> {
+  var links = List<Link>()
+  for group, own in groups {
+    for item in own.departures {
+      var targets = List<Size>()
+      for index, other in groups {
+        if other.arrivals.first() is some(arrival)
+            and shares_a_step(chain, item, arrival.location) {
+          targets.push(index)
+        }
+      }
+
+      links.push(Link { item, group, targets })
+    }
+  }
+
+  links
+}
+
+// Leaves out the handovers that aren't allowed. If an item is still in its own list, inside one
+// that's handed over, it goes along with that.
+fn choose_moves(
+  chain: Chain,
+  take transfers: List<Transfer>,
+  take handovers: List<Handover>,
+  ids: Ids,
+) -> Moves {
+  if handovers.is_empty() { return Moves { transfers } }
+
+  var passages = Map<Location, Passage>(), chosen = List<Handover>()
+  handovers.sort_by_int(handover => handover.before.location.size)
+  for handover in take handovers {
+    if not goes_along(chain, passages, handover.before) and handover.is_allowed(chain, ids) {
+      passages[handover.before.location] = handover.passage(chain.lens, ids)
+      chosen.push(handover)
+    }
+  }
+
+  transfers.retain(transfer => not goes_along(chain, passages, transfer.origin))
+  Moves { transfers, handovers: chosen }
+}
+
+fn goes_along(chain: Chain, passages: Map<Location, Passage>, item: Placed) -> Bool {
+  passage = passages[innermost(passages, item.location) else return false]
+  passage.keeps(item.location)
+    and passage.follow(item.location) is some(landing)
+    and shares_a_step(chain, item, landing)
 }
 
 // Returns the edit's `Ids.strangers`.
-pub fn find_strangers(lens: Lens, difference: Difference) -> Set<Text> {
-  var search = Search { deepest: lens.deepest_reach() }, strangers = Set<Text>()
-  search.add(lens, difference)
+pub fn find_strangers(chain: Chain, difference: Difference) -> Set<Text> {
+  var search = Search { deepest: chain.lens.deepest_reach() }, strangers = Set<Text>()
+  search.add(chain.lens, difference)
   while search.take_outermost() is some(groups) {
-    for _, group in groups {
-      if group.departures.is_empty() or group.arrivals.is_empty() {
-        for item in group.departures + group.arrivals { strangers.add(item.value.json()) }
-      }
+    for id, group in groups { search.leave_over(chain.lens, id, group) }
+  }
 
-      search.add_insides(lens, group)
+  for _, groups in search.leftovers {
+    links = links_in(chain, groups)
+    for link in links {
+      if link.targets.is_empty() { strangers.add(link.item.value.json()) }
+    }
+
+    for index, group in groups {
+      if links.any(link => link.targets.has(index)) { continue }
+      for item in group.arrivals { strangers.add(item.value.json()) }
     }
   }
 
@@ -91,6 +197,7 @@ type Group { departures: List<Placed> = [], arrivals: List<Placed> = [] }
 type Search {
   deepest: Int,
   waiting: Map<Reach, Map<Text, Group>> = Map(),
+  leftovers: Map<Text, List<Group>> = Map(),
   // How often each id occurs, in the lists that have been asked about.
   id_counts: Map<Location, Map<Text, Int>> = Map(),
 }
@@ -100,7 +207,9 @@ fn Search.add(edit self, lens: Lens, difference: Difference) {
   for placed in difference.arrivals { @add_value(lens, :arrival, placed) }
 }
 
-fn Search.add_insides(edit self, lens: Lens, group: Group) {
+// These items aren't matched with each other, but those inside them may be.
+fn Search.leave_over(edit self, lens: Lens, id: Text, group: Group) {
+  @leftovers.get_or_insert(id, []).push(group)
   for item in group.departures { @add_children(lens, :departure, item) }
   for item in group.arrivals { @add_children(lens, :arrival, item) }
 }

@@ -7,14 +7,14 @@ import ./diffs { Difference, Placed, narrow, shorten }
 import ./edits {
   BadLocation, Edit, Location, Segment, apply, before_removal, container_of, get, parent_of,
 }
-import ./matching { has_draft, id_of }
+import ./handovers { Handover, Traffic }
+import ./matching { Ids, has_draft, id_of }
 import ./memory { Memory, Removal }
 import ./recovery { Exchange }
 import ./saving { Saved, StrayRemoval, check_removals }
-import ./sharing { Passage }
 import ./specs/contents { Data, data_of }
 import ./steps { Lens, Misfit }
-import ./transfers { Transfer, find_strangers, find_transfers }
+import ./transfers { Moves, find_moves, find_strangers }
 import ./values { Value }
 
 // It has to be given every edit that either side makes, in the order that both apply them.
@@ -112,15 +112,15 @@ pub fn Translator.forward(edit self, change: Edit) -> List<Edit> fails BadLocati
   ids.strangers = @strangers_in(change, difference)
   if not ids.strangers.is_empty() { difference = narrow(@chain.oldest(), change, ids, :forward) }
 
-  transfers = find_transfers(edit @chain, difference, ids)
-  translated = if transfers.is_empty() {
+  moves = find_moves(edit @chain, difference, ids)
+  translated = if moves.is_empty() {
     @forward_parts(change, difference.changes)
   } else {
-    @forward_with_transfers(difference.changes, transfers) catch Misfit(_) {
+    @forward_with_moves(difference, moves, ids) catch Misfit(_) {
       // An item that can't be lifted is too rare to look for the first time. Any other misfit
       // happens again, and refuses the edit.
-      liftable = find_transfers(edit @chain, difference, ids, tries_lifting: true)
-      @forward_with_transfers(difference.changes, liftable)
+      liftable = find_moves(edit @chain, difference, ids, tries_lifting: true)
+      @forward_with_moves(difference, liftable, ids)
     }
   }
 
@@ -134,18 +134,22 @@ fn Translator.strangers_in(self, change: Edit, difference: Difference) -> Set<Te
   before = get(@chain.oldest(), location) else return Set()
   id_field = @chain.lens.id_field
   if not (has_draft(before, id_field) or has_draft(after, id_field)) { return Set() }
-  find_strangers(@chain.lens, difference)
+  find_strangers(@chain, difference)
 }
 
 // If it fails, nothing has changed.
-fn Translator.forward_with_transfers(edit self, parts: [Edit], transfers: [Transfer]) -> List<Edit>
-    fails BadLocation | Misfit {
+fn Translator.forward_with_moves(
+  edit self,
+  difference: Difference,
+  moves: Moves,
+  ids: Ids,
+) -> List<Edit> fails BadLocation | Misfit {
   claim if succeeds { (old self).newer().after_all(result) == @newer() }
 
   before = @new_document()
   mark = @chain.mark()
   backup = copy @memory
-  translated = @carry_out(parts, transfers) catch e {
+  translated = @carry_out(difference, moves, ids) catch e {
     @chain.roll_back_to(mark)
     @memory = backup
     fail e
@@ -154,14 +158,20 @@ fn Translator.forward_with_transfers(edit self, parts: [Edit], transfers: [Trans
   shorten(translated, before, @chain.newest(), @chain.lens.ids())
 }
 
-// Lifts the hidden data out of each item that changes lists, so that the parts can delete the item
+// Lifts the hidden data out of each item that's transferred, so that the parts can delete the item
 // and create it again, with whatever holds it. Then it puts that data in the one that was created.
-fn Translator.carry_out(edit self, parts: [Edit], transfers: [Transfer]) -> List<Edit>
+fn Translator.carry_out(edit self, difference: Difference, moves: Moves, ids: Ids) -> List<Edit>
     fails BadLocation | Misfit {
   claim if succeeds { (old self).newer().after_all(result) == @newer() }
 
+  traffic = some(moves.traffic(@chain, difference, ids))
+  var following = List<Removal>()
+  for handover in moves.handovers {
+    following.append(handover.take_removals(edit @memory, @chain.lens, ids))
+  }
+
   var translated = List<Edit>(), lifted = List<Removal>()
-  for transfer in reverse transfers {
+  for transfer in reverse moves.transfers {
     // A value that's set without being narrowed replaces the one that's there, even an equal one.
     Placed { location, value } = transfer.origin
     trip = @chain.send(:forward, :set(location, value))
@@ -171,17 +181,17 @@ fn Translator.carry_out(edit self, parts: [Edit], transfers: [Transfer]) -> List
     append(edit translated, trip.arrived)
   }
 
-  moving = Set.of(transfers.map(transfer => transfer.origin.value.json()))
-  for part in parts { append(edit translated, @forward_part(part, moving)) }
+  for part in difference.changes { append(edit translated, @forward_part(part, traffic)) }
 
-  for transfer in transfers {
+  for transfer in moves.transfers {
     invariant (old self).newer().after_all(translated) == @newer()
 
     item = lifted.pop() else panic("each transfer's item was lifted")
     append(edit translated, @forward_restoring(:set(transfer.destination, item.value), item))
-    for part in transfer.changes { append(edit translated, @forward_part(part, moving)) }
+    for part in transfer.inner.changes { append(edit translated, @forward_part(part, traffic)) }
   }
 
+  for removal in take following { @memory.keep(removal) }
   translated
 }
 
@@ -226,15 +236,16 @@ fn Translator.forward_parts(edit self, change: Edit, parts: [Edit]) -> List<Edit
 }
 
 // Translates a narrowed edit. If it fails, nothing has changed.
-fn Translator.forward_part(edit self, change: Edit, moving: Set<Text> = Set()) -> List<Edit>
+fn Translator.forward_part(edit self, change: Edit, traffic: Traffic? = none) -> List<Edit>
     fails BadLocation | Misfit {
   claim if succeeds { (old self).newer().after_all(result) == @newer() }
   claim if succeeds { (old self).older().after(change) == @older() }
 
   if change is :move(origin, destination) { return @forward_move(origin, destination) }
 
+  cargo = if traffic is some(known) { some(known.cargo_of(@chain, change)) } else { none }
   recalled = @recall(change)
-  @forward_restoring(change, recalled, moving) catch e {
+  @forward_restoring(change, recalled, traffic, cargo) catch e {
     if recalled is some(removal) { @memory.keep(removal) }
     fail e
   }
@@ -257,7 +268,8 @@ fn Translator.forward_move(edit self, origin: Location, destination: Location) -
   }
 
   value = copy get(@chain.oldest(), origin) else fail BadLocation { location: origin }
-  cargo = @pack(Placed { location: origin, value }, Placed { location: destination, value })
+  (before, after) = (Placed { location: origin, value }, Placed { location: destination, value })
+  cargo = Handover { before, after }.pack(@chain, @chain.lens.ids())
   recalled = @recall(change)
   var offered = copy recalled, spared: Removal? = none
 
@@ -284,18 +296,13 @@ fn Translator.forward_move(edit self, origin: Location, destination: Location) -
   translated
 }
 
-fn Translator.pack(self, before: Placed, after: Placed) -> Cargo fails Misfit {
-  Cargo.pack(Passage { lens: @chain.lens, before, after }, @chain.pieces_at(before.location))
-}
-
 // Like any edit, this one may take one value out of the old document, and it may put one in. That
-// one gets the hidden data of `recalled` and `cargo`. `moving` has the JSON of items that are only
-// taken out to go in another list.
+// one gets the hidden data of `recalled` and `cargo`.
 fn Translator.forward_restoring(
   edit self,
   change: Edit,
   recalled: Removal?,
-  moving: Set<Text> = Set(),
+  traffic: Traffic? = none,
   take cargo: Cargo? = none,
 ) -> List<Edit> fails BadLocation | Misfit {
   claim if succeeds { (old self).newer().after_all(result) == @newer() }
@@ -316,7 +323,7 @@ fn Translator.forward_restoring(
     if change is :move(_, _) { carried.append(replace(edit inside, [])) }
     var hidden = copy trip.exchange.displaced
     if trip.exchange.cargo is some(taken) { hidden = taken.left_behind(@chain.lens, hidden) }
-    was_moved = change is :move(_, _) or (not moving.is_empty() and moving.has(value.json()))
+    was_moved = change is :move(_, _) or (traffic is some(known) and known.moves(value))
     removal = Removal { location, value, hidden, inside, was_moved }
     if not (was_moved and removal.hid_nothing()) { @memory.keep(removal) }
   }

@@ -112,3 +112,71 @@ test "a card is first matched in a list that has all the same steps" {
     removals: 0,
   )
 }
+
+test "a card may only fit its new list once the save has changed it" {
+  var devices = Devices.new(
+    [
+      priority(),
+      convert("t", [(:text("A"), :text("a"))]).inside("todo/*"),
+      convert("t", [(:text("B"), :text("b"))]).inside("done/*"),
+    ],
+    `{"todo":[{"id":1,"t":"a","priority":"high"}]}`,
+  )
+
+  devices.edit_old(set("", `{"done":[{"id":1,"t":"B"}]}`))
+  devices.expect_new(`{"done":[{"id":1,"t":"b","priority":"high"}]}`, removals: 0)
+}
+
+test "what a card left comes back if it looks the same after the save that returns it" {
+  start = board("done", `,"priority":"high","closedBy":"Ann"`)
+  var devices = Devices.new([priority(), closed_by()], start)
+  devices.edit_old(set("", board("todo", `,"reopened":true`)))
+  devices.edit_old(set("", board("done")))
+  devices.expect_new(start, removals: 0)
+}
+
+test "ticking a card as it's moved doesn't remember which new value it had" {
+  states =
+    convert("on", [(:null, :text("open")), (:null, :text("blocked")), (:bool(true), :text("shut"))])
+  var devices = Devices.new([closed_by(), states.inside("*/*")], board("todo", `,"on":"blocked"`))
+  devices.edit_old(set("", board("done", `,"on":true`)))
+  devices.expect_new(board("done", `,"on":"shut"`), removals: 0)
+}
+
+test "a list shares a step only if that applies to the same part, whatever it's called there" {
+  var devices = Devices.new(
+    [
+      rename("boss", "lead").inside("done/*"),
+      add("n").inside("todo/*/boss"),
+      add("n").inside("done|notes/*/lead"),
+    ],
+    `{"todo":[{"id":1,"boss":{"n":1}}]}`,
+  )
+
+  devices.edit_old(set("", `{"done":[{"id":1,"boss":{}}],"notes":[{"id":1,"boss":{}}]}`))
+  devices.expect_new(`{"done":[{"id":1,"lead":{"n":1}}],"notes":[{"id":1,"boss":{}}]}`, removals: 0)
+}
+
+test "cards that change places take their own subtasks, though those share an id" {
+  var devices = Devices.new(
+    [add("n").inside("todo/*/subs/*"), add("n").inside("done/*/subs/*")],
+    `{"todo":[{"id":1,"subs":[{"id":1,"n":1}]}],"done":[{"id":2,"subs":[{"id":1,"n":2}]}]}`,
+  )
+
+  devices.edit_old(
+    set("", `{"todo":[{"id":2,"subs":[{"id":1}]}],"done":[{"id":1,"subs":[{"id":1}]}]}`)
+  )
+  devices.expect_new(
+    `{"todo":[{"id":2,"subs":[{"id":1,"n":2}]}],"done":[{"id":1,"subs":[{"id":1,"n":1}]}]}`,
+    removals: 0,
+  )
+}
+
+test "a draft that looks like a moved card doesn't take its hidden data" {
+  var devices = Devices.new([closed_by(), priority()], board("todo", high))
+  devices.edit_old(set("", `{"todo":[{"t":"A"}],"done":[{"id":1,"t":"A"}]}`))
+  devices.expect_new(
+    `{"todo":[{"t":"A","priority":"normal"}],"done":[{"id":1,"t":"A","priority":"high"}]}`,
+    removals: 0,
+  )
+}

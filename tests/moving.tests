@@ -1,11 +1,17 @@
 // One edit from the old side takes an item out of one list, and puts it in another.
 
-import lenses { Misfit, add, hoist, plunge, rename, wrap }
+import lenses { Misfit, Step, add, convert, hoist, plunge, rename, wrap }
 import ./devices { Devices, insert, move, remembered, remove, set }
 
-fn board(document: Str) -> Devices {
-  Devices.new([add("priority", :text("normal")).inside("todo|doing|done/*")], document)
+// The test is run with just these steps, and again with one more for each list.
+fn even_or_not(steps: List<Step>) -> List<Step> {
+  own: List<Step> = ["todo", "doing", "done"].map(list => add("{list} only").inside("{list}/*"))
+  if each(true, false) { steps } else { own + steps }
 }
+
+fn priority() -> Step { add("priority", :text("normal")).inside("todo|doing|done/*") }
+
+fn board(document: Str) -> Devices { Devices.new(even_or_not([priority()]), document) }
 
 test "a card that a save moves keeps its hidden data, there and back" {
   var devices = board(
@@ -117,7 +123,7 @@ test "lists have the same steps if an earlier step brings them together" {
 
 test "cards that move take their own subtasks, though those share an id" {
   var devices = Devices.new(
-    [add("p").inside("*/*/subs/*")],
+    even_or_not([add("p").inside("*/*/subs/*")]),
     `{"todo":[{"id":1,"subs":[{"id":1,"p":"a"}]},{"id":2,"subs":[{"id":1,"p":"b"}]}]}`,
   )
 
@@ -129,7 +135,7 @@ test "cards that move take their own subtasks, though those share an id" {
 }
 
 test "a card that moves doesn't take what an earlier one left, which is still remembered" {
-  var devices = board(one_card)
+  var devices = Devices.new([priority()], one_card)
   devices.edit_old(remove("todo/0"))
   devices.edit_old(insert("done/0", `{"id":1}`))
   devices.edit_old(set("", `{"todo":[{"id":1}],"done":[]}`))
@@ -140,7 +146,7 @@ test "a card that moves doesn't take what an earlier one left, which is still re
 
 test "what was deleted from a card can be put back after it has moved" {
   var devices = Devices.new(
-    [add("email").inside("*/*/boss")],
+    even_or_not([add("email").inside("*/*/boss")]),
     `{"todo":[{"id":1,"boss":{"email":"ann@example.com"}}]}`,
   )
 
@@ -152,7 +158,7 @@ test "what was deleted from a card can be put back after it has moved" {
 
 test "a moved card whose change would erase hidden data is deleted and created, but no other is" {
   var devices = Devices.new(
-    [wrap("owner", blank: :null).inside("*/*")],
+    even_or_not([wrap("owner", blank: :null).inside("*/*")]),
     `{"todo":[{"id":1,"owner":["Ann","Bo"]},{"id":2,"owner":["Cy","Di"]}],"done":[]}`,
   )
 
@@ -164,12 +170,12 @@ test "a moved card whose change would erase hidden data is deleted and created, 
 // No boss can be created, since there would be nothing to plunge a name into.
 fn with_bosses() -> Devices {
   Devices.new(
-    [
+    even_or_not([
       add("p").inside("*/*"),
       add("p").inside("*/*/subs/*"),
       add("card").inside("*/*/boss"),
       plunge("name", "card").inside("*/*/boss"),
-    ],
+    ]),
     `{"todo":[{"id":1,"p":1,"boss":{"card":{}},"subs":[{"id":3,"p":3}]},{"id":2,"p":2}]}`,
   )
 }

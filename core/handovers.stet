@@ -1,0 +1,168 @@
+// Follows the items that one edit moves between lists which have only some of the same steps. Each
+// is deleted and created by the edit's own parts, and these hand its cargo over.
+
+import ./cargo { Cargo, has_shared_site }
+import ./chain { Chain }
+import ./diffs { Difference, Placed }
+import ./edits { Edit, Location, get, parent_of }
+import ./matching { Ids }
+import ./memory { Memory, Removal }
+import ./rules { Problem }
+import ./sharing { Passage }
+import ./steps { Lens, Misfit }
+import ./values { Value }
+
+// The item as it is before the edit, and after it.
+pub data Handover { before: Placed, after: Placed }
+
+pub fn Handover.passage(self, lens: Lens, ids: Ids) -> Passage {
+  from lens
+
+  Passage.new(lens, @before, @after, ids)
+}
+
+pub fn Handover.pack(self, chain: Chain, ids: Ids) -> Cargo fails Misfit {
+  Cargo.pack(@passage(chain.lens, ids), chain.pieces_at(@before.location))
+}
+
+// Takes out the earlier removals from inside the item, and returns them as they'll be placed after
+// the edit. Those from a part that the edit deletes are left with that part.
+pub fn Handover.take_removals(self, edit memory: Memory, lens: Lens, ids: Ids) -> List<Removal> {
+  passage = @passage(lens, ids)
+  var following = List<Removal>(), staying = List<Removal>()
+  for removal in memory.copy_inside(@before.location) {
+    parent = @before.location + parent_of(removal.location)
+    if passage.keeps(parent) and passage.follow(parent) is some(landing) {
+      following.push(Removal { ..removal, location: landing + removal.location.last_items(1) })
+    } else {
+      staying.push(removal)
+    }
+  }
+
+  if not following.is_empty() { memory.reset_inside(@before.location, staying) }
+  following
+}
+
+// Whether an item's list shares a step with another. Their patterns usually show it, but not if a
+// step has renamed or moved the part that they lead to.
+pub fn shares_a_step(chain: Chain, item: Placed, destination: Location) -> Bool {
+  lens = chain.lens
+  if lens.have_a_common_step(item.location, destination) { return true }
+
+  passage = Passage.new(lens, item, Placed { ..item, location: destination }, lens.ids())
+  has_shared_site(passage, chain.pieces_at(item.location))
+}
+
+// As between lists with the same steps, an item isn't followed if neither list allows it to be
+// created, or if the edit clears a wrapped field in the way that would erase its later items.
+pub fn Handover.is_allowed(self, chain: Chain, ids: Ids) -> Bool {
+  lens = chain.lens
+  if not @can_create(lens, @after.value) { return false }
+  if @before.value == @after.value { return true }
+
+  cargo = @pack(chain, ids) catch _ { return false }
+  @can_create(lens, @before.value) and problem_creating(lens, @after, cargo) is not :would_erase
+}
+
+fn Handover.can_create(self, lens: Lens, value: Value) -> Bool {
+  [@after.location, @before.location].any(location => {
+    problem_creating(lens, Placed { location, value }, Cargo {}) is none
+  })
+}
+
+fn problem_creating(lens: Lens, take item: Placed, cargo: Cargo) -> Problem? {
+  for (step, location) in lens.hiding_places(item.location) {
+    {
+      item.value = lens.cross(step, :forward, location, item.value)
+      cargo.unpack(lens, step, location, edit item.value)
+    } catch misfit {
+      return misfit.problem
+    }
+  }
+
+  none
+}
+
+// What the parts of one edit have to know about the items that it moves.
+pub type Traffic {
+  ids: Ids,
+  // The items that are only taken out to go in another list, as JSON.
+  moving: Set<Text> = Set(),
+  // These are listed by the JSON of the value that a part takes out, and their origins start at it.
+  leaving: Map<Text, List<Handover>> = Map(),
+  // These are listed by where a part puts a value in.
+  arriving: Map<Location, Cargo> = Map(),
+}
+
+// `differences` has all of the edit's parts, none of which has been made yet.
+pub fn Traffic.new(
+  chain: Chain,
+  take ids: Ids,
+  moved: [Value],
+  handovers: [Handover],
+  differences: [Difference],
+) -> Traffic fails Misfit {
+  var traffic = Traffic { ids, moving: Set.of(moved.map(item => item.json())) }
+  if handovers.is_empty() { return traffic }
+
+  var departures = Map<Location, List<Handover>>()
+  for difference in differences {
+    for placed in difference.departures { departures[placed.location] = [] }
+    for placed in difference.arrivals { traffic.arriving[placed.location] = Cargo {} }
+  }
+
+  for handover in handovers {
+    Handover { before, after } = handover
+    origin = innermost(departures, before.location) else panic("some part takes the item out")
+    destination = innermost(traffic.arriving, after.location) else panic("some part puts it in")
+    inner = Placed { ..before, location: before.location[origin.size..] }
+    departures[origin].push(Handover { before: inner, after })
+
+    cargo = handover.pack(chain, traffic.ids)
+    edit arriving = traffic.arriving[destination]
+    arriving.parcels.append(cargo.parcels)
+    arriving.hosts.append(cargo.hosts)
+  }
+
+  for location, inside in departures {
+    if inside.is_empty() { continue }
+    value = get(chain.oldest(), location) else panic("it hasn't been taken out yet")
+    traffic.leaving.get_or_insert(value.json(), []).extend(inside)
+  }
+
+  traffic
+}
+
+// The longest key that's this location, or leads to it.
+pub fn innermost<T>(places: Map<Location, T>, take location: Location) -> Location? {
+  while not places.has(location) { _ = try location.pop() }
+  location
+}
+
+pub fn Traffic.moves(self, value: Value) -> Bool { @moving.has(value.json()) }
+
+// What a part puts in the value that it creates, and takes from the one that it deletes.
+pub fn Traffic.cargo_of(self, chain: Chain, part: Edit) -> Cargo fails Misfit {
+  var cargo = Cargo {}
+  if @leaving.is_empty() { return cargo }
+
+  if part is :set(location, _) | :insert(location, _) and @arriving.get(location) is some(brought) {
+    cargo = brought
+  }
+
+  // Earlier parts may have shifted the items, so their sites are found again.
+  if part is :set(location, _) | :remove(location)
+      and get(chain.oldest(), location) is some(value)
+      and @leaving.get(value.json()) is some(handovers) {
+    for Handover { before, after } in handovers {
+      shifted = Handover {
+        before: Placed { ..before, location: location + before.location },
+        after,
+      }
+
+      cargo.emptied.append(shifted.pack(chain, @ids).emptied)
+    }
+  }
+
+  cargo
+}

@@ -53,10 +53,8 @@ pub fn Cargo.pack(passage: Passage, pieces: [Piece]) -> Cargo fails Misfit {
   cargo
 }
 
-pub fn has_shared_site(passage: Passage, pieces: [Piece]) -> Bool {
-  pieces.any(piece => {
-    parcels_in(passage.lens, piece).any(parcel => passage.twin(parcel.site) is not none)
-  })
+pub fn sites_in(lens: Lens, pieces: [Piece]) -> List<Site> {
+  pieces.flat_map(piece => parcels_in(lens, piece)).map(parcel => parcel.site)
 }
 
 fn parcels_in(lens: Lens, piece: Piece) -> List<Parcel> {

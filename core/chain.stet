@@ -6,7 +6,7 @@ import ./cargo { Parcel }
 import ./crossing { Crossing }
 import ./diffs { narrow }
 import ./edits { BadLocation, Edit, Location, Segment, apply, get, parent_of }
-import ./recovery { Exchange, Piece, looks_the_same }
+import ./recovery { Exchange, Piece, hides_anything, looks_the_same }
 import ./rules { Direction }
 import ./specs/contents { Data, data_of }
 import ./specs/views { agree_across, are_in_step }
@@ -173,6 +173,12 @@ pub fn Chain.pieces_at(self, location: Location) -> List<Piece> {
   @lens.hiding_places(location).filter_map(((step, place)) => {
     Piece { step, location: place, value: try get(@shapes[step + 1], place) }
   })
+}
+
+// Just those that do hide something.
+pub fn Chain.hidden_at(self, location: Location) -> List<Piece> fails Misfit {
+  @pieces_at(location)
+    .filter(piece => hides_anything(@lens, piece.step, piece.location, piece.value))
 }
 
 // Applies an edit to one shape, and passes on what it becomes in the next.

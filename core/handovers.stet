@@ -1,7 +1,7 @@
 // Follows the items that one edit moves between lists which have only some of the same steps. Each
 // is deleted and created by the edit's own parts, and these hand its cargo over.
 
-import ./cargo { Cargo, has_shared_site }
+import ./cargo { Cargo, sites_in }
 import ./chain { Chain }
 import ./diffs { Difference, Placed }
 import ./edits { Edit, Location, get, parent_of }
@@ -12,8 +12,26 @@ import ./sharing { Passage }
 import ./steps { Lens, Misfit }
 import ./values { Value }
 
-// The item as it is before the edit, and after it.
-pub data Handover { before: Placed, after: Placed }
+pub data Handover {
+  before: Placed,
+  after: Placed,
+  // The parts that the edit deletes from the item, and that are remembered where it lands. Their
+  // locations start at the item. Any other is remembered with what the item leaves behind.
+  deleted_parts: List<Location> = [],
+}
+
+// `holders` has every location with an item inside that the edit moves.
+pub fn Handover.find_deleted_parts(edit self, chain: Chain, ids: Ids, holders: Set<Location>) {
+  passage = @passage(chain.lens, ids)
+  for part in passage.deleted {
+    landing = passage.follow(part) else panic("it's part of the item")
+    steps = chain.lens.hiding_places(landing).map(((step, _)) => step)
+    can_be_put_back = chain.hidden_at(part).all(piece => steps.has(piece.step))
+    if can_be_put_back and not holders.has(part) {
+      @deleted_parts.push(part[@before.location.size..])
+    }
+  }
+}
 
 pub fn Handover.passage(self, lens: Lens, ids: Ids) -> Passage {
   from lens
@@ -22,13 +40,31 @@ pub fn Handover.passage(self, lens: Lens, ids: Ids) -> Passage {
 }
 
 pub fn Handover.pack(self, chain: Chain, ids: Ids) -> Cargo fails Misfit {
-  Cargo.pack(@passage(chain.lens, ids), chain.pieces_at(@before.location))
+  var cargo = Cargo.pack(@passage(chain.lens, ids), chain.pieces_at(@before.location))
+  for part in @deleted_parts {
+    cargo.emptied.append(sites_in(chain.lens, chain.pieces_at(@before.location + part)))
+  }
+
+  cargo
 }
 
-// Takes out the earlier removals from inside the item, and returns them as they'll be placed after
+// Takes out the removals from inside the item, and returns them as they'll be placed after
 // the edit. Those from a part that the edit deletes are left with that part.
-pub fn Handover.take_removals(self, edit memory: Memory, lens: Lens, ids: Ids) -> List<Removal> {
-  passage = @passage(lens, ids)
+pub fn Handover.take_removals(self, edit memory: Memory, chain: Chain, ids: Ids) -> List<Removal> {
+  for part in @deleted_parts {
+    location = @before.location + part
+    value = get(@before.value, part) else panic("it's part of the item")
+    memory.keep(Removal {
+      location,
+      value,
+      hidden: chain.hidden_at(location),
+      inside: memory.copy_inside(location),
+    })
+
+    memory.reset_inside(location, [])
+  }
+
+  passage = @passage(chain.lens, ids)
   var following = List<Removal>(), staying = List<Removal>()
   for removal in memory.copy_inside(@before.location) {
     parent = @before.location + parent_of(removal.location)
@@ -50,7 +86,7 @@ pub fn shares_a_step(chain: Chain, item: Placed, destination: Location) -> Bool 
   if lens.have_a_common_step(item.location, destination) { return true }
 
   passage = Passage.new(lens, item, Placed { ..item, location: destination }, lens.ids())
-  has_shared_site(passage, chain.pieces_at(item.location))
+  sites_in(lens, chain.pieces_at(item.location)).any(site => passage.twin(site) is not none)
 }
 
 // As between lists with the same steps, an item isn't followed if neither list allows it to be
@@ -112,11 +148,11 @@ pub fn Traffic.new(
   }
 
   for handover in handovers {
-    Handover { before, after } = handover
+    Handover { before, after, .. } = handover
     origin = innermost(departures, before.location) else panic("some part takes the item out")
     destination = innermost(traffic.arriving, after.location) else panic("some part puts it in")
     inner = Placed { ..before, location: before.location[origin.size..] }
-    departures[origin].push(Handover { before: inner, after })
+    departures[origin].push(Handover { ..handover, before: inner })
 
     cargo = handover.pack(chain, traffic.ids)
     edit arriving = traffic.arriving[destination]
@@ -154,12 +190,9 @@ pub fn Traffic.cargo_of(self, chain: Chain, part: Edit) -> Cargo fails Misfit {
   if part is :set(location, _) | :remove(location)
       and get(chain.oldest(), location) is some(value)
       and @leaving.get(value.json()) is some(handovers) {
-    for Handover { before, after } in handovers {
-      shifted = Handover {
-        before: Placed { ..before, location: location + before.location },
-        after,
-      }
-
+    for handover in handovers {
+      var shifted = copy handover
+      shifted.before.location = location + handover.before.location
       cargo.emptied.append(shifted.pack(chain, @ids).emptied)
     }
   }

@@ -118,6 +118,13 @@ pub fn Memory.recall(edit self, location: [Segment], value: Value) -> Removal? {
   })
 }
 
+// Whether `recall` would find anything.
+pub fn Memory.has(edit self, location: [Segment], value: Value) -> Bool {
+  @at_parent(location, (edit parent, last) => {
+    not parent.removed.is_empty() and parent.removed.has(tag_of(last, value))
+  })
+}
+
 pub fn Memory.list(self) -> List<Removal> {
   @top.list([]).map(removal => Removal { ..removal, location: removal.location[1..] })
 }

@@ -135,7 +135,7 @@ pub type Passage {
   destination: Location,
   // A save may change the value too. These are the lists and objects that it deletes or replaces,
   // and the items that it gives another index, by where they were.
-  deleted: Set<Location> = Set(),
+  pub readonly deleted: Set<Location> = Set(),
   indexes: Map<Location, Size> = Map(),
 }
 

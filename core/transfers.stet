@@ -144,6 +144,13 @@ fn choose_moves(
   }
 
   transfers.retain(transfer => not goes_along(chain, passages, transfer.origin))
+
+  var holders = Set<Location>()
+  for item in transfers.map(transfer => transfer.origin) + chosen.map(handover => handover.before) {
+    for depth in 0..=item.location.size { holders.add(item.location[..depth]) }
+  }
+
+  for edit handover in chosen { handover.find_deleted_parts(chain, ids, holders) }
   Moves { transfers, handovers: chosen }
 }
 

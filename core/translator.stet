@@ -3,7 +3,7 @@
 import json
 import ./cargo { Cargo }
 import ./chain { Chain, Trip, patches_nothing }
-import ./diffs { Difference, Placed, narrow, shorten }
+import ./diffs { Difference, Placed, diff_moved, narrow, shorten }
 import ./edits {
   BadLocation, Edit, Location, Segment, apply, before_removal, container_of, get, parent_of,
 }
@@ -167,7 +167,7 @@ fn Translator.carry_out(edit self, difference: Difference, moves: Moves, ids: Id
   traffic = some(moves.traffic(@chain, difference, ids))
   var following = List<Removal>()
   for handover in moves.handovers {
-    following.append(handover.take_removals(edit @memory, @chain.lens, ids))
+    following.append(handover.take_removals(edit @memory, @chain, ids))
   }
 
   var translated = List<Edit>(), lifted = List<Removal>()
@@ -192,6 +192,16 @@ fn Translator.carry_out(edit self, difference: Difference, moves: Moves, ids: Id
   }
 
   for removal in take following { @memory.keep(removal) }
+
+  // An item that's handed over is created whole, so a part that's put back in it is set again.
+  added =
+    moves.handovers.flat_map(handover => diff_moved(handover.before, handover.after, ids).arrivals)
+  for Placed { location, value } in added {
+    if @memory.has(location, value) {
+      append(edit translated, @forward_with_cargo(:set(location, value), location, location))
+    }
+  }
+
   translated
 }
 
@@ -243,9 +253,16 @@ fn Translator.forward_part(edit self, change: Edit, traffic: Traffic? = none) ->
 
   if change is :move(origin, destination) { return @forward_move(origin, destination) }
 
-  cargo = if traffic is some(known) { some(known.cargo_of(@chain, change)) } else { none }
+  var cargo: Cargo? = none, fate = Fate.is_deleted
+  if traffic is some(known) {
+    cargo = known.cargo_of(@chain, change)
+    if departure_of(@chain.oldest(), change) is some((_, value)) and known.moves(value) {
+      fate = :goes_elsewhere
+    }
+  }
+
   recalled = @recall(change)
-  @forward_restoring(change, recalled, traffic, cargo) catch e {
+  @forward_restoring(change, recalled, cargo, fate) catch e {
     if recalled is some(removal) { @memory.keep(removal) }
     fail e
   }
@@ -267,6 +284,20 @@ fn Translator.forward_move(edit self, origin: Location, destination: Location) -
     return take trip.arrived
   }
 
+  @forward_with_cargo(change, origin, destination)
+}
+
+// The edit takes a value out of one place and puts it in another, or the same one. There it gets
+// what it brings, and what's remembered. If it fails, nothing has changed.
+fn Translator.forward_with_cargo(
+  edit self,
+  change: Edit,
+  origin: Location,
+  destination: Location,
+) -> List<Edit> fails BadLocation | Misfit {
+  claim if succeeds { (old self).newer().after_all(result) == @newer() }
+  claim if succeeds { (old self).older().after(change) == @older() }
+
   value = copy get(@chain.oldest(), origin) else fail BadLocation { location: origin }
   (before, after) = (Placed { location: origin, value }, Placed { location: destination, value })
   cargo = Handover { before, after }.pack(@chain, @chain.lens.ids())
@@ -287,7 +318,7 @@ fn Translator.forward_move(edit self, origin: Location, destination: Location) -
     }
   }
 
-  translated = @forward_restoring(change, offered, cargo: cargo) catch e {
+  translated = @forward_restoring(change, offered, cargo, :arrives) catch e {
     if recalled is some(removal) { @memory.keep(removal) }
     fail e
   }
@@ -296,14 +327,18 @@ fn Translator.forward_move(edit self, origin: Location, destination: Location) -
   translated
 }
 
+// What becomes of the value that an edit takes out. It may be the one that the edit puts in, or go
+// elsewhere by another part of the same save.
+type Fate = is_deleted | arrives | goes_elsewhere
+
 // Like any edit, this one may take one value out of the old document, and it may put one in. That
 // one gets the hidden data of `recalled` and `cargo`.
 fn Translator.forward_restoring(
   edit self,
   change: Edit,
   recalled: Removal?,
-  traffic: Traffic? = none,
   take cargo: Cargo? = none,
+  fate: Fate = :is_deleted,
 ) -> List<Edit> fails BadLocation | Misfit {
   claim if succeeds { (old self).newer().after_all(result) == @newer() }
   claim if succeeds { (old self).older().after(change) == @older() }
@@ -320,10 +355,10 @@ fn Translator.forward_restoring(
   var carried = copy recalled?.inside else []
   if departure is some((location, value)) {
     var inside = @memory.detach(location)
-    if change is :move(_, _) { carried.append(replace(edit inside, [])) }
+    if fate is :arrives { carried.append(replace(edit inside, [])) }
     var hidden = copy trip.exchange.displaced
     if trip.exchange.cargo is some(taken) { hidden = taken.left_behind(@chain.lens, hidden) }
-    was_moved = change is :move(_, _) or (traffic is some(known) and known.moves(value))
+    was_moved = fate is not :is_deleted
     removal = Removal { location, value, hidden, inside, was_moved }
     if not (was_moved and removal.hid_nothing()) { @memory.keep(removal) }
   }

@@ -156,6 +156,19 @@ test "what was deleted from a card can be put back after it has moved" {
   devices.expect_new(`{"done":[{"id":1,"boss":{"email":"ann@example.com"}}]}`, removals: 0)
 }
 
+test "the save that moves a card may also delete a part of it, or put one back" {
+  var devices = Devices.new(
+    even_or_not([add("email").inside("*/*/boss")]),
+    `{"todo":[{"id":1,"boss":{"email":"ann@example.com"}}]}`,
+  )
+
+  devices.edit_old(set("", `{"doing":[{"id":1}]}`))
+  devices.expect_new(`{"doing":[{"id":1}]}`, removals: 1)
+  if each(true, false) { devices.edit_old(set("doing/0/boss", `{}`)) }
+  devices.edit_old(set("", `{"done":[{"id":1,"boss":{}}]}`))
+  devices.expect_new(`{"done":[{"id":1,"boss":{"email":"ann@example.com"}}]}`, removals: 0)
+}
+
 test "a moved card whose change would erase hidden data is deleted and created, but no other is" {
   var devices = Devices.new(
     even_or_not([wrap("owner", blank: :null).inside("*/*")]),

@@ -118,10 +118,12 @@ pub fn Memory.recall(edit self, location: [Segment], value: Value) -> Removal? {
   })
 }
 
-// Whether `recall` would find anything.
-pub fn Memory.has(edit self, location: [Segment], value: Value) -> Bool {
+// Whether `recall` would find anything, or with `only_moved`, something that a move left.
+pub fn Memory.has(edit self, location: [Segment], value: Value, only_moved: Bool = false) -> Bool {
   @at_parent(location, (edit parent, last) => {
-    not parent.removed.is_empty() and parent.removed.has(tag_of(last, value))
+    not parent.removed.is_empty()
+      and parent.removed.get(tag_of(last, value)) is some([.., latest])
+      and (latest.was_moved or not only_moved)
   })
 }
 

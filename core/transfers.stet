@@ -5,6 +5,7 @@ import ./diffs { Difference, Placed, diff, diff_moved }
 import ./edits { Edit, Location, children_of, get, parent_of }
 import ./handovers { Handover, Traffic, innermost, shares_a_step }
 import ./matching { Ids, id_of }
+import ./memory { Memory }
 import ./sharing { Passage }
 import ./steps { Lens, Misfit, Reach }
 import ./values { Value }
@@ -12,8 +13,8 @@ import ./values { Value }
 pub data Transfer {
   // The item, as it was before the edit.
   origin: Placed,
-  // Where it is after the edit.
-  destination: Location,
+  // The same, after the edit.
+  destination: Placed,
   // What else the edit does to it, to be applied at its destination.
   inner: Difference,
 }
@@ -24,27 +25,23 @@ pub data Moves {
   transfers: List<Transfer> = [],
   // Between lists that only share some.
   handovers: List<Handover> = [],
+  // Every item that leaves a list and has its id turn up in another, whether or not it's followed.
+  items: List<Value> = [],
 }
 
-pub fn Moves.is_empty(self) -> Bool { @transfers.is_empty() and @handovers.is_empty() }
+pub fn Moves.follows_nothing(self) -> Bool { @transfers.is_empty() and @handovers.is_empty() }
 
 // `difference` is the edit's, none of which has been made yet.
 pub fn Moves.traffic(self, chain: Chain, difference: Difference, ids: Ids) -> Traffic fails Misfit {
-  moved = @transfers.map(transfer => transfer.origin.value)
-    + @handovers.map(handover => handover.before.value)
-  Traffic.new(
-    chain,
-    ids,
-    moved,
-    @handovers,
-    @transfers.map(transfer => transfer.inner) + [difference],
-  )
+  differences = @transfers.map(transfer => transfer.inner) + [difference]
+  Traffic.new(chain, ids, @items, @handovers, differences)
 }
 
 // The chain is only used to try edits, and is left as it was. `tries_lifting` leaves out the
 // transfers whose items can't be lifted.
 pub fn find_moves(
   edit chain: Chain,
+  memory: Memory,
   difference: Difference,
   ids: Ids,
   tries_lifting: Bool = false,
@@ -64,19 +61,45 @@ pub fn find_moves(
           and (not tries_lifting or can_be_lifted(edit chain, before)) {
         inner = diff_moved(before, after, ids)
         search.add(chain.lens, inner)
-        transfers.push(Transfer { origin: before, destination: after.location, inner })
+        transfers.push(Transfer { origin: before, destination: after, inner })
       } else {
         search.leave_over(chain.lens, id, group)
       }
     }
   }
 
-  var handovers = List<Handover>()
-  for _, groups in replace(edit search.leftovers, Map()) {
-    handovers.append(search.pair_off(chain, groups))
+  var items = transfers.map(transfer => transfer.origin.value)
+  var handovers = take_returning(edit transfers, chain.lens, memory)
+  for id, groups in replace(edit search.leftovers, Map()) {
+    if search.out_of_reach.has(id) or groups.any(group => not group.arrivals.is_empty()) {
+      for group in groups { items.append(group.departures.map(item => item.value)) }
+      handovers.append(search.pair_off(chain, groups))
+    }
   }
 
-  choose_moves(chain, transfers, handovers, ids)
+  Moves { ..choose_moves(chain, transfers, handovers, ids), items }
+}
+
+// A transfer ignores what's remembered where it lands. So an item is handed over instead, if an
+// earlier move left some of its data in a list with these steps.
+fn take_returning(edit transfers: List<Transfer>, lens: Lens, memory: Memory) -> List<Handover> {
+  if transfers.is_empty() { return [] }
+
+  left = Set.of(memory.list()
+    .filter(removal => removal.was_moved)
+    .map(removal => { (lens.reach_of_item(removal.location), removal.value.json()) }))
+
+  if left.is_empty() { return [] }
+
+  var returning = List<Handover>()
+  transfers.retain(transfer => {
+    after = transfer.destination
+    is_back = left.has((lens.reach_of_item(after.location), after.value.json()))
+    if is_back { returning.push(Handover { before: transfer.origin, after }) }
+    not is_back
+  })
+
+  returning
 }
 
 // Matches the leftover items that have one id, where each could only be the other.
@@ -205,6 +228,8 @@ type Search {
   deepest: Int,
   waiting: Map<Reach, Map<Text, Group>> = Map(),
   leftovers: Map<Text, List<Group>> = Map(),
+  // The ids that arrive in lists with no steps.
+  out_of_reach: Set<Text> = Set(),
   // How often each id occurs, in the lists that have been asked about.
   id_counts: Map<Location, Map<Text, Int>> = Map(),
 }
@@ -229,10 +254,14 @@ fn Search.add_value(edit self, lens: Lens, side: Side, placed: Placed) {
 
   // If no step reaches an item, nothing can be hidden in it.
   reach = lens.reach_of_item(placed.location)
-  if reach.is_empty() { return }
+  found = id_of(placed.value, lens.id_field).map(id => id.json())
+  if reach.is_empty() {
+    if side is :arrival and found is some(id) { @out_of_reach.add(id) }
+    return
+  }
 
-  id = id_of(placed.value, lens.id_field) else return @add_children(lens, side, placed)
-  edit group = @waiting.get_or_insert(reach, Map()).get_or_insert(id.json(), Group {})
+  id = found else return @add_children(lens, side, placed)
+  edit group = @waiting.get_or_insert(reach, Map()).get_or_insert(id, Group {})
   match side {
     :departure => group.departures.push(placed)
     :arrival => group.arrivals.push(placed)

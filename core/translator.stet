@@ -112,14 +112,20 @@ pub fn Translator.forward(edit self, change: Edit) -> List<Edit> fails BadLocati
   ids.strangers = @strangers_in(change, difference)
   if not ids.strangers.is_empty() { difference = narrow(@chain.oldest(), change, ids, :forward) }
 
-  moves = find_moves(edit @chain, difference, ids)
-  translated = if moves.is_empty() {
-    @forward_parts(change, difference.changes)
+  moves = find_moves(edit @chain, @memory, difference, ids)
+  translated = if moves.follows_nothing() {
+    traffic = if moves.items.is_empty() {
+      none
+    } else {
+      some(moves.traffic(@chain, difference, ids))
+    }
+
+    @forward_parts(change, difference.changes, traffic)
   } else {
     @forward_with_moves(difference, moves, ids) catch Misfit(_) {
       // An item that can't be lifted is too rare to look for the first time. Any other misfit
       // happens again, and refuses the edit.
-      liftable = find_moves(edit @chain, difference, ids, tries_lifting: true)
+      liftable = find_moves(edit @chain, @memory, difference, ids, tries_lifting: true)
       @forward_with_moves(difference, liftable, ids)
     }
   }
@@ -187,7 +193,10 @@ fn Translator.carry_out(edit self, difference: Difference, moves: Moves, ids: Id
     invariant (old self).newer().after_all(translated) == @newer()
 
     item = lifted.pop() else panic("each transfer's item was lifted")
-    append(edit translated, @forward_restoring(:set(transfer.destination, item.value), item))
+    append(
+      edit translated,
+      @forward_restoring(:set(transfer.destination.location, item.value), item),
+    )
     for part in transfer.inner.changes { append(edit translated, @forward_part(part, traffic)) }
   }
 
@@ -218,7 +227,7 @@ fn append(edit changes: List<Edit>, take later: List<Edit>) {
 }
 
 // Translates the parts that an edit was narrowed to. If it fails, nothing has changed.
-fn Translator.forward_parts(edit self, change: Edit, parts: [Edit]) -> List<Edit>
+fn Translator.forward_parts(edit self, change: Edit, parts: [Edit], traffic: Traffic?) -> List<Edit>
     fails BadLocation | Misfit {
   claim if succeeds { (old self).newer().after_all(result) == @newer() }
   claim if succeeds { (old self).older().after_all(parts) == @older() }
@@ -235,7 +244,7 @@ fn Translator.forward_parts(edit self, change: Edit, parts: [Edit]) -> List<Edit
     invariant (old self).newer().after_all(translated) == @newer()
     invariant (old self).older().after_all(parts[..done]) == @older()
 
-    append(edit translated, @forward_part(part) catch e {
+    append(edit translated, @forward_part(part, traffic) catch e {
       @chain.roll_back_to(mark)
       if backup is some((location, inside)) { @memory.reset_inside(location, inside) }
       fail e
@@ -278,13 +287,30 @@ fn Translator.forward_move(edit self, origin: Location, destination: Location) -
 
   // A value that takes all its hidden data along has no use for that of one which was deleted.
   change = Edit.move(origin, destination)
-  if not @chain.splits(origin, destination) {
+  if not @chain.splits(origin, destination) and not @is_returning(origin, destination) {
     trip = @chain.send(:forward, change)
     @memory.follow(change)
     return take trip.arrived
   }
 
   @forward_with_cargo(change, origin, destination)
+}
+
+// Whether a move takes an item with an id back to a list where an earlier one left some of its
+// data.
+fn Translator.is_returning(edit self, origin: Location, destination: Location) -> Bool {
+  claim identical(@chain, old @chain)
+
+  item = get(@chain.oldest(), origin) else return false
+  place = before_removal(destination, origin) else return false
+  @is_identified(place, item)
+    and (origin.size != place.size or parent_of(origin) != parent_of(place))
+    and @memory.has(place, item, only_moved: true)
+}
+
+// Objects are only followed by their ids in lists.
+fn Translator.is_identified(self, location: Location, value: Value) -> Bool {
+  location.last() is :item(_) and id_of(value, @chain.lens.id_field) is not none
 }
 
 // The edit takes a value out of one place and puts it in another, or the same one. There it gets
@@ -306,8 +332,7 @@ fn Translator.forward_with_cargo(
 
   // Only an item's id says for sure that this is the value which left that data. It may be a
   // lookalike's, so what the cargo replaces stays remembered, and a deleted one's stays whole.
-  is_identified = destination.last() is :item(_) and id_of(value, @chain.lens.id_field) is not none
-  if recalled is some(removal) and not is_identified {
+  if recalled is some(removal) and not @is_identified(destination, value) {
     replaced = removal.hidden.filter(piece => cargo.clashes_with(@chain.lens, piece, destination))
     if not replaced.is_empty() {
       spared = if removal.was_moved {

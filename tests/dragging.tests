@@ -82,7 +82,8 @@ test "a drag is refused if what goes along doesn't fit where it lands" {
 
 test "what a card brings replaces what it once left, unless a new card would get that" {
   way = each(Way.all)
-  var devices = Devices.new([closed_by(), priority()], board("todo", high))
+  steps: List<Step> = each([closed_by(), priority()], [priority(), closed_by()], [priority()])
+  var devices = Devices.new(steps, board("todo", high))
   devices.edit_old_as(way, move("todo/0", "later/0"))
   devices.expect_new(board("later"), removals: 1)
   devices.edit_old_as(way, move("later/0", "done/0"))

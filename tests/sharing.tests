@@ -7,7 +7,6 @@ import random { Rng }
 import ../core/generators { pick }
 import ./boards { cards_in, lists, scattered }
 import ./devices { Devices, Way }
-import ./fates { steps_differ }
 import ./hidden { hidden_data, value_at, with_secrets }
 
 fn card(id: Int) -> Text {
@@ -63,7 +62,7 @@ test "a card takes what shared steps hide, and finds the rest when it returns" (
   for _ in 0..8 {
     origin = pick(edit rng, cards_in(devices.older))
     destination = at("{pick(edit rng, lists)}/0")
-    if not steps_differ(steps, origin, destination) { continue }
+    if origin[0] == destination[0] { continue }
 
     look = value_at(devices.older, origin).json()
     had = secrets_of(devices.lens, devices.newer, origin)

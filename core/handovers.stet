@@ -24,6 +24,9 @@ pub data Handover {
 pub fn Handover.find_deleted_parts(edit self, chain: Chain, ids: Ids, holders: Set<Location>) {
   passage = @passage(chain.lens, ids)
   for part in passage.deleted {
+    // Without what's hidden in its id, an object would be taken for another when the item returns.
+    if part.has(:field(ids.field)) { continue }
+
     landing = passage.follow(part) else panic("it's part of the item")
     steps = chain.lens.hiding_places(landing).map(((step, _)) => step)
     can_be_put_back = chain.hidden_at(part).all(piece => steps.has(piece.step))

@@ -181,3 +181,12 @@ test "a draft that looks like a moved card doesn't take its hidden data" {
     removals: 0,
   )
 }
+
+test "undoing a save that moves a card and deletes an id restores what's hidden in and beside it" {
+  start = `{"todo":[{"id":1,"boss":{"id":{"site":1},"email":2}}]}`
+  var devices =
+    Devices.new([add("site").inside("*/*/boss/id"), add("email").inside("todo/*/boss")], start)
+  devices.edit_old(set("", `{"done":[{"id":1,"boss":{}}]}`))
+  devices.edit_old(set("", `{"todo":[{"id":1,"boss":{"id":{}}}]}`))
+  devices.expect_new(start, removals: 0)
+}

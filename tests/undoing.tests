@@ -11,7 +11,7 @@ import ./fates { steps_differ }
 import ./hidden { value_at, with_secrets }
 import ./keeping { expect_shared_data_kept }
 import ./refusals { is_fair_refusal }
-import ./rules { expect_removals }
+import ./rules { expect_removals, secrets }
 import ./sessions { Author, locations }
 
 test "a deleted column's cards come back though one that looks like it was moved meanwhile" {
@@ -159,6 +159,24 @@ test "it does for moves and deletions of cards with ids, whichever steps their l
   devices.translator = Translator.load(devices.lens, devices.translator.save())
   for undo in reverse undos { devices.edit_old_as(pick(edit rng, Way.all), undo) }
   devices.expect_new(start, removals: 0)
+}
+
+test "undoing a save that moves a card and deletes a part of it brings back its secrets" (
+  seed: u64,
+) {
+  var rng = random.new(~seed), author = Author.new(seed)
+  var devices = any_uneven_board(edit rng, edit author), saved = copy devices.older
+  before = copy devices
+  parts = locations(saved).filter(
+    part => part is [:field("a"), :item(0), .., :field(_)] and value_at(saved, part).is_container()
+  )
+  apply(edit saved, :remove(rng.choice(parts) else return))
+  apply(edit saved, move("a/0", "{pick(edit rng, lists)}/0"))
+
+  // Which edits may be refused is checked by rules.tests.
+  _ = devices.edit_old(:set([], saved)) catch Misfit(_) { return }
+  devices.edit_old(:set([], before.older))
+  expect secrets(before.newer).filter(secret => not secrets(devices.newer).has(secret)) == []
 }
 
 // Takes each of a card's fields one level down, to a place that's named like the others'.

@@ -45,7 +45,7 @@ pub fn Handover.passage(self, lens: Lens, ids: Ids) -> Passage {
 pub fn Handover.pack(self, chain: Chain, ids: Ids) -> Cargo fails Misfit {
   var cargo = Cargo.pack(@passage(chain.lens, ids), chain.pieces_at(@before.location))
   for part in @deleted_parts {
-    cargo.emptied.append(sites_in(chain.lens, chain.pieces_at(@before.location + part)))
+    cargo.emptied.append(sites_in(chain.lens, chain.pieces_at(@before.location[..] + part)))
   }
 
   cargo
@@ -55,7 +55,7 @@ pub fn Handover.pack(self, chain: Chain, ids: Ids) -> Cargo fails Misfit {
 // the edit. Those from a part that the edit deletes are left with that part.
 pub fn Handover.take_removals(self, edit memory: Memory, chain: Chain, ids: Ids) -> List<Removal> {
   for part in @deleted_parts {
-    location = @before.location + part
+    location = @before.location[..] + part
     value = get(@before.value, part) else panic("it's part of the item")
     memory.keep(Removal {
       location,
@@ -70,7 +70,7 @@ pub fn Handover.take_removals(self, edit memory: Memory, chain: Chain, ids: Ids)
   passage = @passage(chain.lens, ids)
   var following = List<Removal>(), staying = List<Removal>()
   for removal in memory.copy_inside(@before.location) {
-    parent = @before.location + parent_of(removal.location)
+    parent = @before.location[..] + parent_of(removal.location)
     if passage.keeps(parent) and passage.follow(parent) is some(landing) {
       following.push(Removal { ..removal, location: landing + removal.location.last_items(1) })
     } else {

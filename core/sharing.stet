@@ -58,12 +58,12 @@ fn Part.hosted_by(self, lens: Lens) -> Site? {
 }
 
 // A part in every shape back to the old one. Before a step made it, it's that step's object.
-fn Part.trail(take self, lens: Lens) -> List<Part> {
+fn Part.trail(self, lens: Lens) -> List<Part> {
   var trail: List<Part> = [self]
   for step in reverse 0..@shape {
+    later = trail[trail.size - 1]
     depth = lens.steps[step].scope.size
-    self = @earlier(lens) else Part { shape: step, location: @location[..depth] }
-    trail.push(self)
+    trail.push(later.earlier(lens) else Part { shape: step, location: later.location[..depth] })
   }
 
   trail
@@ -151,7 +151,7 @@ pub fn Passage.new(lens: Lens, before: Placed, after: Placed, ids: Ids) -> Passa
   passage
 }
 
-fn Passage.note_indexes(edit self, location: Location, before: Value, after: Value, ids: Ids) {
+fn Passage.note_indexes(edit self, location: [Segment], before: Value, after: Value, ids: Ids) {
   if before == after { return }
 
   match (before, after) {

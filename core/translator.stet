@@ -206,6 +206,8 @@ fn Translator.carry_out(edit self, difference: Difference, moves: Moves, ids: Id
   added =
     moves.handovers.flat_map(handover => diff_moved(handover.before, handover.after, ids).arrivals)
   for Placed { location, value } in added {
+    invariant (old self).newer().after_all(translated) == @newer()
+
     if @memory.has(location, value) {
       append(edit translated, @forward_with_cargo(:set(location, value), location, location))
     }

@@ -57,4 +57,26 @@ fn main() {
   time("save with one task in another list", 1, _ => { _ = translator.forward(:set([], one_done)) })
   all_done = board([], done: tasks)
   time("save with all in another list", 1, _ => { _ = translator.forward(:set([], all_done)) })
+
+  // Now only one list has the last step, and every task has hidden data to take along.
+  uneven = Lens.new(lens.steps + [add("closedBy").inside("done/*")])
+  translator = Translator.from_old(uneven, board(tasks))
+  for index in 0..task_count {
+    _ = translator.backward(:set(at("tasks/{index}/priority"), :text("high")))
+  }
+
+  time("move a task to other steps and back", 100, _ => {
+    _ = translator.forward(:move(at("tasks/0"), at("done/0")))
+    _ = translator.forward(:move(at("done/0"), at("tasks/0")))
+  })
+
+  time("save with one task under other steps", 1, _ => {
+    _ = translator.forward(:set([], one_done))
+  })
+
+  time("save with all under other steps", 1, _ => { _ = translator.forward(:set([], all_done)) })
+  _ = translator.forward(:remove(at("tasks")))
+  time("move their list to other steps", 1, _ => {
+    _ = translator.forward(:move(at("done"), at("tasks")))
+  })
 }

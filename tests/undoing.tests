@@ -161,6 +161,52 @@ test "it does for moves and deletions of cards with ids, whichever steps their l
   devices.expect_new(start, removals: 0)
 }
 
+// A node's id, and that of the node whose list this place is in.
+fn node_in_list(outline: Value, node: Value, place: [Segment]) -> Text {
+  "{value_at(node, at("id"))} in {value_at(outline, place[..place.size - 2] + at("id"))}"
+}
+
+test "it does for the nodes of an outline, whichever steps each depth has" (seed: u64) {
+  var rng = random.new(seed), steps = List<Step>(), undos = List<(Way, Edit)>()
+  var has_left = Set<Text>()
+  for depth in 1..=4 {
+    for step in [add("color", :text("none")), add("note"), wrap("tag", blank: :missing)] {
+      if rng.below(3) > 0 {
+        steps.push(step.inside(List.filled(depth, "kids/*").join("/")))
+      }
+    }
+  }
+
+  rng.shuffle(edit steps)
+  outline = `{"id":0,"kids":[{"id":1,"kids":[{"id":2,"kids":[{"id":3,"kids":[]}]}]},{"id":4,"kids":[{"id":5,"kids":[]}]}]}`
+  start = with_secrets(edit rng, steps, Value.parse(outline)).json()
+  var devices = Devices.new(steps, start)
+  for _ in 0..rng.below(10) {
+    var older = copy devices.older
+    origin = rng.choice(locations(older).filter(place => place.last() is :item(_))) else break
+    node = value_at(older, origin)
+    insertion = apply(edit older, :remove(origin))
+    kids = locations(older).filter(place => place.last() == Segment.field("kids"))
+    destination = pick(edit rng, kids) + at("0")
+    if has_left.has(node_in_list(older, node, destination)) { continue }
+
+    has_left.add(node_in_list(older, node, origin))
+    (change, undo) = if rng.below(6) == 0 {
+      (Edit.remove(origin), insertion)
+    } else {
+      (Edit.move(origin, destination), Edit.move(destination, origin))
+    }
+
+    way = pick(edit rng, Way.all)
+    devices.edit_old_as(way, change)
+    undos.push((way, undo))
+  }
+
+  // If two lists share no step, only a move edit takes the removals inside a node between them.
+  for (way, undo) in reverse undos { devices.edit_old_as(way, undo) }
+  devices.expect_new(start, removals: 0)
+}
+
 test "undoing a save that moves a card and deletes a part of it brings back its secrets" (
   seed: u64,
 ) {

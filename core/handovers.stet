@@ -51,8 +51,8 @@ pub fn Handover.pack(self, chain: Chain, ids: Ids) -> Cargo fails Misfit {
   cargo
 }
 
-// Takes out the removals from inside the item, and returns them as they'll be placed after
-// the edit. Those from a part that the edit deletes are left with that part.
+// Takes out the removals from inside the item, with one for each of `deleted_parts`, and returns
+// them as they'll be placed after the edit. Those from inside a deleted part stay with that part.
 pub fn Handover.take_removals(self, edit memory: Memory, chain: Chain, ids: Ids) -> List<Removal> {
   for part in @deleted_parts {
     location = @before.location[..] + part

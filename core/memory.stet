@@ -13,7 +13,7 @@ pub data Removal {
   hidden: List<Piece>,
   // Earlier removals from inside the value, whose locations start at it.
   inside: List<Removal>,
-  // The value wasn't deleted, but went to a place that lacks these steps.
+  // The value wasn't deleted, but went elsewhere without this data.
   was_moved: Bool = false,
 }
 

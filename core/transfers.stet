@@ -85,10 +85,8 @@ pub fn find_moves(
 fn take_returning(edit transfers: List<Transfer>, lens: Lens, memory: Memory) -> List<Handover> {
   if transfers.is_empty() { return [] }
 
-  left = Set.of(memory.list()
-    .filter(removal => removal.was_moved)
-    .map(removal => { (lens.reach_of_item(removal.location), removal.value.json()) }))
-
+  moved = memory.list().filter(removal => removal.was_moved)
+  left = Set.of(moved.map(item => (lens.reach_of_item(item.location), item.value.json())))
   if left.is_empty() { return [] }
 
   var returning = List<Handover>()

@@ -78,8 +78,13 @@ A `Translator` starts `from_old` or `from_new`. Give `forward` each edit that th
 
 - **The old side rewrites an object or a list.** Only the differences are sent, so hidden data stays put. A list's items are matched by their `id` field (`Lens.new(steps, id_field: "key")` names another). Items without one are matched by their contents, and then by position and likeness, which is a guess, so give them ids if you rewrite whole lists. An item that gains or loses its id is only matched if it's otherwise unchanged.
 - **It puts an object with a different id in a field or an item's place,** by setting that, or by saving something around the field. The newcomer gets what a newly created object gets, and the one that it replaces counts as deleted. A wrapped field's later items stay. It's the same object, edited, if either has no id or a null one, if the edit sets only the id field, or if it's the whole document.
-- **It moves something.** Hidden data goes along, if the same steps apply in both places. So write one step that's `inside("todo|done/*")`, and not one for each list. A wrapped field's later items stay. If the steps differ, the move is a deletion and an insertion, though what's hidden by steps before the first that differs may still go along. If an equal value was deleted from where it lands, it takes the rest from that one, and undoing both edits may not give it all back.
-- **One edit takes an item out of one list and puts it in another,** as a save of the whole document does. If it has the same id and the same steps apply to both lists, it's the same item and keeps all its hidden data. The edit may also change it, and create or delete either list or what holds it. **Ids should be unique across lists that share their steps,** or unrelated items may be taken for one, and related ones missed. These aren't matched across lists:
+- **It moves something.** What the *shared* steps hide goes along, whatever other steps come before or after them. A step is shared if it applies to the same part of the value in both places. Two steps that differ only in their `inside` count as one, but not if they differ in anything else, even an initial value.
+  - What only the origin's steps hide is remembered, and comes back when the value returns there looking the same. Steps that only the destination has treat the value as newly created.
+  - If the value once left shared data at its destination, what it brings replaces that, unless it's only what a newly created value would get.
+  - If what goes along doesn't fit the steps where it lands, the edit fails with `Misfit`.
+  - A wrapped field that's moved by itself leaves its later items where they were.
+  - If the steps differ and an equal value has left the place where it lands, it may be taken for that one, and undoing both edits may not give it all back. So give cards distinct ids.
+- **One edit takes an item out of one list and puts it in another,** as a save of the whole document does. Items are matched by id, first between lists with all the same steps, and then between lists that share a step. One that's matched has moved, as above. The edit may also change it, and create or delete either list or what holds it. **Ids must be unique across lists that share any step,** or unrelated items may be taken for one, and related ones missed. These aren't matched across lists:
   - An item whose id is still in its own list, where it's matched instead.
   - Items that share an id, if the edit takes several of them out of such lists or puts several in.
   - Items with no id, or a null one.
@@ -87,9 +92,15 @@ A `Translator` starts `from_old` or `from_new`. Give `forward` each edit that th
   - An item whose wrapped field the edit also clears in the way that would erase its later items.
 - **It deletes something with hidden data inside.** The new side deletes it too, and the translator remembers that data. It comes back when the old side puts an equal value in the same field or list, as an undo does. `removals()` lists what's remembered, which grows until you call `forget_removals()`.
 
+### Limits
+
+- After a hoist and then a wrap, the later items belong to the outer object, so a new assignee appears with the last one's second email. Put the wrap first to keep them with the assignee.
+- Ticking and unticking a converted field doesn't bring back which new value it had, so "blocked" may become "open".
+- Objects aren't followed by id outside lists, or from one edit to the next. Swapping an assignee and a reviewer in a save, or cutting and pasting a card, deletes and creates them, and their hidden data is only remembered.
+
 ## Costs
 
-The translator holds the document in the shape of every step, sharing what's the same. With 100,000 tasks and five steps that each change all of them (bench/main.stet), opening took 1.3 s and 500 MB, an edit of a field 10 µs, and removing the first task 1 ms. An insertion, a removal or a move takes time in proportion to its list, so reversing that whole list took a minute. A save that moved one task to another list took 0.1 s, and one that moved them all took 4 s and 2 GB. JSON is read to a depth of 10,000, so if edits make a document deeper than that, its save can't be loaded.
+The translator holds the document in the shape of every step, sharing what's the same. With 100,000 tasks and five steps that each change all of them (bench/main.stet), opening took 1.3 s and 500 MB, an edit of a field 10 µs, and removing the first task 1 ms. An insertion, a removal or a move takes time in proportion to its list, so reversing that whole list took a minute. A save that moved one task to another list took 0.1 s, and one that moved them all took 4 s and 2 GB. If that list had one more step, they took 0.4 s and 5 s. JSON is read to a depth of 10,000, so if edits make a document deeper than that, its save can't be loaded.
 
 ## What's proved
 
@@ -104,7 +115,7 @@ The proofs cover every lens, document and edit, for calls that return or fail. T
 - A refused edit leaves both documents as they were. If it came from the new side it leaves the removals alone too, which for the old side is only tested.
 - A move by the new side that leaves the old view the same translates to nothing.
 
-These hold however a list's items are matched, and that none is matched twice is checked on every call.
+These hold however a list's items are matched, and that none is matched twice is checked on every call. So is that the data which a move brings to other steps makes no difference to the old view.
 
 **Of a lens** (core/steps.stet and core/proved.stet):
 
@@ -123,7 +134,8 @@ These hold however a list's items are matched, and that none is matched twice is
 No proof says that a whole translator accepts an edit, or follows hidden data through all of its steps. So these are tested, with random lenses and edits, against separately written models in tests/:
 
 - **An old edit never erases hidden data, or gives it to another object.** Added fields, a nest's other fields, later items and converted values are each traced to their owner through every kind of edit and its undoing. Where matching items is a guess, any candidate passes. With unique ids, each object has to keep exactly its own data as saves move items between lists, and a newcomer gets nobody else's.
+- **A move keeps what the shared steps hide, and finds the rest when it returns.** A ledger follows cards through move edits and saves, among lists that each have some of the steps, in any order.
 - **A new edit translates to nothing just if the old view is unchanged.**
-- **A valid edit is accepted.** A new edit may only be refused if its result doesn't fit. An old one may also be refused if its `Misfit` points at later items that it would erase, or at hidden data that a move takes to other steps.
-- **Undoing a run of edits brings back all hidden data,** even among values that look the same to the old side. That leaves out moves between different steps, and overwritten converted values.
+- **A valid edit is accepted.** A new edit may only be refused if its result doesn't fit. An old one may also be refused if its `Misfit` points at later items that it would erase, or at hidden data that a move or a save takes to other steps.
+- **Undoing a run of edits brings back all hidden data,** even among values that look the same to the old side. That leaves out overwritten converted values. Moves between different steps are covered for cards with distinct ids, unless the run itself returns a card to a list that it had left.
 - **Saving and loading, and reading and writing JSON.**

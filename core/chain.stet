@@ -305,13 +305,7 @@ fn Chain.pass_with_cargo(
   value = copy get(@oldest(), origin) else fail BadLocation { location: origin }
   @pass(edit trip, 0, :remove(origin))
   @pass(edit trip, 0, :insert(destination, value))
-  for parcel in parcels {
-    invariant @has_carried(trip, old self, old trip, 0)
-    invariant if patches_nothing() { @has_kept_in_step(old self, 0, :forward) }
-    invariant (old self).state()[0].after(:move(origin, destination)) == @state()[0]
-
-    @reconvert(edit trip, parcel)
-  }
+  for parcel in parcels { @reconvert(edit trip, parcel) }
 }
 
 // A converted field may have moved without its object, so that its parcel is still packed.

@@ -26,6 +26,15 @@ test "a save from before cards were followed between lists loads, and its stale 
   expect loaded.removals() == removals
 }
 
+test "a save from before shared steps were carried loads, and a card replaces its stale data" {
+  saved = `{"document":{"todo":[],"done":[{"id":1,"priority":"low"}]},"removals":[{"location":["todo",0],"value":{"id":1},"hidden":[{"step":0,"location":["todo",0],"value":{"id":1,"due":5}},{"step":1,"location":["todo",0],"value":{"id":1,"due":5,"priority":"high"}}],"inside":[]}]}`
+  uneven = Lens.new([add("due").inside("todo/*"), add("priority").inside("todo|done/*")])
+  var loaded = Translator.load(uneven, saved)
+  _ = loaded.forward(each(move("done/0", "todo/0"), set("", `{"todo":[{"id":1}],"done":[]}`)))
+  expect loaded.new_document().json() == `{"done":[],"todo":[{"due":5,"id":1,"priority":"low"}]}`
+  expect loaded.removals().is_empty()
+}
+
 test "a damaged save is refused" {
   expect Translator.load(lens(), `{"document":[]`) fails json.Error { .. }
   expect Translator.load(lens(), `{"document":[{"name":1}],"removals":[]}`) fails Misfit { .. }

@@ -1,8 +1,8 @@
 # Notes
 
 ## Open questions about the spec
-- **Should what a value brings replace what an equal one left, if no id says that they're the same?** That could erase a lookalike's data, against rule 2. So unless it's a list's item with an id, what it replaces stays remembered. And if the equal one was deleted, and had data that would be replaced, the value takes nothing from it.
-- **Should a move between lists with all the same steps find what the value once left at its destination?** An item with an id does, if a move or a save took it from there to another list. It doesn't take what was deleted, or what an earlier version remembered, since that didn't tell the two apart.
+- **If a batch takes an item's id away and gives that id to another item, which of them is the item?** The ticket's point 4 says that a value which ends with no id is itself, but rule 10 says that the id decides. So the one that ends with the id is. A value that gains or loses its id is itself unless that id was matched.
+- **If a batch moves a value out of an item that's then matched by its id, is the value still itself?** It is, unless comparing the item as in a save finds it a match there. But a value that ends up inside such an item is only compared as in a save.
 
 ## Rules that must always hold
 1. Once the translated edits are applied, the old document equals the old view of the new one.
@@ -15,6 +15,9 @@
    - If the steps of neither list would allow the card to be created, the save is refused. If it also removes the part that can't be created, that card alone counts as deleted and created.
 7. Replacing an object by one with a different id never hands its hidden data to the newcomer. Where the newcomer could only fit by taking that data, the edit is refused as a misfit.
 8. Undoing a run of moves and deletions of cards with distinct ids brings back all their hidden data, whichever steps their lists have, unless the run itself returns a card to a list that it had left.
+9. A batch is all or nothing. If it's refused, both documents and the removals are as they were. Otherwise rule 1 holds.
+10. A list's item whose id tells it apart keeps what the shared steps hide in it, whichever edits a batch used to get it there. Rule 6's exceptions for saves stay.
+11. A batch never erases what the old side can't see. A deleted value's hidden data stays remembered, as with single edits.
 
 ## Other rules
 - Numbers are kept and compared as they're written, so `1` and `1.0` differ, in an id or a `convert` pair too.
@@ -22,6 +25,8 @@
 - A step passes over anything in its scope that isn't an object, such as a null item.
 - A field that's plunged into an object keeps its hidden data when that object is replaced.
 - If an edit deletes or replaces something and moves items out of it, it's remembered as it looked before the edit, but without those items' hidden data. So an undo restores the rest, and moves them back.
+- Unless a moved value is a list's item with an id, what it replaces at its destination stays remembered, since that may be a lookalike's. If the equal one was deleted, and had data that would be replaced, the value takes nothing from it.
+- An item with an id that moves between lists with all the same steps finds what a move or a save once left at its destination. It doesn't take what was deleted, or what an earlier version remembered.
 - A part of a value is the same in two places if it comes from the same place in the old shape, whatever steps have renamed or moved it. A nest's host is the same if it has the same name, and a part that's hidden is only the same if the step that hides it is shared.
 - If a field reaches a shared `convert` with another value, because only one place converts it first, which new value it had is remembered with the rest of its card.
 - The removals from inside a value follow it when the old side moves it, but only come back under the very steps that hid them. They don't follow a save between lists that share no step, even one that undoes a `move`.
@@ -32,3 +37,5 @@
 - If the old side deleted several equal values from one place, the latest comes back first. So `removals()` lists one that hid nothing, if it was deleted after one that did.
 - When the new side deletes something, or replaces it by an object with a different id, nothing is remembered, and earlier removals from inside it are forgotten.
 - If a hoist comes before a `wrap`, deleting the host removes the wrapped field, which `blank: :null` refuses while there are later items. With the `wrap` first, the deletion is accepted and remembered.
+- A value that a batch creates or moves only gets what was remembered before that batch.
+- A batch that has a bad location is refused for that, even if an earlier edit doesn't fit.

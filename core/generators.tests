@@ -1,6 +1,7 @@
 // Random documents and edits, made from so few names and values that they often overlap.
 
 import random { Rng }
+import ./edits { Edit, Location, Segment, children_of, get }
 import ./values { Fields, Value }
 
 pub const names: List<Text> = ["a", "b", "c", "id"]
@@ -27,4 +28,29 @@ pub fn any_object(edit rng: Rng, depth: Int) -> Value {
   }
 
   Value.of_fields(fields)
+}
+
+// Now and then, its location is bad.
+pub fn any_edit(edit rng: Rng, document: Value) -> Edit {
+  match rng.below(5) {
+    0 | 1 => :set(any_location(edit rng, document), any_value(edit rng, 2))
+    2 => :insert(any_opening(edit rng, document), any_value(edit rng, 2))
+    3 => :remove(any_location(edit rng, document))
+    else => :move(any_location(edit rng, document), any_opening(edit rng, document))
+  }
+}
+
+fn any_location(edit rng: Rng, value: Value) -> Location {
+  (segment, child) = rng.choice(children_of(value)) else return []
+  [segment] + if rng.below(3) == 0 { Location() } else { any_location(edit rng, child) }
+}
+
+fn any_opening(edit rng: Rng, document: Value) -> Location {
+  var parent = any_location(edit rng, document)
+  if get(document, parent) is not :list(_) | :object(_) { _ = parent.pop() }
+  if get(document, parent) is :list(items) {
+    return parent + [Segment.item(rng.below(items.size + 1))]
+  }
+
+  parent + [Segment.field(pick(edit rng, names + ["d", "e", "f"]))]
 }

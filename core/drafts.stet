@@ -1,0 +1,186 @@
+// Makes edits on top of a document without changing or copying it, and keeps track of where each
+// value came from. It only holds what the edits touched.
+
+import ./edits { BadLocation, Edit, Location, Segment, describe, get, parent_of }
+import ./values { Value }
+
+// The edit at this index of a batch, counting from 0, has a bad location.
+pub data BadEdit { index: Size, location: Location }
+
+pub BadEdit is Shown {
+  fn text(self) -> Text { "edit {@index} can't be made at {describe(@location)}" }
+}
+
+// One value, with the edits that have been made inside it.
+pub type Draft {
+  // Where it was in the document, unless an edit wrote it.
+  pub readonly origin: Location?,
+  // What it held there, or what was written.
+  pub readonly base: Value,
+  // The children that have been touched. A field that has been removed is none.
+  opened: Map<Segment, Box<Draft>?> = Map(),
+  // Once a list's items have shifted, this has all of them instead.
+  slots: List<Slot>? = none,
+}
+
+type Slot = untouched(Size) | open(Box<Draft>)
+
+pub fn Draft.new(take document: Value) -> Draft { Draft { origin: Location(), base: document } }
+
+fn written(take value: Value) -> Draft { Draft { origin: none, base: value } }
+
+// It fails just as `apply` does, but a move may then be half made.
+pub fn Draft.apply(edit self, change: Edit) fails BadLocation {
+  match change {
+    :set(location, value) => if not @put(location, written(value)) { fail BadLocation { location } }
+    :insert(location, value) => if not @insert(location, written(value)) {
+      fail BadLocation { location }
+    }
+    :remove(location) => _ = @remove(location) else fail BadLocation { location }
+    :move(origin, destination) => {
+      value = @remove(origin) else fail BadLocation { location: origin }
+      if not @insert(destination, value) { fail BadLocation { location: destination } }
+    }
+  }
+}
+
+fn Draft.put(edit self, location: [Segment], take value: Draft) -> Bool {
+  decreases location.size
+
+  first = location.first() else {
+    self = value
+    return true
+  }
+
+  if location.size > 1 {
+    return (@open(first) else return false).put(location[1..], value)
+  }
+
+  match first {
+    :field(_) if @base is :object(_) => @put_child(first, value)
+    :item(index) if index < @size() => @put_child(first, value)
+    else => return false
+  }
+
+  true
+}
+
+fn Draft.insert(edit self, location: [Segment], take value: Draft) -> Bool {
+  decreases location.size
+
+  first = location.first() else return false
+  if location.size > 1 {
+    return (@open(first) else return false).insert(location[1..], value)
+  }
+
+  match first {
+    :field(_) if @base is :object(_) and @open(first) is none => @put_child(first, value)
+    :item(index) if @base is :list(_) and index <= @size() =>
+      @shifting_slots().insert(index, :open(Box.of(value)))
+    else => return false
+  }
+
+  true
+}
+
+fn Draft.remove(edit self, location: [Segment]) -> Draft? {
+  decreases location.size
+
+  first = try location.first()
+  edit child = try @open(first)
+  if location.size > 1 { return child.remove(location[1..]) }
+
+  removed = replace(edit child, written(:null))
+  match first {
+    :field(_) => @opened[first] = none
+    :item(index) => _ = @shifting_slots().remove(index)
+  }
+
+  removed
+}
+
+// Returns a child as something that can be edited.
+fn Draft.open(edit self, segment: Segment) -> edit Draft? {
+  if @child(segment) is none { @put_child(segment, try @unopened(segment)) }
+  @child(segment)
+}
+
+fn Draft.put_child(edit self, segment: Segment, take child: Draft) {
+  if segment is :item(index) and edit @slots is some(slots) {
+    slots[index] = :open(Box.of(child))
+  } else {
+    @opened[segment] = Box.of(child)
+  }
+}
+
+fn Draft.shifting_slots(edit self) -> edit List<Slot> {
+  if @slots is none {
+    var slots = List.filled_by(@size(), index => Slot.untouched(index))
+    for segment, child in take replace(edit @opened, Map()) {
+      if segment is :item(index) and take child is some(draft) { slots[index] = :open(draft) }
+    }
+
+    @slots = slots
+  }
+
+  @slots else panic("they've just been made")
+}
+
+// How many items it has now, if it's a list.
+pub fn Draft.size(self) -> Size {
+  if @slots is some(slots) { slots.size } else if @base is :list(items) { items.size } else { 0 }
+}
+
+// The child that's there now, if it has been touched.
+pub fn Draft.child(self, segment: Segment) -> edit Draft? {
+  if segment is :item(index) and edit @slots is some(slots) {
+    return if edit slots.get(index) is :open(child) { child.value } else { none }
+  }
+
+  (try try @opened.get(segment)).value
+}
+
+// The child that's there now, if it hasn't been touched.
+fn Draft.unopened(self, take segment: Segment) -> Draft? {
+  if segment is :item(index) and @slots is some(slots) {
+    :untouched(was_at) = try slots.get(index) else return none
+    segment = :item(was_at)
+  }
+
+  if @opened.has(segment) { return none }
+  base = try get(@base, [segment])
+  Draft { origin: @origin.map(location => location + [segment]), base }
+}
+
+// What's at a location now.
+pub fn Draft.get(self, location: [Segment]) -> Value? {
+  first = location.first() else return @value()
+  if @child(first) is some(child) { return child.get(location[1..]) }
+  copy get((try @unopened(first)).base, location[1..])
+}
+
+pub fn Draft.value(self) -> Value {
+  match (@base, @slots) {
+    (:list(items), some(slots)) => Value.of_items(slots.map(slot => match slot {
+      :untouched(index) => copy items[index]
+      :open(child) => child.value.value()
+    }))
+    else => {
+      var value = copy @base
+      for segment, child in @opened {
+        write(edit value, segment, child.map(draft => draft.value.value()))
+      }
+
+      value
+    }
+  }
+}
+
+fn write(edit parent: Value, segment: Segment, take child: Value?) {
+  match (edit parent, segment, take child) {
+    (:list(items), :item(index), some(value)) => items.edit_value(own => { own[index] = value })
+    (:object(fields), :field(name), some(value)) => fields.edit_value(own => { own[name] = value })
+    (:object(fields), :field(name), none) => _ = fields.edit_value(own => own.swap_remove(name))
+    else => panic("a child is only opened in a place that its parent has")
+  }
+}

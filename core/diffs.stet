@@ -34,6 +34,13 @@ pub fn narrow(document: Value, change: Edit, ids: Ids, direction: Direction) -> 
   Difference { changes: [change] }
 }
 
+// The same for a `set` over a value that's already at hand.
+pub fn narrow_set(before: Placed, after: Value, ids: Ids, direction: Direction) -> Difference {
+  var differ = Differ { ids, direction, origin: before.location, location: before.location }
+  differ.compare(before.value, after)
+  take differ.found
+}
+
 // Returns edits that turn `before`, which is at `location`, into `after`, whatever their own ids.
 // None of them replaces a list with a list, or an object with one that could be the same, so what's
 // hidden in those is left alone.
@@ -86,6 +93,49 @@ pub fn shorten(changes: [Edit], before: Value, after: Value, ids: Ids) -> List<E
   shortened = diff(container, was, now, ids)
   proof contents.only_the_container_changes(data_of(before), changes, container)
   shortened
+}
+
+// How to give a list the items that it should have. The parts are to be done in this order.
+pub data Rearrangement {
+  // The indexes of the items to remove, last first.
+  removed: List<Size>,
+  moves: List<Edit>,
+  // The index of each new item, and the one that the item had which it should be set over.
+  added: List<(Size, Size?)>,
+}
+
+// `sources` has the index that each item had among the `size` that there were, unless it's new.
+pub fn rearrange(location: [Segment], size: Size, sources: [Size?], ids: Ids) -> Rearrangement {
+  survivors = sources.filter_map(source => source)
+  var is_kept = List.filled(size, false)
+  for index in survivors { is_kept[index] = true }
+
+  var differ = Differ { ids, origin: location, location }
+  if not survivors.is_sorted() {
+    if Set.of(survivors).size < survivors.size { panic("no item is matched twice") }
+    differ.reorder(survivors, proof_only(Data.null))
+  }
+
+  // Setting an item doesn't shift the others, but there's no use in moving one only to set it.
+  var added = List<(Size, Size?)>(), next: Size = 0
+  for index, source in sources {
+    if source is some(kept) {
+      next = kept + 1
+    } else if differ.found.changes.is_empty() and is_kept.get(next) is false {
+      is_kept[next] = true
+      added.push((index, next))
+      next += 1
+    } else {
+      added.push((index, none))
+    }
+  }
+
+  var removed = List<Size>()
+  for index in reverse 0..size {
+    if not is_kept[index] { removed.push(index) }
+  }
+
+  Rearrangement { removed, moves: take differ.found.changes, added }
 }
 
 // The value that's being compared was at `origin`, and is now at `location`.

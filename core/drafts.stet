@@ -2,6 +2,7 @@
 // value came from. It only holds what the edits touched.
 
 import ./edits { BadLocation, Edit, Location, Segment, describe, get, parent_of }
+import ./matching { id_of }
 import ./values { Value }
 
 // The edit at this index of a batch, counting from 0, has a bad location.
@@ -129,6 +130,40 @@ fn Draft.shifting_slots(edit self) -> edit List<Slot> {
 // How many items it has now, if it's a list.
 pub fn Draft.size(self) -> Size {
   if @slots is some(slots) { slots.size } else if @base is :list(items) { items.size } else { 0 }
+}
+
+pub fn Draft.has_shifted(self) -> Bool { @slots is not none }
+
+// The places of the children that have been touched, and of the fields that have been removed.
+pub fn Draft.touched(self) -> List<Segment> {
+  slots = @slots else return @opened.keys()
+  var touched = List<Segment>()
+  for index, slot in slots {
+    if slot is :open(_) { touched.push(:item(index)) }
+  }
+
+  touched
+}
+
+// The index that an item had, if it hasn't been touched.
+pub fn Draft.untouched_index(self, index: Size) -> Size? {
+  slots = @slots else return if @opened.has(:item(index)) { none } else { index }
+  if slots[index] is :untouched(was_at) { was_at } else { none }
+}
+
+// If a child was there from the start and still has the id that it had, returns its place then. A
+// field has to have the same name too.
+pub fn Draft.first_place_of(self, segment: Segment, id_field: Str) -> Segment? {
+  child = try @child(segment)
+  origin = try child.origin
+  was_at = try origin.last()
+  is_in_place = parent_of(origin) == (try @origin) and (was_at is :item(_) or was_at == segment)
+  if is_in_place and child.id(id_field) == id_of(child.base, id_field) { was_at } else { none }
+}
+
+fn Draft.id(self, id_field: Str) -> Value? {
+  id = try @get([Segment.field(id_field)])
+  if id is :null { none } else { id }
 }
 
 // The child that's there now, if it has been touched.

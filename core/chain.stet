@@ -6,6 +6,7 @@ import ./cargo { Parcel }
 import ./crossing { Crossing }
 import ./diffs { narrow }
 import ./edits { BadLocation, Edit, Location, Segment, apply, get, parent_of }
+import ./netting { net_changes }
 import ./recovery { Exchange, Piece, hides_anything, looks_the_same }
 import ./rules { Direction }
 import ./specs/contents { Data, data_of }
@@ -475,6 +476,13 @@ fn Chain.record(edit self, shape: Size, change: Edit) fails BadLocation {
   @journal.push(Undo { shape, change: undo })
   @history =
     proof_only(@history + [(old self).state().with_item_at(shape, data_of(@shapes[shape]))])
+}
+
+// The net effect on the far end of the edits that have been sent since a mark.
+pub fn Chain.net_changes(self, direction: Direction, mark: Size) -> List<Edit> {
+  shape = if direction is :forward { @lens.steps.size } else { 0 }
+  undoing = @journal[mark..].filter(undo => undo.shape == shape).map(undo => copy undo.change)
+  net_changes(@shapes[shape], undoing.reversed(), @lens.ids(), direction)
 }
 
 // Makes the edits that have been sent so far final.

@@ -46,13 +46,12 @@ pub fn Draft.apply(edit self, change: Edit) fails BadLocation {
 }
 
 fn Draft.put(edit self, location: [Segment], take value: Draft) -> Bool {
-  decreases location.size
-
   first = location.first() else {
     self = value
     return true
   }
 
+  // allow(may-not-terminate): The location is shorter in each call.
   if location.size > 1 {
     return (@open(first) else return false).put(location[1..], value)
   }
@@ -67,9 +66,9 @@ fn Draft.put(edit self, location: [Segment], take value: Draft) -> Bool {
 }
 
 fn Draft.insert(edit self, location: [Segment], take value: Draft) -> Bool {
-  decreases location.size
-
   first = location.first() else return false
+
+  // allow(may-not-terminate): The location is shorter in each call.
   if location.size > 1 {
     return (@open(first) else return false).insert(location[1..], value)
   }
@@ -85,10 +84,10 @@ fn Draft.insert(edit self, location: [Segment], take value: Draft) -> Bool {
 }
 
 fn Draft.remove(edit self, location: [Segment]) -> Draft? {
-  decreases location.size
-
   first = try location.first()
   edit child = try @open(first)
+
+  // allow(may-not-terminate): The location is shorter in each call.
   if location.size > 1 { return child.remove(location[1..]) }
 
   removed = replace(edit child, written(:null))

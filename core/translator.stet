@@ -4,6 +4,7 @@ import json
 import ./cargo { Cargo }
 import ./chain { Chain, Trip, patches_nothing }
 import ./diffs { Difference, Placed, diff_moved, narrow, shorten }
+import ./drafts { BadEdit }
 import ./edits {
   BadLocation, Edit, Location, Segment, apply, before_removal, container_of, get, parent_of,
 }
@@ -11,6 +12,7 @@ import ./handovers { Handover, Traffic }
 import ./matching { Ids, has_draft, id_of }
 import ./memory { Memory, Removal }
 import ./recovery { Exchange }
+import ./relaying { relay }
 import ./saving { Saved, StrayRemoval, check_removals }
 import ./specs/contents { Data, data_of }
 import ./steps { Lens, Misfit }
@@ -20,7 +22,7 @@ import ./values { Value }
 // It has to be given every edit that either side makes, in the order that both apply them.
 pub type Translator { chain: Chain, memory: Memory = Memory.new() }
   claim every method { identical(@chain.lens, old @chain.lens) }
-  claim every method except [forward, backward] {
+  claim every method except [forward, backward, backward_batch] {
     (old @chain.history).is_prefix_of(@chain.history)
   }
 
@@ -468,6 +470,29 @@ pub fn Translator.backward(edit self, change: Edit) -> List<Edit> fails BadLocat
   } else {
     take trip.arrived
   }
+}
+
+// Takes edits that the new side made as one change, each in the document that the last one left.
+// Only their result has to fit. Returns the differences in the old view, as edits that the old side
+// should apply in order. If it fails, nothing has changed.
+pub fn Translator.backward_batch(edit self, changes: [Edit]) -> List<Edit> fails BadEdit | Misfit {
+  claim if (old @chain).is_in_step() { @chain.is_in_step() }
+  claim if fails { identical(@memory, old @memory) }
+
+  if changes is [change] {
+    return @backward(change) catch BadLocation { location } { fail BadEdit { index: 0, location } }
+  }
+
+  mark = @chain.mark()
+  meant = relay(edit @chain, changes) catch e {
+    @chain.roll_back_to(mark)
+    fail e
+  }
+
+  translated = @chain.net_changes(:backward, mark)
+  @chain.commit()
+  for part in meant { @memory.follow(part) }
+  translated
 }
 
 // A move that's split may not fit between its halves, though its result does. Returns none, with

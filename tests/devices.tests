@@ -37,6 +37,14 @@ pub fn Devices.edit_new(edit self, change: Edit) -> ignorable List<Edit> {
   sent
 }
 
+pub fn Devices.batch_new(edit self, changes: [Edit]) -> ignorable List<Edit> {
+  sent = @translator.backward_batch(changes)
+  for change in changes { apply(edit @newer, change) }
+  for each_edit in sent { apply(edit @older, each_edit) }
+  @expect_in_step()
+  sent
+}
+
 pub fn Devices.expect_in_step(self) {
   expect @older == @lens.old_view(@newer)
   expect @translator.old_document() == @older and @translator.new_document() == @newer

@@ -45,7 +45,8 @@ pub fn Draft.apply(edit self, change: Edit) fails BadLocation {
   }
 }
 
-fn Draft.put(edit self, location: [Segment], take value: Draft) -> Bool {
+// Sets a value, with the origins that it has. Returns false if there's no place for it.
+pub fn Draft.put(edit self, location: [Segment], take value: Draft) -> Bool {
   first = location.first() else {
     self = value
     return true
@@ -184,6 +185,28 @@ fn Draft.unopened(self, take segment: Segment) -> Draft? {
   if @opened.has(segment) { return none }
   base = try get(@base, [segment])
   Draft { origin: @origin.map(location => location + [segment]), base }
+}
+
+// The part that's at a location now.
+pub fn Draft.part(self, location: [Segment]) -> Draft? {
+  first = location.first() else return copy self
+
+  // allow(may-not-terminate): The location is shorter in each call.
+  if @child(first) is some(child) { return child.part(location[1..]) }
+  (try @unopened(first)).part(location[1..])
+}
+
+pub fn Draft.origin_at(self, location: [Segment]) -> Location? {
+  first = location.first() else return @origin
+
+  // allow(may-not-terminate): The location is shorter in each call.
+  if @child(first) is some(child) { return child.origin_at(location[1..]) }
+  (try @unopened(first)).origin_at(location[1..])
+}
+
+// The same value, edited to hold something else.
+pub fn Draft.rewritten(take self, take base: Value) -> Draft {
+  Draft { origin: take @origin, base }
 }
 
 // What's at a location now.

@@ -15,7 +15,7 @@ pub data Ids {
 }
 
 // Whether no id says which item this was, or which it has become.
-fn Ids.is_unidentified(self, item: Value) -> Bool {
+pub fn Ids.is_unidentified(self, item: Value) -> Bool {
   id_of(item, @field) is none or (not @strangers.is_empty() and @strangers.has(item.json()))
 }
 

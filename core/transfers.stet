@@ -56,7 +56,7 @@ pub fn find_moves(
     for id, group in groups {
       if group.departures is [before]
           and group.arrivals is [after]
-          and search.is_told_apart(chain, before)
+          and search.id_counts.is_told_apart(chain, before)
           and can_be_edited(edit chain, before, after.value, ids)
           and (not tries_lifting or can_be_lifted(edit chain, before)) {
         inner = diff_moved(before, after, ids)
@@ -114,7 +114,7 @@ fn Search.pair_off(edit self, chain: Chain, groups: [Group]) -> List<Handover> {
         and target != group
         and claims[target] == 1
         and groups[target].arrivals is [after]
-        and @is_told_apart(chain, item) {
+        and @id_counts.is_told_apart(chain, item) {
       handovers.push(Handover { before: item, after })
     }
   }
@@ -228,8 +228,7 @@ type Search {
   leftovers: Map<Text, List<Group>> = Map(),
   // The ids that arrive in lists with no steps.
   out_of_reach: Set<Text> = Set(),
-  // How often each id occurs, in the lists that have been asked about.
-  id_counts: Map<Location, Map<Text, Int>> = Map(),
+  id_counts: IdCounts = IdCounts {},
 }
 
 fn Search.add(edit self, lens: Lens, difference: Difference) {
@@ -284,10 +283,13 @@ fn Search.take_outermost(edit self) -> Map<Text, Group>? {
   @waiting.swap_remove(outermost)
 }
 
+// How often each id occurs, in the lists that have been asked about.
+pub data IdCounts { lists: Map<Location, Map<Text, Int>> = Map() }
+
 // If another item of its list had the same id, then that id is still there.
-fn Search.is_told_apart(edit self, chain: Chain, item: Placed) -> Bool {
+pub fn IdCounts.is_told_apart(edit self, chain: Chain, item: Placed) -> Bool {
   list = copy parent_of(item.location)
-  counts = @id_counts.get_or_insert_by(list, () => count_ids(chain, list))
+  counts = @lists.get_or_insert_by(list, () => count_ids(chain, list))
   id_of(item.value, chain.lens.id_field) is some(id) and counts[id.json()] == 1
 }
 

@@ -1,0 +1,186 @@
+// Lists what a batch from the old side may have changed, one list or object at a time. Whatever it
+// left in place with the same id is settled at once, so only the rest has to be looked into.
+
+import ./chain { Chain }
+import ./diffs { Placed }
+import ./drafts { Draft }
+import ./edits { Location, Segment, children_of, get }
+import ./handovers { Handover, shares_a_step }
+import ./matching { have_different_ids, id_of }
+import ./tracing { Trace }
+import ./transfers { IdCounts }
+import ./values { Value }
+
+// How the children of a list or an object are matched.
+pub type Comparison =
+  // By what the edits did to them, since the batch only moved or edited it.
+  | traced
+  // As in a save, apart from those that the edits account for.
+  | saved
+  // As in a save, whatever the edits did, since it's in an item that was matched by its id.
+  | identified
+
+// A list or an object that's there both before and after the batch.
+pub data Level {
+  origin: Location,
+  location: Location,
+  comparison: Comparison = :traced,
+  // The children that it had, and those that it has, apart from the ones that are known to stay.
+  gone: List<Placed> = [],
+  come: List<Placed> = [],
+  items: Items? = none,
+  // All that it held and holds, unless it's traced.
+  values: (Value, Value)? = none,
+}
+
+// How many items a list had, and for each that it has, the index that it had if it's known to stay.
+pub data Items { size_before: Size, sources: List<Size?> }
+
+// A list, an object or a moved value, which the edits lead from one place to another.
+pub data Track {
+  before: Placed,
+  after: Placed,
+  // Whether it left its list or field, and didn't just go along with what holds it.
+  is_moved: Bool,
+  keeps_id: Bool,
+}
+
+pub data Survey {
+  levels: List<Level> = [],
+  // For the values in those levels' `come`, at any depth, outermost first.
+  tracks: List<Track> = [],
+}
+
+pub fn Survey.new(chain: Chain, trace: Trace) -> Survey {
+  var surveyor = Surveyor { chain, trace }
+  if trace.draft.origin is not none and trace.draft.base.is_container() {
+    surveyor.visit([], trace.draft)
+  } else {
+    // The whole document is treated as a field of an imaginary parent.
+    var top = Level { origin: [], location: [] }
+    top.gone.push(Placed { location: [], value: chain.oldest() })
+    top.come.push(Placed { location: [], value: trace.draft.value() })
+    surveyor.note_tracks(top.come[0], trace.draft, Location())
+    surveyor.survey.levels.push(top)
+  }
+
+  take surveyor.survey
+}
+
+type Surveyor {
+  chain: read Chain,
+  trace: read Trace,
+  id_counts: IdCounts = IdCounts {},
+  survey: Survey = Survey {},
+}
+
+// Looks into a list or an object that has stayed in place, as has all that holds it.
+fn Surveyor.visit(edit self, location: [Segment], draft: Draft) {
+  origin = draft.origin else panic("a value that stays was there before")
+  touched = draft.touched()
+  var level = Level { origin, location }, staying = Map<Segment, Segment>()
+  for segment in touched {
+    child = draft.child(segment) else continue
+    place = location + [segment]
+    if child.base.is_container()
+        and draft.first_place_of(segment, @chain.lens.id_field) is some(was_at) {
+      staying[segment] = was_at
+
+      // allow(may-not-terminate): Each call is about a value that's inside the last.
+      @visit(place, child)
+    } else {
+      after = Placed { location: place, value: child.value() }
+      @note_tracks(after, child, draft.origin)
+      level.come.push(after)
+    }
+  }
+
+  if level.come.is_empty() and touched.size == staying.size and not draft.has_shifted() { return }
+
+  var left = touched.filter(segment => not staying.has(segment))
+  if draft.base is :list(items) {
+    sources = List.filled_by(draft.size(), index => {
+      if draft.untouched_index(index) is some(was_at) { return some(was_at) }
+      if staying.get(:item(index)) is :item(was_at) { some(was_at) } else { none }
+    })
+
+    left = missing_from(sources, items.size)
+    level.items = Items { size_before: items.size, sources }
+  }
+
+  for segment in left {
+    value = get(draft.base, [segment]) else continue
+    level.gone.push(Placed { location: origin[..] + [segment], value })
+  }
+
+  @survey.levels.push(level)
+}
+
+fn missing_from(sources: [Size?], size: Size) -> List<Segment> {
+  var is_kept = List.filled(size, false), missing = List<Segment>()
+  for source in sources {
+    if source is some(index) { is_kept[index] = true }
+  }
+
+  for index in 0..size {
+    if not is_kept[index] { missing.push(:item(index)) }
+  }
+
+  missing
+}
+
+// `holder` is the origin of the value's parent.
+fn Surveyor.note_tracks(edit self, after: Placed, draft: Draft, holder: Location?) {
+  if @track_of(after, draft, holder) is some(track) { @survey.tracks.push(track) }
+
+  for (segment, value) in children_of(after.value) {
+    if draft.child(segment) is some(child) {
+      // allow(may-not-terminate): Each call is about a value that's inside the last.
+      @note_tracks(Placed { location: after.location[..] + [segment], value }, child, draft.origin)
+    } else if draft.origin is not none and value.is_container() {
+      child = draft.part([segment]) else panic("its value has a child there")
+      @note_tracks(Placed { location: after.location[..] + [segment], value }, child, draft.origin)
+    }
+  }
+}
+
+fn Surveyor.track_of(edit self, after: Placed, draft: Draft, holder: Location?) -> Track? {
+  origin = try draft.origin
+  is_moved = holder != copy holder_of(origin) or not is_same_place(origin, after.location)
+  if not is_moved and not after.value.is_container() { return none }
+
+  value = get(@chain.oldest(), origin) else panic("an origin is in the document")
+  id_field = @chain.lens.id_field
+  if @trace.numbered_by_save.has(origin) and have_different_ids(value, after.value, id_field) {
+    return none
+  }
+
+  before = Placed { location: origin, value }
+  if is_moved and @trace.moved_by_id.has(origin) and not @would_follow(before, after) {
+    return none
+  }
+
+  Track {
+    before,
+    after,
+    is_moved,
+    keeps_id: id_of(value, id_field) == id_of(after.value, id_field),
+  }
+}
+
+// Whether a save would follow an item from one list to another.
+fn Surveyor.would_follow(edit self, before: Placed, after: Placed) -> Bool {
+  before.location.last() is :item(_)
+    and id_of(before.value, @chain.lens.id_field) is not none
+    and @id_counts.is_told_apart(@chain, before)
+    and shares_a_step(@chain, before, after.location)
+    and Handover { before, after }.is_allowed(@chain, @chain.lens.ids())
+}
+
+// Whether two locations would be the same field or list, if they had the same parent.
+pub fn is_same_place(first: [Segment], second: [Segment]) -> Bool {
+  (first.last(), second.last()) is (:item(_), :item(_)) or first.last() == second.last()
+}
+
+// The whole document is taken to hold itself.
+pub fn holder_of(location: [Segment]) -> [Segment] { location[..max(location.size - 1, 0)] }

@@ -1,0 +1,363 @@
+// Decides which value before a batch from the old side is which value after it. Hidden data follows
+// that, and not the edits.
+
+import ./chain { Chain }
+import ./diffs { Difference, Placed }
+import ./drafts { BadEdit }
+import ./edits { Edit, Location, Segment, children_of }
+import ./levels { Comparison, Items, Level, Survey, Track, holder_of, is_same_place }
+import ./matching { Ids, have_different_ids, id_of, match_items }
+import ./memory { Memory }
+import ./steps { Misfit }
+import ./tracing { Trace }
+import ./transfers { Moves, find_moves }
+import ./values { Value }
+
+// One value, before and after the batch.
+pub data Pair { before: Placed, after: Placed }
+
+// How much of the matching is allowed so far. What's only a guess waits for what's surer.
+type Stage = within_lists | across_lists | last
+
+type Side = before | after
+
+pub type Lineage {
+  id_field: Text,
+  stage: Stage = :within_lists,
+  pub readonly levels: List<Level>,
+  // How many of the levels have been looked at in this stage.
+  levels_done: Size = 0,
+  // Each matched value's location before the batch by the one after it, and the other way round.
+  sources: Map<Location, Location> = Map(),
+  pub readonly heirs: Map<Location, Location> = Map(),
+  // The scalars that are matched though they've changed, as they're placed after the batch.
+  rewritten: Set<Location> = Set(),
+  // The matches that may be between different lists or fields.
+  leaps: List<Pair> = [],
+  // The tracks are listed by where they end, and those places by where they start.
+  tracks: Map<Location, Track> = Map(),
+  track_ends: Map<Location, Location> = Map(),
+  // The items that were matched by id, as they're placed before the batch and after it.
+  identified_before: Set<Location> = Set(),
+  identified_after: Set<Location> = Set(),
+  // The items that leave a list and have their ids turn up in another, as JSON.
+  pub readonly moving: Set<Text> = Set(),
+}
+
+// The chain is only used to try edits, and is left as it was.
+pub fn Lineage.new(edit chain: Chain, changes: [Edit]) -> Lineage fails BadEdit | Misfit {
+  claim chain.history == old chain.history and identical(chain.lens, old chain.lens)
+
+  var lineage = Lineage.start(Survey.new(chain, Trace.new(chain, changes)), chain.lens.id_field)
+  ids = chain.lens.ids()
+  lineage.finish(
+    find_moves(edit chain, Memory.new(), lineage.leftovers(), ids, tries_lifting: true)
+  )
+  lineage
+}
+
+// Matches what's sure to stay in its own list or field.
+fn Lineage.start(take survey: Survey, id_field: Str) -> Lineage {
+  var lineage = Lineage { id_field, levels: take survey.levels }
+  for level in lineage.levels {
+    // The imaginary parent of the whole document isn't a value.
+    if level.come.any(child => child.location.is_empty()) { continue }
+    lineage.sources[level.location] = level.origin
+    lineage.heirs[level.origin] = level.location
+  }
+
+  for track in take survey.tracks {
+    lineage.track_ends[track.before.location] = track.after.location
+    lineage.tracks[copy track.after.location] = track
+  }
+
+  lineage.look_at_new_levels()
+  lineage
+}
+
+// What a save would take out and put in, given the matches so far.
+fn Lineage.leftovers(self) -> Difference {
+  Difference {
+    departures: @levels.flat_map(level => level.gone.filter(child => child.value.is_container())),
+    arrivals: @levels.flat_map(level => level.come.filter(child => child.value.is_container())),
+  }
+}
+
+// Matches the rest. `moves` are those that a save would find among the leftovers.
+fn Lineage.finish(edit self, moves: Moves) {
+  var by_id = moves.transfers.map(item => Pair { before: item.origin, after: item.destination })
+    + moves.handovers.map(item => Pair { before: item.before, after: item.after })
+  by_id.sort_by_int(pair => pair.before.location.size)
+  @moving = Set.of(moves.items.map(item => item.json()))
+
+  @match_across_lists(by_id)
+  @begin(:across_lists)
+  for track in @tracks.values() {
+    is_due =
+      track.is_moved or (not track.keeps_id and @stays(track.before.location, track.after.location))
+    if is_due and @holds(track) and @are_free(track.before, track.after) {
+      @leap(Pair { before: track.before, after: track.after }, :traced)
+    }
+  }
+
+  // Any track that hasn't been followed by now no longer stands in the way.
+  @tracks.clear()
+  @match_across_lists(by_id)
+  @begin(:last)
+}
+
+// The values that end up in another list or field.
+pub fn Lineage.moves(self) -> List<Pair> {
+  @leaps.filter(pair => not @is_settled(pair.before.location, pair.after.location))
+}
+
+fn Lineage.match_across_lists(edit self, pairs: [Pair]) {
+  for pair in pairs {
+    if @are_free(pair.before, pair.after)
+        and not @is_claimed(pair.before, :before)
+        and not @is_claimed(pair.after, :after) {
+      @note_identified(pair.before, pair.after)
+      @leap(pair, :identified)
+    }
+  }
+}
+
+fn Lineage.note_identified(edit self, before: Placed, after: Placed) {
+  if @tracks.is_empty() { return }
+  @identified_before.add(before.location)
+  @identified_after.add(after.location)
+}
+
+fn Lineage.leap(edit self, pair: Pair, comparison: Comparison) {
+  @leaps.push(pair)
+  @join(pair.before, pair.after, comparison)
+  @look_at_new_levels()
+}
+
+// Records a match, and adds the level for its children.
+fn Lineage.join(edit self, before: Placed, after: Placed, comparison: Comparison) {
+  @sources[after.location] = before.location
+  @heirs[before.location] = after.location
+  var level = Level { origin: before.location, location: after.location, comparison }
+  match (before.value, after.value) {
+    (:list(was), :list(now)) => {
+      level.items = Items { size_before: was.size, sources: List.filled(now.size, none) }
+      if comparison is not :traced { level.values = (before.value, after.value) }
+      level.gone = placed_children(before, Set())
+      level.come = placed_children(after, Set())
+    }
+    (:object(was), :object(now)) => {
+      unchanged = Set.of(was.filter_map((name, value) => {
+        is_same = not value.is_container() and now.get(name) == value
+        if is_same and not @may_have_moved(level, name) { some(Segment.field(name)) } else { none }
+      }))
+
+      level.gone = placed_children(before, unchanged)
+      level.come = placed_children(after, unchanged)
+    }
+    else => if before.value != after.value { @rewritten.add(after.location) }
+  }
+
+  if not (level.gone.is_empty() and level.come.is_empty()) { @levels.push(level) }
+}
+
+// Whether the edits took a field's value away, or brought it from somewhere else.
+fn Lineage.may_have_moved(self, level: Level, name: Text) -> Bool {
+  if @track_ends.is_empty() { return false }
+
+  place = level.location[..] + [Segment.field(name)]
+  @tracks.has(place)
+    or @sources.has(place)
+    or @track_ends.has(level.origin[..] + [Segment.field(name)])
+}
+
+fn placed_children(parent: Placed, left_out: Set<Segment>) -> List<Placed> {
+  children_of(parent.value).filter_map(((segment, value)) => {
+    if left_out.has(segment) { return none }
+    some(Placed { location: parent.location[..] + [segment], value })
+  })
+}
+
+fn Lineage.begin(edit self, stage: Stage) {
+  @stage = stage
+  @levels_done = 0
+  @look_at_new_levels()
+}
+
+fn Lineage.look_at_new_levels(edit self) {
+  // allow(may-not-terminate): Each level that's added is inside one that has been looked at.
+  while @levels_done < @levels.size {
+    var level = replace(edit @levels[@levels_done], Level { origin: [], location: [] })
+    if not level.gone.is_empty() and not level.come.is_empty() {
+      @match_children(level)
+      @drop_settled(edit level)
+    }
+
+    @levels[@levels_done] = level
+    @levels_done += 1
+  }
+}
+
+fn Lineage.match_children(edit self, level: Level) {
+  if level.comparison is not :identified {
+    for child in level.come {
+      track = copy @tracks.get(child.location) else continue
+      if track.keeps_id
+          and @stays(track.before.location, child.location)
+          and @are_free(track.before, child) {
+        @join(track.before, child, :traced)
+      }
+    }
+  }
+
+  inner = if level.comparison is :identified { Comparison.identified } else { :saved }
+  if level.items is none { return @match_fields(level, inner) }
+
+  @match_ids(level)
+  if @stage is :last or (@stage is :across_lists and level.comparison is :identified) {
+    @match_as_in_a_save(level, inner)
+    @match_equal_items(level, inner)
+  }
+}
+
+fn Lineage.match_fields(edit self, level: Level, inner: Comparison) {
+  var places = Map<Segment?, Size>()
+  for index, before in level.gone { places[before.location.last()] = index }
+  for after in level.come {
+    before = level.gone[places.get(after.location.last()) else continue]
+    is_tracked = @track_at(before, :before) is not none or @track_at(after, :after) is not none
+    if (inner is :identified or not is_tracked) and @could_be(before, after) {
+      @join(before, after, inner)
+    }
+  }
+}
+
+fn Lineage.match_ids(edit self, level: Level) {
+  gone = level.gone.filter(item => @is_open_to_ids(level, item, :before))
+  come = level.come.filter(item => @is_open_to_ids(level, item, :after))
+  sources = match_items(gone.map(item => item.value), come.map(item => item.value), Ids {
+    field: @id_field,
+  })
+
+  for index, source in sources {
+    before = gone[source else continue]
+    @note_identified(before, come[index])
+    @join(before, come[index], :identified)
+  }
+}
+
+fn Lineage.is_open_to_ids(self, level: Level, item: Placed, side: Side) -> Bool {
+  id_of(item.value, @id_field) is not none
+    and @is_free(item, side)
+    and (level.comparison is :identified or not @is_claimed(item, side))
+}
+
+// The items that have been matched already are compared too, since the guesses go by them.
+fn Lineage.match_as_in_a_save(edit self, level: Level, inner: Comparison) {
+  some((:list(was), :list(now))) = level.values else return
+  gone = level.gone.filter(item => @is_free(item, :before))
+  come = level.come.filter(item => @is_free(item, :after))
+  if gone.is_empty() or come.is_empty() { return }
+
+  var ids = Ids { field: @id_field }
+  for item in gone + come {
+    if id_of(item.value, @id_field) is not none and not @moving.has(item.value.json()) {
+      ids.strangers.add(item.value.json())
+    }
+  }
+
+  for index, source in match_items(was.value, now.value, ids) {
+    was_at = source else continue
+    before = Placed { location: level.origin[..] + [Segment.item(was_at)], value: was[was_at] }
+    after = Placed { location: level.location[..] + [Segment.item(index)], value: now[index] }
+    if @could_be(before, after) { @join(before, after, inner) }
+  }
+}
+
+fn Lineage.match_equal_items(edit self, level: Level, inner: Comparison) {
+  come = level.come.filter(item => @is_free(item, :after))
+  if come.is_empty() { return }
+
+  var unclaimed = Map<Text, List<Size>>()
+  for index, item in reverse level.gone {
+    if @is_free(item, :before) { unclaimed.get_or_insert(item.value.json(), []).push(index) }
+  }
+
+  for after in come {
+    edit indexes = unclaimed.get(after.value.json()) else continue
+    if indexes.pop() is some(index) { @join(level.gone[index], after, inner) }
+  }
+}
+
+// Whether a save could take one value for the other.
+fn Lineage.could_be(self, before: Placed, after: Placed) -> Bool {
+  @are_free(before, after) and match (before.value, after.value) {
+    (:object(_), :object(_)) =>
+      after.location.is_empty() or not have_different_ids(before.value, after.value, @id_field)
+    (:list(_), :list(_)) => true
+    else => before.value == after.value
+  }
+}
+
+fn Lineage.drop_settled(self, edit level: Level) {
+  level.gone.retain(before => {
+    not (@heirs.get(before.location) is some(heir) and @is_settled(before.location, heir))
+  })
+
+  for after in take replace(edit level.come, []) {
+    if @sources.get(after.location) is some(origin) and @is_settled(origin, after.location) {
+      if edit level.items is some(items)
+          and after.location.last() is :item(index)
+          and origin.last() is :item(was_at) {
+        items.sources[index] = was_at
+      }
+    } else {
+      level.come.push(after)
+    }
+  }
+}
+
+// Whether a match leaves nothing to be done but inside the value.
+fn Lineage.is_settled(self, origin: Location, location: Location) -> Bool {
+  @stays(origin, location) and not @rewritten.has(location)
+}
+
+// Whether a place before the batch and one after it are the same field of one object, or are in one
+// list.
+fn Lineage.stays(self, origin: Location, location: Location) -> Bool {
+  is_same_place(origin, location)
+    and @sources.get(holder_of(location)) is some(holder)
+    and holder == holder_of(origin)
+}
+
+fn Lineage.is_free(self, value: Placed, side: Side) -> Bool {
+  not if side is :before { @heirs.has(value.location) } else { @sources.has(value.location) }
+}
+
+fn Lineage.are_free(self, before: Placed, after: Placed) -> Bool {
+  @is_free(before, :before) and @is_free(after, :after)
+}
+
+// Whether the edits say which value this is, ahead of any id.
+fn Lineage.is_claimed(self, value: Placed, side: Side) -> Bool {
+  @track_at(value, side) is some(track) and track.keeps_id
+}
+
+fn Lineage.track_at(self, value: Placed, side: Side) -> read Track? {
+  from self
+
+  track = try @tracks.get(
+    if side is :after { value.location } else { try @track_ends.get(value.location) }
+  )
+  if @holds(track) { track } else { none }
+}
+
+// A track doesn't count inside an item that was matched by its id, unless it leads out of that.
+fn Lineage.holds(self, track: Track) -> Bool {
+  not is_in_any(track.after.location, @identified_after)
+    and (track.is_moved or not is_in_any(track.before.location, @identified_before))
+}
+
+fn is_in_any(location: [Segment], places: Set<Location>) -> Bool {
+  not places.is_empty() and any depth in 0..=location.size { places.has(location[..depth]) }
+}

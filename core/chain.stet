@@ -140,6 +140,15 @@ pub fn Chain.send(
   trip
 }
 
+// Gives converted fields the new values that they bring, if they've been put in without their
+// objects. If it fails, some of them may have been given theirs.
+pub fn Chain.send_conversions(edit self, parcels: [Parcel]) fails BadLocation | Misfit {
+  claim if succeeds and (old self).is_in_step() and patches_nothing() { @is_in_step() }
+
+  var trip = Trip { direction: :forward }
+  for parcel in parcels { @reconvert(edit trip, parcel) }
+}
+
 // Whether these narrowed edits could all be sent forward. It leaves the chain as it was.
 pub fn Chain.accepts(edit self, changes: [Edit]) -> Bool {
   claim @history == old @history

@@ -5,7 +5,7 @@ import ./cargo { Cargo, sites_in }
 import ./chain { Chain }
 import ./diffs { Difference, Placed }
 import ./edits { Edit, Location, get, parent_of }
-import ./matching { Ids }
+import ./matching { Ids, id_of }
 import ./memory { Memory, Removal }
 import ./rules { Problem }
 import ./sharing { Passage }
@@ -120,6 +120,29 @@ fn problem_creating(lens: Lens, take item: Placed, cargo: Cargo) -> Problem? {
   }
 
   none
+}
+
+// Objects are only followed by their ids in lists.
+pub fn is_identified(lens: Lens, location: Location, value: Value) -> Bool {
+  location.last() is :item(_) and id_of(value, lens.id_field) is not none
+}
+
+// Splits what's remembered where a value lands into what it's offered, and what stays remembered.
+// Only an item's id says for sure that this is the value which left that data. It may be a
+// lookalike's, so what the cargo replaces stays remembered, and a deleted one's stays whole.
+pub fn share_out(
+  lens: Lens,
+  cargo: Cargo,
+  recalled: Removal?,
+  arrival: Placed,
+) -> (Removal?, Removal?) {
+  removal = recalled else return (none, none)
+  if is_identified(lens, arrival.location, arrival.value) { return (removal, none) }
+
+  replaced = removal.hidden.filter(piece => cargo.clashes_with(lens, piece, arrival.location))
+  if replaced.is_empty() { return (removal, none) }
+  if not removal.was_moved { return (none, removal) }
+  (removal, Removal { ..removal, hidden: replaced, inside: [] })
 }
 
 // What the parts of one edit have to know about the items that it moves.

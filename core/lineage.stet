@@ -6,11 +6,11 @@ import ./diffs { Difference, Placed }
 import ./drafts { BadEdit }
 import ./edits { Edit, Location, Segment, children_of }
 import ./levels { Comparison, Items, Level, Survey, Track, holder_of, is_same_place }
-import ./matching { Ids, have_different_ids, id_of, match_items }
+import ./matching { Ids, has_draft, have_different_ids, id_of, match_items }
 import ./memory { Memory }
 import ./steps { Misfit }
 import ./tracing { Trace }
-import ./transfers { Moves, find_moves }
+import ./transfers { Moves, find_moves, find_strangers }
 import ./values { Value }
 
 // One value, before and after the batch.
@@ -22,7 +22,7 @@ type Stage = within_lists | across_lists | last
 type Side = before | after
 
 pub type Lineage {
-  id_field: Text,
+  ids: Ids,
   stage: Stage = :within_lists,
   pub readonly levels: List<Level>,
   // How many of the levels have been looked at in this stage.
@@ -48,17 +48,25 @@ pub type Lineage {
 pub fn Lineage.new(edit chain: Chain, changes: [Edit]) -> Lineage fails BadEdit | Misfit {
   claim chain.history == old chain.history and identical(chain.lens, old chain.lens)
 
-  var lineage = Lineage.start(Survey.new(chain, Trace.new(chain, changes)), chain.lens.id_field)
-  ids = chain.lens.ids()
-  lineage.finish(
-    find_moves(edit chain, Memory.new(), lineage.leftovers(), ids, tries_lifting: true)
-  )
+  var lineage = Lineage.start(Survey.new(chain, Trace.new(chain, changes)), chain.lens.ids())
+  leftovers = lineage.leftovers()
+  if (leftovers.departures + leftovers.arrivals).any(placed => holds_a_draft(placed, lineage.ids)) {
+    lineage.ids.strangers = find_strangers(chain, leftovers)
+  }
+
+  lineage.finish(find_moves(edit chain, Memory.new(), leftovers, lineage.ids, tries_lifting: true))
   lineage
 }
 
+// Whether a value is or has a list's object with no id.
+fn holds_a_draft(placed: Placed, ids: Ids) -> Bool {
+  is_item = placed.location.last() is :item(_)
+  has_draft(if is_item { Value.of_items([placed.value]) } else { placed.value }, ids.field)
+}
+
 // Matches what's sure to stay in its own list or field.
-fn Lineage.start(take survey: Survey, id_field: Str) -> Lineage {
-  var lineage = Lineage { id_field, levels: take survey.levels }
+fn Lineage.start(take survey: Survey, take ids: Ids) -> Lineage {
+  var lineage = Lineage { ids, levels: take survey.levels }
   for level in lineage.levels {
     // The imaginary parent of the whole document isn't a value.
     if level.come.any(child => child.location.is_empty()) { continue }
@@ -214,10 +222,25 @@ fn Lineage.match_children(edit self, level: Level) {
   if level.items is none { return @match_fields(level, inner) }
 
   @match_ids(level)
-  if @stage is :last or (@stage is :across_lists and level.comparison is :identified) {
+  if @may_guess(level) {
     @match_as_in_a_save(level, inner)
     @match_equal_items(level, inner)
   }
+}
+
+// Whether nothing surer can still come for a list's items.
+fn Lineage.may_guess(self, level: Level) -> Bool {
+  match (@stage, level.comparison) {
+    (:last, _) | (:across_lists, :identified) => true
+    (_, :traced) => false
+    else => not level.gone.any(item => @is_awaited(item, :before))
+      and not level.come.any(item => @is_awaited(item, :after))
+  }
+}
+
+fn Lineage.is_awaited(self, item: Placed, side: Side) -> Bool {
+  @is_free(item, side)
+    and (id_of(item.value, @ids.field) is not none or @track_at(item, side) is not none)
 }
 
 fn Lineage.match_fields(edit self, level: Level, inner: Comparison) {
@@ -236,7 +259,7 @@ fn Lineage.match_ids(edit self, level: Level) {
   gone = level.gone.filter(item => @is_open_to_ids(level, item, :before))
   come = level.come.filter(item => @is_open_to_ids(level, item, :after))
   sources = match_items(gone.map(item => item.value), come.map(item => item.value), Ids {
-    field: @id_field,
+    field: @ids.field,
   })
 
   for index, source in sources {
@@ -247,7 +270,7 @@ fn Lineage.match_ids(edit self, level: Level) {
 }
 
 fn Lineage.is_open_to_ids(self, level: Level, item: Placed, side: Side) -> Bool {
-  id_of(item.value, @id_field) is not none
+  id_of(item.value, @ids.field) is not none
     and @is_free(item, side)
     and (level.comparison is :identified or not @is_claimed(item, side))
 }
@@ -255,18 +278,9 @@ fn Lineage.is_open_to_ids(self, level: Level, item: Placed, side: Side) -> Bool 
 // The items that have been matched already are compared too, since the guesses go by them.
 fn Lineage.match_as_in_a_save(edit self, level: Level, inner: Comparison) {
   some((:list(was), :list(now))) = level.values else return
-  gone = level.gone.filter(item => @is_free(item, :before))
-  come = level.come.filter(item => @is_free(item, :after))
-  if gone.is_empty() or come.is_empty() { return }
+  if not level.come.any(item => @is_free(item, :after)) { return }
 
-  var ids = Ids { field: @id_field }
-  for item in gone + come {
-    if id_of(item.value, @id_field) is not none and not @moving.has(item.value.json()) {
-      ids.strangers.add(item.value.json())
-    }
-  }
-
-  for index, source in match_items(was.value, now.value, ids) {
+  for index, source in match_items(was.value, now.value, @ids) {
     was_at = source else continue
     before = Placed { location: level.origin[..] + [Segment.item(was_at)], value: was[was_at] }
     after = Placed { location: level.location[..] + [Segment.item(index)], value: now[index] }
@@ -293,7 +307,7 @@ fn Lineage.match_equal_items(edit self, level: Level, inner: Comparison) {
 fn Lineage.could_be(self, before: Placed, after: Placed) -> Bool {
   @are_free(before, after) and match (before.value, after.value) {
     (:object(_), :object(_)) =>
-      after.location.is_empty() or not have_different_ids(before.value, after.value, @id_field)
+      after.location.is_empty() or not have_different_ids(before.value, after.value, @ids.field)
     (:list(_), :list(_)) => true
     else => before.value == after.value
   }

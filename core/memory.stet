@@ -118,6 +118,23 @@ pub fn Memory.recall(edit self, location: [Segment], value: Value) -> Removal? {
   })
 }
 
+// What `recall` would return, after that many other calls for the same value.
+pub fn Memory.peek(self, location: [Segment], value: Value, skipped: Size = 0) -> Removal? {
+  path = anchored(location)
+  var parent: read Node = @top
+  for segment in parent_of(path) {
+    parent = match segment {
+      :field(name) => (try parent.fields.get(name)).value
+      :item(index) => (try try parent.items.get(index)).value
+    }
+  }
+
+  if parent.removed.is_empty() { return none }
+  entries = try parent.removed.get(tag_of(path[path.size - 1], value))
+  Entry { hidden, inside, was_moved, .. } = try entries.get(entries.size - 1 - skipped)
+  Removal { location, value, hidden, inside, was_moved }
+}
+
 // Whether `recall` would find anything, or with `only_moved`, something that a move left.
 pub fn Memory.has(edit self, location: [Segment], value: Value, only_moved: Bool = false) -> Bool {
   @at_parent(location, (edit parent, last) => {

@@ -73,7 +73,7 @@ fn Part.old_location(self, lens: Lens) -> Location { @trail(lens)[@shape].locati
 
 // The old value that a site's hidden data belongs to. For a wrap's later items, that's the object
 // which has both the step's object and its field.
-fn Site.owner(self, lens: Lens) -> Location {
+pub fn Site.owner(self, lens: Lens) -> Location {
   part = @part(lens).old_location(lens)
   if @rule(lens) is not :wrap(_, _) { return part }
 
@@ -131,7 +131,7 @@ fn Site.repeats(self, lens: Lens, earlier: Site) -> Bool {
 // A value on its way from one place in the old document to another.
 pub type Passage {
   pub readonly lens: read Lens,
-  origin: Location,
+  pub readonly origin: Location,
   destination: Location,
   // A save may change the value too. These are the lists and objects that it deletes or replaces,
   // and the items that it gives another index, by where they were.
@@ -150,6 +150,17 @@ pub fn Passage.new(lens: Lens, before: Placed, after: Placed, ids: Ids) -> Passa
 
   passage
 }
+
+// For a batch, which says itself what becomes of the value's parts.
+pub fn Passage.whole(lens: Lens, origin: Location, destination: Location) -> Passage {
+  from lens
+
+  Passage { lens, origin, destination }
+}
+
+pub fn Passage.note_deleted(edit self, part: Location) { @deleted.add(part) }
+
+pub fn Passage.note_index(edit self, item: Location, index: Size) { @indexes[item] = index }
 
 fn Passage.note_indexes(edit self, location: [Segment], before: Value, after: Value, ids: Ids) {
   if before == after { return }

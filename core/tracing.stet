@@ -51,7 +51,7 @@ fn Trace.follow(edit self, chain: Chain, change: Edit) fails BadLocation {
     }
   }
 
-  for part in difference.changes { @make(part, ids, is_part: true) }
+  for part in difference.changes { @make(part, ids, is_part: part != change) }
 
   moves.sort_by_int(((_, arrival)) => arrival.location.size)
   for (item, arrival) in take moves {

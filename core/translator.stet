@@ -8,12 +8,15 @@ import ./drafts { BadEdit }
 import ./edits {
   BadLocation, Edit, Location, Segment, apply, before_removal, container_of, get, parent_of,
 }
-import ./handovers { Handover, Traffic }
-import ./matching { Ids, has_draft, id_of }
+import ./handovers { Handover, Traffic, is_identified, share_out }
+import ./matching { Ids, has_draft }
+import ./lineage { Lineage }
 import ./memory { Memory, Removal }
+import ./plans { Plan }
 import ./recovery { Exchange }
 import ./relaying { relay }
 import ./saving { Saved, StrayRemoval, check_removals }
+import ./settling { Settlement }
 import ./specs/contents { Data, data_of }
 import ./steps { Lens, Misfit }
 import ./transfers { Moves, find_moves, find_strangers }
@@ -22,7 +25,7 @@ import ./values { Value }
 // It has to be given every edit that either side makes, in the order that both apply them.
 pub type Translator { chain: Chain, memory: Memory = Memory.new() }
   claim every method { identical(@chain.lens, old @chain.lens) }
-  claim every method except [forward, backward, backward_batch] {
+  claim every method except [forward, backward, forward_batch, backward_batch] {
     (old @chain.history).is_prefix_of(@chain.history)
   }
 
@@ -133,6 +136,30 @@ pub fn Translator.forward(edit self, change: Edit) -> List<Edit> fails BadLocati
   }
 
   @chain.commit()
+  translated
+}
+
+// Takes edits that the old side made as one change, each in the document that the last one left.
+// Only their result has to fit, and hidden data is settled once, between the documents before and
+// after them. Returns the differences in the new document, as edits that the new side should apply
+// in order. If it fails, nothing has changed.
+pub fn Translator.forward_batch(edit self, changes: [Edit]) -> List<Edit> fails BadEdit | Misfit {
+  if changes is [change] {
+    return @forward(change) catch BadLocation { location } { fail BadEdit { index: 0, location } }
+  }
+
+  lineage = Lineage.new(edit @chain, changes)
+  plan = Plan.new(@chain, lineage)
+  mark = @chain.mark()
+  settlement = Settlement.new(edit @chain, @memory, plan) catch e {
+    @chain.roll_back_to(mark)
+    Misfit(misfit) = e else panic("a plan's locations are good")
+    fail misfit
+  }
+
+  translated = @chain.net_changes(:forward, mark)
+  @chain.commit()
+  settlement.update(edit @memory)
   translated
 }
 
@@ -307,14 +334,9 @@ fn Translator.is_returning(edit self, origin: Location, destination: Location) -
 
   item = get(@chain.oldest(), origin) else return false
   place = before_removal(destination, origin) else return false
-  @is_identified(place, item)
+  is_identified(@chain.lens, place, item)
     and (origin.size != place.size or parent_of(origin) != parent_of(place))
     and @memory.has(place, item, only_moved: true)
-}
-
-// Objects are only followed by their ids in lists.
-fn Translator.is_identified(self, location: Location, value: Value) -> Bool {
-  location.last() is :item(_) and id_of(value, @chain.lens.id_field) is not none
 }
 
 // The edit takes a value out of one place and puts it in another, or the same one. There it gets
@@ -332,21 +354,7 @@ fn Translator.forward_with_cargo(
   (before, after) = (Placed { location: origin, value }, Placed { location: destination, value })
   cargo = Handover { before, after }.pack(@chain, @chain.lens.ids())
   recalled = @recall(change)
-  var offered = copy recalled, spared: Removal? = none
-
-  // Only an item's id says for sure that this is the value which left that data. It may be a
-  // lookalike's, so what the cargo replaces stays remembered, and a deleted one's stays whole.
-  if recalled is some(removal) and not @is_identified(destination, value) {
-    replaced = removal.hidden.filter(piece => cargo.clashes_with(@chain.lens, piece, destination))
-    if not replaced.is_empty() {
-      spared = if removal.was_moved {
-        Removal { ..removal, hidden: replaced, inside: [] }
-      } else {
-        offered.take()
-      }
-    }
-  }
-
+  (offered, spared) = share_out(@chain.lens, cargo, recalled, after)
   translated = @forward_restoring(change, offered, cargo, :arrives) catch e {
     if recalled is some(removal) { @memory.keep(removal) }
     fail e

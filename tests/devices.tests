@@ -37,6 +37,14 @@ pub fn Devices.edit_new(edit self, change: Edit) -> ignorable List<Edit> {
   sent
 }
 
+pub fn Devices.batch_old(edit self, changes: [Edit]) -> ignorable List<Edit> {
+  sent = @translator.forward_batch(changes)
+  for change in changes { apply(edit @older, change) }
+  for each_edit in sent { apply(edit @newer, each_edit) }
+  @expect_in_step()
+  sent
+}
+
 pub fn Devices.batch_new(edit self, changes: [Edit]) -> ignorable List<Edit> {
   sent = @translator.backward_batch(changes)
   for change in changes { apply(edit @newer, change) }

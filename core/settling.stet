@@ -1,0 +1,234 @@
+// Carries out the plan for a batch from the old side. What's remembered is only read until all of
+// its parts have been accepted.
+
+import ./cargo { Cargo }
+import ./chain { Chain }
+import ./diffs { Placed }
+import ./edits { BadLocation, Edit, Location, Segment, is_within }
+import ./handovers { innermost, is_identified, share_out }
+import ./levels { holder_of }
+import ./memory { Memory, Removal }
+import ./plans { Arrival, Plan }
+import ./recovery { Exchange, Piece }
+import ./sharing { Site }
+import ./steps { Lens, Misfit }
+
+pub type Settlement {
+  plan: Plan,
+  // The removals that have been put back, as they're placed before the batch, and how many of them
+  // had each value, by its field or list.
+  recalled: List<Placed> = [],
+  recall_counts: Map<(Location, Text), Size> = Map(),
+  // What's to be remembered ahead of the batch's own removals, and after them.
+  restored: List<Removal> = [],
+  left_over: List<Removal> = [],
+}
+
+// If it fails, some of the parts may have been sent.
+pub fn Settlement.new(edit chain: Chain, memory: Memory, take plan: Plan) -> Settlement
+    fails BadLocation | Misfit {
+  var settlement = Settlement { plan }
+  for index in 0..settlement.plan.parts.size { settlement.send_part(edit chain, memory, index) }
+  settlement
+}
+
+fn Settlement.send_part(edit self, edit chain: Chain, memory: Memory, index: Size)
+    fails BadLocation | Misfit {
+  part = copy @plan.parts[index]
+  location = copy part.change.locations()[0]
+  displaced = if part.change is :set(_, _) | :insert(_, _) {
+    @put(edit chain, memory, part.change, @recall(chain.lens, memory, location))
+  } else {
+    chain.send(:forward, part.change).exchange.displaced
+  }
+
+  origin = part.departure else return
+  emptied = shifted(chain.lens, @plan.emptied.get(origin) else [], origin, location)
+  @plan.removals[origin].hidden = Cargo { emptied }.left_behind(chain.lens, displaced)
+}
+
+// Where a value's sites are, now that earlier parts have shifted it.
+fn shifted(lens: Lens, sites: [Site], origin: Location, location: Location) -> List<Site> {
+  if sites.is_empty() { return [] }
+
+  (before, after) = (lens.hiding_places(origin), lens.hiding_places(location))
+  sites.filter_map(site => {
+    index =
+      try before.find_where(((step, place)) => step == site.step and is_within(site.object, place))
+    (_, place) = after[index]
+    some(Site { ..site, object: place + site.object[place.size..] })
+  })
+}
+
+// Finds what's remembered about an arrival, if it may have that.
+fn Settlement.recall(edit self, lens: Lens, memory: Memory, location: Location) -> Removal? {
+  arrival = @plan.arrivals[location]
+  place = try arrival.place_before
+  if memory.peek(place, arrival.value) is none { return none }
+
+  key = (any_index(place), arrival.value.json())
+  count = @recall_counts.get(key) else 0
+  removal = try memory.peek(place, arrival.value, count)
+
+  // A value that takes all its hidden data along only has use for what it once left here.
+  is_returning = removal.was_moved and is_identified(lens, location, arrival.value)
+  if arrival.cargo is not none and not arrival.changes_steps and not is_returning { return none }
+
+  @recall_counts[key] = count + 1
+  @recalled.push(Placed { location: place, value: arrival.value })
+  removal
+}
+
+fn any_index(location: [Segment]) -> Location {
+  if location.last() is :item(_) { holder_of(location) + [Segment.item(0)] } else { copy location }
+}
+
+// Sends the edit that puts an arrival in, with its hidden data and that of the arrivals inside it.
+// Returns the hidden data that it displaces.
+fn Settlement.put(
+  edit self,
+  edit chain: Chain,
+  memory: Memory,
+  change: Edit,
+  recalled: Removal?,
+) -> List<Piece> fails BadLocation | Misfit {
+  location = copy change.locations()[0]
+  Arrival { value, cargo, inner, .. } = copy @plan.arrivals[location]
+  own = cargo else Cargo {}
+  (offered, spared) = share_out(chain.lens, own, recalled, Placed { location, value })
+
+  // The inner arrivals' cargo would overwrite what's put back, so then it comes later. That may no
+  // longer fit, which is no reason to refuse the batch.
+  pieces = offered?.hidden else []
+  restoring = if pieces.is_empty() {
+    none
+  } else {
+    some(send_with(edit chain, change, pieces, own)) catch Misfit(_) { none }
+  }
+
+  is_loaded = restoring is none
+  exchange = take restoring else {
+    Exchange { ..send_with(edit chain, change, [], @all_cargo(location)), offered: pieces }
+  }
+
+  for removal in offered?.inside else [] {
+    @restored.push(Removal { ..removal, location: location[..] + removal.location })
+  }
+
+  @leave(Placed { location, value }, exchange.offered)
+  if spared is some(removal) { @left_over.push(Removal { ..removal, location }) }
+  for place in inner { @put_again(edit chain, memory, place, is_loaded) }
+  exchange.displaced
+}
+
+// Sets an arrival that has just been created as part of another, if it lacks any hidden data.
+// Unless it `is_loaded` with its cargo, it has what was put back in the other.
+fn Settlement.put_again(
+  edit self,
+  edit chain: Chain,
+  memory: Memory,
+  location: Location,
+  is_loaded: Bool,
+) fails BadLocation | Misfit {
+  var recalled = @recall(chain.lens, memory, location)
+  arrival = @plan.arrivals[location]
+  if recalled is none and (is_loaded or arrival.cargo is none) {
+    // allow(may-not-terminate): Each call is about a value that's inside the last.
+    for place in copy arrival.inner { @put_again(edit chain, memory, place, is_loaded) }
+    return
+  }
+
+  // If it comes from other steps, that data may be what it left when it went there.
+  value = copy arrival.value
+  takes_its_place = recalled is none and arrival.changes_steps
+  if takes_its_place {
+    recalled = Removal {
+      location,
+      value,
+      hidden: chain.hidden_at(location),
+      inside: [],
+      was_moved: true,
+    }
+  }
+
+  displaced = @put(edit chain, memory, :set(location, value), recalled)
+  if not is_loaded and not takes_its_place { @leave(Placed { location, value }, displaced) }
+}
+
+// Hidden data that has found no place isn't thrown away.
+fn Settlement.leave(edit self, place: Placed, hidden: List<Piece>) {
+  if hidden.is_empty() { return }
+  @left_over.push(Removal { location: place.location, value: place.value, hidden, inside: [] })
+}
+
+fn Settlement.all_cargo(self, location: Location) -> Cargo {
+  var all = Cargo {}, waiting: List<Location> = [location]
+
+  // allow(may-not-terminate): Each round replaces an arrival by those inside it.
+  while waiting.pop() is some(place) {
+    arrival = @plan.arrivals[place]
+    waiting.extend(arrival.inner)
+    if arrival.cargo is some(cargo) {
+      all.parcels.extend(cargo.parcels)
+      all.hosts.extend(cargo.hosts)
+    }
+  }
+
+  all
+}
+
+// If it fails, nothing has changed.
+fn send_with(edit chain: Chain, change: Edit, offered: List<Piece>, cargo: Cargo) -> Exchange
+    fails BadLocation | Misfit {
+  mark = chain.mark()
+  trip =
+    chain.send(:forward, change, Exchange { offered, destination: change.locations()[0], cargo })
+  chain.send_conversions(cargo.parcels) catch e {
+    chain.roll_back_to(mark)
+    fail e
+  }
+
+  take trip.exchange
+}
+
+// Brings what's remembered up to date.
+pub fn Settlement.update(take self, edit memory: Memory) {
+  for Placed { location, value } in @recalled { _ = memory.recall(location, value) }
+
+  var earlier = List<Removal>()
+  for part in @plan.parts {
+    origin = part.departure else {
+      memory.follow(part.change)
+      continue
+    }
+
+    location = copy part.change.locations()[0]
+    for removal in take memory.detach(location) {
+      earlier.push(Removal { ..removal, location: origin[..] + removal.location })
+    }
+
+    if part.change is :set(_, _) { memory.attach(location, []) }
+  }
+
+  for removal in take @restored { memory.keep(removal) }
+
+  // An earlier removal follows the list or object that it came from, or is remembered with that.
+  for removal in take earlier {
+    parent = copy holder_of(removal.location)
+    if @plan.heirs.get(parent) is some(heir) {
+      memory.keep(Removal { ..removal, location: heir[..] + removal.location.last_items(1) })
+    } else {
+      outer = innermost(@plan.removals, parent) else panic("it was inside a value that has left")
+      @plan.removals[outer].inside.push(Removal {
+        ..removal,
+        location: removal.location[outer.size..],
+      })
+    }
+  }
+
+  for _, removal in take @plan.removals {
+    if not (removal.was_moved and removal.hid_nothing()) { memory.keep(removal) }
+  }
+
+  for removal in take @left_over { memory.keep(removal) }
+}

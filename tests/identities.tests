@@ -3,7 +3,7 @@
 // Each object has an id and a label of its own. The random steps may do anything to the id, but
 // they never name the label, so it tells which object is which in the new document.
 
-import lenses { Lens, Location, Misfit, Segment, Selector, Step, Value }
+import lenses { Edit, Lens, Location, Misfit, Segment, Selector, Step, Value }
 import lenses { add, apply, at, convert, get, nest, wrap }
 import random { Rng }
 import ../core/generators { pick }
@@ -318,5 +318,73 @@ test "each object keeps its later items, its host's other fields and its convert
   for _ in 0..2 {
     (location, part) = story.next_save(devices.older)
     story.check_save(edit devices, location, part)
+  }
+}
+
+// And for batches, whichever edits they use.
+
+// Adds edits that turn `was`, which is at `location`, into `now`, as some program might.
+fn Story.route(edit self, location: Location, was: Value, now: Value, edit changes: List<Edit>) {
+  if was == now { return }
+
+  match (was, now, @rng.below(8)) {
+    (_, _, 0) if not location.is_empty() =>
+      changes.extend([Edit.remove(location), :insert(location, now)])
+    (:object(ours), :object(theirs), 2..=7) => {
+      for name, _ in ours {
+        if not theirs.has(name) { changes.push(:remove(field_at(location, name))) }
+      }
+
+      for name, value in theirs {
+        if ours.get(name) is some(earlier) {
+          @route(field_at(location, name), earlier, value, edit changes)
+        } else {
+          changes.push(:insert(field_at(location, name), value))
+        }
+      }
+    }
+
+    // Each item is overwritten by the one that should be in its place.
+    (:list(ours), :list(theirs), 2..=7) => {
+      for index, value in theirs {
+        item = location[..] + [Segment.item(index)]
+        if ours.get(index) is some(earlier) {
+          @route(item, earlier, value, edit changes)
+        } else {
+          changes.push(:insert(item, value))
+        }
+      }
+
+      for index in reverse theirs.size..ours.size {
+        changes.push(:remove(location[..] + [Segment.item(index)]))
+      }
+    }
+    else => changes.push(:set(location, now))
+  }
+}
+
+test "each object that's still there keeps its own hidden data, whichever edits a batch uses" (
+  seed: u64,
+) {
+  set_time_limit(120s)
+  var story = Story { rng: random.new(seed) }, devices = story.start(seed)
+  for _ in 0..2 {
+    story.write_notes(edit devices)
+    known = labels_in(devices.older).map(((_, label)) => label)
+    var saved = copy devices.older, changes = List<Edit>()
+    for _ in 0..=story.rng.below(6) { story.rework([], edit saved) }
+    story.route([], devices.older, saved, edit changes)
+    devices.batch_old(changes)
+
+    // A newcomer that overwrites an object field by field may be taken for it.
+    for (location, label) in labels_in(devices.newer) {
+      for name in note_fields {
+        expect not known.has(label)
+          or get(devices.newer, field_at(location, name)) == story.notes[label]
+      }
+    }
+
+    everything = devices.newer.json() + remembered(devices.translator.removals())
+    expect known.all(label => everything.contains(story.notes[label].json()))
   }
 }

@@ -166,9 +166,9 @@ fn node_in_list(outline: Value, node: Value, place: [Segment]) -> Text {
   "{value_at(node, at("id"))} in {value_at(outline, place[..place.size - 2] + at("id"))}"
 }
 
-test "it does for the nodes of an outline, whichever steps each depth has" (seed: u64) {
-  var rng = random.new(seed), steps = List<Step>(), undos = List<(Way, Edit)>()
-  var has_left = Set<Text>()
+// Each depth has some of the steps.
+fn any_outline(edit rng: Rng) -> Devices {
+  var steps = List<Step>()
   for depth in 1..=4 {
     for step in [add("color", :text("none")), add("note"), wrap("tag", blank: :missing)] {
       if rng.below(3) > 0 {
@@ -179,8 +179,13 @@ test "it does for the nodes of an outline, whichever steps each depth has" (seed
 
   rng.shuffle(edit steps)
   outline = `{"id":0,"kids":[{"id":1,"kids":[{"id":2,"kids":[{"id":3,"kids":[]}]}]},{"id":4,"kids":[{"id":5,"kids":[]}]}]}`
-  start = with_secrets(edit rng, steps, Value.parse(outline)).json()
-  var devices = Devices.new(steps, start)
+  Devices.new(steps, with_secrets(edit rng, steps, Value.parse(outline)).json())
+}
+
+test "it does for the nodes of an outline, whichever steps each depth has" (seed: u64) {
+  var rng = random.new(seed), devices = any_outline(edit rng), undos = List<(Way, Edit)>()
+  var has_left = Set<Text>()
+  start = devices.newer.json()
   for _ in 0..rng.below(10) {
     var older = copy devices.older
     origin = rng.choice(locations(older).filter(place => place.last() is :item(_))) else break
@@ -204,6 +209,54 @@ test "it does for the nodes of an outline, whichever steps each depth has" (seed
 
   // If two lists share no step, only a move edit takes the removals inside a node between them.
   for (way, undo) in reverse undos { devices.edit_old_as(way, undo) }
+  devices.expect_new(start, removals: 0)
+}
+
+// Moves or deletes some items, as one batch. Returns the batch that undoes it.
+fn shuffle_items(edit rng: Rng, edit devices: Devices, depth: Size?) -> List<Edit> {
+  var older = copy devices.older, changes = List<Edit>(), undos = List<Edit>()
+  for _ in 0..2 + rng.below(4) {
+    items = locations(older)
+      .filter(place => place.last() is :item(_) and place.size == (depth else place.size))
+    origin = rng.choice(items) else break
+    var rest = copy older
+    apply(edit rest, :remove(origin))
+    places = locations(rest).map(place => place + at("0")).filter(place => {
+      place.size == (depth else place.size) and get(rest, place[..place.size - 1]) is :list(_)
+    })
+
+    change = if rng.below(5) == 0 {
+      Edit.remove(origin)
+    } else {
+      :move(origin, pick(edit rng, places))
+    }
+
+    undos.push(apply(edit older, change))
+    changes.push(change)
+  }
+
+  devices.batch_old(changes)
+  undos.reversed()
+}
+
+test "a batch that moves and deletes the nodes of an outline is undone by another" (seed: u64) {
+  var rng = random.new(seed), devices = any_outline(edit rng)
+  start = devices.newer.json()
+  undos = shuffle_items(edit rng, edit devices, none)
+  devices.translator = Translator.load(devices.lens, devices.translator.save())
+  devices.batch_old(undos)
+  devices.expect_new(start, removals: 0)
+}
+
+test "so is one that moves and deletes cards, whichever steps their lists have" (seed: u64) {
+  set_time_limit(120s)
+  var rng = random.new(~seed), author = Author.new(seed)
+  var devices = any_uneven_board(edit rng, edit author)
+  start = devices.newer.json()
+
+  // Which batches may be refused is checked by settling.tests.
+  undos = shuffle_items(edit rng, edit devices, 2) catch Misfit(_) { return }
+  devices.batch_old(undos)
   devices.expect_new(start, removals: 0)
 }
 

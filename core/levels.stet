@@ -60,7 +60,7 @@ pub fn Survey.new(chain: Chain, trace: Trace) -> Survey {
     var top = Level { origin: [], location: [] }
     top.gone.push(Placed { location: [], value: chain.oldest() })
     top.come.push(Placed { location: [], value: trace.draft.value() })
-    surveyor.note_tracks(top.come[0], trace.draft, Location())
+    surveyor.note_tracks(top.come[0], trace.draft, trace.draft, is_parent_tracked: false)
     surveyor.survey.levels.push(top)
   }
 
@@ -90,7 +90,7 @@ fn Surveyor.visit(edit self, location: [Segment], draft: Draft) {
       @visit(place, child)
     } else {
       after = Placed { location: place, value: child.value() }
-      @note_tracks(after, child, draft.origin)
+      @note_tracks(after, child, draft, is_parent_tracked: true)
       level.come.push(after)
     }
   }
@@ -129,26 +129,38 @@ fn missing_from(sources: [Size?], size: Size) -> List<Segment> {
   missing
 }
 
-// `holder` is the origin of the value's parent.
-fn Surveyor.note_tracks(edit self, after: Placed, draft: Draft, holder: Location?) {
-  if @track_of(after, draft, holder) is some(track) { @survey.tracks.push(track) }
+// A value that only went along with its parent has no track unless that has one.
+fn Surveyor.note_tracks(
+  edit self,
+  after: Placed,
+  draft: Draft,
+  parent: Draft,
+  is_parent_tracked: Bool,
+) {
+  var is_tracked = false
+  if draft.origin is some(origin) {
+    is_moved = parent.origin != copy holder_of(origin) or not is_same_place(origin, after.location)
+    if (is_moved or (is_parent_tracked and after.value.is_container()))
+        and @track_of(origin, after, is_moved) is some(track) {
+      @survey.tracks.push(track)
+      is_tracked = true
+    }
+  }
 
   for (segment, value) in children_of(after.value) {
+    inner = Placed { location: after.location[..] + [segment], value }
     if draft.child(segment) is some(child) {
       // allow(may-not-terminate): Each call is about a value that's inside the last.
-      @note_tracks(Placed { location: after.location[..] + [segment], value }, child, draft.origin)
-    } else if draft.origin is not none and value.is_container() {
+      @note_tracks(inner, child, draft, is_tracked)
+    } else if is_tracked and value.is_container() {
       child = draft.part([segment]) else panic("its value has a child there")
-      @note_tracks(Placed { location: after.location[..] + [segment], value }, child, draft.origin)
+      @note_tracks(inner, child, draft, is_tracked)
     }
   }
 }
 
-fn Surveyor.track_of(edit self, after: Placed, draft: Draft, holder: Location?) -> Track? {
-  origin = try draft.origin
-  is_moved = holder != copy holder_of(origin) or not is_same_place(origin, after.location)
-  if not is_moved and not after.value.is_container() { return none }
-
+// Returns none if the edits only led there by way of a save that wouldn't count.
+fn Surveyor.track_of(edit self, origin: Location, after: Placed, is_moved: Bool) -> Track? {
   value = get(@chain.oldest(), origin) else panic("an origin is in the document")
   id_field = @chain.lens.id_field
   if @trace.numbered_by_save.has(origin) and have_different_ids(value, after.value, id_field) {

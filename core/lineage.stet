@@ -50,12 +50,39 @@ pub fn Lineage.new(edit chain: Chain, changes: [Edit]) -> Lineage fails BadEdit 
 
   var lineage = Lineage.start(Survey.new(chain, Trace.new(chain, changes)), chain.lens.ids())
   leftovers = lineage.leftovers()
-  if (leftovers.departures + leftovers.arrivals).any(placed => holds_a_draft(placed, lineage.ids)) {
+
+  // Following items by id takes time in proportion to their lists, and the edits often say it all.
+  may_leave = leftovers.departures.any(placed => lineage.holds_an_open_id(placed, :before))
+  may_arrive = leftovers.arrivals.any(placed => lineage.holds_an_open_id(placed, :after))
+  if (may_leave or may_arrive)
+      and (leftovers.departures + leftovers.arrivals).any(
+        placed => holds_a_draft(placed, lineage.ids)
+      ) {
     lineage.ids.strangers = find_strangers(chain, leftovers)
   }
 
-  lineage.finish(find_moves(edit chain, Memory.new(), leftovers, lineage.ids, tries_lifting: true))
+  lineage.finish(
+    if may_leave and may_arrive {
+      find_moves(edit chain, Memory.new(), leftovers, lineage.ids, tries_lifting: true)
+    } else {
+      Moves {}
+    }
+  )
+
   lineage
+}
+
+// Whether a value is or has an item with an id that the edits don't account for.
+fn Lineage.holds_an_open_id(self, placed: Placed, side: Side) -> Bool {
+  is_open = placed.location.last() is :item(_)
+    and id_of(placed.value, @ids.field) is not none
+    and not @is_claimed(placed, side)
+
+  // allow(may-not-terminate): Each call is about a value that's inside the last.
+  is_open or children_of(placed.value).any(((segment, value)) => {
+    value.is_container()
+      and @holds_an_open_id(Placed { location: placed.location[..] + [segment], value }, side)
+  })
 }
 
 // Whether a value is or has a list's object with no id.

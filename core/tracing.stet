@@ -30,11 +30,8 @@ pub fn Trace.new(chain: Chain, changes: [Edit]) -> Trace fails BadEdit {
 fn Trace.follow(edit self, chain: Chain, change: Edit) fails BadLocation {
   var ids = chain.lens.ids()
   :set(location, after) = change else return @make(change, ids, is_part: false)
-  value = @draft.get(location) else return @make(change, ids, is_part: false)
-  if not value.is_container() or not after.is_container() {
-    return @make(change, ids, is_part: false)
-  }
-
+  overwritten = if after.is_container() { @draft.get(location) } else { none }
+  value = overwritten else return @make(change, ids, is_part: false)
   before = Placed { location, value }
   var difference = narrow_set(before, after, ids, :forward)
   if has_draft(value, ids.field) or has_draft(after, ids.field) {

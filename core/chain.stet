@@ -42,6 +42,11 @@ pub spec fn Chain.state(self) -> List<Data> { @history[@history.size - 1] }
 // Each shape is the old view of the next.
 pub spec fn Chain.is_in_step(self) -> Bool { are_in_step(@lens.steps, @state()) }
 
+// It has only had edits added since then, so a mark from then still leads back.
+pub spec fn Chain.continues(self, earlier: Chain) -> Bool {
+  identical(@lens, earlier.lens) and earlier.history.is_prefix_of(@history)
+}
+
 // These two write to each shape by itself, and it's only tested that they leave them in step.
 pub spec fn patches_nothing() -> Bool { not Chain.replace_host called and not Chain.put called }
 

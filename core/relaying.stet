@@ -11,6 +11,9 @@ import ./values { Value }
 
 // Returns the edits as the old side would have made them. If it fails, some may have been sent.
 pub fn relay(edit chain: Chain, changes: [Edit]) -> List<Edit> fails BadEdit | Misfit {
+  claim chain.continues(old chain)
+  claim if (old chain).is_in_step() { chain.is_in_step() }
+
   var meant = List<Edit>()
   for index, change in changes {
     meant.append(chain.send(:backward, change).meant catch _ {
@@ -39,6 +42,9 @@ type Detour {
 }
 
 fn Detour.make(edit self, edit chain: Chain, change: Edit) fails BadLocation {
+  claim chain.continues(old chain)
+  claim if (old chain).is_in_step() { chain.is_in_step() }
+
   :move(origin, destination) = change else {
     apply(edit @intended, change)
     return @write(edit chain, change)
@@ -64,6 +70,9 @@ fn Detour.make(edit self, edit chain: Chain, change: Edit) fails BadLocation {
 
 // Sends or holds back an edit that isn't a move.
 fn Detour.write(edit self, edit chain: Chain, change: Edit) {
+  claim chain.continues(old chain)
+  claim if (old chain).is_in_step() { chain.is_in_step() }
+
   location = copy change.locations()[0]
   if @holder_of(location) is not none { return }
 
@@ -83,6 +92,9 @@ fn Detour.write(edit self, edit chain: Chain, change: Edit) {
 }
 
 fn Detour.send(edit self, edit chain: Chain, change: Edit) -> Bool {
+  claim chain.continues(old chain)
+  claim if (old chain).is_in_step() { chain.is_in_step() }
+
   @meant.append(chain.send(:backward, change).meant catch _ { return false })
   true
 }
@@ -121,6 +133,9 @@ fn Detour.shift(edit self, item: Location, distance: Int) {
 
 // Brings a held place up to date, if what should be there fits.
 fn Detour.release(edit self, edit chain: Chain, place: Location) -> Bool {
+  claim chain.continues(old chain)
+  claim if (old chain).is_in_step() { chain.is_in_step() }
+
   if get(chain.newest(), place) != get(@intended, place)
       and not @send(edit chain, @update_of(place)) {
     return false
@@ -135,6 +150,9 @@ fn Detour.update_of(self, place: Location) -> Edit {
 }
 
 fn Detour.finish(edit self, edit chain: Chain) fails Misfit {
+  claim chain.continues(old chain)
+  claim if (old chain).is_in_step() { chain.is_in_step() }
+
   var updates = List<Edit>()
   for place in @held.filter(place => @holder_of(place) is none) {
     if not @release(edit chain, place) { updates.push(@update_of(place)) }

@@ -2,7 +2,7 @@
 // its parts have been accepted.
 
 import ./cargo { Cargo }
-import ./chain { Chain }
+import ./chain { Chain, patches_nothing }
 import ./diffs { Placed }
 import ./edits { BadLocation, Edit, Location, Segment, is_within }
 import ./handovers { innermost, is_identified, share_out }
@@ -27,6 +27,9 @@ pub type Settlement {
 // If it fails, some of the parts may have been sent.
 pub fn Settlement.new(edit chain: Chain, memory: Memory, take plan: Plan) -> Settlement
     fails BadLocation | Misfit {
+  claim chain.continues(old chain)
+  claim if (old chain).is_in_step() and patches_nothing() { chain.is_in_step() }
+
   var settlement = Settlement { plan }
   for index in 0..settlement.plan.parts.size { settlement.send_part(edit chain, memory, index) }
   settlement
@@ -34,6 +37,9 @@ pub fn Settlement.new(edit chain: Chain, memory: Memory, take plan: Plan) -> Set
 
 fn Settlement.send_part(edit self, edit chain: Chain, memory: Memory, index: Size)
     fails BadLocation | Misfit {
+  claim chain.continues(old chain)
+  claim if (old chain).is_in_step() and patches_nothing() { chain.is_in_step() }
+
   part = copy @plan.parts[index]
   location = copy part.change.locations()[0]
   displaced = if part.change is :set(_, _) | :insert(_, _) {
@@ -92,6 +98,9 @@ fn Settlement.put(
   change: Edit,
   recalled: Removal?,
 ) -> List<Piece> fails BadLocation | Misfit {
+  claim chain.continues(old chain)
+  claim if (old chain).is_in_step() and patches_nothing() { chain.is_in_step() }
+
   location = copy change.locations()[0]
   Arrival { value, cargo, inner, .. } = copy @plan.arrivals[location]
   own = cargo else Cargo {}
@@ -130,6 +139,9 @@ fn Settlement.put_again(
   location: Location,
   is_loaded: Bool,
 ) fails BadLocation | Misfit {
+  claim chain.continues(old chain)
+  claim if (old chain).is_in_step() and patches_nothing() { chain.is_in_step() }
+
   var recalled = @recall(chain.lens, memory, location)
   arrival = @plan.arrivals[location]
   if recalled is none and (is_loaded or arrival.cargo is none) {
@@ -180,6 +192,9 @@ fn Settlement.all_cargo(self, location: Location) -> Cargo {
 // If it fails, nothing has changed.
 fn send_with(edit chain: Chain, change: Edit, offered: List<Piece>, cargo: Cargo) -> Exchange
     fails BadLocation | Misfit {
+  claim chain.continues(old chain)
+  claim if (old chain).is_in_step() and patches_nothing() { chain.is_in_step() }
+
   mark = chain.mark()
   trip =
     chain.send(:forward, change, Exchange { offered, destination: change.locations()[0], cargo })

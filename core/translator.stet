@@ -144,6 +144,8 @@ pub fn Translator.forward(edit self, change: Edit) -> List<Edit> fails BadLocati
 // after them. Returns the differences in the new document, as edits that the new side should apply
 // in order. If it fails, nothing has changed.
 pub fn Translator.forward_batch(edit self, changes: [Edit]) -> List<Edit> fails BadEdit | Misfit {
+  claim if fails and changes.size != 1 { identical(@memory, old @memory) }
+
   if changes is [change] {
     return @forward(change) catch BadLocation { location } { fail BadEdit { index: 0, location } }
   }

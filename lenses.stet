@@ -3,9 +3,9 @@
 
 pub module
 
-import ./core/drafts
 import ./core/edits
 import ./core/memory
+import ./core/overlays
 import ./core/recovery
 import ./core/rules
 import ./core/saving
@@ -25,7 +25,7 @@ pub type Segment = edits.Segment
 pub type Location = edits.Location
 pub type Edit = edits.Edit
 pub type BadLocation = edits.BadLocation
-pub type BadEdit = drafts.BadEdit
+pub type BadEdit = overlays.BadEdit
 
 // Reads a location such as "tasks/0/title", in which a part that's all digits is an index. It's for
 // literals. If a name comes from data, it may be a number or hold a slash, so use a Segment.

@@ -3,10 +3,10 @@
 
 import ./chain { Chain }
 import ./diffs { Placed }
-import ./drafts { Draft }
 import ./edits { Location, Segment, children_of, get }
 import ./handovers { Handover, shares_a_step }
 import ./matching { have_different_ids, id_of }
+import ./overlays { Overlay }
 import ./tracing { Trace }
 import ./transfers { IdCounts }
 import ./values { Value }
@@ -53,14 +53,14 @@ pub data Survey {
 
 pub fn Survey.new(chain: Chain, trace: Trace) -> Survey {
   var surveyor = Surveyor { chain, trace }
-  if trace.draft.origin is not none and trace.draft.base.is_container() {
-    surveyor.visit([], trace.draft)
+  if trace.overlay.origin is not none and trace.overlay.base.is_container() {
+    surveyor.visit([], trace.overlay)
   } else {
     // The whole document is treated as a field of an imaginary parent.
     var top = Level { origin: [], location: [] }
     top.gone.push(Placed { location: [], value: chain.oldest() })
-    top.come.push(Placed { location: [], value: trace.draft.value() })
-    surveyor.note_tracks(top.come[0], trace.draft, trace.draft, is_parent_tracked: false)
+    top.come.push(Placed { location: [], value: trace.overlay.value() })
+    surveyor.note_tracks(top.come[0], trace.overlay, trace.overlay, is_parent_tracked: false)
     surveyor.survey.levels.push(top)
   }
 
@@ -75,32 +75,32 @@ type Surveyor {
 }
 
 // Looks into a list or an object that has stayed in place, as has all that holds it.
-fn Surveyor.visit(edit self, location: [Segment], draft: Draft) {
-  origin = draft.origin else panic("a value that stays was there before")
-  touched = draft.touched()
+fn Surveyor.visit(edit self, location: [Segment], overlay: Overlay) {
+  origin = overlay.origin else panic("a value that stays was there before")
+  touched = overlay.touched()
   var level = Level { origin, location }, staying = Map<Segment, Segment>()
   for segment in touched {
-    child = draft.child(segment) else continue
+    child = overlay.child(segment) else continue
     place = location + [segment]
     if child.base.is_container()
-        and draft.first_place_of(segment, @chain.lens.id_field) is some(was_at) {
+        and overlay.first_place_of(segment, @chain.lens.id_field) is some(was_at) {
       staying[segment] = was_at
 
       // allow(may-not-terminate): Each call is about a value that's inside the last.
       @visit(place, child)
     } else {
       after = Placed { location: place, value: child.value() }
-      @note_tracks(after, child, draft, is_parent_tracked: true)
+      @note_tracks(after, child, overlay, is_parent_tracked: true)
       level.come.push(after)
     }
   }
 
-  if level.come.is_empty() and touched.size == staying.size and not draft.has_shifted() { return }
+  if level.come.is_empty() and touched.size == staying.size and not overlay.has_shifted() { return }
 
   var left = touched.filter(segment => not staying.has(segment))
-  if draft.base is :list(items) {
-    sources = List.filled_by(draft.size(), index => {
-      if draft.untouched_index(index) is some(was_at) { return some(was_at) }
+  if overlay.base is :list(items) {
+    sources = List.filled_by(overlay.size(), index => {
+      if overlay.untouched_index(index) is some(was_at) { return some(was_at) }
       if staying.get(:item(index)) is :item(was_at) { some(was_at) } else { none }
     })
 
@@ -109,7 +109,7 @@ fn Surveyor.visit(edit self, location: [Segment], draft: Draft) {
   }
 
   for segment in left {
-    value = get(draft.base, [segment]) else continue
+    value = get(overlay.base, [segment]) else continue
     level.gone.push(Placed { location: origin[..] + [segment], value })
   }
 
@@ -133,12 +133,12 @@ fn missing_from(sources: [Size?], size: Size) -> List<Segment> {
 fn Surveyor.note_tracks(
   edit self,
   after: Placed,
-  draft: Draft,
-  parent: Draft,
+  overlay: Overlay,
+  parent: Overlay,
   is_parent_tracked: Bool,
 ) {
   var is_tracked = false
-  if draft.origin is some(origin) {
+  if overlay.origin is some(origin) {
     is_moved = parent.origin != copy holder_of(origin) or not is_same_place(origin, after.location)
     if (is_moved or (is_parent_tracked and after.value.is_container()))
         and @track_of(origin, after, is_moved) is some(track) {
@@ -149,12 +149,12 @@ fn Surveyor.note_tracks(
 
   for (segment, value) in children_of(after.value) {
     inner = Placed { location: after.location[..] + [segment], value }
-    if draft.child(segment) is some(child) {
+    if overlay.child(segment) is some(child) {
       // allow(may-not-terminate): Each call is about a value that's inside the last.
-      @note_tracks(inner, child, draft, is_tracked)
+      @note_tracks(inner, child, overlay, is_tracked)
     } else if is_tracked and value.is_container() {
-      child = draft.part([segment]) else panic("its value has a child there")
-      @note_tracks(inner, child, draft, is_tracked)
+      child = overlay.part([segment]) else panic("its value has a child there")
+      @note_tracks(inner, child, overlay, is_tracked)
     }
   }
 }

@@ -1,20 +1,24 @@
 // Decides which value before a batch from the old side is which value after it. Hidden data follows
-// that, and not the edits.
+// that, and not the edits. In order, a value is known by:
+// - the edits, if they only moved or edited it and it keeps its id,
+// - its id, if it's a list's item,
+// - the edits, though they changed its id,
+// - its field, or its contents if it's in the same list.
 
 import ./chain { Chain }
 import ./diffs { Difference, Placed }
-import ./drafts { BadEdit }
 import ./edits { Edit, Location, Segment, children_of }
 import ./levels { Comparison, Items, Level, Survey, Track, holder_of, is_same_place }
 import ./matching { Ids, has_draft, have_different_ids, id_of, match_items }
 import ./memory { Memory }
+import ./overlays { BadEdit }
 import ./steps { Misfit }
 import ./tracing { Trace }
 import ./transfers { Moves, find_moves, find_strangers }
 import ./values { Value }
 
 // One value, before and after the batch.
-pub data Pair { before: Placed, after: Placed }
+pub data Counterparts { before: Placed, after: Placed }
 
 // How much of the matching is allowed so far. What's only a guess waits for what's surer.
 type Stage = within_lists | across_lists | last
@@ -33,7 +37,7 @@ pub type Lineage {
   // The scalars that are matched though they've changed, as they're placed after the batch.
   rewritten: Set<Location> = Set(),
   // The matches that may be between different lists or fields.
-  leaps: List<Pair> = [],
+  leaps: List<Counterparts> = [],
   // The tracks are listed by where they end, and those places by where they start.
   tracks: Map<Location, Track> = Map(),
   track_ends: Map<Location, Location> = Map(),
@@ -120,18 +124,23 @@ fn Lineage.leftovers(self) -> Difference {
 
 // Matches the rest. `moves` are those that a save would find among the leftovers.
 fn Lineage.finish(edit self, moves: Moves) {
-  var by_id = moves.transfers.map(item => Pair { before: item.origin, after: item.destination })
-    + moves.handovers.map(item => Pair { before: item.before, after: item.after })
+  var by_id = moves.transfers.map(item => Counterparts {
+    before: item.origin,
+    after: item.destination,
+  }) + moves.handovers.map(item => Counterparts { before: item.before, after: item.after })
+
   by_id.sort_by_int(pair => pair.before.location.size)
   @moving = Set.of(moves.items.map(item => item.json()))
 
   @match_across_lists(by_id)
   @begin(:across_lists)
+
+  // A value that stays with its parent and keeps its id is matched when that parent is.
   for track in @tracks.values() {
     is_due =
       track.is_moved or (not track.keeps_id and @stays(track.before.location, track.after.location))
     if is_due and @holds(track) and @are_free(track.before, track.after) {
-      @leap(Pair { before: track.before, after: track.after }, :traced)
+      @leap(Counterparts { before: track.before, after: track.after }, :traced)
     }
   }
 
@@ -142,11 +151,11 @@ fn Lineage.finish(edit self, moves: Moves) {
 }
 
 // The values that end up in another list or field.
-pub fn Lineage.moves(self) -> List<Pair> {
+pub fn Lineage.moves(self) -> List<Counterparts> {
   @leaps.filter(pair => not @is_settled(pair.before.location, pair.after.location))
 }
 
-fn Lineage.match_across_lists(edit self, pairs: [Pair]) {
+fn Lineage.match_across_lists(edit self, pairs: [Counterparts]) {
   for pair in pairs {
     if @are_free(pair.before, pair.after)
         and not @is_claimed(pair.before, :before)
@@ -163,7 +172,7 @@ fn Lineage.note_identified(edit self, before: Placed, after: Placed) {
   @identified_after.add(after.location)
 }
 
-fn Lineage.leap(edit self, pair: Pair, comparison: Comparison) {
+fn Lineage.leap(edit self, pair: Counterparts, comparison: Comparison) {
   @leaps.push(pair)
   @join(pair.before, pair.after, comparison)
   @look_at_new_levels()

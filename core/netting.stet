@@ -1,16 +1,16 @@
 // Works out the net effect of some edits, at about the cost of what they touched.
 
 import ./diffs { Placed, narrow_set, rearrange }
-import ./drafts { Draft }
 import ./edits { Edit, Location, Segment, get }
 import ./matching { Ids, match_items }
+import ./overlays { Overlay }
 import ./rules { Direction }
 import ./values { Value }
 
 // `undoing` would turn `document` back into what it was. Returns edits that lead from there to
 // `document`, and touch only what differs.
 pub fn net_changes(document: Value, undoing: [Edit], ids: Ids, direction: Direction) -> List<Edit> {
-  var earlier = Draft.new(document)
+  var earlier = Overlay.new(document)
   for undo in undoing {
     earlier.apply(undo) catch _ { panic("an edit's inverse always applies") }
   }
@@ -22,7 +22,7 @@ pub fn net_changes(document: Value, undoing: [Edit], ids: Ids, direction: Direct
 
 type Netter { ids: read Ids, direction: Direction, changes: List<Edit> = [] }
 
-fn Netter.compare(edit self, location: [Segment], earlier: Draft, now: Value) {
+fn Netter.compare(edit self, location: [Segment], earlier: Overlay, now: Value) {
   // allow(may-not-terminate): Each round is about a value that's inside the last.
   if earlier.origin != location { return @compare_values(location, earlier.value(), now) }
   if earlier.has_shifted() and now is :list(items) {
@@ -48,7 +48,7 @@ fn Netter.compare_values(edit self, location: [Segment], value: Value, now: Valu
   @changes.append(narrow_set(Placed { location, value }, now, @ids, @direction).changes)
 }
 
-fn Netter.compare_items(edit self, location: [Segment], earlier: Draft, items: [Value]) {
+fn Netter.compare_items(edit self, location: [Segment], earlier: Overlay, items: [Value]) {
   // As in a save, equal items at the ends stay where they are, however the edits shuffled them.
   size = earlier.size()
   var start: Size = 0, was_end = size, end = items.size
@@ -101,15 +101,15 @@ fn Netter.rearrange(edit self, location: [Segment], size: Size, sources: [Size?]
 }
 
 // Where an earlier item is now, if the edits left it in its list with the same id.
-fn index_now(earlier: Draft, was_at: Size, ids: Ids) -> Size? {
+fn index_now(earlier: Overlay, was_at: Size, ids: Ids) -> Size? {
   if earlier.untouched_index(was_at) is some(index) { return index }
   if earlier.first_place_of(:item(was_at), ids.field) is :item(index) { index } else { none }
 }
 
-fn are_equal(earlier: Draft, was_at: Size, items: [Value], index: Size) -> Bool {
+fn are_equal(earlier: Overlay, was_at: Size, items: [Value], index: Size) -> Bool {
   earlier.untouched_index(was_at) == index or item_of(earlier, was_at) == items[index]
 }
 
-fn item_of(list: Draft, index: Size) -> Value {
+fn item_of(list: Overlay, index: Size) -> Value {
   list.get([Segment.item(index)]) else panic("the list has an item there")
 }

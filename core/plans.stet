@@ -8,7 +8,7 @@ import ./diffs { Placed, rearrange }
 import ./edits { Edit, Location, Segment, is_within }
 import ./handovers { innermost }
 import ./levels { Level, holder_of }
-import ./lineage { Lineage, Pair }
+import ./lineage { Lineage, Counterparts }
 import ./memory { Removal }
 import ./sharing { Passage, Site }
 import ./steps { Lens, Misfit }
@@ -74,7 +74,7 @@ type Planner {
 
 type Loss { removal: Removal, origin: Location, changes_steps: Bool }
 
-fn Planner.add_move(edit self, pair: Pair) {
+fn Planner.add_move(edit self, pair: Counterparts) {
   (origin, destination) = (pair.before.location, pair.after.location)
   @passages[destination] = Passage.whole(@chain.lens, origin, destination)
   @origins.add(origin)

@@ -3,9 +3,9 @@
 // back, and its place is brought up to date at the end.
 
 import ./chain { Chain }
-import ./drafts { BadEdit }
 import ./edits { BadLocation, Edit, Location, Segment, apply, before_removal, container_of, get }
 import ./edits { is_within, parent_of }
+import ./overlays { BadEdit }
 import ./steps { Misfit }
 import ./values { Value }
 

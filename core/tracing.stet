@@ -3,15 +3,15 @@
 
 import ./chain { Chain }
 import ./diffs { Placed, narrow_set }
-import ./drafts { BadEdit, Draft }
 import ./edits { BadLocation, Edit, Location, Segment, children_of, parent_of }
 import ./matching { Ids, has_draft, id_of }
+import ./overlays { BadEdit, Overlay }
 import ./transfers { find_strangers }
 import ./values { Value }
 
 // The sets list values by their origins.
 pub data Trace {
-  draft: Draft,
+  overlay: Overlay,
   // The items that a set took to another list. A save only follows some of those.
   moved_by_id: Set<Location> = Set(),
   // The objects that last got an id from a set of more than that field.
@@ -19,7 +19,7 @@ pub data Trace {
 }
 
 pub fn Trace.new(chain: Chain, changes: [Edit]) -> Trace fails BadEdit {
-  var trace = Trace { draft: Draft.new(chain.oldest()) }
+  var trace = Trace { overlay: Overlay.new(chain.oldest()) }
   for index, change in changes {
     trace.follow(chain, change) catch BadLocation { location } { fail BadEdit { index, location } }
   }
@@ -30,7 +30,7 @@ pub fn Trace.new(chain: Chain, changes: [Edit]) -> Trace fails BadEdit {
 fn Trace.follow(edit self, chain: Chain, change: Edit) fails BadLocation {
   var ids = chain.lens.ids()
   :set(location, after) = change else return @make(change, ids, is_part: false)
-  overwritten = if after.is_container() { @draft.get(location) } else { none }
+  overwritten = if after.is_container() { @overlay.get(location) } else { none }
   value = overwritten else return @make(change, ids, is_part: false)
   before = Placed { location, value }
   var difference = narrow_set(before, after, ids, :forward)
@@ -39,11 +39,11 @@ fn Trace.follow(edit self, chain: Chain, change: Edit) fails BadLocation {
     if not ids.strangers.is_empty() { difference = narrow_set(before, after, ids, :forward) }
   }
 
-  var moves = List<(Draft, Placed)>()
+  var moves = List<(Overlay, Placed)>()
   departures = items_by_id(difference.departures, ids)
   for id, arrivals in items_by_id(difference.arrivals, ids) {
     if arrivals is [arrival] and departures.get(id) is some([departure]) {
-      item = @draft.part(departure.location) else panic("the comparison has just found it there")
+      item = @overlay.part(departure.location) else panic("the comparison has just found it there")
       moves.push((item, arrival))
     }
   }
@@ -54,12 +54,12 @@ fn Trace.follow(edit self, chain: Chain, change: Edit) fails BadLocation {
   for (item, arrival) in take moves {
     if item.origin is some(origin) {
       // It may have gone along with an item that it's in.
-      if @draft.origin_at(arrival.location) == origin { continue }
+      if @overlay.origin_at(arrival.location) == origin { continue }
       @moved_by_id.add(origin)
     }
 
     was = Placed { location: arrival.location, value: item.value() }
-    _ = @draft.put(arrival.location, item)
+    _ = @overlay.put(arrival.location, item)
     for part in narrow_set(was, arrival.value, ids, :forward).changes {
       @make(part, ids, is_part: true)
     }
@@ -70,16 +70,16 @@ fn Trace.follow(edit self, chain: Chain, change: Edit) fails BadLocation {
 fn Trace.make(edit self, change: Edit, ids: Ids, is_part: Bool) fails BadLocation {
   if change is :set(location, value)
       and not value.is_container()
-      and @draft.part(location) is some(part)
+      and @overlay.part(location) is some(part)
       and not part.base.is_container() {
-    _ = @draft.put(location, part.rewritten(value))
+    _ = @overlay.put(location, part.rewritten(value))
   } else {
-    @draft.apply(change)
+    @overlay.apply(change)
   }
 
   (:set(location, _) | :insert(location, _) | :move(_, location)) = change else return
   if location.last() != Segment.field(ids.field) { return }
-  origin = @draft.origin_at(parent_of(location)) else return
+  origin = @overlay.origin_at(parent_of(location)) else return
   if is_part { @numbered_by_save.add(origin) } else { _ = @numbered_by_save.swap_remove(origin) }
 }
 

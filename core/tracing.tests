@@ -12,7 +12,7 @@ fn traced(changes: [Edit]) -> Trace {
 
 // Where the value that some edits leave at a path came from.
 fn origin_of(path: Str, changes: List<Edit>) -> Text {
-  traced(changes).draft.origin_at(at(path)).map(origin => describe(origin)) else "written"
+  traced(changes).overlay.origin_at(at(path)).map(origin => describe(origin)) else "written"
 }
 
 test origin_of {

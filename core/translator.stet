@@ -4,7 +4,6 @@ import json
 import ./cargo { Cargo }
 import ./chain { Chain, Trip, patches_nothing }
 import ./diffs { Difference, Placed, diff_moved, narrow, shorten }
-import ./drafts { BadEdit }
 import ./edits {
   BadLocation, Edit, Location, Segment, apply, before_removal, container_of, get, parent_of,
 }
@@ -12,6 +11,7 @@ import ./handovers { Handover, Traffic, is_identified, share_out }
 import ./matching { Ids, has_draft }
 import ./lineage { Lineage }
 import ./memory { Memory, Removal }
+import ./overlays { BadEdit }
 import ./plans { Plan }
 import ./recovery { Exchange }
 import ./relaying { relay }

@@ -13,25 +13,27 @@ pub BadEdit is Shown {
 }
 
 // One value, with the edits that have been made inside it.
-pub type Draft {
+pub type Overlay {
   // Where it was in the document, unless an edit wrote it.
   pub readonly origin: Location?,
   // What it held there, or what was written.
   pub readonly base: Value,
   // The children that have been touched. A field that has been removed is none.
-  opened: Map<Segment, Box<Draft>?> = Map(),
+  opened: Map<Segment, Box<Overlay>?> = Map(),
   // Once a list's items have shifted, this has all of them instead.
   slots: List<Slot>? = none,
 }
 
-type Slot = untouched(Size) | open(Box<Draft>)
+type Slot = untouched(Size) | open(Box<Overlay>)
 
-pub fn Draft.new(take document: Value) -> Draft { Draft { origin: Location(), base: document } }
+pub fn Overlay.new(take document: Value) -> Overlay {
+  Overlay { origin: Location(), base: document }
+}
 
-fn written(take value: Value) -> Draft { Draft { origin: none, base: value } }
+fn written(take value: Value) -> Overlay { Overlay { origin: none, base: value } }
 
 // It fails just as `apply` does, but a move may then be half made.
-pub fn Draft.apply(edit self, change: Edit) fails BadLocation {
+pub fn Overlay.apply(edit self, change: Edit) fails BadLocation {
   match change {
     :set(location, value) => if not @put(location, written(value)) { fail BadLocation { location } }
     :insert(location, value) => if not @insert(location, written(value)) {
@@ -46,7 +48,7 @@ pub fn Draft.apply(edit self, change: Edit) fails BadLocation {
 }
 
 // Sets a value, with the origins that it has. Returns false if there's no place for it.
-pub fn Draft.put(edit self, location: [Segment], take value: Draft) -> Bool {
+pub fn Overlay.put(edit self, location: [Segment], take value: Overlay) -> Bool {
   first = location.first() else {
     self = value
     return true
@@ -66,7 +68,7 @@ pub fn Draft.put(edit self, location: [Segment], take value: Draft) -> Bool {
   true
 }
 
-fn Draft.insert(edit self, location: [Segment], take value: Draft) -> Bool {
+fn Overlay.insert(edit self, location: [Segment], take value: Overlay) -> Bool {
   first = location.first() else return false
 
   // allow(may-not-terminate): The location is shorter in each call.
@@ -84,7 +86,7 @@ fn Draft.insert(edit self, location: [Segment], take value: Draft) -> Bool {
   true
 }
 
-fn Draft.remove(edit self, location: [Segment]) -> Draft? {
+fn Overlay.remove(edit self, location: [Segment]) -> Overlay? {
   first = try location.first()
   edit child = try @open(first)
 
@@ -101,12 +103,12 @@ fn Draft.remove(edit self, location: [Segment]) -> Draft? {
 }
 
 // Returns a child as something that can be edited.
-fn Draft.open(edit self, segment: Segment) -> edit Draft? {
+fn Overlay.open(edit self, segment: Segment) -> edit Overlay? {
   if @child(segment) is none { @put_child(segment, try @unopened(segment)) }
   @child(segment)
 }
 
-fn Draft.put_child(edit self, segment: Segment, take child: Draft) {
+fn Overlay.put_child(edit self, segment: Segment, take child: Overlay) {
   if segment is :item(index) and edit @slots is some(slots) {
     slots[index] = :open(Box.of(child))
   } else {
@@ -114,11 +116,11 @@ fn Draft.put_child(edit self, segment: Segment, take child: Draft) {
   }
 }
 
-fn Draft.shifting_slots(edit self) -> edit List<Slot> {
+fn Overlay.shifting_slots(edit self) -> edit List<Slot> {
   if @slots is none {
     var slots = List.filled_by(@size(), index => Slot.untouched(index))
     for segment, child in take replace(edit @opened, Map()) {
-      if segment is :item(index) and take child is some(draft) { slots[index] = :open(draft) }
+      if segment is :item(index) and take child is some(overlay) { slots[index] = :open(overlay) }
     }
 
     @slots = slots
@@ -128,14 +130,14 @@ fn Draft.shifting_slots(edit self) -> edit List<Slot> {
 }
 
 // How many items it has now, if it's a list.
-pub fn Draft.size(self) -> Size {
+pub fn Overlay.size(self) -> Size {
   if @slots is some(slots) { slots.size } else if @base is :list(items) { items.size } else { 0 }
 }
 
-pub fn Draft.has_shifted(self) -> Bool { @slots is not none }
+pub fn Overlay.has_shifted(self) -> Bool { @slots is not none }
 
 // The places of the children that have been touched, and of the fields that have been removed.
-pub fn Draft.touched(self) -> List<Segment> {
+pub fn Overlay.touched(self) -> List<Segment> {
   slots = @slots else return @opened.keys()
   var touched = List<Segment>()
   for index, slot in slots {
@@ -146,14 +148,14 @@ pub fn Draft.touched(self) -> List<Segment> {
 }
 
 // The index that an item had, if it hasn't been touched.
-pub fn Draft.untouched_index(self, index: Size) -> Size? {
+pub fn Overlay.untouched_index(self, index: Size) -> Size? {
   slots = @slots else return if @opened.has(:item(index)) { none } else { index }
   if slots[index] is :untouched(was_at) { was_at } else { none }
 }
 
 // If a child was there from the start and still has the id that it had, returns its place then. A
 // field has to have the same name too.
-pub fn Draft.first_place_of(self, segment: Segment, id_field: Str) -> Segment? {
+pub fn Overlay.first_place_of(self, segment: Segment, id_field: Str) -> Segment? {
   child = try @child(segment)
   origin = try child.origin
   was_at = try origin.last()
@@ -161,13 +163,13 @@ pub fn Draft.first_place_of(self, segment: Segment, id_field: Str) -> Segment? {
   if is_in_place and child.id(id_field) == id_of(child.base, id_field) { was_at } else { none }
 }
 
-fn Draft.id(self, id_field: Str) -> Value? {
+fn Overlay.id(self, id_field: Str) -> Value? {
   id = try @get([Segment.field(id_field)])
   if id is :null { none } else { id }
 }
 
 // The child that's there now, if it has been touched.
-pub fn Draft.child(self, segment: Segment) -> edit Draft? {
+pub fn Overlay.child(self, segment: Segment) -> edit Overlay? {
   if segment is :item(index) and edit @slots is some(slots) {
     return if edit slots.get(index) is :open(child) { child.value } else { none }
   }
@@ -176,7 +178,7 @@ pub fn Draft.child(self, segment: Segment) -> edit Draft? {
 }
 
 // The child that's there now, if it hasn't been touched.
-fn Draft.unopened(self, take segment: Segment) -> Draft? {
+fn Overlay.unopened(self, take segment: Segment) -> Overlay? {
   if segment is :item(index) and @slots is some(slots) {
     :untouched(was_at) = try slots.get(index) else return none
     segment = :item(was_at)
@@ -184,11 +186,11 @@ fn Draft.unopened(self, take segment: Segment) -> Draft? {
 
   if @opened.has(segment) { return none }
   base = try get(@base, [segment])
-  Draft { origin: @origin.map(location => location + [segment]), base }
+  Overlay { origin: @origin.map(location => location + [segment]), base }
 }
 
 // The part that's at a location now.
-pub fn Draft.part(self, location: [Segment]) -> Draft? {
+pub fn Overlay.part(self, location: [Segment]) -> Overlay? {
   first = location.first() else return copy self
 
   // allow(may-not-terminate): The location is shorter in each call.
@@ -196,7 +198,7 @@ pub fn Draft.part(self, location: [Segment]) -> Draft? {
   (try @unopened(first)).part(location[1..])
 }
 
-pub fn Draft.origin_at(self, location: [Segment]) -> Location? {
+pub fn Overlay.origin_at(self, location: [Segment]) -> Location? {
   first = location.first() else return @origin
 
   // allow(may-not-terminate): The location is shorter in each call.
@@ -205,18 +207,18 @@ pub fn Draft.origin_at(self, location: [Segment]) -> Location? {
 }
 
 // The same value, edited to hold something else.
-pub fn Draft.rewritten(take self, take base: Value) -> Draft {
-  Draft { origin: take @origin, base }
+pub fn Overlay.rewritten(take self, take base: Value) -> Overlay {
+  Overlay { origin: take @origin, base }
 }
 
 // What's at a location now.
-pub fn Draft.get(self, location: [Segment]) -> Value? {
+pub fn Overlay.get(self, location: [Segment]) -> Value? {
   first = location.first() else return @value()
   if @child(first) is some(child) { return child.get(location[1..]) }
   copy get((try @unopened(first)).base, location[1..])
 }
 
-pub fn Draft.value(self) -> Value {
+pub fn Overlay.value(self) -> Value {
   match (@base, @slots) {
     (:list(items), some(slots)) => Value.of_items(slots.map(slot => match slot {
       :untouched(index) => copy items[index]
@@ -225,7 +227,7 @@ pub fn Draft.value(self) -> Value {
     else => {
       var value = copy @base
       for segment, child in @opened {
-        write(edit value, segment, child.map(draft => draft.value.value()))
+        write(edit value, segment, child.map(overlay => overlay.value.value()))
       }
 
       value

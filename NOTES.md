@@ -39,3 +39,4 @@
 - If a hoist comes before a `wrap`, deleting the host removes the wrapped field, which `blank: :null` refuses while there are later items. With the `wrap` first, the deletion is accepted and remembered.
 - A value that a batch creates or moves only gets what was remembered before that batch.
 - A batch that has a bad location is refused for that, even if an earlier edit doesn't fit.
+- If a new batch moves a card into or out of a value that doesn't fit the steps at that moment, the removals from inside the card are forgotten.

@@ -74,6 +74,8 @@ A document is a JSON `Value`. An `Edit` is one of these, and `json.encode` and `
 
 A `Translator` starts `from_old` or `from_new`. Give `forward` each edit that the old side makes and `backward` each that the new side makes, and apply what they return to the other side, in order. If either fails, with `Misfit` or `BadLocation`, nothing has changed, so call it before you apply the edit yourself. It doesn't merge concurrent edits: put them in one order first. `save()` returns its state as JSON, and `Translator.load(lens, text)` carries on from there.
 
+If one user action arrives as several edits, give them to `forward_batch` or `backward_batch` instead. See [Batches](#batches).
+
 ## What happens to hidden data
 
 - **The old side rewrites an object or a list.** Only the differences are sent, so hidden data stays put. A list's items are matched by their `id` field (`Lens.new(steps, id_field: "key")` names another). Items without one are matched by their contents, and then by position and likeness, which is a guess, so give them ids if you rewrite whole lists. An item that gains or loses its id is only matched if it's otherwise unchanged.
@@ -88,7 +90,7 @@ A `Translator` starts `from_old` or `from_new`. Give `forward` each edit that th
   - An item whose id is still in its own list, where it's matched instead.
   - Items that share an id, if the edit takes several of them out of such lists or puts several in.
   - Items with no id, or a null one.
-  - An item that's removed by one edit and inserted by another.
+  - An item that's removed by one edit and inserted by another, unless they're in one batch.
   - An item whose wrapped field the edit also clears in the way that would erase its later items.
 - **It deletes something with hidden data inside.** The new side deletes it too, and the translator remembers that data. It comes back when the old side puts an equal value in the same field or list, as an undo does. `removals()` lists what's remembered, which grows until you call `forget_removals()`.
 
@@ -96,11 +98,32 @@ A `Translator` starts `from_old` or `from_new`. Give `forward` each edit that th
 
 - After a hoist and then a wrap, the later items belong to the outer object, so a new assignee appears with the last one's second email. Put the wrap first to keep them with the assignee.
 - Ticking and unticking a converted field doesn't bring back which new value it had, so "blocked" may become "open".
-- Objects aren't followed by id outside lists, or from one edit to the next. Swapping an assignee and a reviewer in a save, or cutting and pasting a card, deletes and creates them, and their hidden data is only remembered.
+- Objects aren't followed by id outside lists, or from one edit or batch to the next. Swapping an assignee and a reviewer in a save, or cutting and pasting a card by single edits, deletes and creates them, and their hidden data is only remembered.
+
+## Batches
+
+`forward_batch(edits)` and `backward_batch(edits)` translate a list of edits as one change, and return one list for the other side. So a program that deletes a card by overwriting each card with the next, and removing the last, sends just that removal, and every other card keeps its hidden data.
+
+- Each edit's locations refer to the document that the earlier ones left. Only the result has to fit the steps.
+- A batch is all or nothing. A bad location fails with `BadEdit`, whose `index` says which edit, counting from 0. Otherwise it fails with `Misfit` if its result doesn't fit, or would erase later items.
+- Only the differences between before and after are sent, in which a value that ends up in another list or field is removed and put in again. An empty batch returns nothing, and a batch of one gives just what that edit does alone.
+
+**From the old side,** hidden data is settled once, between the documents before and after the batch. Which value is which is decided in this order:
+
+1. A value that the batch only moves or edits is itself, wherever it ends up, if it ends with the id that it had, or never had one. A set is compared with what it overwrites, as a single one is.
+2. Other list items are matched by id, as one save of the result would match them, with the same exceptions. What's inside such an item is compared as in a save, whatever the edits did there.
+3. An object whose id field was set by itself, or that gained or lost its id, is the same object, edited, unless its old id or its new one was matched above. **Overwriting an object field by field can look like this,** and then the newcomer gets the last one's hidden data. To replace an object, set it whole.
+4. Of the rest, a field that's there before and after is compared as in a save. An item that's removed, and put back equal in the same list, is itself. Anything else is deleted or created.
+
+A value that ends up elsewhere has moved straight there, by the rules for a move, refusals included. The places that it passed through don't count. A deleted value is remembered as it looked before the batch, and a created one gets back what's remembered about it as it looks afterward. One that's both created and deleted leaves no trace.
+
+**From the new side,** a batch returns nothing if the old view ends as it began. The removals from inside a card that it only moves or edits fare as they do with single edits.
 
 ## Costs
 
 The translator holds the document in the shape of every step, sharing what's the same. With 100,000 tasks and five steps that each change all of them (bench/main.stet), opening took 1.3 s and 500 MB, an edit of a field 10 µs, and removing the first task 1 ms. An insertion, a removal or a move takes time in proportion to its list, so reversing that whole list took a minute. A save that moved one task to another list took 0.1 s, and one that moved them all took 4 s and 2 GB. If that list had one more step, they took 0.4 s and 5 s. JSON is read to a depth of 10,000, so if edits make a document deeper than that, its save can't be loaded.
+
+A batch costs about what it touches. On the same board (bench/batches.stet), one that edited two fields in different lists took 20 µs, and one that moved a task and edited another 2 ms. Overwriting every task with the next took 0.6 s, or 1.2 s field by field. Following a task to another list by its id takes time in proportion to the list, which was 20 ms. A value that an old batch moves to another list or field, or renumbers, costs as much as saving it, so moving the whole list took 3.5 s. Reordering costs what it does in a save.
 
 ## What's proved
 
@@ -116,6 +139,12 @@ The proofs cover every lens, document and edit, for calls that return or fail. T
 - A move by the new side that leaves the old view the same translates to nothing.
 
 These hold however a list's items are matched, and that none is matched twice is checked on every call. So is that the data which a move brings to other steps makes no difference to the old view.
+
+**Of `forward_batch` and `backward_batch`** (core/translator.stet):
+
+- A refused batch leaves both documents and the removals as they were. For the removals, that's only tested of an old batch of one edit.
+- The translator's old document stays the old view of its new one. That's only tested for an old batch that replaces a `plunge`'s host, or whose one edit is an exception above.
+- That its copies get just the batch and the edits that are returned is only tested.
 
 **Of a lens** (core/steps.stet and core/proved.stet):
 
@@ -138,4 +167,7 @@ No proof says that a whole translator accepts an edit, or follows hidden data th
 - **A new edit translates to nothing just if the old view is unchanged.**
 - **A valid edit is accepted.** A new edit may only be refused if its result doesn't fit. An old one may also be refused if its `Misfit` points at later items that it would erase, or at hidden data that a move or a save takes to other steps.
 - **Undoing a run of edits brings back all hidden data,** even among values that look the same to the old side. That leaves out overwritten converted values. Moves between different steps are covered for cards with distinct ids, unless the run itself returns a card to a list that it had left.
+- **A batch does what its edits do, and the edits that it returns keep the other side in step.** It returns none just if the other side's document is unchanged.
+- **An old batch never erases hidden data, and an object with a unique id keeps its own,** whether it's overwritten whole or field by field, or removed and inserted. An edit does the same in a batch as alone, unless it moves a value into an id. A batch of moves and deletions is undone by another.
+- **A new batch is accepted just if its result fits,** and if its edits fit singly too, its removals fare as they do then. An old batch whose result fits is accepted if nothing is hidden.
 - **Saving and loading, and reading and writing JSON.**

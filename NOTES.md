@@ -1,8 +1,9 @@
 # Notes
 
 ## Open questions about the spec
-- **If a batch takes an item's id away and gives that id to another item, which of them is the item?** The ticket's point 4 says that a value which ends with no id is itself, but rule 10 says that the id decides. So the one that ends with the id is. A value that gains or loses its id is itself unless that id was matched.
-- **If a batch moves a value out of an item that's then matched by its id, is the value still itself?** It is, unless comparing the item as in a save finds it a match there. But a value that ends up inside such an item is only compared as in a save.
+- **With `pass_others`, what if the old side writes a value that's only listed as a new one,** such as "doing" when "wip" becomes "doing"? If it passed through, its old view would be "wip", against rules 1 and 4. So it's still a misfit, and an old document that has it won't open. Listing it as an old value too, with a new value of its own, lets it in.
+- **And what if the new side writes a value that's only listed as an old one,** such as "wip"? That breaks no rule, so it passes through. It's then one more new value that looks like "wip" to the old side.
+- **Does "need no change" cover a program that matches on every case of `Rule`?** The option has to be somewhere in a step, and it's the new case `:convert_some`, so such a `match` needs one more arm. Code that builds steps, or takes a `:convert` apart, is unaffected.
 
 ## Rules that must always hold
 1. Once the translated edits are applied, the old document equals the old view of the new one.
@@ -18,6 +19,7 @@
 9. A batch is all or nothing. If it's refused, both documents and the removals are as they were. Otherwise rule 1 holds.
 10. A list's item whose id tells it apart keeps what the shared steps hide in it, whichever edits a batch used to get it there. Rule 6's exceptions for saves stay.
 11. A batch never erases what the old side can't see. A deleted value's hidden data stays remembered, as with single edits.
+12. A value that a `convert` passes through arrives exactly as it was written.
 
 ## Other rules
 - Numbers are kept and compared as they're written, so `1` and `1.0` differ, in an id or a `convert` pair too.
@@ -37,6 +39,8 @@
 - If the old side deleted several equal values from one place, the latest comes back first. So `removals()` lists one that hid nothing, if it was deleted after one that did.
 - When the new side deletes something, or replaces it by an object with a different id, nothing is remembered, and earlier removals from inside it are forgotten.
 - If a hoist comes before a `wrap`, deleting the host removes the wrapped field, which `blank: :null` refuses while there are later items. With the `wrap` first, the deletion is accepted and remembered.
+- If a batch takes an item's id away and gives that id to another item, the one that ends with the id is the item.
+- A value that a batch moves out of an item that's then matched by its id is still itself, unless comparing the item as in a save finds it a match there.
 - A value that a batch creates or moves only gets what was remembered before that batch.
 - A batch that has a bad location is refused for that, even if an earlier edit doesn't fit.
 - If a new batch moves a card into or out of a value that doesn't fit the steps at that moment, the removals from inside the card are forgotten.

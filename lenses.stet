@@ -78,8 +78,11 @@ pub fn nest(members: [Str], host: Str) -> Step {
 // items.
 pub fn wrap(field: Str, blank: Blank) -> Step { Step { rule: :wrap(field, blank) } }
 
-// Replaces a field's values, by a list of (old, new) pairs that covers all of them. Several new
-// values may look the same to the old side, and then writing that one gives the first of them.
-pub fn convert(field: Str, pairs: [(Value, Value)]) -> Step {
-  Step { rule: :convert(field, pairs.map(((older, newer)) => Pair { older, newer })) }
+// Replaces a field's values, by a list of (old, new) pairs. Several new values may look the same to
+// the old side, and then writing that one gives the first of them. A value that isn't listed is a
+// misfit, but with `pass_others` it's the same in both shapes. Even then, the field can't hold a
+// list or an object, and the old side can't use a value that's only listed as a new one.
+pub fn convert(field: Str, pairs: [(Value, Value)], pass_others: Bool = false) -> Step {
+  listed = pairs.map(((older, newer)) => Pair { older, newer })
+  Step { rule: if pass_others { :convert_some(field, listed) } else { :convert(field, listed) } }
 }

@@ -42,7 +42,7 @@ pub fn Cargo.pack(passage: Passage, pieces: [Piece]) -> Cargo fails Misfit {
     if not is_needed { continue }
 
     twin = passage.twin(site) else continue
-    if site.rule(lens) is not :convert(_, _) or are_converted_alike(lens, site, twin) {
+    if site.rule(lens).converted_field() is none or are_converted_alike(lens, site, twin) {
       cargo.emptied.push(site)
     }
 
@@ -93,7 +93,7 @@ pub fn Cargo.unpack(self, lens: Lens, step: Size, location: Location, edit value
     if parcel.site.step != step { continue }
     rewrite(lens, parcel.site, location, edit value, created => {
       if created.old_view(lens) == parcel.old_view(lens) { return parcel.fields }
-      if parcel.site.rule(lens) is :convert(_, _) { return created.fields }
+      if parcel.site.rule(lens).converted_field() is not none { return created.fields }
       created.remade(lens, parcel.fields)
     })
   }

@@ -330,7 +330,7 @@ fn Chain.reconvert(edit self, edit trip: Trip, parcel: Parcel) fails BadLocation
   claim if succeeds and patches_nothing() { @has_kept_in_step(old self, 0, :forward) }
 
   (step, location) = (parcel.site.step, parcel.site.object)
-  :convert(name, _) = @lens.steps[step].rule else return
+  name = copy @lens.steps[step].rule.converted_field() else return
   value = parcel.fields.get(name) else return
   object = get(@shapes[step + 1], location) else return
   var converted = copy object

@@ -17,6 +17,10 @@ spec fn has_old_shape(rule: Rule, fields: Fields) -> Bool {
     :wrap(_, _) => true
     :convert(field, pairs) =>
       not fields.has(field) or pairs.any(pair => pair.older == fields[field])
+    :convert_some(field, pairs) => not fields.has(field)
+      or pairs.any(pair => pair.older == fields[field])
+      or (fields[field] is not :list(_) | :object(_)
+        and pairs.all(pair => pair.newer != fields[field]))
   }
 }
 
@@ -31,6 +35,7 @@ spec fn has_new_shape(rule: Rule, fields: Fields) -> Bool {
     :wrap(field, _) => fields.get(field) is none | :null | :list(_)
     :convert(field, pairs) =>
       not fields.has(field) or pairs.any(pair => pair.newer == fields[field])
+    :convert_some(field, _) => fields.get(field) is not :list(_) | :object(_)
   }
 }
 

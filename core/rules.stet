@@ -14,6 +14,8 @@ pub type Rule =
   | nest(members: List<Text>, host: Text)
   | wrap(field: Text, blank: Blank)
   | convert(field: Text, pairs: List<Pair>)
+  // The same, but a value that isn't listed passes through.
+  | convert_some(field: Text, pairs: List<Pair>)
 
 // An old value and a new one that mean the same. Neither is a list or an object.
 pub data Pair { older: Value, newer: Value }
@@ -39,10 +41,15 @@ pub data Flaw { location: Location, problem: Problem }
 internal fn Rule.names(self) -> List<Text> {
   match self {
     :rename(old_name, new_name) => [old_name, new_name]
-    :add(field, _) | :wrap(field, _) | :convert(field, _) => [field]
+    :add(field, _) | :wrap(field, _) | :convert(field, _) | :convert_some(field, _) => [field]
     :hoist(host, field) | :plunge(field, host) => [host, field]
     :nest(members, host) => members + [host]
   }
+}
+
+// The field whose values the rule replaces, if it's that kind of rule.
+internal fn Rule.converted_field(self) -> read Text? {
+  if self is :convert(field, _) | :convert_some(field, _) { field } else { none }
 }
 
 // No name is used for two things, and each new value that's listed has one meaning.
@@ -53,7 +60,7 @@ internal spec fn Rule.is_reversible(self) -> Bool {
     :nest(members, host) => not members.has(host) and every j in 0..members.size {
       every i in 0..j { members[i] != members[j] }
     }
-    :convert(_, pairs) => every j, pair in pairs {
+    :convert(_, pairs) | :convert_some(_, pairs) => every j, pair in pairs {
       pair.older is not :list(_) | :object(_)
         and pair.newer is not :list(_) | :object(_)
         and every i in 0..j { pairs[i].newer != pair.newer }
@@ -86,6 +93,13 @@ internal fn Rule.to_old(self, take fields: Fields) -> Fields fails Flaw {
     :convert(field, pairs) => if fields.get(field) is some(value) {
       pair = pairs.first_where(pair => pair.newer == value) else fail unlisted(field)
       fields[field] = pair.older
+    }
+    :convert_some(field, pairs) => if fields.get(field) is some(value) {
+      if pairs.first_where(pair => pair.newer == value) is some(pair) {
+        fields[field] = pair.older
+      } else if value.is_container() {
+        fail unlisted(field)
+      }
     }
   }
 
@@ -126,6 +140,14 @@ internal fn Rule.to_new(self, take fields: Fields, prior: Fields?) -> Fields fai
     :convert(field, pairs) => if fields.get(field) is some(value) {
       pair = pairs.first_where(pair => pair.older == value) else fail unlisted(field)
       fields[field] = pair.newer
+    }
+    :convert_some(field, pairs) => if fields.get(field) is some(value) {
+      if pairs.first_where(pair => pair.older == value) is some(pair) {
+        fields[field] = pair.newer
+      } else if value.is_container() or pairs.any(pair => pair.newer == value) {
+        // If a listed new value passed through, the old side would be shown its pair's instead.
+        fail unlisted(field)
+      }
     }
   }
 
@@ -245,9 +267,8 @@ internal fn Rule.lacks_host(self, newer: Fields) -> Bool {
 internal fn Rule.new_places(self, location: [Segment]) -> List<Location> {
   match (self, location) {
     (:hoist(host, field), [:field(name)]) if name == host => [under(host, []), under(field, [])]
-    (:plunge(_, own) | :wrap(own, _) | :convert(own, _), [:field(name)]) if name == own => [
-      under(own, []),
-    ]
+    (:plunge(_, own) | :wrap(own, _) | :convert(own, _) | :convert_some(own, _), [:field(name)])
+      if name == own => [under(own, [])]
     else => if @route(:forward, location, lacks_host: false) is :to(there) { [there] } else { [] }
   }
 }
@@ -256,7 +277,7 @@ internal fn Rule.new_places(self, location: [Segment]) -> List<Location> {
 // its first item have the same place.
 internal fn Rule.old_place(self, location: [Segment]) -> Location? {
   match (self, location) {
-    (:hoist(own, _) | :plunge(_, own) | :convert(own, _), [:field(name)])
+    (:hoist(own, _) | :plunge(_, own) | :convert(own, _) | :convert_some(own, _), [:field(name)])
         | (:wrap(own, _), [:field(name)] | [:field(name), :item(0)]) if name == own =>
           under(own, [])
     else => if @route(:backward, location, lacks_host: false) is :to(there) { there } else { none }
@@ -311,7 +332,7 @@ fn check_has_object(fields: Fields, host: Text) fails Flaw {
 
 fn lacks_object(fields: Fields, host: Text) -> Bool { fields.get(host) is not :object(_) }
 
-// A value that passed through unconverted could be one that the other program can't read.
+// Unless a step says that it may, a value doesn't pass through: the other program may not read it.
 fn unlisted(field: Text) -> Flaw { Flaw { location: [:field(field)], problem: :unlisted_value } }
 
 // A field that's in the way would be overwritten, or mistaken for the one that belongs there.

@@ -19,7 +19,10 @@ fn Site.whole(self) -> Part { Part { shape: @step, location: @object } }
 // What a step applies to: the field that it wraps or converts, or else its whole object.
 fn Site.part(self, lens: Lens) -> Part {
   var part = @whole()
-  if @rule(lens) is :wrap(field, _) | :convert(field, _) { part.location.push(:field(field)) }
+  if @rule(lens) is :wrap(field, _) | :convert(field, _) | :convert_some(field, _) {
+    part.location.push(:field(field))
+  }
+
   part
 }
 
@@ -194,7 +197,7 @@ pub fn Passage.twin(self, site: Site) -> Site? {
 fn Passage.twin_among(self, site: Site, is_alike: fn(Rule) -> Bool) -> Site? {
   if not @keeps(site.owner(@lens)) { return none }
 
-  is_field = site.rule(@lens) is :wrap(_, _) | :convert(_, _)
+  is_field = site.rule(@lens) is :wrap(_, _) | :convert(_, _) | :convert_some(_, _)
   source = site.part(@lens).source(@lens)
 
   // allow(may-not-terminate): Each call is about an earlier step.
@@ -248,6 +251,7 @@ pub fn are_converted_alike(lens: Lens, site: Site, twin: Site) -> Bool {
 }
 
 fn Site.earlier_conversions(self, lens: Lens) -> List<Rule> {
-  sites = @part(lens).source(lens).sites(lens, rule => rule is :convert(_, _), is_field: true)
+  sites =
+    @part(lens).source(lens).sites(lens, rule => rule.converted_field() is not none, is_field: true)
   sites.filter(site => site.step < @step).map(site => copy site.rule(lens))
 }

@@ -111,7 +111,11 @@ internal fn Step.may_leave_blank(self, location: [Segment]) -> Bool {
 // The location's depth, if the step may change the value there and not just its place. It treats
 // two locations alike if this is the same for both.
 internal fn Step.contact_depth(self, location: [Segment]) -> Size? {
-  changes_field = @rule is :hoist(name, _) | :plunge(_, name) | :wrap(name, _) | :convert(name, _)
+  changes_field = @rule is :hoist(name, _)
+      | :plunge(_, name)
+      | :wrap(name, _)
+      | :convert(name, _)
+      | :convert_some(name, _)
     and @has_field_at(location, name)
   if changes_field or @reaches(location) { location.size } else { none }
 }
@@ -182,7 +186,7 @@ fn reason_to_refuse(rule: Rule) -> Reason? {
   names = rule.names()
   if Set.of(names).size < names.size { return :repeated_name }
 
-  :convert(_, pairs) = rule else return none
+  (:convert(_, pairs) | :convert_some(_, pairs)) = rule else return none
   if pairs.any(pair => pair.older.is_container() or pair.newer.is_container()) {
     return :container_value
   }
@@ -297,7 +301,7 @@ internal fn Lens.hiding_places(self, location: Location) -> List<(Size, Location
   var found = List<(Size, Location)>(), places: List<Location> = [location]
   for index, step in @steps {
     for place in places {
-      is_converted = step.rule is :convert(field, _) and step.has_field_at(place, field)
+      is_converted = step.rule.converted_field() is some(field) and step.has_field_at(place, field)
       if is_converted or step.reaches(place) { found.push((index, place)) }
     }
 

@@ -166,7 +166,11 @@ fn steps_at(steps: [Step], location: Location) -> List<(Size, Int)> {
 
 // Whether a rule changes the value in a field of its object, and not just where it is.
 fn reshapes(rule: Rule, location: Location) -> Bool {
-  rule is :hoist(name, _) | :plunge(_, name) | :wrap(name, _) | :convert(name, _)
+  rule is :hoist(name, _)
+      | :plunge(_, name)
+      | :wrap(name, _)
+      | :convert(name, _)
+      | :convert_some(name, _)
     and location == [Segment.field(name)]
 }
 

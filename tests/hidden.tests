@@ -48,7 +48,7 @@ pub fn hidden_data(steps: [Step], newer: Value) -> List<Hidden> {
 // The location starts at the rule's object.
 fn hides(rule: Rule, location: Location) -> Bool {
   match (rule, location) {
-    (:add(field, _) | :convert(field, _), [:field(name)]) => name == field
+    (:add(field, _) | :convert(field, _) | :convert_some(field, _), [:field(name)]) => name == field
     (:nest(members, host), [:field(outer), :field(name)]) => outer == host and not members.has(name)
     (:wrap(field, _), [:field(name), :item(index)]) => name == field and index > 0
     else => false
@@ -58,7 +58,12 @@ fn hides(rule: Rule, location: Location) -> Bool {
 // Finds the owner of what the step at `index` hides. The location is in the shape after that step.
 pub fn Hidden.new(steps: [Step], index: Size, location: Location, value: Value) -> Hidden {
   Step { rule, scope } = steps[index]
-  depth = if rule is :wrap(_, _) | :convert(_, _) { scope.size + 1 } else { scope.size }
+  depth = if rule is :wrap(_, _) | :convert(_, _) | :convert_some(_, _) {
+    scope.size + 1
+  } else {
+    scope.size
+  }
+
   trail: List<Hop> = [Hop { step: index, location: location[depth..] }]
   var hidden = Hidden { owner: location[..depth], trail, value }
   hidden.trace_back(steps[..index], is_in_list: rule is :wrap(_, _))
@@ -161,6 +166,12 @@ fn hide(edit document: Value, object: Location, rule: Rule, secret: Value) {
       meaning = pairs.first_where(pair => pair.newer == value)?.older
       synonym = pairs.last_where(pair => pair.older == meaning) else panic("the value is listed")
       apply(edit document, :set(object + at(field), synonym.newer))
+    }
+    :convert_some(field, pairs) => {
+      value = get(document, object + at(field)) else return
+      if pairs.any(pair => pair.newer == value) {
+        hide(edit document, object, :convert(field, pairs), secret)
+      }
     }
     :rename(_, _) | :hoist(_, _) | :plunge(_, _) => {}
   }

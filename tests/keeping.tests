@@ -13,7 +13,7 @@ import ./sessions { Author }
 // hoist, that may not be the object that the old side sees it in.
 fn is_remembered(before: Devices, change: Edit, hidden: Hidden) -> Bool {
   steps = before.lens.steps
-  if steps[hidden.step()].rule is not :convert(_, _) { return true }
+  if steps[hidden.step()].rule is not :convert(_, _) | :convert_some(_, _) { return true }
   if hidden.owner.is_empty() or steps[..hidden.step()].any(step => step.rule is :hoist(_, _)) {
     return false
   }
@@ -114,7 +114,10 @@ fn possible_data(steps: [Step], take document: Value) -> List<Hidden> {
 }
 
 fn is_converted_twice(steps: [Step], field: Location, all: [Hidden]) -> Bool {
-  all.count(other => other.owner == field and steps[other.step()].rule is :convert(_, _)) > 1
+  all.count(
+    other => other.owner == field
+      and steps[other.step()].rule is :convert(_, _) | :convert_some(_, _)
+  ) > 1
 }
 
 fn count_like(hidden: Hidden, others: [Hidden]) -> Int {

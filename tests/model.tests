@@ -66,6 +66,12 @@ fn view_object(rule: Rule, newer: Map<Text, Value>) -> Map<Text, Value> {
       [pair] = pairs.filter(pair => pair.newer == newer[field]) else fail DoesNotFit {}
       older[field] = pair.older
     }
+    :convert_some(field, pairs) => {
+      if newer.get(field) is :list(_) | :object(_) { fail DoesNotFit {} }
+      for pair in pairs {
+        if newer.get(field) == pair.newer { older[field] = pair.older }
+      }
+    }
   }
 
   older

@@ -19,7 +19,7 @@ pub spec fn correspond(rule: Rule, older: [Segment], newer: [Segment]) -> Bool {
     :plunge(field, host) => leaves_host(host, field, newer, older)
     :nest(_, host) => name != host and newer == [Segment.field(host)] + older
     :wrap(_, _) => older.size > 1 and newer == [first, Segment.item(0)] + older[1..]
-    :add(_, _) | :convert(_, _) => false
+    :add(_, _) | :convert(_, _) | :convert_some(_, _) => false
   }
 }
 

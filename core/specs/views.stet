@@ -23,7 +23,7 @@ pub spec fn is_named(rule: Rule, name: Text) -> Bool {
   match rule {
     :rename(first, second) | :hoist(first, second) | :plunge(first, second) =>
       name == first or name == second
-    :add(field, _) | :wrap(field, _) | :convert(field, _) => name == field
+    :add(field, _) | :wrap(field, _) | :convert(field, _) | :convert_some(field, _) => name == field
     :nest(members, host) => name == host or members.has(name)
   }
 }
@@ -53,6 +53,12 @@ pub spec fn shows_named_fields(rule: Rule, newer: Data, older: Data) -> Bool {
       or any pair in pairs {
         newer.field(field) == data_of(pair.newer) and older.field(field) == data_of(pair.older)
       }
+    :convert_some(field, pairs) => (any pair in pairs {
+      newer.field(field) == data_of(pair.newer) and older.field(field) == data_of(pair.older)
+    })
+      or (older.field(field) == newer.field(field)
+        and newer.field(field) is not :list(_) | :object(_)
+        and every pair in pairs { newer.field(field) != data_of(pair.newer) })
   }
 }
 

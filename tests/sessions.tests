@@ -45,7 +45,7 @@ fn Author.selector(edit self, segment: Segment) -> Selector {
 fn Author.rule(edit self, present: [Text]) -> Rule {
   field = pick(edit @rng, present)
   fresh = pick(edit @rng, new_names + names)
-  match @rng.below(10) {
+  match @rng.below(11) {
     0 => :rename(field, fresh)
     1 => :add(fresh, none)
     2 => :add(fresh, any_value(edit @rng, 1))
@@ -59,6 +59,12 @@ fn Author.rule(edit self, present: [Text]) -> Rule {
       Pair { older: :text("y"), newer: Value.of_int(1) },
       Pair { older: Value.of_int(1), newer: :bool(true) },
       Pair { older: :text("y"), newer: :text("x") },
+    ])
+
+    // Some values pass through, and some are only listed for one side.
+    9 => :convert_some(field, [
+      Pair { older: :text("y"), newer: :bool(true) },
+      Pair { older: :text("y"), newer: any_scalar(edit @rng) },
     ])
     else => :nest([field, pick(edit @rng, present)].first_items(1 + @rng.below(2)), fresh)
   }

@@ -10,7 +10,7 @@ import ./devices { Devices, Way }
 import ./hidden { hidden_data, value_at, with_secrets }
 
 fn card(id: Int) -> Text {
-  `{"id":#,"t":"A","owner":"Ann","on":true,"due":5,"boss":{"desk":{}},"pen":{},"subs":[{"id":#0},{}]}`.replace(
+  `{"id":#,"t":"A","owner":"Ann","on":true,"st":"wip","tag":"x","due":5,"boss":{"desk":{}},"pen":{},"subs":[{"id":#0},{}]}`.replace(
     "#",
     "{id}",
   )
@@ -25,6 +25,12 @@ fn card_steps() -> List<Step> {
     add("email").inside("boss"),
     wrap("owner", blank: :null),
     convert("on", [(:bool(true), :text("yes")), (:bool(true), :text("always"))]),
+    convert(
+      "st",
+      [(:text("wip"), :text("doing")), (:text("wip"), :text("review"))],
+      pass_others: true,
+    ),
+    convert("tag", [(:text(""), :null)], pass_others: true),
     nest(["due"], "dates"),
     rename("subs", "tasks"),
     rename("id", "key"),

@@ -34,7 +34,9 @@ pub fn Cargo.pack(passage: Passage, pieces: [Piece]) -> Cargo fails Misfit {
   var cargo = Cargo {}
   if written.is_empty() { return cargo }
 
-  for Parcel { site, fields } in parcels {
+  for parcel in parcels {
+    Parcel { site, fields } = parcel
+
     // What a created value would get is left out, so that it replaces nothing that's remembered.
     // But data that's hidden in other data goes with it, or else it could end up in a stranger.
     is_needed =
@@ -42,10 +44,7 @@ pub fn Cargo.pack(passage: Passage, pieces: [Piece]) -> Cargo fails Misfit {
     if not is_needed { continue }
 
     twin = passage.twin(site) else continue
-    if site.rule(lens).converted_field() is none or are_converted_alike(lens, site, twin) {
-      cargo.emptied.push(site)
-    }
-
+    if parcel.can_be_unpacked_at(lens, twin) { cargo.emptied.push(site) }
     cargo.hosts.append(twin.hosts(lens))
     cargo.parcels.push(Parcel { site: twin, fields })
   }
@@ -76,6 +75,12 @@ fn only(names: [Text], fields: Fields) -> Fields {
 
 // Whether it's just what a newly created object would get.
 fn Parcel.is_fresh(self, lens: Lens) -> Bool fails Misfit { @remade(lens, none) == @fields }
+
+// Which new value a converted field had is no use where the field arrives with another old one.
+fn Parcel.can_be_unpacked_at(self, lens: Lens, twin: Site) -> Bool fails Misfit {
+  field = @site.rule(lens).converted_field() else return true
+  are_converted_alike(lens, @site, twin, @old_view(lens).get(field))
+}
 
 fn Parcel.old_view(self, lens: Lens) -> Fields fails Misfit {
   lens.cross_object(@site.step, :backward, @site.object, @fields, none)

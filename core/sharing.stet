@@ -245,13 +245,25 @@ pub fn Passage.keeps(self, location: [Segment]) -> Bool {
     and every depth in @origin.size..location.size { not @deleted.has(location[..=depth]) }
 }
 
-// Whether a field reaches two steps that convert it with the same value.
-pub fn are_converted_alike(lens: Lens, site: Site, twin: Site) -> Bool {
-  site.earlier_conversions(lens) == twin.earlier_conversions(lens)
+// Whether a field that reaches a conversion with this value reaches its twin with the same one.
+pub fn are_converted_alike(lens: Lens, site: Site, twin: Site, value: Value?) -> Bool {
+  site.earlier_conversions(lens, value) == twin.earlier_conversions(lens, value)
 }
 
-fn Site.earlier_conversions(self, lens: Lens) -> List<Rule> {
+// Works back from the value that reaches the site, leaving out the steps that just pass it through.
+fn Site.earlier_conversions(self, lens: Lens, take value: Value?) -> List<Rule> {
   sites =
     @part(lens).source(lens).sites(lens, rule => rule.converted_field() is not none, is_field: true)
-  sites.filter(site => site.step < @step).map(site => copy site.rule(lens))
+  var conversions = List<Rule>()
+  for site in reverse sites {
+    if site.step >= @step { continue }
+
+    rule = site.rule(lens)
+    (:convert(_, pairs) | :convert_some(_, pairs)) = rule else panic("it was chosen as one")
+    is_listed = pairs.any(pair => pair.older == value or pair.newer == value)
+    if is_listed or rule is :convert(_, _) { conversions.push(rule) }
+    if pairs.first_where(pair => pair.newer == value) is some(pair) { value = pair.older }
+  }
+
+  conversions
 }

@@ -1,6 +1,8 @@
 // A conversion that passes the values it doesn't list through.
 
 import lenses { BadStep, Lens, Misfit, Step, Translator, Value, at, convert }
+import random { Rng }
+import ../core/generators { pick }
 import ./devices { Devices, Way, insert, move, remove, set }
 
 fn statuses(pass_others: Bool = true) -> Step {
@@ -163,4 +165,58 @@ test "pairs that can't be reversed are refused with the option too" {
 
   listing = convert("a", [(:null, Value.parse("[]"))], pass_others: true)
   expect Lens.new([listing]) fails BadStep { reason: :container_value, .. }
+}
+
+test "a card leaves nothing behind for a conversion that only passes its value through" {
+  blanks = convert("status", [(:text(""), :null)], pass_others: true)
+  steps: List<Step> = [blanks.inside(each("todo/*", "done/*")), statuses().inside("*/*")]
+  var devices = Devices.new(steps, `{"todo":[{"id":1,"status":"review"}],"done":[]}`)
+  way = each(Way.all)
+  devices.edit_old_as(way, move("todo/0", "done/0"))
+  devices.expect_new(`{"todo":[],"done":[{"id":1,"status":"review"}]}`, removals: 0)
+
+  devices.edit_new(set("done/0/status", `"doing"`))
+  devices.edit_old_as(way, move("done/0", "todo/0"))
+  devices.expect_new(`{"todo":[{"id":1,"status":"doing"}],"done":[]}`, removals: 0)
+}
+
+test "but which new value it had is remembered if that conversion changes the value" {
+  pauses = convert("status", [(:text("wip"), :text("paused"))], pass_others: true)
+  steps: List<Step> = [pauses.inside("done/*"), statuses().inside("*/*")]
+  var devices = Devices.new(steps, start)
+  way = each(Way.all)
+  devices.edit_old_as(way, move("todo/0", "done/0"))
+  devices.expect_new(
+    `{"todo":[{"id":2,"status":"parked"}],"done":[{"id":1,"status":"paused"}]}`,
+    removals: 1,
+  )
+
+  devices.edit_old_as(way, move("done/0", "todo/0"))
+  devices.expect_new(start, removals: 0)
+}
+
+// Most of these values pass through any one step, and each step hides a difference between two.
+fn any_conversion(edit rng: Rng) -> Step {
+  var values = List.filled_by(6, number => Value.of_int(number))
+  rng.shuffle(edit values)
+  pairs: List<(Value, Value)> = [(values[0], values[1]), (values[0], values[rng.below(4) + 2])]
+  convert("status", pairs, pass_others: true)
+}
+
+test "a card that's moved and moved back is as it was, however each list converts it" (seed: u64) {
+  var rng = random.new(seed)
+  steps = List.filled_by(4, _ => any_conversion(edit rng)
+    .inside(pick(edit rng, ["todo/*", "done/*", "*/*"])))
+  for status in 0..6 {
+    document = `{"todo":[{"id":1,"status":#}],"done":[]}`.replace("#", "{status}")
+    var devices = Devices.new(steps, document)
+    way = pick(edit rng, Way.all)
+    _ = devices.edit_old_as(way, move("todo/0", "done/0")) catch Misfit(_) {
+      devices.expect_new(document, removals: 0)
+      continue
+    }
+
+    devices.edit_old_as(way, move("done/0", "todo/0"))
+    expect devices.newer == Value.parse(document)
+  }
 }

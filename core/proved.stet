@@ -127,10 +127,11 @@ pub proof fn wrap_hides_later_items(field: Text, blank: Blank, before: Fields, a
 pub proof fn convert_hides_which_value(
   field: Text,
   pairs: List<Pair>,
+  pass_others: Bool,
   before: Fields,
   after: Fields,
 ) {
-  spec rule = Rule.convert(field, pairs)
+  spec rule = if pass_others { Rule.convert_some(field, pairs) } else { Rule.convert(field, pairs) }
 
   require rule.is_reversible()
   require every name: Text {
@@ -163,14 +164,51 @@ pub proof fn created_objects_start_afresh(rule: Rule, older: Fields) {
 pub proof fn convert_writes_the_first_listed_value(
   field: Text,
   pairs: List<Pair>,
+  pass_others: Bool,
   first: Size,
   older: Fields,
   prior: Fields?,
 ) {
-  spec rule = Rule.convert(field, pairs)
+  spec rule = if pass_others { Rule.convert_some(field, pairs) } else { Rule.convert(field, pairs) }
 
   require rule.is_reversible(), first < pairs.size, older.get(field) == pairs[first].older
   require every earlier in 0..first { pairs[earlier].older != pairs[first].older }
 
   claim rule.to_new(older, prior).get(field) == pairs[first].newer
+}
+
+// A value that passes through arrives exactly as it was written, and a missing field stays missing.
+
+pub proof fn unlisted_values_pass_through(
+  field: Text,
+  pairs: List<Pair>,
+  fields: Fields,
+  prior: Fields?,
+) {
+  spec rule = Rule.convert_some(field, pairs)
+  spec value = fields.get(field)
+
+  require value is not :list(_) | :object(_)
+  require every pair in pairs { pair.newer != value }
+
+  claim rule.to_old(fields) returns older and identical(older.get(field), value)
+  claim if every pair in pairs { pair.older != value } {
+    rule.to_new(fields, prior) returns newer and identical(newer.get(field), value)
+  }
+}
+
+// The option makes no difference to an object that fits without it.
+pub proof fn listed_values_are_converted_as_ever(
+  field: Text,
+  pairs: List<Pair>,
+  fields: Fields,
+  prior: Fields?,
+) {
+  spec strict = Rule.convert(field, pairs)
+  spec passing = Rule.convert_some(field, pairs)
+
+  claim if strict.to_old(fields) returns older { identical(passing.to_old(fields), older) }
+  claim if strict.to_new(fields, prior) returns newer {
+    identical(passing.to_new(fields, prior), newer)
+  }
 }

@@ -49,15 +49,34 @@ demo/main.stet is a longer story, which prints each edit that's sent.
 | `nest(["a"], "h")` | `{"a": 1}` | `{"h": {"a": 1}}` | The other fields of `h` |
 | `wrap("a", blank: :null)` | `{"a": 1}` | `{"a": [1]}` | Every item after the first |
 | `convert("a", [(x, y), (x, z)])` | `{"a": x}` | `{"a": y}` | Whether it's `y` or `z` |
+| The same with `pass_others: true` | Also `{"a": w}` | `{"a": w}` | The same |
 
 Each step starts from the shape that the last one left. It applies to the top of the document, or with `.inside("tasks/*")` to every object that the pattern leads to. `*` is any item or field, and `todo|done` is either name. A field that a step names may be missing.
 
 - **Hosts.** `plunge` needs `h` to be an object, always. For `hoist` and `nest` it may also be null or missing, and it's created when it's needed.
 - **Clearing a wrapped value.** `blank` says whether the old program does that with `:null` or by leaving the field `:missing`, and that's how an empty list looks to it. If there are later items, a null takes the first place, as in `[null, "Bo"]`, so the new program should skip it. Clearing it the other way is refused while it would erase them.
 - **Dropping a field.** No step does, since the old view is worked out from the new document. Rename it to something that the new program ignores.
-- **Misfits.** Data that contradicts a step fails with `Misfit`, which says where. Examples are an old document that has a field named `b` above, and a value that `convert` doesn't list.
+- **Misfits.** Data that contradicts a step fails with `Misfit`, which says where. Examples are an old document that has a field named `b` above, and a value that `convert` doesn't list or pass through.
 
 `lens.old_view(document)` and `lens.upgrade(document)` convert whole documents.
+
+### Converting only some values
+
+`convert` has to list every value that its field can hold, unless you give it `pass_others: true`. Then any other text, number, true, false or null is the same in both shapes.
+
+```stet
+lens = Lens.new([
+  convert("status", [(:text("wip"), :text("doing"))], pass_others: true).inside("*"),
+  convert("due", [(:text(""), :null)], pass_others: true).inside("*"),
+])
+
+older = Value.parse(`[{"status": "wip", "due": "2027-03-01"}, {"status": "parked", "due": ""}]`)
+newer = lens.upgrade(older)  // [{"due":"2027-03-01","status":"doing"},{"due":null,"status":"parked"}]
+```
+
+- A missing field stays missing, and a list or an object is still a misfit.
+- **An old value that's only listed as a new one is still a misfit,** since it would come back as another. Here that's an old status of "doing", or an old due date of null. If old documents may have one, give it a pair with a new value of its own, such as `(:text("doing"), :text("doing (old)"))`.
+- The new side may use a value that's only listed as an old one. A new "wip" looks like "wip" to the old side, as "doing" does.
 
 ## Edits
 
@@ -80,7 +99,7 @@ If one user action arrives as several edits, give them to `forward_batch` or `ba
 
 - **The old side rewrites an object or a list.** Only the differences are sent, so hidden data stays put. A list's items are matched by their `id` field (`Lens.new(steps, id_field: "key")` names another). Items without one are matched by their contents, and then by position and likeness, which is a guess, so give them ids if you rewrite whole lists. An item that gains or loses its id is only matched if it's otherwise unchanged.
 - **It puts an object with a different id in a field or an item's place,** by setting that, or by saving something around the field. The newcomer gets what a newly created object gets, and the one that it replaces counts as deleted. A wrapped field's later items stay. It's the same object, edited, if either has no id or a null one, if the edit sets only the id field, or if it's the whole document.
-- **It moves something.** What the *shared* steps hide goes along, whatever other steps come before or after them. A step is shared if it applies to the same part of the value in both places. Two steps that differ only in their `inside` count as one, but not if they differ in anything else, even an initial value.
+- **It moves something.** What the *shared* steps hide goes along, whatever other steps come before or after them. A step is shared if it applies to the same part of the value in both places. Two steps that differ only in their `inside` count as one, but not if they differ in anything else, even an initial value or `pass_others`.
   - What only the origin's steps hide is remembered, and comes back when the value returns there looking the same. Steps that only the destination has treat the value as newly created.
   - If the value once left shared data at its destination, what it brings replaces that, unless it's only what a newly created value would get.
   - If what goes along doesn't fit the steps where it lands, the edit fails with `Misfit`.
@@ -156,6 +175,7 @@ These hold however a list's items are matched, and that none is matched twice is
 - It accepts just the objects that have its shape, except where clearing a wrapped field would erase later items. It can always reverse what it has converted.
 - Converting an edited old object keeps an added field, the other fields of a nest's host, a wrapped list's later items, and any field that the step doesn't name. A created object has none of the first three, apart from an initial value.
 - Setting, inserting or removing any of those three sends nothing across the step. Neither that nor a change between two new values that `convert` shows alike makes a difference to the old view.
+- With `pass_others`, a text, number, true, false or null that no pair has is accepted from either side and stays exactly as it's written, and a missing field stays missing. An object that fits without the option is converted just the same with it.
 - An edit that's only readdressed lands on the same value that its author saw, so it overwrites nothing that the step hides.
 
 ## What's only tested

@@ -1,0 +1,60 @@
+# Reviews
+
+## 2027-01-08, of f64a398
+
+I read the code, and drove the package through a caller that isn't committed.
+
+- By hand: `pass_others` beside wraps, renamed ids, lookalikes, odd JSON, documents 10,000 levels deep, and cards that both sides move in turn. That found bug 1.
+- About 50,000 random runs of edits, saves and batches, with reloads in between. Some checked that the sides stay in step, that a refusal changes nothing and that no hidden value vanishes. The rest checked that cards keep their own data, and that undoing restores it. They found nothing, and no panic.
+- Times for large batches, moves, deletions and undos, at 4,000 and 16,000 cards. That found bug 2.
+
+### Bug 1: dragging a card away and back replaces its hidden data by an older value
+
+The one step is `add("approved", :bool(false)).inside("done/*")`, and the new document is `{"todo":[],"done":[{"id":1,"approved":true}]}`.
+
+1. The old side moves `done/0` to `todo/0`.
+2. The new side moves it back, and sets `done/0/approved` to false.
+3. The old side moves `done/0` to `todo/0`, and undoes that.
+
+**Right:** `approved` is false, as it was just before 3. README.md says that what only the origin's steps hide comes back when the card returns, and rule 8 of NOTES.md says that an undo brings it back. The exception for what a newly created value would get is about shared steps, and none is shared here.
+
+**The program:** `approved` is true, so a withdrawn approval is silently given again. It's the same if the old side drags by saves or by batches. The answer is right if 2 sets a value other than the initial one, or if 3 deletes the card and puts it back.
+
+### Bug 2: a new batch that builds its cards in stages takes quadratic time
+
+The one step is `plunge("t", "d").inside("todo/*")`, and the document is `{"todo":[]}`. One `backward_batch` imports cards: for each `i`, it inserts `{"id":i}` at `todo/i`, and then sets `todo/i/d` to `{"t":"x"}`.
+
+**Right:** about a second, since only a batch's result has to fit, and "a batch costs about what it touches".
+
+**The program,** in single runs:
+
+| Cards | That batch | Each card inserted whole | In two stages from the old side |
+|-|-|-|-|
+| 4,000 | 0.9 s | 0.07 s | 0.1 s |
+| 16,000 | 12 s | 0.2 s | 0.3 s |
+| 32,000 | 87 s | 0.6 s | 1.0 s |
+
+At that rate, the README's 100,000 tasks would take a quarter of an hour or more. With a `convert`, inserting each card with an unlisted null and then setting its status took 19 s for 16,000.
+
+### Known gaps, for the owner to decide
+
+README.md or NOTES.md names each of these. I tried them, and they could hurt a user.
+
+Hidden data goes to the wrong object:
+- Two items with no ids, `{"t":"a","n":0}` and `{"t":"b","n":1}`, are saved in the other order with `n` renumbered. Each gets the other's hidden data.
+- Subtasks are numbered from 1 in each card. Replacing card 1 by card 2 gives the newcomer's subtask 1 the hidden note of the last one's, since ids must be unique across lists.
+- A batch overwrites Ann's `id` and `name` with Bo's, and Bo gets her email.
+- After a hoist and then a wrap, a new assignee gets the last one's second email.
+
+An older value comes back:
+- A "high" card is dragged from `todo` to `done`, by way of a list with no steps. The new side sets it to "low" and then to "normal", the initial value. Dragged to `todo`, it's "high" again. This is like bug 1, but the README allows it for a shared step.
+
+Hidden data is lost, or is only remembered:
+- The old side changes a status from "wip" and back, and "review" becomes "doing".
+- A card is reset if it's cut and pasted into another list by single edits, or if a save moves it between objects that are keyed by id.
+- A card that's retitled while it's out of `done` returns without its `closedBy`.
+- The old side deletes a subtask. The new side moves its card by a save, or by a batch into a column that doesn't fit yet. Undoing the deletion no longer restores the subtask's hidden data.
+
+A document won't open:
+- With `pass_others` and "" converted to null, as in the README's example, one old due date that's already null is a misfit.
+- If edits make a document more than 10,000 levels deep, `save()` succeeds, but its text can't be loaded.

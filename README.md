@@ -148,22 +148,24 @@ A batch costs about what it touches. On the same board (bench/batches.stet), one
 
 The proofs cover every lens, document and edit, for calls that return or fail. They don't rule out a panic. The old view is defined by the table of steps above, which core/specs/views.stet restates apart from the code.
 
+Of the three rules at the top of this page, the first is proved for single edits, with the exceptions below. The two about hidden data are proved of a step by itself. That a translator keeps them is [only tested](#whats-only-tested), even if its lens has just one step, apart from a move by the new side.
+
 **Of `forward` and `backward`** (core/translator.stet):
 
 - The edits that they return can all be applied to the other side's document, and turn it into the translator's copy.
 - The translator's copy of the editing side's document gets exactly the edit that was made. That's only tested for an old edit whose items are matched across lists by their ids.
-- Its old document is the old view of its new one when it's created or loaded, and each edit keeps it so. That's only tested for two kinds of old edit: one that replaces a `plunge`'s host, and a move of a field that a step has to split although its hidden data goes along. That's a wrapped or converted field, a hoist's host, or a field whose host the new side lacks.
+- Its old document is the old view of its new one when it's created or loaded, and each edit keeps it so. That's only tested for an old edit that replaces a `plunge`'s host, or that moves a wrapped or converted field, a hoist's host, or a field whose host the new side lacks.
 - Until one of those exceptions is made, then, the old document equals the old view of the new one once the translated edits are applied.
 - A refused edit leaves both documents as they were. If it came from the new side it leaves the removals alone too, which for the old side is only tested.
 - A move by the new side that leaves the old view the same translates to nothing.
 
-These hold however a list's items are matched, and that none is matched twice is checked on every call. So is that the data which a move brings to other steps makes no difference to the old view.
+These hold however a list's items are matched, so they don't say that the matches are right. Two things are checked on every call, which panics if either is false: no item is matched twice, and the hidden data that a move takes to other steps doesn't change the old view.
 
 **Of `forward_batch` and `backward_batch`** (core/translator.stet):
 
 - A refused batch leaves both documents and the removals as they were. For the removals, that's only tested of an old batch of one edit.
 - The translator's old document stays the old view of its new one. That's only tested for an old batch that replaces a `plunge`'s host, or whose one edit is an exception above.
-- That its copies get just the batch and the edits that are returned is only tested.
+- It's only tested that the two programs' documents match the translator's copies, once they've applied the batch and the edits that it returns.
 
 **Of a lens** (core/steps.stet and core/proved.stet):
 
@@ -173,10 +175,10 @@ These hold however a list's items are matched, and that none is matched twice is
 **Of one step** (core/proved.stet, core/fitting.stet and core/crossing.stet):
 
 - It accepts just the objects that have its shape, except where clearing a wrapped field would erase later items. It can always reverse what it has converted.
-- Converting an edited old object keeps an added field, the other fields of a nest's host, a wrapped list's later items, and any field that the step doesn't name. A created object has none of the first three, apart from an initial value.
-- Setting, inserting or removing any of those three sends nothing across the step. Neither that nor a change between two new values that `convert` shows alike makes a difference to the old view.
+- Given an edited old object and the new form that it had before, it keeps what it hides: an added field, the other fields of a nest's host, or a wrapped list's later items. A created object has none of those, apart from an initial value. A field that the step doesn't name is left alone.
+- Setting, inserting or removing any of that hidden data sends nothing across the step. Neither that nor a change between two new values that `convert` shows alike makes a difference to the old view.
 - With `pass_others`, a text, number, true, false or null that no pair has is accepted from either side and stays exactly as it's written, and a missing field stays missing. An object that fits without the option is converted just the same with it.
-- An edit that's only readdressed lands on the same value that its author saw, so it overwrites nothing that the step hides.
+- Where an edit only needs another location, as after a rename, the step gives the location of the very value that its author saw.
 
 ## What's only tested
 

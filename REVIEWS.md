@@ -58,3 +58,65 @@ Hidden data is lost, or is only remembered:
 A document won't open:
 - With `pass_others` and "" converted to null, as in the README's example, one old due date that's already null is a misfit.
 - If edits make a document more than 10,000 levels deep, `save()` succeeds, but its text can't be loaded.
+
+## 2027-01-08, a second look, of 012efc4
+
+The code is the same as above, so bugs 1 and 2 are still open. I looked where that review didn't, through a caller that isn't committed.
+
+- By hand: cards that return to a list after the new side has edited their hidden data. That found bugs 3, 4 and 5.
+- About 19,000 random runs that made each old edit in five ways (a move, a save and three kinds of batch) and compared the answers, with hidden edits in between. About 77,000 more moved columns, cards and subtasks between two boards, and traced each hidden value to its owner. There was no panic. The cases that I read among those flagged were bug 3, or were documented.
+- Times at 2,000 and 8,000 cards for moving, splitting and restoring whole columns, and for objects keyed by id. Also a lens of 81 steps, 100,000 removals, and a save cut short at every byte. They found no bug.
+
+### Bug 3 (the worst so far): a save that drags a card back erases its hidden data for good
+
+The new document is `{"todo":[],"done":[{"id":1,"priority":1,"closedBy":"Ann"}]}`, and the steps are:
+
+- `add("notes").inside("*/*")`
+- `add("priority", :text("normal")).inside("*/*")`
+- `convert("priority", …).inside("done/*")`, from "normal" to 1 and from "high" to 2
+- `add("closedBy").inside("done/*")`
+
+1. The old side moves `done/0` to `todo/0`.
+2. The new side sets `todo/0/priority` to "urgent", and `todo/0/notes` to "call Bo".
+3. The old side saves `{"todo":[],"done":[{"id":1}]}`.
+
+**Right:** 3 fails with `Misfit`, and nothing changes. README.md says so "if what goes along doesn't fit the steps where it lands". That's what happens if 3 is a `move` or a batch that removes and inserts the card, or if the card had no `closedBy`.
+
+**The program:** it accepts the save, and the card becomes `{"id":1,"priority":1}`. "call Bo" and "urgent" are in neither the document nor the removals, and undoing the save doesn't bring them back. That's against SPEC.md's "never erases a field it can't see", and rules 2 and 6.
+
+If `closedBy` is the first step, the `move` is accepted too and resets the card, though then its data is remembered. It takes no `convert`: with `nest(["t"], "m")` in both lists and `add("by")` inside `done/*/m`, a card that has `m/by`, and is given another while it's in `todo`, loses `m`'s other hidden fields as well.
+
+### Bug 4: after a step renames the id, a newcomer gets the last person's hidden data
+
+The steps are `wrap("owner", blank: :null).inside("*/*")`, `rename("id", "key").inside("*/*/owner/*")` and `add("signed").inside("done/*/owner/*")`. The new document is `{"todo":[],"done":[{"id":1,"owner":[{"key":"ann"},{"key":"bo","signed":true}]}]}`.
+
+1. The old side moves `done/0` to `todo/0`.
+2. The new side sets `todo/0/owner/1` to `{"key":"cy"}`, or removes Bo and inserts Cy.
+3. The old side takes the card back to `done/0`, by a move, a save or a batch.
+
+**Right:** Cy has no `signed`, by rule 7, and Bo's stays remembered. That's the answer without the rename.
+
+**The program:** the second owner is `{"key":"cy","signed":true}`, and nothing is remembered. Cy has Bo's signature.
+
+### Bug 5: giving a subtask an id keeps its card's hidden data from coming back
+
+The steps are `add("id").inside("*/*/subs/*")` and `add("ok").inside("done/*/subs/*")`. The new document is `{"todo":[],"done":[{"id":1,"subs":[{"t":"a","ok":true},{"t":"b","ok":true}]}]}`.
+
+1. The old side moves `done/0` to `todo/0`.
+2. The new side sets `todo/0/subs/0/id` to 7, which the old side can't see.
+3. The old side takes the card back to `done/0`, by a move, a save or a batch.
+
+**Right:** both subtasks have `ok` again. README.md says that it comes back when the card returns looking the same, and neither subtask has gone. That's the answer if the added field is called `uid`.
+
+**The program:** neither has `ok`, which is only remembered.
+
+### More known gaps, for the owner to decide
+
+README.md or NOTES.md names each of these. I tried them, and they could hurt a user.
+
+- With no ids, a new blank card gets the hidden note of a blank one that was deleted from its list, however long ago.
+- The old side deletes a subtask and then its card. Undoing both in one batch restores the hidden data of neither, though single edits restore it all. It's the same if two saves delete a list's cards, the second leaving null, and one save brings them back.
+- While a card is out of `done`, the new side removes its second owner, who had signed. The card returns without the first owner's `signed` too.
+- A save that moves a card and clears its wrapped field in the other way resets all of the card's hidden data. A batch that does the same by a `move` is refused.
+- The new side moves a card out of `done` with its `closedBy`. The old side then sees that field, and is refused when it drags the card back.
+- One save that deletes the first half of 100,000 tasks took 20 s with five steps, and so did its undo.

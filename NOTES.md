@@ -1,9 +1,7 @@
 # Notes
 
 ## Open questions about the spec
-- **With `pass_others`, what if the old side writes a value that's only listed as a new one,** such as "doing" when "wip" becomes "doing"? If it passed through, its old view would be "wip", against rules 1 and 4. So it's still a misfit, and an old document that has it won't open. Listing it as an old value too, with a new value of its own, lets it in.
-- **And what if the new side writes a value that's only listed as an old one,** such as "wip"? That breaks no rule, so it passes through. It's then one more new value that looks like "wip" to the old side.
-- **Does "need no change" cover a program that matches on every case of `Rule`?** The option has to be somewhere in a step, and it's the new case `:convert_some`, so such a `match` needs one more arm. Code that builds steps, or takes a `:convert` apart, is unaffected.
+None.
 
 ## Rules that must always hold
 1. Once the translated edits are applied, the old document equals the old view of the new one.
@@ -24,6 +22,7 @@
 ## Other rules
 - Numbers are kept and compared as they're written, so `1` and `1.0` differ, in an id or a `convert` pair too.
 - JSON is written with each object's fields in order of name.
+- A `convert` with `pass_others` is the case `:convert_some` of `Rule`, so a `match` on every case needs an arm for it.
 - A step passes over anything in its scope that isn't an object, such as a null item.
 - A field that's plunged into an object keeps its hidden data when that object is replaced.
 - If an edit deletes or replaces something and moves items out of it, it's remembered as it looked before the edit, but without those items' hidden data. So an undo restores the rest, and moves them back.

@@ -1,6 +1,6 @@
 // Two devices that each keep their own copy of a document, and a translator between them.
 
-import lenses { Edit, Lens, Removal, Step, Translator, Value, apply, at }
+import lenses { Edit, Lens, Location, Removal, Step, Translator, Value, apply, at, get }
 
 pub data Devices { lens: Lens, translator: Translator, older: Value, newer: Value }
 
@@ -28,6 +28,20 @@ pub fn Devices.edit_old_as(edit self, way: Way, change: Edit) -> ignorable List<
   apply(edit saved, change)
   @edit_old(:set([], saved))
 }
+
+// It may take a card to another list by a move, by a save, or by a batch that cuts and pastes it.
+pub type Drag = move | save | batch
+
+pub fn Devices.drag(edit self, way: Drag, origin: Location, destination: Location) {
+  card = copy get(@older, origin) else panic("there's a card to drag")
+  match way {
+    :move => @edit_old(:move(origin, destination))
+    :save => @edit_old_as(:save, :move(origin, destination))
+    :batch => @batch_old([Edit.remove(origin), :insert(destination, card)])
+  }
+}
+
+pub fn Devices.restart(edit self) { @translator = Translator.load(@lens, @translator.save()) }
 
 pub fn Devices.edit_new(edit self, change: Edit) -> ignorable List<Edit> {
   sent = @translator.backward(change)

@@ -99,8 +99,15 @@ pub fn Handover.is_allowed(self, chain: Chain, ids: Ids) -> Bool {
   if not @can_create(lens, @after.value) { return false }
   if @before.value == @after.value { return true }
 
-  cargo = @pack(chain, ids) catch _ { return false }
-  @can_create(lens, @before.value) and problem_creating(lens, @after, cargo) is not :would_erase
+  // If the move alone would erase them, they just don't fit where the item lands.
+  unedited = Handover { before: @before, after: Placed { ..@after, value: @before.value } }
+  @can_create(lens, @before.value)
+    and (not @erases_later_items(chain, ids) or unedited.erases_later_items(chain, ids))
+}
+
+fn Handover.erases_later_items(self, chain: Chain, ids: Ids) -> Bool {
+  cargo = @pack(chain, ids) catch misfit { return misfit.problem is :would_erase }
+  problem_creating(chain.lens, @after, cargo) is :would_erase
 }
 
 fn Handover.can_create(self, lens: Lens, value: Value) -> Bool {

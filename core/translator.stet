@@ -425,7 +425,8 @@ fn Translator.recall(edit self, change: Edit) -> Removal? {
   @memory.recall(location, value)
 }
 
-// Hidden data may no longer fit, if what held it has moved. That's no reason to refuse the edit.
+// What's remembered may no longer fit, which is no reason to refuse the edit. The cargo has to fit,
+// since nothing else holds that data.
 fn Translator.send_with(edit self, change: Edit, exchange: Exchange) -> Trip
     fails BadLocation | Misfit {
   claim if succeeds { (old self).newer().after_all(result.arrived) == @newer() }
@@ -433,7 +434,7 @@ fn Translator.send_with(edit self, change: Edit, exchange: Exchange) -> Trip
 
   @chain.send(:forward, change, exchange) catch e {
     if exchange.offered.is_empty() { fail e }
-    var trip = @chain.send(:forward, change)
+    var trip = @chain.send(:forward, change, Exchange { ..exchange, offered: [] })
     trip.exchange.offered = exchange.offered
     trip
   }

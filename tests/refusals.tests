@@ -1,7 +1,7 @@
 // Says when an edit from the old side may be refused.
 
 import lenses { Edit, Lens, Misfit, Segment, Value, add, apply, at, get, rename, wrap }
-import ./devices { Devices, move, remove }
+import ./devices { Devices, insert, move, remove, set }
 import ./fates { fate_of }
 import ./hidden { Hidden, hidden_data, owner_of }
 
@@ -77,4 +77,20 @@ test "a move is refused if the later items that it brings have no list where it 
   )
 
   expect devices.edit_old(move("a/0", "b/0")) fails Misfit { problem: :would_erase, .. }
+}
+
+test "so is a save or a batch that also edits the card, since it isn't what clears the field" {
+  start = `{"a":[{"id":1,"x":[[],"later"]}],"b":[]}`
+  var devices = Devices.new(
+    [wrap("x", blank: :missing).inside("a/*"), wrap("x", blank: :null).inside("*/*")],
+    start,
+  )
+
+  changes: List<Edit> = each(
+    [set("", `{"a":[],"b":[{"id":1,"t":"A"}]}`)],
+    [remove("a/0"), insert("b/0", `{"id":1,"t":"A"}`)],
+  )
+
+  expect devices.batch_old(changes) fails Misfit { problem: :would_erase, .. }
+  devices.expect_new(start, removals: 0)
 }

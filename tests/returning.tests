@@ -1,7 +1,7 @@
 // The old side drags a card back to a list where something is remembered about it.
 
-import lenses { Edit, Misfit, Step, Value, add, at, convert, nest }
-import ./devices { Devices, Drag, remove, set }
+import lenses { Edit, Misfit, Step, Translator, Value, add, at, convert, nest }
+import ./devices { Devices, Drag, insert, move, remove, set }
 import ./relaying { expect_unchanged }
 
 // A board with one card, which starts in `done`. The test is run for each way of dragging it, with
@@ -71,4 +71,63 @@ test "nor with a hidden field whose name its list uses for something else" {
   board.edit_new(remove("todo/0/m/by"))
   board.drag("todo", "done")
   board.devices.expect_new(with_done(card), removals: 0)
+}
+
+fn approval() -> List<Step> { [add("approved", :bool(false)).inside("done/*")] }
+
+test "a withdrawn approval stays withdrawn" {
+  var board = Board.new(approval(), `{"id":1,"approved":true}`)
+  board.drag("done", "todo")
+  board.edit_new(move("todo/0", "done/0"))
+  board.edit_new(set("done/0/approved", "false"))
+  board.drag("done", "todo")
+  board.drag("todo", "done")
+  board.devices.expect_new(with_done(`{"id":1,"approved":false}`), removals: 1)
+}
+
+test "a missing one stays missing, even if the card has no id" {
+  name = each(`"id":1`, `"t":"A"`)
+  var board =
+    Board.new([add("approved").inside("done/*")], `{#,"approved":true}`.replace("#", name))
+  board.drag("done", "todo")
+  board.edit_new(move("todo/0", "done/0"))
+  board.drag("done", "todo")
+  board.drag("todo", "done")
+  board.devices.expect_new(with_done("\{{name}\}"), removals: 1)
+}
+
+test "it stays withdrawn if an earlier version saved the translator" {
+  var board = Board.new(approval(), `{"id":1,"approved":false}`)
+  saved = `{"document":{"todo":[],"done":[{"id":1,"approved":false}]},"removals":[{"location":["done",0],"value":{"id":1},"hidden":[{"step":0,"location":["done",0],"value":{"id":1,"approved":true}}],"inside":[],"was_moved":true}]}`
+  board.devices.translator = Translator.load(board.devices.lens, saved)
+  board.drag("done", "todo")
+  board.drag("todo", "done")
+  board.devices.expect_new(with_done(`{"id":1,"approved":false}`), removals: 1)
+}
+
+test "two cards that were in a list together each find their own approval, though they share an id" {
+  cards = each(
+    `{"id":1,"approved":true},{"id":1,"approved":false}`,
+    `{"id":1,"t":"A","approved":1},{"id":1,"t":"B","approved":2}`,
+    `{"approved":true},{"approved":false}`,
+  )
+
+  var board = Board.new(approval(), cards)
+  for _ in 0..2 { board.drag("done", "todo") }
+  for _ in 0..2 { board.drag("todo", "done") }
+  board.devices.expect_new(with_done(cards), removals: 0)
+}
+
+test "a deletion is still undone after another card has had its id" {
+  start = `{"todo":[],"done":[{"id":1,"t":"A","approved":true}],"filed":[]}`
+  var devices = Devices.new([add("approved").inside("done|filed/*")], start)
+  way = each(Drag.all)
+  (place, title) = each(("todo/0", "B"), ("filed/0", "A"))
+  devices.edit_old(remove("done/0"))
+  devices.edit_old(insert(place, `{"id":1,"t":"#"}`.replace("#", title)))
+  devices.drag(way, at(place), at("done/0"))
+  devices.drag(way, at("done/0"), at(place))
+  devices.edit_old(remove(place))
+  devices.edit_old(insert("done/0", `{"id":1,"t":"A"}`))
+  devices.expect_new(start, removals: 0)
 }

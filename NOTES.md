@@ -1,7 +1,8 @@
 # Notes
 
 ## Open questions about the spec
-None.
+- **Is a card that the old side deleted the same card, for rule 13, as a later one with its id?** Ids get reused, and undoing a run of edits should still restore the deleted one. So it only counts as the same if the later one looks the same as it's taken from that list, and doesn't go to a list with all the same steps.
+- **What does rule 13 mean for cards with no id, or two that were in one list with the same id?** They can't be told from their lookalikes. So the latest to leave comes back first, even if it left nothing, and a later arrival may get what an earlier one left.
 
 ## Rules that must always hold
 1. Once the translated edits are applied, the old document equals the old view of the new one.
@@ -9,7 +10,7 @@ None.
 3. An edit that touches only hidden data translates to nothing.
 4. The steps are reversible: an old document that's upgraded looks just as it did to the old program.
 5. An edit that's refused changes nothing.
-6. A value that one old edit moves keeps what the shared steps hide in it, if the edit is a `move` or it's a list's item whose id tells it apart. There are two exceptions, both for saves:
+6. A value that one old edit moves keeps what the shared steps hide in it, if the edit is a `move` or it's a list's item whose id tells it apart. If that doesn't fit, the edit is refused. There are two exceptions, both for saves:
    - If the save also clears a wrapped field in the way that would erase its later items, that card alone counts as deleted and created.
    - If the steps of neither list would allow the card to be created, the save is refused. If it also removes the part that can't be created, that card alone counts as deleted and created.
 7. Replacing an object by one with a different id never hands its hidden data to the newcomer. Where the newcomer could only fit by taking that data, the edit is refused as a misfit.
@@ -18,6 +19,7 @@ None.
 10. A list's item whose id tells it apart keeps what the shared steps hide in it, whichever edits a batch used to get it there. Rule 6's exceptions for saves stay.
 11. A batch never erases what the old side can't see. A deleted value's hidden data stays remembered, as with single edits.
 12. A value that a `convert` passes through arrives exactly as it was written.
+13. What only a list's steps hide never comes back older than when the old side last took the card from that list.
 
 ## Other rules
 - Numbers are kept and compared as they're written, so `1` and `1.0` differ, in an id or a `convert` pair too.

@@ -100,9 +100,10 @@ If one user action arrives as several edits, give them to `forward_batch` or `ba
 - **The old side rewrites an object or a list.** Only the differences are sent, so hidden data stays put. A list's items are matched by their `id` field (`Lens.new(steps, id_field: "key")` names another). Items without one are matched by their contents, and then by position and likeness, which is a guess, so give them ids if you rewrite whole lists. An item that gains or loses its id is only matched if it's otherwise unchanged.
 - **It puts an object with a different id in a field or an item's place,** by setting that, or by saving something around the field. The newcomer gets what a newly created object gets, and the one that it replaces counts as deleted. A wrapped field's later items stay. It's the same object, edited, if either has no id or a null one, if the edit sets only the id field, or if it's the whole document.
 - **It moves something.** What the *shared* steps hide goes along, whatever other steps come before or after them. A step is shared if it applies to the same part of the value in both places. Two steps that differ only in their `inside` count as one, but not if they differ in anything else, even an initial value or `pass_others`.
-  - What only the origin's steps hide is remembered, and comes back when the value returns there looking the same. Steps that only the destination has treat the value as newly created.
+  - What only the origin's steps hide is remembered, and comes back when the value returns there looking the same. It's as it was when the old side last took the value from there, even if that was the initial value, or missing. Steps that only the destination has treat the value as newly created.
   - If the value once left shared data at its destination, what it brings replaces that, unless it's only what a newly created value would get.
-  - If what goes along doesn't fit the steps where it lands, the edit fails with `Misfit`.
+  - If what goes along doesn't fit the steps where it lands, the edit fails with `Misfit`, whatever is remembered there.
+  - A card may get back into a list without what it left there, as when the new side moves it. Once the old side takes it out again, that data is outdated: `removals()` still lists it, with that `standing`, but it never comes back. That takes an id, as NOTES.md explains.
   - A wrapped field that's moved by itself leaves its later items where they were.
   - If the steps differ and an equal value has left the place where it lands, it may be taken for that one, and undoing both edits may not give it all back. So give cards distinct ids.
 - **One edit takes an item out of one list and puts it in another,** as a save of the whole document does. Items are matched by id, first between lists with all the same steps, and then between lists that share a step. One that's matched has moved, as above. The edit may also change it, and create or delete either list or what holds it. **Ids must be unique across lists that share any step,** or unrelated items may be taken for one, and related ones missed. These aren't matched across lists:

@@ -15,6 +15,7 @@ import ./core/values
 
 pub type Translator = translator.Translator
 pub type Removal = memory.Removal
+pub type Standing = memory.Standing
 pub type Piece = recovery.Piece
 pub type StrayRemoval = saving.StrayRemoval
 

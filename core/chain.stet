@@ -4,8 +4,8 @@ part specs/chaining
 
 import ./cargo { Parcel }
 import ./crossing { Crossing }
-import ./diffs { narrow }
-import ./edits { BadLocation, Edit, Location, Segment, apply, get, parent_of }
+import ./diffs { Placed, narrow }
+import ./edits { BadLocation, Edit, Location, Segment, apply, arrival_of, get, parent_of }
 import ./netting { net_changes }
 import ./recovery { Exchange, Piece, hides_anything, looks_the_same }
 import ./rules { Direction }
@@ -87,7 +87,30 @@ pub data Trip {
   // What the edit has become at the far end.
   arrived: List<Edit> = [],
   // Going backward, the same as the old side would have made it, with each newcomer set whole.
-  meant: List<Edit> = [],
+  meant: List<Meant> = [],
+}
+
+// An edit of the old document, and the value that it brings to a list or a field. An object that's
+// given an id counts as arriving, with just that field.
+pub data Meant { change: Edit, arrival: Placed? }
+
+fn meaning_of(lens: Lens, document: Value, change: Edit) -> List<Meant> {
+  narrow(document, change, lens.ids(), :forward).changes.map(part => {
+    if part.only_reorders() { return Meant { change: part, arrival: none } }
+
+    arrival = arrival_of(document, part).map(((location, value)) => {
+      if location.last() is :field(name) and name == lens.id_field {
+        Placed {
+          location: parent_of(location),
+          value: Value.of_fields(Map.of_pairs([(copy name, value)])),
+        }
+      } else {
+        Placed { location, value }
+      }
+    })
+
+    Meant { change: part, arrival }
+  })
 }
 
 // What the shape holds that edits in this direction start from, and the one that they end at.
@@ -208,9 +231,7 @@ fn Chain.pass(edit self, edit trip: Trip, shape: Size, change: Edit) fails BadLo
 
   next = if trip.direction is :forward { shape + 1 } else { shape - 1 }
   if not 0 <= next < @shapes.size {
-    if trip.direction is :backward {
-      trip.meant.append(narrow(@shapes[shape], change, @lens.ids(), :forward).changes)
-    }
+    if trip.direction is :backward { trip.meant.append(meaning_of(@lens, @shapes[shape], change)) }
 
     parts = narrow(@shapes[shape], change, @lens.ids(), trip.direction).changes
     for done, part in parts {

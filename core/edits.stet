@@ -222,6 +222,28 @@ fn perform_on_item(edit items: List<Value>, index: Size, action: Action) -> Acti
   }
 }
 
+// The value that an edit takes out of a document, and where it was.
+pub fn departure_of(document: Value, change: Edit) -> (Location, Value)? {
+  (:set(location, _) | :remove(location) | :move(location, _)) = change else return none
+  (location, try get(document, location))
+}
+
+// The value that an edit puts in a document, and where it goes.
+pub fn arrival_of(document: Value, change: Edit) -> (Location, Value)? {
+  match change {
+    :set(location, value) | :insert(location, value) => (location, value)
+    :move(origin, destination) => (destination, try get(document, origin))
+    :remove(_) => none
+  }
+}
+
+// Whether it moves a value within one list or object.
+internal fn Edit.only_reorders(self) -> Bool {
+  self is :move(origin, destination)
+    and origin.size == destination.size
+    and (origin.is_empty() or parent_of(origin) == parent_of(destination))
+}
+
 pub fn parent_of(location: [Segment]) -> [Segment] {
   require not location.is_empty()
 

@@ -57,7 +57,7 @@ pub fn Handover.take_removals(self, edit memory: Memory, chain: Chain, ids: Ids)
   for part in @deleted_parts {
     location = @before.location[..] + part
     value = get(@before.value, part) else panic("it's part of the item")
-    memory.keep(Removal {
+    memory.keep_latest(Removal {
       location,
       value,
       hidden: chain.hidden_at(location),

@@ -1,7 +1,9 @@
 // Remembers hidden data that left the document because the old side deleted what held it. It's
 // arranged like the old document, so that it can follow a list's items as they shift.
 
+import ./diffs { Placed }
 import ./edits { Edit, Location, Segment, parent_of }
+import ./matching { id_of }
 import ./recovery { Piece }
 import ./values { Value }
 
@@ -15,7 +17,17 @@ pub data Removal {
   inside: List<Removal>,
   // The value wasn't deleted, but went elsewhere without this data.
   was_moved: Bool = false,
+  standing: Standing = :may_be_back,
 }
+
+// What has become of a list's item with an id, since it left a removal there.
+pub type Standing =
+  // It hasn't been back, so any item of that list with its id is another.
+  | away
+  // An item with its id may have entered the list without taking the data.
+  | may_be_back
+  // The old side has taken it from the list again, so the data never comes back.
+  | outdated
 
 internal fn Removal.hid_nothing(self) -> Bool { @hidden.is_empty() and @inside.is_empty() }
 
@@ -26,6 +38,10 @@ pub type Node {
   items: List<Box<Node>?> = [],
   // What was removed from this object or list, latest last.
   removed: Map<Tag, List<Entry>> = Map(),
+  // Where to look there for the items with an id, which is held as JSON.
+  tags: Map<(Text, Standing), Set<Tag>> = Map(),
+  // These are only listed.
+  outdated: List<Entry> = [],
 }
 
 type Entry {
@@ -34,6 +50,12 @@ type Entry {
   hidden: List<Piece>,
   inside: List<Removal>,
   was_moved: Bool,
+  standing: Standing,
+}
+
+fn Entry.removal_from(self, parent: [Segment]) -> Removal {
+  Entry { last, value, hidden, inside, was_moved, standing } = self
+  Removal { location: parent + [last], value, hidden, inside, was_moved, standing }
 }
 
 // A field comes back under its own name, and an item at any index.
@@ -44,11 +66,11 @@ fn tag_of(last: Segment, value: Value) -> Tag {
 }
 
 // The whole document can be replaced too, so it's treated as a field of an imaginary parent.
-pub type Memory { top: Node = Node {} }
+pub type Memory { id_field: Text, top: Node = Node {} }
 
 fn anchored(location: [Segment]) -> Location { [Segment.field("")] + location }
 
-pub fn Memory.new() -> Memory { Memory {} }
+pub fn Memory.new(id_field: Str = "id") -> Memory { Memory { id_field } }
 
 // Follows the removal of a value, and returns what was remembered about its insides.
 pub fn Memory.detach(edit self, location: [Segment]) -> List<Removal> {
@@ -96,13 +118,70 @@ pub fn Memory.reset_inside(edit self, location: [Segment], take inside: List<Rem
 // hidden data it would otherwise come back with.
 pub fn Memory.keep(edit self, take removal: Removal) {
   hid_nothing = removal.hid_nothing()
-  Removal { location, value, hidden, inside, was_moved } = take removal
+  id = @item_id(removal.location, removal.value)
+  Removal { location, value, hidden, inside, was_moved, standing } = take removal
   @at_parent(location, (edit parent, last) => {
     if hid_nothing and parent.removed.is_empty() { return }
     tag = tag_of(last, value)
     if hid_nothing and not parent.removed.has(tag) { return }
-    parent.removed.get_or_insert(tag, []).push(Entry { last, value, hidden, inside, was_moved })
+    parent.add(tag, id, Entry { last, value, hidden, inside, was_moved, standing })
   })
+}
+
+// Remembers what a value leaves behind as the old side deletes it, or takes it to other steps.
+pub fn Memory.keep_latest(edit self, take removal: Removal) {
+  // Ids may be reused, so an item that was deleted is only taken for this one if it looked the
+  // same.
+  @revise(removal.location, removal.value, :may_be_back, earlier => {
+    if earlier.was_moved or earlier.value == removal.value { :outdated } else { :away }
+  })
+
+  // If it leaves nothing, it still mustn't return to what an equal value left before it.
+  if removal.was_moved
+      and removal.hid_nothing()
+      and not @has(removal.location, removal.value, only_moved: true) {
+    return
+  }
+
+  @keep(Removal { ..removal, standing: :away })
+}
+
+// The old side takes an item to a list with the same steps, which doesn't concern deleted ones.
+pub fn Memory.note_transfer(edit self, item: Placed) {
+  @revise(item.location, item.value, :may_be_back, earlier => {
+    if earlier.was_moved { :outdated } else { :away }
+  })
+}
+
+// Either side has put a value in a list or a field that it wasn't in.
+pub fn Memory.note_arrival(edit self, item: Placed) {
+  @revise(item.location, item.value, :away, _ => :may_be_back)
+}
+
+// Changes one standing of the removals that have an item's id, and are from its list.
+fn Memory.revise(
+  edit self,
+  location: [Segment],
+  item: Value,
+  standing: Standing,
+  revised: fn(Entry) -> Standing,
+) {
+  if @top.is_empty() { return }
+
+  id = @item_id(location, item) else return
+  @at_parent(location, (edit list, _) => {
+    tags = list.tags.swap_remove((id, standing)) else return
+    for tag in tags {
+      for entry in take list.removed.swap_remove(tag) else [] {
+        now = if entry.standing == standing { revised(entry) } else { entry.standing }
+        list.add(tag, id, Entry { ..entry, standing: now })
+      }
+    }
+  })
+}
+
+fn Memory.item_id(self, location: [Segment], value: Value) -> Text? {
+  if location.last() is :item(_) { (try id_of(value, @id_field)).json() } else { none }
 }
 
 // Takes out the latest removal of an equal value from the same field or list.
@@ -111,10 +190,10 @@ pub fn Memory.recall(edit self, location: [Segment], value: Value) -> Removal? {
     if parent.removed.is_empty() { return none }
     tag = tag_of(last, value)
     edit entries = try parent.removed.get(tag)
-    Entry { last: left_from, hidden, inside, was_moved, .. } = try entries.pop()
+    Entry { last: left_from, hidden, inside, was_moved, standing, .. } = try entries.pop()
     if entries.is_empty() { parent.removed.swap_remove(tag) }
     was_at = if location.is_empty() { [] } else { parent_of(location) + [left_from] }
-    some(Removal { location: was_at, value, hidden, inside, was_moved })
+    some(Removal { location: was_at, value, hidden, inside, was_moved, standing })
   })
 }
 
@@ -131,8 +210,8 @@ pub fn Memory.peek(self, location: [Segment], value: Value, skipped: Size = 0) -
 
   if parent.removed.is_empty() { return none }
   entries = try parent.removed.get(tag_of(path[path.size - 1], value))
-  Entry { hidden, inside, was_moved, .. } = try entries.get(entries.size - 1 - skipped)
-  Removal { location, value, hidden, inside, was_moved }
+  Entry { hidden, inside, was_moved, standing, .. } = try entries.get(entries.size - 1 - skipped)
+  Removal { location, value, hidden, inside, was_moved, standing }
 }
 
 // Whether `recall` would find anything, or with `only_moved`, something that a move left.
@@ -169,8 +248,14 @@ fn Node.change_at<R: Owned>(edit self, path: [Segment], change: fn(edit Node) ->
   answer
 }
 
+fn Node.add(edit self, tag: Tag, id: Text?, take entry: Entry) {
+  if entry.standing is :outdated { return @outdated.push(entry) }
+  if id is some(known) { @tags.get_or_insert((known, entry.standing), Set()).add(tag) }
+  @removed.get_or_insert(tag, []).push(entry)
+}
+
 fn Node.is_empty(self) -> Bool {
-  @fields.is_empty() and @items.is_empty() and @removed.is_empty()
+  @fields.is_empty() and @items.is_empty() and @removed.is_empty() and @outdated.is_empty()
 }
 
 fn Node.take_child(edit self, segment: Segment) -> Box<Node>? {
@@ -195,11 +280,9 @@ fn Node.trim(edit self) {
 }
 
 fn Node.list(self, path: [Segment]) -> List<Removal> {
-  var removals = List<Removal>()
+  var removals = @outdated.map(entry => entry.removal_from(path))
   for _, entries in @removed {
-    for Entry { last, value, hidden, inside, was_moved } in entries {
-      removals.push(Removal { location: path + [last], value, hidden, inside, was_moved })
-    }
+    for entry in entries { removals.push(entry.removal_from(path)) }
   }
 
   for name, child in @fields { removals.append(child.list(path + [Segment.field(name)])) }

@@ -37,6 +37,8 @@ pub data Plan {
   removals: Map<Location, Removal> = Map(),
   // For those values, the sites whose data has gone elsewhere.
   emptied: Map<Location, List<Site>> = Map(),
+  // Those of them that go to a place with the same steps.
+  transferred: Set<Location> = Set(),
   // Where each list or object ends up, by where it was, unless the batch left it in place.
   heirs: Map<Location, Location> = Map(),
 }
@@ -80,6 +82,7 @@ fn Planner.add_move(edit self, pair: Counterparts) {
   @origins.add(origin)
   for depth in 0..=origin.size { @holders.add(origin[..depth]) }
   changes_steps = steps_at(@chain.lens, origin) != steps_at(@chain.lens, destination)
+  if not changes_steps { @plan.transferred.add(origin) }
   @plan.arrivals[destination] = Arrival { value: pair.after.value, changes_steps }
 }
 

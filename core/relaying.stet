@@ -2,7 +2,7 @@
 // fares as it does with single edits. Only the result has to fit, so an edit that doesn't is held
 // back, and its place is brought up to date at the end.
 
-import ./chain { Chain }
+import ./chain { Chain, Meant }
 import ./edits { BadLocation, Edit, Location, Segment, apply, before_removal, container_of, get }
 import ./edits { is_within, parent_of }
 import ./overlays { BadEdit }
@@ -10,11 +10,11 @@ import ./steps { Misfit }
 import ./values { Value }
 
 // Returns the edits as the old side would have made them. If it fails, some may have been sent.
-pub fn relay(edit chain: Chain, changes: [Edit]) -> List<Edit> fails BadEdit | Misfit {
+pub fn relay(edit chain: Chain, changes: [Edit]) -> List<Meant> fails BadEdit | Misfit {
   claim chain.continues(old chain)
   claim if (old chain).is_in_step() { chain.is_in_step() }
 
-  var meant = List<Edit>()
+  var meant = List<Meant>()
   for index, change in changes {
     meant.append(chain.send(:backward, change).meant catch _ {
       var detour = Detour { intended: chain.newest(), meant }
@@ -38,7 +38,7 @@ type Detour {
   intended: Value,
   // The only places where the chain's may differ from it. An item that's held has a stand-in.
   held: Set<Location> = Set(),
-  meant: List<Edit>,
+  meant: List<Meant>,
 }
 
 fn Detour.make(edit self, edit chain: Chain, change: Edit) fails BadLocation {

@@ -241,8 +241,16 @@ pub fn Settlement.update(take self, edit memory: Memory) {
     }
   }
 
-  for _, removal in take @plan.removals {
-    if not (removal.was_moved and removal.hid_nothing()) { memory.keep(removal) }
+  for origin, removal in take @plan.removals {
+    if @plan.transferred.has(origin) and removal.hid_nothing() {
+      memory.note_transfer(Placed { location: removal.location, value: removal.value })
+    } else {
+      memory.keep_latest(removal)
+    }
+  }
+
+  for location, arrival in @plan.arrivals {
+    memory.note_arrival(Placed { location, value: arrival.value })
   }
 
   for removal in take @left_over { memory.keep(removal) }

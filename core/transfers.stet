@@ -85,7 +85,7 @@ pub fn find_moves(
 fn take_returning(edit transfers: List<Transfer>, lens: Lens, memory: Memory) -> List<Handover> {
   if transfers.is_empty() { return [] }
 
-  moved = memory.list().filter(removal => removal.was_moved)
+  moved = memory.list().filter(removal => removal.was_moved and removal.standing is not :outdated)
   left = Set.of(moved.map(item => (lens.reach_of_item(item.location), item.value.json())))
   if left.is_empty() { return [] }
 

@@ -2,11 +2,12 @@
 
 import json
 import ./cargo { Cargo }
-import ./chain { Chain, Trip, patches_nothing }
+import ./chain { Chain, Meant, Trip, patches_nothing }
 import ./diffs { Difference, Placed, diff_moved, narrow, shorten }
 import ./edits {
   BadLocation, Edit, Location, Segment, apply, before_removal, container_of, get, parent_of,
 }
+import ./edits { arrival_of, departure_of }
 import ./handovers { Handover, Traffic, is_identified, share_out }
 import ./matching { Ids, has_draft }
 import ./lineage { Lineage }
@@ -23,7 +24,7 @@ import ./transfers { Moves, find_moves, find_strangers }
 import ./values { Value }
 
 // It has to be given every edit that either side makes, in the order that both apply them.
-pub type Translator { chain: Chain, memory: Memory = Memory.new() }
+pub type Translator { chain: Chain, memory: Memory }
   claim every method { identical(@chain.lens, old @chain.lens) }
   claim every method except [forward, backward, forward_batch, backward_batch] {
     (old @chain.history).is_prefix_of(@chain.history)
@@ -44,7 +45,7 @@ pub fn Translator.from_new(take lens: Lens, take document: Value) -> Translator 
 
   claim if succeeds { result.newer() == data_of(old document) }
 
-  Translator { chain: Chain.new(lens, document) }
+  Translator { memory: Memory.new(lens.id_field), chain: Chain.new(lens, document) }
 }
 
 // The new side starts from `new_document()`, which is this one upgraded.
@@ -75,7 +76,7 @@ pub fn Translator.load(take lens: Lens, source: Str) -> Translator
 
 // Returns the new document and the removals, as JSON.
 pub fn Translator.save(self) -> Text fails TooDeep {
-  json.encode_deep(Saved { document: @chain.newest(), removals: @removals() })
+  json.encode_deep(Saved { document: @chain.newest(), removals: @memory.list() })
 }
 
 pub fn Translator.old_document(self) -> Value { @chain.oldest() }
@@ -96,12 +97,16 @@ pub proof fn old_document_is_the_old_view(translator: Translator) {
 }
 
 // Lists what the old side has deleted or replaced that had hidden data in it. Each gets that data
-// back if it's put back unchanged in the same field or list. An equal value that's deleted from
-// there later is listed even if it had none, since it comes back first.
-pub fn Translator.removals(self) -> List<Removal> { @memory.list() }
+// back if it's put back unchanged in the same field or list, unless it's outdated. An equal value
+// that's deleted from there later is listed even if it had none, since it comes back first.
+pub fn Translator.removals(self) -> List<Removal> {
+  var removals = @memory.list()
+  removals.retain(removal => not (removal.was_moved and removal.hid_nothing()))
+  removals
+}
 
 // Lets go of that data for good, as an application might when it clears its undo history.
-pub fn Translator.forget_removals(edit self) { @memory = Memory.new() }
+pub fn Translator.forget_removals(edit self) { @memory = Memory.new(@chain.lens.id_field) }
 
 // Takes an edit that the old side made, and returns those that the new side should apply, in order.
 // If it fails, nothing has changed.
@@ -214,6 +219,7 @@ fn Translator.carry_out(edit self, difference: Difference, moves: Moves, ids: Id
     trip = @chain.send(:forward, :set(location, value))
     inside = @memory.copy_inside(location)
     @memory.reset_inside(location, [])
+    @memory.note_transfer(transfer.origin)
     lifted.push(Removal { location, value, hidden: trip.exchange.displaced, inside })
     append(edit translated, trip.arrived)
   }
@@ -322,11 +328,24 @@ fn Translator.forward_move(edit self, origin: Location, destination: Location) -
   change = Edit.move(origin, destination)
   if not @chain.splits(origin, destination) and not @is_returning(origin, destination) {
     trip = @chain.send(:forward, change)
-    @memory.follow(change)
+    @follow_transfer(origin, destination)
     return take trip.arrived
   }
 
   @forward_with_cargo(change, origin, destination)
+}
+
+// Follows a move that has taken all of a value's hidden data along.
+fn Translator.follow_transfer(edit self, origin: Location, destination: Location) {
+  claim identical(@chain, old @chain)
+
+  change = Edit.move(origin, destination)
+  if change.only_reorders() { return @memory.follow(change) }
+
+  value = copy get(@chain.oldest(), destination) else panic("it has just been moved there")
+  @memory.note_transfer(Placed { location: origin, value })
+  @memory.follow(change)
+  @memory.note_arrival(Placed { location: destination, value })
 }
 
 // Whether a move takes an item with an id back to a list where an earlier one left some of its
@@ -398,12 +417,12 @@ fn Translator.forward_restoring(
     var hidden = copy trip.exchange.displaced
     if trip.exchange.cargo is some(taken) { hidden = taken.left_behind(@chain.lens, hidden) }
     was_moved = fate is not :is_deleted
-    removal = Removal { location, value, hidden, inside, was_moved }
-    if not (was_moved and removal.hid_nothing()) { @memory.keep(removal) }
+    @memory.keep_latest(Removal { location, value, hidden, inside, was_moved })
   }
 
   if arrival is some((location, value)) {
     @memory.attach(location, carried)
+    @memory.note_arrival(Placed { location, value })
 
     // A piece that found no place this time isn't thrown away.
     unplaced = trip.exchange.offered
@@ -440,21 +459,6 @@ fn Translator.send_with(edit self, change: Edit, exchange: Exchange) -> Trip
   }
 }
 
-// The value that an edit takes out of a document, and where it was.
-fn departure_of(document: Value, change: Edit) -> (Location, Value)? {
-  (:set(location, _) | :remove(location) | :move(location, _)) = change else return none
-  (location, try get(document, location))
-}
-
-// The value that an edit puts in a document, and where it goes.
-fn arrival_of(document: Value, change: Edit) -> (Location, Value)? {
-  match change {
-    :set(location, value) | :insert(location, value) => (location, value)
-    :move(origin, destination) => (destination, try get(document, origin))
-    :remove(_) => none
-  }
-}
-
 // Takes an edit that the new side made, and returns those that the old side should apply, in order.
 // There are none if the old view is the same as it was. If it fails, nothing has changed.
 pub fn Translator.backward(edit self, change: Edit) -> List<Edit> fails BadLocation | Misfit {
@@ -475,7 +479,7 @@ pub fn Translator.backward(edit self, change: Edit) -> List<Edit> fails BadLocat
   }
 
   @chain.commit()
-  for part in trip.meant { @memory.follow(part) }
+  follow_new_side(edit @memory, trip.meant)
   if before is some(was) and have_no_effect(trip.arrived, was, @chain.oldest()) {
     []
   } else {
@@ -502,8 +506,15 @@ pub fn Translator.backward_batch(edit self, changes: [Edit]) -> List<Edit> fails
 
   translated = @chain.net_changes(:backward, mark)
   @chain.commit()
-  for part in meant { @memory.follow(part) }
+  follow_new_side(edit @memory, meant)
   translated
+}
+
+fn follow_new_side(edit memory: Memory, parts: [Meant]) {
+  for Meant { change, arrival } in parts {
+    memory.follow(change)
+    if arrival is some(item) { memory.note_arrival(item) }
+  }
 }
 
 // A move that's split may not fit between its halves, though its result does. Returns none, with

@@ -1,6 +1,6 @@
 // The old side drags a card back to a list where something is remembered about it.
 
-import lenses { Edit, Misfit, Step, Translator, Value, add, at, convert, nest }
+import lenses { Edit, Misfit, Step, Translator, Value, add, at, convert, hoist, nest, rename, wrap }
 import ./devices { Devices, Drag, insert, move, remove, set }
 import ./relaying { expect_unchanged }
 
@@ -130,4 +130,49 @@ test "a deletion is still undone after another card has had its id" {
   devices.edit_old(remove(place))
   devices.edit_old(insert("done/0", `{"id":1,"t":"A"}`))
   devices.expect_new(start, removals: 0)
+}
+
+// Bo has signed, and the card is in `todo`.
+fn signed_by_bo() -> Board {
+  steps: List<Step> = [
+    wrap("owner", blank: :null).inside("*/*"),
+    rename("id", "key").inside("*/*/owner/*"),
+    add("signed").inside("done/*/owner/*"),
+  ]
+
+  var board = Board.new(steps, `{"id":1,"owner":[{"key":"ann"},{"key":"bo","signed":true}]}`)
+  board.drag("done", "todo")
+  board
+}
+
+test "Cy doesn't get Bo's signature, though a step has renamed their ids" {
+  var board = signed_by_bo()
+  changes: List<Edit> = each(
+    [set("todo/0/owner/1", `{"key":"cy"}`)],
+    [remove("todo/0/owner/1"), insert("todo/0/owner/1", `{"key":"cy"}`)],
+  )
+
+  for change in changes { board.edit_new(change) }
+  board.drag("todo", "done")
+  board.devices.expect_new(with_done(`{"id":1,"owner":[{"key":"ann"},{"key":"cy"}]}`), removals: 1)
+}
+
+test "Bo gets it back if he's only edited" {
+  var board = signed_by_bo()
+  board.edit_new(set("todo/0/owner/1/name", `"Bo"`))
+  board.drag("todo", "done")
+  card = `{"id":1,"owner":[{"key":"ann"},{"key":"bo","name":"Bo","signed":true}]}`
+  board.devices.expect_new(with_done(card), removals: 0)
+}
+
+test "nor does Cy get it if they're hoisted out of the value that returns" {
+  var devices = Devices.new(
+    [add("by").inside("*/boss"), hoist("boss", "by").inside("*"), add("signed").inside("a/by")],
+    `{"a":{"boss":{},"by":{"id":"bo","signed":true}},"b":{}}`,
+  )
+
+  devices.edit_old(move("a/boss", "b/boss"))
+  devices.edit_new(set("b/by", `{"id":"cy"}`))
+  devices.edit_old(move("b/boss", "a/boss"))
+  devices.expect_new(`{"a":{"boss":{},"by":{"id":"cy"}},"b":{}}`, removals: 1)
 }

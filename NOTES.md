@@ -20,6 +20,7 @@
 11. A batch never erases what the old side can't see. A deleted value's hidden data stays remembered, as with single edits.
 12. A value that a `convert` passes through arrives exactly as it was written.
 13. What only a list's steps hide never comes back older than when the old side last took the card from that list.
+14. Hidden data never comes back into an object with a different id, even if a step has renamed or moved the id.
 
 ## Other rules
 - Numbers are kept and compared as they're written, so `1` and `1.0` differ, in an id or a `convert` pair too.

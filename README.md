@@ -104,6 +104,7 @@ If one user action arrives as several edits, give them to `forward_batch` or `ba
   - If the value once left shared data at its destination, what it brings replaces that, unless it's only what a newly created value would get.
   - If what goes along doesn't fit the steps where it lands, the edit fails with `Misfit`, whatever is remembered there.
   - A card may get back into a list without what it left there, as when the new side moves it. Once the old side takes it out again, that data is outdated: `removals()` still lists it, with that `standing`, but it never comes back. That takes an id, as NOTES.md explains.
+  - If the new side has meanwhile replaced a hidden object by one with a different id, the newcomer doesn't get what was remembered about the last one, even if a step has renamed or moved their ids.
   - A wrapped field that's moved by itself leaves its later items where they were.
   - If the steps differ and an equal value has left the place where it lands, it may be taken for that one, and undoing both edits may not give it all back. So give cards distinct ids.
 - **One edit takes an item out of one list and puts it in another,** as a save of the whole document does. Items are matched by id, first between lists with all the same steps, and then between lists that share a step. One that's matched has moved, as above. The edit may also change it, and create or delete either list or what holds it. **Ids must be unique across lists that share any step,** or unrelated items may be taken for one, and related ones missed. These aren't matched across lists:

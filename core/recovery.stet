@@ -3,8 +3,9 @@
 part specs/restoring
 
 import ./cargo { Cargo }
-import ./diffs { Placed, diff_moved }
+import ./diffs { Placed }
 import ./edits { BadLocation, Edit, Location, Segment, apply, get }
+import ./labels { diff_in_shape }
 import ./specs/contents { Change, Data, data_of }
 import ./specs/scoping { is_reached }
 import ./specs/views { agree_across }
@@ -154,9 +155,8 @@ fn put_back(lens: Lens, piece: Piece, location: Location, edit value: Value) -> 
 // move. `created` is what the step makes of the value now. Returns none if that has no place for
 // some of the piece's hidden data.
 fn Piece.brought_up_to(self, lens: Lens, created: Value) -> Value? fails BadLocation | Misfit {
-  now = Placed { location: [], value: created }
-  was = Placed { location: [], value: remade(lens, @step, @location, @value) }
-  difference = diff_moved(was, now, lens.ids())
+  was = Placed { location: @location, value: remade(lens, @step, @location, @value) }
+  difference = diff_in_shape(lens, @step + 1, was, created)
   if difference.departures.any(gone => get(@value, gone.location) != gone.value) { return none }
 
   var updated = copy @value

@@ -45,6 +45,25 @@ fn Part.source(take self, lens: Lens) -> Part {
   self
 }
 
+// Whether the old side can see what's at a location, in the shape that this many steps leave.
+pub fn is_in_old_shape(lens: Lens, shape: Size, location: Location) -> Bool {
+  Part { shape, location }.source(lens).shape == 0
+}
+
+// Where the steps have put an object's id, in the shape that this many of them leave.
+pub fn id_location(lens: Lens, shape: Size, object: Location) -> Location? {
+  // A wrapped list's later items are shaped like its first, though earlier steps never saw them.
+  first = object.map(segment => if segment is :item(_) { Segment.item(0) } else { segment })
+  source = Part { shape, location: first }.source(lens)
+  var id = source.location[..] + [Segment.field(lens.id_field)]
+  for step in lens.steps[source.shape..shape] { id = try step.own_places(id).first() }
+
+  // If the id has been hoisted out of such a list, it's only the first item's.
+  var common = object.size
+  while not is_within(id, first[..common]) { common -= 1 }
+  if object[common..] == first[common..] { object[..common] + id[common..] } else { none }
+}
+
 // The step that made a source, which is none if the old side can see it.
 fn Part.maker(self, lens: Lens) -> Site? {
   step = try Size.of(@shape - 1)

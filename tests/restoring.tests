@@ -1,0 +1,106 @@
+// The old side deletes a subtask, does something with its card, and then undoes both.
+
+import lenses { BadEdit, Edit, Step, add, at, plunge }
+import ./devices { Devices, insert, move, remove, set }
+import ./relaying { expect_unchanged }
+
+const start = `{"todo":[{"id":1,"priority":"high","subs":[{"id":5,"note":"n"}]}],"done":[]}`
+const reset = `{"todo":[{"id":1,"priority":"normal","subs":[{"id":5}]}],"done":[]}`
+
+fn steps() -> List<Step> {
+  [add("priority", :text("normal")).inside("todo/*"), add("note").inside("todo/*/subs/*")]
+}
+
+fn deletions() -> List<Edit> { [remove("todo/0/subs/0"), remove("todo/0")] }
+
+fn insertions() -> List<Edit> {
+  [insert("todo/0", `{"id":1,"subs":[]}`), insert("todo/0/subs/0", `{"id":5}`)]
+}
+
+// Makes single edits. The test is run with and without a restart after each.
+fn after(changes: [Edit]) -> Devices {
+  var devices = Devices.new(steps(), start)
+  restarts = each(true, false)
+  for change in changes {
+    devices.edit_old(change)
+    if restarts { devices.restart() }
+  }
+
+  devices
+}
+
+test "one batch undoes the deletions of a subtask and its card" {
+  var devices = after(deletions())
+  before = copy devices
+  expect devices.batch_old(insertions() + [remove("done/0")]) fails BadEdit {
+    index: 2,
+    location: at("done/0"),
+  }
+
+  expect_unchanged(devices, before)
+  devices.batch_old(insertions())
+  devices.expect_new(start, removals: 0)
+}
+
+test "a card that was deleted whole may still be put back in parts" {
+  var devices = after([remove("todo/0")])
+  devices.batch_old(insertions())
+  devices.expect_new(start, removals: 0)
+}
+
+test "a card that the batch changes in any other way gets nothing" {
+  var devices = after(deletions())
+  (change, card) = each(
+    (set("todo/0/id", "2"), `"id":2,"subs":[]`),
+    (set("todo/0/subs", `[{"id":5}]`), `"id":1,"subs":[{"id":5}]`),
+    (move("todo/0/subs", "todo/0/parts"), `"id":1,"parts":[]`),
+    (remove("todo/0/subs"), `"id":1`),
+  )
+
+  devices.batch_old(
+    [insertions()[0], change] + each(List<Edit>(), [insert("todo/0/t", "1"), remove("todo/0/t")])
+  )
+  devices.expect_new(`{"todo":[{#,"priority":"normal"}],"done":[]}`.replace("#", card), removals: 1)
+}
+
+test "one save doesn't undo both deletions" {
+  var devices = after(deletions())
+  devices.edit_old(set("", `{"todo":[{"id":1,"subs":[{"id":5}]}],"done":[]}`))
+  devices.expect_new(reset, removals: 1)
+}
+
+test "if one batch made both, the card has to come back whole" {
+  var devices = Devices.new(steps(), start)
+  devices.batch_old(deletions())
+  var singly = copy devices
+  for change in insertions() { singly.edit_old(change) }
+  singly.expect_new(reset, removals: 1)
+  devices.batch_old(insertions())
+  devices.expect_new(start, removals: 0)
+}
+
+test "a card that ends as the deleted one looked comes ahead of one that only began so" {
+  var devices = after(deletions())
+  devices.batch_old(insertions() + [insert("todo/1", `{"id":1,"subs":[]}`)])
+  devices.expect_new(reset.replace(`]}]`, `]},{"id":1,"priority":"high","subs":[]}]`), removals: 1)
+}
+
+test "a card gets nothing if its insertions only fit together" {
+  var devices = Devices.new(steps() + [plunge("t", "d").inside("todo/*/boss")], start)
+  for change in deletions() { devices.edit_old(change) }
+  devices.batch_old(insertions() + [insert("todo/0/boss", `{}`), insert("todo/0/boss/d", `{}`)])
+  devices.expect_new(reset.replace(`"id":1`, `"id":1,"boss":{"d":{}}`), removals: 1)
+}
+
+test "a subtask that the batch takes from another card keeps its own note" {
+  other = `{"id":2,"priority":"low","subs":[{"id":6,"note":"m"}]}`
+  var devices = after(deletions())
+  devices.edit_new(insert("todo/0", other))
+  devices.batch_old(
+    [remove("todo/0/subs/0")] + insertions() + [insert("todo/0/subs/1", `{"id":6}`)]
+  )
+  devices.expect_new(
+    `{"todo":[{"id":1,"priority":"high","subs":[{"id":5,"note":"n"},{"id":6,"note":"m"}]},{"id":2,"priority":"low","subs":[]}],"done":[]}`,
+    removals: 0,
+  )
+}

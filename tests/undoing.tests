@@ -260,6 +260,41 @@ test "so is one that moves and deletes cards, whichever steps their lists have" 
   devices.expect_new(start, removals: 0)
 }
 
+test "one batch undoes any run of single deletions from an outline" (seed: u64) {
+  var rng = random.new(seed), devices = any_outline(edit rng), undos = List<Edit>()
+  start = devices.newer.json()
+  while get(devices.older, at("kids/0")) is not none and rng.below(6) > 0 {
+    var older = copy devices.older
+    change = any_removal(edit rng, older)
+    undos.push(apply(edit older, change))
+    devices.edit_old(change)
+  }
+
+  devices.restart()
+  devices.batch_old(undos.reversed())
+  devices.expect_new(start, removals: 0)
+}
+
+test "a card that was deleted part by part comes back in a batch as it does singly" (seed: u64) {
+  set_time_limit(120s)
+  var rng = random.new(~seed), author = Author.new(seed)
+  var devices = any_uneven_board(edit rng, edit author), undos = List<Edit>()
+  card = pick(edit rng, cards_in(devices.older))
+  for left in reverse 0..=1 + rng.below(4) {
+    var older = copy devices.older
+    parts =
+      locations(value_at(older, card)).filter(part => not part.is_empty() and part != at("id"))
+    change = Edit.remove(if left == 0 { card } else { card + (rng.choice(parts) else continue) })
+    _ = devices.edit_old(change) catch Misfit(_) { continue }
+    undos.insert(0, apply(edit older, change))
+  }
+
+  var singly = copy devices
+  for undo in undos { singly.edit_old(undo) }
+  devices.batch_old(undos)
+  devices.expect_new(singly.newer.json(), singly.translator.removals().size)
+}
+
 test "undoing a save that moves a card and deletes a part of it brings back its secrets" (
   seed: u64,
 ) {

@@ -138,6 +138,11 @@ If one user action arrives as several edits, give them to `forward_batch` or `ba
 
 A value that ends up elsewhere has moved straight there, by the rules for a move, refusals included. The places that it passed through don't count. A deleted value is remembered as it looked before the batch, and a created one gets back what's remembered about it as it looks afterward. One that's both created and deleted leaves no trace.
 
+If nothing is remembered about a created value, and it's a list's item that the batch inserted with its id and then only inserted into, it gets what those `:insert` edits would bring back singly, provided they'd be accepted singly. So one batch undoes the deletion of a subtask and then of its card. There are two limits:
+
+- One save doesn't undo those two deletions, since the card was remembered without its subtask.
+- If one batch made both, the card has to come back whole, since it was remembered as it looked before that batch.
+
 **From the new side,** a batch returns nothing if the old view ends as it began. The removals from inside a card that it only moves or edits fare as they do with single edits.
 
 ## Costs

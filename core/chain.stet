@@ -168,6 +168,28 @@ pub fn Chain.send(
   trip
 }
 
+// Sends a forward edit. What it's offered may no longer fit, which is no reason to refuse it. Its
+// cargo has to fit, since nothing else holds that data.
+pub fn Chain.send_restoring(edit self, change: Edit, exchange: Exchange) -> Trip
+    fails BadLocation | Misfit {
+  claim if (old self).is_in_step() and patches_nothing() { @is_in_step() }
+  claim if fails { @state() == (old self).state() }
+  claim if succeeds {
+    (old self).near_end(:forward).after(change) == @near_end(:forward)
+  }
+
+  claim if succeeds {
+    (old self).far_end(:forward).after_all(result.arrived) == @far_end(:forward)
+  }
+
+  @send(:forward, change, exchange) catch e {
+    if exchange.offered.is_empty() { fail e }
+    var trip = @send(:forward, change, Exchange { ..exchange, offered: [] })
+    trip.exchange.offered = exchange.offered
+    trip
+  }
+}
+
 // Gives converted fields the new values that they bring, if they've been put in without their
 // objects. If it fails, some of them may have been given theirs.
 pub fn Chain.send_conversions(edit self, parcels: [Parcel]) fails BadLocation | Misfit {

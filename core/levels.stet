@@ -1,10 +1,11 @@
 // Lists what a batch from the old side may have changed, one list or object at a time. Whatever it
 // left in place with the same id is settled at once, so only the rest has to be looked into.
 
+import ./assemblies { Assembly }
 import ./chain { Chain }
 import ./diffs { Placed }
 import ./edits { Location, Segment, children_of, get }
-import ./handovers { Handover, shares_a_step }
+import ./handovers { Handover, is_identified, shares_a_step }
 import ./matching { have_different_ids, id_of }
 import ./overlays { Overlay }
 import ./tracing { Trace }
@@ -49,6 +50,8 @@ pub data Survey {
   levels: List<Level> = [],
   // For the values in those levels' `come`, at any depth, outermost first.
   tracks: List<Track> = [],
+  // The items among them that were inserted with an id, and then only inserted into.
+  assemblies: Map<Location, Assembly> = Map(),
 }
 
 pub fn Survey.new(chain: Chain, trace: Trace) -> Survey {
@@ -145,6 +148,12 @@ fn Surveyor.note_tracks(
       @survey.tracks.push(track)
       is_tracked = true
     }
+  }
+
+  if overlay.insertions is some(insertions)
+      and not insertions.is_empty()
+      and is_identified(@chain.lens, after.location, overlay.base) {
+    @survey.assemblies[after.location] = Assembly { start: overlay.base, insertions }
   }
 
   for (segment, value) in children_of(after.value) {

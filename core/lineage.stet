@@ -5,6 +5,7 @@
 // - the edits, though they changed its id,
 // - its field, or its contents if it's in the same list.
 
+import ./assemblies { Assembly }
 import ./chain { Chain }
 import ./diffs { Difference, Placed }
 import ./edits { Edit, Location, Segment, children_of }
@@ -29,6 +30,7 @@ pub type Lineage {
   ids: Ids,
   stage: Stage = :within_lists,
   pub readonly levels: List<Level>,
+  pub readonly assemblies: Map<Location, Assembly>,
   // How many of the levels have been looked at in this stage.
   levels_done: Size = 0,
   // Each matched value's location before the batch by the one after it, and the other way round.
@@ -97,7 +99,7 @@ fn holds_a_draft(placed: Placed, ids: Ids) -> Bool {
 
 // Matches what's sure to stay in its own list or field.
 fn Lineage.start(take survey: Survey, take ids: Ids) -> Lineage {
-  var lineage = Lineage { ids, levels: take survey.levels }
+  var lineage = Lineage { ids, levels: take survey.levels, assemblies: take survey.assemblies }
   for level in lineage.levels {
     // The imaginary parent of the whole document isn't a value.
     if level.come.any(child => child.location.is_empty()) { continue }

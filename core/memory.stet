@@ -95,6 +95,21 @@ pub fn Memory.attach(edit self, location: [Segment], take inside: List<Removal>)
   }
 }
 
+// The same for one that the old side puts in. A piece that found no place isn't thrown away.
+pub fn Memory.follow_arrival(
+  edit self,
+  arrival: Placed,
+  take inside: List<Removal>,
+  take unplaced: List<Piece>,
+) {
+  Placed { location, value } = arrival
+  @attach(location, inside)
+  @note_arrival(arrival)
+  if not unplaced.is_empty() {
+    @keep(Removal { location, value, hidden: unplaced, inside: [] })
+  }
+}
+
 // Follows an edit that leaves nothing to remember, such as any from the new side.
 pub fn Memory.follow(edit self, change: Edit) {
   match change {

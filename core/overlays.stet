@@ -1,6 +1,7 @@
 // Makes edits on top of a document without changing or copying it, and keeps track of where each
 // value came from. It only holds what the edits touched.
 
+import ./diffs { Placed }
 import ./edits { BadLocation, Edit, Location, Segment, describe, get, parent_of }
 import ./matching { id_of }
 import ./values { Value }
@@ -18,6 +19,8 @@ pub type Overlay {
   pub readonly origin: Location?,
   // What it held there, or what was written.
   pub readonly base: Value,
+  // What has been inserted in it since `insert_noting` wrote it, if that's all that was done to it.
+  pub readonly insertions: List<Placed>? = none,
   // The children that have been touched. A field that has been removed is none.
   opened: Map<Segment, Box<Overlay>?> = Map(),
   // Once a list's items have shifted, this has all of them instead.
@@ -47,12 +50,20 @@ pub fn Overlay.apply(edit self, change: Edit) fails BadLocation {
   }
 }
 
+// Makes an insertion that counts toward `insertions`.
+pub fn Overlay.insert_noting(edit self, location: Location, value: Value) fails BadLocation {
+  inserted = Overlay { ..written(value), insertions: List<Placed>() }
+  if not @insert(location, inserted) { fail BadLocation { location } }
+}
+
 // Sets a value, with the origins that it has. Returns false if there's no place for it.
 pub fn Overlay.put(edit self, location: [Segment], take value: Overlay) -> Bool {
   first = location.first() else {
     self = value
     return true
   }
+
+  @insertions = none
 
   // allow(may-not-terminate): The location is shorter in each call.
   if location.size > 1 {
@@ -70,6 +81,8 @@ pub fn Overlay.put(edit self, location: [Segment], take value: Overlay) -> Bool 
 
 fn Overlay.insert(edit self, location: [Segment], take value: Overlay) -> Bool {
   first = location.first() else return false
+  if value.insertions is none { @insertions = none }
+  if edit @insertions is some(noted) { noted.push(Placed { location, value: value.base }) }
 
   // allow(may-not-terminate): The location is shorter in each call.
   if location.size > 1 {
@@ -88,11 +101,13 @@ fn Overlay.insert(edit self, location: [Segment], take value: Overlay) -> Bool {
 
 fn Overlay.remove(edit self, location: [Segment]) -> Overlay? {
   first = try location.first()
+  @insertions = none
   edit child = try @open(first)
 
   // allow(may-not-terminate): The location is shorter in each call.
   if location.size > 1 { return child.remove(location[1..]) }
 
+  child.insertions = none
   removed = replace(edit child, written(:null))
   match first {
     :field(_) => @opened[first] = none

@@ -2,6 +2,7 @@
 // up elsewhere is deleted and created, and its cargo is handed over, so it passes through no other
 // place, and nothing between the two documents has to fit.
 
+import ./assemblies { Assembly }
 import ./cargo { Cargo, sites_in }
 import ./chain { Chain }
 import ./diffs { Placed, rearrange }
@@ -25,6 +26,8 @@ pub data Arrival {
   // What it brings, if it has moved.
   cargo: Cargo? = none,
   changes_steps: Bool = false,
+  // How it was built, if it's an item that insertions alone created.
+  assembly: Assembly? = none,
   // The outermost arrivals inside it.
   inner: List<Location> = [],
 }
@@ -56,6 +59,7 @@ pub fn Plan.new(chain: Chain, take lineage: Lineage) -> Plan fails Misfit {
   planner.remember_parts_of_moves()
   planner.find_emptied_sites()
   planner.nest_arrivals()
+  planner.add_assemblies()
   Plan { ..take planner.plan, heirs: lineage.heirs }
 }
 
@@ -227,6 +231,21 @@ fn Planner.find_emptied_sites(edit self) {
     if part.departure is some(origin) and @holders.has(origin) {
       sites = sites_in(@chain.lens, @chain.pieces_at(origin))
       @plan.emptied[origin] = sites.filter(site => @taken.has(site))
+    }
+  }
+}
+
+// What's remembered about a look goes first to an item that ends with it.
+fn Planner.add_assemblies(edit self) {
+  if @lineage.assemblies.is_empty() { return }
+
+  looks = Set.of(
+    @plan.arrivals.map((location, arrival) => (copy holder_of(location), arrival.value.json()))
+  )
+  for location, assembly in @lineage.assemblies {
+    edit arrival = @plan.arrivals.get(location) else continue
+    if arrival.cargo is none and not looks.has((copy holder_of(location), assembly.start.json())) {
+      arrival.assembly = assembly
     }
   }
 }

@@ -43,7 +43,9 @@ fn Settlement.send_part(edit self, edit chain: Chain, memory: Memory, index: Siz
   part = copy @plan.parts[index]
   location = copy part.change.locations()[0]
   displaced = if part.change is :set(_, _) | :insert(_, _) {
-    @put(edit chain, memory, part.change, @recall(chain.lens, memory, location))
+    recalled = @recall(chain.lens, memory, location)
+    assembled = if recalled is none { @assemble(edit chain, memory, part.change) } else { none }
+    assembled else @put(edit chain, memory, part.change, recalled)
   } else {
     chain.send(:forward, part.change).exchange.displaced
   }
@@ -69,20 +71,27 @@ fn shifted(lens: Lens, sites: [Site], origin: Location, location: Location) -> L
 // Finds what's remembered about an arrival, if it may have that.
 fn Settlement.recall(edit self, lens: Lens, memory: Memory, location: Location) -> Removal? {
   arrival = @plan.arrivals[location]
-  place = try arrival.place_before
-  if memory.peek(place, arrival.value) is none { return none }
-
-  key = (any_index(place), arrival.value.json())
-  count = @recall_counts.get(key) else 0
-  removal = try memory.peek(place, arrival.value, count)
+  wanted = Placed { location: try arrival.place_before, value: arrival.value }
+  removal = try @peek(memory, wanted)
 
   // A value that takes all its hidden data along only has use for what it once left here.
   is_returning = removal.was_moved and is_identified(lens, location, arrival.value)
   if arrival.cargo is not none and not arrival.changes_steps and not is_returning { return none }
 
-  @recall_counts[key] = count + 1
-  @recalled.push(Placed { location: place, value: arrival.value })
+  @note_recalled(wanted)
   removal
+}
+
+// The latest removal of a value that the batch hasn't put back yet.
+fn Settlement.peek(self, memory: Memory, wanted: Placed) -> Removal? {
+  Placed { location, value } = wanted
+  if memory.peek(location, value) is none { return none }
+  memory.peek(location, value, @recall_counts.get((any_index(location), value.json())) else 0)
+}
+
+fn Settlement.note_recalled(edit self, take wanted: Placed) {
+  @recall_counts.get_or_insert((any_index(wanted.location), wanted.value.json()), 0) += 1
+  @recalled.push(wanted)
 }
 
 fn any_index(location: [Segment]) -> Location {
@@ -130,6 +139,24 @@ fn Settlement.put(
   exchange.displaced
 }
 
+// The same for an item whose start is remembered, if its insertions fit singly. Otherwise it
+// returns none, with nothing changed.
+fn Settlement.assemble(edit self, edit chain: Chain, memory: Memory, change: Edit) -> List<Piece>?
+    fails BadLocation | Misfit {
+  claim chain.continues(old chain)
+  claim if (old chain).is_in_step() and patches_nothing() { chain.is_in_step() }
+
+  arrival = @plan.arrivals[change.locations()[0]]
+  assembly = try arrival.assembly
+  wanted = Placed { location: try arrival.place_before, value: assembly.start }
+  replay = try assembly.replay(edit chain, change, try @peek(memory, wanted))
+  inner = copy arrival.inner
+  @note_recalled(wanted)
+  @restored.append(replay.removals())
+  for place in inner { @put_again(edit chain, memory, place, is_loaded: false) }
+  copy replay.displaced
+}
+
 // Sets an arrival that has just been created as part of another, if it lacks any hidden data.
 // Unless it `is_loaded` with its cargo, it has what was put back in the other.
 fn Settlement.put_again(
@@ -143,6 +170,14 @@ fn Settlement.put_again(
   claim if (old chain).is_in_step() and patches_nothing() { chain.is_in_step() }
 
   var recalled = @recall(chain.lens, memory, location)
+  if recalled is none
+      and @plan.arrivals[location].assembly is not none
+      and (is_loaded or chain.hidden_at(location).is_empty())
+      and @assemble(edit chain, memory, :set(location, @plan.arrivals[location].value))
+        is not none {
+    return
+  }
+
   arrival = @plan.arrivals[location]
   if recalled is none and (is_loaded or arrival.cargo is none) {
     // allow(may-not-terminate): Each call is about a value that's inside the last.

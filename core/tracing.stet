@@ -73,6 +73,8 @@ fn Trace.make(edit self, change: Edit, ids: Ids, is_part: Bool) fails BadLocatio
       and @overlay.part(location) is some(part)
       and not part.base.is_container() {
     _ = @overlay.put(location, part.rewritten(value))
+  } else if change is :insert(location, value) and not is_part {
+    @overlay.insert_noting(location, value)
   } else {
     @overlay.apply(change)
   }

@@ -403,7 +403,7 @@ fn Translator.forward_restoring(
 
   departure = departure_of(@chain.oldest(), change)
   arrival = arrival_of(@chain.oldest(), change)
-  trip = @send_with(change, Exchange {
+  trip = @chain.send_restoring(change, Exchange {
     offered: recalled?.hidden else [],
     destination: arrival?.0 else [],
     cargo,
@@ -421,14 +421,7 @@ fn Translator.forward_restoring(
   }
 
   if arrival is some((location, value)) {
-    @memory.attach(location, carried)
-    @memory.note_arrival(Placed { location, value })
-
-    // A piece that found no place this time isn't thrown away.
-    unplaced = trip.exchange.offered
-    if not unplaced.is_empty() {
-      @memory.keep(Removal { location, value, hidden: unplaced, inside: [] })
-    }
+    @memory.follow_arrival(Placed { location, value }, carried, unplaced: trip.exchange.offered)
   }
 
   take trip.arrived
@@ -442,21 +435,6 @@ fn Translator.recall(edit self, change: Edit) -> Removal? {
   }
 
   @memory.recall(location, value)
-}
-
-// What's remembered may no longer fit, which is no reason to refuse the edit. The cargo has to fit,
-// since nothing else holds that data.
-fn Translator.send_with(edit self, change: Edit, exchange: Exchange) -> Trip
-    fails BadLocation | Misfit {
-  claim if succeeds { (old self).newer().after_all(result.arrived) == @newer() }
-  claim if succeeds { (old self).older().after(change) == @older() }
-
-  @chain.send(:forward, change, exchange) catch e {
-    if exchange.offered.is_empty() { fail e }
-    var trip = @chain.send(:forward, change, Exchange { ..exchange, offered: [] })
-    trip.exchange.offered = exchange.offered
-    trip
-  }
 }
 
 // Takes an edit that the new side made, and returns those that the old side should apply, in order.

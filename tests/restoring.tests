@@ -104,3 +104,17 @@ test "a subtask that the batch takes from another card keeps its own note" {
     removals: 0,
   )
 }
+
+test "the batch may also move the column that the card is put back in" {
+  column = `{"id":"a","todo":[{"id":1,"priority":"high","subs":[{"id":5,"note":"n"}]}]}`
+  var devices =
+    Devices.new(steps().map(step => step.inside("*/*")), `[[#],[]]`.replace("#", column))
+  for path in ["0/0/todo/0/subs/0", "0/0/todo/0"] { devices.edit_old(remove(path)) }
+  devices.batch_old([
+    insert("0/0/todo/0", `{"id":1,"subs":[]}`),
+    move("0/0", "1/0"),
+    insert("1/0/todo/0/subs/0", `{"id":5}`),
+  ])
+
+  devices.expect_new(`[[],[#]]`.replace("#", column), removals: 0)
+}

@@ -1,7 +1,7 @@
 // The old side deletes a subtask, does something with its card, and then undoes both.
 
 import lenses { BadEdit, Edit, Step, add, at, plunge }
-import ./devices { Devices, insert, move, remove, set }
+import ./devices { Devices, Drag, insert, move, remove, set }
 import ./relaying { expect_unchanged }
 
 const start = `{"todo":[{"id":1,"priority":"high","subs":[{"id":5,"note":"n"}]}],"done":[]}`
@@ -117,4 +117,13 @@ test "the batch may also move the column that the card is put back in" {
   ])
 
   devices.expect_new(`[[],[#]]`.replace("#", column), removals: 0)
+}
+
+test "a subtask's note returns though its card has been in a list with no steps" {
+  var devices = after([remove("todo/0/subs/0")])
+  devices.drag(each(Drag.all), at("todo/0"), at("done/0"))
+  if each(true, false) { devices.restart() }
+  devices.drag(each(Drag.all), at("done/0"), at("todo/0"))
+  devices.edit_old(insert("todo/0/subs/0", `{"id":5}`))
+  devices.expect_new(start, removals: 0)
 }

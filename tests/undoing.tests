@@ -5,8 +5,8 @@ import lenses {
 }
 import random { Rng }
 import ../core/generators { pick }
-import ./boards { any_uneven_board, cards_in, lists, sideways_move }
-import ./devices { Devices, Way, insert, move, remove, set }
+import ./boards { any_uneven_board, cards_in, lists, scattered, sideways_move }
+import ./devices { Devices, Drag, Way, insert, move, remove, set }
 import ./fates { steps_differ }
 import ./hidden { value_at, with_secrets }
 import ./keeping { expect_shared_data_kept }
@@ -183,7 +183,7 @@ fn any_outline(edit rng: Rng) -> Devices {
 }
 
 test "it does for the nodes of an outline, whichever steps each depth has" (seed: u64) {
-  var rng = random.new(seed), devices = any_outline(edit rng), undos = List<(Way, Edit)>()
+  var rng = random.new(seed), devices = any_outline(edit rng), undos = List<Edit>()
   var has_left = Set<Text>()
   start = devices.newer.json()
   for _ in 0..rng.below(10) {
@@ -202,14 +202,36 @@ test "it does for the nodes of an outline, whichever steps each depth has" (seed
       (Edit.move(origin, destination), Edit.move(destination, origin))
     }
 
-    way = pick(edit rng, Way.all)
-    devices.edit_old_as(way, change)
-    undos.push((way, undo))
+    devices.edit_old_as(pick(edit rng, Way.all), change)
+    undos.push(undo)
   }
 
-  // If two lists share no step, only a move edit takes the removals inside a node between them.
-  for (way, undo) in reverse undos { devices.edit_old_as(way, undo) }
+  for undo in reverse undos { devices.edit_old_as(pick(edit rng, Way.all), undo) }
   devices.expect_new(start, removals: 0)
+}
+
+test "a deleted subtask can be put back, by whatever route its card has returned" (seed: u64) {
+  var rng = random.new(seed)
+  var steps = scattered(edit rng, add("p")) + [add("note").inside("a/*/subs/*")]
+  if rng.below(2) == 0 { steps.push(add("q").inside("d/*")) }
+  rng.shuffle(edit steps)
+
+  // Cards and subtasks share no step, so they may share ids.
+  older = `{"a":[{"id":1,"subs":[{"id":1},{"id":2}]}],"b":[],"c":[],"d":[]}`
+  start = with_secrets(edit rng, steps, Value.parse(older)).json()
+  var devices = Devices.new(steps, start), card = at("a/0")
+  subtask = at("a/0/subs/{rng.below(2)}")
+  undo = Edit.insert(subtask, value_at(devices.older, subtask))
+  devices.edit_old(:remove(subtask))
+  for stops_left in reverse 0..=rng.below(5) {
+    next = at(if stops_left == 0 { "a/0" } else { "{pick(edit rng, lists)}/0" })
+    devices.drag(pick(edit rng, Drag.all), card, next)
+    devices.restart()
+    card = next
+  }
+
+  devices.edit_old(undo)
+  expect get(devices.newer, at("a/0/subs")) == get(Value.parse(start), at("a/0/subs"))
 }
 
 // Moves or deletes some items, as one batch. Returns the batch that undoes it.

@@ -33,7 +33,7 @@
 - An item with an id that moves between lists with all the same steps finds what a move or a save once left at its destination. It doesn't take what was deleted, or what an earlier version remembered.
 - A part of a value is the same in two places if it comes from the same place in the old shape, whatever steps have renamed or moved it. A nest's host is the same if it has the same name, and a part that's hidden is only the same if the step that hides it is shared.
 - If a field reaches a shared `convert` with another value, because only one place converts it first, which new value it had is remembered with the rest of its card.
-- The removals from inside a value follow it when the old side moves it, but only come back under the very steps that hid them. They don't follow a save between lists that share no step, even one that undoes a `move`.
+- The removals from inside a value follow it when the old side moves it, but only come back under the very steps that hid them. Between lists that share no step, a save or a batch only follows a card by its id if it holds a removal that it has taken to steps which couldn't give it back. Otherwise they wait for it in the list that it left.
 - If the save that moves a card to other steps also deletes a part of it, that part can be put back where the card lands, if the very steps that hid its data apply there. Otherwise it comes back when the card returns as it was.
 - The removals from inside a card are forgotten when the new side moves it by a save, or between different steps. If a wrapped list gets another first item and either has no id, they pass to that one.
 - Overwriting or removing a converted field is an edit of a field that the old side can see, so which of several new values it had isn't remembered. That includes deleting or replacing a host that it was hoisted out of before it was converted.

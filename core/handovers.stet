@@ -2,6 +2,7 @@
 // is deleted and created by the edit's own parts, and these hand its cargo over.
 
 import ./cargo { Cargo, sites_in }
+import ./carriers { is_carried }
 import ./chain { Chain }
 import ./diffs { Difference, Placed }
 import ./edits { Edit, Location, get, parent_of }
@@ -72,7 +73,11 @@ pub fn Handover.take_removals(self, edit memory: Memory, chain: Chain, ids: Ids)
   for removal in memory.copy_inside(@before.location) {
     parent = @before.location[..] + parent_of(removal.location)
     if passage.keeps(parent) and passage.follow(parent) is some(landing) {
-      following.push(Removal { ..removal, location: landing + removal.location.last_items(1) })
+      following.push(Removal {
+        ..removal,
+        location: landing + removal.location.last_items(1),
+        was_carried: is_carried(chain.lens, @before.location, removal),
+      })
     } else {
       staying.push(removal)
     }

@@ -153,7 +153,10 @@ fn Surveyor.note_tracks(
   if overlay.insertions is some(insertions)
       and not insertions.is_empty()
       and is_identified(@chain.lens, after.location, overlay.base) {
-    @survey.assemblies[after.location] = Assembly { start: overlay.base, insertions }
+    @survey.assemblies[after.location] = Assembly {
+      start: overlay.base,
+      insertions: copy insertions,
+    }
   }
 
   for (segment, value) in children_of(after.value) {

@@ -51,7 +51,8 @@ pub type Lineage {
 }
 
 // The chain is only used to try edits, and is left as it was.
-pub fn Lineage.new(edit chain: Chain, changes: [Edit]) -> Lineage fails BadEdit | Misfit {
+pub fn Lineage.new(edit chain: Chain, changes: [Edit], memory: Memory = Memory.new()) -> Lineage
+    fails BadEdit | Misfit {
   claim chain.history == old chain.history and identical(chain.lens, old chain.lens)
 
   var lineage = Lineage.start(Survey.new(chain, Trace.new(chain, changes)), chain.lens.ids())
@@ -69,7 +70,7 @@ pub fn Lineage.new(edit chain: Chain, changes: [Edit]) -> Lineage fails BadEdit 
 
   lineage.finish(
     if may_leave and may_arrive {
-      find_moves(edit chain, Memory.new(), leftovers, lineage.ids, tries_lifting: true)
+      find_moves(edit chain, memory, leftovers, lineage.ids, tries_lifting: true, is_batch: true)
     } else {
       Moves {}
     }

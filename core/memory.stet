@@ -18,6 +18,8 @@ pub data Removal {
   // The value wasn't deleted, but went elsewhere without this data.
   was_moved: Bool = false,
   standing: Standing = :may_be_back,
+  // Its holder has taken it to steps that couldn't give it back, and on from there.
+  was_carried: Bool = false,
 }
 
 // What has become of a list's item with an id, since it left a removal there.
@@ -36,26 +38,12 @@ pub type Node {
   fields: Map<Text, Box<Node>> = Map(),
   // These shift just as the list's items do, and at no more cost. The last is never none.
   items: List<Box<Node>?> = [],
-  // What was removed from this object or list, latest last.
-  removed: Map<Tag, List<Entry>> = Map(),
+  // What was removed from this object or list, latest last. Their locations start here.
+  removed: Map<Tag, List<Removal>> = Map(),
   // Where to look there for the items with an id, which is held as JSON.
   tags: Map<(Text, Standing), Set<Tag>> = Map(),
   // These are only listed.
-  outdated: List<Entry> = [],
-}
-
-type Entry {
-  last: Segment,
-  value: Value,
-  hidden: List<Piece>,
-  inside: List<Removal>,
-  was_moved: Bool,
-  standing: Standing,
-}
-
-fn Entry.removal_from(self, parent: [Segment]) -> Removal {
-  Entry { last, value, hidden, inside, was_moved, standing } = self
-  Removal { location: parent + [last], value, hidden, inside, was_moved, standing }
+  outdated: List<Removal> = [],
 }
 
 // A field comes back under its own name, and an item at any index.
@@ -120,8 +108,8 @@ pub fn Memory.follow(edit self, change: Edit) {
   }
 }
 
-pub fn Memory.copy_inside(edit self, location: [Segment]) -> List<Removal> {
-  @top.change_at(anchored(location), (edit node) => node.list([]))
+pub fn Memory.copy_inside(self, location: [Segment]) -> List<Removal> {
+  if @top.find(anchored(location)) is some(node) { node.list([]) } else { [] }
 }
 
 pub fn Memory.reset_inside(edit self, location: [Segment], take inside: List<Removal>) {
@@ -134,12 +122,12 @@ pub fn Memory.reset_inside(edit self, location: [Segment], take inside: List<Rem
 pub fn Memory.keep(edit self, take removal: Removal) {
   hid_nothing = removal.hid_nothing()
   id = @item_id(removal.location, removal.value)
-  Removal { location, value, hidden, inside, was_moved, standing } = take removal
+  location = replace(edit removal.location, [])
   @at_parent(location, (edit parent, last) => {
     if hid_nothing and parent.removed.is_empty() { return }
-    tag = tag_of(last, value)
+    tag = tag_of(last, removal.value)
     if hid_nothing and not parent.removed.has(tag) { return }
-    parent.add(tag, id, Entry { last, value, hidden, inside, was_moved, standing })
+    parent.add(tag, id, Removal { ..removal, location: [last] })
   })
 }
 
@@ -179,7 +167,7 @@ fn Memory.revise(
   location: [Segment],
   item: Value,
   standing: Standing,
-  revised: fn(Entry) -> Standing,
+  revised: fn(Removal) -> Standing,
 ) {
   if @top.is_empty() { return }
 
@@ -189,7 +177,7 @@ fn Memory.revise(
     for tag in tags {
       for entry in take list.removed.swap_remove(tag) else [] {
         now = if entry.standing == standing { revised(entry) } else { entry.standing }
-        list.add(tag, id, Entry { ..entry, standing: now })
+        list.add(tag, id, Removal { ..entry, standing: now })
       }
     }
   })
@@ -205,28 +193,20 @@ pub fn Memory.recall(edit self, location: [Segment], value: Value) -> Removal? {
     if parent.removed.is_empty() { return none }
     tag = tag_of(last, value)
     edit entries = try parent.removed.get(tag)
-    Entry { last: left_from, hidden, inside, was_moved, standing, .. } = try entries.pop()
+    var latest = try entries.pop()
     if entries.is_empty() { parent.removed.swap_remove(tag) }
-    was_at = if location.is_empty() { [] } else { parent_of(location) + [left_from] }
-    some(Removal { location: was_at, value, hidden, inside, was_moved, standing })
+    latest.location = if location.is_empty() { [] } else { parent_of(location) + latest.location }
+    some(latest)
   })
 }
 
 // What `recall` would return, after that many other calls for the same value.
 pub fn Memory.peek(self, location: [Segment], value: Value, skipped: Size = 0) -> Removal? {
   path = anchored(location)
-  var parent: read Node = @top
-  for segment in parent_of(path) {
-    parent = match segment {
-      :field(name) => (try parent.fields.get(name)).value
-      :item(index) => (try try parent.items.get(index)).value
-    }
-  }
-
+  parent = try @top.find(parent_of(path))
   if parent.removed.is_empty() { return none }
   entries = try parent.removed.get(tag_of(path[path.size - 1], value))
-  Entry { hidden, inside, was_moved, standing, .. } = try entries.get(entries.size - 1 - skipped)
-  Removal { location, value, hidden, inside, was_moved, standing }
+  Removal { ..try entries.get(entries.size - 1 - skipped), location }
 }
 
 // Whether `recall` would find anything, or with `only_moved`, something that a move left.
@@ -251,6 +231,20 @@ fn Memory.at_parent<R: Owned>(
   @top.change_at(parent_of(path), (edit parent) => change(edit parent, path[path.size - 1]))
 }
 
+fn Node.find(self, path: [Segment]) -> read Node? {
+  from self
+
+  var node: read Node = self
+  for segment in path {
+    node = match segment {
+      :field(name) => (try node.fields.get(name)).value
+      :item(index) => (try try node.items.get(index)).value
+    }
+  }
+
+  node
+}
+
 // Nodes are made as they're needed, and dropped once they're empty.
 fn Node.change_at<R: Owned>(edit self, path: [Segment], change: fn(edit Node) -> R) -> R {
   first = path.first() else return change(edit self)
@@ -263,7 +257,7 @@ fn Node.change_at<R: Owned>(edit self, path: [Segment], change: fn(edit Node) ->
   answer
 }
 
-fn Node.add(edit self, tag: Tag, id: Text?, take entry: Entry) {
+fn Node.add(edit self, tag: Tag, id: Text?, take entry: Removal) {
   if entry.standing is :outdated { return @outdated.push(entry) }
   if id is some(known) { @tags.get_or_insert((known, entry.standing), Set()).add(tag) }
   @removed.get_or_insert(tag, []).push(entry)
@@ -295,9 +289,11 @@ fn Node.trim(edit self) {
 }
 
 fn Node.list(self, path: [Segment]) -> List<Removal> {
-  var removals = @outdated.map(entry => entry.removal_from(path))
+  var removals = @outdated.map(entry => Removal { ..entry, location: path + entry.location })
   for _, entries in @removed {
-    for entry in entries { removals.push(entry.removal_from(path)) }
+    for entry in entries {
+      removals.push(Removal { ..entry, location: path + entry.location })
+    }
   }
 
   for name, child in @fields { removals.append(child.list(path + [Segment.field(name)])) }

@@ -85,14 +85,9 @@ fn Planner.add_move(edit self, pair: Counterparts) {
   @passages[destination] = Passage.whole(@chain.lens, origin, destination)
   @origins.add(origin)
   for depth in 0..=origin.size { @holders.add(origin[..depth]) }
-  changes_steps = steps_at(@chain.lens, origin) != steps_at(@chain.lens, destination)
+  changes_steps = @chain.lens.steps_at(origin) != @chain.lens.steps_at(destination)
   if not changes_steps { @plan.transferred.add(origin) }
   @plan.arrivals[destination] = Arrival { value: pair.after.value, changes_steps }
-}
-
-// The steps that could hide something in a value, with the depth of the part that each reaches.
-fn steps_at(lens: Lens, location: Location) -> List<(Size, Size)> {
-  lens.hiding_places(location).map(((step, place)) => (step, place.size))
 }
 
 fn Planner.add_level(edit self, level: Level) {

@@ -2,6 +2,7 @@
 // its parts have been accepted.
 
 import ./cargo { Cargo }
+import ./carriers { is_carried }
 import ./chain { Chain, patches_nothing }
 import ./diffs { Placed }
 import ./edits { BadLocation, Edit, Location, Segment, is_within }
@@ -135,6 +136,8 @@ fn Settlement.put(
 
   @leave(Placed { location, value }, exchange.offered)
   if spared is some(removal) { @left_over.push(Removal { ..removal, location }) }
+
+  // allow(may-not-terminate): Each call is about a value that's inside the last.
   for place in inner { @put_again(edit chain, memory, place, is_loaded) }
   exchange.displaced
 }
@@ -242,7 +245,7 @@ fn send_with(edit chain: Chain, change: Edit, offered: List<Piece>, cargo: Cargo
 }
 
 // Brings what's remembered up to date.
-pub fn Settlement.update(take self, edit memory: Memory) {
+pub fn Settlement.update(take self, lens: Lens, edit memory: Memory) {
   for Placed { location, value } in @recalled { _ = memory.recall(location, value) }
 
   var earlier = List<Removal>()
@@ -254,7 +257,11 @@ pub fn Settlement.update(take self, edit memory: Memory) {
 
     location = copy part.change.locations()[0]
     for removal in take memory.detach(location) {
-      earlier.push(Removal { ..removal, location: origin[..] + removal.location })
+      earlier.push(Removal {
+        ..removal,
+        location: origin[..] + removal.location,
+        was_carried: is_carried(lens, origin, removal),
+      })
     }
 
     if part.change is :set(_, _) { memory.attach(location, []) }

@@ -311,6 +311,11 @@ internal fn Lens.hiding_places(self, location: Location) -> List<(Size, Location
   found
 }
 
+// The same steps, with the depth of the part that each reaches.
+internal fn Lens.steps_at(self, location: Location) -> List<(Size, Size)> {
+  @hiding_places(location).map(((step, place)) => (step, place.size))
+}
+
 // The depth of the innermost container that holds every part of an old value, just after a step.
 internal fn Lens.holder_depth(self, step: Size, location: Location) -> Size {
   var places: List<Location> = [location]

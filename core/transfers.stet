@@ -1,5 +1,6 @@
 // Finds the items that one edit from the old side takes out of one list and puts in another.
 
+import ./carriers { find_carriers }
 import ./chain { Chain }
 import ./diffs { Difference, Placed, diff, diff_moved }
 import ./edits { Edit, Location, children_of, get, parent_of }
@@ -23,7 +24,7 @@ pub data Moves {
   // Between lists with all the same steps. Each is ahead of those that start or end inside its
   // item.
   transfers: List<Transfer> = [],
-  // Between lists that only share some.
+  // Between lists that only share some, or that share none if the item carries removals.
   handovers: List<Handover> = [],
   // Every item that leaves a list and has its id turn up in another, whether or not it's followed.
   items: List<Value> = [],
@@ -38,13 +39,14 @@ pub fn Moves.traffic(self, chain: Chain, difference: Difference, ids: Ids) -> Tr
 }
 
 // The chain is only used to try edits, and is left as it was. `tries_lifting` leaves out the
-// transfers whose items can't be lifted.
+// transfers whose items can't be lifted. A batch sees to returning items itself.
 pub fn find_moves(
   edit chain: Chain,
   memory: Memory,
   difference: Difference,
   ids: Ids,
   tries_lifting: Bool = false,
+  is_batch: Bool = false,
 ) -> Moves {
   claim chain.history == old chain.history and identical(chain.lens, old chain.lens)
 
@@ -69,7 +71,7 @@ pub fn find_moves(
   }
 
   var items = transfers.map(transfer => transfer.origin.value)
-  var handovers = take_returning(edit transfers, chain.lens, memory)
+  var handovers = if is_batch { [] } else { take_returning(edit transfers, chain.lens, memory) }
   for id, groups in replace(edit search.leftovers, Map()) {
     if search.out_of_reach.has(id) or groups.any(group => not group.arrivals.is_empty()) {
       for group in groups { items.append(group.departures.map(item => item.value)) }
@@ -77,6 +79,11 @@ pub fn find_moves(
     }
   }
 
+  followed =
+    transfers.map(item => Handover { before: item.origin, after: item.destination }) + handovers
+  carriers = find_carriers(chain, memory, difference, followed, ids)
+  items.append(carriers.map(carrier => carrier.before.value))
+  handovers.append(carriers)
   Moves { ..choose_moves(chain, transfers, handovers, ids), items }
 }
 

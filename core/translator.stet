@@ -2,6 +2,7 @@
 
 import json
 import ./cargo { Cargo }
+import ./carriers { is_carried }
 import ./chain { Chain, Meant, Trip, patches_nothing }
 import ./diffs { Difference, Placed, diff_moved, narrow, shorten }
 import ./edits {
@@ -155,7 +156,7 @@ pub fn Translator.forward_batch(edit self, changes: [Edit]) -> List<Edit> fails 
     return @forward(change) catch BadLocation { location } { fail BadEdit { index: 0, location } }
   }
 
-  lineage = Lineage.new(edit @chain, changes)
+  lineage = Lineage.new(edit @chain, changes, @memory)
   plan = Plan.new(@chain, lineage)
   mark = @chain.mark()
   settlement = Settlement.new(edit @chain, @memory, plan) catch e {
@@ -166,7 +167,7 @@ pub fn Translator.forward_batch(edit self, changes: [Edit]) -> List<Edit> fails 
 
   translated = @chain.net_changes(:forward, mark)
   @chain.commit()
-  settlement.update(edit @memory)
+  settlement.update(@chain.lens, edit @memory)
   translated
 }
 
@@ -413,7 +414,14 @@ fn Translator.forward_restoring(
   var carried = copy recalled?.inside else []
   if departure is some((location, value)) {
     var inside = @memory.detach(location)
-    if fate is :arrives { carried.append(replace(edit inside, [])) }
+    if fate is :arrives {
+      for edit removal in inside {
+        removal.was_carried = is_carried(@chain.lens, location, removal)
+      }
+
+      carried.append(replace(edit inside, []))
+    }
+
     var hidden = copy trip.exchange.displaced
     if trip.exchange.cargo is some(taken) { hidden = taken.left_behind(@chain.lens, hidden) }
     was_moved = fate is not :is_deleted

@@ -127,3 +127,23 @@ test "a subtask's note returns though its card has been in a list with no steps"
   devices.edit_old(insert("todo/0/subs/0", `{"id":5}`))
   devices.expect_new(start, removals: 0)
 }
+
+test "it does if the card has been where the same step applies to another part of it" {
+  outline = `{"kids":[{"id":1,"kids":[{"id":2,"kids":[{"id":3,"note":"n"}]}]},{"id":4,"kids":[]}]}`
+  var devices = Devices.new([add("note").inside("kids/*/kids/*/kids/*")], outline)
+  devices.edit_old(remove("kids/0/kids/0"))
+  devices.drag(:move, at("kids/0"), at("kids/0/kids/0"))
+  devices.drag(each(Drag.all), at("kids/0/kids/0"), at("kids/0"))
+  devices.edit_old(insert("kids/0/kids/0", `{"id":2,"kids":[{"id":3}]}`))
+  devices.expect_new(outline, removals: 0)
+}
+
+test "it does if a save has taken the card on to the same steps, and been undone" {
+  board = `{"todo":[{"id":1,"subs":[{"id":5,"note":"n"}]}],"doing":[],"done":[]}`
+  var devices = Devices.new([add("note").inside("todo|doing/*/subs/*")], board)
+  devices.edit_old(remove("todo/0/subs/0"))
+  route = ["todo", "done", "doing", "done", "todo"].map(list => at("{list}/0"))
+  for stop in 1..route.size { devices.drag(each(Drag.all), route[stop - 1], route[stop]) }
+  devices.edit_old(insert("todo/0/subs/0", `{"id":5}`))
+  devices.expect_new(board, removals: 0)
+}

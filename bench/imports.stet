@@ -8,8 +8,8 @@ const card_count = 100_000
 // One step, and a field that a card doesn't fit it without.
 type Import { step: Step, other_fields: Text, field: Text, value: Text }
 
-fn Import.draft(self, id: Int) -> Edit {
-  :insert(at("todo/{id}"), Value.parse("\{\"id\":{id}{@other_fields}\}"))
+fn Import.draft(self, id: Int, path: Str) -> Edit {
+  :insert(at(path), Value.parse("\{\"id\":{id}{@other_fields}\}"))
 }
 
 fn Import.completion(self, id: Int) -> Edit { :set(at("todo/{id}/{@field}"), Value.parse(@value)) }
@@ -23,7 +23,19 @@ fn for_each_card<E>(changes: fn(Int) -> List<Edit> fails E) -> List<Edit> fails 
 }
 
 fn Import.routes(self) -> List<(Text, List<Edit>)> {
-  [("each completed at once", for_each_card(id => [@draft(id), @completion(id)]))]
+  completions = for_each_card(id => [@completion(id)])
+  from_inbox = for_each_card(id => [@draft(id, "inbox/0"), :move(at("inbox/0"), at("todo/{id}"))])
+  with_extras = for_each_card(id => [
+    @draft(-1, "todo/{id}"),
+    @draft(id, "todo/{id}"),
+    :remove(at("todo/{id + 1}")),
+  ])
+  [
+    ("each completed at once", for_each_card(id => [@draft(id, "todo/{id}"), @completion(id)])),
+    ("all completed at the end", for_each_card(id => [@draft(id, "todo/{id}")]) + completions),
+    ("moved in from another list", from_inbox + completions),
+    ("among others that are removed", with_extras + completions),
+  ]
 }
 
 fn Import.time(self, route: Str, changes: [Edit]) -> (Duration, List<Edit>) {

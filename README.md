@@ -151,6 +151,8 @@ The translator holds the document in the shape of every step, sharing what's the
 
 A batch costs about what it touches. On the same board (bench/batches.stet), one that edited two fields in different lists took 20 µs, and one that moved a task and edited another 2 ms. Overwriting every task with the next took 0.6 s, or 1.2 s field by field. Following a task to another list by its id takes time in proportion to the list, which was 20 ms. A value that an old batch moves to another list or field, or renumbers, costs as much as saving it, so moving the whole list took 3.5 s. Reordering costs what it does in a save.
 
+A new batch that imported 100,000 cards through one step (bench/imports.stet) took 0.4 s, or 1 s if each card didn't fit until a second edit completed it.
+
 ## What's proved
 
 The proofs cover every lens, document and edit, for calls that return or fail. They don't rule out a panic. The old view is defined by the table of steps above, which core/specs/views.stet restates apart from the code.

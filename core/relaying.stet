@@ -3,9 +3,9 @@
 // back, and its place is brought up to date at the end.
 
 import ./chain { Chain, Meant }
-import ./edits { BadLocation, Edit, Location, Segment, apply, before_removal, container_of, get }
-import ./edits { is_within, parent_of }
+import ./edits { BadLocation, Edit, Location, apply, before_removal, container_of, get, parent_of }
 import ./overlays { BadEdit }
+import ./places { Places }
 import ./steps { Misfit }
 import ./values { Value }
 
@@ -37,7 +37,7 @@ type Detour {
   // The new document, with every edit so far.
   intended: Value,
   // The only places where the chain's may differ from it. An item that's held has a stand-in.
-  held: Set<Location> = Set(),
+  held: Places = Places.new(),
   meant: List<Meant>,
 }
 
@@ -53,13 +53,13 @@ fn Detour.make(edit self, edit chain: Chain, change: Edit) fails BadLocation {
   // A value only takes its removals along if it's sent as a move.
   ends: List<Location> = [origin, before_removal(destination, origin) else []]
   for end in ends {
-    if @holder_of(end) is some(place) { _ = @release(edit chain, place) }
+    if @held.holder_of(end) is some(place) { _ = @release(edit chain, place) }
   }
 
   apply(edit @intended, change)
-  if ends.all(end => @holder_of(end) is none) and @send(edit chain, change) {
-    carried = @follow_removal(origin)
-    @follow_insertion(destination)
+  if ends.all(end => @held.holder_of(end) is none) and @send(edit chain, change) {
+    carried = @held.follow_removal(origin)
+    @held.follow_insertion(destination)
     for inner in carried { @held.add(destination[..] + inner) }
   } else {
     value = copy get(@intended, destination) else panic("it has just been moved there")
@@ -74,17 +74,17 @@ fn Detour.write(edit self, edit chain: Chain, change: Edit) {
   claim if (old chain).is_in_step() { chain.is_in_step() }
 
   location = copy change.locations()[0]
-  if @holder_of(location) is not none { return }
+  if @held.holder_of(location) is not none { return }
 
   is_sent = @send(edit chain, change)
   if change is :set(_, _) or location.last() is not :item(_) {
-    if is_sent { _ = @held.swap_remove(location) } else { @held.add(location) }
+    if is_sent { @held.remove(location) } else { @held.add(location) }
   } else if is_sent and change is :remove(_) {
-    _ = @follow_removal(location)
+    _ = @held.follow_removal(location)
   } else if is_sent {
-    @follow_insertion(location)
+    @held.follow_insertion(location)
   } else if change is :insert(_, _) and @send(edit chain, :insert(location, :null)) {
-    @follow_insertion(location)
+    @held.follow_insertion(location)
     @held.add(location)
   } else {
     @held.add(parent_of(location))
@@ -99,38 +99,6 @@ fn Detour.send(edit self, edit chain: Chain, change: Edit) -> Bool {
   true
 }
 
-// The outermost held place that a location is inside.
-fn Detour.holder_of(self, location: [Segment]) -> Location? {
-  for depth in 0..location.size {
-    if @held.has(location[..depth]) { return copy location[..depth] }
-  }
-
-  none
-}
-
-// Returns the held places in the value that was removed, starting at it.
-fn Detour.follow_removal(edit self, removed: Location) -> List<Location> {
-  inside = @held.filter(place => is_within(place, removed))
-  for place in inside { _ = @held.swap_remove(place) }
-  @shift(removed, -1)
-  inside.map(place => copy place[removed.size..])
-}
-
-fn Detour.follow_insertion(edit self, inserted: Location) { @shift(inserted, 1) }
-
-fn Detour.shift(edit self, item: Location, distance: Int) {
-  :item(first) = item.last() else return
-  depth = item.size - 1
-  var places = @held.keys()
-  for edit place in places {
-    if place.get(depth) is :item(index) and index >= first and is_within(place, item[..depth]) {
-      place[depth] = :item(index + distance)
-    }
-  }
-
-  @held = Set.of(places)
-}
-
 // Brings a held place up to date, if what should be there fits.
 fn Detour.release(edit self, edit chain: Chain, place: Location) -> Bool {
   claim chain.continues(old chain)
@@ -141,7 +109,7 @@ fn Detour.release(edit self, edit chain: Chain, place: Location) -> Bool {
     return false
   }
 
-  _ = @held.swap_remove(place)
+  @held.remove(place)
   true
 }
 
@@ -154,7 +122,7 @@ fn Detour.finish(edit self, edit chain: Chain) fails Misfit {
   claim if (old chain).is_in_step() { chain.is_in_step() }
 
   var updates = List<Edit>()
-  for place in @held.filter(place => @holder_of(place) is none) {
+  for place in @held.list().filter(place => @held.holder_of(place) is none) {
     if not @release(edit chain, place) { updates.push(@update_of(place)) }
   }
 

@@ -2,7 +2,7 @@
 
 ## Open questions about the spec
 - **Is a card that the old side deleted the same card, for rule 13, as a later one with its id?** Ids get reused, and undoing a run of edits should still restore the deleted one. So it only counts as the same if the later one looks the same as it's taken from that list, and doesn't go to a list with all the same steps.
-- **What does rule 13 mean for cards with no id, or two that were in one list with the same id?** They can't be told from their lookalikes. So the latest to leave comes back first, even if it left nothing, and a later arrival may get what an earlier one left.
+- **What does rule 13 mean for cards with no id, or two that were in one list with the same id?** They can't be told from their lookalikes. So of those that are dragged out, the latest comes back first, even if it left nothing. But one may still get what an earlier one left, or what a deleted one had.
 
 ## Rules that must always hold
 1. Once the translated edits are applied, the old document equals the old view of the new one.
@@ -30,7 +30,7 @@
 - A field that's plunged into an object keeps its hidden data when that object is replaced.
 - If an edit deletes or replaces something and moves items out of it, it's remembered as it looked before the edit, but without those items' hidden data. So an undo restores the rest, and moves them back.
 - Unless a moved value is a list's item with an id, what it replaces at its destination stays remembered, since that may be a lookalike's. If the equal one was deleted, and had data that would be replaced, the value takes nothing from it.
-- An item with an id that moves between lists with all the same steps finds what a move or a save once left at its destination. It doesn't take what was deleted, or what an earlier version remembered.
+- An item with an id that moves between lists with all the same steps finds what a move or a save once left at its destination. It doesn't take what was deleted or is outdated, or what an earlier version remembered.
 - A part of a value is the same in two places if it comes from the same place in the old shape, whatever steps have renamed or moved it. A nest's host is the same if it has the same name, and a part that's hidden is only the same if the step that hides it is shared.
 - If a field reaches a shared `convert` with another value, because only one place converts it first, which new value it had is remembered with the rest of its card.
 - The removals from inside a value follow it when the old side moves it, but only come back under the very steps that hid them. Between lists that share no step, a save or a batch only follows a card by its id if it holds a removal that it has taken to steps which couldn't give it back. Otherwise they wait for it in the list that it left.
@@ -38,6 +38,8 @@
 - The removals from inside a card are forgotten when the new side moves it by a save, or between different steps. If a wrapped list gets another first item and either has no id, they pass to that one.
 - Overwriting or removing a converted field is an edit of a field that the old side can see, so which of several new values it had isn't remembered. That includes deleting or replacing a host that it was hoisted out of before it was converted.
 - If an object that a step hid something in has gone by the time its holder is put back, all that the step hid in that holder stays remembered instead.
+- When hidden data is put back, an object with no id of the old shape goes by any id field that the new side has given it. So it counts as gone if it's a list's item that has gained one.
+- When a removal is outdated, so is any shared data in it, and so are the removals from inside its card that stayed with it.
 - If the old side deleted several equal values from one place, the latest comes back first. So `removals()` lists one that hid nothing, if it was deleted after one that did.
 - When the new side deletes something, or replaces it by an object with a different id, nothing is remembered, and earlier removals from inside it are forgotten.
 - If a hoist comes before a `wrap`, deleting the host removes the wrapped field, which `blank: :null` refuses while there are later items. With the `wrap` first, the deletion is accepted and remembered.

@@ -113,7 +113,7 @@ If one user action arrives as several edits, give them to `forward_batch` or `ba
   - Items with no id, or a null one.
   - An item that's removed by one edit and inserted by another, unless they're in one batch.
   - An item whose wrapped field the edit also clears in the way that would erase its later items.
-- **It deletes something with hidden data inside.** The new side deletes it too, and the translator remembers that data. It comes back when the old side puts an equal value in the same field or list, as an undo does. `removals()` lists what's remembered, which grows until you call `forget_removals()`.
+- **It deletes something with hidden data inside.** The new side deletes it too, and the translator remembers that data. It comes back when the old side puts an equal value in the same field or list, as an undo does, unless it has been outdated as above. `removals()` lists what's remembered, which grows until you call `forget_removals()`.
 
 ### Limits
 
@@ -151,7 +151,7 @@ The translator holds the document in the shape of every step, sharing what's the
 
 A batch costs about what it touches. On the same board (bench/batches.stet), one that edited two fields in different lists took 20 µs, and one that moved a task and edited another 2 ms. Overwriting every task with the next took 0.6 s, or 1.2 s field by field. Following a task to another list by its id takes time in proportion to the list, which was 20 ms. A value that an old batch moves to another list or field, or renumbers, costs as much as saving it, so moving the whole list took 3.5 s. Reordering costs what it does in a save.
 
-A new batch that imported 100,000 cards through one step (bench/imports.stet) took 0.4 s, or 1 s if each card didn't fit until a second edit completed it.
+A new batch that imported 100,000 cards through one step (bench/imports.stet) took 0.4 s, or 1 s if each card didn't fit until a second edit completed it. A move inside a value that doesn't fit yet costs as much as setting that value, so insert such cards one by one, and not as a whole list.
 
 ## What's proved
 
@@ -195,10 +195,13 @@ No proof says that a whole translator accepts an edit, or follows hidden data th
 
 - **An old edit never erases hidden data, or gives it to another object.** Added fields, a nest's other fields, later items and converted values are each traced to their owner through every kind of edit and its undoing. Where matching items is a guess, any candidate passes. With unique ids, each object has to keep exactly its own data as saves move items between lists, and a newcomer gets nobody else's.
 - **A move keeps what the shared steps hide, and finds the rest when it returns.** A ledger follows cards through move edits and saves, among lists that each have some of the steps, in any order.
+- **A drag is refused just if what goes along doesn't fit,** whatever is remembered where it lands.
+- **A returning card finds nothing older than when the old side last took it from that list,** however either side has moved it. That's tested for cards with distinct ids.
+- **Hidden data only comes back to an object with the same id,** whatever the steps do to ids.
 - **A new edit translates to nothing just if the old view is unchanged.**
 - **A valid edit is accepted.** A new edit may only be refused if its result doesn't fit. An old one may also be refused if its `Misfit` points at later items that it would erase, or at hidden data that a move or a save takes to other steps.
 - **Undoing a run of edits brings back all hidden data,** even among values that look the same to the old side. That leaves out overwritten converted values. Moves between different steps are covered for cards with distinct ids, unless the run itself returns a card to a list that it had left.
 - **A batch does what its edits do, and the edits that it returns keep the other side in step.** It returns none just if the other side's document is unchanged.
-- **An old batch never erases hidden data, and an object with a unique id keeps its own,** whether it's overwritten whole or field by field, or removed and inserted. An edit does the same in a batch as alone, unless it moves a value into an id. A batch of moves and deletions is undone by another.
+- **An old batch never erases hidden data, and an object with a unique id keeps its own,** whether it's overwritten whole or field by field, or removed and inserted. An edit does the same in a batch as alone, unless it moves a value into an id. A batch of moves and deletions is undone by another, and so is a run of single deletions of items with ids.
 - **A new batch is accepted just if its result fits,** and if its edits fit singly too, its removals fare as they do then. An old batch whose result fits is accepted if nothing is hidden.
 - **Saving and loading, and reading and writing JSON.**

@@ -120,6 +120,9 @@ If one user action arrives as several edits, give them to `forward_batch` or `ba
 - After a hoist and then a wrap, the later items belong to the outer object, so a new assignee appears with the last one's second email. Put the wrap first to keep them with the assignee.
 - Ticking and unticking a converted field doesn't bring back which new value it had, so "blocked" may become "open".
 - Objects aren't followed by id outside lists, or from one edit or batch to the next. Swapping an assignee and a reviewer in a save, or cutting and pasting a card by single edits, deletes and creates them, and their hidden data is only remembered.
+- If the new side gives a subtask a hidden `id` while its card is out of a list, none of the card's subtasks gets back what that list's step hid. It stays remembered.
+- With `pass_others`, an old value that's only listed as a new one is refused with the message for an unlisted value.
+- One edit that deletes the first half of 100,000 tasks is slow. With five steps, it took about 20 seconds.
 
 ## Batches
 

@@ -2,16 +2,29 @@
 
 import lenses { Edit, Lens, Location, Removal, Step, Translator, Value, apply, at, get }
 
-pub data Devices { lens: Lens, translator: Translator, older: Value, newer: Value }
+pub data Devices {
+  lens: Lens,
+  translator: Translator,
+  older: Value,
+  newer: Value,
+  // Whether the translator is saved and loaded before every edit or batch.
+  restarts: Bool = false,
+}
 
-pub fn Devices.new(steps: List<Step>, document: Str) -> Devices {
-  lens = Lens.new(steps)
+pub fn Devices.new(steps: List<Step>, document: Str, id_field: Str? = none) -> Devices {
+  lens = if id_field is some(name) { Lens.new(steps, name) } else { Lens.new(steps) }
   newer = Value.parse(document)
   Devices { lens, translator: Translator.from_new(lens, newer), older: lens.old_view(newer), newer }
 }
 
+// The test is run both ways.
+pub fn Devices.with_or_without_restarts(take self) -> Devices {
+  Devices { ..self, restarts: each(true, false) }
+}
+
 // Makes an edit on the old device, and returns what was sent to the new one.
 pub fn Devices.edit_old(edit self, change: Edit) -> ignorable List<Edit> {
+  if @restarts { @restart() }
   sent = @translator.forward(change)
   apply(edit @older, change)
   for each_edit in sent { apply(edit @newer, each_edit) }
@@ -44,6 +57,7 @@ pub fn Devices.drag(edit self, way: Drag, origin: Location, destination: Locatio
 pub fn Devices.restart(edit self) { @translator = Translator.load(@lens, @translator.save()) }
 
 pub fn Devices.edit_new(edit self, change: Edit) -> ignorable List<Edit> {
+  if @restarts { @restart() }
   sent = @translator.backward(change)
   apply(edit @newer, change)
   for each_edit in sent { apply(edit @older, each_edit) }
@@ -52,6 +66,7 @@ pub fn Devices.edit_new(edit self, change: Edit) -> ignorable List<Edit> {
 }
 
 pub fn Devices.batch_old(edit self, changes: [Edit]) -> ignorable List<Edit> {
+  if @restarts { @restart() }
   sent = @translator.forward_batch(changes)
   for change in changes { apply(edit @older, change) }
   for each_edit in sent { apply(edit @newer, each_edit) }
@@ -60,6 +75,7 @@ pub fn Devices.batch_old(edit self, changes: [Edit]) -> ignorable List<Edit> {
 }
 
 pub fn Devices.batch_new(edit self, changes: [Edit]) -> ignorable List<Edit> {
+  if @restarts { @restart() }
   sent = @translator.backward_batch(changes)
   for change in changes { apply(edit @newer, change) }
   for each_edit in sent { apply(edit @older, each_edit) }

@@ -1,7 +1,7 @@
 // The old side puts an object in a field that holds one with a different id.
 
 import lenses { Misfit, Step, Translator, Value, add, convert, hoist, plunge, rename, wrap }
-import ./devices { Devices, remove, set }
+import ./devices { Devices, insert, remove, set }
 
 const assigned_to_ann = `{"assignee":{"id":7,"name":"Ann","email":"ann@example.com"}}`
 
@@ -176,5 +176,47 @@ test "a replacement is refused if the steps allow no such object to be created" 
     Devices.new([add("contact").inside("a"), plunge("name", "contact").inside("a")], start)
   expect devices.edit_old(set("a", `{"id":8}`)) fails Misfit { problem: :not_an_object, .. }
   devices.expect_in_step()
+  devices.expect_new(start, removals: 0)
+}
+
+test "cards and the objects inside them are told apart by the lens's own id field" {
+  var devices = Devices.new(
+    [add("priority", :text("normal")).inside("*/*"), add("email").inside("*/*/boss")],
+    `{"todo":[{"key":1,"id":7,"priority":"high","boss":{"key":"ann","email":"a"}}],"done":[]}`,
+    id_field: "key",
+  ).with_or_without_restarts()
+
+  card = `{"key":1,"id":8,"boss":{"key":"bo"}}`
+  if each(true, false) {
+    devices.edit_old(set("", `{"todo":[],"done":[#]}`.replace("#", card)))
+  } else {
+    devices.batch_old([remove("todo/0"), insert("done/0", card)])
+  }
+
+  landed = `{"todo":[],"done":[{"key":1,"id":8,"priority":"high","boss":#}]}`
+  devices.expect_new(landed.replace("#", `{"key":"bo"}`), removals: 1)
+  devices.edit_old(set("done/0/boss", `{"key":"ann"}`))
+  devices.expect_new(landed.replace("#", `{"key":"ann","email":"a"}`), removals: 0)
+}
+
+test "an assignee and a reviewer who are swapped have no emails until they're swapped back" {
+  start = `{"assignee":{"id":7,"email":"a"},"reviewer":{"id":8,"email":"b"}}`
+  var devices =
+    Devices.new([add("email").inside("assignee|reviewer")], start).with_or_without_restarts()
+  swapped = `{"assignee":{"id":8},"reviewer":{"id":7}}`
+  devices.edit_old(set("", swapped))
+  devices.expect_new(swapped, removals: 2)
+  devices.edit_old(set("", `{"assignee":{"id":7},"reviewer":{"id":8}}`))
+  devices.expect_new(start, removals: 0)
+}
+
+test "a card whose id is written differently is another card" {
+  start = `{"todo":[{"id":1,"priority":"high"}]}`
+  steps: List<Step> = [add("priority", :text("normal")).inside("todo/*")]
+  var devices = Devices.new(steps, start).with_or_without_restarts()
+  id = each("1.0", `"1"`)
+  devices.edit_old(set("todo", `[{"id":#}]`.replace("#", id)))
+  devices.expect_new(`{"todo":[{"id":#,"priority":"normal"}]}`.replace("#", id), removals: 1)
+  devices.edit_old(set("todo", `[{"id":1}]`))
   devices.expect_new(start, removals: 0)
 }

@@ -147,3 +147,21 @@ test "it does if a save has taken the card on to the same steps, and been undone
   devices.edit_old(insert("todo/0/subs/0", `{"id":5}`))
   devices.expect_new(board, removals: 0)
 }
+
+test "a subtask's note returns if the new side takes its card by a move, but not by a save" {
+  var devices = Devices.new(
+    [add("note").inside("*/*/subs/*")],
+    `{"todo":[{"id":1,"subs":[{"id":5,"note":"n"}]}],"done":[]}`,
+  ).with_or_without_restarts()
+
+  moved = `{"todo":[],"done":[{"id":1,"subs":[#]}]}`
+  (change, subtask) = each(
+    (move("todo/0", "done/0"), `{"id":5,"note":"n"}`),
+    (set("", moved.replace("#", "")), `{"id":5}`),
+  )
+
+  devices.edit_old(remove("todo/0/subs/0"))
+  devices.edit_new(change)
+  devices.edit_old(insert("done/0/subs/0", `{"id":5}`))
+  devices.expect_new(moved.replace("#", subtask), removals: 0)
+}

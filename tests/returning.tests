@@ -1,6 +1,8 @@
 // The old side drags a card back to a list where something is remembered about it.
 
-import lenses { Edit, Misfit, Step, Translator, Value, add, at, convert, hoist, nest, rename, wrap }
+import lenses {
+  Edit, Misfit, Standing, Step, Translator, Value, add, at, convert, hoist, nest, rename, wrap,
+}
 import ./devices { Devices, Drag, insert, move, remove, set }
 import ./relaying { expect_unchanged }
 
@@ -175,4 +177,28 @@ test "nor does Cy get it if they're hoisted out of the value that returns" {
   devices.edit_new(set("b/by", `{"id":"cy"}`))
   devices.edit_old(move("b/boss", "a/boss"))
   devices.expect_new(`{"a":{"boss":{},"by":{"id":"cy"}},"b":{}}`, removals: 1)
+}
+
+fn standings(devices: Devices) -> List<Standing> {
+  devices.translator.removals().map(removal => removal.standing)
+}
+
+test "a removal is away, may be back and is then outdated, going by the lens's own id field" {
+  var devices = Devices.new(approval(), with_done(`{"key":1,"approved":true}`), id_field: "key")
+    .with_or_without_restarts()
+  if each(true, false) { devices.translator.forget_removals() }
+  devices.edit_old(move("done/0", "todo/0"))
+  expect standings(devices) == [:away]
+
+  devices.edit_new(move("todo/0", "done/0"))
+  expect standings(devices) == [:may_be_back]
+
+  devices.edit_new(set("done/0/approved", "false"))
+  devices.edit_old(move("done/0", "todo/0"))
+  expect standings(devices) == [:outdated]
+
+  devices.edit_old(move("todo/0", "done/0"))
+  devices.expect_new(with_done(`{"key":1,"approved":false}`), removals: 1)
+  devices.translator.forget_removals()
+  expect devices.translator.removals().is_empty()
 }

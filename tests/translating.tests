@@ -106,4 +106,13 @@ test "a move into the item with the largest index is refused" {
   devices.expect_in_step()
 }
 
+test "a lens with no steps sends just what an edit or a batch changes, and remembers nothing" {
+  start = `{"todo":[{"id":1,"t":"A"}],"done":[]}`
+  var devices = Devices.new([], start).with_or_without_restarts()
+  expect devices.edit_old(set("", start.replace("A", "B"))) == [set("todo/0/t", `"B"`)]
+  expect devices.edit_new(move("todo/0", "done/0")) == [move("todo/0", "done/0")]
+  expect devices.batch_old([set("done/0/t", `"C"`), remove("done/0")]) == [remove("done/0")]
+  expect devices.translator.removals().is_empty()
+}
+
 expect "{BadLocation { location: at("todo/5") }}" == "the edit can't be made at /todo/5"

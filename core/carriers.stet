@@ -1,6 +1,6 @@
 // A move takes the removals from inside an item along, even to steps that can't give them back. So
-// a save has to follow that item too, between lists that share no step, or it would strand them.
-// It goes on doing so once they could come back, since that save may be undone.
+// a rewrite has to follow that item too, between lists that share no step, or it would strand them.
+// It goes on doing so once they could come back, since that rewrite may be undone.
 
 import ./chain { Chain }
 import ./diffs { Difference, Placed, diff_moved }

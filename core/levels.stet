@@ -16,9 +16,9 @@ import ./values { Value }
 pub type Comparison =
   // By what the edits did to them, since the batch only moved or edited it.
   | traced
-  // As in a save, apart from those that the edits account for.
-  | saved
-  // As in a save, whatever the edits did, since it's in an item that was matched by its id.
+  // As in a rewrite, apart from those that the edits account for.
+  | overwritten
+  // As in a rewrite, whatever the edits did, since it's in an item that was matched by its id.
   | identified
 
 // A list or an object that's there both before and after the batch.
@@ -171,11 +171,11 @@ fn Surveyor.note_tracks(
   }
 }
 
-// Returns none if the edits only led there by way of a save that wouldn't count.
+// Returns none if the edits only led there by way of a rewrite that wouldn't count.
 fn Surveyor.track_of(edit self, origin: Location, after: Placed, is_moved: Bool) -> Track? {
   value = get(@chain.oldest(), origin) else panic("an origin is in the document")
   id_field = @chain.lens.id_field
-  if @trace.numbered_by_save.has(origin) and have_different_ids(value, after.value, id_field) {
+  if @trace.numbered_by_rewrite.has(origin) and have_different_ids(value, after.value, id_field) {
     return none
   }
 
@@ -192,7 +192,7 @@ fn Surveyor.track_of(edit self, origin: Location, after: Placed, is_moved: Bool)
   }
 }
 
-// Whether a save would follow an item from one list to another.
+// Whether a rewrite would follow an item from one list to another.
 fn Surveyor.would_follow(edit self, before: Placed, after: Placed) -> Bool {
   before.location.last() is :item(_)
     and id_of(before.value, @chain.lens.id_field) is not none

@@ -117,7 +117,7 @@ fn Lineage.start(take survey: Survey, take ids: Ids) -> Lineage {
   lineage
 }
 
-// What a save would take out and put in, given the matches so far.
+// What a rewrite would take out and put in, given the matches so far.
 fn Lineage.leftovers(self) -> Difference {
   Difference {
     departures: @levels.flat_map(level => level.gone.filter(child => child.value.is_container())),
@@ -125,7 +125,7 @@ fn Lineage.leftovers(self) -> Difference {
   }
 }
 
-// Matches the rest. `moves` are those that a save would find among the leftovers.
+// Matches the rest. `moves` are those that a rewrite would find among the leftovers.
 fn Lineage.finish(edit self, moves: Moves) {
   var by_id = moves.transfers.map(item => Counterparts {
     before: item.origin,
@@ -257,12 +257,12 @@ fn Lineage.match_children(edit self, level: Level) {
     }
   }
 
-  inner = if level.comparison is :identified { Comparison.identified } else { :saved }
+  inner = if level.comparison is :identified { Comparison.identified } else { :overwritten }
   if level.items is none { return @match_fields(level, inner) }
 
   @match_ids(level)
   if @may_guess(level) {
-    @match_as_in_a_save(level, inner)
+    @match_as_in_a_rewrite(level, inner)
     @match_equal_items(level, inner)
   }
 }
@@ -315,7 +315,7 @@ fn Lineage.is_open_to_ids(self, level: Level, item: Placed, side: Side) -> Bool 
 }
 
 // The items that have been matched already are compared too, since the guesses go by them.
-fn Lineage.match_as_in_a_save(edit self, level: Level, inner: Comparison) {
+fn Lineage.match_as_in_a_rewrite(edit self, level: Level, inner: Comparison) {
   some((:list(was), :list(now))) = level.values else return
   if not level.come.any(item => @is_free(item, :after)) { return }
 
@@ -342,7 +342,7 @@ fn Lineage.match_equal_items(edit self, level: Level, inner: Comparison) {
   }
 }
 
-// Whether a save could take one value for the other.
+// Whether a rewrite could take one value for the other.
 fn Lineage.could_be(self, before: Placed, after: Placed) -> Bool {
   @are_free(before, after) and match (before.value, after.value) {
     (:object(_), :object(_)) =>

@@ -23,13 +23,13 @@ test heir_of {
   "a/2", [set("a/2/t", "1"), move("a/2", "b/0")]                  => "/b/0"
   "a/0", [move("a/0", "b/0"), insert("a/0", `{"id":1}`)]          => "/b/0"
 
-  // Other items are matched by id, and then their insides are compared as in a save.
+  // Other items are matched by id, and then their insides are compared as in a rewrite.
   "a/0", [remove("a/0"), insert("b/0", `{"id":1}`)]               => "/b/0"
   "a/0", [set("a/0/id", "2"), set("a/1/id", "1")]                 => "/a/1"
   "a/0/boss", [set("a/0/id", "2"), set("a/1/id", "1")]            => "deleted"
   "a/0", [set("a/0", "\{\}"), set("a/2", `{"id":1}`)]             => "/a/2"
 
-  // An id that's set by itself doesn't make another object, but two saves can.
+  // An id that's set by itself doesn't make another object, but two rewrites can.
   "a/0", [set("a/0/id", "9"), move("a/0", "b/0")]                 => "/b/0"
   "a/0", [set("a/0", "\{\}"), set("a/0", `{"id":9}`)]             => "deleted"
 

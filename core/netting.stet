@@ -49,7 +49,7 @@ fn Netter.compare_values(edit self, location: [Segment], value: Value, now: Valu
 }
 
 fn Netter.compare_items(edit self, location: [Segment], earlier: Overlay, items: [Value]) {
-  // As in a save, equal items at the ends stay where they are, however the edits shuffled them.
+  // As in a rewrite, equal items at the ends stay where they are, however the edits shuffled them.
   size = earlier.size()
   var start: Size = 0, was_end = size, end = items.size
   while start < min(was_end, end) and are_equal(earlier, start, items, start) { start += 1 }

@@ -155,8 +155,8 @@ pub type Passage {
   pub readonly lens: read Lens,
   pub readonly origin: Location,
   destination: Location,
-  // A save may change the value too. These are the lists and objects that it deletes or replaces,
-  // and the items that it gives another index, by where they were.
+  // A rewrite may change the value too. These are the lists and objects that it deletes or
+  // replaces, and the items that it gives another index, by where they were.
   pub readonly deleted: Set<Location> = Set(),
   indexes: Map<Location, Size> = Map(),
 }

@@ -12,10 +12,10 @@ import ./values { Value }
 // The sets list values by their origins.
 pub data Trace {
   overlay: Overlay,
-  // The items that a set took to another list. A save only follows some of those.
+  // The items that a set took to another list. A rewrite only follows some of those.
   moved_by_id: Set<Location> = Set(),
   // The objects that last got an id from a set of more than that field.
-  numbered_by_save: Set<Location> = Set(),
+  numbered_by_rewrite: Set<Location> = Set(),
 }
 
 pub fn Trace.new(chain: Chain, changes: [Edit]) -> Trace fails BadEdit {
@@ -82,7 +82,11 @@ fn Trace.make(edit self, change: Edit, ids: Ids, is_part: Bool) fails BadLocatio
   (:set(location, _) | :insert(location, _) | :move(_, location)) = change else return
   if location.last() != Segment.field(ids.field) { return }
   origin = @overlay.origin_at(parent_of(location)) else return
-  if is_part { @numbered_by_save.add(origin) } else { _ = @numbered_by_save.swap_remove(origin) }
+  if is_part {
+    @numbered_by_rewrite.add(origin)
+  } else {
+    _ = @numbered_by_rewrite.swap_remove(origin)
+  }
 }
 
 // Lists the items in some values, at any depth. Ids are held as JSON.

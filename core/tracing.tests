@@ -27,10 +27,10 @@ test origin_of {
   "b/0", [set("a", "[]"), set("b", `[{"id":1}]`)]      => "written"
 }
 
-test "an id that's set by itself is told from one that a save gives" {
+test "an id that's set by itself is told from one that a rewrite gives" {
   numbering = set("a/1", `{"id":5}`)
-  expect traced([numbering]).numbered_by_save.has(at("a/1"))
-  expect traced([numbering, set("a/1/id", "6")]).numbered_by_save.is_empty()
+  expect traced([numbering]).numbered_by_rewrite.has(at("a/1"))
+  expect traced([numbering, set("a/1/id", "6")]).numbered_by_rewrite.is_empty()
 }
 
 expect traced([set("b", "1"), set("b/0", "1")]) fails BadEdit { index: 1, location: at("b/0") }

@@ -171,7 +171,7 @@ pub fn Translator.forward_batch(edit self, changes: [Edit]) -> List<Edit> fails 
   translated
 }
 
-// They only matter to a save that has some item with no id.
+// They only matter to a rewrite that has some item with no id.
 fn Translator.strangers_in(self, change: Edit, difference: Difference) -> Set<Text> {
   :set(location, after) = change else return Set()
   before = get(@chain.oldest(), location) else return Set()
@@ -387,7 +387,7 @@ fn Translator.forward_with_cargo(
 }
 
 // What becomes of the value that an edit takes out. It may be the one that the edit puts in, or go
-// elsewhere by another part of the same save.
+// elsewhere by another part of the same rewrite.
 type Fate = is_deleted | arrives | goes_elsewhere
 
 // Like any edit, this one may take one value out of the old document, and it may put one in. That

@@ -220,7 +220,7 @@ test "a move is refused if what goes along doesn't fit where it ends up, but not
   devices.expect_new(`{"todo":[],"done":[],"later":[{"priority":"high"}]}`, removals: 0)
 }
 
-test "erasing a moved card's later owners is refused, unless it's only matched as in a save" {
+test "erasing a moved card's later owners is refused, unless it's only matched as in a rewrite" {
   var devices = Devices.new(
     [wrap("owner", blank: :null).inside("*/*")],
     `{"todo":[{"id":1,"owner":["Ann","Bo"]}],"done":[]}`,

@@ -32,24 +32,24 @@ pub fn Devices.edit_old(edit self, change: Edit) -> ignorable List<Edit> {
   sent
 }
 
-// The old program may send an edit itself, or a save of the whole document.
-pub type Way = itself | save
+// The old program may send an edit itself, or a rewrite of the whole document.
+pub type Way = itself | rewrite
 
 pub fn Devices.edit_old_as(edit self, way: Way, change: Edit) -> ignorable List<Edit> {
   if way is :itself { return @edit_old(change) }
-  var saved = copy @older
-  apply(edit saved, change)
-  @edit_old(:set([], saved))
+  var rewritten = copy @older
+  apply(edit rewritten, change)
+  @edit_old(:set([], rewritten))
 }
 
-// It may take a card to another list by a move, by a save, or by a batch that cuts and pastes it.
-pub type Drag = move | save | batch
+// It may take a card to another list by a move, a rewrite, or a batch that cuts and pastes it.
+pub type Drag = move | rewrite | batch
 
 pub fn Devices.drag(edit self, way: Drag, origin: Location, destination: Location) {
   card = copy get(@older, origin) else panic("there's a card to drag")
   match way {
     :move => @edit_old(:move(origin, destination))
-    :save => @edit_old_as(:save, :move(origin, destination))
+    :rewrite => @edit_old_as(:rewrite, :move(origin, destination))
     :batch => @batch_old([Edit.remove(origin), :insert(destination, card)])
   }
 }

@@ -1,4 +1,4 @@
-// The old side drags a value to a place that has only some of the same steps, by a move or a save.
+// The old side drags a value to a place with only some of the same steps, by a move or a rewrite.
 
 import lenses { Misfit, Step, Translator, Value, add, convert, rename, wrap }
 import ./devices { Devices, Way, move, set }
@@ -95,7 +95,7 @@ test "what a card brings replaces what it once left, unless a new card would get
   devices.expect_new(board("todo", if is_edited { low } else { high }), removals: 0)
 }
 
-test "the save that moves a card may change it too" {
+test "the rewrite that moves a card may change it too" {
   var devices = Devices.new(
     [rename("t", "title").inside("done/*"), wrap("owner", blank: :null).inside("todo|done/*")],
     `{"todo":[{"id":1,"t":"A","owner":["Ann","Bo"]}],"done":[]}`,
@@ -114,7 +114,7 @@ test "a card is first matched in a list that has all the same steps" {
   )
 }
 
-test "a card may only fit its new list once the save has changed it" {
+test "a card may only fit its new list once the rewrite has changed it" {
   var devices = Devices.new(
     [
       priority(),
@@ -128,7 +128,7 @@ test "a card may only fit its new list once the save has changed it" {
   devices.expect_new(`{"done":[{"id":1,"t":"b","priority":"high"}]}`, removals: 0)
 }
 
-test "what a card left comes back if it looks the same after the save that returns it" {
+test "what a card left comes back if it looks the same after the rewrite that returns it" {
   start = board("done", `,"priority":"high","closedBy":"Ann"`)
   var devices = Devices.new([priority(), closed_by()], start)
   devices.edit_old(set("", board("todo", `,"reopened":true`)))
@@ -182,7 +182,7 @@ test "a draft that looks like a moved card doesn't take its hidden data" {
   )
 }
 
-test "undoing a save that moves a card and deletes an id restores what's hidden in and beside it" {
+test "undoing a rewrite that moves a card and deletes an id restores what's hidden in and beside it" {
   start = `{"todo":[{"id":1,"boss":{"id":{"site":1},"email":2}}]}`
   var devices =
     Devices.new([add("site").inside("*/*/boss/id"), add("email").inside("todo/*/boss")], start)

@@ -19,12 +19,15 @@ pub fn fate_of(steps: [Step], older: Value, change: Edit, hidden: Hidden) -> Fat
     :remove(removed) => {
       if is_within(location, removed) { Fate {} } else { kept_at(shifted(location, removed, -1)) }
     }
-    :set(saved, after) => {
-      if not is_within(location, saved) { return kept_at(location) }
-      before = value_at(older, saved)
-      rest = location[saved.size..]
-      var fate = fate_in_save(before, after, saved, rest)
-      if fate.may_be_deleted { fate.places.append(places_by_id(before, after, saved, rest)) }
+    :set(rewritten, after) => {
+      if not is_within(location, rewritten) { return kept_at(location) }
+      before = value_at(older, rewritten)
+      rest = location[rewritten.size..]
+      var fate = fate_in_rewrite(before, after, rewritten, rest)
+      if fate.may_be_deleted {
+        fate.places.append(places_by_id(before, after, rewritten, rest))
+      }
+
       fate
     }
     :move(origin, destination) => {
@@ -60,16 +63,15 @@ fn shifted(take location: Location, other: Location, by_count: Int) -> Location 
   location
 }
 
-// `after` has been saved over `before`, and is at `place`. This follows the value at `rest` in
-// that.
-fn fate_in_save(before: Value, after: Value, place: Location, rest: [Segment]) -> Fate {
+// `after` has been set over `before`, and is at `place`. This follows the value at `rest` in that.
+fn fate_in_rewrite(before: Value, after: Value, place: Location, rest: [Segment]) -> Fate {
   has_other_id = (id_of(before), id_of(after)) is (some(was), some(now)) and was != now
   if has_other_id and not place.is_empty() { return Fate {} }
 
   match (before, after, rest) {
     (:object(_), :object(_), []) => kept_at(place)
     (:object(was), :object(now), [:field(name), ..]) if now.has(name) => {
-      fate_in_save(was[name], now[name], place + rest[..1], rest[1..])
+      fate_in_rewrite(was[name], now[name], place + rest[..1], rest[1..])
     }
     _ if before == after => kept_at(place + rest)
     (:list(was), :list(now), [:item(index), ..]) => {
@@ -80,7 +82,7 @@ fn fate_in_save(before: Value, after: Value, place: Location, rest: [Segment]) -
       var fate = Fate { may_be_deleted: not is_clear }
       for position, other in now {
         if is_like(item, other) or (not is_clear and may_become(item, other)) {
-          inner = fate_in_save(item, other, place + [Segment.item(position)], rest[1..])
+          inner = fate_in_rewrite(item, other, place + [Segment.item(position)], rest[1..])
           fate.places.extend(inner.places)
           if inner.may_be_deleted { fate.may_be_deleted = true }
         }
@@ -126,7 +128,7 @@ fn places_by_id(before: Value, after: Value, place: Location, rest: [Segment]) -
     for item in locations(after) {
       if item.last() is :item(_) and id_of(value_at(after, item)) == id {
         places.append(
-          fate_in_save(
+          fate_in_rewrite(
             value_at(before, rest[..depth]),
             value_at(after, item),
             place + item,
@@ -188,11 +190,11 @@ fn new_places(rule: Rule, location: Location) -> List<Location> {
   }
 }
 
-test "a saved item's fate is certain if its id or its contents tell it apart" {
+test "a rewritten item's fate is certain if its id or its contents tell it apart" {
   before = Value.parse(`[{"id":1},{"id":2},{"a":1},{"a":2}]`)
   after = Value.parse(`[{"a":1},{"a":3},{"id":1,"a":4}]`)
-  expect fate_in_save(before, after, [], at("0")) == kept_at(at("2"))
-  expect fate_in_save(before, after, [], at("1")) == Fate {}
-  expect fate_in_save(before, after, [], at("2")) == kept_at(at("0"))
-  expect not fate_in_save(before, after, [], at("3")).is_certain()
+  expect fate_in_rewrite(before, after, [], at("0")) == kept_at(at("2"))
+  expect fate_in_rewrite(before, after, [], at("1")) == Fate {}
+  expect fate_in_rewrite(before, after, [], at("2")) == kept_at(at("0"))
+  expect not fate_in_rewrite(before, after, [], at("3")).is_certain()
 }

@@ -1,4 +1,4 @@
-// Hidden data stays with the object that it was written in, whatever a save does around it.
+// Hidden data stays with the object that it was written in, whatever a rewrite does around it.
 //
 // Each object has an id and a label of its own. The random steps may do anything to the id, but
 // they never name the label, so it tells which object is which in the new document.
@@ -95,14 +95,14 @@ fn Story.write_notes(edit self, edit devices: Devices) {
 }
 
 // Chooses a part of the old document, and returns it with several changes.
-fn Story.next_save(edit self, older: Value) -> (Location, Value) {
+fn Story.next_rewrite(edit self, older: Value) -> (Location, Value) {
   location = if @rng.below(2) == 0 { [] } else { pick(edit @rng, locations(older)) }
   var part = value_at(older, location)
   for _ in 0..=@rng.below(6) { @rework(location, edit part) }
   (location, part)
 }
 
-// Makes one of the changes that an old program might make before it saves the part at `base`.
+// Makes one of the changes that an old program might make before it rewrites the part at `base`.
 fn Story.rework(edit self, base: Location, edit part: Value) {
   if @rng.below(3) == 0 { @replace_an_object(base, edit part) } else { @change_an_item(edit part) }
 }
@@ -167,7 +167,7 @@ fn Story.expect_remembered(self, before: Value, devices: Devices) {
   }
 }
 
-test "each object keeps its own hidden data through a save and its undo" (seed: u64) {
+test "each object keeps its own hidden data through a rewrite and its undo" (seed: u64) {
   set_time_limit(120s)
   var story = Story { rng: random.new(seed) }, devices = story.start(seed)
   for _ in 0..3 {
@@ -175,7 +175,7 @@ test "each object keeps its own hidden data through a save and its undo" (seed: 
     story.write_notes(edit devices)
     before = copy devices.newer
 
-    (location, part) = story.next_save(devices.older)
+    (location, part) = story.next_rewrite(devices.older)
     original = value_at(devices.older, location)
     devices.edit_old(:set(location, part))
     story.expect_own_notes(devices)
@@ -187,34 +187,34 @@ test "each object keeps its own hidden data through a save and its undo" (seed: 
   }
 }
 
-test "it does if the save moves items to other depths, where other steps apply too" (seed: u64) {
+test "it does if the rewrite moves items to other depths, where other steps apply too" (seed: u64) {
   set_time_limit(120s)
   var story = Story { rng: random.new(seed), moves_anywhere: true }, author = Author.new(seed)
   unlabeled = story.object(3)
   older = story.renewed(unlabeled)
-  var saved = copy older
-  for _ in 0..=story.rng.below(6) { story.rework([], edit saved) }
+  var rewritten = copy older
+  for _ in 0..=story.rng.below(6) { story.rework([], edit rewritten) }
 
-  // The steps have to fit the document both before and after the save.
-  var reshaping = List<Step>(), upgraded: List<Value> = [older, saved]
+  // The steps have to fit the document both before and after the rewrite.
+  var reshaping = List<Step>(), upgraded: List<Value> = [older, rewritten]
   for step in author.steps(unlabeled, reach: 1 + story.rng.below(20)) {
     upgraded = upgraded.map(document => Lens.new([step]).upgrade(document)) catch _ { continue }
     reshaping.push(step)
   }
 
-  steps = everywhere(add("early"), Value.of_items([older, saved]))
+  steps = everywhere(add("early"), Value.of_items([older, rewritten]))
     + reshaping
     + everywhere(add("late"), Value.of_items(upgraded))
 
   var devices = Devices.new(steps, Lens.new(steps).upgrade(older).json())
-  for document in [saved, older] {
+  for document in [rewritten, older] {
     story.write_notes(edit devices)
     devices.edit_old(:set([], document))
     story.expect_own_notes(devices)
   }
 }
 
-test "what was deleted from an object only comes back to it, whichever side has saved since" (
+test "what was deleted from an object only comes back to it, whichever side has rewritten since" (
   seed: u64,
 ) {
   set_time_limit(120s)
@@ -222,25 +222,25 @@ test "what was deleted from an object only comes back to it, whichever side has 
   story.write_notes(edit devices)
   location = pick(edit story.rng, objects_in(devices.older)[1..])
   deleted = value_at(devices.older, location)
-  var saved = copy devices.older
-  apply(edit saved, :remove(location))
-  _ = devices.lens.upgrade(saved) catch _ { return }  // A plunge's host can't be deleted.
+  var rewritten = copy devices.older
+  apply(edit rewritten, :remove(location))
+  _ = devices.lens.upgrade(rewritten) catch _ { return }  // A plunge's host can't be deleted.
   devices.edit_old(:remove(location))
 
-  // The save gives other ids to the whole document, and to the nearest few objects around it.
+  // The rewrite gives other ids to the whole document, and to the nearest few objects around it.
   holders = objects_in(devices.older).filter(other => {
     other.size < location.size and location[..other.size] == other
   })
 
   replaced = holders.last_items(story.rng.below(holders.size))
   for holder in holders[..1] + replaced {
-    apply(edit saved, :set(field_at(holder, "id"), story.next_number()))
+    apply(edit rewritten, :set(field_at(holder, "id"), story.next_number()))
   }
 
   if story.rng.below(2) == 0 {
-    devices.edit_old(:set([], saved))
+    devices.edit_old(:set([], rewritten))
   } else {
-    devices.edit_new(:set([], devices.lens.upgrade(saved)))
+    devices.edit_new(:set([], devices.lens.upgrade(rewritten)))
   }
 
   devices.edit_old(:insert(location, deleted))
@@ -291,9 +291,10 @@ fn hidden_by_label(devices: Devices) -> List<(Value, Hidden)> {
   })
 }
 
-// The new side hides fresh secrets everywhere, and then the old side saves a part. An object has to
-// end up with just the hidden data that it had, and a newcomer with just what an upgrade gives it.
-fn Story.check_save(edit self, edit devices: Devices, location: Location, part: Value) {
+// The new side hides fresh secrets everywhere, and then the old side rewrites a part. An object has
+// to end up with just the hidden data that it had, and a newcomer with just what an upgrade gives
+// it.
+fn Story.check_rewrite(edit self, edit devices: Devices, location: Location, part: Value) {
   filled = with_secrets(edit @rng, devices.lens.steps, devices.older)
   expect devices.edit_new(:set([], filled)).is_empty()
   known = labels_in(devices.older).map(((_, label)) => label)
@@ -316,8 +317,8 @@ test "each object keeps its later items, its host's other fields and its convert
   set_time_limit(120s)
   var story = Story { rng: random.new(seed) }, devices = story.start_with_any_kinds(seed)
   for _ in 0..2 {
-    (location, part) = story.next_save(devices.older)
-    story.check_save(edit devices, location, part)
+    (location, part) = story.next_rewrite(devices.older)
+    story.check_rewrite(edit devices, location, part)
   }
 }
 
@@ -371,9 +372,9 @@ test "each object that's still there keeps its own hidden data, whichever edits 
   for _ in 0..2 {
     story.write_notes(edit devices)
     known = labels_in(devices.older).map(((_, label)) => label)
-    var saved = copy devices.older, changes = List<Edit>()
-    for _ in 0..=story.rng.below(6) { story.rework([], edit saved) }
-    story.route([], devices.older, saved, edit changes)
+    var rewritten = copy devices.older, changes = List<Edit>()
+    for _ in 0..=story.rng.below(6) { story.rework([], edit rewritten) }
+    story.route([], devices.older, rewritten, edit changes)
     devices.batch_old(changes)
 
     // A newcomer that overwrites an object field by field may be taken for it.

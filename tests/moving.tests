@@ -13,7 +13,7 @@ fn priority() -> Step { add("priority", :text("normal")).inside("todo|doing|done
 
 fn board(document: Str) -> Devices { Devices.new(even_or_not([priority()]), document) }
 
-test "a card that a save moves keeps its hidden data, there and back" {
+test "a card that a rewrite moves keeps its hidden data, there and back" {
   var devices = board(
     `{"todo":[{"id":1,"t":"A","priority":"high"},{"id":2,"t":"B","priority":"low"}],"done":[]}`
   )
@@ -66,7 +66,7 @@ test "a card whose id is still in its own list is matched there" {
   )
 }
 
-test "a save that moves a card and is then refused changes nothing" {
+test "a rewrite that moves a card and is then refused changes nothing" {
   var devices = board(one_card)
   expect devices.edit_old(
     set("", `{"todo":[],"done":[{"id":1},{"id":2,"priority":"x"}]}`)
@@ -82,7 +82,7 @@ test "a card's hidden data is sent along with it, and nothing else is" {
 }
 
 test "a card isn't matched across lists unless its id tells it apart" {
-  (before, save) = each(
+  (before, rewrite) = each(
     (`[{"id":1,"priority":"high"}]`, `{"todo":[],"doing":[{"id":1}],"done":[{"id":1}]}`),
     (`[{"id":1},{"id":1,"priority":"high"}]`, `{"todo":[{"id":1}],"done":[{"id":1}]}`),
     (`[{"t":"A","priority":"high"}]`, `{"todo":[],"done":[{"t":"A"}]}`),
@@ -90,7 +90,7 @@ test "a card isn't matched across lists unless its id tells it apart" {
   )
 
   var devices = board("\{\"todo\":{before}\}")
-  devices.edit_old(set("", save))
+  devices.edit_old(set("", rewrite))
   expect not devices.newer.json().contains("high") and devices.translator.removals().size == 1
 }
 
@@ -156,7 +156,7 @@ test "what was deleted from a card can be put back after it has moved" {
   devices.expect_new(`{"done":[{"id":1,"boss":{"email":"ann@example.com"}}]}`, removals: 0)
 }
 
-test "the save that moves a card may also delete a part of it, or put one back" {
+test "the rewrite that moves a card may also delete a part of it, or put one back" {
   var devices = Devices.new(
     even_or_not([add("email").inside("*/*/boss")]),
     `{"todo":[{"id":1,"boss":{"email":"ann@example.com"}}]}`,
@@ -199,10 +199,10 @@ test "a moved card that couldn't be created as it was costs no other card its hi
   devices.expect_new(`{"done":[{"id":1,"subs":[{"id":3,"p":3}]},{"id":2,"p":2}]}`, removals: 1)
 }
 
-test "a save is refused if it moves a card that still can't be created" {
+test "a rewrite is refused if it moves a card that still can't be created" {
   var devices = with_bosses()
-  save = set("", `{"done":[{"id":1,"boss":{}},{"id":2}]}`)
-  expect devices.edit_old(save) fails Misfit { problem: :not_an_object, .. }
+  rewrite = set("", `{"done":[{"id":1,"boss":{}},{"id":2}]}`)
+  expect devices.edit_old(rewrite) fails Misfit { problem: :not_an_object, .. }
   devices.expect_in_step()
   expect devices.translator.removals().is_empty()
 }

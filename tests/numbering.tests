@@ -1,4 +1,4 @@
-// A save from the old side gives a list's item an id, or takes its id away.
+// A rewrite from the old side gives a list's item an id, or takes its id away.
 
 import lenses { Segment, Value, add, apply, at }
 import random { Rng }
@@ -6,7 +6,7 @@ import ./devices { Devices, set }
 
 fn board(document: Str) -> Devices { Devices.new([add("note").inside("*/*")], document) }
 
-test "a draft keeps its hidden data when a save gives it an id" {
+test "a draft keeps its hidden data when a rewrite gives it an id" {
   var devices = board(`{"todo":[{"id":null,"t":"A","note":1}]}`)
   devices.edit_old(each(set("todo/0", `{"id":5,"t":"A"}`), set("todo", `[{"id":5,"t":"A"}]`)))
   devices.expect_new(`{"todo":[{"id":5,"t":"A","note":1}]}`, removals: 0)
@@ -18,7 +18,7 @@ test "a new draft doesn't get the hidden data of the one that has just been give
   devices.expect_new(`{"todo":[{"t":"B"},{"id":5,"t":"A","note":1}]}`, removals: 0)
 }
 
-test "a draft may be given its id by the save that moves its card" {
+test "a draft may be given its id by the rewrite that moves its card" {
   var devices = Devices.new(
     [add("note").inside("*/*/subs/*")],
     `{"todo":[{"id":1,"subs":[{"t":"A","note":1}]}]}`,
@@ -58,12 +58,12 @@ fn any_card(edit rng: Rng, number: Int) -> Card {
   Card { number, list, has_id: rng.below(2) == 0, has_note: true }
 }
 
-test "each card keeps its own note, whichever of them have ids before and after a save" (
+test "each card keeps its own note, whichever of them have ids before and after a rewrite" (
   seed: u64,
 ) {
   var rng = random.new(seed), before = List<Card>(), after = List<Card>()
 
-  // If a save both deletes a draft and creates a card, the one may be taken for the other.
+  // If a rewrite both deletes a draft and creates a card, the one may be taken for the other.
   creates_cards = rng.below(2) == 0
   for number in 0..rng.below(9) {
     var was = any_card(edit rng, number), now = any_card(edit rng, number)

@@ -32,13 +32,13 @@ fn edit_hidden(edit rng: Rng, edit devices: Devices, card: Location) {
 fn move_by_new_side(edit rng: Rng, edit devices: Devices, origin: Location, destination: Location) {
   card = value_at(devices.older, origin)
   devices.edit_new(:set(origin, card))
-  var saved = copy devices.newer, draft = copy card
-  apply(edit saved, :move(origin, destination))
+  var rewritten = copy devices.newer, draft = copy card
+  apply(edit rewritten, :move(origin, destination))
   apply(edit draft, :remove(at("id")))
   numbering = Edit.set(destination + at("id"), value_at(card, at("id")))
   changes: List<Edit> = match rng.below(4) {
     0 => [:move(origin, destination), numbering]
-    1 => [:set([], saved)]
+    1 => [:set([], rewritten)]
     2 => [:remove(origin), :insert(destination, card)]
     else => [:remove(origin), :insert(destination, draft), numbering]
   }

@@ -11,12 +11,12 @@ test "a new assignee doesn't get the last one's email" {
   devices.expect_new(`{"assignee":{"id":8,"name":"Bo"}}`, removals: 1)
 }
 
-test "an assignee who was replaced by a save gets her email back, even after a restart" {
+test "an assignee who was replaced by a rewrite gets her email back, even after a restart" {
   start = `{"tasks":[{"id":1,"assignee":{"id":7,"name":"Ann","email":"ann@example.com"}}]}`
   var devices = Devices.new([add("email").inside("tasks/*/assignee")], start)
-  save = `{"tasks":[{"id":1,"assignee":{"id":8,"name":"Bo"}}]}`
-  devices.edit_old(set("", save))
-  devices.expect_new(save, removals: 1)
+  rewrite = `{"tasks":[{"id":1,"assignee":{"id":8,"name":"Bo"}}]}`
+  devices.edit_old(set("", rewrite))
+  devices.expect_new(rewrite, removals: 1)
 
   devices.translator = Translator.load(devices.lens, devices.translator.save())
   devices.edit_old(set("tasks/0/assignee", `{"id":7,"name":"Ann"}`))

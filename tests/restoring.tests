@@ -63,7 +63,7 @@ test "a card that the batch changes in any other way gets nothing" {
   devices.expect_new(`{"todo":[{#,"priority":"normal"}],"done":[]}`.replace("#", card), removals: 1)
 }
 
-test "one save doesn't undo both deletions" {
+test "one rewrite doesn't undo both deletions" {
   var devices = after(deletions())
   devices.edit_old(set("", `{"todo":[{"id":1,"subs":[{"id":5}]}],"done":[]}`))
   devices.expect_new(reset, removals: 1)
@@ -138,7 +138,7 @@ test "it does if the card has been where the same step applies to another part o
   devices.expect_new(outline, removals: 0)
 }
 
-test "it does if a save has taken the card on to the same steps, and been undone" {
+test "it does if a rewrite has taken the card on to the same steps, and been undone" {
   board = `{"todo":[{"id":1,"subs":[{"id":5,"note":"n"}]}],"doing":[],"done":[]}`
   var devices = Devices.new([add("note").inside("todo|doing/*/subs/*")], board)
   devices.edit_old(remove("todo/0/subs/0"))
@@ -148,7 +148,7 @@ test "it does if a save has taken the card on to the same steps, and been undone
   devices.expect_new(board, removals: 0)
 }
 
-test "a subtask's note returns if the new side takes its card by a move, but not by a save" {
+test "a subtask's note returns if the new side takes its card by a move, but not by a rewrite" {
   var devices = Devices.new(
     [add("note").inside("*/*/subs/*")],
     `{"todo":[{"id":1,"subs":[{"id":5,"note":"n"}]}],"done":[]}`,

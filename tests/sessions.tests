@@ -83,7 +83,7 @@ pub fn Author.change(edit self, document: Value, writes_secrets: Bool) -> Edit {
       :move(existing, existing[..existing.size - 1] + [Segment.item(@rng.below(3))])
     }
     else => {
-      // This is how a program saves a part that it has changed in several ways.
+      // This is how a program rewrites a part that it has changed in several ways.
       var part = copy get(document, existing) else panic("it was chosen from the document")
       for _ in 0..3 {
         change = @change(part, writes_secrets)

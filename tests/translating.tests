@@ -46,7 +46,7 @@ test "reordering items that differ only in hidden data translates to nothing" {
   expect devices.edit_old(move("0", "1")) == [move("0", "1")]
 }
 
-test "hidden fields follow their items when the old side saves the whole document" {
+test "hidden fields follow their items when the old side rewrites the whole document" {
   var devices = board()
   devices.edit_old(set("", `{"todo":[{"id":2,"name":"b"},{"id":1,"name":"x"}],"done":[]}`))
   expect devices.newer.json()

@@ -317,20 +317,21 @@ test "a card that was deleted part by part comes back in a batch as it does sing
   devices.expect_new(singly.newer.json(), singly.translator.removals().size)
 }
 
-test "undoing a save that moves a card and deletes a part of it brings back its secrets" (
+test "undoing a rewrite that moves a card and deletes a part of it brings back its secrets" (
   seed: u64,
 ) {
   var rng = random.new(~seed), author = Author.new(seed)
-  var devices = any_uneven_board(edit rng, edit author), saved = copy devices.older
+  var devices = any_uneven_board(edit rng, edit author), rewritten = copy devices.older
   before = copy devices
-  parts = locations(saved).filter(
-    part => part is [:field("a"), :item(0), .., :field(_)] and value_at(saved, part).is_container()
+  parts = locations(rewritten).filter(
+    part => part is [:field("a"), :item(0), .., :field(_)]
+      and value_at(rewritten, part).is_container()
   )
-  apply(edit saved, :remove(rng.choice(parts) else return))
-  apply(edit saved, move("a/0", "{pick(edit rng, lists)}/0"))
+  apply(edit rewritten, :remove(rng.choice(parts) else return))
+  apply(edit rewritten, move("a/0", "{pick(edit rng, lists)}/0"))
 
   // Which edits may be refused is checked by rules.tests.
-  _ = devices.edit_old(:set([], saved)) catch Misfit(_) { return }
+  _ = devices.edit_old(:set([], rewritten)) catch Misfit(_) { return }
   devices.edit_old(:set([], before.older))
   expect secrets(before.newer).filter(secret => not secrets(devices.newer).has(secret)) == []
 }

@@ -168,8 +168,8 @@ pub fn Chain.send(
   trip
 }
 
-// Sends a forward edit. What it's offered may no longer fit, which is no reason to refuse it. Its
-// cargo has to fit, since nothing else holds that data.
+// Sends a forward edit, with what it's offered if that fits. Its cargo has to fit, since nothing
+// else holds that data.
 pub fn Chain.send_restoring(edit self, change: Edit, exchange: Exchange) -> Trip
     fails BadLocation | Misfit {
   claim if (old self).is_in_step() and patches_nothing() { @is_in_step() }
@@ -182,10 +182,23 @@ pub fn Chain.send_restoring(edit self, change: Edit, exchange: Exchange) -> Trip
     (old self).far_end(:forward).after_all(result.arrived) == @far_end(:forward)
   }
 
-  @send(:forward, change, exchange) catch e {
-    if exchange.offered.is_empty() { fail e }
-    var trip = @send(:forward, change, Exchange { ..exchange, offered: [] })
-    trip.exchange.offered = exchange.offered
+  @offer(exchange.offered, (edit chain, offered) => {
+    chain.send(:forward, change, Exchange { ..exchange, offered })
+  })
+}
+
+// Remembered data may no longer fit, which is no reason to refuse an edit. Then the edit is sent
+// again without it, and the trip lists all of it as still on offer. If `send` fails, it has to
+// leave the chain as it was.
+pub fn Chain.offer(
+  edit self,
+  remembered: [Piece],
+  send: fn(edit Chain, [Piece]) -> Trip fails BadLocation | Misfit,
+) -> Trip fails BadLocation | Misfit {
+  send(edit self, remembered) catch e {
+    if remembered.is_empty() { fail e }
+    var trip = send(edit self, [])
+    trip.exchange.offered = remembered
     trip
   }
 }

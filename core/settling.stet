@@ -3,7 +3,7 @@
 
 import ./cargo { Cargo }
 import ./carriers { is_carried }
-import ./chain { Chain, patches_nothing }
+import ./chain { Chain, Trip, patches_nothing }
 import ./diffs { Placed }
 import ./edits { BadLocation, Edit, Location, Segment, is_within }
 import ./handovers { innermost, is_identified, share_out }
@@ -116,30 +116,23 @@ fn Settlement.put(
   own = cargo else Cargo {}
   (offered, spared) = share_out(chain.lens, own, recalled, Placed { location, value })
 
-  // The inner arrivals' cargo would overwrite what's put back, so then it comes later. That may no
-  // longer fit, which is no reason to refuse the batch.
-  pieces = offered?.hidden else []
-  restoring = if pieces.is_empty() {
-    none
-  } else {
-    some(send_with(edit chain, change, pieces, own)) catch Misfit(_) { none }
-  }
-
-  is_loaded = restoring is none
-  exchange = take restoring else {
-    Exchange { ..send_with(edit chain, change, [], @all_cargo(location)), offered: pieces }
-  }
+  // The inner arrivals' cargo would overwrite what's put back, so then it comes later.
+  var is_loaded = false
+  trip = chain.offer(offered?.hidden else [], (edit target, pieces) => {
+    is_loaded = pieces.is_empty()
+    send_with(edit target, change, pieces, if is_loaded { @all_cargo(location) } else { own })
+  })
 
   for removal in offered?.inside else [] {
     @restored.push(Removal { ..removal, location: location[..] + removal.location })
   }
 
-  @leave(Placed { location, value }, exchange.offered)
+  @leave(Placed { location, value }, trip.exchange.offered)
   if spared is some(removal) { @left_over.push(Removal { ..removal, location }) }
 
   // allow(may-not-terminate): Each call is about a value that's inside the last.
   for place in inner { @put_again(edit chain, memory, place, is_loaded) }
-  exchange.displaced
+  take trip.exchange.displaced
 }
 
 // The same for an item whose start is remembered, if its insertions fit singly. Otherwise it
@@ -227,8 +220,9 @@ fn Settlement.all_cargo(self, location: Location) -> Cargo {
   all
 }
 
-// If it fails, nothing has changed.
-fn send_with(edit chain: Chain, change: Edit, offered: List<Piece>, cargo: Cargo) -> Exchange
+// A batch may move a converted field without its object. The chain only sees to that itself for a
+// `:move`, and here the field is set. If it fails, nothing has changed.
+fn send_with(edit chain: Chain, change: Edit, offered: [Piece], cargo: Cargo) -> Trip
     fails BadLocation | Misfit {
   claim chain.continues(old chain)
   claim if (old chain).is_in_step() and patches_nothing() { chain.is_in_step() }
@@ -241,7 +235,7 @@ fn send_with(edit chain: Chain, change: Edit, offered: List<Piece>, cargo: Cargo
     fail e
   }
 
-  take trip.exchange
+  trip
 }
 
 // Brings what's remembered up to date.

@@ -2,9 +2,9 @@
 // singly. That's how one batch undoes the deletions of some parts, and then of their item.
 
 import ./chain { Chain, patches_nothing }
-import ./diffs { Placed }
 import ./edits { BadLocation, Edit, Location }
 import ./memory { Memory, Removal }
+import ./placed { Placed }
 import ./recovery { Exchange, Piece }
 import ./steps { Misfit }
 import ./values { Value }

@@ -3,11 +3,12 @@
 // It goes on doing so once they could come back, since that rewrite may be undone.
 
 import ./chain { Chain }
-import ./diffs { Difference, Placed, diff_moved }
+import ./diffs { Difference, diff_moved }
 import ./edits { Location, children_of }
-import ./handovers { Handover, innermost, shares_a_step }
+import ./handovers { innermost, shares_a_step }
 import ./matching { Ids, id_of }
 import ./memory { Memory, Removal }
+import ./placed { Counterparts, Placed }
 import ./steps { Lens }
 import ./transfers { IdCounts }
 
@@ -16,9 +17,9 @@ pub fn find_carriers(
   chain: Chain,
   memory: Memory,
   difference: Difference,
-  followed: [Handover],
+  followed: [Counterparts],
   ids: Ids,
-) -> List<Handover> {
+) -> List<Counterparts> {
   holders = holders_of_carried_removals(chain.lens, memory, difference.departures)
   if holders.is_empty() { return [] }
 
@@ -34,7 +35,7 @@ pub fn find_carriers(
     ids,
   )
 
-  var carriers = Map<Location, Handover>(), id_counts = IdCounts {}
+  var carriers = Map<Location, Counterparts>(), id_counts = IdCounts {}
   for id, items in departures {
     if items is [before]
         and holders.has(before.location)
@@ -42,7 +43,7 @@ pub fn find_carriers(
         and arrivals.get(id) is some([after])
         and id_counts.is_told_apart(chain, before)
         and not shares_a_step(chain, before, after.location) {
-      carriers[before.location] = Handover { before, after }
+      carriers[before.location] = Counterparts { before, after }
     }
   }
 

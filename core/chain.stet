@@ -4,9 +4,10 @@ part specs/chaining
 
 import ./cargo { Parcel }
 import ./crossing { Crossing }
-import ./diffs { Placed, narrow }
+import ./diffs { narrow }
 import ./edits { BadLocation, Edit, Location, Segment, apply, arrival_of, get, parent_of }
 import ./netting { net_changes }
+import ./placed { Placed }
 import ./recovery { Exchange, Piece, hides_anything, looks_the_same }
 import ./rules { Direction }
 import ./specs/contents { Data, data_of }

@@ -4,13 +4,11 @@ part specs/diffing
 
 import ./edits { Edit, Location, Segment, container_of, get }
 import ./matching { Ids, have_different_ids, match_items }
+import ./placed { Placed }
 import ./rules { Direction }
 import ./specs/contents { Change, Data, data_of, data_or_absent, items_of, list_of }
 import ./specs/contents { advances, rewrites, write_below }
 import ./values { Fields, Value }
-
-// A value, and where it is in a document.
-pub data Placed { location: Location, value: Value }
 
 pub data Difference {
   changes: List<Edit> = [],

@@ -4,18 +4,18 @@
 import ./cargo { Cargo, sites_in }
 import ./carriers { is_carried }
 import ./chain { Chain }
-import ./diffs { Difference, Placed }
+import ./diffs { Difference }
 import ./edits { Edit, Location, get, parent_of }
 import ./matching { Ids, id_of }
 import ./memory { Memory, Removal }
+import ./placed { Counterparts, Placed }
 import ./rules { Problem }
 import ./sharing { Passage }
 import ./steps { Lens, Misfit }
 import ./values { Value }
 
 pub data Handover {
-  before: Placed,
-  after: Placed,
+  ends: Counterparts,
   // The parts that the edit deletes from the item, and that are remembered where it lands. Their
   // locations start at the item. Any other is remembered with what the item leaves behind.
   deleted_parts: List<Location> = [],
@@ -23,7 +23,7 @@ pub data Handover {
 
 // `holders` has every location with an item inside that the edit moves.
 pub fn Handover.find_deleted_parts(edit self, chain: Chain, ids: Ids, holders: Set<Location>) {
-  passage = @passage(chain.lens, ids)
+  passage = Passage.new(chain.lens, @ends, ids)
   for part in passage.deleted {
     // Without what's hidden in its id, an object would be taken for another when the item returns.
     if part.has(:field(ids.field)) { continue }
@@ -32,21 +32,20 @@ pub fn Handover.find_deleted_parts(edit self, chain: Chain, ids: Ids, holders: S
     steps = chain.lens.hiding_places(landing).map(((step, _)) => step)
     can_be_put_back = chain.hidden_at(part).all(piece => steps.has(piece.step))
     if can_be_put_back and not holders.has(part) {
-      @deleted_parts.push(part[@before.location.size..])
+      @deleted_parts.push(part[@ends.before.location.size..])
     }
   }
 }
 
-pub fn Handover.passage(self, lens: Lens, ids: Ids) -> Passage {
-  from lens
-
-  Passage.new(lens, @before, @after, ids)
+// What a value takes along. It can't have left yet.
+pub fn cargo_between(chain: Chain, ends: Counterparts, ids: Ids) -> Cargo fails Misfit {
+  Cargo.pack(Passage.new(chain.lens, ends, ids), chain.pieces_at(ends.before.location))
 }
 
 pub fn Handover.pack(self, chain: Chain, ids: Ids) -> Cargo fails Misfit {
-  var cargo = Cargo.pack(@passage(chain.lens, ids), chain.pieces_at(@before.location))
+  var cargo = cargo_between(chain, @ends, ids)
   for part in @deleted_parts {
-    cargo.emptied.append(sites_in(chain.lens, chain.pieces_at(@before.location[..] + part)))
+    cargo.emptied.append(sites_in(chain.lens, chain.pieces_at(@ends.before.location[..] + part)))
   }
 
   cargo
@@ -56,8 +55,8 @@ pub fn Handover.pack(self, chain: Chain, ids: Ids) -> Cargo fails Misfit {
 // them as they'll be placed after the edit. Those from inside a deleted part stay with that part.
 pub fn Handover.take_removals(self, edit memory: Memory, chain: Chain, ids: Ids) -> List<Removal> {
   for part in @deleted_parts {
-    location = @before.location[..] + part
-    value = get(@before.value, part) else panic("it's part of the item")
+    location = @ends.before.location[..] + part
+    value = get(@ends.before.value, part) else panic("it's part of the item")
     memory.keep_latest(Removal {
       location,
       value,
@@ -68,22 +67,22 @@ pub fn Handover.take_removals(self, edit memory: Memory, chain: Chain, ids: Ids)
     memory.reset_inside(location, [])
   }
 
-  passage = @passage(chain.lens, ids)
+  passage = Passage.new(chain.lens, @ends, ids)
   var following = List<Removal>(), staying = List<Removal>()
-  for removal in memory.copy_inside(@before.location) {
-    parent = @before.location[..] + parent_of(removal.location)
+  for removal in memory.copy_inside(@ends.before.location) {
+    parent = @ends.before.location[..] + parent_of(removal.location)
     if passage.keeps(parent) and passage.follow(parent) is some(landing) {
       following.push(Removal {
         ..removal,
         location: landing + removal.location.last_items(1),
-        was_carried: is_carried(chain.lens, @before.location, removal),
+        was_carried: is_carried(chain.lens, @ends.before.location, removal),
       })
     } else {
       staying.push(removal)
     }
   }
 
-  if not following.is_empty() { memory.reset_inside(@before.location, staying) }
+  if not following.is_empty() { memory.reset_inside(@ends.before.location, staying) }
   following
 }
 
@@ -93,30 +92,31 @@ pub fn shares_a_step(chain: Chain, item: Placed, destination: Location) -> Bool 
   lens = chain.lens
   if lens.have_a_common_step(item.location, destination) { return true }
 
-  passage = Passage.new(lens, item, Placed { ..item, location: destination }, lens.ids())
+  passage = Passage.whole(lens, item.location, destination)
   sites_in(lens, chain.pieces_at(item.location)).any(site => passage.twin(site) is not none)
 }
 
 // As between lists with the same steps, an item isn't followed if neither list allows it to be
 // created, or if the edit clears a wrapped field in the way that would erase its later items.
-pub fn Handover.is_allowed(self, chain: Chain, ids: Ids) -> Bool {
-  lens = chain.lens
-  if not @can_create(lens, @after.value) { return false }
-  if @before.value == @after.value { return true }
+pub fn can_be_handed_over(chain: Chain, ends: Counterparts, ids: Ids) -> Bool {
+  Counterparts { before, after } = ends
+  if not can_create(chain.lens, ends, after.value) { return false }
+  if before.value == after.value { return true }
 
   // If the move alone would erase them, they just don't fit where the item lands.
-  unedited = Handover { before: @before, after: Placed { ..@after, value: @before.value } }
-  @can_create(lens, @before.value)
-    and (not @erases_later_items(chain, ids) or unedited.erases_later_items(chain, ids))
+  unedited = Counterparts { before, after: Placed { ..after, value: before.value } }
+  can_create(chain.lens, ends, before.value)
+    and (not erases_later_items(chain, ends, ids) or erases_later_items(chain, unedited, ids))
 }
 
-fn Handover.erases_later_items(self, chain: Chain, ids: Ids) -> Bool {
-  cargo = @pack(chain, ids) catch misfit { return misfit.problem is :would_erase }
-  problem_creating(chain.lens, @after, cargo) is :would_erase
+fn erases_later_items(chain: Chain, ends: Counterparts, ids: Ids) -> Bool {
+  cargo = cargo_between(chain, ends, ids) catch misfit { return misfit.problem is :would_erase }
+  problem_creating(chain.lens, ends.after, cargo) is :would_erase
 }
 
-fn Handover.can_create(self, lens: Lens, value: Value) -> Bool {
-  [@after.location, @before.location].any(location => {
+// Whether the steps at either end allow this value to be created.
+fn can_create(lens: Lens, ends: Counterparts, value: Value) -> Bool {
+  [ends.after.location, ends.before.location].any(location => {
     problem_creating(lens, Placed { location, value }, Cargo {}) is none
   })
 }
@@ -186,11 +186,10 @@ pub fn Traffic.new(
   }
 
   for handover in handovers {
-    Handover { before, after, .. } = handover
+    Counterparts { before, after } = handover.ends
     origin = innermost(departures, before.location) else panic("some part takes the item out")
     destination = innermost(traffic.arriving, after.location) else panic("some part puts it in")
-    inner = Placed { ..before, location: before.location[origin.size..] }
-    departures[origin].push(Handover { ..handover, before: inner })
+    departures[origin].push(leaving_from(handover, before.location[origin.size..]))
 
     cargo = handover.pack(chain, traffic.ids)
     edit arriving = traffic.arriving[destination]
@@ -229,11 +228,15 @@ pub fn Traffic.cargo_of(self, chain: Chain, part: Edit) -> Cargo fails Misfit {
       and get(chain.oldest(), location) is some(value)
       and @leaving.get(value.json()) is some(handovers) {
     for handover in handovers {
-      var shifted = copy handover
-      shifted.before.location = location + handover.before.location
+      shifted = leaving_from(handover, location + handover.ends.before.location)
       cargo.emptied.append(shifted.pack(chain, @ids).emptied)
     }
   }
 
   cargo
+}
+
+fn leaving_from(take handover: Handover, take origin: Location) -> Handover {
+  handover.ends.before.location = origin
+  handover
 }

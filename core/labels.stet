@@ -1,9 +1,10 @@
 // Compares values in a later shape than the old one, where steps may have renamed or moved their
 // objects' ids. For the comparison, each object is labeled with its id in a spare field.
 
-import ./diffs { Difference, Placed, diff_moved }
+import ./diffs { Difference, diff_moved }
 import ./edits { Edit, Location, Segment, get, is_within }
 import ./matching { Ids, have_different_ids, id_of }
+import ./placed { Placed }
 import ./sharing { id_location, is_in_old_shape }
 import ./steps { Lens }
 import ./values { Value }

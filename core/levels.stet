@@ -3,11 +3,11 @@
 
 import ./assemblies { Assembly }
 import ./chain { Chain }
-import ./diffs { Placed }
 import ./edits { Location, Segment, children_of, get }
-import ./handovers { Handover, is_identified, shares_a_step }
+import ./handovers { can_be_handed_over, is_identified, shares_a_step }
 import ./matching { have_different_ids, id_of }
 import ./overlays { Overlay }
+import ./placed { Counterparts, Placed }
 import ./tracing { Trace }
 import ./transfers { IdCounts }
 import ./values { Value }
@@ -39,8 +39,7 @@ pub data Items { size_before: Size, sources: List<Size?> }
 
 // A list, an object or a moved value, which the edits lead from one place to another.
 pub data Track {
-  before: Placed,
-  after: Placed,
+  ends: Counterparts,
   // Whether it left its list or field, and didn't just go along with what holds it.
   is_moved: Bool,
   keeps_id: Bool,
@@ -179,26 +178,19 @@ fn Surveyor.track_of(edit self, origin: Location, after: Placed, is_moved: Bool)
     return none
   }
 
-  before = Placed { location: origin, value }
-  if is_moved and @trace.moved_by_id.has(origin) and not @would_follow(before, after) {
-    return none
-  }
+  ends = Counterparts { before: Placed { location: origin, value }, after }
+  if is_moved and @trace.moved_by_id.has(origin) and not @would_follow(ends) { return none }
 
-  Track {
-    before,
-    after,
-    is_moved,
-    keeps_id: id_of(value, id_field) == id_of(after.value, id_field),
-  }
+  Track { ends, is_moved, keeps_id: id_of(value, id_field) == id_of(after.value, id_field) }
 }
 
 // Whether a rewrite would follow an item from one list to another.
-fn Surveyor.would_follow(edit self, before: Placed, after: Placed) -> Bool {
-  before.location.last() is :item(_)
-    and id_of(before.value, @chain.lens.id_field) is not none
+fn Surveyor.would_follow(edit self, ends: Counterparts) -> Bool {
+  Counterparts { before, after } = ends
+  is_identified(@chain.lens, before.location, before.value)
     and @id_counts.is_told_apart(@chain, before)
     and shares_a_step(@chain, before, after.location)
-    and Handover { before, after }.is_allowed(@chain, @chain.lens.ids())
+    and can_be_handed_over(@chain, ends, @chain.lens.ids())
 }
 
 // Whether two locations would be the same field or list, if they had the same parent.

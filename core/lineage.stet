@@ -7,24 +7,20 @@
 
 import ./assemblies { Assembly }
 import ./chain { Chain }
-import ./diffs { Difference, Placed }
+import ./diffs { Difference }
 import ./edits { Edit, Location, Segment, children_of }
 import ./levels { Comparison, Items, Level, Survey, Track, holder_of, is_same_place }
 import ./matching { Ids, has_draft, have_different_ids, id_of, match_items }
 import ./memory { Memory }
 import ./overlays { BadEdit }
+import ./placed { Counterparts, Placed, Side }
 import ./steps { Misfit }
 import ./tracing { Trace }
 import ./transfers { Moves, find_moves, find_strangers }
 import ./values { Value }
 
-// One value, before and after the batch.
-pub data Counterparts { before: Placed, after: Placed }
-
 // How much of the matching is allowed so far. What's only a guess waits for what's surer.
 type Stage = within_lists | across_lists | last
-
-type Side = before | after
 
 pub type Lineage {
   ids: Ids,
@@ -109,8 +105,8 @@ fn Lineage.start(take survey: Survey, take ids: Ids) -> Lineage {
   }
 
   for track in take survey.tracks {
-    lineage.track_ends[track.before.location] = track.after.location
-    lineage.tracks[copy track.after.location] = track
+    lineage.track_ends[track.ends.before.location] = track.ends.after.location
+    lineage.tracks[copy track.ends.after.location] = track
   }
 
   lineage.look_at_new_levels()
@@ -127,11 +123,7 @@ fn Lineage.leftovers(self) -> Difference {
 
 // Matches the rest. `moves` are those that a rewrite would find among the leftovers.
 fn Lineage.finish(edit self, moves: Moves) {
-  var by_id = moves.transfers.map(item => Counterparts {
-    before: item.origin,
-    after: item.destination,
-  }) + moves.handovers.map(item => Counterparts { before: item.before, after: item.after })
-
+  var by_id = moves.followed()
   by_id.sort_by_int(pair => pair.before.location.size)
   @moving = Set.of(moves.items.map(item => item.json()))
 
@@ -140,11 +132,9 @@ fn Lineage.finish(edit self, moves: Moves) {
 
   // A value that stays with its parent and keeps its id is matched when that parent is.
   for track in @tracks.values() {
-    is_due =
-      track.is_moved or (not track.keeps_id and @stays(track.before.location, track.after.location))
-    if is_due and @holds(track) and @are_free(track.before, track.after) {
-      @leap(Counterparts { before: track.before, after: track.after }, :traced)
-    }
+    Counterparts { before, after } = track.ends
+    is_due = track.is_moved or (not track.keeps_id and @stays(before.location, after.location))
+    if is_due and @holds(track) and @are_free(before, after) { @leap(track.ends, :traced) }
   }
 
   // Any track that hasn't been followed by now no longer stands in the way.
@@ -250,9 +240,9 @@ fn Lineage.match_children(edit self, level: Level) {
     for child in level.come {
       track = copy @tracks.get(child.location) else continue
       if track.keeps_id
-          and @stays(track.before.location, child.location)
-          and @are_free(track.before, child) {
-        @join(track.before, child, :traced)
+          and @stays(track.ends.before.location, child.location)
+          and @are_free(track.ends.before, child) {
+        @join(track.ends.before, child, :traced)
       }
     }
   }
@@ -407,8 +397,8 @@ fn Lineage.track_at(self, value: Placed, side: Side) -> read Track? {
 
 // A track doesn't count inside an item that was matched by its id, unless it leads out of that.
 fn Lineage.holds(self, track: Track) -> Bool {
-  not is_in_any(track.after.location, @identified_after)
-    and (track.is_moved or not is_in_any(track.before.location, @identified_before))
+  not is_in_any(track.ends.after.location, @identified_after)
+    and (track.is_moved or not is_in_any(track.ends.before.location, @identified_before))
 }
 
 fn is_in_any(location: [Segment], places: Set<Location>) -> Bool {

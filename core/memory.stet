@@ -1,9 +1,9 @@
 // Remembers hidden data that left the document because the old side deleted what held it. It's
 // arranged like the old document, so that it can follow a list's items as they shift.
 
-import ./diffs { Placed }
 import ./edits { Edit, Location, Segment, parent_of }
 import ./matching { id_of }
+import ./placed { Placed }
 import ./recovery { Piece }
 import ./values { Value }
 

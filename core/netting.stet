@@ -1,9 +1,10 @@
 // Works out the net effect of some edits, at about the cost of what they touched.
 
-import ./diffs { Placed, narrow_set, rearrange }
+import ./diffs { narrow_set, rearrange }
 import ./edits { Edit, Location, Segment, get }
 import ./matching { Ids, match_items }
 import ./overlays { Overlay }
+import ./placed { Placed }
 import ./rules { Direction }
 import ./values { Value }
 

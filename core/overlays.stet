@@ -1,9 +1,9 @@
 // Makes edits on top of a document without changing or copying it, and keeps track of where each
 // value came from. It only holds what the edits touched.
 
-import ./diffs { Placed }
 import ./edits { BadLocation, Edit, Location, Segment, describe, get, parent_of }
 import ./matching { id_of }
+import ./placed { Placed }
 import ./values { Value }
 
 // The edit at this index of a batch, counting from 0, has a bad location.

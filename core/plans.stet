@@ -5,12 +5,13 @@
 import ./assemblies { Assembly }
 import ./cargo { Cargo, sites_in }
 import ./chain { Chain }
-import ./diffs { Placed, rearrange }
+import ./diffs { rearrange }
 import ./edits { Edit, Location, Segment, is_within }
 import ./handovers { innermost }
 import ./levels { Level, holder_of }
-import ./lineage { Lineage, Counterparts }
+import ./lineage { Lineage }
 import ./memory { Removal }
+import ./placed { Counterparts, Placed }
 import ./sharing { Passage, Site }
 import ./steps { Lens, Misfit }
 import ./values { Value }

@@ -3,9 +3,9 @@
 part specs/restoring
 
 import ./cargo { Cargo }
-import ./diffs { Placed }
 import ./edits { BadLocation, Edit, Location, Segment, apply, get }
 import ./labels { diff_in_shape }
+import ./placed { Placed }
 import ./specs/contents { Change, Data, data_of }
 import ./specs/scoping { is_reached }
 import ./specs/views { agree_across }

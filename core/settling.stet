@@ -4,11 +4,11 @@
 import ./cargo { Cargo }
 import ./carriers { is_carried }
 import ./chain { Chain, Trip, patches_nothing }
-import ./diffs { Placed }
 import ./edits { BadLocation, Edit, Location, Segment, is_within }
 import ./handovers { innermost, is_identified, share_out }
 import ./levels { holder_of }
 import ./memory { Memory, Removal }
+import ./placed { Placed }
 import ./plans { Arrival, Plan }
 import ./recovery { Exchange, Piece }
 import ./sharing { Site }

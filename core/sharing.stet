@@ -1,9 +1,10 @@
 // Works out which steps apply to the same part of a value in the place that it leaves and the one
 // that it lands in. A part is known by where it came from, whatever the steps have called it since.
 
-import ./diffs { Placed, diff_moved }
+import ./diffs { diff_moved }
 import ./edits { Location, Segment, is_within }
 import ./matching { Ids, match_items }
+import ./placed { Counterparts }
 import ./rules { Rule }
 import ./steps { Lens }
 import ./values { Value }
@@ -161,9 +162,10 @@ pub type Passage {
   indexes: Map<Location, Size> = Map(),
 }
 
-pub fn Passage.new(lens: Lens, before: Placed, after: Placed, ids: Ids) -> Passage {
+pub fn Passage.new(lens: Lens, ends: Counterparts, ids: Ids) -> Passage {
   from lens
 
+  Counterparts { before, after } = ends
   var passage = Passage { lens, origin: before.location, destination: after.location }
   if before.value != after.value {
     passage.deleted.extend(diff_moved(before, after, ids).departures.map(gone => gone.location))
@@ -173,7 +175,7 @@ pub fn Passage.new(lens: Lens, before: Placed, after: Placed, ids: Ids) -> Passa
   passage
 }
 
-// For a batch, which says itself what becomes of the value's parts.
+// For a value that's unchanged, or a batch, which says itself what becomes of the value's parts.
 pub fn Passage.whole(lens: Lens, origin: Location, destination: Location) -> Passage {
   from lens
 

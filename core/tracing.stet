@@ -2,10 +2,11 @@
 // overwrites, as a single one is, but nothing has to fit the steps.
 
 import ./chain { Chain }
-import ./diffs { Placed, narrow_set }
+import ./diffs { narrow_set }
 import ./edits { BadLocation, Edit, Location, Segment, children_of, parent_of }
 import ./matching { Ids, has_draft, id_of }
 import ./overlays { BadEdit, Overlay }
+import ./placed { Placed }
 import ./transfers { find_strangers }
 import ./values { Value }
 

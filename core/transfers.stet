@@ -2,21 +2,19 @@
 
 import ./carriers { find_carriers }
 import ./chain { Chain }
-import ./diffs { Difference, Placed, diff, diff_moved }
+import ./diffs { Difference, diff, diff_moved }
 import ./edits { Edit, Location, children_of, get, parent_of }
-import ./handovers { Handover, Traffic, innermost, shares_a_step }
+import ./handovers { Handover, Traffic, can_be_handed_over, innermost, shares_a_step }
 import ./matching { Ids, id_of }
 import ./memory { Memory }
+import ./placed { Counterparts, Placed, Side }
 import ./sharing { Passage }
 import ./steps { Lens, Misfit, Reach }
 import ./values { Value }
 
 pub data Transfer {
-  // The item, as it was before the edit.
-  origin: Placed,
-  // The same, after the edit.
-  destination: Placed,
-  // What else the edit does to it, to be applied at its destination.
+  ends: Counterparts,
+  // What else the edit does to the item, to be applied where it lands.
   inner: Difference,
 }
 
@@ -31,6 +29,10 @@ pub data Moves {
 }
 
 pub fn Moves.follows_nothing(self) -> Bool { @transfers.is_empty() and @handovers.is_empty() }
+
+pub fn Moves.followed(self) -> List<Counterparts> {
+  @transfers.map(transfer => transfer.ends) + @handovers.map(handover => handover.ends)
+}
 
 // `difference` is the edit's, none of which has been made yet.
 pub fn Moves.traffic(self, chain: Chain, difference: Difference, ids: Ids) -> Traffic fails Misfit {
@@ -63,14 +65,14 @@ pub fn find_moves(
           and (not tries_lifting or can_be_lifted(edit chain, before)) {
         inner = diff_moved(before, after, ids)
         search.add(chain.lens, inner)
-        transfers.push(Transfer { origin: before, destination: after, inner })
+        transfers.push(Transfer { ends: Counterparts { before, after }, inner })
       } else {
         search.leave_over(chain.lens, id, group)
       }
     }
   }
 
-  var items = transfers.map(transfer => transfer.origin.value)
+  var items = transfers.map(transfer => transfer.ends.before.value)
   var handovers = if is_batch { [] } else { take_returning(edit transfers, chain.lens, memory) }
   for id, groups in replace(edit search.leftovers, Map()) {
     if search.out_of_reach.has(id) or groups.any(group => not group.arrivals.is_empty()) {
@@ -79,8 +81,7 @@ pub fn find_moves(
     }
   }
 
-  followed =
-    transfers.map(item => Handover { before: item.origin, after: item.destination }) + handovers
+  followed = transfers.map(transfer => transfer.ends) + handovers
   carriers = find_carriers(chain, memory, difference, followed, ids)
   items.append(carriers.map(carrier => carrier.before.value))
   handovers.append(carriers)
@@ -89,18 +90,22 @@ pub fn find_moves(
 
 // A transfer ignores what's remembered where it lands. So an item is handed over instead, if an
 // earlier move left some of its data in a list with these steps.
-fn take_returning(edit transfers: List<Transfer>, lens: Lens, memory: Memory) -> List<Handover> {
+fn take_returning(
+  edit transfers: List<Transfer>,
+  lens: Lens,
+  memory: Memory,
+) -> List<Counterparts> {
   if transfers.is_empty() { return [] }
 
   moved = memory.list().filter(removal => removal.was_moved and removal.standing is not :outdated)
   left = Set.of(moved.map(item => (lens.reach_of_item(item.location), item.value.json())))
   if left.is_empty() { return [] }
 
-  var returning = List<Handover>()
+  var returning = List<Counterparts>()
   transfers.retain(transfer => {
-    after = transfer.destination
+    after = transfer.ends.after
     is_back = left.has((lens.reach_of_item(after.location), after.value.json()))
-    if is_back { returning.push(Handover { before: transfer.origin, after }) }
+    if is_back { returning.push(transfer.ends) }
     not is_back
   })
 
@@ -108,9 +113,9 @@ fn take_returning(edit transfers: List<Transfer>, lens: Lens, memory: Memory) ->
 }
 
 // Matches the leftover items that have one id, where each could only be the other.
-fn Search.pair_off(edit self, chain: Chain, groups: [Group]) -> List<Handover> {
+fn Search.pair_off(edit self, chain: Chain, groups: [Group]) -> List<Counterparts> {
   departures = links_in(chain, groups)
-  var claims = Map<Size, Int>(), handovers = List<Handover>()
+  var claims = Map<Size, Int>(), handovers = List<Counterparts>()
   for departure in departures {
     for target in departure.targets { claims.increment(target) }
   }
@@ -122,7 +127,7 @@ fn Search.pair_off(edit self, chain: Chain, groups: [Group]) -> List<Handover> {
         and claims[target] == 1
         and groups[target].arrivals is [after]
         and @id_counts.is_told_apart(chain, item) {
-      handovers.push(Handover { before: item, after })
+      handovers.push(Counterparts { before: item, after })
     }
   }
 
@@ -157,24 +162,25 @@ fn links_in(chain: Chain, groups: [Group]) -> List<Link> {
 fn choose_moves(
   chain: Chain,
   take transfers: List<Transfer>,
-  take handovers: List<Handover>,
+  take handovers: List<Counterparts>,
   ids: Ids,
 ) -> Moves {
   if handovers.is_empty() { return Moves { transfers } }
 
   var passages = Map<Location, Passage>(), chosen = List<Handover>()
-  handovers.sort_by_int(handover => handover.before.location.size)
-  for handover in take handovers {
-    if not goes_along(chain, passages, handover.before) and handover.is_allowed(chain, ids) {
-      passages[handover.before.location] = handover.passage(chain.lens, ids)
-      chosen.push(handover)
+  handovers.sort_by_int(ends => ends.before.location.size)
+  for ends in take handovers {
+    if not goes_along(chain, passages, ends.before) and can_be_handed_over(chain, ends, ids) {
+      passages[ends.before.location] = Passage.new(chain.lens, ends, ids)
+      chosen.push(Handover { ends })
     }
   }
 
-  transfers.retain(transfer => not goes_along(chain, passages, transfer.origin))
+  transfers.retain(transfer => not goes_along(chain, passages, transfer.ends.before))
 
   var holders = Set<Location>()
-  for item in transfers.map(transfer => transfer.origin) + chosen.map(handover => handover.before) {
+  for item in transfers.map(transfer => transfer.ends.before)
+      + chosen.map(handover => handover.ends.before) {
     for depth in 0..=item.location.size { holders.add(item.location[..depth]) }
   }
 
@@ -223,8 +229,6 @@ fn can_be_lifted(edit chain: Chain, item: Placed) -> Bool {
   chain.accepts([Edit.set(item.location, item.value)])
 }
 
-type Side = departure | arrival
-
 // The items that have one id, and left or entered lists with the same steps.
 type Group { departures: List<Placed> = [], arrivals: List<Placed> = [] }
 
@@ -239,15 +243,15 @@ type Search {
 }
 
 fn Search.add(edit self, lens: Lens, difference: Difference) {
-  for placed in difference.departures { @add_value(lens, :departure, placed) }
-  for placed in difference.arrivals { @add_value(lens, :arrival, placed) }
+  for placed in difference.departures { @add_value(lens, :before, placed) }
+  for placed in difference.arrivals { @add_value(lens, :after, placed) }
 }
 
 // These items aren't matched with each other, but those inside them may be.
 fn Search.leave_over(edit self, lens: Lens, id: Text, group: Group) {
   @leftovers.get_or_insert(id, []).push(group)
-  for item in group.departures { @add_children(lens, :departure, item) }
-  for item in group.arrivals { @add_children(lens, :arrival, item) }
+  for item in group.departures { @add_children(lens, :before, item) }
+  for item in group.arrivals { @add_children(lens, :after, item) }
 }
 
 // Adds the outermost items that have ids. What's inside one waits until it's known whether it
@@ -260,15 +264,15 @@ fn Search.add_value(edit self, lens: Lens, side: Side, placed: Placed) {
   reach = lens.reach_of_item(placed.location)
   found = id_of(placed.value, lens.id_field).map(id => id.json())
   if reach.is_empty() {
-    if side is :arrival and found is some(id) { @out_of_reach.add(id) }
+    if side is :after and found is some(id) { @out_of_reach.add(id) }
     return
   }
 
   id = found else return @add_children(lens, side, placed)
   edit group = @waiting.get_or_insert(reach, Map()).get_or_insert(id, Group {})
   match side {
-    :departure => group.departures.push(placed)
-    :arrival => group.arrivals.push(placed)
+    :before => group.departures.push(placed)
+    :after => group.arrivals.push(placed)
   }
 }
 

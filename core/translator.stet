@@ -4,16 +4,17 @@ import json
 import ./cargo { Cargo }
 import ./carriers { is_carried }
 import ./chain { Chain, Meant, Trip, patches_nothing }
-import ./diffs { Difference, Placed, diff_moved, narrow, shorten }
+import ./diffs { Difference, diff_moved, narrow, shorten }
 import ./edits {
   BadLocation, Edit, Location, Segment, apply, before_removal, container_of, get, parent_of,
 }
 import ./edits { arrival_of, departure_of }
-import ./handovers { Handover, Traffic, is_identified, share_out }
+import ./handovers { Traffic, cargo_between, is_identified, share_out }
 import ./matching { Ids, has_draft }
 import ./lineage { Lineage }
 import ./memory { Memory, Removal }
 import ./overlays { BadEdit }
+import ./placed { Counterparts, Placed }
 import ./plans { Plan }
 import ./recovery { Exchange }
 import ./relaying { relay }
@@ -216,11 +217,11 @@ fn Translator.carry_out(edit self, difference: Difference, moves: Moves, ids: Id
   var translated = List<Edit>(), lifted = List<Removal>()
   for transfer in reverse moves.transfers {
     // A value that's set without being narrowed replaces the one that's there, even an equal one.
-    Placed { location, value } = transfer.origin
+    Placed { location, value } = transfer.ends.before
     trip = @chain.send(:forward, :set(location, value))
     inside = @memory.copy_inside(location)
     @memory.reset_inside(location, [])
-    @memory.note_transfer(transfer.origin)
+    @memory.note_transfer(transfer.ends.before)
     lifted.push(Removal { location, value, hidden: trip.exchange.displaced, inside })
     append(edit translated, trip.arrived)
   }
@@ -233,7 +234,7 @@ fn Translator.carry_out(edit self, difference: Difference, moves: Moves, ids: Id
     item = lifted.pop() else panic("each transfer's item was lifted")
     append(
       edit translated,
-      @forward_restoring(:set(transfer.destination.location, item.value), item),
+      @forward_restoring(:set(transfer.ends.after.location, item.value), item),
     )
     for part in transfer.inner.changes { append(edit translated, @forward_part(part, traffic)) }
   }
@@ -241,8 +242,9 @@ fn Translator.carry_out(edit self, difference: Difference, moves: Moves, ids: Id
   for removal in take following { @memory.keep(removal) }
 
   // An item that's handed over is created whole, so a part that's put back in it is set again.
-  added =
-    moves.handovers.flat_map(handover => diff_moved(handover.before, handover.after, ids).arrivals)
+  added = moves.handovers.flat_map(
+    handover => diff_moved(handover.ends.before, handover.ends.after, ids).arrivals
+  )
   for Placed { location, value } in added {
     invariant (old self).newer().after_all(translated) == @newer()
 
@@ -374,7 +376,7 @@ fn Translator.forward_with_cargo(
 
   value = copy get(@chain.oldest(), origin) else fail BadLocation { location: origin }
   (before, after) = (Placed { location: origin, value }, Placed { location: destination, value })
-  cargo = Handover { before, after }.pack(@chain, @chain.lens.ids())
+  cargo = cargo_between(@chain, Counterparts { before, after }, @chain.lens.ids())
   recalled = @recall(change)
   (offered, spared) = share_out(@chain.lens, cargo, recalled, after)
   translated = @forward_restoring(change, offered, cargo, :arrives) catch e {

@@ -348,9 +348,9 @@ fn Chain.pass_halves(
   if trip.direction is :forward and @landings(shape, origin, destination) is some(landings) {
     _ = @pass_apart(edit trip, shape, :remove(origin), offered: [])
     _ = @pass_apart(edit trip, shape, :insert(destination, value), offered: [])
-    for place in landings {
-      if get(@shapes[place.shape], place.location) != place.value {
-        @put(edit trip, place, place.value)
+    for patch in landings {
+      if get(@shapes[patch.shape], patch.location) != patch.value {
+        @put(edit trip, patch, patch.value)
       }
     }
   } else {
@@ -408,14 +408,14 @@ fn Chain.reconvert(edit self, edit trip: Trip, parcel: Parcel) fails BadLocation
 
 // Says where a move will take each part of a value, in every later shape. Returns none if a step
 // treats its ends differently.
-fn Chain.landings(self, shape: Size, origin: Location, destination: Location) -> List<Place>? {
-  claim if result is some(places) {
-    every place in places { place.shape > shape }
+fn Chain.landings(self, shape: Size, origin: Location, destination: Location) -> List<Patch>? {
+  claim if result is some(patches) {
+    every patch in patches { patch.shape > shape }
   }
 
   decreases max(@lens.steps.size - shape, 0)
 
-  var landings = List<Place>()
+  var landings = List<Patch>()
   step = @lens.steps.get(shape) else return landings
   if step.contact_depth(origin) != step.contact_depth(destination) { return none }
 
@@ -429,7 +429,7 @@ fn Chain.landings(self, shape: Size, origin: Location, destination: Location) ->
     value = get(@shapes[shape + 1], part)
     if value is none or (value is :null and step.may_leave_blank(part)) { continue }
 
-    landings.push(Place { shape: shape + 1, location, value })
+    landings.push(Patch { shape: shape + 1, location, value })
     landings.append(later)
   }
 
@@ -444,8 +444,8 @@ fn Chain.replace_host(edit self, edit trip: Trip, shape: Size, guest: Location, 
   claim if succeeds { @has_carried(trip, old self, old trip, shape) }
 
   host = parent_of(guest)
-  places = @removable_places(shape, guest)
-  for place in places { @put(edit trip, place, none) }
+  patches = @field_patches(shape, guest)
+  for patch in patches { @put(edit trip, patch, none) }
 
   if get(@shapes[shape], guest) is some(shell) {
     // Setting what's left of it over itself displaces its hidden data, which is then put back.
@@ -460,7 +460,7 @@ fn Chain.replace_host(edit self, edit trip: Trip, shape: Size, guest: Location, 
     @pass(edit trip, shape, :set(host, value))
   }
 
-  for place in places { @put(edit trip, place, place.value) }
+  for patch in patches { @put(edit trip, patch, patch.value) }
 }
 
 // Passes on an edit whose hidden data is kept apart from that of the rest of the trip.
@@ -484,17 +484,18 @@ fn Chain.pass_apart(
   replace(edit trip.exchange, rest)
 }
 
-type Place { shape: Size, location: Location, value: Value? }
+// What one shape has at a location, if anything. `put` writes it to that shape alone.
+type Patch { shape: Size, location: Location, value: Value? }
 
 // Finds all of a field's data, in one shape and those after it. If a later step needs it as a
 // plunge's host, only what's inside it can be removed.
-fn Chain.removable_places(self, first: Size, field: Location) -> List<Place> {
-  claim every place in result { place.shape >= first }
+fn Chain.field_patches(self, first: Size, field: Location) -> List<Patch> {
+  claim every patch in result { patch.shape >= first }
 
-  var places = List<Place>(), locations: List<Location> = [field]
+  var patches = List<Patch>(), locations: List<Location> = [field]
   for shape in first..@shapes.size {
     for location in locations {
-      places.push(Place { shape, location, value: get(@shapes[shape], location) })
+      patches.push(Patch { shape, location, value: get(@shapes[shape], location) })
     }
 
     step = @lens.steps.get(shape) else break
@@ -503,21 +504,21 @@ fn Chain.removable_places(self, first: Size, field: Location) -> List<Place> {
       children = fields.keys().map(name => copy field + [Segment.field(name)])
 
       // allow(may-not-terminate): Each call is about a value that's inside the last.
-      return children.flat_map(child => @removable_places(first, child))
+      return children.flat_map(child => @field_patches(first, child))
     }
 
     locations = locations.flat_map(location => step.new_places(location))
   }
 
-  places
+  patches
 }
 
 // Sets or removes a field in just one shape.
-fn Chain.put(edit self, edit trip: Trip, place: Place, value: Value?) fails BadLocation {
+fn Chain.put(edit self, edit trip: Trip, patch: Patch, value: Value?) fails BadLocation {
   proved require trip.direction is :forward
-  claim if succeeds { @has_carried(trip, old self, old trip, place.shape) }
+  claim if succeeds { @has_carried(trip, old self, old trip, patch.shape) }
 
-  Place { shape, location, .. } = place
+  Patch { shape, location, .. } = patch
   if value is none and get(@shapes[shape], location) is none { return }
 
   change = if value is some(present) { Edit.set(location, present) } else { :remove(location) }

@@ -250,6 +250,9 @@ pub fn parent_of(location: [Segment]) -> [Segment] {
   location[..location.size - 1]
 }
 
+// The same, but the whole document is taken to hold itself.
+pub fn parent_or_top(location: [Segment]) -> [Segment] { location[..max(location.size - 1, 0)] }
+
 // The innermost list or object that holds all that some edits touch, or else the whole document.
 pub fn container_of(changes: [Edit]) -> Location {
   claim every change in changes { stays_in(change, result) }

@@ -3,7 +3,7 @@
 
 import ./assemblies { Assembly }
 import ./chain { Chain }
-import ./edits { Location, Segment, children_of, get }
+import ./edits { Location, Segment, children_of, get, parent_or_top }
 import ./handovers { can_be_handed_over, is_identified, shares_a_step }
 import ./matching { have_different_ids, id_of }
 import ./overlays { Overlay }
@@ -141,7 +141,8 @@ fn Surveyor.note_tracks(
 ) {
   var is_tracked = false
   if overlay.origin is some(origin) {
-    is_moved = parent.origin != copy holder_of(origin) or not is_same_place(origin, after.location)
+    is_moved =
+      parent.origin != copy parent_or_top(origin) or not is_same_place(origin, after.location)
     if (is_moved or (is_parent_tracked and after.value.is_container()))
         and @track_of(origin, after, is_moved) is some(track) {
       @survey.tracks.push(track)
@@ -197,6 +198,3 @@ fn Surveyor.would_follow(edit self, ends: Counterparts) -> Bool {
 pub fn is_same_place(first: [Segment], second: [Segment]) -> Bool {
   (first.last(), second.last()) is (:item(_), :item(_)) or first.last() == second.last()
 }
-
-// The whole document is taken to hold itself.
-pub fn holder_of(location: [Segment]) -> [Segment] { location[..max(location.size - 1, 0)] }

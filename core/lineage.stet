@@ -8,8 +8,8 @@
 import ./assemblies { Assembly }
 import ./chain { Chain }
 import ./diffs { Difference }
-import ./edits { Edit, Location, Segment, children_of }
-import ./levels { Comparison, Items, Level, Survey, Track, holder_of, is_same_place }
+import ./edits { Edit, Location, Segment, children_of, parent_or_top }
+import ./levels { Comparison, Items, Level, Survey, Track, is_same_place }
 import ./matching { Ids, has_draft, have_different_ids, id_of, match_items }
 import ./memory { Memory }
 import ./overlays { BadEdit }
@@ -369,8 +369,8 @@ fn Lineage.is_settled(self, origin: Location, location: Location) -> Bool {
 // list.
 fn Lineage.stays(self, origin: Location, location: Location) -> Bool {
   is_same_place(origin, location)
-    and @sources.get(holder_of(location)) is some(holder)
-    and holder == holder_of(origin)
+    and @sources.get(parent_or_top(location)) is some(holder)
+    and holder == parent_or_top(origin)
 }
 
 fn Lineage.is_free(self, value: Placed, side: Side) -> Bool {

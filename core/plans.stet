@@ -6,9 +6,9 @@ import ./assemblies { Assembly }
 import ./cargo { Cargo, sites_in }
 import ./chain { Chain }
 import ./diffs { rearrange }
-import ./edits { Edit, Location, Segment, is_within }
+import ./edits { Edit, Location, Segment, is_within, parent_or_top }
 import ./handovers { innermost }
-import ./levels { Level, holder_of }
+import ./levels { Level }
 import ./lineage { Lineage }
 import ./memory { Removal }
 import ./placed { Counterparts, Placed }
@@ -17,7 +17,7 @@ import ./steps { Lens, Misfit }
 import ./values { Value }
 
 // One edit to send. If it takes a value out, `departure` is where that was before the batch.
-pub data Part { change: Edit, departure: Location? = none }
+pub data PlannedEdit { change: Edit, departure: Location? = none }
 
 // A value that's created or moved, unless it's just a part of one.
 pub data Arrival {
@@ -34,9 +34,9 @@ pub data Arrival {
 }
 
 pub data Plan {
-  parts: List<Part> = [],
+  edits: List<PlannedEdit> = [],
   arrivals: Map<Location, Arrival> = Map(),
-  // What to remember about each value that leaves its field or list, by where it was. If a part
+  // What to remember about each value that leaves its field or list, by where it was. If an edit
   // takes it out, then sending that finds its hidden data.
   removals: Map<Location, Removal> = Map(),
   // For those values, the sites whose data has gone elsewhere.
@@ -105,7 +105,7 @@ fn Planner.add_level(edit self, level: Level) {
 
   // Of several equal items, the first is remembered last, so that it comes back first.
   for child in reverse level.gone { @plan.removals[child.location] = @removal_of(level, child) }
-  if level.items is none { @add_field_parts(level) } else { @add_item_parts(level) }
+  if level.items is none { @add_field_edits(level) } else { @add_item_edits(level) }
 }
 
 fn Planner.removal_of(self, level: Level, child: Placed) -> Removal {
@@ -121,7 +121,7 @@ fn Planner.removal_of(self, level: Level, child: Placed) -> Removal {
 }
 
 // A field that gets another value is set, since it may not fit to be without one.
-fn Planner.add_field_parts(edit self, level: Level) {
+fn Planner.add_field_edits(edit self, level: Level) {
   filled = Set.of(level.come.map(child => copy child.location.last_items(1)))
   var replaced = Set<Location>()
   for child in level.gone {
@@ -129,7 +129,7 @@ fn Planner.add_field_parts(edit self, level: Level) {
     if filled.has(name) {
       replaced.add(name)
     } else {
-      @plan.parts.push(Part {
+      @plan.edits.push(PlannedEdit {
         change: :remove(level.location[..] + name),
         departure: child.location,
       })
@@ -139,24 +139,24 @@ fn Planner.add_field_parts(edit self, level: Level) {
   for Placed { location, value } in level.come {
     name = location.last_items(1)
     departure = if replaced.has(name) { some(level.origin[..] + name) } else { none }
-    @plan.parts.push(Part { change: :set(location, value), departure })
+    @plan.edits.push(PlannedEdit { change: :set(location, value), departure })
   }
 }
 
-fn Planner.add_item_parts(edit self, level: Level) {
+fn Planner.add_item_edits(edit self, level: Level) {
   items = level.items else return
   changes = rearrange(level.location, items.size_before, items.sources, @chain.lens.ids())
   for index in changes.removed {
     change = Edit.remove(item_at(level.location, index))
-    @plan.parts.push(Part { change, departure: item_at(level.origin, index) })
+    @plan.edits.push(PlannedEdit { change, departure: item_at(level.origin, index) })
   }
 
-  for change in changes.moves { @plan.parts.push(Part { change }) }
+  for change in changes.moves { @plan.edits.push(PlannedEdit { change }) }
   for (index, replaced) in changes.added {
     location = item_at(level.location, index)
     value = @plan.arrivals[location].value
     change = if replaced is none { Edit.insert(location, value) } else { :set(location, value) }
-    @plan.parts.push(Part {
+    @plan.edits.push(PlannedEdit {
       change,
       departure: replaced.map(was_at => item_at(level.origin, was_at)),
     })
@@ -223,8 +223,8 @@ fn Planner.remember_parts_of_moves(edit self) fails Misfit {
 }
 
 fn Planner.find_emptied_sites(edit self) {
-  for part in @plan.parts {
-    if part.departure is some(origin) and @holders.has(origin) {
+  for planned in @plan.edits {
+    if planned.departure is some(origin) and @holders.has(origin) {
       sites = sites_in(@chain.lens, @chain.pieces_at(origin))
       @plan.emptied[origin] = sites.filter(site => @taken.has(site))
     }
@@ -236,11 +236,12 @@ fn Planner.add_assemblies(edit self) {
   if @lineage.assemblies.is_empty() { return }
 
   looks = Set.of(
-    @plan.arrivals.map((location, arrival) => (copy holder_of(location), arrival.value.json()))
+    @plan.arrivals.map((location, arrival) => (copy parent_or_top(location), arrival.value.json()))
   )
   for location, assembly in @lineage.assemblies {
     edit arrival = @plan.arrivals.get(location) else continue
-    if arrival.cargo is none and not looks.has((copy holder_of(location), assembly.start.json())) {
+    if arrival.cargo is none
+        and not looks.has((copy parent_or_top(location), assembly.start.json())) {
       arrival.assembly = assembly
     }
   }
@@ -252,7 +253,8 @@ fn Planner.nest_arrivals(edit self) {
   var locations = @plan.arrivals.keys()
   locations.sort_by_int(location => if location.last() is :item(index) { index } else { 0 })
   for location in locations {
-    if not location.is_empty() and innermost(@plan.arrivals, holder_of(location)) is some(outer) {
+    if not location.is_empty()
+        and innermost(@plan.arrivals, parent_or_top(location)) is some(outer) {
       @plan.arrivals[outer].inner.push(location)
     }
   }

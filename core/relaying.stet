@@ -5,7 +5,7 @@
 import ./chain { Chain, Meant }
 import ./edits { BadLocation, Edit, Location, apply, before_removal, container_of, get, parent_of }
 import ./overlays { BadEdit }
-import ./places { Places }
+import ./location_sets { LocationSet }
 import ./steps { Misfit }
 import ./values { Value }
 
@@ -37,7 +37,7 @@ type Detour {
   // The new document, with every edit so far.
   intended: Value,
   // The only places where the chain's may differ from it. An item that's held has a stand-in.
-  held: Places = Places.new(),
+  held: LocationSet = LocationSet.new(),
   meant: List<Meant>,
 }
 
@@ -53,11 +53,11 @@ fn Detour.make(edit self, edit chain: Chain, change: Edit) fails BadLocation {
   // A value only takes its removals along if it's sent as a move.
   ends: List<Location> = [origin, before_removal(destination, origin) else []]
   for end in ends {
-    if @held.holder_of(end) is some(place) { _ = @release(edit chain, place) }
+    if @held.outermost_around(end) is some(place) { _ = @release(edit chain, place) }
   }
 
   apply(edit @intended, change)
-  if ends.all(end => @held.holder_of(end) is none) and @send(edit chain, change) {
+  if ends.all(end => @held.outermost_around(end) is none) and @send(edit chain, change) {
     carried = @held.follow_removal(origin)
     @held.follow_insertion(destination)
     for inner in carried { @held.add(destination[..] + inner) }
@@ -74,7 +74,7 @@ fn Detour.write(edit self, edit chain: Chain, change: Edit) {
   claim if (old chain).is_in_step() { chain.is_in_step() }
 
   location = copy change.locations()[0]
-  if @held.holder_of(location) is not none { return }
+  if @held.outermost_around(location) is not none { return }
 
   is_sent = @send(edit chain, change)
   if change is :set(_, _) or location.last() is not :item(_) {
@@ -122,7 +122,7 @@ fn Detour.finish(edit self, edit chain: Chain) fails Misfit {
   claim if (old chain).is_in_step() { chain.is_in_step() }
 
   var updates = List<Edit>()
-  for place in @held.list().filter(place => @held.holder_of(place) is none) {
+  for place in @held.list().filter(place => @held.outermost_around(place) is none) {
     if not @release(edit chain, place) { updates.push(@update_of(place)) }
   }
 

@@ -1,12 +1,11 @@
 // Carries out the plan for a batch from the old side. What's remembered is only read until all of
-// its parts have been accepted.
+// its edits have been accepted.
 
 import ./cargo { Cargo }
 import ./carriers { is_carried }
 import ./chain { Chain, Trip, patches_nothing }
-import ./edits { BadLocation, Edit, Location, Segment, is_within }
+import ./edits { BadLocation, Edit, Location, Segment, is_within, parent_or_top }
 import ./handovers { innermost, is_identified, share_out }
-import ./levels { holder_of }
 import ./memory { Memory, Removal }
 import ./placed { Placed }
 import ./plans { Arrival, Plan }
@@ -25,38 +24,38 @@ pub type Settlement {
   left_over: List<Removal> = [],
 }
 
-// If it fails, some of the parts may have been sent.
+// If it fails, some of the edits may have been sent.
 pub fn Settlement.new(edit chain: Chain, memory: Memory, take plan: Plan) -> Settlement
     fails BadLocation | Misfit {
   claim chain.continues(old chain)
   claim if (old chain).is_in_step() and patches_nothing() { chain.is_in_step() }
 
   var settlement = Settlement { plan }
-  for index in 0..settlement.plan.parts.size { settlement.send_part(edit chain, memory, index) }
+  for index in 0..settlement.plan.edits.size { settlement.send_edit(edit chain, memory, index) }
   settlement
 }
 
-fn Settlement.send_part(edit self, edit chain: Chain, memory: Memory, index: Size)
+fn Settlement.send_edit(edit self, edit chain: Chain, memory: Memory, index: Size)
     fails BadLocation | Misfit {
   claim chain.continues(old chain)
   claim if (old chain).is_in_step() and patches_nothing() { chain.is_in_step() }
 
-  part = copy @plan.parts[index]
-  location = copy part.change.locations()[0]
-  displaced = if part.change is :set(_, _) | :insert(_, _) {
+  planned = copy @plan.edits[index]
+  location = copy planned.change.locations()[0]
+  displaced = if planned.change is :set(_, _) | :insert(_, _) {
     recalled = @recall(chain.lens, memory, location)
-    assembled = if recalled is none { @assemble(edit chain, memory, part.change) } else { none }
-    assembled else @put(edit chain, memory, part.change, recalled)
+    assembled = if recalled is none { @assemble(edit chain, memory, planned.change) } else { none }
+    assembled else @put(edit chain, memory, planned.change, recalled)
   } else {
-    chain.send(:forward, part.change).exchange.displaced
+    chain.send(:forward, planned.change).exchange.displaced
   }
 
-  origin = part.departure else return
+  origin = planned.departure else return
   emptied = shifted(chain.lens, @plan.emptied.get(origin) else [], origin, location)
   @plan.removals[origin].hidden = Cargo { emptied }.left_behind(chain.lens, displaced)
 }
 
-// Where a value's sites are, now that earlier parts have shifted it.
+// Where a value's sites are, now that earlier edits have shifted it.
 fn shifted(lens: Lens, sites: [Site], origin: Location, location: Location) -> List<Site> {
   if sites.is_empty() { return [] }
 
@@ -96,7 +95,11 @@ fn Settlement.note_recalled(edit self, take wanted: Placed) {
 }
 
 fn any_index(location: [Segment]) -> Location {
-  if location.last() is :item(_) { holder_of(location) + [Segment.item(0)] } else { copy location }
+  if location.last() is :item(_) {
+    parent_or_top(location) + [Segment.item(0)]
+  } else {
+    copy location
+  }
 }
 
 // Sends the edit that puts an arrival in, with its hidden data and that of the arrivals inside it.
@@ -243,13 +246,13 @@ pub fn Settlement.update(take self, lens: Lens, edit memory: Memory) {
   for Placed { location, value } in @recalled { _ = memory.recall(location, value) }
 
   var earlier = List<Removal>()
-  for part in @plan.parts {
-    origin = part.departure else {
-      memory.follow(part.change)
+  for planned in @plan.edits {
+    origin = planned.departure else {
+      memory.follow(planned.change)
       continue
     }
 
-    location = copy part.change.locations()[0]
+    location = copy planned.change.locations()[0]
     for removal in take memory.detach(location) {
       earlier.push(Removal {
         ..removal,
@@ -258,14 +261,14 @@ pub fn Settlement.update(take self, lens: Lens, edit memory: Memory) {
       })
     }
 
-    if part.change is :set(_, _) { memory.attach(location, []) }
+    if planned.change is :set(_, _) { memory.attach(location, []) }
   }
 
   for removal in take @restored { memory.keep(removal) }
 
   // An earlier removal follows the list or object that it came from, or is remembered with that.
   for removal in take earlier {
-    parent = copy holder_of(removal.location)
+    parent = copy parent_or_top(removal.location)
     if @plan.heirs.get(parent) is some(heir) {
       memory.keep(Removal { ..removal, location: heir[..] + removal.location.last_items(1) })
     } else {

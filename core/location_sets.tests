@@ -22,12 +22,12 @@ fn shifted(places: Set<Location>, item: Location, distance: Int) -> Set<Location
   Set.of(all)
 }
 
-test "places agree with a plain set whose every location is rewritten at each shift" (seed: u64) {
-  var rng = random.new(seed), places = Places.new(), model = Set<Location>()
+test "a location set agrees with a plain one whose locations are all shifted by hand" (seed: u64) {
+  var rng = random.new(seed), places = LocationSet.new(), model = Set<Location>()
   for _ in 0..40 {
     location = any_location(edit rng)
     holders = model.keys().filter(place => place != location and is_within(location, place))
-    expect places.holder_of(location) == holders.min_by(place => place.size)
+    expect places.outermost_around(location) == holders.min_by(place => place.size)
 
     match rng.below(6) {
       0 => {

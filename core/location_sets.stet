@@ -3,7 +3,7 @@
 
 import ./edits { Location, Segment, parent_of }
 
-pub type Places {
+pub type LocationSet {
   top: Node = Node {},
   // Each place has a serial number, which a shift doesn't change. This gives the places their
   // order.
@@ -18,24 +18,24 @@ type Node {
   items: List<Box<Node>?> = [],
 }
 
-pub fn Places.new() -> Places { Places {} }
+pub fn LocationSet.new() -> LocationSet { LocationSet {} }
 
-pub fn Places.add(edit self, location: [Segment]) {
+pub fn LocationSet.add(edit self, location: [Segment]) {
   if not @top.mark(location, @next_serial) { return }
   @serials.add(@next_serial)
   @next_serial += 1
 }
 
-pub fn Places.remove(edit self, location: [Segment]) {
+pub fn LocationSet.remove(edit self, location: [Segment]) {
   var removed: Int? = none
   @top.change_at(location, (edit node) => { removed = node.serial.take() })
   if removed is some(serial) { @serials.swap_remove(serial) }
 }
 
-pub fn Places.list(self) -> List<Location> { @list_in(@top).map(((_, location)) => location) }
+pub fn LocationSet.list(self) -> List<Location> { @list_in(@top).map(((_, location)) => location) }
 
 // The outermost place that a location is inside.
-pub fn Places.holder_of(self, location: [Segment]) -> Location? {
+pub fn LocationSet.outermost_around(self, location: [Segment]) -> Location? {
   var node: read Node = @top
   for depth, segment in location {
     if node.serial is not none { return copy location[..depth] }
@@ -46,7 +46,7 @@ pub fn Places.holder_of(self, location: [Segment]) -> Location? {
 }
 
 // Returns the places in the value that was removed, starting at it.
-pub fn Places.follow_removal(edit self, removed: [Segment]) -> List<Location> {
+pub fn LocationSet.follow_removal(edit self, removed: [Segment]) -> List<Location> {
   var gone: Box<Node>? = none
   @top.change_at(parent_of(removed), (edit parent) => {
     gone = match removed[removed.size - 1] {
@@ -60,14 +60,14 @@ pub fn Places.follow_removal(edit self, removed: [Segment]) -> List<Location> {
   inside.map(((_, location)) => location)
 }
 
-pub fn Places.follow_insertion(edit self, inserted: [Segment]) {
+pub fn LocationSet.follow_insertion(edit self, inserted: [Segment]) {
   :item(index) = inserted.last() else return
   @top.change_at(parent_of(inserted), (edit parent) => {
     if index < parent.items.size { parent.items.insert(index, none) }
   })
 }
 
-fn Places.list_in(self, node: Node) -> List<(Int, Location)> {
+fn LocationSet.list_in(self, node: Node) -> List<(Int, Location)> {
   var found = List<(Int, Location)>()
   node.collect([], edit found)
   found.sort_by_int(((serial, _)) => @serials.position(serial) else panic("every place is listed"))

@@ -4,13 +4,12 @@
 
 import ./chain { Chain }
 import ./diffs { Difference, diff_moved }
-import ./edits { Location, children_of }
-import ./handovers { innermost, shares_a_step }
+import ./edits { Location, children_of, innermost }
 import ./matching { Ids, id_of }
 import ./memory { Memory, Removal }
 import ./placed { Counterparts, Placed }
 import ./steps { Lens }
-import ./transfers { IdCounts }
+import ./moves { IdCounts, shares_a_step }
 
 // Finds such items in an edit. `followed` has all the other items that it moves.
 pub fn find_carriers(

@@ -285,6 +285,12 @@ pub fn is_within(location: [Segment], outer: [Segment]) -> Bool {
   location.first_items(outer.size) == outer
 }
 
+// The longest key that's this location, or leads to it.
+pub fn innermost<T>(places: Map<Location, T>, take location: Location) -> Location? {
+  while not places.has(location) { _ = try location.pop() }
+  location
+}
+
 fn is_inside(location: [Segment], container: [Segment]) -> Bool {
   location.size > container.size and location[..container.size] == container
 }

@@ -1,12 +1,12 @@
-// Follows the items that one edit moves between lists which have only some of the same steps. Each
-// is deleted and created by the edit's own parts, and these hand its cargo over.
+// A value that's handed over is deleted and created, and its cargo goes from the one to the other.
+// That's for any value that can't simply take all its hidden data along. Its two places may share
+// only some of their steps, or none, or it may be returning to data that it once left behind.
 
 import ./cargo { Cargo, sites_in }
 import ./carriers { is_carried }
 import ./chain { Chain }
-import ./diffs { Difference }
-import ./edits { Edit, Location, get, parent_of }
-import ./matching { Ids, id_of }
+import ./edits { Location, get, parent_of }
+import ./matching { Ids }
 import ./memory { Memory, Removal }
 import ./placed { Counterparts, Placed }
 import ./rules { Problem }
@@ -86,16 +86,6 @@ pub fn Handover.take_removals(self, edit memory: Memory, chain: Chain, ids: Ids)
   following
 }
 
-// Whether an item's list shares a step with another. Their patterns usually show it, but not if a
-// step has renamed or moved the part that they lead to.
-pub fn shares_a_step(chain: Chain, item: Placed, destination: Location) -> Bool {
-  lens = chain.lens
-  if lens.have_a_common_step(item.location, destination) { return true }
-
-  passage = Passage.whole(lens, item.location, destination)
-  sites_in(lens, chain.pieces_at(item.location)).any(site => passage.twin(site) is not none)
-}
-
 // As between lists with the same steps, an item isn't followed if neither list allows it to be
 // created, or if the edit clears a wrapped field in the way that would erase its later items.
 pub fn can_be_handed_over(chain: Chain, ends: Counterparts, ids: Ids) -> Bool {
@@ -134,11 +124,6 @@ fn problem_creating(lens: Lens, take item: Placed, cargo: Cargo) -> Problem? {
   none
 }
 
-// Objects are only followed by their ids in lists.
-pub fn is_identified(lens: Lens, location: Location, value: Value) -> Bool {
-  location.last() is :item(_) and id_of(value, lens.id_field) is not none
-}
-
 // Splits what's remembered where a value lands into what it's offered, and what stays remembered.
 // Only an item's id says for sure that this is the value which left that data. It may be a
 // lookalike's, so what the cargo replaces stays remembered, and a deleted one's stays whole.
@@ -149,94 +134,10 @@ pub fn share_out(
   arrival: Placed,
 ) -> (Removal?, Removal?) {
   removal = recalled else return (none, none)
-  if is_identified(lens, arrival.location, arrival.value) { return (removal, none) }
+  if lens.identifies(arrival.location, arrival.value) { return (removal, none) }
 
   replaced = removal.hidden.filter(piece => cargo.clashes_with(lens, piece, arrival.location))
   if replaced.is_empty() { return (removal, none) }
   if not removal.was_moved { return (none, removal) }
   (removal, Removal { ..removal, hidden: replaced, inside: [] })
-}
-
-// What the parts of one edit have to know about the items that it moves.
-pub type Traffic {
-  ids: Ids,
-  // The items that are only taken out to go in another list, as JSON.
-  moving: Set<Text> = Set(),
-  // These are listed by the JSON of the value that a part takes out, and their origins start at it.
-  leaving: Map<Text, List<Handover>> = Map(),
-  // These are listed by where a part puts a value in.
-  arriving: Map<Location, Cargo> = Map(),
-}
-
-// `differences` has all of the edit's parts, none of which has been made yet.
-pub fn Traffic.new(
-  chain: Chain,
-  take ids: Ids,
-  moved: [Value],
-  handovers: [Handover],
-  differences: [Difference],
-) -> Traffic fails Misfit {
-  var traffic = Traffic { ids, moving: Set.of(moved.map(item => item.json())) }
-  if handovers.is_empty() { return traffic }
-
-  var departures = Map<Location, List<Handover>>()
-  for difference in differences {
-    for placed in difference.departures { departures[placed.location] = [] }
-    for placed in difference.arrivals { traffic.arriving[placed.location] = Cargo {} }
-  }
-
-  for handover in handovers {
-    Counterparts { before, after } = handover.ends
-    origin = innermost(departures, before.location) else panic("some part takes the item out")
-    destination = innermost(traffic.arriving, after.location) else panic("some part puts it in")
-    departures[origin].push(leaving_from(handover, before.location[origin.size..]))
-
-    cargo = handover.pack(chain, traffic.ids)
-    edit arriving = traffic.arriving[destination]
-    arriving.parcels.append(cargo.parcels)
-    arriving.hosts.append(cargo.hosts)
-  }
-
-  for location, inside in departures {
-    if inside.is_empty() { continue }
-    value = get(chain.oldest(), location) else panic("it hasn't been taken out yet")
-    traffic.leaving.get_or_insert(value.json(), []).extend(inside)
-  }
-
-  traffic
-}
-
-// The longest key that's this location, or leads to it.
-pub fn innermost<T>(places: Map<Location, T>, take location: Location) -> Location? {
-  while not places.has(location) { _ = try location.pop() }
-  location
-}
-
-pub fn Traffic.moves(self, value: Value) -> Bool { @moving.has(value.json()) }
-
-// What a part puts in the value that it creates, and takes from the one that it deletes.
-pub fn Traffic.cargo_of(self, chain: Chain, part: Edit) -> Cargo fails Misfit {
-  var cargo = Cargo {}
-  if @leaving.is_empty() { return cargo }
-
-  if part is :set(location, _) | :insert(location, _) and @arriving.get(location) is some(brought) {
-    cargo = brought
-  }
-
-  // Earlier parts may have shifted the items, so their sites are found again.
-  if part is :set(location, _) | :remove(location)
-      and get(chain.oldest(), location) is some(value)
-      and @leaving.get(value.json()) is some(handovers) {
-    for handover in handovers {
-      shifted = leaving_from(handover, location + handover.ends.before.location)
-      cargo.emptied.append(shifted.pack(chain, @ids).emptied)
-    }
-  }
-
-  cargo
-}
-
-fn leaving_from(take handover: Handover, take origin: Location) -> Handover {
-  handover.ends.before.location = origin
-  handover
 }

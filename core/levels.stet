@@ -4,12 +4,12 @@
 import ./assemblies { Assembly }
 import ./chain { Chain }
 import ./edits { Location, Segment, children_of, get, parent_or_top }
-import ./handovers { can_be_handed_over, is_identified, shares_a_step }
+import ./handovers { can_be_handed_over }
 import ./matching { have_different_ids, id_of }
 import ./overlays { Overlay }
 import ./placed { Counterparts, Placed }
 import ./tracing { Trace }
-import ./transfers { IdCounts }
+import ./moves { IdCounts, shares_a_step }
 import ./values { Value }
 
 // How the children of a list or an object are matched.
@@ -152,7 +152,7 @@ fn Surveyor.note_tracks(
 
   if overlay.insertions is some(insertions)
       and not insertions.is_empty()
-      and is_identified(@chain.lens, after.location, overlay.base) {
+      and @chain.lens.identifies(after.location, overlay.base) {
     @survey.assemblies[after.location] = Assembly {
       start: overlay.base,
       insertions: copy insertions,
@@ -188,7 +188,7 @@ fn Surveyor.track_of(edit self, origin: Location, after: Placed, is_moved: Bool)
 // Whether a rewrite would follow an item from one list to another.
 fn Surveyor.would_follow(edit self, ends: Counterparts) -> Bool {
   Counterparts { before, after } = ends
-  is_identified(@chain.lens, before.location, before.value)
+  @chain.lens.identifies(before.location, before.value)
     and @id_counts.is_told_apart(@chain, before)
     and shares_a_step(@chain, before, after.location)
     and can_be_handed_over(@chain, ends, @chain.lens.ids())

@@ -16,7 +16,7 @@ import ./overlays { BadEdit }
 import ./placed { Counterparts, Placed, Side }
 import ./steps { Misfit }
 import ./tracing { Trace }
-import ./transfers { Moves, find_moves, find_strangers }
+import ./moves as transfers { Moves, find_moves, find_strangers }
 import ./values { Value }
 
 // How much of the matching is allowed so far. What's only a guess waits for what's surer.

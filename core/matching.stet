@@ -1,6 +1,7 @@
 // Works out which items of a rewritten list are which items of the list that it replaces. Hidden
 // data follows an item, so a wrong match would give it to another.
 
+import ./edits { Segment }
 import ./values { Value }
 
 // How far ahead to look for the item that an edited one is most like. Without a limit, matching two
@@ -73,6 +74,13 @@ pub fn id_of(item: Value, id_field: Str) -> read Value? {
   :object(fields) = item else return none
   id = try fields.get(id_field)
   if id is :null { none } else { id }
+}
+
+// Objects are only followed by their ids in lists, so this is none for anything but a list's item.
+pub fn item_id(location: [Segment], value: Value, id_field: Str) -> read Value? {
+  from value
+
+  if location.last() is :item(_) { id_of(value, id_field) } else { none }
 }
 
 // Whether any list in a value has an object with no id.

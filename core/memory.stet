@@ -2,7 +2,7 @@
 // arranged like the old document, so that it can follow a list's items as they shift.
 
 import ./edits { Edit, Location, Segment, parent_of }
-import ./matching { id_of }
+import ./matching { item_id }
 import ./placed { Placed }
 import ./recovery { Piece }
 import ./values { Value }
@@ -121,7 +121,7 @@ pub fn Memory.reset_inside(edit self, location: [Segment], take inside: List<Rem
 // hidden data it would otherwise come back with.
 pub fn Memory.keep(edit self, take removal: Removal) {
   hid_nothing = removal.hid_nothing()
-  id = @item_id(removal.location, removal.value)
+  id = @id_as_json(removal.location, removal.value)
   location = replace(edit removal.location, [])
   @at_parent(location, (edit parent, last) => {
     if hid_nothing and parent.removed.is_empty() { return }
@@ -171,7 +171,7 @@ fn Memory.revise(
 ) {
   if @top.is_empty() { return }
 
-  id = @item_id(location, item) else return
+  id = @id_as_json(location, item) else return
   @at_parent(location, (edit list, _) => {
     tags = list.tags.swap_remove((id, standing)) else return
     for tag in tags {
@@ -183,8 +183,8 @@ fn Memory.revise(
   })
 }
 
-fn Memory.item_id(self, location: [Segment], value: Value) -> Text? {
-  if location.last() is :item(_) { (try id_of(value, @id_field)).json() } else { none }
+fn Memory.id_as_json(self, location: [Segment], value: Value) -> Text? {
+  (try item_id(location, value, @id_field)).json()
 }
 
 // Takes out the latest removal of an equal value from the same field or list.

@@ -6,8 +6,7 @@ import ./assemblies { Assembly }
 import ./cargo { Cargo, sites_in }
 import ./chain { Chain }
 import ./diffs { rearrange }
-import ./edits { Edit, Location, Segment, is_within, parent_or_top }
-import ./handovers { innermost }
+import ./edits { Edit, Location, Segment, innermost, is_within, parent_or_top }
 import ./levels { Level }
 import ./lineage { Lineage }
 import ./memory { Removal }

@@ -4,8 +4,8 @@
 import ./cargo { Cargo }
 import ./carriers { is_carried }
 import ./chain { Chain, Trip, patches_nothing }
-import ./edits { BadLocation, Edit, Location, Segment, is_within, parent_or_top }
-import ./handovers { innermost, is_identified, share_out }
+import ./edits { BadLocation, Edit, Location, Segment, innermost, is_within, parent_or_top }
+import ./handovers { share_out }
 import ./memory { Memory, Removal }
 import ./placed { Placed }
 import ./plans { Arrival, Plan }
@@ -75,7 +75,7 @@ fn Settlement.recall(edit self, lens: Lens, memory: Memory, location: Location) 
   removal = try @peek(memory, wanted)
 
   // A value that takes all its hidden data along only has use for what it once left here.
-  is_returning = removal.was_moved and is_identified(lens, location, arrival.value)
+  is_returning = removal.was_moved and lens.identifies(location, arrival.value)
   if arrival.cargo is not none and not arrival.changes_steps and not is_returning { return none }
 
   @note_recalled(wanted)

@@ -1,7 +1,7 @@
 // A lens is the list of steps that lead from an old document shape to a new one.
 
 import ./edits { Edit, Location, Segment, children_of, container_of, describe, parent_of }
-import ./matching { Ids }
+import ./matching { Ids, item_id }
 import ./rules { Direction, Problem, Rule }
 import ./specs/contents { Data, data_of, object_of }
 import ./specs/scoping { follows }
@@ -179,6 +179,11 @@ pub fn Lens.new(take steps: List<Step>, id_field: Str = "id") -> Lens fails BadS
 }
 
 internal fn Lens.ids(self) -> Ids { Ids { field: @id_field } }
+
+// Whether an old value is a list's item with an id.
+internal fn Lens.identifies(self, location: [Segment], value: Value) -> Bool {
+  item_id(location, value, @id_field) is not none
+}
 
 fn reason_to_refuse(rule: Rule) -> Reason? {
   claim (result is none) == rule.is_reversible()

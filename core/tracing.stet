@@ -7,7 +7,7 @@ import ./edits { BadLocation, Edit, Location, Segment, children_of, parent_of }
 import ./matching { Ids, has_draft, id_of }
 import ./overlays { BadEdit, Overlay }
 import ./placed { Placed }
-import ./transfers { find_strangers }
+import ./moves as transfers { find_strangers }
 import ./values { Value }
 
 // The sets list values by their origins.

@@ -9,7 +9,7 @@ import ./edits {
   BadLocation, Edit, Location, Segment, apply, before_removal, container_of, get, parent_of,
 }
 import ./edits { arrival_of, departure_of }
-import ./handovers { Traffic, cargo_between, is_identified, share_out }
+import ./handovers { cargo_between, share_out }
 import ./matching { Ids, has_draft }
 import ./lineage { Lineage }
 import ./memory { Memory, Removal }
@@ -22,7 +22,8 @@ import ./saving { Saved, StrayRemoval, check_removals }
 import ./settling { Settlement }
 import ./specs/contents { Data, data_of }
 import ./steps { Lens, Misfit }
-import ./transfers { Moves, find_moves, find_strangers }
+import ./traffic { Traffic }
+import ./moves as transfers { Moves, find_moves, find_strangers }
 import ./values { Value }
 
 // It has to be given every edit that either side makes, in the order that both apply them.
@@ -129,7 +130,7 @@ pub fn Translator.forward(edit self, change: Edit) -> List<Edit> fails BadLocati
     traffic = if moves.items.is_empty() {
       none
     } else {
-      some(moves.traffic(@chain, difference, ids))
+      some(Traffic.new(@chain, difference, moves, ids))
     }
 
     @forward_parts(change, difference.changes, traffic)
@@ -208,7 +209,7 @@ fn Translator.carry_out(edit self, difference: Difference, moves: Moves, ids: Id
     fails BadLocation | Misfit {
   claim if succeeds { (old self).newer().after_all(result) == @newer() }
 
-  traffic = some(moves.traffic(@chain, difference, ids))
+  traffic = some(Traffic.new(@chain, difference, moves, ids))
   var following = List<Removal>()
   for handover in moves.handovers {
     following.append(handover.take_removals(edit @memory, @chain, ids))
@@ -358,7 +359,7 @@ fn Translator.is_returning(edit self, origin: Location, destination: Location) -
 
   item = get(@chain.oldest(), origin) else return false
   place = before_removal(destination, origin) else return false
-  is_identified(@chain.lens, place, item)
+  @chain.lens.identifies(place, item)
     and (origin.size != place.size or parent_of(origin) != parent_of(place))
     and @memory.has(place, item, only_moved: true)
 }

@@ -1,15 +1,16 @@
 // Finds the items that one edit from the old side takes out of one list and puts in another.
 
+import ./cargo { sites_in }
 import ./carriers { find_carriers }
 import ./chain { Chain }
 import ./diffs { Difference, diff, diff_moved }
-import ./edits { Edit, Location, children_of, get, parent_of }
-import ./handovers { Handover, Traffic, can_be_handed_over, innermost, shares_a_step }
+import ./edits { Edit, Location, children_of, get, innermost, parent_of }
+import ./handovers { Handover, can_be_handed_over }
 import ./matching { Ids, id_of }
 import ./memory { Memory }
 import ./placed { Counterparts, Placed, Side }
 import ./sharing { Passage }
-import ./steps { Lens, Misfit, Reach }
+import ./steps { Lens, Reach }
 import ./values { Value }
 
 pub data Transfer {
@@ -32,12 +33,6 @@ pub fn Moves.follows_nothing(self) -> Bool { @transfers.is_empty() and @handover
 
 pub fn Moves.followed(self) -> List<Counterparts> {
   @transfers.map(transfer => transfer.ends) + @handovers.map(handover => handover.ends)
-}
-
-// `difference` is the edit's, none of which has been made yet.
-pub fn Moves.traffic(self, chain: Chain, difference: Difference, ids: Ids) -> Traffic fails Misfit {
-  differences = @transfers.map(transfer => transfer.inner) + [difference]
-  Traffic.new(chain, ids, @items, @handovers, differences)
 }
 
 // The chain is only used to try edits, and is left as it was. `tries_lifting` leaves out the
@@ -155,6 +150,16 @@ fn links_in(chain: Chain, groups: [Group]) -> List<Link> {
   }
 
   links
+}
+
+// Whether an item's list shares a step with another. Their patterns usually show it, but not if a
+// step has renamed or moved the part that they lead to.
+pub fn shares_a_step(chain: Chain, item: Placed, destination: Location) -> Bool {
+  lens = chain.lens
+  if lens.have_a_common_step(item.location, destination) { return true }
+
+  passage = Passage.whole(lens, item.location, destination)
+  sites_in(lens, chain.pieces_at(item.location)).any(site => passage.twin(site) is not none)
 }
 
 // Leaves out the handovers that aren't allowed. If an item is still in its own list, inside one

@@ -239,9 +239,11 @@ pub fn arrival_of(document: Value, change: Edit) -> (Location, Value)? {
 
 // Whether it moves a value within one list or object.
 internal fn Edit.only_reorders(self) -> Bool {
-  self is :move(origin, destination)
-    and origin.size == destination.size
-    and (origin.is_empty() or parent_of(origin) == parent_of(destination))
+  self is :move(origin, destination) and are_siblings(origin, destination)
+}
+
+pub fn are_siblings(first: [Segment], second: [Segment]) -> Bool {
+  first.size == second.size and (first.is_empty() or parent_of(first) == parent_of(second))
 }
 
 pub fn parent_of(location: [Segment]) -> [Segment] {

@@ -123,21 +123,3 @@ fn problem_creating(lens: Lens, take item: Placed, cargo: Cargo) -> Problem? {
 
   none
 }
-
-// Splits what's remembered where a value lands into what it's offered, and what stays remembered.
-// Only an item's id says for sure that this is the value which left that data. It may be a
-// lookalike's, so what the cargo replaces stays remembered, and a deleted one's stays whole.
-pub fn share_out(
-  lens: Lens,
-  cargo: Cargo,
-  recalled: Removal?,
-  arrival: Placed,
-) -> (Removal?, Removal?) {
-  removal = recalled else return (none, none)
-  if lens.identifies(arrival.location, arrival.value) { return (removal, none) }
-
-  replaced = removal.hidden.filter(piece => cargo.clashes_with(lens, piece, arrival.location))
-  if replaced.is_empty() { return (removal, none) }
-  if not removal.was_moved { return (none, removal) }
-  (removal, Removal { ..removal, hidden: replaced, inside: [] })
-}

@@ -16,7 +16,7 @@ import ./overlays { BadEdit }
 import ./placed { Counterparts, Placed, Side }
 import ./steps { Misfit }
 import ./tracing { Trace }
-import ./moves as transfers { Moves, find_moves, find_strangers }
+import ./moves as transfers { Moves, moves_in_batch, find_strangers }
 import ./values { Value }
 
 // How much of the matching is allowed so far. What's only a guess waits for what's surer.
@@ -66,7 +66,7 @@ pub fn Lineage.new(edit chain: Chain, changes: [Edit], memory: Memory = Memory.n
 
   lineage.finish(
     if may_leave and may_arrive {
-      find_moves(edit chain, memory, leftovers, lineage.ids, tries_lifting: true, is_batch: true)
+      moves_in_batch(edit chain, memory, leftovers, lineage.ids)
     } else {
       Moves {}
     }

@@ -142,7 +142,7 @@ pub fn Memory.keep_latest(edit self, take removal: Removal) {
   // If it leaves nothing, it still mustn't return to what an equal value left before it.
   if removal.was_moved
       and removal.hid_nothing()
-      and not @has(removal.location, removal.value, only_moved: true) {
+      and not @has(removal.location, removal.value, earlier => earlier.was_moved) {
     return
   }
 
@@ -209,12 +209,17 @@ pub fn Memory.peek(self, location: [Segment], value: Value, skipped: Size = 0) -
   Removal { ..try entries.get(entries.size - 1 - skipped), location }
 }
 
-// Whether `recall` would find anything, or with `only_moved`, something that a move left.
-pub fn Memory.has(edit self, location: [Segment], value: Value, only_moved: Bool = false) -> Bool {
+// Whether `recall` would find such a removal.
+pub fn Memory.has(
+  edit self,
+  location: [Segment],
+  value: Value,
+  is_wanted: fn(Removal) -> Bool,
+) -> Bool {
   @at_parent(location, (edit parent, last) => {
     not parent.removed.is_empty()
       and parent.removed.get(tag_of(last, value)) is some([.., latest])
-      and (latest.was_moved or not only_moved)
+      and is_wanted(latest)
   })
 }
 

@@ -1,4 +1,6 @@
-// Finds the items that one edit from the old side takes out of one list and puts in another.
+// Finds the items that a rewrite or a batch from the old side takes out of one list and puts in
+// another, by their ids. One that's transferred takes all its hidden data along, and any other is
+// handed over.
 
 import ./cargo { sites_in }
 import ./carriers { find_carriers }
@@ -9,6 +11,7 @@ import ./handovers { Handover, can_be_handed_over }
 import ./matching { Ids, id_of }
 import ./memory { Memory }
 import ./placed { Counterparts, Placed, Side }
+import ./returning { Awaited, returns_in_rewrite }
 import ./sharing { Passage }
 import ./steps { Lens, Reach }
 import ./values { Value }
@@ -23,7 +26,8 @@ pub data Moves {
   // Between lists with all the same steps. Each is ahead of those that start or end inside its
   // item.
   transfers: List<Transfer> = [],
-  // Between lists that only share some, or that share none if the item carries removals.
+  // Between lists that only share some steps, or none if the item carries removals, or all of them
+  // if it's returning.
   handovers: List<Handover> = [],
   // Every item that leaves a list and has its id turn up in another, whether or not it's followed.
   items: List<Value> = [],
@@ -36,15 +40,36 @@ pub fn Moves.followed(self) -> List<Counterparts> {
 }
 
 // The chain is only used to try edits, and is left as it was. `tries_lifting` leaves out the
-// transfers whose items can't be lifted. A batch sees to returning items itself.
-pub fn find_moves(
+// transfers whose items can't be lifted.
+pub fn moves_in_rewrite(
   edit chain: Chain,
   memory: Memory,
   difference: Difference,
   ids: Ids,
   tries_lifting: Bool = false,
-  is_batch: Bool = false,
 ) -> Moves {
+  claim chain.history == old chain.history and identical(chain.lens, old chain.lens)
+
+  var moves = match_by_id(edit chain, difference, ids, tries_lifting)
+  moves.hand_over_returning(chain.lens, memory)
+  moves.add_carriers(chain, memory, difference, ids)
+  moves.choose_handovers(chain, ids)
+  moves
+}
+
+// The same for what a batch's edits don't account for. A batch only uses these to tell which item
+// is which, so it doesn't matter yet whether one is returning.
+pub fn moves_in_batch(edit chain: Chain, memory: Memory, leftovers: Difference, ids: Ids) -> Moves {
+  claim chain.history == old chain.history and identical(chain.lens, old chain.lens)
+
+  var moves = match_by_id(edit chain, leftovers, ids, tries_lifting: true)
+  moves.add_carriers(chain, memory, leftovers, ids)
+  moves.choose_handovers(chain, ids)
+  moves
+}
+
+// Matches items between lists with all the same steps, and then between lists that share one.
+fn match_by_id(edit chain: Chain, difference: Difference, ids: Ids, tries_lifting: Bool) -> Moves {
   claim chain.history == old chain.history and identical(chain.lens, old chain.lens)
 
   if difference.departures.is_empty() or difference.arrivals.is_empty() { return Moves {} }
@@ -68,7 +93,7 @@ pub fn find_moves(
   }
 
   var items = transfers.map(transfer => transfer.ends.before.value)
-  var handovers = if is_batch { [] } else { take_returning(edit transfers, chain.lens, memory) }
+  var handovers = List<Handover>()
   for id, groups in replace(edit search.leftovers, Map()) {
     if search.out_of_reach.has(id) or groups.any(group => not group.arrivals.is_empty()) {
       for group in groups { items.append(group.departures.map(item => item.value)) }
@@ -76,41 +101,38 @@ pub fn find_moves(
     }
   }
 
-  followed = transfers.map(transfer => transfer.ends) + handovers
-  carriers = find_carriers(chain, memory, difference, followed, ids)
-  items.append(carriers.map(carrier => carrier.before.value))
-  handovers.append(carriers)
-  Moves { ..choose_moves(chain, transfers, handovers, ids), items }
+  Moves { transfers, handovers, items }
 }
 
-// A transfer ignores what's remembered where it lands. So an item is handed over instead, if an
-// earlier move left some of its data in a list with these steps.
-fn take_returning(
-  edit transfers: List<Transfer>,
-  lens: Lens,
-  memory: Memory,
-) -> List<Counterparts> {
-  if transfers.is_empty() { return [] }
+// A transfer ignores what's remembered where it lands, so a returning item is handed over instead.
+fn Moves.hand_over_returning(edit self, lens: Lens, memory: Memory) {
+  if @transfers.is_empty() { return }
 
-  moved = memory.list().filter(removal => removal.was_moved and removal.standing is not :outdated)
-  left = Set.of(moved.map(item => (lens.reach_of_item(item.location), item.value.json())))
-  if left.is_empty() { return [] }
-
-  var returning = List<Counterparts>()
-  transfers.retain(transfer => {
-    after = transfer.ends.after
-    is_back = left.has((lens.reach_of_item(after.location), after.value.json()))
-    if is_back { returning.push(transfer.ends) }
+  awaited = Awaited.new(lens, memory)
+  var returning = List<Handover>()
+  @transfers.retain(transfer => {
+    is_back = returns_in_rewrite(lens, awaited, transfer.ends.after)
+    if is_back { returning.push(Handover { ends: transfer.ends }) }
     not is_back
   })
 
-  returning
+  others = replace(edit @handovers, returning)
+  @handovers.append(others)
+}
+
+fn Moves.add_carriers(edit self, chain: Chain, memory: Memory, difference: Difference, ids: Ids) {
+  if difference.departures.is_empty() or difference.arrivals.is_empty() { return }
+
+  for ends in take find_carriers(chain, memory, difference, @followed(), ids) {
+    @items.push(ends.before.value)
+    @handovers.push(Handover { ends })
+  }
 }
 
 // Matches the leftover items that have one id, where each could only be the other.
-fn Search.pair_off(edit self, chain: Chain, groups: [Group]) -> List<Counterparts> {
+fn Search.pair_off(edit self, chain: Chain, groups: [Group]) -> List<Handover> {
   departures = links_in(chain, groups)
-  var claims = Map<Size, Int>(), handovers = List<Counterparts>()
+  var claims = Map<Size, Int>(), handovers = List<Handover>()
   for departure in departures {
     for target in departure.targets { claims.increment(target) }
   }
@@ -122,7 +144,7 @@ fn Search.pair_off(edit self, chain: Chain, groups: [Group]) -> List<Counterpart
         and claims[target] == 1
         and groups[target].arrivals is [after]
         and @id_counts.is_told_apart(chain, item) {
-      handovers.push(Counterparts { before: item, after })
+      handovers.push(Handover { ends: Counterparts { before: item, after } })
     }
   }
 
@@ -164,33 +186,27 @@ pub fn shares_a_step(chain: Chain, item: Placed, destination: Location) -> Bool 
 
 // Leaves out the handovers that aren't allowed. If an item is still in its own list, inside one
 // that's handed over, it goes along with that.
-fn choose_moves(
-  chain: Chain,
-  take transfers: List<Transfer>,
-  take handovers: List<Counterparts>,
-  ids: Ids,
-) -> Moves {
-  if handovers.is_empty() { return Moves { transfers } }
+fn Moves.choose_handovers(edit self, chain: Chain, ids: Ids) {
+  if @handovers.is_empty() { return }
 
-  var passages = Map<Location, Passage>(), chosen = List<Handover>()
-  handovers.sort_by_int(ends => ends.before.location.size)
-  for ends in take handovers {
+  var passages = Map<Location, Passage>()
+  @handovers.sort_by_int(handover => handover.ends.before.location.size)
+  for handover in take replace(edit @handovers, []) {
+    ends = handover.ends
     if not goes_along(chain, passages, ends.before) and can_be_handed_over(chain, ends, ids) {
       passages[ends.before.location] = Passage.new(chain.lens, ends, ids)
-      chosen.push(Handover { ends })
+      @handovers.push(handover)
     }
   }
 
-  transfers.retain(transfer => not goes_along(chain, passages, transfer.ends.before))
+  @transfers.retain(transfer => not goes_along(chain, passages, transfer.ends.before))
 
   var holders = Set<Location>()
-  for item in transfers.map(transfer => transfer.ends.before)
-      + chosen.map(handover => handover.ends.before) {
-    for depth in 0..=item.location.size { holders.add(item.location[..depth]) }
+  for Counterparts { before, .. } in @followed() {
+    for depth in 0..=before.location.size { holders.add(before.location[..depth]) }
   }
 
-  for edit handover in chosen { handover.find_deleted_parts(chain, ids, holders) }
-  Moves { transfers, handovers: chosen }
+  for edit handover in @handovers { handover.find_deleted_parts(chain, ids, holders) }
 }
 
 fn goes_along(chain: Chain, passages: Map<Location, Passage>, item: Placed) -> Bool {

@@ -5,11 +5,11 @@ import ./cargo { Cargo }
 import ./carriers { is_carried }
 import ./chain { Chain, Trip, patches_nothing }
 import ./edits { BadLocation, Edit, Location, Segment, innermost, is_within, parent_or_top }
-import ./handovers { share_out }
 import ./memory { Memory, Removal }
 import ./placed { Placed }
 import ./plans { Arrival, Plan }
 import ./recovery { Exchange, Piece }
+import ./returning { returns_in_batch, share_out }
 import ./sharing { Site }
 import ./steps { Lens, Misfit }
 
@@ -73,10 +73,8 @@ fn Settlement.recall(edit self, lens: Lens, memory: Memory, location: Location) 
   arrival = @plan.arrivals[location]
   wanted = Placed { location: try arrival.place_before, value: arrival.value }
   removal = try @peek(memory, wanted)
-
-  // A value that takes all its hidden data along only has use for what it once left here.
-  is_returning = removal.was_moved and lens.identifies(location, arrival.value)
-  if arrival.cargo is not none and not arrival.changes_steps and not is_returning { return none }
+  takes_all_along = arrival.cargo is not none and not arrival.changes_steps
+  if takes_all_along and not returns_in_batch(lens, removal) { return none }
 
   @note_recalled(wanted)
   removal

@@ -5,11 +5,9 @@ import ./cargo { Cargo }
 import ./carriers { is_carried }
 import ./chain { Chain, Meant, Trip, patches_nothing }
 import ./diffs { Difference, diff_moved, narrow, shorten }
-import ./edits {
-  BadLocation, Edit, Location, Segment, apply, before_removal, container_of, get, parent_of,
-}
+import ./edits { BadLocation, Edit, Location, Segment, apply, before_removal, container_of, get }
 import ./edits { arrival_of, departure_of }
-import ./handovers { cargo_between, share_out }
+import ./handovers { cargo_between }
 import ./matching { Ids, has_draft }
 import ./lineage { Lineage }
 import ./memory { Memory, Removal }
@@ -18,12 +16,13 @@ import ./placed { Counterparts, Placed }
 import ./plans { Plan }
 import ./recovery { Exchange }
 import ./relaying { relay }
+import ./returning { returns_by_move, share_out }
 import ./saving { Saved, StrayRemoval, check_removals }
 import ./settling { Settlement }
 import ./specs/contents { Data, data_of }
 import ./steps { Lens, Misfit }
 import ./traffic { Traffic }
-import ./moves as transfers { Moves, find_moves, find_strangers }
+import ./moves as transfers { Moves, moves_in_rewrite, find_strangers }
 import ./values { Value }
 
 // It has to be given every edit that either side makes, in the order that both apply them.
@@ -125,7 +124,7 @@ pub fn Translator.forward(edit self, change: Edit) -> List<Edit> fails BadLocati
   ids.strangers = @strangers_in(change, difference)
   if not ids.strangers.is_empty() { difference = narrow(@chain.oldest(), change, ids, :forward) }
 
-  moves = find_moves(edit @chain, @memory, difference, ids)
+  moves = moves_in_rewrite(edit @chain, @memory, difference, ids)
   translated = if moves.follows_nothing() {
     traffic = if moves.items.is_empty() {
       none
@@ -138,7 +137,7 @@ pub fn Translator.forward(edit self, change: Edit) -> List<Edit> fails BadLocati
     @forward_with_moves(difference, moves, ids) catch Misfit(_) {
       // An item that can't be lifted is too rare to look for the first time. Any other misfit
       // happens again, and refuses the edit.
-      liftable = find_moves(edit @chain, @memory, difference, ids, tries_lifting: true)
+      liftable = moves_in_rewrite(edit @chain, @memory, difference, ids, tries_lifting: true)
       @forward_with_moves(difference, liftable, ids)
     }
   }
@@ -249,7 +248,7 @@ fn Translator.carry_out(edit self, difference: Difference, moves: Moves, ids: Id
   for Placed { location, value } in added {
     invariant (old self).newer().after_all(translated) == @newer()
 
-    if @memory.has(location, value) {
+    if @memory.has(location, value, _ => true) {
       append(edit translated, @forward_with_cargo(:set(location, value), location, location))
     }
   }
@@ -328,9 +327,9 @@ fn Translator.forward_move(edit self, origin: Location, destination: Location) -
     (old self).older().after(:move(origin, destination)) == @older()
   }
 
-  // A value that takes all its hidden data along has no use for that of one which was deleted.
   change = Edit.move(origin, destination)
-  if not @chain.splits(origin, destination) and not @is_returning(origin, destination) {
+  if not @chain.splits(origin, destination)
+      and not returns_by_move(@chain.lens, edit @memory, @chain.oldest(), origin, destination) {
     trip = @chain.send(:forward, change)
     @follow_transfer(origin, destination)
     return take trip.arrived
@@ -350,18 +349,6 @@ fn Translator.follow_transfer(edit self, origin: Location, destination: Location
   @memory.note_transfer(Placed { location: origin, value })
   @memory.follow(change)
   @memory.note_arrival(Placed { location: destination, value })
-}
-
-// Whether a move takes an item with an id back to a list where an earlier one left some of its
-// data.
-fn Translator.is_returning(edit self, origin: Location, destination: Location) -> Bool {
-  claim identical(@chain, old @chain)
-
-  item = get(@chain.oldest(), origin) else return false
-  place = before_removal(destination, origin) else return false
-  @chain.lens.identifies(place, item)
-    and (origin.size != place.size or parent_of(origin) != parent_of(place))
-    and @memory.has(place, item, only_moved: true)
 }
 
 // The edit takes a value out of one place and puts it in another, or the same one. There it gets

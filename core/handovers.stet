@@ -9,8 +9,9 @@ import ./edits { Location, get, parent_of }
 import ./matching { Ids }
 import ./memory { Memory, Removal }
 import ./placed { Counterparts, Placed }
+import ./recovery { Piece }
 import ./rules { Problem }
-import ./sharing { Passage }
+import ./sharing { Passage, Site }
 import ./steps { Lens, Misfit }
 import ./values { Value }
 
@@ -21,20 +22,35 @@ pub data Handover {
   deleted_parts: List<Location> = [],
 }
 
-// `holders` has every location with an item inside that the edit moves.
+// `holders` has every location with an item inside that the rewrite moves. Such a part has that
+// item's hidden data too, which only a batch keeps track of well enough to leave out.
 pub fn Handover.find_deleted_parts(edit self, chain: Chain, ids: Ids, holders: Set<Location>) {
   passage = Passage.new(chain.lens, @ends, ids)
   for part in passage.deleted {
-    // Without what's hidden in its id, an object would be taken for another when the item returns.
-    if part.has(:field(ids.field)) { continue }
-
     landing = passage.follow(part) else panic("it's part of the item")
-    steps = chain.lens.hiding_places(landing).map(((step, _)) => step)
-    can_be_put_back = chain.hidden_at(part).all(piece => steps.has(piece.step))
-    if can_be_put_back and not holders.has(part) {
+    hidden = data_to_put_back(chain, part, landing, changes_steps: true, taken: [])
+    if hidden is not none and not holders.has(part) {
       @deleted_parts.push(part[@ends.before.location.size..])
     }
   }
+}
+
+// One rewrite or batch may both move a value and delete a part of it. If the part could be put back
+// where the value lands, this returns the hidden data to remember there, without the sites that are
+// `taken` by others. If not, it's remembered with what the value leaves behind.
+pub fn data_to_put_back(
+  chain: Chain,
+  part: Location,
+  landing: Location,
+  changes_steps: Bool,
+  take taken: List<Site>,
+) -> List<Piece>? fails Misfit {
+  // Without what's hidden in its id, an object would be taken for another when the value returns.
+  if changes_steps and part.has(:field(chain.lens.id_field)) { return none }
+
+  hidden = Cargo { emptied: taken }.left_behind(chain.lens, chain.hidden_at(part))
+  steps = chain.lens.hiding_places(landing).map(((step, _)) => step)
+  if hidden.all(piece => steps.has(piece.step)) { hidden } else { none }
 }
 
 // What a value takes along. It can't have left yet.

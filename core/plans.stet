@@ -7,6 +7,7 @@ import ./cargo { Cargo, sites_in }
 import ./chain { Chain }
 import ./diffs { rearrange }
 import ./edits { Edit, Location, Segment, innermost, is_within, parent_or_top }
+import ./handovers { data_to_put_back }
 import ./levels { Level }
 import ./lineage { Lineage }
 import ./memory { Removal }
@@ -195,29 +196,22 @@ fn Planner.pack(edit self) fails Misfit {
   }
 }
 
-// A part is remembered where its value lands, if it could be put back there. Any other is
-// remembered with what that value leaves behind.
+// The innermost parts come first, so that each site's data is remembered only once.
 fn Planner.remember_parts_of_moves(edit self) fails Misfit {
   lens = @chain.lens
   var losses = replace(edit @losses, [])
   losses.sort_by_int(loss => -loss.origin.size)
   for Loss { removal, origin, changes_steps } in losses {
-    // Without what's hidden in its id, an object would be taken for another when the value returns.
-    if changes_steps and origin.has(:field(lens.id_field)) { continue }
-
     // A field that's plunged into the part is in its pieces, but isn't its own.
-    var own = List<Site>(), others = Cargo {}
+    var own = List<Site>(), others = List<Site>()
     for site in sites_in(lens, @chain.pieces_at(origin)) {
       is_own = not @taken.has(site) and is_within(site.owner(lens), origin)
-      if is_own { own.push(site) } else { others.emptied.push(site) }
+      if is_own { own.push(site) } else { others.push(site) }
     }
 
-    hidden = others.left_behind(lens, @chain.hidden_at(origin))
-    steps = lens.hiding_places(removal.location).map(((step, _)) => step)
-    if hidden.all(piece => steps.has(piece.step)) {
-      @taken.extend(own)
-      @plan.removals[origin] = Removal { ..removal, hidden }
-    }
+    hidden = data_to_put_back(@chain, origin, removal.location, changes_steps, others) else continue
+    @taken.extend(own)
+    @plan.removals[origin] = Removal { ..removal, hidden }
   }
 }
 

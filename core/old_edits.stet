@@ -20,16 +20,25 @@ fn Translator.send_all_or_none(
   }
 
   mark = @chain.mark()
+  @send_each(parts, traffic) catch e {
+    @chain.roll_back_to(mark)
+    if backup is some((location, inside)) { @memory.reset_inside(location, inside) }
+    fail e
+  }
+}
+
+// Stops at the first part that's refused, and leaves those before it as they were sent.
+fn Translator.send_each(edit self, parts: [Edit], traffic: Traffic?) -> List<Edit>
+    fails BadLocation | Misfit {
+  claim if succeeds { (old self).newer().after_all(result) == @newer() }
+  claim if succeeds { (old self).older().after_all(parts) == @older() }
+
   var translated = List<Edit>()
   for done, part in parts {
     invariant (old self).newer().after_all(translated) == @newer()
     invariant (old self).older().after_all(parts[..done]) == @older()
 
-    append(edit translated, @send_part(part, traffic) catch e {
-      @chain.roll_back_to(mark)
-      if backup is some((location, inside)) { @memory.reset_inside(location, inside) }
-      fail e
-    })
+    append(edit translated, @send_part(part, traffic))
   }
 
   translated

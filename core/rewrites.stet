@@ -24,7 +24,7 @@ fn Translator.send_rewrite_with_moves(
   before = @new_document()
   mark = @chain.mark()
   backup = copy @memory
-  translated = @carry_out(difference, moves, ids) catch e {
+  translated = @send_in_stages(difference, moves, ids) catch e {
     @chain.roll_back_to(mark)
     @memory = backup
     fail e
@@ -33,20 +33,44 @@ fn Translator.send_rewrite_with_moves(
   shorten(translated, before, @chain.newest(), @chain.lens.ids())
 }
 
-// Lifts the hidden data out of each item that's transferred, so that the parts can delete the item
-// and create it again, with whatever holds it. Then it puts that data in the one that was created.
-fn Translator.carry_out(edit self, difference: Difference, moves: Moves, ids: Ids) -> List<Edit>
-    fails BadLocation | Misfit {
+// The rewrite's parts only delete each item and create it again, with whatever holds it. A handed
+// over item's cargo goes with those parts, as their traffic. All else that has to follow an item is
+// taken out before them, and put in afterward. If it fails, the caller has to undo it.
+fn Translator.send_in_stages(
+  edit self,
+  difference: Difference,
+  moves: Moves,
+  ids: Ids,
+) -> List<Edit> fails BadLocation | Misfit {
   claim if succeeds { (old self).newer().after_all(result) == @newer() }
 
   traffic = some(Traffic.new(@chain, difference, moves, ids))
-  var following = List<Removal>()
-  for handover in moves.handovers {
-    following.append(handover.take_removals(edit @memory, @chain, ids))
-  }
+  following =
+    moves.handovers.flat_map(handover => handover.take_removals(edit @memory, @chain, ids))
+  var lifted = List<Removal>()
+  var translated = @lift_transfers(moves.transfers, edit lifted)
 
-  var translated = List<Edit>(), lifted = List<Removal>()
-  for transfer in reverse moves.transfers {
+  append(edit translated, @send_each(difference.changes, traffic))
+
+  append(edit translated, @land_transfers(moves.transfers, lifted, traffic))
+  for removal in take following { @memory.keep(removal) }
+  append(edit translated, @restore_added_values(moves.handovers, ids))
+  translated
+}
+
+// Moves each item's hidden data into `lifted`, innermost first, so that deleting the item leaves
+// nothing to remember.
+fn Translator.lift_transfers(
+  edit self,
+  transfers: [Transfer],
+  edit lifted: List<Removal>,
+) -> List<Edit> fails BadLocation | Misfit {
+  claim if succeeds { (old self).newer().after_all(result) == @newer() }
+
+  var translated = List<Edit>()
+  for transfer in reverse transfers {
+    invariant (old self).newer().after_all(translated) == @newer()
+
     // A value that's set without being narrowed replaces the one that's there, even an equal one.
     Placed { location, value } = transfer.ends.before
     trip = @chain.send(:forward, :set(location, value))
@@ -57,25 +81,40 @@ fn Translator.carry_out(edit self, difference: Difference, moves: Moves, ids: Id
     append(edit translated, trip.arrived)
   }
 
-  for part in difference.changes { append(edit translated, @send_part(part, traffic)) }
+  translated
+}
 
-  for transfer in moves.transfers {
+// Sets each item, as it was lifted, over the one that has been created for it, outermost first.
+// Then it makes the rewrite's changes to that item.
+fn Translator.land_transfers(
+  edit self,
+  transfers: [Transfer],
+  take lifted: List<Removal>,
+  traffic: Traffic?,
+) -> List<Edit> fails BadLocation | Misfit {
+  claim if succeeds { (old self).newer().after_all(result) == @newer() }
+
+  var translated = List<Edit>()
+  for transfer in transfers {
     invariant (old self).newer().after_all(translated) == @newer()
 
     item = lifted.pop() else panic("each transfer's item was lifted")
-    append(
-      edit translated,
-      @send_and_remember(:set(transfer.ends.after.location, item.value), item),
-    )
-    for part in transfer.inner.changes { append(edit translated, @send_part(part, traffic)) }
+    landing = Edit.set(transfer.ends.after.location, item.value)
+    append(edit translated, @send_and_remember(landing, item))
+    append(edit translated, @send_each(transfer.inner.changes, traffic))
   }
 
-  for removal in take following { @memory.keep(removal) }
+  translated
+}
 
-  // An item that's handed over is created whole, so a part that's put back in it is set again.
-  added = moves.handovers.flat_map(
-    handover => diff_moved(handover.ends.before, handover.ends.after, ids).arrivals
-  )
+// An item that's handed over is created whole. So if the rewrite puts back a value that was once
+// deleted from it, that's set again, to get what's remembered about it.
+fn Translator.restore_added_values(edit self, handovers: [Handover], ids: Ids) -> List<Edit>
+    fails BadLocation | Misfit {
+  claim if succeeds { (old self).newer().after_all(result) == @newer() }
+
+  var translated = List<Edit>()
+  added = handovers.flat_map(item => diff_moved(item.ends.before, item.ends.after, ids).arrivals)
   for Placed { location, value } in added {
     invariant (old self).newer().after_all(translated) == @newer()
 

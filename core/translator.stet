@@ -10,10 +10,11 @@ import ./chain { Chain, Meant, Trip, patches_nothing }
 import ./diffs { Difference, diff_moved, narrow, shorten }
 import ./edits { BadLocation, Edit, Location, Segment, apply, before_removal, container_of, get }
 import ./edits { arrival_of, departure_of }
-import ./handovers { cargo_between }
-import ./matching { Ids, has_draft }
+import ./handovers { Handover, cargo_between }
 import ./lineage { Lineage }
+import ./matching { Ids, has_draft }
 import ./memory { Memory, Removal }
+import ./moves { Moves, Transfer, find_strangers, moves_in_rewrite }
 import ./overlays { BadEdit }
 import ./placed { Counterparts, Placed }
 import ./plans { Plan }
@@ -25,7 +26,6 @@ import ./settling { Settlement }
 import ./specs/contents { Data, data_of }
 import ./steps { Lens, Misfit }
 import ./traffic { Traffic }
-import ./moves as transfers { Moves, moves_in_rewrite, find_strangers }
 import ./values { Value }
 
 // It has to be given every edit that either side makes, in the order that both apply them.
@@ -40,8 +40,15 @@ pub type Translator { chain: Chain, memory: Memory }
     if (old @chain).is_in_step() and patches_nothing() { @chain.is_in_step() }
   }
 
-  // A refused edit leaves the document as it was, in every shape.
-  claim every method except [carry_out] { succeeds or @chain.state() == (old @chain).state() }
+  // A refused edit leaves the document as it was, in every shape. The exceptions are private
+  // stages of an edit, which their callers roll back.
+  claim every method except [
+    send_in_stages,
+    lift_transfers,
+    send_each,
+    land_transfers,
+    restore_added_values,
+  ] { succeeds or @chain.state() == (old @chain).state() }
 
 pub fn Translator.from_new(take lens: Lens, take document: Value) -> Translator fails Misfit {
   claim if succeeds {
@@ -117,7 +124,7 @@ pub fn Translator.forget_removals(edit self) { @memory = Memory.new(@chain.lens.
 // If it fails, nothing has changed.
 pub fn Translator.forward(edit self, change: Edit) -> List<Edit> fails BadLocation | Misfit {
   claim if succeeds { (old self).newer().after_all(result) == @newer() }
-  claim if succeeds and not Translator.carry_out called {
+  claim if succeeds and not Translator.send_in_stages called {
     (old self).older().after(change) == @older()
   }
 

@@ -4,8 +4,8 @@
 
 import ./chain { Chain }
 import ./diffs { Difference, diff_moved }
-import ./edits { Location, children_of, innermost }
-import ./matching { Ids, id_of }
+import ./edits { Location, innermost }
+import ./matching { Ids }
 import ./memory { Memory, Removal }
 import ./placed { Counterparts, Placed }
 import ./steps { Lens }
@@ -92,23 +92,19 @@ fn outermost_by_id(
       items.get_or_insert(id, []).push(item)
     }
 
-    waiting = found.flat_map(((_, item)) => containers_in(item))
+    waiting = found.flat_map(((_, item)) => item.containers())
   }
 
   items
 }
 
 fn outermost_items(placed: Placed, ids: Ids) -> List<(Text, Placed)> {
-  if placed.location.last() is :item(_) and id_of(placed.value, ids.field) is some(id) {
-    return [(id.json(), placed)]
-  }
+  var items = List<(Text, Placed)>()
+  placed.walk_items(ids.field, (item, found) => {
+    id = found else return :look_inside
+    items.push((id.json(), item))
+    :pass_over
+  })
 
-  // allow(may-not-terminate): Each call is about a value that's inside the last.
-  containers_in(placed).flat_map(child => outermost_items(child, ids))
-}
-
-fn containers_in(parent: Placed) -> List<Placed> {
-  children_of(parent.value)
-    .filter(((_, value)) => value.is_container())
-    .map(((segment, value)) => Placed { location: parent.location[..] + [segment], value })
+  items
 }

@@ -160,7 +160,7 @@ fn Surveyor.note_tracks(
   }
 
   for (segment, value) in children_of(after.value) {
-    inner = Placed { location: after.location[..] + [segment], value }
+    inner = after.child(segment, value)
     if overlay.child(segment) is some(child) {
       // allow(may-not-terminate): Each call is about a value that's inside the last.
       @note_tracks(inner, child, overlay, is_tracked)

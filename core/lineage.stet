@@ -8,15 +8,15 @@
 import ./assemblies { Assembly }
 import ./chain { Chain }
 import ./diffs { Difference }
-import ./edits { Edit, Location, Segment, children_of, parent_or_top }
+import ./edits { Edit, Location, Segment, parent_or_top }
 import ./levels { Comparison, Items, Level, Survey, Track, is_same_place }
 import ./matching { Ids, has_draft, have_different_ids, id_of, match_items }
 import ./memory { Memory }
+import ./moves { Moves, moves_in_batch, find_strangers }
 import ./overlays { BadEdit }
 import ./placed { Counterparts, Placed, Side }
 import ./steps { Misfit }
 import ./tracing { Trace }
-import ./moves as transfers { Moves, moves_in_batch, find_strangers }
 import ./values { Value }
 
 // How much of the matching is allowed so far. What's only a guess waits for what's surer.
@@ -77,14 +77,8 @@ pub fn Lineage.new(edit chain: Chain, changes: [Edit], memory: Memory = Memory.n
 
 // Whether a value is or has an item with an id that the edits don't account for.
 fn Lineage.holds_an_open_id(self, placed: Placed, side: Side) -> Bool {
-  is_open = placed.location.last() is :item(_)
-    and id_of(placed.value, @ids.field) is not none
-    and not @is_claimed(placed, side)
-
-  // allow(may-not-terminate): Each call is about a value that's inside the last.
-  is_open or children_of(placed.value).any(((segment, value)) => {
-    value.is_container()
-      and @holds_an_open_id(Placed { location: placed.location[..] + [segment], value }, side)
+  placed.walk_items(@ids.field, (item, id) => {
+    if id is not none and not @is_claimed(item, side) { :stop } else { :look_inside }
   })
 }
 
@@ -180,8 +174,8 @@ fn Lineage.join(edit self, before: Placed, after: Placed, comparison: Comparison
     (:list(was), :list(now)) => {
       level.items = Items { size_before: was.size, sources: List.filled(now.size, none) }
       if comparison is not :traced { level.values = (before.value, after.value) }
-      level.gone = placed_children(before, Set())
-      level.come = placed_children(after, Set())
+      level.gone = before.children_where((_, _) => true)
+      level.come = after.children_where((_, _) => true)
     }
     (:object(was), :object(now)) => {
       unchanged = Set.of(was.filter_map((name, value) => {
@@ -189,8 +183,8 @@ fn Lineage.join(edit self, before: Placed, after: Placed, comparison: Comparison
         if is_same and not @may_have_moved(level, name) { some(Segment.field(name)) } else { none }
       }))
 
-      level.gone = placed_children(before, unchanged)
-      level.come = placed_children(after, unchanged)
+      level.gone = before.children_where((name, _) => not unchanged.has(name))
+      level.come = after.children_where((name, _) => not unchanged.has(name))
     }
     else => if before.value != after.value { @rewritten.add(after.location) }
   }
@@ -206,13 +200,6 @@ fn Lineage.may_have_moved(self, level: Level, name: Text) -> Bool {
   @tracks.has(place)
     or @sources.has(place)
     or @track_ends.has(level.origin[..] + [Segment.field(name)])
-}
-
-fn placed_children(parent: Placed, left_out: Set<Segment>) -> List<Placed> {
-  children_of(parent.value).filter_map(((segment, value)) => {
-    if left_out.has(segment) { return none }
-    some(Placed { location: parent.location[..] + [segment], value })
-  })
 }
 
 fn Lineage.begin(edit self, stage: Stage) {

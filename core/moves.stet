@@ -6,11 +6,11 @@ import ./cargo { sites_in }
 import ./carriers { find_carriers }
 import ./chain { Chain }
 import ./diffs { Difference, diff, diff_moved }
-import ./edits { Edit, Location, children_of, get, innermost, parent_of }
+import ./edits { Edit, Location, get, innermost, parent_of }
 import ./handovers { Handover, can_be_handed_over }
 import ./matching { Ids, id_of }
 import ./memory { Memory }
-import ./placed { Counterparts, Placed, Side }
+import ./placed { Counterparts, Next, Placed, Side }
 import ./returning { Awaited, returns_in_rewrite }
 import ./sharing { Passage }
 import ./steps { Lens, Reach }
@@ -271,40 +271,38 @@ fn Search.add(edit self, lens: Lens, difference: Difference) {
 // These items aren't matched with each other, but those inside them may be.
 fn Search.leave_over(edit self, lens: Lens, id: Text, group: Group) {
   @leftovers.get_or_insert(id, []).push(group)
-  for item in group.departures { @add_children(lens, :before, item) }
-  for item in group.arrivals { @add_children(lens, :after, item) }
+  for item in group.departures {
+    for child in take item.containers(@deepest) { @add_value(lens, :before, child) }
+  }
+
+  for item in group.arrivals {
+    for child in take item.containers(@deepest) { @add_value(lens, :after, child) }
+  }
 }
 
 // Adds the outermost items that have ids. What's inside one waits until it's known whether it
 // moved.
-fn Search.add_value(edit self, lens: Lens, side: Side, placed: Placed) {
-  // allow(may-not-terminate): Each round goes one level deeper, as far as `deepest`.
-  if placed.location.last() is not :item(_) { return @add_children(lens, side, placed) }
-
-  // If no step reaches an item, nothing can be hidden in it.
-  reach = lens.reach_of_item(placed.location)
-  found = id_of(placed.value, lens.id_field).map(id => id.json())
-  if reach.is_empty() {
-    if side is :after and found is some(id) { @out_of_reach.add(id) }
-    return
-  }
-
-  id = found else return @add_children(lens, side, placed)
-  edit group = @waiting.get_or_insert(reach, Map()).get_or_insert(id, Group {})
-  match side {
-    :before => group.departures.push(placed)
-    :after => group.arrivals.push(placed)
-  }
+fn Search.add_value(edit self, lens: Lens, side: Side, take placed: Placed) {
+  deepest = @deepest
+  placed.walk_items(lens.id_field, (item, id) => @add_item(lens, side, item, id), deepest)
 }
 
-fn Search.add_children(edit self, lens: Lens, side: Side, parent: Placed) {
-  if parent.location.size >= @deepest { return }
-
-  for (segment, value) in children_of(parent.value) {
-    if value.is_container() {
-      @add_value(lens, side, Placed { location: copy parent.location + [segment], value })
-    }
+fn Search.add_item(edit self, lens: Lens, side: Side, item: Placed, found: read Value?) -> Next {
+  // If no step reaches an item, nothing can be hidden in it.
+  reach = lens.reach_of_item(item.location)
+  if reach.is_empty() {
+    if side is :after and found is some(id) { @out_of_reach.add(id.json()) }
+    return :pass_over
   }
+
+  id = found else return :look_inside
+  edit group = @waiting.get_or_insert(reach, Map()).get_or_insert(id.json(), Group {})
+  match side {
+    :before => group.departures.push(item)
+    :after => group.arrivals.push(item)
+  }
+
+  :pass_over
 }
 
 // Takes the groups of some lists that aren't inside any waiting item, so that no more can join

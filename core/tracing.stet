@@ -3,11 +3,11 @@
 
 import ./chain { Chain }
 import ./diffs { narrow_set }
-import ./edits { BadLocation, Edit, Location, Segment, children_of, parent_of }
-import ./matching { Ids, has_draft, id_of }
+import ./edits { BadLocation, Edit, Location, Segment, parent_of }
+import ./matching { Ids, has_draft }
+import ./moves { find_strangers }
 import ./overlays { BadEdit, Overlay }
 import ./placed { Placed }
-import ./moves as transfers { find_strangers }
 import ./values { Value }
 
 // The sets list values by their origins.
@@ -51,6 +51,8 @@ fn Trace.follow(edit self, chain: Chain, change: Edit) fails BadLocation {
 
   for part in difference.changes { @make(part, ids, is_part: part != change) }
 
+  // They go from the outermost in, and from last to first, which shows in the edits' order.
+  moves.reverse()
   moves.sort_by_int(((_, arrival)) => arrival.location.size)
   for (item, arrival) in take moves {
     if item.origin is some(origin) {
@@ -91,22 +93,16 @@ fn Trace.make(edit self, change: Edit, ids: Ids, is_part: Bool) fails BadLocatio
 }
 
 // Lists the items in some values, at any depth. Ids are held as JSON.
-fn items_by_id(take waiting: List<Placed>, ids: Ids) -> Map<Text, List<Placed>> {
+fn items_by_id(values: [Placed], ids: Ids) -> Map<Text, List<Placed>> {
   var items = Map<Text, List<Placed>>()
-
-  // allow(may-not-terminate): Each round replaces a value by those inside it.
-  while waiting.pop() is some(placed) {
-    for (segment, value) in children_of(placed.value) {
-      if value.is_container() {
-        waiting.push(Placed { location: placed.location[..] + [segment], value })
+  for placed in values {
+    placed.walk_items(ids.field, (item, found) => {
+      if found is some(id) and not ids.is_unidentified(item.value) {
+        items.get_or_insert(id.json(), []).push(item)
       }
-    }
 
-    if placed.location.last() is :item(_)
-        and id_of(placed.value, ids.field) is some(id)
-        and not ids.is_unidentified(placed.value) {
-      items.get_or_insert(id.json(), []).push(placed)
-    }
+      :look_inside
+    })
   }
 
   items

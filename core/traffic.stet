@@ -7,8 +7,8 @@ import ./diffs { Difference }
 import ./edits { Edit, Location, get, innermost }
 import ./handovers { Handover }
 import ./matching { Ids }
+import ./moves { Moves }
 import ./placed { Counterparts }
-import ./moves as transfers { Moves }
 import ./steps { Misfit }
 import ./values { Value }
 

@@ -1,10 +1,11 @@
-// Remembers hidden data that left the document because the old side deleted what held it. It's
-// arranged like the old document, so that it can follow a list's items as they shift.
+// Remembers hidden data that left the document because the old side deleted what held it. It
+// follows the old document's lists as their items shift.
 
 import ./edits { Edit, Location, Segment, parent_of }
 import ./matching { item_id }
 import ./placed { Placed }
 import ./recovery { Piece }
+import ./trees { Payload, Tree }
 import ./values { Value }
 
 // What the old side deleted, as it saw it, and the parts of it in which data was hidden.
@@ -33,17 +34,26 @@ pub type Standing =
 
 internal fn Removal.hid_nothing(self) -> Bool { @hidden.is_empty() and @inside.is_empty() }
 
-// What's remembered about one value and everything in it.
-pub type Node {
-  fields: Map<Text, Box<Node>> = Map(),
-  // These shift just as the list's items do, and at no more cost. The last is never none.
-  items: List<Box<Node>?> = [],
-  // What was removed from this object or list, latest last. Their locations start here.
+// What was removed from one object or list.
+type Bin {
+  // The latest is last. Their locations start at that object or list.
   removed: Map<Tag, List<Removal>> = Map(),
   // Where to look there for the items with an id, which is held as JSON.
   tags: Map<(Text, Standing), Set<Tag>> = Map(),
   // These are only listed.
   outdated: List<Removal> = [],
+}
+
+Bin is Payload {
+  fn blank() -> Bin { Bin {} }
+
+  fn is_blank(self) -> Bool { @removed.is_empty() and @outdated.is_empty() }
+}
+
+fn Bin.add(edit self, tag: Tag, id: Text?, take entry: Removal) {
+  if entry.standing is :outdated { return @outdated.push(entry) }
+  if id is some(known) { @tags.get_or_insert((known, entry.standing), Set()).add(tag) }
+  @removed.get_or_insert(tag, []).push(entry)
 }
 
 // A field comes back under its own name, and an item at any index.
@@ -54,29 +64,26 @@ fn tag_of(last: Segment, value: Value) -> Tag {
 }
 
 // The whole document can be replaced too, so it's treated as a field of an imaginary parent.
-pub type Memory { id_field: Text, top: Node = Node {} }
+pub type Memory { id_field: Text, top: Tree<Bin> }
 
 fn anchored(location: [Segment]) -> Location { [Segment.field("")] + location }
 
-pub fn Memory.new(id_field: Str = "id") -> Memory { Memory { id_field } }
+pub fn Memory.new(id_field: Str = "id") -> Memory { Memory { id_field, top: Tree.new() } }
 
 // Follows the removal of a value, and returns what was remembered about its insides.
 pub fn Memory.detach(edit self, location: [Segment]) -> List<Removal> {
   node = @at_parent(location, (edit parent, last) => {
-    child = parent.take_child(last)
-    if last is :item(index) and index < parent.items.size { _ = parent.items.remove(index) }
+    child = parent.follow_removal(last)
     parent.trim()
     child
   })
 
-  if node is some(found) { found.list([]) } else { [] }
+  if node is some(found) { removals_in(found) } else { [] }
 }
 
 // Follows the insertion of a value, about whose insides these things are remembered.
 pub fn Memory.attach(edit self, location: [Segment], take inside: List<Removal>) {
-  @at_parent(location, (edit parent, last) => {
-    if last is :item(index) and index < parent.items.size { parent.items.insert(index, none) }
-  })
+  @at_parent(location, (edit parent, last) => parent.follow_insertion(last))
 
   for removal in take inside {
     @keep(Removal { ..removal, location: location + removal.location })
@@ -109,7 +116,7 @@ pub fn Memory.follow(edit self, change: Edit) {
 }
 
 pub fn Memory.copy_inside(self, location: [Segment]) -> List<Removal> {
-  if @top.find(anchored(location)) is some(node) { node.list([]) } else { [] }
+  if @top.find(anchored(location)) is some(node) { removals_in(node) } else { [] }
 }
 
 pub fn Memory.reset_inside(edit self, location: [Segment], take inside: List<Removal>) {
@@ -124,10 +131,10 @@ pub fn Memory.keep(edit self, take removal: Removal) {
   id = @id_as_json(removal.location, removal.value)
   location = replace(edit removal.location, [])
   @at_parent(location, (edit parent, last) => {
-    if hid_nothing and parent.removed.is_empty() { return }
+    if hid_nothing and parent.own.removed.is_empty() { return }
     tag = tag_of(last, removal.value)
-    if hid_nothing and not parent.removed.has(tag) { return }
-    parent.add(tag, id, Removal { ..removal, location: [last] })
+    if hid_nothing and not parent.own.removed.has(tag) { return }
+    parent.own.add(tag, id, Removal { ..removal, location: [last] })
   })
 }
 
@@ -173,11 +180,11 @@ fn Memory.revise(
 
   id = @id_as_json(location, item) else return
   @at_parent(location, (edit list, _) => {
-    tags = list.tags.swap_remove((id, standing)) else return
+    tags = list.own.tags.swap_remove((id, standing)) else return
     for tag in tags {
-      for entry in take list.removed.swap_remove(tag) else [] {
+      for entry in take list.own.removed.swap_remove(tag) else [] {
         now = if entry.standing == standing { revised(entry) } else { entry.standing }
-        list.add(tag, id, Removal { ..entry, standing: now })
+        list.own.add(tag, id, Removal { ..entry, standing: now })
       }
     }
   })
@@ -190,11 +197,11 @@ fn Memory.id_as_json(self, location: [Segment], value: Value) -> Text? {
 // Takes out the latest removal of an equal value from the same field or list.
 pub fn Memory.recall(edit self, location: [Segment], value: Value) -> Removal? {
   @at_parent(location, (edit parent, last) => {
-    if parent.removed.is_empty() { return none }
+    if parent.own.removed.is_empty() { return none }
     tag = tag_of(last, value)
-    edit entries = try parent.removed.get(tag)
+    edit entries = try parent.own.removed.get(tag)
     var latest = try entries.pop()
-    if entries.is_empty() { parent.removed.swap_remove(tag) }
+    if entries.is_empty() { parent.own.removed.swap_remove(tag) }
     latest.location = if location.is_empty() { [] } else { parent_of(location) + latest.location }
     some(latest)
   })
@@ -204,8 +211,8 @@ pub fn Memory.recall(edit self, location: [Segment], value: Value) -> Removal? {
 pub fn Memory.peek(self, location: [Segment], value: Value, skipped: Size = 0) -> Removal? {
   path = anchored(location)
   parent = try @top.find(parent_of(path))
-  if parent.removed.is_empty() { return none }
-  entries = try parent.removed.get(tag_of(path[path.size - 1], value))
+  if parent.own.removed.is_empty() { return none }
+  entries = try parent.own.removed.get(tag_of(path[path.size - 1], value))
   Removal { ..try entries.get(entries.size - 1 - skipped), location }
 }
 
@@ -217,94 +224,39 @@ pub fn Memory.has(
   is_wanted: fn(Removal) -> Bool,
 ) -> Bool {
   @at_parent(location, (edit parent, last) => {
-    not parent.removed.is_empty()
-      and parent.removed.get(tag_of(last, value)) is some([.., latest])
+    not parent.own.removed.is_empty()
+      and parent.own.removed.get(tag_of(last, value)) is some([.., latest])
       and is_wanted(latest)
   })
 }
 
 pub fn Memory.list(self) -> List<Removal> {
-  @top.list([]).map(removal => Removal { ..removal, location: removal.location[1..] })
+  removals_in(@top).map(removal => Removal { ..removal, location: removal.location[1..] })
 }
 
 fn Memory.at_parent<R: Owned>(
   edit self,
   location: [Segment],
-  change: fn(edit Node, Segment) -> R,
+  change: fn(edit Tree<Bin>, Segment) -> R,
 ) -> R {
   path = anchored(location)
   @top.change_at(parent_of(path), (edit parent) => change(edit parent, path[path.size - 1]))
 }
 
-fn Node.find(self, path: [Segment]) -> read Node? {
-  from self
-
-  var node: read Node = self
-  for segment in path {
-    node = match segment {
-      :field(name) => (try node.fields.get(name)).value
-      :item(index) => (try try node.items.get(index)).value
-    }
-  }
-
-  node
-}
-
-// Nodes are made as they're needed, and dropped once they're empty.
-fn Node.change_at<R: Owned>(edit self, path: [Segment], change: fn(edit Node) -> R) -> R {
-  first = path.first() else return change(edit self)
-  var child = @take_child(first) else Box.of(Node {})
-
-  // allow(may-not-terminate): The path is shorter in each call.
-  answer = child.value.change_at(path[1..], change)
-  if not child.value.is_empty() { @put_child(first, child) }
-  @trim()
-  answer
-}
-
-fn Node.add(edit self, tag: Tag, id: Text?, take entry: Removal) {
-  if entry.standing is :outdated { return @outdated.push(entry) }
-  if id is some(known) { @tags.get_or_insert((known, entry.standing), Set()).add(tag) }
-  @removed.get_or_insert(tag, []).push(entry)
-}
-
-fn Node.is_empty(self) -> Bool {
-  @fields.is_empty() and @items.is_empty() and @removed.is_empty() and @outdated.is_empty()
-}
-
-fn Node.take_child(edit self, segment: Segment) -> Box<Node>? {
-  match segment {
-    :field(name) => @fields.swap_remove(name)
-    :item(index) => if index < @items.size { @items[index].take() } else { none }
-  }
-}
-
-fn Node.put_child(edit self, segment: Segment, take child: Box<Node>) {
-  match segment {
-    :field(name) => @fields[name] = child
-    :item(index) => {
-      while @items.size <= index { @items.push(none) }
-      @items[index] = child
-    }
-  }
-}
-
-fn Node.trim(edit self) {
-  while @items.last() is some(none) { _ = @items.pop() }
-}
-
-fn Node.list(self, path: [Segment]) -> List<Removal> {
-  var removals = @outdated.map(entry => Removal { ..entry, location: path + entry.location })
-  for _, entries in @removed {
-    for entry in entries {
+// Their locations start at the node.
+fn removals_in(node: Tree<Bin>) -> List<Removal> {
+  var removals = List<Removal>()
+  node.visit_all([], (path, bin) => {
+    for entry in bin.outdated {
       removals.push(Removal { ..entry, location: path + entry.location })
     }
-  }
 
-  for name, child in @fields { removals.append(child.list(path + [Segment.field(name)])) }
-  for index, item in @items {
-    if item is some(child) { removals.append(child.list(path + [Segment.item(index)])) }
-  }
+    for _, entries in bin.removed {
+      for entry in entries {
+        removals.push(Removal { ..entry, location: path + entry.location })
+      }
+    }
+  })
 
   removals
 }

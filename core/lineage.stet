@@ -47,7 +47,7 @@ pub type Lineage {
 }
 
 // The chain is only used to try edits, and is left as it was.
-pub fn Lineage.new(edit chain: Chain, changes: [Edit], memory: Memory = Memory.new()) -> Lineage
+pub fn Lineage.new(edit chain: Chain, changes: [Edit], memory: Memory) -> Lineage
     fails BadEdit | Misfit {
   claim chain.history == old chain.history and identical(chain.lens, old chain.lens)
 

@@ -15,7 +15,8 @@ fn heir_of(path: Str, changes: List<Edit>) -> Text {
   lens = Lens.new([Step { rule: Rule.add("note", none) }.inside("*/*")])
   document = Value.parse(`{"a":[{"id":1,"boss":{}},{"id":2},{"t":"x"}],"b":[]}`)
   var chain = Chain.new(lens, document)
-  Lineage.new(edit chain, changes).heirs.get(at(path)).map(heir => describe(heir)) else "deleted"
+  lineage = Lineage.new(edit chain, changes, Memory.new(lens.id_field))
+  lineage.heirs.get(at(path)).map(heir => describe(heir)) else "deleted"
 }
 
 test heir_of {

@@ -68,7 +68,7 @@ pub type Memory { id_field: Text, top: Tree<Bin> }
 
 fn anchored(location: [Segment]) -> Location { [Segment.field("")] + location }
 
-pub fn Memory.new(id_field: Str = "id") -> Memory { Memory { id_field, top: Tree.new() } }
+pub fn Memory.new(id_field: Str) -> Memory { Memory { id_field, top: Tree.new() } }
 
 // Follows the removal of a value, and returns what was remembered about its insides.
 pub fn Memory.detach(edit self, location: [Segment]) -> List<Removal> {

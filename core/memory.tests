@@ -6,7 +6,7 @@ fn removal(path: Str, source: Str, secret: Str = "") -> Removal {
 }
 
 test "a field is recalled by its name and value, and an item by its list and value" {
-  var memory = Memory.new()
+  var memory = Memory.new("id")
   for path in ["", "a", "list/3"] { memory.keep(removal(path, "1")) }
   expect memory.recall(at("b"), Value.of_int(1)) is none
   expect memory.recall(at("a"), Value.of_int(2)) is none
@@ -20,13 +20,13 @@ test "a field is recalled by its name and value, and an item by its list and val
 }
 
 test "of two removals that look the same, the later is recalled first" {
-  var memory = Memory.new()
+  var memory = Memory.new("id")
   for secret in ["first", "second"] { memory.keep(removal("a", "1", secret)) }
   expect memory.recall(at("a"), Value.of_int(1)) == removal("a", "1", "second")
 }
 
 test "what's remembered about an item follows it" {
-  var memory = Memory.new()
+  var memory = Memory.new("id")
   memory.keep(removal("list/1/a", "1"))
   memory.attach(at("list/1"), [])
   expect memory.detach(at("list/3")).is_empty()

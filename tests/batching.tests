@@ -1,6 +1,6 @@
 // The old side sends several edits as one batch.
 
-import lenses { BadEdit, Edit, Misfit, Step, Translator, Value, add, at, convert, plunge, wrap }
+import lenses { BadEdit, Edit, Misfit, Step, Value, add, at, convert, plunge, wrap }
 import ./devices { Devices, insert, move, remembered, remove, set }
 import ./relaying { expect_unchanged }
 
@@ -44,7 +44,7 @@ test "however a batch deletes a card, that's all that's sent, and another batch 
   expect devices.batch_old(changes) == [remove("todo/0")]
   devices.expect_new(`{"todo":[` + card_2 + `],"done":[]}`, removals: 1)
 
-  devices.translator = Translator.load(devices.lens, devices.translator.save())
+  devices.restart()
   devices.batch_old([insert("todo/1", `{"id":2,"t":"B"}`), set("todo/0", `{"id":1,"t":"A"}`)])
   devices.expect_new(two_cards, removals: 0)
 }

@@ -1,6 +1,6 @@
 // The old side makes a move that some step has to split, because it reshapes the value.
 
-import lenses { Step, Translator, Value, add, convert, hoist, nest, rename, wrap }
+import lenses { Step, Value, add, convert, hoist, nest, rename, wrap }
 import ./devices { Devices, insert, move, remove, set }
 
 test "a wrapped value takes its hidden fields along, and each list keeps its later items" {
@@ -246,7 +246,7 @@ test "a card with no id finds what it left, and what it replaces stays remembere
 
   for change in [move("a/0", "c/0"), move("c/0", "b/0")] { devices.edit_old(change) }
   devices.edit_new(set("b/0/color", `"blue"`))
-  devices.translator = Translator.load(devices.lens, devices.translator.save())
+  devices.restart()
   devices.edit_old(move("b/0", "a/0"))
   devices.expect_new(`{"a":[{"color":"blue","due":5}],"b":[],"c":[]}`, removals: 1)
 }

@@ -32,26 +32,30 @@ pub fn Devices.edit_old(edit self, change: Edit) -> ignorable List<Edit> {
   sent
 }
 
-// The old program may send an edit itself, or a rewrite of the whole document.
-pub type Way = itself | rewrite
+// The old program may send an edit itself, a rewrite of the whole document, or a batch, in which a
+// move is a cut and a paste.
+pub type Way = itself | rewrite | batch
+
+pub const single_edit_ways: List<Way> = [:itself, :rewrite]
 
 pub fn Devices.edit_old_as(edit self, way: Way, change: Edit) -> ignorable List<Edit> {
-  if way is :itself { return @edit_old(change) }
-  var rewritten = copy @older
-  apply(edit rewritten, change)
-  @edit_old(:set([], rewritten))
+  match way {
+    :itself => @edit_old(change)
+    :rewrite => {
+      var rewritten = copy @older
+      apply(edit rewritten, change)
+      @edit_old(:set([], rewritten))
+    }
+    :batch => {
+      :move(origin, destination) = change else return @batch_old([change])
+      value = copy get(@older, origin) else panic("there's a value to move")
+      @batch_old([Edit.remove(origin), :insert(destination, value)])
+    }
+  }
 }
 
-// It may take a card to another list by a move, a rewrite, or a batch that cuts and pastes it.
-pub type Drag = move | rewrite | batch
-
-pub fn Devices.drag(edit self, way: Drag, origin: Location, destination: Location) {
-  card = copy get(@older, origin) else panic("there's a card to drag")
-  match way {
-    :move => @edit_old(:move(origin, destination))
-    :rewrite => @edit_old_as(:rewrite, :move(origin, destination))
-    :batch => @batch_old([Edit.remove(origin), :insert(destination, card)])
-  }
+pub fn Devices.drag(edit self, way: Way, origin: Location, destination: Location) {
+  @edit_old_as(way, :move(origin, destination))
 }
 
 pub fn Devices.restart(edit self) { @translator = Translator.load(@lens, @translator.save()) }

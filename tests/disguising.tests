@@ -1,11 +1,11 @@
 // The new side changes the hidden people on a card while it's out of `done`, where they have
 // signed. Whatever the steps do to their ids, it has to end as it does without those steps.
 
-import lenses { Edit, Lens, Location, Step, Value }
-import lenses { add, apply, at, convert, get, hoist, nest, plunge, rename, wrap }
+import lenses { Edit, Lens, Step, Value }
+import lenses { add, at, convert, get, hoist, nest, plunge, rename, wrap }
 import random { Rng }
 import ../core/generators { pick }
-import ./devices { Devices, Drag, insert, move, remove, set }
+import ./devices { Devices, Way, insert, move, remove, set }
 import ./sessions { locations }
 
 // Each list of steps applies to a person.
@@ -70,15 +70,15 @@ test "a signature only comes back to its signer, whatever the steps do to ids" (
   mask = Lens.new(masks)
   var plain = Devices.new(plain_steps, signed_board())
   var disguised = Devices.new(steps, mask.upgrade(plain.newer).json())
-  plain.drag(:move, at("done/0"), at("todo/0"))
-  disguised.drag(pick(edit rng, Drag.all), at("done/0"), at("todo/0"))
+  plain.drag(:itself, at("done/0"), at("todo/0"))
+  disguised.drag(pick(edit rng, Way.all), at("done/0"), at("todo/0"))
   for serial in 0..rng.below(4) {
     _ = plain.edit_new(any_change(edit rng, person(10 + serial))) catch _ { continue }
     disguised.edit_new(:set([], mask.upgrade(plain.newer)))
   }
 
-  plain.drag(:move, at("todo/0"), at("done/0"))
-  disguised.drag(pick(edit rng, Drag.all), at("todo/0"), at("done/0"))
+  plain.drag(:itself, at("todo/0"), at("done/0"))
+  disguised.drag(pick(edit rng, Way.all), at("todo/0"), at("done/0"))
   disguised.expect_new(mask.upgrade(plain.newer).json(), plain.translator.removals().size)
 
   unmasked = mask.old_view(disguised.newer)

@@ -1,6 +1,6 @@
 // The old side drags a value to a place with only some of the same steps, by a move or a rewrite.
 
-import lenses { Misfit, Step, Translator, Value, add, convert, rename, wrap }
+import lenses { Misfit, Step, Value, add, convert, rename, wrap }
 import ./devices { Devices, Way, move, set }
 
 fn priority(lists: Str = "todo|done", initial: Str = "normal") -> Step {
@@ -33,7 +33,7 @@ test "a card's priority goes along, and who closed it stays, whichever step come
   devices.expect_new(board("todo", low), removals: 1)
 
   devices.edit_new(set("todo/0/priority", `"urgent"`))
-  devices.translator = Translator.load(devices.lens, devices.translator.save())
+  devices.restart()
   devices.edit_old_as(way, move("todo/0", "done/0"))
   devices.expect_new(board("done", `,"priority":"urgent","closedBy":"Ann"`), removals: 0)
 }

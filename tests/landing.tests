@@ -5,7 +5,7 @@ import lenses { Edit, Lens, Misfit, Step, Value }
 import lenses { add, apply, at, convert, nest, plunge, rename, wrap }
 import random { Rng }
 import ../core/generators { pick }
-import ./devices { Devices, Drag, insert, move, remove, set }
+import ./devices { Devices, Way, insert, move, remove, set }
 import ./hidden { with_secrets }
 import ./model { model_view }
 import ./relaying { expect_unchanged }
@@ -65,12 +65,12 @@ test "a drag keeps all that goes along, and is refused just if that doesn't fit"
   (steps, own) = any_steps(edit rng)
   older = Value.parse(`{"todo":[],"done":[{"id":1,"t":"A","owner":{}}]}`)
   var devices = Devices.new(steps, with_secrets(edit rng, steps, older).json())
-  devices.drag(pick(edit rng, Drag.all), at("done/0"), at("todo/0"))
+  devices.drag(pick(edit rng, Way.all), at("done/0"), at("todo/0"))
   for _ in 0..4 {
     _ = devices.edit_new(pick(edit rng, hidden_edits())) catch _ { continue }
     var brought = copy devices.newer
     apply(edit brought, move("todo/0", "done/0"))
-    for way in Drag.all {
+    for way in Way.all {
       var trial = copy devices
       _ = Lens.new(own).upgrade(brought) catch _ {
         expect trial.drag(way, at("todo/0"), at("done/0")) fails Misfit { .. }

@@ -1,6 +1,6 @@
 // One edit from the old side takes an item out of one list, and puts it in another.
 
-import lenses { Misfit, Step, add, convert, hoist, plunge, rename, wrap }
+import lenses { Misfit, Step, add, hoist, plunge, rename, wrap }
 import ./devices { Devices, insert, move, remembered, remove, set }
 
 // The test is run with just these steps, and again with one more for each list.

@@ -5,7 +5,7 @@ import lenses { Edit, Location, Step, Value, add, apply, at, get }
 import random { Rng }
 import ../core/generators { pick }
 import ./boards { cards_in }
-import ./devices { Devices, Drag, set }
+import ./devices { Devices, Way }
 import ./hidden { value_at }
 
 const lists: List<Text> = ["a", "b", "c"]
@@ -84,7 +84,7 @@ test "a card only finds what it held when the old side last took it from the lis
     if cuts and rng.below(3) == 0 {
       for change in [Edit.remove(origin), :insert(destination, card)] { devices.edit_old(change) }
     } else {
-      devices.drag(pick(edit rng, Drag.all), origin, destination)
+      devices.drag(pick(edit rng, Way.all), origin, destination)
     }
 
     var expected = initial_at(destination)

@@ -1,9 +1,9 @@
 // A conversion that passes the values it doesn't list through.
 
-import lenses { BadStep, Lens, Misfit, Step, Translator, Value, at, convert }
+import lenses { BadStep, Lens, Misfit, Step, Value, at, convert }
 import random { Rng }
 import ../core/generators { pick }
-import ./devices { Devices, Way, insert, move, remove, set }
+import ./devices { Devices, Way, insert, move, remove, set, single_edit_ways }
 
 fn statuses(pass_others: Bool = true) -> Step {
   convert("status", [(:text("wip"), :text("doing")), (:text("wip"), :text("review"))], pass_others)
@@ -89,7 +89,7 @@ test "steps that differ in the option are different steps" {
     removals: 1,
   )
 
-  devices.translator = Translator.load(devices.lens, devices.translator.save())
+  devices.restart()
   devices.edit_old_as(way, move("done/0", "todo/0"))
   devices.expect_new(start, removals: 0)
 }
@@ -210,7 +210,7 @@ test "a card that's moved and moved back is as it was, however each list convert
   for status in 0..6 {
     document = `{"todo":[{"id":1,"status":#}],"done":[]}`.replace("#", "{status}")
     var devices = Devices.new(steps, document)
-    way = pick(edit rng, Way.all)
+    way = pick(edit rng, single_edit_ways)
     _ = devices.edit_old_as(way, move("todo/0", "done/0")) catch Misfit(_) {
       devices.expect_new(document, removals: 0)
       continue

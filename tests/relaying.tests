@@ -1,6 +1,6 @@
 // The new side sends several edits as one batch.
 
-import lenses { BadEdit, Edit, Misfit, Step, Value, add, apply, at, hoist, plunge, rename, wrap }
+import lenses { BadEdit, Edit, Misfit, Step, add, apply, at, hoist, plunge, rename, wrap }
 import random
 import ./boards { any_board, sideways_move }
 import ./devices { Devices, insert, move, remove, set }

@@ -1,6 +1,6 @@
 // The old side puts an object in a field that holds one with a different id.
 
-import lenses { Misfit, Step, Translator, Value, add, convert, hoist, plunge, rename, wrap }
+import lenses { Misfit, Step, Value, add, convert, hoist, plunge, rename, wrap }
 import ./devices { Devices, insert, remove, set }
 
 const assigned_to_ann = `{"assignee":{"id":7,"name":"Ann","email":"ann@example.com"}}`
@@ -18,7 +18,7 @@ test "an assignee who was replaced by a rewrite gets her email back, even after 
   devices.edit_old(set("", rewrite))
   devices.expect_new(rewrite, removals: 1)
 
-  devices.translator = Translator.load(devices.lens, devices.translator.save())
+  devices.restart()
   devices.edit_old(set("tasks/0/assignee", `{"id":7,"name":"Ann"}`))
   devices.expect_new(start, removals: 0)
 }

@@ -1,7 +1,7 @@
 // The old side deletes a subtask, does something with its card, and then undoes both.
 
 import lenses { BadEdit, Edit, Step, add, at, plunge }
-import ./devices { Devices, Drag, insert, move, remove, set }
+import ./devices { Devices, Way, insert, move, remove, set }
 import ./relaying { expect_unchanged }
 
 const start = `{"todo":[{"id":1,"priority":"high","subs":[{"id":5,"note":"n"}]}],"done":[]}`
@@ -121,9 +121,9 @@ test "the batch may also move the column that the card is put back in" {
 
 test "a subtask's note returns though its card has been in a list with no steps" {
   var devices = after([remove("todo/0/subs/0")])
-  devices.drag(each(Drag.all), at("todo/0"), at("done/0"))
+  devices.drag(each(Way.all), at("todo/0"), at("done/0"))
   if each(true, false) { devices.restart() }
-  devices.drag(each(Drag.all), at("done/0"), at("todo/0"))
+  devices.drag(each(Way.all), at("done/0"), at("todo/0"))
   devices.edit_old(insert("todo/0/subs/0", `{"id":5}`))
   devices.expect_new(start, removals: 0)
 }
@@ -132,8 +132,8 @@ test "it does if the card has been where the same step applies to another part o
   outline = `{"kids":[{"id":1,"kids":[{"id":2,"kids":[{"id":3,"note":"n"}]}]},{"id":4,"kids":[]}]}`
   var devices = Devices.new([add("note").inside("kids/*/kids/*/kids/*")], outline)
   devices.edit_old(remove("kids/0/kids/0"))
-  devices.drag(:move, at("kids/0"), at("kids/0/kids/0"))
-  devices.drag(each(Drag.all), at("kids/0/kids/0"), at("kids/0"))
+  devices.drag(:itself, at("kids/0"), at("kids/0/kids/0"))
+  devices.drag(each(Way.all), at("kids/0/kids/0"), at("kids/0"))
   devices.edit_old(insert("kids/0/kids/0", `{"id":2,"kids":[{"id":3}]}`))
   devices.expect_new(outline, removals: 0)
 }
@@ -143,7 +143,7 @@ test "it does if a rewrite has taken the card on to the same steps, and been und
   var devices = Devices.new([add("note").inside("todo|doing/*/subs/*")], board)
   devices.edit_old(remove("todo/0/subs/0"))
   route = ["todo", "done", "doing", "done", "todo"].map(list => at("{list}/0"))
-  for stop in 1..route.size { devices.drag(each(Drag.all), route[stop - 1], route[stop]) }
+  for stop in 1..route.size { devices.drag(each(Way.all), route[stop - 1], route[stop]) }
   devices.edit_old(insert("todo/0/subs/0", `{"id":5}`))
   devices.expect_new(board, removals: 0)
 }

@@ -3,31 +3,24 @@
 import lenses {
   Edit, Misfit, Standing, Step, Translator, Value, add, at, convert, hoist, nest, rename, wrap,
 }
-import ./devices { Devices, Drag, insert, move, remove, set }
+import ./devices { Devices, Way, insert, move, remove, set }
 import ./relaying { expect_unchanged }
 
 // A board with one card, which starts in `done`. The test is run for each way of dragging it, with
 // and without a restart before every edit.
-type Board { devices: Devices, way: Drag, restarts: Bool }
+type Board { devices: Devices, way: Way }
 
 fn Board.new(steps: List<Step>, card: Str) -> Board {
   Board {
-    devices: Devices.new(steps, with_done(card)),
-    way: each(Drag.all),
-    restarts: each(true, false),
+    devices: Devices.new(steps, with_done(card)).with_or_without_restarts(),
+    way: each(Way.all),
   }
 }
 
 fn with_done(card: Str) -> Text { `{"todo":[],"done":[#]}`.replace("#", card) }
 
 fn Board.drag(edit self, origin: Str, destination: Str) {
-  if @restarts { @devices.restart() }
   @devices.drag(@way, at("{origin}/0"), at("{destination}/0"))
-}
-
-fn Board.edit_new(edit self, change: Edit) {
-  if @restarts { @devices.restart() }
-  @devices.edit_new(change)
 }
 
 fn Board.expect_refused(edit self) {
@@ -51,11 +44,11 @@ test "a card can't return with a priority that its list doesn't allow" {
   steps.insert(each(0..=3), add("closedBy").inside("done/*"))
   var board = Board.new(steps, `{"id":1,"priority":1,"closedBy":"Ann"}`)
   board.drag("done", "todo")
-  board.edit_new(set("todo/0/priority", `"urgent"`))
-  board.edit_new(set("todo/0/notes", `"call Bo"`))
+  board.devices.edit_new(set("todo/0/priority", `"urgent"`))
+  board.devices.edit_new(set("todo/0/notes", `"call Bo"`))
   board.expect_refused()
 
-  board.edit_new(set("todo/0/priority", `"high"`))
+  board.devices.edit_new(set("todo/0/priority", `"high"`))
   board.drag("todo", "done")
   board.devices.expect_new(
     with_done(`{"id":1,"priority":2,"notes":"call Bo","closedBy":"Ann"}`),
@@ -67,10 +60,10 @@ test "nor with a hidden field whose name its list uses for something else" {
   card = `{"id":1,"m":{"t":"a","x":1,"by":"Ann"}}`
   var board = Board.new([nest(["t"], "m").inside("*/*"), add("by").inside("done/*/m")], card)
   board.drag("done", "todo")
-  board.edit_new(set("todo/0/m/by", `"Bo"`))
+  board.devices.edit_new(set("todo/0/m/by", `"Bo"`))
   board.expect_refused()
 
-  board.edit_new(remove("todo/0/m/by"))
+  board.devices.edit_new(remove("todo/0/m/by"))
   board.drag("todo", "done")
   board.devices.expect_new(with_done(card), removals: 0)
 }
@@ -80,8 +73,8 @@ fn approval() -> List<Step> { [add("approved", :bool(false)).inside("done/*")] }
 test "a withdrawn approval stays withdrawn" {
   var board = Board.new(approval(), `{"id":1,"approved":true}`)
   board.drag("done", "todo")
-  board.edit_new(move("todo/0", "done/0"))
-  board.edit_new(set("done/0/approved", "false"))
+  board.devices.edit_new(move("todo/0", "done/0"))
+  board.devices.edit_new(set("done/0/approved", "false"))
   board.drag("done", "todo")
   board.drag("todo", "done")
   board.devices.expect_new(with_done(`{"id":1,"approved":false}`), removals: 1)
@@ -92,7 +85,7 @@ test "a missing one stays missing, even if the card has no id" {
   var board =
     Board.new([add("approved").inside("done/*")], `{#,"approved":true}`.replace("#", name))
   board.drag("done", "todo")
-  board.edit_new(move("todo/0", "done/0"))
+  board.devices.edit_new(move("todo/0", "done/0"))
   board.drag("done", "todo")
   board.drag("todo", "done")
   board.devices.expect_new(with_done("\{{name}\}"), removals: 1)
@@ -123,7 +116,7 @@ test "two cards that were in a list together each find their own approval, thoug
 test "a deletion is still undone after another card has had its id" {
   start = `{"todo":[],"done":[{"id":1,"t":"A","approved":true}],"filed":[]}`
   var devices = Devices.new([add("approved").inside("done|filed/*")], start)
-  way = each(Drag.all)
+  way = each(Way.all)
   (place, title) = each(("todo/0", "B"), ("filed/0", "A"))
   devices.edit_old(remove("done/0"))
   devices.edit_old(insert(place, `{"id":1,"t":"#"}`.replace("#", title)))
@@ -154,14 +147,14 @@ test "Cy doesn't get Bo's signature, though a step has renamed their ids" {
     [remove("todo/0/owner/1"), insert("todo/0/owner/1", `{"key":"cy"}`)],
   )
 
-  for change in changes { board.edit_new(change) }
+  for change in changes { board.devices.edit_new(change) }
   board.drag("todo", "done")
   board.devices.expect_new(with_done(`{"id":1,"owner":[{"key":"ann"},{"key":"cy"}]}`), removals: 1)
 }
 
 test "Bo gets it back if he's only edited" {
   var board = signed_by_bo()
-  board.edit_new(set("todo/0/owner/1/name", `"Bo"`))
+  board.devices.edit_new(set("todo/0/owner/1/name", `"Bo"`))
   board.drag("todo", "done")
   card = `{"id":1,"owner":[{"key":"ann"},{"key":"bo","name":"Bo","signed":true}]}`
   board.devices.expect_new(with_done(card), removals: 0)

@@ -1,6 +1,6 @@
 // Checks the rules in NOTES.md after every edit of long random sessions, through random lenses.
 
-import lenses { Edit, Lens, Location, Misfit, Removal, Translator, Value, apply, get }
+import lenses { Edit, Lens, Location, Misfit, Removal, Value, apply, get }
 import random
 import ./boards { any_board, sideways_move }
 import ./devices { Devices, remembered }
@@ -96,9 +96,9 @@ pub fn secrets(document: Value) -> List<(Location, Text)> {
   })
 }
 
-fn restart(edit devices: Devices) {
+fn play_restart(edit devices: Devices) {
   removals = devices.translator.removals()
-  devices.translator = Translator.load(devices.lens, devices.translator.save())
+  devices.restart()
   expect_removals(devices, removals)
   devices.expect_in_step()
 }
@@ -113,7 +113,7 @@ test "two versions edit one document" (seed: u64) {
   set_time_limit(120s)
   var author = Author.new(seed), devices = start(edit author)
   for turn in 1..=60 {
-    if turn % 10 == 0 { restart(edit devices) }
+    if turn % 10 == 0 { play_restart(edit devices) }
     if author.flip() {
       play_new_side(edit devices, author.change(devices.newer, writes_secrets: true))
     } else {

@@ -1,6 +1,6 @@
 // Checks random batches from the old side, through random lenses.
 
-import lenses { Edit, Misfit, Removal, Translator, Value, apply }
+import lenses { Edit, Misfit, Removal, Value, apply }
 import random { Rng }
 import ./boards { any_board, any_uneven_board, sideways_move }
 import ./devices { Devices, remembered }
@@ -87,7 +87,7 @@ fn play_batch(edit devices: Devices, changes: [Edit], after: Value) {
   document = devices.newer.json()
   everything = document + remembered(devices.translator.removals())
   expect hidden.filter(text => not everything.contains(text)) == []
-  devices.translator = Translator.load(devices.lens, devices.translator.save())
+  devices.restart()
 }
 
 test "any batch keeps or remembers every secret, or else changes nothing" (seed: u64) {

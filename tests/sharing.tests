@@ -1,12 +1,12 @@
 // Drags cards among lists that each have some of the steps, in any order, and keeps a ledger of the
 // hidden data that each card should have and has left behind. It's written from README.md.
 
-import lenses { Lens, Location, Rule, Step, Translator, Value }
+import lenses { Lens, Location, Rule, Step, Value }
 import lenses { add, at, convert, hoist, nest, plunge, rename, wrap }
-import random { Rng }
+import random
 import ../core/generators { pick }
 import ./boards { cards_in, lists, scattered }
-import ./devices { Devices, Way }
+import ./devices { Devices, single_edit_ways }
 import ./hidden { hidden_data, value_at, with_secrets }
 
 fn card(id: Int) -> Text {
@@ -72,7 +72,7 @@ test "a card takes what shared steps hide, and finds the rest when it returns" (
 
     look = value_at(devices.older, origin).json()
     had = secrets_of(devices.lens, devices.newer, origin)
-    devices.edit_old_as(pick(edit rng, Way.all), :move(origin, destination))
+    devices.edit_old_as(pick(edit rng, single_edit_ways), :move(origin, destination))
 
     filled = with_secrets(edit rng, steps, devices.older)
     possible = secrets_of(devices.lens, filled, destination)
@@ -89,7 +89,7 @@ test "a card takes what shared steps hide, and finds the rest when it returns" (
     match rng.below(4) {
       0 => devices.edit_new(:set([], filled))
       1 => devices.edit_new(:set([], devices.lens.upgrade(devices.older)))
-      else => devices.translator = Translator.load(devices.lens, devices.translator.save())
+      else => devices.restart()
     }
   }
 }

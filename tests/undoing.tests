@@ -1,12 +1,10 @@
 // The old side makes several edits among values that look the same to it, and undoes them.
 
-import lenses {
-  Edit, Misfit, Segment, Step, Translator, Value, add, apply, at, get, hoist, nest, rename, wrap,
-}
+import lenses { Edit, Misfit, Segment, Step, Value, add, apply, at, get, hoist, nest, rename, wrap }
 import random { Rng }
 import ../core/generators { pick }
 import ./boards { any_uneven_board, cards_in, lists, scattered, sideways_move }
-import ./devices { Devices, Drag, Way, insert, move, remove, set }
+import ./devices { Devices, Way, Way, insert, move, remove, set, single_edit_ways }
 import ./fates { steps_differ }
 import ./hidden { value_at, with_secrets }
 import ./keeping { expect_shared_data_kept }
@@ -118,7 +116,7 @@ test "undoing any run of edits restores the new document, even after a restart" 
     devices.edit_old(change)
   }
 
-  devices.translator = Translator.load(devices.lens, devices.translator.save())
+  devices.restart()
   for undo in reverse undos { devices.edit_old(undo) }
   devices.expect_new(start, removals: 0)
 }
@@ -143,7 +141,7 @@ test "it does for moves and deletions of cards with ids, whichever steps their l
     before = copy devices
     var older = copy devices.older
     undo = apply(edit older, change)
-    _ = devices.edit_old_as(pick(edit rng, Way.all), change) catch Misfit(misfit) {
+    _ = devices.edit_old_as(pick(edit rng, single_edit_ways), change) catch Misfit(misfit) {
       expect is_fair_refusal(devices, change, older, misfit)
       continue
     }
@@ -156,8 +154,8 @@ test "it does for moves and deletions of cards with ids, whichever steps their l
     if card[0] != destination[0] { has_left.add((look, card[0])) }
   }
 
-  devices.translator = Translator.load(devices.lens, devices.translator.save())
-  for undo in reverse undos { devices.edit_old_as(pick(edit rng, Way.all), undo) }
+  devices.restart()
+  for undo in reverse undos { devices.edit_old_as(pick(edit rng, single_edit_ways), undo) }
   devices.expect_new(start, removals: 0)
 }
 
@@ -202,11 +200,11 @@ test "it does for the nodes of an outline, whichever steps each depth has" (seed
       (Edit.move(origin, destination), Edit.move(destination, origin))
     }
 
-    devices.edit_old_as(pick(edit rng, Way.all), change)
+    devices.edit_old_as(pick(edit rng, single_edit_ways), change)
     undos.push(undo)
   }
 
-  for undo in reverse undos { devices.edit_old_as(pick(edit rng, Way.all), undo) }
+  for undo in reverse undos { devices.edit_old_as(pick(edit rng, single_edit_ways), undo) }
   devices.expect_new(start, removals: 0)
 }
 
@@ -225,7 +223,7 @@ test "a deleted subtask can be put back, by whatever route its card has returned
   devices.edit_old(:remove(subtask))
   for stops_left in reverse 0..=rng.below(5) {
     next = at(if stops_left == 0 { "a/0" } else { "{pick(edit rng, lists)}/0" })
-    devices.drag(pick(edit rng, Drag.all), card, next)
+    devices.drag(pick(edit rng, Way.all), card, next)
     devices.restart()
     card = next
   }
@@ -265,7 +263,7 @@ test "a batch that moves and deletes the nodes of an outline is undone by anothe
   var rng = random.new(seed), devices = any_outline(edit rng)
   start = devices.newer.json()
   undos = shuffle_items(edit rng, edit devices, none)
-  devices.translator = Translator.load(devices.lens, devices.translator.save())
+  devices.restart()
   devices.batch_old(undos)
   devices.expect_new(start, removals: 0)
 }

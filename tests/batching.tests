@@ -1,8 +1,8 @@
 // The old side sends several edits as one batch.
 
 import lenses { BadEdit, Edit, Misfit, Step, Value, add, at, convert, plunge, wrap }
-import ./devices { Devices, insert, move, remembered, remove, set }
-import ./relaying { expect_unchanged }
+import ./devices { Devices, insert, move, remove, set }
+import ./secrets { remembered }
 
 const two_cards =
   `{"todo":[{"id":1,"t":"A","priority":"high"},{"id":2,"t":"B","priority":"low"}],"done":[]}`
@@ -114,7 +114,7 @@ test "only the result has to fit, and a field that ends as it began keeps its ne
     ..,
   }
 
-  expect_unchanged(devices, before)
+  devices.expect_unchanged(before)
 }
 
 test "a batch that's refused changes nothing" {
@@ -127,12 +127,12 @@ test "a batch that's refused changes nothing" {
     location: at("done/0"),
   }
 
-  expect_unchanged(devices, before)
+  devices.expect_unchanged(before)
   expect devices.batch_old([undo, remove("todo/0"), set("todo/0/priority", `"x"`)]) fails Misfit {
     ..,
   }
 
-  expect_unchanged(devices, before)
+  devices.expect_unchanged(before)
   expect devices.edit_old(undo) == [insert("todo/1", card_2)]
 }
 
@@ -149,7 +149,7 @@ test "a card that's created and deleted leaves no trace" {
   before = copy devices
   changes = [insert("todo/1", `{"id":2,"t":"B"}`), set("todo/1/t", `"C"`), remove("todo/1")]
   expect devices.batch_old(changes).is_empty()
-  expect_unchanged(devices, before)
+  devices.expect_unchanged(before)
 }
 
 test "a created card gets what's remembered about how it looks in the end" {
@@ -215,7 +215,7 @@ test "a move is refused if what goes along doesn't fit where it ends up, but not
     ..,
   }
 
-  expect_unchanged(devices, before)
+  devices.expect_unchanged(before)
   devices.batch_old([move("todo/0", "done/0"), move("done/0", "later/0")])
   devices.expect_new(`{"todo":[],"done":[],"later":[{"priority":"high"}]}`, removals: 0)
 }

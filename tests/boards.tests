@@ -1,14 +1,24 @@
-// Makes up documents in which many objects share their steps, and nearly all of them hide
-// something. Hidden data seldom meets a move in the documents of sessions.tests.
+// Makes up the devices that a random test starts from. Hidden data seldom meets a move in just any
+// document, so in a board many objects share their steps, and nearly all of them hide something.
 
 import lenses { Edit, Lens, Location, Segment, Step, Value, apply, at, get }
 import random { Rng }
 import ../core/generators { any_object, names, pick }
 import ./devices { Devices }
-import ./hidden { with_secrets }
-import ./sessions { Author, locations }
+import ./documents { locations }
+import ./secrets { with_secrets }
+import ./sessions { Author }
 
 pub const lists: List<Text> = ["a", "b", "c", "d"]
+
+// Any document, with steps that it fits. It hides nothing yet.
+pub fn any_document(edit author: Author) -> Devices {
+  older = author.document()
+  steps = author.steps(older)
+  devices = Devices.new(steps, Lens.new(steps).upgrade(older).json())
+  expect devices.older == older
+  devices
+}
 
 // Two lists of similar cards. A step applies to the cards of both, or now and then of one.
 pub fn any_board(edit rng: Rng, edit author: Author) -> Devices {

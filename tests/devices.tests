@@ -98,15 +98,15 @@ pub fn Devices.expect_new(self, document: Str, removals: Int) {
   expect @translator.removals().size == removals
 }
 
-// All the hidden data that some removals hold, as one text.
-pub fn remembered(removals: [Removal]) -> Text {
-  var text = ""
-  for removal in removals {
-    for piece in removal.hidden { text.add(piece.value.json()) }
-    text.add(remembered(removal.inside))
-  }
+// They may be in any order.
+pub fn Devices.expect_removals(self, expected: [Removal]) {
+  removals = @translator.removals()
+  expect removals.size == expected.size and removals.all(kept => expected.has(kept))
+}
 
-  text
+pub fn Devices.expect_unchanged(self, before: Devices) {
+  @expect_in_step()
+  expect @translator.save() == before.translator.save()
 }
 
 pub fn set(path: Str, source: Str) -> Edit { :set(at(path), Value.parse(source)) }

@@ -6,7 +6,7 @@ import lenses { add, at, convert, get, hoist, nest, plunge, rename, wrap }
 import random { Rng }
 import ../core/generators { pick }
 import ./devices { Devices, Way, insert, move, remove, set }
-import ./sessions { locations }
+import ./documents { locations }
 
 // Each list of steps applies to a person.
 fn disguises() -> List<List<Step>> {

@@ -2,8 +2,8 @@
 // happens to hidden data". It uses none of the package's logic.
 
 import lenses { Edit, Location, Rule, Segment, Step, Value, apply, at, get }
-import ./hidden { Hidden, below_scope, follows, value_at }
-import ./sessions { locations }
+import ./documents { is_within, locations, value_at }
+import ./hidden { Hidden, below_scope, follows }
 
 // Where the README leaves the translator to guess, there's more than one possibility.
 pub data Fate { places: List<Location> = [], may_be_deleted: Bool = true }
@@ -44,10 +44,6 @@ pub fn fate_of(steps: [Step], older: Value, change: Edit, hidden: Hidden) -> Fat
       if may_go_along { Fate { places: [place] } } else { Fate {} }
     }
   }
-}
-
-pub fn is_within(location: [Segment], outer: [Segment]) -> Bool {
-  location.first_items(outer.size) == outer
 }
 
 // Follows the insertion or removal of some other value.

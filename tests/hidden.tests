@@ -1,11 +1,10 @@
 // Lists all that a new document hides from the old side, and says whose each part is. Like the
 // model of the old view, it's written from README.md and NOTES.md, and not from the package.
 
-import lenses { Lens, Location, Rule, Segment, Selector, Step, Value }
-import lenses { apply, at, convert, get, nest, wrap }
-import random { Rng }
+import lenses { Location, Rule, Segment, Selector, Step, Value }
+import lenses { at, convert, nest, wrap }
+import ./documents { locations, value_at }
 import ./model { model_view }
-import ./sessions { locations }
 
 pub data Hidden {
   // Where the old side sees the value that this belongs to.
@@ -131,54 +130,6 @@ pub fn follows(scope: [Selector], location: [Segment]) -> Bool {
       :fields(names) => location[index] is :field(name) and names.has(name)
     }
   }
-}
-
-// Returns an old document in the new shape, with something hidden wherever a step can hide it.
-pub fn with_secrets(edit rng: Rng, steps: [Step], take document: Value) -> Value {
-  for index, step in steps {
-    document = Lens.new([step]).upgrade(document)
-    var filled = copy document
-    for object in locations(document) {
-      if object.size == step.scope.size
-          and follows(step.scope, object)
-          and get(document, object) is :object(_) {
-        secret = Value.text("secret {rng.below(1 << 50)}.")
-        hide(edit filled, object, step.rule, secret)
-      }
-    }
-
-    // A later step may need what was there.
-    _ = Lens.new(copy steps[index + 1..]).upgrade(filled) catch _ { continue }
-    document = filled
-  }
-
-  document
-}
-
-fn hide(edit document: Value, object: Location, rule: Rule, secret: Value) {
-  match rule {
-    :add(field, _) => apply(edit document, :set(object + at(field), secret))
-    :nest(_, host) => apply(edit document, :set(object + at("{host}/extra"), secret))
-    :wrap(field, _) => if get(document, object + at(field)) is :list([_, ..]) {
-      apply(edit document, :insert(object + at("{field}/1"), secret))
-    }
-    :convert(field, pairs) => if get(document, object + at(field)) is some(value) {
-      meaning = pairs.first_where(pair => pair.newer == value)?.older
-      synonym = pairs.last_where(pair => pair.older == meaning) else panic("the value is listed")
-      apply(edit document, :set(object + at(field), synonym.newer))
-    }
-    :convert_some(field, pairs) => {
-      value = get(document, object + at(field)) else return
-      if pairs.any(pair => pair.newer == value) {
-        hide(edit document, object, :convert(field, pairs), secret)
-      }
-    }
-    :rename(_, _) | :hoist(_, _) | :plunge(_, _) => {}
-  }
-}
-
-pub fn value_at(document: Value, location: [Segment]) -> Value {
-  get(document, location) else panic("it was chosen from the document")
 }
 
 test "each kind of hidden data is traced to its owner" {

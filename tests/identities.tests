@@ -7,9 +7,11 @@ import lenses { Edit, Lens, Location, Misfit, Segment, Selector, Step, Value }
 import lenses { add, apply, at, convert, get, nest, wrap }
 import random { Rng }
 import ../core/generators { pick }
-import ./devices { Devices, remembered }
-import ./hidden { Hidden, hidden_data, value_at, with_secrets }
-import ./sessions { Author, locations }
+import ./devices { Devices }
+import ./documents { locations, value_at }
+import ./hidden { Hidden, hidden_data }
+import ./secrets { remembered, with_secrets }
+import ./sessions { Author }
 
 // One is added before the random steps, and the other after them.
 const note_fields: List<Text> = ["early", "late"]

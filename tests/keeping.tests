@@ -1,13 +1,15 @@
 // Follows every kind of hidden data through every kind of edit from the old side, and its undoing.
 
-import lenses { Edit, Lens, Location, Step, Value, apply, convert }
+import lenses { Edit, Lens, Value, apply, convert }
 import random
-import ./boards { any_board, sideways_move }
+import ./boards { any_board, any_document, sideways_move }
 import ./devices { Devices, move }
-import ./fates { fate_of, is_within, steps_differ }
-import ./hidden { Hidden, hidden_data, with_secrets }
-import ./rules { secrets, start }
+import ./documents { is_within }
+import ./fates { fate_of, steps_differ }
+import ./hidden { Hidden, hidden_data }
+import ./secrets { secrets_in }
 import ./sessions { Author }
+import ./shared_data { expect_shared_data_kept }
 
 // Which new value a converted field had is only remembered if its object is deleted too. After a
 // hoist, that may not be the object that the old side sees it in.
@@ -71,59 +73,6 @@ fn is_made_by_its_step(after: Devices, hidden: Hidden) -> Bool {
   hidden_data(steps[..=index], remade).has(hidden)
 }
 
-// A moved value has to keep each kind of hidden data that the new side could write where it lands.
-pub fn expect_shared_data_kept(
-  before: Devices,
-  after: Devices,
-  origin: Location,
-  destination: Location,
-) {
-  steps = before.lens.steps
-  (ours, theirs) = (possible_data(steps, before.older), possible_data(steps, after.older)) catch _ {
-    return
-  }
-
-  found = hidden_data(steps, after.newer).map(hidden => hidden.by_rule(steps))
-  for hidden in hidden_data(steps, before.newer).map(hidden => hidden.by_rule(steps)) {
-    if not is_within(hidden.owner, origin) { continue }
-
-    // If a field is converted twice, it may reach the shared step with another meaning.
-    moved = Hidden { ..hidden, owner: destination + hidden.owner[origin.size..] }
-    if is_converted_twice(steps, hidden.owner, ours)
-        or is_converted_twice(steps, moved.owner, theirs) {
-      continue
-    }
-
-    // If it's wrapped twice in one place and once in the other, only one wrap is shared.
-    if count_like(moved, theirs) >= max(count_like(hidden, ours), 1) { expect found.has(moved) }
-  }
-}
-
-// Something for each step to hide, wherever it can in this old document.
-fn possible_data(steps: [Step], take document: Value) -> List<Hidden> {
-  var rng = random.new(0), possible = List<Hidden>()
-  for index, step in steps {
-    all = hidden_data(steps[..=index], with_secrets(edit rng, [step], document))
-    possible.append(
-      all.filter(hidden => hidden.step() == index).map(hidden => hidden.by_rule(steps))
-    )
-    document = Lens.new([step]).upgrade(document)
-  }
-
-  possible
-}
-
-fn is_converted_twice(steps: [Step], field: Location, all: [Hidden]) -> Bool {
-  all.count(
-    other => other.owner == field
-      and steps[other.step()].rule is :convert(_, _) | :convert_some(_, _)
-  ) > 1
-}
-
-fn count_like(hidden: Hidden, others: [Hidden]) -> Int {
-  others.count(other => other.owner == hidden.owner and other.trail == hidden.trail)
-}
-
 test "a converted value that goes along is converted again where it lands" {
   once: List<(Value, Value)> = [(:null, :text("a")), (:null, :text("b"))]
   again: List<(Value, Value)> = [(:text("a"), :text("A")), (:text("b"), :text("B"))]
@@ -139,7 +88,7 @@ test "a converted value that goes along is converted again where it lands" {
 
 test "hidden data stays with its owner, and goes to nobody else" (seed: u64) {
   set_time_limit(120s)
-  var author = Author.new(seed), devices = start(edit author)
+  var author = Author.new(seed), devices = any_document(edit author)
   for _ in 0..30 {
     _ = devices.edit_new(author.change(devices.newer, writes_secrets: true)) catch _ { [] }
     change = author.change(devices.older, writes_secrets: false)
@@ -162,7 +111,7 @@ test "it does on a board whose cards all hide something" (seed: u64) {
 fn is_in_an_id(devices: Devices, secret: Text) -> Bool {
   any first in 0..=devices.lens.steps.size {
     shape = Lens.new(copy devices.lens.steps[first..]).old_view(devices.newer)
-    secrets(shape).any(((location, text)) => text == secret and location.has(:field("id")))
+    secrets_in(shape).any(((location, text)) => text == secret and location.has(:field("id")))
   }
 }
 
@@ -172,16 +121,16 @@ test "what a move leaves behind comes back, however the new side edits what's hi
   before = copy devices
   _ = devices.edit_old(move("a/0", "b/0")) catch _ { return }
 
-  unedited = secrets(before.newer).filter(((_, text)) => {
+  unedited = secrets_in(before.newer).filter(((_, text)) => {
     not devices.newer.json().contains(text) or is_in_an_id(before, text)
   })
 
-  for (location, text) in secrets(devices.newer) {
+  for (location, text) in secrets_in(devices.newer) {
     if is_in_an_id(before, text) { continue }
     expect devices.edit_new(:set(location, :text("edited {text}"))).is_empty()
   }
 
   devices.edit_old(move("b/0", "a/0"))
-  found = secrets(devices.newer)
+  found = secrets_in(devices.newer)
   expect found.size == unedited.size and found.all(secret => unedited.has(secret))
 }

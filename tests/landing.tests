@@ -6,9 +6,8 @@ import lenses { add, apply, at, convert, nest, plunge, rename, wrap }
 import random { Rng }
 import ../core/generators { pick }
 import ./devices { Devices, Way, insert, move, remove, set }
-import ./hidden { with_secrets }
 import ./model { model_view }
-import ./relaying { expect_unchanged }
+import ./secrets { with_secrets }
 
 // Each has a shared step, and one that `done` may have after it.
 fn step_pairs() -> List<(Step, Step)> {
@@ -74,7 +73,7 @@ test "a drag keeps all that goes along, and is refused just if that doesn't fit"
       var trial = copy devices
       _ = Lens.new(own).upgrade(brought) catch _ {
         expect trial.drag(way, at("todo/0"), at("done/0")) fails Misfit { .. }
-        expect_unchanged(trial, devices)
+        trial.expect_unchanged(devices)
         continue
       }
 

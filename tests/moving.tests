@@ -1,7 +1,8 @@
 // One edit from the old side takes an item out of one list, and puts it in another.
 
 import lenses { Misfit, Step, add, hoist, plunge, rename, wrap }
-import ./devices { Devices, insert, move, remembered, remove, set }
+import ./devices { Devices, insert, move, remove, set }
+import ./secrets { remembered }
 
 // The test is run with just these steps, and again with one more for each list.
 fn even_or_not(steps: List<Step>) -> List<Step> {

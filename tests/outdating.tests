@@ -6,7 +6,7 @@ import random { Rng }
 import ../core/generators { pick }
 import ./boards { cards_in }
 import ./devices { Devices, Way }
-import ./hidden { value_at }
+import ./documents { value_at }
 
 const lists: List<Text> = ["a", "b", "c"]
 

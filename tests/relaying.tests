@@ -2,10 +2,9 @@
 
 import lenses { BadEdit, Edit, Misfit, Step, add, apply, at, hoist, plunge, rename, wrap }
 import random
-import ./boards { any_board, sideways_move }
+import ./boards { any_board, any_document, sideways_move }
 import ./devices { Devices, insert, move, remove, set }
 import ./model { model_view }
-import ./rules { expect_removals, start }
 import ./sessions { Author }
 
 test "only the result has to fit, and only its differences are sent" {
@@ -79,13 +78,13 @@ fn play_batch(edit devices: Devices, changes: [Edit]) {
   for index, change in changes {
     _ = apply(edit after, change) catch refusal {
       expect devices.batch_new(changes) fails BadEdit { index, location: refusal.location }
-      return expect_unchanged(devices, before)
+      return devices.expect_unchanged(before)
     }
   }
 
   view = model_view(devices.lens.steps, after) else {
     expect devices.batch_new(changes) fails Misfit { .. }
-    return expect_unchanged(devices, before)
+    return devices.expect_unchanged(before)
   }
 
   expect devices.batch_new(changes).is_empty() == (view == before.older)
@@ -96,18 +95,18 @@ fn play_batch(edit devices: Devices, changes: [Edit]) {
     _ = singly.edit_new(change) catch Misfit(_) { return }
   }
 
-  expect_removals(devices, singly.translator.removals())
-}
-
-pub fn expect_unchanged(devices: Devices, before: Devices) {
-  devices.expect_in_step()
-  expect devices.translator.save() == before.translator.save()
+  devices.expect_removals(singly.translator.removals())
 }
 
 test "any batch from the new side is accepted just if its result fits" (seed: u64) {
   set_time_limit(120s)
   var rng = random.new(~seed), author = Author.new(seed)
-  var devices = if author.flip() { start(edit author) } else { any_board(edit rng, edit author) }
+  var devices = if author.flip() {
+    any_document(edit author)
+  } else {
+    any_board(edit rng, edit author)
+  }
+
   for _ in 0..10 {
     _ = devices.edit_old(author.change(devices.older, writes_secrets: false)) catch _ { [] }
 

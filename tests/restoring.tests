@@ -2,7 +2,6 @@
 
 import lenses { BadEdit, Edit, Step, add, at, plunge }
 import ./devices { Devices, Way, insert, move, remove, set }
-import ./relaying { expect_unchanged }
 
 const start = `{"todo":[{"id":1,"priority":"high","subs":[{"id":5,"note":"n"}]}],"done":[]}`
 const reset = `{"todo":[{"id":1,"priority":"normal","subs":[{"id":5}]}],"done":[]}`
@@ -37,7 +36,7 @@ test "one batch undoes the deletions of a subtask and its card" {
     location: at("done/0"),
   }
 
-  expect_unchanged(devices, before)
+  devices.expect_unchanged(before)
   devices.batch_old(insertions())
   devices.expect_new(start, removals: 0)
 }

@@ -4,7 +4,6 @@ import lenses {
   Edit, Misfit, Standing, Step, Translator, Value, add, at, convert, hoist, nest, rename, wrap,
 }
 import ./devices { Devices, Way, insert, move, remove, set }
-import ./relaying { expect_unchanged }
 
 // A board with one card, which starts in `done`. The test is run for each way of dragging it, with
 // and without a restart before every edit.
@@ -26,7 +25,7 @@ fn Board.drag(edit self, origin: Str, destination: Str) {
 fn Board.expect_refused(edit self) {
   before = copy @devices
   expect @drag("todo", "done") fails Misfit { .. }
-  expect_unchanged(@devices, before)
+  @devices.expect_unchanged(before)
   expect @devices.translator.removals().size == 1
 }
 

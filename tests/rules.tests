@@ -1,20 +1,13 @@
 // Checks the rules in NOTES.md after every edit of long random sessions, through random lenses.
 
-import lenses { Edit, Lens, Location, Misfit, Removal, Value, apply, get }
+import lenses { Edit, Misfit, Value, apply, get }
 import random
-import ./boards { any_board, sideways_move }
-import ./devices { Devices, remembered }
+import ./boards { any_board, any_document, sideways_move }
+import ./devices { Devices }
 import ./model { model_view }
 import ./refusals { is_fair_refusal }
-import ./sessions { Author, locations }
-
-pub fn start(edit author: Author) -> Devices {
-  older = author.document()
-  steps = author.steps(older)
-  devices = Devices.new(steps, Lens.new(steps).upgrade(older).json())
-  expect devices.older == older
-  devices
-}
+import ./secrets { remembered, secrets_in }
+import ./sessions { Author }
 
 fn edited(take document: Value, change: Edit) -> Value? {
   _ = apply(edit document, change) catch _ { return none }
@@ -32,7 +25,7 @@ fn play_new_side(edit devices: Devices, change: Edit) {
   removals_before = devices.translator.removals()
   sent = devices.edit_new(change) catch _ {
     expect view is none
-    expect_removals(devices, removals_before)
+    devices.expect_removals(removals_before)
     return devices.expect_in_step()
   }
 
@@ -41,7 +34,7 @@ fn play_new_side(edit devices: Devices, change: Edit) {
 }
 
 fn play_old_side(edit devices: Devices, change: Edit) {
-  hidden = secrets(devices.newer).filter(secret => not devices.older.json().contains(secret.1))
+  hidden = secrets_in(devices.newer).filter(secret => not devices.older.json().contains(secret.1))
   overwritten = match change {
     :set(location, _) | :remove(location) => copy get(devices.older, location)
     else => none
@@ -53,7 +46,7 @@ fn play_old_side(edit devices: Devices, change: Edit) {
       expect e is Misfit(misfit) and is_fair_refusal(devices, change, after, misfit)
     }
 
-    expect_removals(devices, removals_before)
+    devices.expect_removals(removals_before)
     return devices.expect_in_step()
   }
 
@@ -85,33 +78,20 @@ fn try_and_undo(devices: Devices, change: Edit) {
   }
 
   expect trial.older == devices.older
-  expect secrets(devices.newer)
+  expect secrets_in(devices.newer)
     .all(((location, text)) => get(trial.newer, location) == Value.text(text))
-}
-
-pub fn secrets(document: Value) -> List<(Location, Text)> {
-  locations(document).filter_map(location => match get(document, location) {
-    :text(text) if text.starts_with("secret") => (location, copy text)
-    else => none
-  })
 }
 
 fn play_restart(edit devices: Devices) {
   removals = devices.translator.removals()
   devices.restart()
-  expect_removals(devices, removals)
+  devices.expect_removals(removals)
   devices.expect_in_step()
-}
-
-// They may be in any order.
-pub fn expect_removals(devices: Devices, expected: [Removal]) {
-  removals = devices.translator.removals()
-  expect removals.size == expected.size and removals.all(kept => expected.has(kept))
 }
 
 test "two versions edit one document" (seed: u64) {
   set_time_limit(120s)
-  var author = Author.new(seed), devices = start(edit author)
+  var author = Author.new(seed), devices = any_document(edit author)
   for turn in 1..=60 {
     if turn % 10 == 0 { play_restart(edit devices) }
     if author.flip() {

@@ -3,6 +3,7 @@
 import lenses { Edit, Lens, Location, Pair, Rule, Segment, Selector, Step, Value, apply, get }
 import random { Rng }
 import ../core/generators { any_object, any_scalar, any_value, names, pick }
+import ./documents { locations }
 
 const new_names: List<Text> = ["p", "q", "r"]
 
@@ -125,21 +126,4 @@ fn Author.value(edit self, document: Value, writes_secrets: Bool) -> Value {
       if locations(copied).size < 15 { copied } else { any_value(edit @rng, 1) }
     }
   }
-}
-
-// Every location in a value, nearest the top first.
-pub fn locations(document: Value) -> List<Location> {
-  var found: List<Location> = [[]], next = 0
-  while next < found.size {
-    parent = found[next]
-    match get(document, parent) {
-      :object(fields) => for name, _ in fields { found.push(parent + [Segment.field(name)]) }
-      :list(items) => for index in 0..items.size { found.push(parent + [Segment.item(index)]) }
-      else => {}
-    }
-
-    next += 1
-  }
-
-  found
 }

@@ -2,16 +2,15 @@
 
 import lenses { Edit, Misfit, Removal, Value, apply }
 import random { Rng }
-import ./boards { any_board, any_uneven_board, sideways_move }
-import ./devices { Devices, remembered }
+import ./boards { any_board, any_document, any_uneven_board, sideways_move }
+import ./devices { Devices }
 import ./model { model_view }
-import ./relaying { expect_unchanged }
-import ./rules { secrets, start }
+import ./secrets { remembered, secrets_in }
 import ./sessions { Author }
 
 fn any_devices(edit rng: Rng, edit author: Author) -> Devices {
   match rng.below(3) {
-    0 => start(edit author)
+    0 => any_document(edit author)
     1 => any_board(edit rng, edit author)
     else => any_uneven_board(edit rng, edit author)
   }
@@ -69,7 +68,7 @@ test "an edit does the same in a batch with one that changes nothing as it does 
 fn play_batch(edit devices: Devices, changes: [Edit], after: Value) {
   before = copy devices
   sent = devices.batch_old(changes) catch Misfit(_) {
-    expect_unchanged(devices, before)
+    devices.expect_unchanged(before)
     var fresh =
       Devices.new(before.lens.steps, (before.lens.upgrade(before.older) catch _ { return }).json())
     _ = before.lens.upgrade(after) catch _ { return }
@@ -81,7 +80,7 @@ fn play_batch(edit devices: Devices, changes: [Edit], after: Value) {
   expect sent.is_empty() == (devices.newer == before.newer)
 
   // Whatever was deleted, each secret is still in the document, or else it's remembered.
-  hidden = secrets(before.newer)
+  hidden = secrets_in(before.newer)
     .map(((_, text)) => text)
     .filter(text => not before.older.json().contains(text))
   document = devices.newer.json()

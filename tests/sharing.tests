@@ -7,7 +7,9 @@ import random
 import ../core/generators { pick }
 import ./boards { cards_in, lists, scattered }
 import ./devices { Devices, single_edit_ways }
-import ./hidden { hidden_data, value_at, with_secrets }
+import ./documents { value_at }
+import ./hidden { hidden_data }
+import ./secrets { with_secrets }
 
 fn card(id: Int) -> Text {
   `{"id":#,"t":"A","owner":"Ann","on":true,"st":"wip","tag":"x","due":5,"boss":{"desk":{}},"pen":{},"subs":[{"id":#0},{}]}`.replace(

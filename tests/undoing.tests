@@ -5,12 +5,12 @@ import random { Rng }
 import ../core/generators { pick }
 import ./boards { any_uneven_board, cards_in, lists, scattered, sideways_move }
 import ./devices { Devices, Way, Way, insert, move, remove, set, single_edit_ways }
+import ./documents { locations, value_at }
 import ./fates { steps_differ }
-import ./hidden { value_at, with_secrets }
-import ./keeping { expect_shared_data_kept }
 import ./refusals { is_fair_refusal }
-import ./rules { expect_removals, secrets }
-import ./sessions { Author, locations }
+import ./secrets { secrets_in, with_secrets }
+import ./sessions { Author }
+import ./shared_data { expect_shared_data_kept }
 
 test "a deleted column's cards come back though one that looks like it was moved meanwhile" {
   start = `[{"cards":[{"id":1,"note":1}]},{"cards":[]},"other"]`
@@ -82,7 +82,7 @@ test "a move between the same steps and its undo leave the removals as they were
 
       devices.edit_old(:move(origin, destination))
       devices.edit_old(:move(destination, origin))
-      expect_removals(devices, removals)
+      devices.expect_removals(removals)
     }
   }
 }
@@ -331,7 +331,7 @@ test "undoing a rewrite that moves a card and deletes a part of it brings back i
   // Which edits may be refused is checked by rules.tests.
   _ = devices.edit_old(:set([], rewritten)) catch Misfit(_) { return }
   devices.edit_old(:set([], before.older))
-  expect secrets(before.newer).filter(secret => not secrets(devices.newer).has(secret)) == []
+  expect secrets_in(before.newer).filter(secret => not secrets_in(devices.newer).has(secret)) == []
 }
 
 // Takes each of a card's fields one level down, to a place that's named like the others'.

@@ -7,7 +7,7 @@ import ../support/authors { Author }
 import ../support/boards { any_board, any_document, sideways_move }
 import ../support/devices { Devices, insert, move, remove, set }
 
-test "only the result has to fit, and only its differences are sent" {
+test "only a new batch's result has to fit, and only its differences are sent" {
   var devices = Devices.new([wrap("owner", blank: :null)], `{"owner":["Ann","Bo"]}`)
   expect devices.batch_new([]).is_empty()
   expect devices.batch_new([set("owner", "5"), set("owner", `["Ann","Cy"]`)]).is_empty()
@@ -27,7 +27,7 @@ test "a bad location is reported with its edit's index, even after one that does
   devices.expect_in_step()
 }
 
-test "edits that only fit together are accepted" {
+test "a new batch whose edits only fit together is accepted" {
   var devices = Devices.new([plunge("pen", "desk"), hoist("desk", "lamp")], `{"lamp":1}`)
   expect devices.batch_new([remove("lamp"), insert("desk", "\{\}")]) == [remove("desk/lamp")]
 

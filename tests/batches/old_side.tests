@@ -13,7 +13,7 @@ fn board(document: Str = two_cards) -> Devices {
   Devices.new([add("priority", :text("normal")).inside("todo|done/*")], document)
 }
 
-test "a card that's removed from one list and inserted in another keeps its priority" {
+test "a card that a batch removes from one list and inserts in another keeps its priority" {
   var devices = board()
   card = `{"id":1,"t":"A2"}`
   devices.batch_old(
@@ -59,7 +59,7 @@ test "a renumbered card is itself wherever it passes through, and a replaced one
   devices.expect_new(`{"todo":[` + card_2 + `],"later":[],"done":[` + done + `]}`, removals)
 }
 
-test "cards with no ids are followed through the edits" {
+test "cards with no ids are followed through a batch's edits" {
   var devices = board(`{"todo":[{"t":"A","priority":"high"},{"t":"A","priority":"low"}],"done":[]}`)
   devices.batch_old([
     set("todo/1/t", `"B"`),
@@ -87,7 +87,7 @@ test "cards that swap their ids change places, with what's inside them" {
   )
 }
 
-test "only the result has to fit, and a field that ends as it began keeps its new value" {
+test "only an old batch's result has to fit, and a field that ends as it began keeps its new value" {
   pairs: List<(Value, Value)> = [
     (:bool(false), :text("open")),
     (:bool(false), :text("blocked")),
@@ -143,7 +143,7 @@ test "an empty batch returns nothing, and a batch of one gives what its edit doe
   expect devices.batch_old([remove("todo/1")]) fails BadEdit { index: 0, location: at("todo/1") }
 }
 
-test "a card that's created and deleted leaves no trace" {
+test "a card that one batch creates and deletes leaves no trace" {
   var devices = board()
   devices.edit_old(remove("todo/1"))
   before = copy devices

@@ -22,7 +22,7 @@ test "a deleted item gets its hidden data back when it's put back, once" {
   expect devices.translator.removals().is_empty()
 }
 
-test "something else in its place doesn't inherit the hidden data, which is still remembered" {
+test "a value in a deleted one's place doesn't get its hidden data, which is still remembered" {
   var devices = team()
   devices.edit_old(set("staff/1/boss", "null"))
   expect devices.edit_old(set("staff/1/boss", `{"name":"Cy"}`))

@@ -55,7 +55,7 @@ test "a card can't return with a priority that its list doesn't allow" {
   )
 }
 
-test "nor with a hidden field whose name its list uses for something else" {
+test "a card can't return with a hidden field whose name its list uses for something else" {
   card = `{"id":1,"m":{"t":"a","x":1,"by":"Ann"}}`
   var board = Board.new([nest(["t"], "m").inside("*/*"), add("by").inside("done/*/m")], card)
   board.drag("done", "todo")
@@ -79,7 +79,7 @@ test "a withdrawn approval stays withdrawn" {
   board.devices.expect_new(with_done(`{"id":1,"approved":false}`), removals: 1)
 }
 
-test "a missing one stays missing, even if the card has no id" {
+test "a missing approval stays missing, even if the card has no id" {
   name = each(`"id":1`, `"t":"A"`)
   var board =
     Board.new([add("approved").inside("done/*")], `{#,"approved":true}`.replace("#", name))
@@ -90,7 +90,7 @@ test "a missing one stays missing, even if the card has no id" {
   board.devices.expect_new(with_done("\{{name}\}"), removals: 1)
 }
 
-test "it stays withdrawn if an earlier version saved the translator" {
+test "a withdrawn approval stays withdrawn if an earlier version saved the translator" {
   var board = Board.new(approval(), `{"id":1,"approved":false}`)
   saved = `{"document":{"todo":[],"done":[{"id":1,"approved":false}]},"removals":[{"location":["done",0],"value":{"id":1},"hidden":[{"step":0,"location":["done",0],"value":{"id":1,"approved":true}}],"inside":[],"was_moved":true}]}`
   board.devices.translator = Translator.load(board.devices.lens, saved)
@@ -151,7 +151,7 @@ test "Cy doesn't get Bo's signature, though a step has renamed their ids" {
   board.devices.expect_new(with_done(`{"id":1,"owner":[{"key":"ann"},{"key":"cy"}]}`), removals: 1)
 }
 
-test "Bo gets it back if he's only edited" {
+test "Bo gets his signature back if he's only edited while his card is away" {
   var board = signed_by_bo()
   board.devices.edit_new(set("todo/0/owner/1/name", `"Bo"`))
   board.drag("todo", "done")
@@ -159,7 +159,7 @@ test "Bo gets it back if he's only edited" {
   board.devices.expect_new(with_done(card), removals: 0)
 }
 
-test "nor does Cy get it if they're hoisted out of the value that returns" {
+test "Cy doesn't get Bo's signature if they're hoisted out of the value that returns" {
   var devices = Devices.new(
     [add("by").inside("*/boss"), hoist("boss", "by").inside("*"), add("signed").inside("a/by")],
     `{"a":{"boss":{},"by":{"id":"bo","signed":true}},"b":{}}`,

@@ -200,7 +200,7 @@ test "a move is refused if the later items that it brings have no list where it 
   expect devices.edit_old(move("a/0", "b/0")) fails Misfit { problem: :would_erase, .. }
 }
 
-test "so is a rewrite or a batch that also edits the card, since it isn't what clears the field" {
+test "a rewrite or a batch that edits a moved card is refused if its later items have no list" {
   start = `{"a":[{"id":1,"x":[[],"later"]}],"b":[]}`
   var devices = Devices.new(
     [wrap("x", blank: :missing).inside("a/*"), wrap("x", blank: :null).inside("*/*")],

@@ -89,7 +89,7 @@ fn play_restart(edit devices: Devices) {
   devices.expect_in_step()
 }
 
-test "two versions edit one document" (seed: u64) {
+test "the main rules hold while both sides edit any document" (seed: u64) {
   set_time_limit(120s)
   var author = Author.new(seed), devices = any_document(edit author)
   for turn in 1..=60 {
@@ -104,7 +104,9 @@ test "two versions edit one document" (seed: u64) {
   }
 }
 
-test "two versions edit a board whose cards all hide something" (seed: u64) {
+test "the main rules hold while both sides edit a board whose cards all hide something" (
+  seed: u64,
+) {
   set_time_limit(120s)
   var rng = random.new(~seed), author = Author.new(seed), devices = any_board(edit rng, edit author)
   for _ in 0..8 {

@@ -189,7 +189,9 @@ test "each object keeps its own hidden data through a rewrite and its undo" (see
   }
 }
 
-test "it does if the rewrite moves items to other depths, where other steps apply too" (seed: u64) {
+test "each object keeps its own hidden data when a rewrite moves items to other depths" (
+  seed: u64,
+) {
   set_time_limit(120s)
   var story = Story { rng: random.new(seed), moves_anywhere: true }, author = Author.new(seed)
   unlabeled = story.object(3)

@@ -97,7 +97,7 @@ test "hidden data stays with its owner, and goes to nobody else" (seed: u64) {
   }
 }
 
-test "it does on a board whose cards all hide something" (seed: u64) {
+test "hidden data stays with its owner on a board whose cards all hide something" (seed: u64) {
   set_time_limit(120s)
   var rng = random.new(~seed), author = Author.new(seed), devices = any_board(edit rng, edit author)
   for _ in 0..15 {

@@ -77,7 +77,7 @@ test "an old batch passes one card's value through, and keeps which new value an
   )
 }
 
-test "steps that differ in the option are different steps" {
+test "conversions that differ in pass_others are different steps" {
   way = each(Way.all)
   var devices =
     Devices.new([statuses().inside("todo/*"), statuses(pass_others: false).inside("done/*")], start)
@@ -94,7 +94,7 @@ test "steps that differ in the option are different steps" {
   devices.expect_new(start, removals: 0)
 }
 
-test "a value arrives as it was written, alone or in a batch, from either side" {
+test "an unlisted value arrives as it was written, alone or in a batch, from either side" {
   source = each(`""`, `"WIP"`, `"wip "`, "1.50", "-0", "1E400", "true", "false", "null")
   changes = [set("todo/0/status", source), insert("done/0", "\{\"status\":{source}\}")]
   var devices = board()
@@ -110,7 +110,7 @@ test "a value arrives as it was written, alone or in a batch, from either side" 
   expect devices.newer.json().count("\"status\":{source}\}") == 2
 }
 
-test "a field that's removed is missing on both sides" {
+test "with pass_others, a field that's removed is missing on both sides" {
   var devices = board()
   expect devices.edit_old(remove("todo/0/status")) == [remove("todo/0/status")]
   expect devices.edit_new(remove("todo/1/status")) == [remove("todo/1/status")]
@@ -135,7 +135,7 @@ test "the old side can't use a value that's only listed as a new one" {
   devices.expect_new(start, removals: 0)
 }
 
-test "it can if that value has a pair of its own" {
+test "the old side can use a listed new value once that has a pair of its own" {
   pairs: List<(Value, Value)> = [
     (:text("wip"), :text("doing")),
     (:text("doing"), :text("doing (old)")),
@@ -159,7 +159,7 @@ test "the new side can use a value that's only listed as an old one, and it's ke
   )
 }
 
-test "pairs that can't be reversed are refused with the option too" {
+test "pairs that can't be reversed are refused, even with pass_others" {
   repeated = convert("a", [(:bool(true), :null), (:bool(false), :null)], pass_others: true)
   expect Lens.new([repeated]) fails BadStep { reason: :repeated_value, .. }
 
@@ -180,7 +180,7 @@ test "a card leaves nothing behind for a conversion that only passes its value t
   devices.expect_new(`{"todo":[{"id":1,"status":"doing"}],"done":[]}`, removals: 0)
 }
 
-test "but which new value it had is remembered if that conversion changes the value" {
+test "which new value a card had is remembered if its next list converts the field first" {
   pauses = convert("status", [(:text("wip"), :text("paused"))], pass_others: true)
   steps: List<Step> = [pauses.inside("done/*"), statuses().inside("*/*")]
   var devices = Devices.new(steps, start)

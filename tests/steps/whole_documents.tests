@@ -13,7 +13,7 @@ fn upgrade(step: Step, older: Str) -> Text { Lens.new([step]).upgrade(Value.pars
 
 fn old_view(step: Step, newer: Str) -> Text { Lens.new([step]).old_view(Value.parse(newer)).json() }
 
-test "rename" {
+test "a rename changes a field's name, and refuses a name that's taken" {
   step = rename("name", "title")
   expect_shapes(step, `{"name":"a","x":1}`, `{"title":"a","x":1}`)
   expect_shapes(step, `{}`, `{}`)
@@ -22,7 +22,7 @@ test "rename" {
   expect Lens.new([step, rename("a", "a")]) fails BadStep { step: 1, reason: :repeated_name }
 }
 
-test "add" {
+test "an add gives a field its initial value, and hides it from the old view" {
   step = add("priority", :text("low"))
   expect_shapes(step, `{}`, `{"priority":"low"}`)
   expect_shapes(add("priority"), `{}`, `{}`)
@@ -30,7 +30,7 @@ test "add" {
   expect upgrade(step, `{"priority":1}`) fails Misfit { problem: :name_taken, .. }
 }
 
-test "hoist" {
+test "a hoist moves a field out of its host, which may be null or missing" {
   step = hoist("details", "due")
   expect_shapes(step, `{"details":{"due":1,"x":2}}`, `{"due":1,"details":{"x":2}}`)
   expect_shapes(step, `{"details":{"due":1}}`, `{"due":1,"details":{}}`)
@@ -41,14 +41,14 @@ test "hoist" {
   expect old_view(step, `{"details":5}`) fails Misfit { problem: :not_an_object, .. }
 }
 
-test "plunge" {
+test "a plunge moves a field into its host, which has to be an object" {
   step = plunge("zip", "address")
   expect_shapes(step, `{"zip":1,"address":{"x":2}}`, `{"address":{"x":2,"zip":1}}`)
   expect_shapes(step, `{"address":{}}`, `{"address":{}}`)
   expect upgrade(step, `{"zip":1}`) fails Misfit { problem: :not_an_object, .. }
 }
 
-test "nest" {
+test "a nest gathers fields in a host, and hides the host's other fields" {
   step = nest(["city", "zip"], "address")
   expect_shapes(step, `{"city":1,"zip":2,"x":3}`, `{"address":{"city":1,"zip":2},"x":3}`)
   expect_shapes(step, `{}`, `{"address":{}}`)
@@ -57,7 +57,7 @@ test "nest" {
   expect Lens.new([nest(["a"], "a")]) fails BadStep { reason: :repeated_name, .. }
 }
 
-test "wrap" {
+test "a wrap makes a value the first item of a list, and hides the later items" {
   step = wrap("tag", blank: :null)
   expect_shapes(step, `{"tag":"a"}`, `{"tag":["a"]}`)
   expect_shapes(step, `{"tag":[]}`, `{"tag":[[]]}`)
@@ -68,7 +68,7 @@ test "wrap" {
   expect old_view(step, `{"tag":"a"}`) fails Misfit { problem: :not_a_list, .. }
 }
 
-test "wrap, where the old shape leaves a blank field out" {
+test "a wrap shows an empty list as a missing field, if that's the old shape's blank" {
   step = wrap("tag", blank: :missing)
   expect_shapes(step, `{}`, `{"tag":[]}`)
   expect_shapes(step, `{"tag":null}`, `{"tag":null}`)

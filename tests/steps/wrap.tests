@@ -41,7 +41,7 @@ test "a move whose halves cancel out in the old view translates to nothing" {
   expect devices.edit_new(move("tag/0/0", "tag/0")).is_empty()
 }
 
-test "clearing the value leaves the later items in the list" {
+test "clearing a wrapped value leaves the later items in the list" {
   (step, clear) = each(
     (wrap("tag", blank: :null), set("tag", "null")),
     (wrap("tag", blank: :missing), remove("tag")),
@@ -52,7 +52,7 @@ test "clearing the value leaves the later items in the list" {
   expect devices.newer.json() == `{"tag":["x","b"]}`
 }
 
-test "clearing the value in the other way is refused, unless there are no later items" {
+test "clearing a wrapped value in the other way is refused, unless there are no later items" {
   (step, clear) = each(
     (wrap("tag", blank: :null), remove("tag")),
     (wrap("tag", blank: :missing), set("tag", "null")),

@@ -47,7 +47,7 @@ test "a card that was deleted whole may still be put back in parts" {
   devices.expect_new(start, removals: 0)
 }
 
-test "a card that the batch changes in any other way gets nothing" {
+test "a card that a batch puts back gets nothing if it's then changed by more than insertions" {
   var devices = after(deletions())
   (change, card) = each(
     (set("todo/0/id", "2"), `"id":2,"subs":[]`),
@@ -62,13 +62,13 @@ test "a card that the batch changes in any other way gets nothing" {
   devices.expect_new(`{"todo":[{#,"priority":"normal"}],"done":[]}`.replace("#", card), removals: 1)
 }
 
-test "one rewrite doesn't undo both deletions" {
+test "one rewrite doesn't undo the deletions of a subtask and its card" {
   var devices = after(deletions())
   devices.edit_old(set("", `{"todo":[{"id":1,"subs":[{"id":5}]}],"done":[]}`))
   devices.expect_new(reset, removals: 1)
 }
 
-test "if one batch made both, the card has to come back whole" {
+test "if one batch deleted a subtask and its card, the card has to come back whole" {
   var devices = Devices.new(steps(), start)
   devices.batch_old(deletions())
   var singly = copy devices
@@ -84,14 +84,14 @@ test "a card that ends as the deleted one looked comes ahead of one that only be
   devices.expect_new(reset.replace(`]}]`, `]},{"id":1,"priority":"high","subs":[]}]`), removals: 1)
 }
 
-test "a card gets nothing if its insertions only fit together" {
+test "a card that a batch puts back gets nothing if its insertions only fit together" {
   var devices = Devices.new(steps() + [plunge("t", "d").inside("todo/*/boss")], start)
   for change in deletions() { devices.edit_old(change) }
   devices.batch_old(insertions() + [insert("todo/0/boss", `{}`), insert("todo/0/boss/d", `{}`)])
   devices.expect_new(reset.replace(`"id":1`, `"id":1,"boss":{"d":{}}`), removals: 1)
 }
 
-test "a subtask that the batch takes from another card keeps its own note" {
+test "a subtask that a batch takes to a card that it puts back keeps its own note" {
   other = `{"id":2,"priority":"low","subs":[{"id":6,"note":"m"}]}`
   var devices = after(deletions())
   devices.edit_new(insert("todo/0", other))
@@ -104,7 +104,7 @@ test "a subtask that the batch takes from another card keeps its own note" {
   )
 }
 
-test "the batch may also move the column that the card is put back in" {
+test "a batch that puts a card back in parts may also move the card's column" {
   column = `{"id":"a","todo":[{"id":1,"priority":"high","subs":[{"id":5,"note":"n"}]}]}`
   var devices =
     Devices.new(steps().map(step => step.inside("*/*")), `[[#],[]]`.replace("#", column))
@@ -127,7 +127,7 @@ test "a subtask's note returns though its card has been in a list with no steps"
   devices.expect_new(start, removals: 0)
 }
 
-test "it does if the card has been where the same step applies to another part of it" {
+test "a subtask's note returns after its card has been where its step applies to another part" {
   outline = `{"kids":[{"id":1,"kids":[{"id":2,"kids":[{"id":3,"note":"n"}]}]},{"id":4,"kids":[]}]}`
   var devices = Devices.new([add("note").inside("kids/*/kids/*/kids/*")], outline)
   devices.edit_old(remove("kids/0/kids/0"))
@@ -137,7 +137,7 @@ test "it does if the card has been where the same step applies to another part o
   devices.expect_new(outline, removals: 0)
 }
 
-test "it does if a rewrite has taken the card on to the same steps, and been undone" {
+test "a subtask's note returns after its card has gone on to the same steps, and come back" {
   board = `{"todo":[{"id":1,"subs":[{"id":5,"note":"n"}]}],"doing":[],"done":[]}`
   var devices = Devices.new([add("note").inside("todo|doing/*/subs/*")], board)
   devices.edit_old(remove("todo/0/subs/0"))

@@ -122,7 +122,7 @@ test "undoing any run of edits restores the new document, even after a restart" 
   devices.expect_new(start, removals: 0)
 }
 
-test "it does for moves and deletions of cards with ids, whichever steps their lists have" (
+test "undoing moves and deletions restores cards with ids, whichever steps their lists have" (
   seed: u64,
 ) {
   set_time_limit(120s)
@@ -181,7 +181,7 @@ fn any_outline(edit rng: Rng) -> Devices {
   Devices.new(steps, with_secrets(edit rng, steps, Value.parse(outline)).json())
 }
 
-test "it does for the nodes of an outline, whichever steps each depth has" (seed: u64) {
+test "undoing moves and deletions restores an outline, whichever steps each depth has" (seed: u64) {
   var rng = random.new(seed), devices = any_outline(edit rng), undos = List<Edit>()
   var has_left = Set<Text>()
   start = devices.newer.json()
@@ -269,7 +269,7 @@ test "a batch that moves and deletes the nodes of an outline is undone by anothe
   devices.expect_new(start, removals: 0)
 }
 
-test "so is one that moves and deletes cards, whichever steps their lists have" (seed: u64) {
+test "a batch that moves and deletes cards is undone by another, whatever their steps" (seed: u64) {
   set_time_limit(120s)
   var rng = random.new(~seed), author = Author.new(seed)
   var devices = any_uneven_board(edit rng, edit author)

@@ -93,12 +93,18 @@ pub fn get(document: Value, location: [Segment]) -> read Value? {
   value
 }
 
-pub fn children_of(value: Value) -> List<(Segment, Value)> {
+pub fn for_each_child(value: Value, visit: fn(take Segment, Value)) {
   match value {
-    :object(fields) => fields.map((name, child) => (Segment.field(name), child))
-    :list(items) => List.filled_by(items.size, index => (Segment.item(index), items[index]))
-    else => []
+    :object(fields) => for name, child in fields { visit(:field(name), child) }
+    :list(items) => for index, item in items { visit(:item(index), item) }
+    else => {}
   }
+}
+
+pub fn children_of(value: Value) -> List<(Segment, Value)> {
+  var children = List<(Segment, Value)>()
+  for_each_child(value, (take segment, child) => children.push((segment, child)))
+  children
 }
 
 // Applies an edit, and returns the one that undoes it. If it fails, the document is unchanged.

@@ -23,11 +23,15 @@ Mark is Payload {
 pub fn LocationSet.new() -> LocationSet { LocationSet { top: Tree.new() } }
 
 pub fn LocationSet.add(edit self, location: [Segment]) {
-  if @top.find(location) is some(node) and not node.own.is_blank() { return }
+  next = @next_serial
+  is_new = @top.change_at(location, (edit node) => {
+    if not node.own.is_blank() { return false }
+    node.own.serial = next
+    true
+  })
 
-  serial = @next_serial
-  @top.change_at(location, (edit node) => { node.own.serial = serial })
-  @serials.add(serial)
+  if not is_new { return }
+  @serials.add(next)
   @next_serial += 1
 }
 
@@ -70,7 +74,7 @@ pub fn LocationSet.follow_insertion(edit self, inserted: [Segment]) {
 
 fn LocationSet.list_in(self, node: Tree<Mark>) -> List<(Int, Location)> {
   var found = List<(Int, Location)>()
-  node.visit_all([], (location, mark) => {
+  node.visit_all((location, mark) => {
     if mark.serial is some(serial) { found.push((serial, copy location)) }
   })
 

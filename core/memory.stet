@@ -246,7 +246,7 @@ fn Memory.at_parent<R: Owned>(
 // Their locations start at the node.
 fn removals_in(node: Tree<Bin>) -> List<Removal> {
   var removals = List<Removal>()
-  node.visit_all([], (path, bin) => {
+  node.visit_all((path, bin) => {
     for entry in bin.outdated {
       removals.push(Removal { ..entry, location: path + entry.location })
     }

@@ -1,6 +1,6 @@
 // Values together with their locations, and how to look through them.
 
-import ./edits { Location, Segment, children_of }
+import ./edits { Location, Segment, for_each_child }
 import ./matching { id_of }
 import ./values { Value }
 
@@ -15,9 +15,9 @@ pub type Side = before | after
 
 pub fn Placed.children_where(self, is_wanted: fn(Segment, Value) -> Bool) -> List<Placed> {
   var children = List<Placed>()
-  for (segment, value) in take children_of(@value) {
+  for_each_child(@value, (take segment, value) => {
     if is_wanted(segment, value) { children.push(@child(segment, value)) }
-  }
+  })
 
   children
 }
@@ -56,8 +56,7 @@ pub fn Placed.walk_items(
     }
 
     var inside = placed.containers(deepest)
-    inside.reverse()
-    waiting.append(inside)
+    while inside.pop() is some(child) { waiting.push(child) }
   }
 
   false

@@ -34,12 +34,25 @@ pub fn Tree.find(self, path: [Segment]) -> read Tree<T>? {
   node
 }
 
-// Visits each node ahead of those inside it. `path` is this one's.
-pub fn Tree.visit_all(self, path: [Segment], visit: fn([Segment], T)) {
+// Visits each node ahead of those inside it. The paths start at this one.
+pub fn Tree.visit_all(self, visit: fn([Segment], T)) {
+  var path = List<Segment>()
+  @visit_from(edit path, visit)
+}
+
+fn Tree.visit_from(self, edit path: List<Segment>, visit: fn([Segment], T)) {
   visit(path, @own)
-  for name, child in @fields { child.visit_all(path + [Segment.field(name)], visit) }
+  for name, child in @fields {
+    path.push(:field(name))
+    child.visit_from(edit path, visit)
+    _ = path.pop()
+  }
+
   for index, item in @items {
-    if item is some(child) { child.visit_all(path + [Segment.item(index)], visit) }
+    child = item else continue
+    path.push(:item(index))
+    child.visit_from(edit path, visit)
+    _ = path.pop()
   }
 }
 

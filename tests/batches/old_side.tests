@@ -87,7 +87,7 @@ test "cards that swap their ids change places, with what's inside them" {
   )
 }
 
-test "only an old batch's result has to fit, and a field that ends as it began keeps its new value" {
+test "only an old batch's result has to fit, and a field that ends as it began keeps its value" {
   pairs: List<(Value, Value)> = [
     (:bool(false), :text("open")),
     (:bool(false), :text("blocked")),

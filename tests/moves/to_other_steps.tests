@@ -182,7 +182,7 @@ test "a draft that looks like a moved card doesn't take its hidden data" {
   )
 }
 
-test "undoing a rewrite that moves a card and deletes an id restores what's hidden in and beside it" {
+test "undoing a rewrite that moves a card and deletes an id restores the data in and beside it" {
   start = `{"todo":[{"id":1,"boss":{"id":{"site":1},"email":2}}]}`
   var devices =
     Devices.new([add("site").inside("*/*/boss/id"), add("email").inside("todo/*/boss")], start)

@@ -19,7 +19,7 @@ test "a value is converted in each direction" {
   expect devices.edit_old(set("done", "false")) == [set("status", `"open"`)]
 }
 
-test "a difference that the old side can't express translates to nothing, and survives its rewrites" {
+test "a difference that the old side can't see translates to nothing, and survives its rewrites" {
   var devices = task("open")
   expect devices.edit_new(set("status", `"blocked"`)).is_empty()
   expect devices.edit_old(set("", `{"done":false,"x":1}`)) == [set("x", "1")]

@@ -7,7 +7,7 @@ import ./diffs { Difference, diff_moved }
 import ./edits { Location, innermost }
 import ./matching { Ids }
 import ./memory { Memory, Removal }
-import ./placed { Counterparts, Placed }
+import ./placed { Counterparts, Placed, walk_items }
 import ./steps { Lens }
 import ./moves { IdCounts, shares_a_step }
 
@@ -100,7 +100,7 @@ fn outermost_by_id(
 
 fn outermost_items(placed: Placed, ids: Ids) -> List<(Text, Placed)> {
   var items = List<(Text, Placed)>()
-  placed.walk_items(ids.field, (item, found) => {
+  walk_items(placed, ids.field, (item, found) => {
     id = found else return :look_inside
     items.push((id.json(), item))
     :pass_over

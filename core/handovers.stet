@@ -28,6 +28,8 @@ pub fn Handover.find_deleted_parts(edit self, chain: Chain, ids: Ids, holders: S
   passage = Passage.new(chain.lens, @ends, ids)
   for part in passage.deleted {
     landing = passage.follow(part) else panic("it's part of the item")
+
+    // A rewrite only hands over an item that's changing its steps, or returning from others.
     hidden = data_to_put_back(chain, part, landing, changes_steps: true, taken: [])
     if hidden is not none and not holders.has(part) {
       @deleted_parts.push(part[@ends.before.location.size..])

@@ -14,7 +14,7 @@ import ./matching { Ids, has_draft, have_different_ids, id_of, match_items }
 import ./memory { Memory }
 import ./moves { Moves, moves_in_batch, find_strangers }
 import ./overlays { BadEdit }
-import ./placed { Counterparts, Placed, Side }
+import ./placed { Counterparts, Placed, Side, walk_items }
 import ./steps { Misfit }
 import ./tracing { Trace }
 import ./values { Value }
@@ -77,7 +77,7 @@ pub fn Lineage.new(edit chain: Chain, changes: [Edit], memory: Memory) -> Lineag
 
 // Whether a value is or has an item with an id that the edits don't account for.
 fn Lineage.holds_an_open_id(self, placed: Placed, side: Side) -> Bool {
-  placed.walk_items(@ids.field, (item, id) => {
+  walk_items(placed, @ids.field, (item, id) => {
     if id is not none and not @is_claimed(item, side) { :stop } else { :look_inside }
   })
 }

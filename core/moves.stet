@@ -10,7 +10,7 @@ import ./edits { Edit, Location, get, innermost, parent_of }
 import ./handovers { Handover, can_be_handed_over }
 import ./matching { Ids, id_of }
 import ./memory { Memory }
-import ./placed { Counterparts, Next, Placed, Side }
+import ./placed { Counterparts, Next, Placed, Side, walk_items }
 import ./returning { Awaited, returns_in_rewrite }
 import ./sharing { Passage }
 import ./steps { Lens, Reach }
@@ -284,7 +284,7 @@ fn Search.leave_over(edit self, lens: Lens, id: Text, group: Group) {
 // moved.
 fn Search.add_value(edit self, lens: Lens, side: Side, take placed: Placed) {
   deepest = @deepest
-  placed.walk_items(lens.id_field, (item, id) => @add_item(lens, side, item, id), deepest)
+  walk_items(placed, lens.id_field, (item, id) => @add_item(lens, side, item, id), deepest)
 }
 
 fn Search.add_item(edit self, lens: Lens, side: Side, item: Placed, found: read Value?) -> Next {

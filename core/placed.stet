@@ -37,13 +37,13 @@ pub type Next = look_inside | pass_over | stop
 
 // Visits the lists' items in a value, with their ids, in the document's order. That includes the
 // value itself, but no scalar inside it. Returns whether it was stopped.
-pub fn Placed.walk_items(
-  take self,
+pub fn walk_items(
+  take start: Placed,
   id_field: Str,
   visit: fn(Placed, read Value?) -> Next,
   deepest: Int? = none,
 ) -> ignorable Bool {
-  var waiting: List<Placed> = [self]
+  var waiting: List<Placed> = [start]
 
   // allow(may-not-terminate): Each round replaces a value by those inside it.
   while waiting.pop() is some(placed) {

@@ -7,7 +7,7 @@ import ./edits { BadLocation, Edit, Location, Segment, parent_of }
 import ./matching { Ids, has_draft }
 import ./moves { find_strangers }
 import ./overlays { BadEdit, Overlay }
-import ./placed { Placed }
+import ./placed { Placed, walk_items }
 import ./values { Value }
 
 // The sets list values by their origins.
@@ -96,7 +96,7 @@ fn Trace.make(edit self, change: Edit, ids: Ids, is_part: Bool) fails BadLocatio
 fn items_by_id(values: [Placed], ids: Ids) -> Map<Text, List<Placed>> {
   var items = Map<Text, List<Placed>>()
   for placed in values {
-    placed.walk_items(ids.field, (item, found) => {
+    walk_items(placed, ids.field, (item, found) => {
       if found is some(id) and not ids.is_unidentified(item.value) {
         items.get_or_insert(id.json(), []).push(item)
       }

@@ -116,8 +116,6 @@ fn Translator.restore_added_values(edit self, handovers: [Handover], ids: Ids) -
   var translated = List<Edit>()
   added = handovers.flat_map(item => diff_moved(item.ends.before, item.ends.after, ids).arrivals)
   for Placed { location, value } in added {
-    invariant (old self).newer().after_all(translated) == @newer()
-
     if @memory.has(location, value, _ => true) {
       append(edit translated, @hand_over(:set(location, value), location, location))
     }

@@ -71,8 +71,8 @@ fn main() -> u8 {
   var translator = board(), are_all_met = true
   start = Clock.monotonic()
   _ = translator.forward(:set([], translator.old_document()))
-  save = Clock.monotonic() - start
-  Console.print("a save that changes nothing: {save}")
+  rewrite = Clock.monotonic() - start
+  Console.print("a rewrite that changes nothing: {rewrite}")
 
   for side in Side.all {
     name = if side is :older { "name" } else { "title" }
@@ -90,7 +90,7 @@ fn main() -> u8 {
     })
 
     _ = time("move a task and edit another", edit translator, side, drags)
-    are_all_met = are_all_met and editing < save / 50 and edited.size == 2
+    are_all_met = are_all_met and editing < rewrite / 50 and edited.size == 2
 
     whole: List<Str> = [""]
     fields: List<Str> = if side is :older { ["id", name] } else { ["id", name, "priority"] }

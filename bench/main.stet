@@ -54,9 +54,12 @@ fn main() {
   time("fill it again", 1, _ => { _ = translator.forward(:set([], board(tasks))) })
 
   one_done = board(copy tasks[1..], done: [tasks[0]])
-  time("save with one task in another list", 1, _ => { _ = translator.forward(:set([], one_done)) })
+  time("rewrite with one task in another list", 1, _ => {
+    _ = translator.forward(:set([], one_done))
+  })
+
   all_done = board([], done: tasks)
-  time("save with all in another list", 1, _ => { _ = translator.forward(:set([], all_done)) })
+  time("rewrite with all in another list", 1, _ => { _ = translator.forward(:set([], all_done)) })
 
   // Now only one list has the last step, and every task has hidden data to take along.
   uneven = Lens.new(lens.steps + [add("closedBy").inside("done/*")])
@@ -70,11 +73,11 @@ fn main() {
     _ = translator.forward(:move(at("done/0"), at("tasks/0")))
   })
 
-  time("save with one task under other steps", 1, _ => {
+  time("rewrite with one task under other steps", 1, _ => {
     _ = translator.forward(:set([], one_done))
   })
 
-  time("save with all under other steps", 1, _ => { _ = translator.forward(:set([], all_done)) })
+  time("rewrite with all under other steps", 1, _ => { _ = translator.forward(:set([], all_done)) })
   _ = translator.forward(:remove(at("tasks")))
   time("move their list to other steps", 1, _ => {
     _ = translator.forward(:move(at("done"), at("tasks")))

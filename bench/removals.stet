@@ -33,7 +33,7 @@ fn main() -> u8 {
     ("replace", List.filled_by(5000, run => Edit.set(at("todo/{run}"), :null))),
     ("move", List.filled(5000, Edit.move(at("todo/0"), at("todo/50000")))),
     ("empty the list", [Edit.set([], board([]))]),
-    ("save with all in another list", [Edit.set([], board([], done: tasks()))]),
+    ("rewrite with all in another list", [Edit.set([], board([], done: tasks()))]),
     ("assign them all again", [Edit.set([], board(tasks(`,"assignee":{}`)))]),
   ]
 
